@@ -1,0 +1,129 @@
+// A program's speedup table, and the estimates that are drawn from it.
+
+// Speedups and gains are counted in thousandths of the program's speed on one core.
+pub const unit = 1000
+
+// The most core counts that a table remembers.
+pub const capacity = 8
+
+// What one more core adds to a program's speedup. It's negative if the core slows the program down.
+pub type Gain = Int where -(1 << 56) <= it <= 1 << 56
+
+// A measured speedup, in thousandths.
+pub data Speedup { cores: Size, speedup: Int }
+
+// The rate is useful work per second. Of two points, the one with the higher serial is newer.
+type Point { cores: Size = 0, rate: F64 = 0.0, serial: Int = 0 }
+
+// The first `size` points are in use, in order of their cores. The very first is the baseline, the
+// rate on one core, which every speedup is relative to.
+pub type Table {
+  points: [Point; capacity] = [Point {}; capacity],
+  size: Int where 0 <= it <= capacity = 0,
+  serial: Int = 0,
+}
+
+pub fn Table.new() -> Table { Table {} }
+
+pub fn Table.has_baseline(self) -> Bool { @size > 0 }
+
+// Stores a measurement, or returns false if it's of no use. That's so of any before the baseline,
+// and of a baseline of zero, which nothing could be compared with.
+pub fn Table.record(edit self, cores: Size, rate: F64) -> Bool {
+  require cores >= 1, rate >= 0.0
+  claim never allocates
+
+  if (if cores == 1 { rate == 0.0 } else { not @has_baseline() }) { return false }
+  @serial += 1
+  if @points[..@size].find_where(point => point.cores == cores) is some(at) {
+    // Averaging damps the noise, and halves an old error with each measurement.
+    @points[at] = Point { cores, rate: (@points[at].rate + rate) / 2.0, serial: @serial }
+  } else {
+    if @size == capacity { @forget_oldest() }
+    @insert(Point { cores, rate, serial: @serial })
+  }
+
+  true
+}
+
+fn Table.insert(edit self, point: Point) {
+  var at: Int = @size
+  while at > 0 and @points[at - 1].cores > point.cores {
+    @points[at] = @points[at - 1]
+    at -= 1
+  }
+
+  @points[at] = point
+  @size += 1
+}
+
+// The baseline is never the one that's forgotten.
+fn Table.forget_oldest(edit self) {
+  var oldest = 1
+  for at in 2..@size {
+    if @points[at].serial < @points[oldest].serial { oldest = at }
+  }
+
+  for at in oldest + 1..@size { @points[at - 1] = @points[at] }
+  @size -= 1
+}
+
+pub fn Table.speedups(self) -> List<Speedup> {
+  @points[..@size].map(point => Speedup { cores: point.cores, speedup: @in_units(point.rate) })
+}
+
+// Converts a rate to thousandths of the baseline. One that's too large to count is the largest.
+fn Table.in_units(self, rate: F64) -> Gain {
+  (rate / @points[0].rate * F64(unit)).round().to_int_clamped(-(1 << 56), 1 << 56)
+}
+
+// Each core up to number `last` adds `gain`, unless an earlier stretch covers it.
+type Stretch { last: Int = 0, gain: Gain = 0 }
+
+// Estimates the gain of each core. No core gains more than the one before it, so handing cores out
+// one at a time to the highest bidder finds the best split.
+pub type Curve { stretches: [Stretch; capacity] = [Stretch {}; capacity] }
+
+// The curve is the table's upper envelope: straight lines between its points, passing over any dip.
+// So one noisy point, or a program that only gains from cores in pairs, doesn't hide what lies
+// further on. The last line is extended to twice the largest count that was measured.
+pub fn Table.curve(self) -> Curve {
+  claim never allocates
+
+  var curve = Curve {}
+  if not @has_baseline() { return curve }
+
+  // With only a baseline, the second core is taken to be as good as the first.
+  curve.stretches[0].gain = unit
+  var corner = 0, count = 0
+  while corner < @size - 1 {
+    var next = corner + 1
+    for at in corner + 2..@size {
+      if @slope(corner, at) >= @slope(corner, next) { next = at }
+    }
+
+    gain = @in_units(@slope(corner, next))
+    curve.stretches[count] = Stretch { last: @points[next].cores, gain }
+    corner = next
+    count += 1
+  }
+
+  curve.stretches[max(count - 1, 0)].last = 2 * @points[corner].cores
+  curve
+}
+
+fn Table.slope(self, from: Int, to: Int) -> F64 {
+  (@points[to].rate - @points[from].rate) / F64(@points[to].cores - @points[from].cores)
+}
+
+// What a program that has `cores` would gain from one more. Beyond the curve's reach, no core is
+// expected to help.
+pub fn Curve.gain(self, cores: Int) -> Gain {
+  var lowest: Gain = 0
+  for stretch in @stretches {
+    if cores < stretch.last { return stretch.gain }
+    lowest = min(lowest, stretch.gain)
+  }
+
+  lowest
+}

@@ -1,0 +1,72 @@
+fn table_of(points: [(Int, F64)]) -> Table {
+  var table = Table.new()
+  for (cores, rate) in points { _ = table.record(cores, rate) }
+  table
+}
+
+// The gains of the second core, the third and so on.
+fn gains(table: Table, count: Size) -> List<Int> {
+  List.filled_by(count, i => table.curve().gain(i + 1))
+}
+
+test "nothing is known until there's a baseline" {
+  var table = Table.new()
+  expect not table.record(4, 400.0) and not table.record(1, 0.0)
+  expect gains(table, 2) == [0, 0]
+  expect table.record(1, 100.0)
+  expect gains(table, 2) == [1000, 0]
+}
+
+test "gains lie on lines between the points, and reach twice as far" {
+  table = table_of([(1, 100.0), (4, 290.0), (2, 190.0)])
+  expect gains(table, 8) == [900, 500, 500, 500, 500, 500, 500, 0]
+  expect table.speedups().map(it => (it.cores, it.speedup)) == [(1, 1000), (2, 1900), (4, 2900)]
+}
+
+test "a dip doesn't hide the gain beyond it" {
+  expect gains(table_of([(1, 100.0), (2, 90.0), (4, 340.0)]), 3) == [800, 800, 800]
+}
+
+test "cores past the peak have a negative gain, however many there are" {
+  table = table_of([(1, 100.0), (2, 180.0), (3, 150.0)])
+  expect gains(table, 7) == [800, -300, -300, -300, -300, -300, -300]
+}
+
+test "a repeated measurement is averaged" {
+  expect gains(table_of([(1, 100.0), (2, 180.0), (2, 160.0)]), 1) == [700]
+}
+
+test "a full table forgets its oldest point, but not its baseline" {
+  var table = Table.new()
+  for cores in [1, 2, 3, 4, 5, 6, 7, 8, 2, 9] { _ = table.record(cores, F64(cores)) }
+  expect table.speedups().map(it => it.cores) == [1, 2, 4, 5, 6, 7, 8, 9]
+}
+
+// The plain definition of the envelope's slope after `cores`: from each point at or before it, take
+// the steepest line to a point beyond it, and then take the least steep of those.
+fn plain_gain(table: Table, cores: Int) -> Int? {
+  points = table.points[..table.size]
+  slopes = points.filter(from => from.cores <= cores).filter_map(from => {
+    points
+      .filter(to => to.cores > cores)
+      .map(to => {
+        slope = (to.rate - from.rate) / F64(to.cores - from.cores)
+        (slope / points[0].rate * 1000.0).round().to_int() else panic("the rates are small")
+      })
+      .max()
+  })
+
+  slopes.min()
+}
+
+type FewCores = Int where 1 <= it <= 20
+
+test "the curve is the envelope, and its gains never rise" (measured: List<(FewCores, u8)>) {
+  var table = table_of([(1, 50.0)])
+  for (cores, rate) in measured { _ = table.record(cores, F64(rate)) }
+  curve = table.curve()
+  for cores in 1..45 {
+    expect curve.gain(cores + 1) <= curve.gain(cores)
+    if plain_gain(table, cores) is some(gain) { expect curve.gain(cores) == gain }
+  }
+}
