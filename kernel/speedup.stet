@@ -84,6 +84,9 @@ type Stretch { last: Int = 0, gain: Gain = 0 }
 // one at a time to the highest bidder finds the best split.
 pub type Curve { stretches: [Stretch; capacity] = [Stretch {}; capacity] }
 
+// The curve of a program that nothing is known about. No core is expected to help it.
+pub fn Curve.new() -> Curve { Curve {} }
+
 // The curve is the table's upper envelope: straight lines between its points, passing over any dip.
 // So one noisy point, or a program that only gains from cores in pairs, doesn't hide what lies
 // further on. The last line is extended to twice the largest count that was measured.
