@@ -5,12 +5,21 @@ import ./speedup { Curve, Gain }
 // The caller's own number for a program.
 pub type Pid = Int
 
-// Why cores moved.
+// The most cores that a program can use at present.
+pub type Limit = Int where 1 <= it <= 1 << 56
+
+// Why cores moved. Gains and losses are in thousandths of a program's speed on one core.
 pub type Reason =
   // The receiver was runnable and had no core.
   | first_core
   // The donor slept, or lowered its limit.
   | released
+  // The core was free, and the receiver had the highest gain, which is this.
+  | spare(Int)
+  // The receiver's gain exceeded the donor's loss by more than the margin. The pool gains nothing.
+  | trade(Trade)
+
+pub data Trade { gain: Int, loss: Int }
 
 // A donor or a receiver that's none is the pool of free cores.
 pub data Move {
@@ -31,6 +40,7 @@ pub data Account {
   cores: Size = 0,
   // A core that's assigned stays idle until the program starts a worker on it, at a safe point.
   workers: Size = 0,
+  limit: Limit,
   curve: Curve = Curve.new(),
 }
 
@@ -42,8 +52,14 @@ pub fn Account.gain(self, cores: Int) -> Gain { @curve.gain(cores) }
 // What the program would lose with its last core.
 pub fn Account.loss(self) -> Gain { @gain(@cores - 1) }
 
+// How badly the program would want one more core if it had `cores`, or none if it can't take one.
+pub fn Account.bid(self, cores: Int) -> Int? {
+  if not @is_runnable or cores >= @limit { none } else { @gain(cores) }
+}
+
 pub type Ledger {
   pub readonly total: Size,
+  pub readonly margin: Size,
   pub readonly free: Size,
   // A program's position in this list is its slot.
   pub readonly accounts: List<Account> = [],
@@ -62,14 +78,14 @@ pub type Ledger {
     }
   }
 
-pub fn Ledger.new(total: Size) -> Ledger {
-  claim result.total == total
+pub fn Ledger.new(total: Size, margin: Size) -> Ledger {
+  claim result.total == total and result.margin == margin
 
-  Ledger { total, free: total }
+  Ledger { total, margin, free: total }
 }
 
 // Adds a program, asleep, in the last slot.
-pub fn Ledger.open(edit self, pid: Pid) { @accounts.push(Account { pid }) }
+pub fn Ledger.open(edit self, pid: Pid, limit: Limit) { @accounts.push(Account { pid, limit }) }
 
 // Removes a program that's asleep. The one in the last slot takes its place.
 pub fn Ledger.close(edit self, slot: Size) {
@@ -155,6 +171,81 @@ fn Ledger.longest_waiting(self) -> Size? {
   }
 
   best
+}
+
+pub fn Ledger.set_curve(edit self, slot: Size, curve: Curve) { @accounts[slot].curve = curve }
+
+// Frees any cores above the limit. The program has already stopped the workers that were on them.
+pub fn Ledger.set_limit(edit self, slot: Size, limit: Limit, now: Duration) {
+  edit account = @accounts[slot]
+  account.limit = limit
+  if account.cores <= limit { return }
+  cores = account.cores - limit
+  account.cores = limit
+  account.workers = min(account.workers, limit)
+  @free += cores
+  @moves.push(Move { at: now, donor: account.pid, receiver: none, cores, reason: :released })
+}
+
+// The program that most wants another core, apart from `donor`, if any would gain by one. A tie
+// goes to the one that has fewer.
+fn Ledger.highest_bidder(self, donor: Size?) -> Size? {
+  var best: Size? = none, best_bid = 0, best_cores = 0
+  for slot, account in @accounts {
+    bid = account.bid(account.cores) else continue
+    if slot != donor and (bid > best_bid or (bid == best_bid and account.cores < best_cores)) {
+      (best, best_bid, best_cores) = (slot, bid, account.cores)
+    }
+  }
+
+  best
+}
+
+// Gives one free core to the program that gains most. Returns false if there's no such core, or
+// nobody would gain.
+pub fn Ledger.grant_spare(edit self, now: Duration) -> Bool {
+  if @free == 0 { return false }
+  slot = @highest_bidder(none) else return false
+  edit receiver = @accounts[slot]
+  reason = Reason.spare(receiver.gain(receiver.cores))
+  receiver.cores += 1
+  @free -= 1
+  @moves.push(Move { at: now, donor: none, receiver: receiver.pid, cores: 1, reason })
+  true
+}
+
+// Passes one of a program's cores to the one that gains most, or to the pool if nobody would gain.
+// Returns false, and moves nothing, if that's not allowed. The estimates are those of this moment,
+// since they may have changed while the donor was getting to a safe point.
+pub fn Ledger.pass_core(edit self, donor: Size, now: Duration) -> Bool {
+  if @accounts[donor].cores < 2 { return false }
+  receiver = @highest_bidder(donor)
+  reason = @reason_to_pass(donor, receiver) else return false
+  interrupts = @accounts[donor].drop_core()
+  var move = Move {
+    at: now,
+    donor: @accounts[donor].pid,
+    receiver: none,
+    cores: 1,
+    reason,
+    interrupts,
+  }
+
+  if receiver is some(slot) {
+    @accounts[slot].cores += 1
+    move.receiver = @accounts[slot].pid
+  } else {
+    @free += 1
+  }
+
+  @moves.push(move)
+  true
+}
+
+fn Ledger.reason_to_pass(self, donor: Size, receiver: Size?) -> Reason? {
+  loss = @accounts[donor].loss()
+  gain: Int = if receiver is some(slot) { @accounts[slot].gain(@accounts[slot].cores) } else { 0 }
+  if gain - loss > @margin { :trade(Trade { gain, loss }) } else { none }
 }
 
 pub fn Ledger.take_moves(edit self) -> List<Move> { replace(edit @moves, []) }

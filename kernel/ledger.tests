@@ -1,8 +1,10 @@
+import ./speedup { Table }
+
 // A machine whose programs are all runnable, and have their slots as their pids.
 fn machine(total: Size, programs: Size) -> Ledger {
-  var ledger = Ledger.new(total)
+  var ledger = Ledger.new(total, margin: 100)
   for slot in 0..programs {
-    ledger.open(slot)
+    ledger.open(slot, limit: 99)
     ledger.wake(slot, 0s)
   }
 
@@ -31,4 +33,81 @@ test "with nobody waiting, a sleeper's cores are free" {
   ledger.sleep(0, 1s)
   ledger.close(0)
   expect ledger.shares() == [1] and ledger.free == 1 and ledger.accounts[0].pid == 1
+}
+
+// A curve on which every core gains the same.
+fn line(gain: Int) -> Curve {
+  var table = Table.new()
+  _ = table.record(1, 1000.0)
+  _ = table.record(6, 1000.0 + 5.0 * F64(gain))
+  table.curve()
+}
+
+fn Ledger.grant_spares(edit self) {
+  while @grant_spare(0s) {}
+}
+
+// The first program has three of the four cores, and the second has one.
+fn three_and_one(first_gain: Int, second_gain: Int) -> Ledger {
+  var ledger = machine(4, 2)
+  ledger.set_curve(0, line(1000))
+  ledger.grant_spares()
+  ledger.set_curve(0, line(first_gain))
+  ledger.set_curve(1, line(second_gain))
+  _ = ledger.take_moves()
+  ledger
+}
+
+test "spare cores go to the highest gain, up to its limit, and never to no gain" {
+  var ledger = machine(10, 3)
+  for slot, gain in [10, 900, 0] { ledger.set_curve(slot, line(gain)) }
+  ledger.set_limit(0, 2, 0s)
+  ledger.set_limit(1, 4, 0s)
+  expect ledger.grant_spare(0s) and ledger.shares() == [1, 2, 1]
+  ledger.grant_spares()
+  expect ledger.shares() == [2, 4, 1] and ledger.free == 3
+}
+
+test "programs that gain the same share the spare cores" {
+  var ledger = machine(6, 2)
+  for slot in 0..2 { ledger.set_curve(slot, line(500)) }
+  ledger.grant_spares()
+  expect ledger.shares() == [3, 3]
+}
+
+test "a core moves only if the gain exceeds the loss by more than the margin" {
+  var ledger = three_and_one(500, 600)
+  expect not ledger.pass_core(0, 1s) and ledger.moves == []
+  ledger = three_and_one(500, 601)
+  expect ledger.pass_core(0, 1s) and ledger.shares() == [2, 2]
+  reason = Reason.trade(Trade { gain: 601, loss: 500 })
+  expect ledger.moves == [Move { at: 1s, donor: 0, receiver: 1, cores: 1, reason }]
+}
+
+test "no gain takes a program's last core" {
+  var ledger = three_and_one(0, 1000)
+  while ledger.pass_core(0, 1s) {}
+  expect ledger.shares() == [1, 3]
+}
+
+test "a core that does harm is freed, even if nobody wants it" {
+  var ledger = three_and_one(-100, 0)
+  expect not ledger.pass_core(0, 1s)
+  ledger = three_and_one(-101, 0)
+  expect ledger.pass_core(0, 1s) and ledger.shares() == [2, 1] and ledger.free == 1
+}
+
+test "a newcomer's first core comes from the program that loses least" {
+  var ledger = three_and_one(200, 700)
+  _ = ledger.pass_core(0, 1s)
+  ledger.open(2, limit: 99)
+  ledger.wake(2, 2s)
+  expect ledger.shares() == [1, 2, 1]
+}
+
+test "a lower limit frees the cores above it" {
+  var ledger = three_and_one(900, 0)
+  ledger.set_limit(0, 1, 1s)
+  expect ledger.moves == [Move { at: 1s, donor: 0, receiver: none, cores: 2, reason: :released }]
+  expect ledger.shares() == [1, 1] and ledger.free == 2
 }
