@@ -40,11 +40,18 @@ pub data Account {
   cores: Size = 0,
   // A core that's assigned stays idle until the program starts a worker on it, at a safe point.
   workers: Size = 0,
+  // How many workers the program has been asked to release, and when its grace period ends.
+  owed: Size = 0,
+  deadline: Duration = 0s,
   limit: Limit,
   curve: Curve = Curve.new(),
 }
 
 pub fn Account.is_waiting(self) -> Bool { @is_runnable and @cores == 0 }
+
+pub fn Account.has_idle_core(self) -> Bool { @workers < @cores }
+
+pub fn Account.is_overdue(self, now: Duration) -> Bool { @owed > 0 and now >= @deadline }
 
 // What the program would gain from one more core, if it had `cores`.
 pub fn Account.gain(self, cores: Int) -> Gain { @curve.gain(cores) }
@@ -60,6 +67,7 @@ pub fn Account.bid(self, cores: Int) -> Int? {
 pub type Ledger {
   pub readonly total: Size,
   pub readonly margin: Size,
+  pub readonly grace: Duration,
   pub readonly free: Size,
   // A program's position in this list is its slot.
   pub readonly accounts: List<Account> = [],
@@ -78,10 +86,10 @@ pub type Ledger {
     }
   }
 
-pub fn Ledger.new(total: Size, margin: Size) -> Ledger {
-  claim result.total == total and result.margin == margin
+pub fn Ledger.new(total: Size, margin: Size, grace: Duration) -> Ledger {
+  claim result.total == total and result.margin == margin and result.grace == grace
 
-  Ledger { total, margin, free: total }
+  Ledger { total, margin, grace, free: total }
 }
 
 // Adds a program, asleep, in the last slot.
@@ -126,7 +134,7 @@ fn Ledger.first_core_donor(self) -> Size? {
   var best: Size? = none, best_cost = (true, 0)
   for slot, account in @accounts {
     if account.cores < 2 { continue }
-    cost = (account.workers == account.cores, Int(account.loss()))
+    cost = (not account.has_idle_core(), Int(account.loss()))
     if best is none or cost < best_cost { (best, best_cost) = (slot, cost) }
   }
 
@@ -137,8 +145,14 @@ fn Ledger.first_core_donor(self) -> Size? {
 fn Account.drop_core(edit self) -> Bool {
   @cores -= 1
   if @workers <= @cores { return false }
-  @workers = @cores
+  @set_workers(@cores)
   true
+}
+
+// A worker that stops, for whatever reason, counts toward those that are owed.
+fn Account.set_workers(edit self, workers: Size) {
+  if workers < @workers { @owed = max(@owed - (@workers - workers), 0) }
+  @workers = workers
 }
 
 // Takes back all of a program's cores. If others are waiting, it had only one, which goes to the
@@ -151,7 +165,7 @@ pub fn Ledger.sleep(edit self, slot: Size, now: Duration) {
   move = Move { at: now, donor: @accounts[slot].pid, receiver: none, cores, reason: :released }
   @accounts[slot].is_runnable = false
   @accounts[slot].cores = 0
-  @accounts[slot].workers = 0
+  @accounts[slot].set_workers(0)
   if cores == 0 { return }
   if heir is some(next) {
     @accounts[next].cores = 1
@@ -182,7 +196,7 @@ pub fn Ledger.set_limit(edit self, slot: Size, limit: Limit, now: Duration) {
   if account.cores <= limit { return }
   cores = account.cores - limit
   account.cores = limit
-  account.workers = min(account.workers, limit)
+  account.set_workers(min(account.workers, limit))
   @free += cores
   @moves.push(Move { at: now, donor: account.pid, receiver: none, cores, reason: :released })
 }
@@ -219,6 +233,7 @@ pub fn Ledger.grant_spare(edit self, now: Duration) -> Bool {
 // since they may have changed while the donor was getting to a safe point.
 pub fn Ledger.pass_core(edit self, donor: Size, now: Duration) -> Bool {
   if @accounts[donor].cores < 2 { return false }
+  if not @accounts[donor].has_idle_core() and not @accounts[donor].is_overdue(now) { return false }
   receiver = @highest_bidder(donor)
   reason = @reason_to_pass(donor, receiver) else return false
   interrupts = @accounts[donor].drop_core()
@@ -246,6 +261,33 @@ fn Ledger.reason_to_pass(self, donor: Size, receiver: Size?) -> Reason? {
   loss = @accounts[donor].loss()
   gain: Int = if receiver is some(slot) { @accounts[slot].gain(@accounts[slot].cores) } else { 0 }
   if gain - loss > @margin { :trade(Trade { gain, loss }) } else { none }
+}
+
+// Asks a program to release some workers, or withdraws the request if `count` is 0. A request
+// that's pending can shrink but not grow, since the extra workers wouldn't get a whole grace
+// period.
+pub fn Ledger.ask(edit self, slot: Size, count: Size, now: Duration) {
+  edit account = @accounts[slot]
+  if account.owed > 0 {
+    account.owed = min(account.owed, count)
+  } else {
+    account.owed = min(account.workers, count)
+    account.deadline = now + @grace
+  }
+}
+
+// Records that a worker has stopped between jobs, which leaves its core idle.
+pub fn Ledger.stop_worker(edit self, slot: Size) {
+  require slot < @accounts.size, @accounts[slot].workers > 0
+
+  edit account = @accounts[slot]
+  account.set_workers(account.workers - 1)
+}
+
+// Records that the program has started a worker on each of its idle cores.
+pub fn Ledger.start_workers(edit self, slot: Size) {
+  edit account = @accounts[slot]
+  account.set_workers(account.cores)
 }
 
 pub fn Ledger.take_moves(edit self) -> List<Move> { replace(edit @moves, []) }

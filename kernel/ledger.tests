@@ -2,7 +2,7 @@ import ./speedup { Table }
 
 // A machine whose programs are all runnable, and have their slots as their pids.
 fn machine(total: Size, programs: Size) -> Ledger {
-  var ledger = Ledger.new(total, margin: 100)
+  var ledger = Ledger.new(total, margin: 100, grace: 50ms)
   for slot in 0..programs {
     ledger.open(slot, limit: 99)
     ledger.wake(slot, 0s)
@@ -110,4 +110,40 @@ test "a lower limit frees the cores above it" {
   ledger.set_limit(0, 1, 1s)
   expect ledger.moves == [Move { at: 1s, donor: 0, receiver: none, cores: 2, reason: :released }]
   expect ledger.shares() == [1, 1] and ledger.free == 2
+}
+
+test "a busy worker keeps its core until it was asked and the grace period has passed" {
+  var ledger = three_and_one(0, 1000)
+  ledger.start_workers(0)
+  expect not ledger.pass_core(0, 1s)
+  ledger.ask(0, 1, 1s)
+  expect not ledger.pass_core(0, 1s + 49_999us)
+  expect ledger.pass_core(0, 1050ms) and ledger.moves[0].interrupts
+  expect not ledger.pass_core(0, 9s) and ledger.accounts[0].workers == 2
+}
+
+test "a worker that stops between jobs pays what's owed, and isn't interrupted" {
+  var ledger = three_and_one(0, 1000)
+  ledger.start_workers(0)
+  ledger.ask(0, 1, 1s)
+  ledger.stop_worker(0)
+  expect ledger.pass_core(0, 1s) and not ledger.moves[0].interrupts
+  expect ledger.accounts[0].owed == 0
+}
+
+test "asking again neither moves the deadline nor adds to what's owed by then" {
+  var ledger = three_and_one(0, 1000)
+  ledger.start_workers(0)
+  ledger.ask(0, 1, 1s)
+  ledger.ask(0, 2, 1040ms)
+  expect ledger.accounts[0].owed == 1 and ledger.accounts[0].deadline == 1050ms
+}
+
+test "a newcomer takes an idle core before a busy one" {
+  var ledger = three_and_one(200, 700)
+  _ = ledger.pass_core(0, 1s)
+  ledger.start_workers(0)
+  ledger.open(2, limit: 99)
+  ledger.wake(2, 2s)
+  expect ledger.shares() == [2, 1, 1] and not ledger.moves.any(move => move.interrupts)
 }
