@@ -64,6 +64,12 @@ pub fn Account.bid(self, cores: Int) -> Int? {
   if not @is_runnable or cores >= @limit { none } else { @gain(cores) }
 }
 
+// What it would cost to take one core from the program if it had `cores`, or none if it can't
+// spare one.
+pub fn Account.price(self, cores: Int) -> Int? {
+  if cores < 2 { none } else { @gain(cores - 1) }
+}
+
 pub type Ledger {
   pub readonly total: Size,
   pub readonly margin: Size,
