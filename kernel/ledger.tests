@@ -114,7 +114,7 @@ test "a lower limit frees the cores above it" {
 
 test "a busy worker keeps its core until it was asked and the grace period has passed" {
   var ledger = three_and_one(0, 1000)
-  ledger.start_workers(0)
+  ledger.start_workers(0, 0s)
   expect not ledger.pass_core(0, 1s)
   ledger.ask(0, 1, 1s)
   expect not ledger.pass_core(0, 1s + 49_999us)
@@ -124,16 +124,16 @@ test "a busy worker keeps its core until it was asked and the grace period has p
 
 test "a worker that stops between jobs pays what's owed, and isn't interrupted" {
   var ledger = three_and_one(0, 1000)
-  ledger.start_workers(0)
+  ledger.start_workers(0, 0s)
   ledger.ask(0, 1, 1s)
-  ledger.stop_worker(0)
+  ledger.stop_worker(0, 1s)
   expect ledger.pass_core(0, 1s) and not ledger.moves[0].interrupts
   expect ledger.accounts[0].owed == 0
 }
 
 test "asking again neither moves the deadline nor adds to what's owed by then" {
   var ledger = three_and_one(0, 1000)
-  ledger.start_workers(0)
+  ledger.start_workers(0, 0s)
   ledger.ask(0, 1, 1s)
   ledger.ask(0, 2, 1040ms)
   expect ledger.accounts[0].owed == 1 and ledger.accounts[0].deadline == 1050ms
@@ -142,7 +142,7 @@ test "asking again neither moves the deadline nor adds to what's owed by then" {
 test "a newcomer takes an idle core before a busy one" {
   var ledger = three_and_one(200, 700)
   _ = ledger.pass_core(0, 1s)
-  ledger.start_workers(0)
+  ledger.start_workers(0, 0s)
   ledger.open(2, limit: 99)
   ledger.wake(2, 2s)
   expect ledger.shares() == [2, 1, 1] and not ledger.moves.any(move => move.interrupts)

@@ -68,7 +68,7 @@ const poor: Rates = (50, 55, 56)
 
 test "busy cores are asked for, and the request is withdrawn if the estimates change back" {
   var ledger = settled([good, poor, poor], 50)
-  ledger.start_workers(0)
+  ledger.start_workers(0, 0s)
   ledger.measure(0, poor)
   ledger.measure(1, good)
   ledger.settle(1s)
