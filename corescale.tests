@@ -1,0 +1,107 @@
+// A stand-in for a program: the work that it does in a window on 1, 2, 3 or more workers.
+type Rates = [Int; 8]
+
+const linear: Rates = [100, 200, 300, 400, 500, 600, 700, 800]
+const half: Rates = [100, 150, 200, 250, 300, 350, 400, 450]
+const peaked: Rates = [100, 180, 150, 120, 90, 60, 30, 10]
+
+// Runs some windows, in which each program reaches a safe point on every worker. A program's pid is
+// its position.
+fn Allocator.run(edit self, programs: [Rates], windows: Size) {
+  for _ in 0..windows {
+    for pid in 0..programs.size {
+      for _ in 0..8 { _ = @safe_point(pid, @now) }
+    }
+
+    now = @now + @settings.window
+    for pid, rates in programs { @report(pid, rates[@workers(pid) - 1], now) }
+    @tick(now)
+  }
+}
+
+fn Allocator.workers(self, pid: Pid) -> Size { @status(pid)?.workers else 0 }
+
+fn Allocator.all_cores(self) -> List<Int> { @ledger.accounts.map(account => account.cores) }
+
+fn settled(programs: [Rates], settings: Settings = Settings {}) -> Allocator {
+  var allocator = Allocator.new(8, settings)
+  for pid in 0..programs.size { allocator.admit(pid, 8, 0s) }
+  allocator.run(programs, 20)
+  _ = allocator.take_moves()
+  allocator
+}
+
+test "a program alone grows until more cores stop helping" {
+  expect settled([linear]).all_cores() == [8]
+  allocator = settled([peaked])
+  expect allocator.all_cores() == [2] and allocator.free_cores() == 6
+  expect allocator.speedups(0) == [
+    Speedup { cores: 1, speedup: 1000 },
+    Speedup { cores: 2, speedup: 1800 },
+    Speedup { cores: 4, speedup: 1200 },
+  ]
+}
+
+test "cores end up where they gain most, and an exit frees them for the next best" {
+  var allocator = settled([linear, half, peaked])
+  expect allocator.all_cores() == [6, 1, 1]
+  allocator.exit(0, 1s)
+  expect allocator.status(0) is none and allocator.status(2)?.cores == 2
+}
+
+test "a sleeper gives up its cores, and gets them back without being measured again" {
+  var allocator = settled([linear])
+  allocator.sleep(0, 1s)
+  expect allocator.free_cores() == 8 and allocator.safe_point(0, 1s) == 0
+  allocator.wake(0, 2s)
+  expect allocator.safe_point(0, 2s) == 8
+}
+
+// Program 0 has seven busy workers, and at 1010 ms is asked to release one of them for program 1.
+fn with_request() -> Allocator {
+  var allocator = settled([half])
+  allocator.admit(1, 8, 1s)
+  allocator.report(1, 0, 1s)
+  _ = allocator.safe_point(1, 1s)
+  allocator.report(1, 100, 1010ms)
+  allocator.tick(1010ms)
+  _ = allocator.take_moves()
+  allocator
+}
+
+test "a program shrinks at its safe point, and the receiver grows at its own" {
+  var allocator = with_request()
+  expect allocator.status(0)?.request == Request { workers: 1, deadline: 1060ms }
+  expect allocator.safe_point(0, 1015ms) == 6 and allocator.safe_point(0, 1016ms) == 6
+  reason = Reason.trade(Trade { gain: 1000, loss: 500 })
+  expect allocator.take_moves() == [Move { at: 1015ms, donor: 0, receiver: 1, cores: 1, reason }]
+  expect allocator.all_cores() == [6, 2] and allocator.workers(1) == 1
+  expect allocator.safe_point(1, 1020ms) == 2
+}
+
+test "a program that reaches no safe point loses its worker when the grace period ends" {
+  var allocator = with_request()
+  allocator.tick(1059ms)
+  expect allocator.workers(0) == 7 and allocator.next_tick == 1060ms
+  allocator.tick(1060ms)
+  expect allocator.workers(0) == 6 and allocator.take_moves().map(it => it.interrupts) == [true]
+}
+
+test "a worker stays if the move has stopped being worth it by the safe point" {
+  var allocator = with_request()
+  allocator.report(0, 0, 1010ms)
+  allocator.report(0, 2000, 1020ms)
+  expect allocator.safe_point(0, 1020ms) == 7 and allocator.take_moves() == []
+  expect allocator.status(0)?.request is none
+}
+
+test "a bad call fails, and changes nothing" {
+  var allocator = settled([linear])
+  before = copy allocator
+  expect allocator.admit(0, 8, 5s) fails :already_admitted(0)
+  expect allocator.safe_point(7, 5s) fails :unknown_program(7)
+  expect allocator.exit(0, 1ms) fails :clock_went_back
+  expect allocator.admit(1, 8, 1ms) fails :clock_went_back
+  expect allocator.now == before.now and allocator.slots == before.slots
+  expect allocator.status(0) == before.status(0)
+}
