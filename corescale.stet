@@ -7,15 +7,16 @@
 pub module
 
 import ./kernel/ledger { Ledger }
-import ./kernel/meter { Meter }
 import ./kernel/plan
-import ./kernel/speedup { Table }
+import ./kernel/speedup
+import ./kernel/study { Study }
 
 pub type Pid = ledger.Pid
 pub type Limit = ledger.Limit
 pub type Move = ledger.Move
 pub type Reason = ledger.Reason
 pub type Trade = ledger.Trade
+pub type Trial = ledger.Trial
 pub type Speedup = speedup.Speedup
 
 pub type Cores = Int where 1 <= it <= 1 << 56
@@ -27,6 +28,10 @@ pub data Settings {
   grace: Duration where it >= 0s = 50ms,
   // The shortest time over which progress is measured, and the time between ticks.
   window: Duration where it > 0s = 10ms,
+  // How long each program runs between its trials. With none, there are no trials.
+  trial_interval: Duration? = 500ms,
+  // How long a trial may go on after a grace period, if it hasn't produced a measurement.
+  trial_timeout: Duration = 100ms,
 }
 
 // A call that fails changes nothing.
@@ -48,13 +53,14 @@ pub data Status {
   // The cores that have a worker. The rest wait for the program's next safe point.
   workers: Size,
   request: Request?,
+  // The count that's being tried, if the program is on trial.
+  trial: Size?,
 }
 
 // The program is asked to release this many workers, and will lose them at the deadline.
 pub data Request { workers: Size, deadline: Duration }
 
-// What has been learned about one program.
-type Study { meter: Meter, table: Table = Table.new() }
+type OpenTrial { pid: Pid, ends: Duration }
 
 // Every time is a Duration since the machine started.
 pub type Allocator {
@@ -63,10 +69,12 @@ pub type Allocator {
   // A program's slot is its position in the ledger's accounts, and in `studies`.
   slots: Map<Pid, Size> = Map(),
   studies: List<Study> = [],
+  // There's one trial at a time, since two could each be waiting for the other's cores.
+  trial: OpenTrial? = none,
   now: Duration = 0s,
   // When the host should next call `tick`. Any call but `report` may bring it forward.
   pub readonly next_tick: Duration = 0s,
-  // Scratch space for planning, kept so that a tick needn't allocate.
+  // The cores that each slot should have, by the latest plan.
   shares: List<Int> = [],
 }
 
@@ -81,7 +89,7 @@ pub fn Allocator.admit(edit self, pid: Pid, limit: Limit, now: Duration) fails P
   @set_clock(now)
   slot = @studies.size
   @slots[pid] = slot
-  @studies.push(Study { meter: Meter.new(now) })
+  @studies.push(Study.new(now))
   @ledger.open(pid, limit)
   @ledger.wake(slot, now)
   @rebalance()
@@ -90,6 +98,7 @@ pub fn Allocator.admit(edit self, pid: Pid, limit: Limit, now: Duration) fails P
 // Removes a program, and shares out its cores.
 pub fn Allocator.exit(edit self, pid: Pid, now: Duration) fails Problem {
   slot = @begin(pid, now)
+  @end_trial(slot)
   @ledger.sleep(slot, now)
   @ledger.close(slot)
   _ = @studies.swap_remove(slot)
@@ -101,7 +110,9 @@ pub fn Allocator.exit(edit self, pid: Pid, now: Duration) fails Problem {
 // Says that a program has stopped all of its workers to wait for something. It gives up its cores,
 // and keeps its speedup table.
 pub fn Allocator.sleep(edit self, pid: Pid, now: Duration) fails Problem {
-  @ledger.sleep(@begin(pid, now), now)
+  slot = @begin(pid, now)
+  @end_trial(slot)
+  @ledger.sleep(slot, now)
   @rebalance()
 }
 
@@ -129,6 +140,7 @@ pub fn Allocator.report(edit self, pid: Pid, work: Size, now: Duration) fails Pr
   rate = study.meter.add(work, now, steady_since, @settings.window) else return
   if workers > 0 and study.table.record(workers, rate) {
     @ledger.set_curve(slot, study.table.curve())
+    if @ledger.accounts[slot].trial == workers { @end_trial(slot) }
   }
 }
 
@@ -146,10 +158,13 @@ pub fn Allocator.safe_point(edit self, pid: Pid, now: Duration) -> Size fails Pr
   @ledger.accounts[slot].workers
 }
 
-// Acts on the latest measurements, and takes the workers whose grace period has ended.
+// Acts on the latest measurements, starts a trial if one is due, and takes the workers whose grace
+// period has ended.
 pub fn Allocator.tick(edit self, now: Duration) fails Problem {
   @set_clock(now)
+  if @trial is some(trial) and now >= trial.ends { @end_trial(@slots[trial.pid]) }
   plan.rebalance(edit @ledger, edit @shares, now)
+  if @trial is none and @due_for_trial() is some(slot) { @start_trial(slot) }
   for slot in 0..@studies.size {
     while @ledger.accounts[slot].is_overdue(now) {
       if not @ledger.pass_core(slot, now) { @ledger.ask(slot, 0, now) }
@@ -173,6 +188,7 @@ pub fn Allocator.status(self, pid: Pid) -> Status? {
     cores: account.cores,
     workers: account.workers,
     request: if account.owed > 0 { request } else { none },
+    trial: account.trial,
   }
 }
 
@@ -191,6 +207,39 @@ fn Allocator.begin(edit self, pid: Pid, now: Duration) -> Size {
 fn Allocator.set_clock(edit self, now: Duration) {
   if now < @now { fail Problem.clock_went_back }
   @now = now
+}
+
+// Of the programs that are running, the one that has gone longest without a trial is next.
+fn Allocator.due_for_trial(self) -> Size? {
+  var due: Size? = none, oldest = @now - (try @settings.trial_interval) + 1us
+  for slot, study in @studies {
+    is_running = @ledger.accounts[slot].workers > 0
+    if study.tried_at < oldest and is_running and study.table.has_baseline() {
+      (due, oldest) = (slot, study.tried_at)
+    }
+  }
+
+  due
+}
+
+// The step is from the program's planned share, and not from the cores that it holds. The last
+// trial may have borrowed some of those, and this one would then only win them back.
+fn Allocator.start_trial(edit self, slot: Size) {
+  most = min(@ledger.accounts[slot].limit, @ledger.total)
+  @studies[slot].tried_at = @now
+  cores = @studies[slot].next_trial(@shares[slot], most) else return
+  ends = @now + @settings.grace + @settings.trial_timeout
+  @trial = OpenTrial { pid: @ledger.accounts[slot].pid, ends }
+  @ledger.set_trial(slot, cores)
+  @rebalance()
+}
+
+// Ends a program's trial, if it's on one.
+fn Allocator.end_trial(edit self, slot: Size) {
+  if @ledger.accounts[slot].trial is none { return }
+  @ledger.set_trial(slot, none)
+  @studies[slot].tried_at = @now
+  @trial = none
 }
 
 fn Allocator.rebalance(edit self) {

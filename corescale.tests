@@ -5,6 +5,8 @@ const linear: Rates = [100, 200, 300, 400, 500, 600, 700, 800]
 const half: Rates = [100, 150, 200, 250, 300, 350, 400, 450]
 const peaked: Rates = [100, 180, 150, 120, 90, 60, 30, 10]
 
+const no_trials = Settings { trial_interval: none }
+
 // Runs some windows, in which each program reaches a safe point on every worker. A program's pid is
 // its position.
 fn Allocator.run(edit self, programs: [Rates], windows: Size) {
@@ -59,7 +61,7 @@ test "a sleeper gives up its cores, and gets them back without being measured ag
 
 // Program 0 has seven busy workers, and at 1010 ms is asked to release one of them for program 1.
 fn with_request() -> Allocator {
-  var allocator = settled([half])
+  var allocator = settled([half], no_trials)
   allocator.admit(1, 8, 1s)
   allocator.report(1, 0, 1s)
   _ = allocator.safe_point(1, 1s)
@@ -104,4 +106,37 @@ test "a bad call fails, and changes nothing" {
   expect allocator.admit(1, 8, 1ms) fails :clock_went_back
   expect allocator.now == before.now and allocator.slots == before.slots
   expect allocator.status(0) == before.status(0)
+}
+
+test "a trial finds that a program has begun to scale, which its own cores never show" {
+  var allocator = settled([half, peaked])
+  expect allocator.all_cores() == [6, 2]
+  improved: Rates = [100, 180, 260, 340, 420, 500, 580, 660]
+  var untried = settled([half, peaked], no_trials)
+  untried.run([half, improved], 1000)
+  expect untried.all_cores() == [6, 2]
+  allocator.run([half, improved], 1000)
+  expect allocator.all_cores() == [1, 7]
+}
+
+test "a trial is marked while it lasts, and the cores come back by the margin" {
+  var allocator = settled([linear, half])
+  allocator.run([linear, half], 30)
+  expect allocator.status(0)?.trial == 8 and allocator.take_moves() == []
+
+  // The other program's last core is out of reach, so that trial times out, and the next begins.
+  allocator.run([linear, half], 15)
+  expect allocator.status(0)?.trial is none and allocator.status(1)?.trial == 2
+  allocator.run([linear, half], 5)
+  expect allocator.status(1)?.trial is none
+  expect allocator.take_moves().map(move => (move.receiver, move.reason))
+    == [(1, :trial(Trial { pid: 1, cores: 2 })), (0, :trade(Trade { gain: 1000, loss: 500 }))]
+}
+
+test "a trial ends if its program sleeps or exits" {
+  var allocator = settled([linear, half])
+  allocator.run([linear, half], 30)
+  if each(true, false) { allocator.sleep(0, 501ms) } else { allocator.exit(0, 501ms) }
+  allocator.tick(510ms)
+  expect allocator.status(0)?.trial is none and allocator.status(1)?.trial is not none
 }

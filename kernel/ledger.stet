@@ -18,8 +18,14 @@ pub type Reason =
   | spare(Int)
   // The receiver's gain exceeded the donor's loss by more than the margin. The pool gains nothing.
   | trade(Trade)
+  // The move brought the program that's on trial nearer to the count that's being tried.
+  | trial(Trial)
 
 pub data Trade { gain: Int, loss: Int }
+pub data Trial { pid: Pid, cores: Size }
+
+// Outweighs any gain and any margin.
+const overriding = 1 << 60
 
 // A donor or a receiver that's none is the pool of free cores.
 pub data Move {
@@ -47,6 +53,8 @@ pub data Account {
   deadline: Duration = 0s,
   limit: Limit,
   curve: Curve = Curve.new(),
+  // The count that's being tried. The program is held to it, whatever the estimates say.
+  trial: Size? = none,
 }
 
 pub fn Account.is_waiting(self) -> Bool { @is_runnable and @cores == 0 }
@@ -63,13 +71,17 @@ pub fn Account.loss(self) -> Gain { @gain(@cores - 1) }
 
 // How badly the program would want one more core if it had `cores`, or none if it can't take one.
 pub fn Account.bid(self, cores: Int) -> Int? {
-  if not @is_runnable or cores >= @limit { none } else { @gain(cores) }
+  if not @is_runnable or cores >= @limit { return none }
+  tried = @trial else return @gain(cores)
+  if cores < tried { overriding } else { none }
 }
 
 // What it would cost to take one core from the program if it had `cores`, or none if it can't
 // spare one.
 pub fn Account.price(self, cores: Int) -> Int? {
-  if cores < 2 { none } else { @gain(cores - 1) }
+  if cores < 2 { return none }
+  tried = @trial else return @gain(cores - 1)
+  if cores > tried { -overriding } else { none }
 }
 
 pub type Ledger {
@@ -198,6 +210,10 @@ fn Ledger.longest_waiting(self) -> Size? {
 
 pub fn Ledger.set_curve(edit self, slot: Size, curve: Curve) { @accounts[slot].curve = curve }
 
+// Marks the start of a trial, or with none, its end. The cores stay where the trial left them,
+// until the margin says otherwise.
+pub fn Ledger.set_trial(edit self, slot: Size, cores: Size?) { @accounts[slot].trial = cores }
+
 // Frees any cores above the limit. The program has already stopped the workers that were on them.
 pub fn Ledger.set_limit(edit self, slot: Size, limit: Limit, now: Duration) {
   edit account = @accounts[slot]
@@ -230,7 +246,7 @@ pub fn Ledger.grant_spare(edit self, now: Duration) -> Bool {
   if @free == 0 { return false }
   slot = @highest_bidder(none) else return false
   edit receiver = @accounts[slot]
-  reason = Reason.spare(receiver.gain(receiver.cores))
+  reason = receiver.trial_of_more() else Reason.spare(receiver.gain(receiver.cores))
   receiver.cores += 1
   @free -= 1
   @moves.push(Move { at: now, donor: none, receiver: receiver.pid, cores: 1, reason })
@@ -267,9 +283,21 @@ pub fn Ledger.pass_core(edit self, donor: Size, now: Duration) -> Bool {
 }
 
 fn Ledger.reason_to_pass(self, donor: Size, receiver: Size?) -> Reason? {
+  if @accounts[donor].trial_of_fewer() is some(reason) { return reason }
+  if receiver is some(slot) and @accounts[slot].trial_of_more() is some(reason) { return reason }
   loss = @accounts[donor].loss()
   gain: Int = if receiver is some(slot) { @accounts[slot].gain(@accounts[slot].cores) } else { 0 }
   if gain - loss > @margin { :trade(Trade { gain, loss }) } else { none }
+}
+
+fn Account.trial_of_more(self) -> Reason? {
+  cores = try @trial
+  if @cores < cores { :trial(Trial { pid: @pid, cores }) } else { none }
+}
+
+fn Account.trial_of_fewer(self) -> Reason? {
+  cores = try @trial
+  if @cores > cores { :trial(Trial { pid: @pid, cores }) } else { none }
 }
 
 // Asks a program to release some workers, or withdraws the request if `count` is 0. A request

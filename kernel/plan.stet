@@ -2,7 +2,7 @@
 import ./ledger { Account, Ledger }
 
 // Grants the spare cores, and then gets the programs that have too many to give some up. Idle cores
-// move at once, and busy ones are asked for. `shares` is scratch space.
+// move at once, and busy ones are asked for. It leaves the plan in `shares`.
 pub fn rebalance(edit ledger: Ledger, edit shares: List<Int>, now: Duration) {
   while ledger.grant_spare(now) {}
 
