@@ -21,7 +21,12 @@ pub type Speedup = speedup.Speedup
 
 pub type Cores = Int where 1 <= it <= 1 << 56
 
+// An equal split is there to compare against. It has the same safe points and grace period, but
+// measures nothing, and has no margin and no trials.
+pub type Policy = measured | equal_split
+
 pub data Settings {
+  policy: Policy = :measured,
   // How far a receiver's gain must exceed a donor's loss, in thousandths of one core's speed.
   margin: Size = 50,
   // How long a program has to release a worker that it was asked for.
@@ -79,7 +84,8 @@ pub type Allocator {
 }
 
 pub fn Allocator.new(cores: Cores, settings: Settings = Settings {}) -> Allocator {
-  Allocator { settings, ledger: Ledger.new(cores, settings.margin, settings.grace) }
+  margin: Size = if settings.policy is :equal_split { 0 } else { settings.margin }
+  Allocator { settings, ledger: Ledger.new(cores, margin, settings.grace) }
 }
 
 // Adds a runnable program that can use up to `limit` cores. It starts its first worker by calling
@@ -91,6 +97,7 @@ pub fn Allocator.admit(edit self, pid: Pid, limit: Limit, now: Duration) fails P
   @slots[pid] = slot
   @studies.push(Study.new(now))
   @ledger.open(pid, limit)
+  if @settings.policy is :equal_split { @ledger.set_estimate(slot, :equal_split(@ledger.total)) }
   @ledger.wake(slot, now)
   @rebalance()
 }
@@ -134,12 +141,13 @@ pub fn Allocator.set_limit(edit self, pid: Pid, limit: Limit, now: Duration) fai
 // Reports the useful work that a program has done since its last report, in any unit of its own.
 pub fn Allocator.report(edit self, pid: Pid, work: Size, now: Duration) fails Problem {
   slot = @begin(pid, now)
+  if @settings.policy is :equal_split { return }
   workers = @ledger.accounts[slot].workers
   steady_since = @ledger.accounts[slot].steady_since
   edit study = @studies[slot]
   rate = study.meter.add(work, now, steady_since, @settings.window) else return
   if workers > 0 and study.table.record(workers, rate) {
-    @ledger.set_curve(slot, study.table.curve())
+    @ledger.set_estimate(slot, :measured(study.table.curve()))
     if @ledger.accounts[slot].trial == workers { @end_trial(slot) }
   }
 }

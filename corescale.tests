@@ -140,3 +140,24 @@ test "a trial ends if its program sleeps or exits" {
   allocator.tick(510ms)
   expect allocator.status(0)?.trial is none and allocator.status(1)?.trial is not none
 }
+
+type FewCores = Int where 1 <= it <= 24
+
+test "an equal split is even, and what one program can't use goes to the others" (
+  total: FewCores,
+  limits: List<FewCores>,
+) {
+  var allocator = Allocator.new(total, Settings { policy: :equal_split })
+  for pid, limit in limits {
+    allocator.admit(pid, limit, 0s)
+    _ = allocator.safe_point(pid, 0s)
+  }
+
+  // A request can't grow, so the second grace period is for what later arrivals needed.
+  for now in [50ms, 60ms, 110ms] { allocator.tick(now) }
+  cores = allocator.all_cores()
+  expect cores.sum() == min(total, limits.sum())
+  for pid, limit in limits {
+    expect cores[pid] == limit or (cores[pid] < limit and cores.all(it => it <= cores[pid] + 1))
+  }
+}

@@ -38,6 +38,10 @@ pub data Move {
   interrupts: Bool = false,
 }
 
+// How a program's gains are estimated. For an equal split, its gain is the number of the machine's
+// cores that it lacks, so the program with the fewest always gains most.
+pub type Estimate = measured(Curve) | equal_split(Size)
+
 pub data Account {
   pid: Pid,
   is_runnable: Bool = false,
@@ -52,7 +56,7 @@ pub data Account {
   owed: Size = 0,
   deadline: Duration = 0s,
   limit: Limit,
-  curve: Curve = Curve.new(),
+  estimate: Estimate = :measured(Curve.new()),
   // The count that's being tried. The program is held to it, whatever the estimates say.
   trial: Size? = none,
 }
@@ -64,7 +68,12 @@ pub fn Account.has_idle_core(self) -> Bool { @workers < @cores }
 pub fn Account.is_overdue(self, now: Duration) -> Bool { @owed > 0 and now >= @deadline }
 
 // What the program would gain from one more core, if it had `cores`.
-pub fn Account.gain(self, cores: Int) -> Gain { @curve.gain(cores) }
+pub fn Account.gain(self, cores: Size) -> Gain {
+  match @estimate {
+    :measured(curve) => curve.gain(cores)
+    :equal_split(total) => total - cores
+  }
+}
 
 // What the program would lose with its last core.
 pub fn Account.loss(self) -> Gain { @gain(@cores - 1) }
@@ -208,7 +217,9 @@ fn Ledger.longest_waiting(self) -> Size? {
   best
 }
 
-pub fn Ledger.set_curve(edit self, slot: Size, curve: Curve) { @accounts[slot].curve = curve }
+pub fn Ledger.set_estimate(edit self, slot: Size, estimate: Estimate) {
+  @accounts[slot].estimate = estimate
+}
 
 // Marks the start of a trial, or with none, its end. The cores stay where the trial left them,
 // until the margin says otherwise.

@@ -35,12 +35,12 @@ test "with nobody waiting, a sleeper's cores are free" {
   expect ledger.shares() == [1] and ledger.free == 1 and ledger.accounts[0].pid == 1
 }
 
-// A curve on which every core gains the same.
-fn line(gain: Int) -> Curve {
+// An estimate by which every core gains the same.
+fn line(gain: Int) -> Estimate {
   var table = Table.new()
   _ = table.record(1, 1000.0)
   _ = table.record(6, 1000.0 + 5.0 * F64(gain))
-  table.curve()
+  :measured(table.curve())
 }
 
 fn Ledger.grant_spares(edit self) {
@@ -50,17 +50,17 @@ fn Ledger.grant_spares(edit self) {
 // The first program has three of the four cores, and the second has one.
 fn three_and_one(first_gain: Int, second_gain: Int) -> Ledger {
   var ledger = machine(4, 2)
-  ledger.set_curve(0, line(1000))
+  ledger.set_estimate(0, line(1000))
   ledger.grant_spares()
-  ledger.set_curve(0, line(first_gain))
-  ledger.set_curve(1, line(second_gain))
+  ledger.set_estimate(0, line(first_gain))
+  ledger.set_estimate(1, line(second_gain))
   _ = ledger.take_moves()
   ledger
 }
 
 test "spare cores go to the highest gain, up to its limit, and never to no gain" {
   var ledger = machine(10, 3)
-  for slot, gain in [10, 900, 0] { ledger.set_curve(slot, line(gain)) }
+  for slot, gain in [10, 900, 0] { ledger.set_estimate(slot, line(gain)) }
   ledger.set_limit(0, 2, 0s)
   ledger.set_limit(1, 4, 0s)
   expect ledger.grant_spare(0s) and ledger.shares() == [1, 2, 1]
@@ -70,7 +70,7 @@ test "spare cores go to the highest gain, up to its limit, and never to no gain"
 
 test "programs that gain the same share the spare cores" {
   var ledger = machine(6, 2)
-  for slot in 0..2 { ledger.set_curve(slot, line(500)) }
+  for slot in 0..2 { ledger.set_estimate(slot, line(500)) }
   ledger.grant_spares()
   expect ledger.shares() == [3, 3]
 }

@@ -10,7 +10,7 @@ fn Ledger.measure(edit self, slot: Size, rates: Rates) {
     _ = table.record(cores, F64(rate))
   }
 
-  @set_curve(slot, table.curve())
+  @set_estimate(slot, :measured(table.curve()))
 }
 
 fn Ledger.settle(edit self, now: Duration) {
