@@ -55,12 +55,37 @@ pub fn run(machine: Machine, programs: [Program]) -> Run fails TooLong {
   Run { cores: machine.cores, outcomes: take kernel.outcomes, moves: take kernel.moves }
 }
 
+// When the last program finished.
+pub fn Run.finished(self) -> Duration { @outcomes.map(outcome => outcome.finished).max() else 0s }
+
+pub fn Run.mean_turnaround(self) -> Duration {
+  if @outcomes.is_empty() { return 0s }
+  var total: i128 = 0
+  for outcome in @outcomes { total += outcome.turnaround().micros() }
+  Int(total / @outcomes.size) * 1us
+}
+
 // The time from the program's arrival to its finish.
 pub fn Outcome.turnaround(self) -> Duration { @finished - @arrived }
 
 pub fn Outcome.cores_at(self, time: Duration) -> Size {
   changes = @allocation.partition_point(share => share.from <= time)
   if changes == 0 { 0 } else { @allocation[changes - 1].cores }
+}
+
+// The mean number of cores that the program had between two times.
+pub fn Outcome.mean_cores(self, from: Duration, to: Duration) -> F64 {
+  require from <= to
+
+  var cores = @cores_at(from), at = from, total = 0.0
+  if from == to { return F64(cores) }
+  for share in @allocation[@allocation.partition_point(share => share.from <= from)..] {
+    if share.from >= to { break }
+    total += F64(cores) * F64((share.from - at).micros())
+    (cores, at) = (share.cores, share.from)
+  }
+
+  (total + F64(cores) * F64((to - at).micros())) / F64((to - from).micros())
 }
 
 // Only the last change at each instant is kept.
