@@ -161,3 +161,9 @@ test "an equal split is even, and what one program can't use goes to the others"
     expect cores[pid] == limit or (cores[pid] < limit and cores.all(it => it <= cores[pid] + 1))
   }
 }
+
+test "a program that stops scaling loses its cores within a few windows" {
+  var allocator = settled([linear, half], no_trials)
+  allocator.run([peaked, half], 12)
+  expect allocator.all_cores()[1] >= 6
+}

@@ -21,6 +21,8 @@ pub type Table {
   points: [Point; capacity] = [Point {}; capacity],
   size: Int where 0 <= it <= capacity = 0,
   serial: Int = 0,
+  // The last measurement was far from what the table said, and was set aside.
+  has_doubt: Bool = false,
 }
 
 pub fn Table.new() -> Table { Table {} }
@@ -29,13 +31,22 @@ pub fn Table.has_baseline(self) -> Bool { @size > 0 }
 
 // Stores a measurement, or returns false if it's of no use. That's so of any before the baseline,
 // and of a baseline of zero, which nothing could be compared with.
+//
+// One that's far from the table's may be a fluke, so it's set aside too. A second in a row means
+// that the program has changed, and then the table starts again from its baseline.
 pub fn Table.record(edit self, cores: Size, rate: F64) -> Bool {
   require cores >= 1, rate >= 0.0
   claim never allocates
 
   if (if cores == 1 { rate == 0.0 } else { not @has_baseline() }) { return false }
+  if @find(cores) is some(at) and is_surprise(@points[at].rate, rate) {
+    if not replace(edit @has_doubt, true) { return false }
+    @size = if cores == 1 { 0 } else { 1 }
+  }
+
+  @has_doubt = false
   @serial += 1
-  if @points[..@size].find_where(point => point.cores == cores) is some(at) {
+  if @find(cores) is some(at) {
     // Averaging damps the noise, and halves an old error with each measurement.
     @points[at] = Point { cores, rate: (@points[at].rate + rate) / 2.0, serial: @serial }
   } else {
@@ -44,6 +55,14 @@ pub fn Table.record(edit self, cores: Size, rate: F64) -> Bool {
   }
 
   true
+}
+
+fn is_surprise(known: F64, measured: F64) -> Bool {
+  min(known, measured) < 0.75 * max(known, measured)
+}
+
+fn Table.find(self, cores: Size) -> Int? {
+  @points[..@size].find_where(point => point.cores == cores)
 }
 
 fn Table.insert(edit self, point: Point) {

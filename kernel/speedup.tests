@@ -70,3 +70,15 @@ test "the curve is the envelope, and its gains never rise" (measured: List<(FewC
     if plain_gain(table, cores) is some(gain) { expect curve.gain(cores) == gain }
   }
 }
+
+test "one surprise is set aside, and two in a row clear all but the baseline" {
+  var table = table_of([(1, 100.0), (2, 200.0), (4, 400.0)])
+  expect not table.record(4, 130.0) and table.record(4, 400.0)
+  expect not table.record(4, 130.0) and gains(table, 3) == [1000, 1000, 1000]
+  expect table.record(4, 130.0) and gains(table, 3) == [100, 100, 100]
+}
+
+test "a baseline that has changed clears the whole table" {
+  table = table_of([(1, 100.0), (2, 150.0), (1, 10.0), (1, 10.0)])
+  expect table.speedups() == [Speedup { cores: 1, speedup: 1000 }]
+}
