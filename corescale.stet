@@ -146,10 +146,11 @@ pub fn Allocator.report(edit self, pid: Pid, work: Size, now: Duration) fails Pr
   steady_since = @ledger.accounts[slot].steady_since
   edit study = @studies[slot]
   rate = study.meter.add(work, now, steady_since, @settings.window) else return
-  if workers > 0 and study.table.record(workers, rate) {
-    @ledger.set_estimate(slot, :measured(study.table.curve()))
-    if @ledger.accounts[slot].trial == workers { @end_trial(slot) }
-  }
+  if workers == 0 or not study.table.record(workers, rate) { return }
+  ends_trial = @ledger.accounts[slot].trial == workers
+  if ends_trial { study.table.forget_slower_beyond(workers) }
+  @ledger.set_estimate(slot, :measured(study.table.curve()))
+  if ends_trial { @end_trial(slot) }
 }
 
 // Says that one of a program's workers is between jobs, or that it has none yet. Returns how many

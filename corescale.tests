@@ -167,3 +167,11 @@ test "a program that stops scaling loses its cores within a few windows" {
   allocator.run([peaked, half], 12)
   expect allocator.all_cores()[1] >= 6
 }
+
+test "a program that stalled for a moment is back to full speed after one trial" {
+  var allocator = settled([linear])
+  allocator.run([[0; 8]], 3)
+  expect allocator.all_cores() == [1]
+  allocator.run([linear], 40)
+  expect allocator.all_cores() == [8]
+}

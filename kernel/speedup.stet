@@ -87,6 +87,22 @@ fn Table.forget_oldest(edit self) {
   @size -= 1
 }
 
+// Forgets the points that have more cores than this one and are slower. Nothing else would send the
+// program back to such a count, so a point that was measured during a stall would stay for good.
+pub fn Table.forget_slower_beyond(edit self, cores: Size) {
+  claim never allocates
+
+  from = @find(cores) else return
+  var kept = from + 1
+  for at in from + 1..@size {
+    if @points[at].rate < @points[from].rate { continue }
+    @points[kept] = @points[at]
+    kept += 1
+  }
+
+  @size = kept
+}
+
 pub fn Table.speedups(self) -> List<Speedup> {
   @points[..@size].map(point => Speedup { cores: point.cores, speedup: @in_units(point.rate) })
 }
