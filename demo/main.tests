@@ -1,0 +1,21 @@
+import simulation { Run }
+import system { FakeEnv, FakeLog, FakeStdout }
+
+fn Run.cores_at(self, time: Duration) -> List<Int> { @outcomes.map(it => it.cores_at(time)) }
+
+test "the build gets most of the machine, and the mean time beats an equal split" {
+  result = comparison.compare(Machine { cores: 32 }, programs())
+  expect result.equal_split.cores_at(1500ms).sorted() == [10, 11, 11]
+  expect result.measured.outcomes[0].mean_cores(500ms, 2s) > 24.0
+  expect result.measured.mean_turnaround() < result.equal_split.mean_turnaround() * 85 / 100
+}
+
+test "the demo prints its three parts, or refuses a bad count" {
+  (arg, code) = each(("8", 0), ("0", 2), ("many", 2))
+  var stdout = FakeStdout.new()
+  env = FakeEnv { arguments: [arg] }
+  expect (with Console = edit stdout, Log = FakeLog.new(), Env = env { main() }) == code
+  text = stdout.out.utf8_lossy()
+  expect ["all done", "a full bar is all 8", "indexer  1: 1.0"].all(it => text.contains(it))
+    == (code == 0)
+}
