@@ -133,9 +133,13 @@ pub fn Allocator.wake(edit self, pid: Pid, now: Duration) fails Problem {
 // stopped the extra ones.
 pub fn Allocator.set_limit(edit self, pid: Pid, limit: Limit, now: Duration) fails Problem {
   slot = @begin(pid, now)
-  if limit == @ledger.accounts[slot].limit { return }
+  cores = @ledger.accounts[slot].cores
+  was = @ledger.accounts[slot].limit
   @ledger.set_limit(slot, limit, now)
-  @rebalance()
+
+  // A program may call this after every job, so only plan again if the limit frees a core, or was
+  // holding the program back.
+  if limit < cores or (cores == was and limit > was) { @rebalance() }
 }
 
 // Reports the useful work that a program has done since its last report, in any unit of its own.
