@@ -7,7 +7,7 @@
 pub module
 
 import ./kernel/ledger { Ledger }
-import ./kernel/plan
+import ./kernel/plan { Plan }
 import ./kernel/speedup
 import ./kernel/study { Study }
 
@@ -71,6 +71,7 @@ type OpenTrial { pid: Pid, ends: Duration }
 pub type Allocator {
   settings: Settings,
   ledger: Ledger,
+  plan: Plan = Plan.new(),
   // A program's slot is its position in the ledger's accounts, and in `studies`.
   slots: Map<Pid, Size> = Map(),
   studies: List<Study> = [],
@@ -79,8 +80,6 @@ pub type Allocator {
   now: Duration = 0s,
   // When the host should next call `tick`. Any call but `report` may bring it forward.
   pub readonly next_tick: Duration = 0s,
-  // The cores that each slot should have, by the latest plan.
-  shares: List<Int> = [],
 }
 
 pub fn Allocator.new(cores: Cores, settings: Settings = Settings {}) -> Allocator {
@@ -176,7 +175,7 @@ pub fn Allocator.safe_point(edit self, pid: Pid, now: Duration) -> Size fails Pr
 pub fn Allocator.tick(edit self, now: Duration) fails Problem {
   @set_clock(now)
   if @trial is some(trial) and now >= trial.ends { @end_trial(@slots[trial.pid]) }
-  plan.rebalance(edit @ledger, edit @shares, now)
+  @plan.rebalance(edit @ledger, now)
   if @trial is none and @due_for_trial() is some(slot) { @start_trial(slot) }
   for slot in 0..@studies.size {
     while @ledger.accounts[slot].is_overdue(now) {
@@ -240,7 +239,7 @@ fn Allocator.due_for_trial(self) -> Size? {
 fn Allocator.start_trial(edit self, slot: Size) {
   most = min(@ledger.accounts[slot].limit, @ledger.total)
   @studies[slot].tried_at = @now
-  cores = @studies[slot].next_trial(@shares[slot], most) else return
+  cores = @studies[slot].next_trial(@plan.shares[slot], most) else return
   ends = @now + @settings.grace + @settings.trial_timeout
   @trial = OpenTrial { pid: @ledger.accounts[slot].pid, ends }
   @ledger.set_trial(slot, cores)
@@ -256,7 +255,7 @@ fn Allocator.end_trial(edit self, slot: Size) {
 }
 
 fn Allocator.rebalance(edit self) {
-  plan.rebalance(edit @ledger, edit @shares, @now)
+  @plan.rebalance(edit @ledger, @now)
   @tick_by_deadlines()
 }
 

@@ -116,8 +116,8 @@ type Kernel {
   processes: List<Process>,
   outcomes: List<Outcome>,
   rng: random.Rng,
-  // The programs that are runnable.
-  awake: Set<Pid> = Set(),
+  // The programs that have a core.
+  running: Set<Pid> = Set(),
   events: Heap<Event> = Heap(),
   moves: List<Move> = [],
   now: Duration = 0s,
@@ -154,7 +154,7 @@ fn Kernel.run_to_end(edit self) {
       @events.pop(is_earlier)
     } else if event.at > end_of_time {
       fail TooLong {}
-    } else if @allocator.next_tick < event.at and @awake.size > 0 {
+    } else if @allocator.next_tick < event.at and @running.size > 0 {
       @now = max(@now, @allocator.next_tick)
       @tick()
     } else {
@@ -182,7 +182,7 @@ fn Kernel.schedule_job_end(edit self, pid: Pid) {
 }
 
 fn Kernel.tick(edit self) {
-  for pid in @awake.keys() { @report(pid) }
+  for pid in @running.keys() { @report(pid) }
   @allocator.tick(@now)
 }
 
@@ -203,7 +203,6 @@ fn Kernel.limit(self, pid: Pid) -> Int {
 }
 
 fn Kernel.wake(edit self, pid: Pid) {
-  @awake.add(pid)
   if @processes[pid].phase == 0 {
     @allocator.admit(pid, @limit(pid), @now)
   } else {
@@ -245,7 +244,7 @@ fn Kernel.end_phase(edit self, pid: Pid) {
     @allocator.set_limit(pid, @limit(pid), @now)
     @reach_safe_point(pid)
   } else {
-    _ = @awake.swap_remove(pid)
+    _ = @running.swap_remove(pid)
     @allocator.sleep(pid, @now)
     @schedule(pid, :wakes, @now + phase.wait)
   }
@@ -254,7 +253,7 @@ fn Kernel.end_phase(edit self, pid: Pid) {
 fn Kernel.exit(edit self, pid: Pid) {
   @outcomes[pid].finished = @now
   @outcomes[pid].speedups = @allocator.speedups(pid) else panic("it hasn't exited yet")
-  _ = @awake.swap_remove(pid)
+  _ = @running.swap_remove(pid)
   @allocator.exit(pid, @now)
 }
 
@@ -267,7 +266,10 @@ fn Kernel.carry_out_moves(edit self) {
 
     if move.receiver is some(pid) {
       @outcomes[pid].add_cores(move.cores, @now)
-      if move.reason is :first_core { @schedule(pid, :starts_workers, @now) }
+      if move.reason is :first_core {
+        @running.add(pid)
+        @schedule(pid, :starts_workers, @now)
+      }
     }
 
     @moves.push(move)

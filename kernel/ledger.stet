@@ -1,5 +1,6 @@
 // The record of who holds which cores. Only this module can move one, so the rules that must always
 // hold are claimed here, and the code that decides what to try can't break them.
+import ./ranking { Ranking, Score }
 import ./speedup { Curve, Gain }
 
 // The caller's own number for a program.
@@ -78,19 +79,25 @@ pub fn Account.gain(self, cores: Size) -> Gain {
 // What the program would lose with its last core.
 pub fn Account.loss(self) -> Gain { @gain(@cores - 1) }
 
-// How badly the program would want one more core if it had `cores`, or none if it can't take one.
-pub fn Account.bid(self, cores: Int) -> Int? {
+// How much the program would want one more core if it had `cores`, or none if it wouldn't. A tie
+// goes to the program that has fewer.
+pub fn Account.bid(self, cores: Size) -> Score? {
   if not @is_runnable or cores >= @limit { return none }
-  tried = @trial else return @gain(cores)
-  if cores < tried { overriding } else { none }
+  value: Int = if @trial is some(tried) {
+    if cores < tried { overriding } else { 0 }
+  } else {
+    @gain(cores)
+  }
+
+  if value > 0 { Score { value, tie: -cores } } else { none }
 }
 
-// What it would cost to take one core from the program if it had `cores`, or none if it can't
-// spare one.
-pub fn Account.price(self, cores: Int) -> Int? {
+// How readily the program would give up a core if it had `cores`, which is minus its loss, or none
+// if it can't spare one. A tie goes to the program that has more.
+pub fn Account.offer(self, cores: Size) -> Score? {
   if cores < 2 { return none }
-  tried = @trial else return @gain(cores - 1)
-  if cores > tried { -overriding } else { none }
+  tried = @trial else return Score { value: -@gain(cores - 1), tie: cores }
+  if cores > tried { Score { value: overriding, tie: cores } } else { none }
 }
 
 pub type Ledger {
@@ -103,6 +110,8 @@ pub type Ledger {
   // The moves that the host hasn't collected yet.
   pub readonly moves: List<Move> = [],
   tickets: Int = 0,
+  // Each slot's bid for its next core. Whatever changes a bid has to call `rank`.
+  bids: Ranking = Ranking.new(),
 }
   claim @free + @accounts.sum(account => account.cores) == @total
   claim every account in @accounts {
@@ -122,13 +131,25 @@ pub fn Ledger.new(total: Size, margin: Size, grace: Duration) -> Ledger {
 }
 
 // Adds a program, asleep, in the last slot.
-pub fn Ledger.open(edit self, pid: Pid, limit: Limit) { @accounts.push(Account { pid, limit }) }
+pub fn Ledger.open(edit self, pid: Pid, limit: Limit) {
+  @accounts.push(Account { pid, limit })
+  @rank_all()
+}
 
 // Removes a program that's asleep. The one in the last slot takes its place.
 pub fn Ledger.close(edit self, slot: Size) {
   require slot < @accounts.size, not @accounts[slot].is_runnable
 
   _ = @accounts.swap_remove(slot)
+  @rank_all()
+}
+
+fn Ledger.rank(edit self, slot: Size) {
+  @bids.set(slot, @accounts[slot].bid(@accounts[slot].cores))
+}
+
+fn Ledger.rank_all(edit self) {
+  @bids.fill(@accounts.size, slot => @accounts[slot].bid(@accounts[slot].cores))
 }
 
 // Makes a program runnable, and finds it a core at once if anyone can spare one.
@@ -150,6 +171,7 @@ pub fn Ledger.wake(edit self, slot: Size, now: Duration) {
   @tickets += 1
   @accounts[slot].ticket = @tickets
   @accounts[slot].is_runnable = true
+  @rank_all()
 }
 
 // An idle core is preferred, since taking it interrupts nothing, and then the smallest loss.
@@ -196,14 +218,17 @@ pub fn Ledger.sleep(edit self, slot: Size, now: Duration) {
   @accounts[slot].is_runnable = false
   @accounts[slot].cores = 0
   @accounts[slot].set_workers(0, now)
-  if cores == 0 { return }
-  if heir is some(next) {
-    @accounts[next].cores = 1
-    @moves.push(Move { ..move, receiver: @accounts[next].pid, reason: :first_core })
-  } else {
-    @free += cores
-    @moves.push(move)
+  if cores > 0 {
+    if heir is some(next) {
+      @accounts[next].cores = 1
+      @moves.push(Move { ..move, receiver: @accounts[next].pid, reason: :first_core })
+    } else {
+      @free += cores
+      @moves.push(move)
+    }
   }
+
+  @rank_all()
 }
 
 fn Ledger.longest_waiting(self) -> Size? {
@@ -219,48 +244,49 @@ fn Ledger.longest_waiting(self) -> Size? {
 
 pub fn Ledger.set_estimate(edit self, slot: Size, estimate: Estimate) {
   @accounts[slot].estimate = estimate
+  @rank(slot)
 }
 
 // Marks the start of a trial, or with none, its end. The cores stay where the trial left them,
 // until the margin says otherwise.
-pub fn Ledger.set_trial(edit self, slot: Size, cores: Size?) { @accounts[slot].trial = cores }
+pub fn Ledger.set_trial(edit self, slot: Size, cores: Size?) {
+  @accounts[slot].trial = cores
+  @rank(slot)
+}
 
 // Frees any cores above the limit. The program has already stopped the workers that were on them.
 pub fn Ledger.set_limit(edit self, slot: Size, limit: Limit, now: Duration) {
   edit account = @accounts[slot]
   account.limit = limit
-  if account.cores <= limit { return }
-  cores = account.cores - limit
-  account.cores = limit
-  account.set_workers(min(account.workers, limit), now)
-  @free += cores
-  @moves.push(Move { at: now, donor: account.pid, receiver: none, cores, reason: :released })
-}
-
-// The program that most wants another core, apart from `donor`, if any would gain by one. A tie
-// goes to the one that has fewer.
-fn Ledger.highest_bidder(self, donor: Size?) -> Size? {
-  var best: Size? = none, best_bid = 0, best_cores = 0
-  for slot, account in @accounts {
-    bid = account.bid(account.cores) else continue
-    if slot != donor and (bid > best_bid or (bid == best_bid and account.cores < best_cores)) {
-      (best, best_bid, best_cores) = (slot, bid, account.cores)
-    }
+  if account.cores > limit {
+    cores = account.cores - limit
+    account.cores = limit
+    account.set_workers(min(account.workers, limit), now)
+    @free += cores
+    @moves.push(Move { at: now, donor: account.pid, receiver: none, cores, reason: :released })
   }
 
-  best
+  @rank(slot)
+}
+
+// The program that most wants another core, if any would gain by one.
+fn Ledger.highest_bidder(self) -> Size? {
+  slot = (try @bids.best()).slot
+  if not @accounts[slot].is_runnable { panic("a sleeper makes no bid") }
+  slot
 }
 
 // Gives one free core to the program that gains most. Returns false if there's no such core, or
 // nobody would gain.
 pub fn Ledger.grant_spare(edit self, now: Duration) -> Bool {
   if @free == 0 { return false }
-  slot = @highest_bidder(none) else return false
+  slot = @highest_bidder() else return false
   edit receiver = @accounts[slot]
   reason = receiver.trial_of_more() else Reason.spare(receiver.gain(receiver.cores))
   receiver.cores += 1
   @free -= 1
   @moves.push(Move { at: now, donor: none, receiver: receiver.pid, cores: 1, reason })
+  @rank(slot)
   true
 }
 
@@ -270,7 +296,8 @@ pub fn Ledger.grant_spare(edit self, now: Duration) -> Bool {
 pub fn Ledger.pass_core(edit self, donor: Size, now: Duration) -> Bool {
   if @accounts[donor].cores < 2 { return false }
   if not @accounts[donor].has_idle_core() and not @accounts[donor].is_overdue(now) { return false }
-  receiver = @highest_bidder(donor)
+  receiver = @highest_bidder()
+  if receiver == donor { return false }
   reason = @reason_to_pass(donor, receiver) else return false
   interrupts = @accounts[donor].drop_core(now)
   var move = Move {
@@ -290,6 +317,8 @@ pub fn Ledger.pass_core(edit self, donor: Size, now: Duration) -> Bool {
   }
 
   @moves.push(move)
+  @rank(donor)
+  if receiver is some(slot) { @rank(slot) }
   true
 }
 

@@ -14,8 +14,8 @@ fn Ledger.measure(edit self, slot: Size, rates: Rates) {
 }
 
 fn Ledger.settle(edit self, now: Duration) {
-  var shares = List<Int>()
-  rebalance(edit self, edit shares, now)
+  var plan = Plan.new()
+  plan.rebalance(edit self, now)
 }
 
 // Nine cores, shared out among three programs.
