@@ -1,7 +1,7 @@
 // Drives the allocator as a host would, with generated calls, and checks the rules in NOTES.md
 // after each. The host keeps its own books, from nothing but its calls and the moves that it's
 // given.
-import corescale { Allocator, Move, Settings }
+import corescale { Allocator, Move, Settings, Speedup }
 import random
 
 const pids = 5
@@ -95,10 +95,16 @@ fn Host.check_move(edit self, move: Move) {
         and @books[pid].cores - move.cores
           == if @books[pid].is_runnable { @books[pid].limit } else { 0 }
     }
-    :spare(gain) => expect move.donor is none and gain > 0
+    :spare(gain) => {
+      @seen.add("spare")
+      expect move.donor is none and gain > 0 and @is_gain(move.receiver, 0, gain)
+      @check_nobody_gains_more(gain)
+    }
     :trade(trade) => {
       @seen.add("trade")
       expect move.cores == 1 and trade.gain - trade.loss > @settings.margin
+      expect @is_gain(move.receiver, 0, trade.gain) and @is_gain(move.donor, -1, trade.loss)
+      @check_nobody_gains_more(trade.gain)
     }
     :trial(trial) => {
       @seen.add("trial")
@@ -112,6 +118,47 @@ fn Host.check_move(edit self, move: Move) {
   if move.interrupts and move.reason is not :first_core and move.donor is some(pid) {
     @seen.add("interruption")
     expect @now >= (@books[pid].asked_at else @now) + @settings.grace
+  }
+}
+
+// The gain of the core after `cores`, worked out the plain way from the table that a host can see.
+fn plain_gain(table: [Speedup], cores: Int) -> F64 {
+  last = table.last() else return 0.0
+  if table.size == 1 {
+    return if cores == 1 { 1000.0 } else { 0.0 }
+  }
+
+  within = min(cores, last.cores - 1)
+  var least = F64.infinity()
+  for from in table.filter(point => point.cores <= within) {
+    var steepest = -F64.infinity()
+    for to in table.filter(point => point.cores > within) {
+      steepest = max(steepest, F64(to.speedup - from.speedup) / F64(to.cores - from.cores))
+    }
+
+    least = min(least, steepest)
+  }
+
+  if cores < 2 * last.cores { least } else { min(least, 0.0) }
+}
+
+// A table's speedups are each rounded by up to a half, and so is a move's gain.
+const rounding = 1.501
+
+fn Host.gain(self, pid: Int, offset: Int) -> F64 {
+  plain_gain(@allocator.speedups(pid) else [], @books[pid].cores + offset)
+}
+
+fn Host.is_gain(self, party: Int?, offset: Int, gain: Int) -> Bool {
+  pid = party else return gain == 0
+  (@gain(pid, offset) - F64(gain)).abs() <= rounding
+}
+
+fn Host.check_nobody_gains_more(self, gain: Int) {
+  for pid, books in @books {
+    if books.is_runnable and books.cores < books.limit and @allocator.status(pid)?.trial is none {
+      expect @gain(pid, 0) <= F64(gain) + rounding
+    }
   }
 }
 
@@ -177,5 +224,5 @@ test "the rules hold in long runs" (seed: u64, total: Count, margin: u8, grace: 
 
 test "a long run reaches each kind of move" {
   expect long_run(1, 10, 50, 3ms).seen
-    == Set.of<Text>(["first core", "trade", "trial", "interruption"])
+    == Set.of<Text>(["first core", "spare", "trade", "trial", "interruption"])
 }
