@@ -123,6 +123,52 @@ pub type Ledger {
       @free == 0 and every other in @accounts { other.cores <= 1 }
     }
   }
+  // The methods that are left out add or remove a program, or act on a program's own wish to run
+  // or to stop. Each has its own claim about what happens to the others.
+  claim every method except [open, close, wake, sleep, set_limit] { keeps_margin(old self, self) }
+  claim every method except [open, close, wake, sleep, set_limit, stop_worker, pass_core] {
+    stops_no_worker((old self).accounts, @accounts, none)
+  }
+
+  claim every method {
+    @total == old @total and @margin == old @margin and @grace == old @grace
+  }
+
+// Whoever lost a core was on a trial of fewer, or else each party that got one was on a trial of
+// more, or gained more than the donor lost by over the margin.
+spec fn keeps_margin(before: Ledger, after: Ledger) -> Bool {
+  after.accounts.size == before.accounts.size and every slot, donor in before.accounts {
+    is_tried = donor.trial is some(tried) and tried <= after.accounts[slot].cores
+    if after.accounts[slot].cores < donor.cores and not is_tried {
+      loss = donor.gain(donor.cores - 1)
+      after.accounts[slot].cores == donor.cores - 1
+        and (after.free <= before.free or 0 - loss > before.margin)
+        and every other, receiver in before.accounts {
+          after.accounts[other].cores <= receiver.cores
+            or (receiver.trial is some(wanted) and after.accounts[other].cores <= wanted)
+            or receiver.gain(receiver.cores) - loss > before.margin
+        }
+    }
+  }
+}
+
+spec fn stops_no_worker(before: [Account], after: [Account], exempt: Size?) -> Bool {
+  after.size == before.size
+    and every slot, account in before { slot == exempt or after[slot].workers >= account.workers }
+}
+
+spec fn takes_no_core(before: [Account], after: [Account], exempt: Size?) -> Bool {
+  after.size == before.size
+    and every slot, account in before { slot == exempt or after[slot].cores >= account.cores }
+}
+
+// The spec's own wording of the rule, which follows from the claims on the type.
+pub proof fn everyone_has_a_core(ledger: Ledger) {
+  require ledger.accounts.count(account => account.is_runnable) <= ledger.total
+  claim every account in ledger.accounts {
+    if account.is_runnable { account.cores >= 1 }
+  }
+}
 
 pub fn Ledger.new(total: Size, margin: Size, grace: Duration) -> Ledger {
   claim result.total == total and result.margin == margin and result.grace == grace
@@ -132,6 +178,8 @@ pub fn Ledger.new(total: Size, margin: Size, grace: Duration) -> Ledger {
 
 // Adds a program, asleep, in the last slot.
 pub fn Ledger.open(edit self, pid: Pid, limit: Limit) {
+  claim identical(@accounts, old @accounts + [Account { pid, limit }])
+
   @accounts.push(Account { pid, limit })
   @rank_all()
 }
@@ -139,6 +187,7 @@ pub fn Ledger.open(edit self, pid: Pid, limit: Limit) {
 // Removes a program that's asleep. The one in the last slot takes its place.
 pub fn Ledger.close(edit self, slot: Size) {
   require slot < @accounts.size, not @accounts[slot].is_runnable
+  claim identical(@accounts, (old @accounts).swap_removed(slot))
 
   _ = @accounts.swap_remove(slot)
   @rank_all()
@@ -155,6 +204,18 @@ fn Ledger.rank_all(edit self) {
 // Makes a program runnable, and finds it a core at once if anyone can spare one.
 pub fn Ledger.wake(edit self, slot: Size, now: Duration) {
   require slot < @accounts.size
+  claim @accounts.size == old @accounts.size and @accounts[slot].is_runnable
+
+  // One core at most is taken, and only if it had none and none was free.
+  claim @accounts[slot].cores <= max(old @accounts[slot].cores, 1) and @free <= old @free
+  claim every other, account in old @accounts {
+    @accounts[other].cores <= account.cores or other == slot
+  }
+
+  claim if old @free > 0 or old @accounts[slot].cores > 0 {
+    takes_no_core(old @accounts, @accounts, none)
+      and stops_no_worker(old @accounts, @accounts, none)
+  }
 
   if @accounts[slot].is_runnable { return }
   move = Move { at: now, donor: none, receiver: @accounts[slot].pid, cores: 1, reason: :first_core }
@@ -211,6 +272,9 @@ fn Account.set_workers(edit self, workers: Size, now: Duration) {
 // one that has waited longest.
 pub fn Ledger.sleep(edit self, slot: Size, now: Duration) {
   require slot < @accounts.size
+  claim takes_no_core(old @accounts, @accounts, slot)
+    and stops_no_worker(old @accounts, @accounts, slot)
+  claim not @accounts[slot].is_runnable
 
   heir = @longest_waiting()
   cores = @accounts[slot].cores
@@ -256,6 +320,10 @@ pub fn Ledger.set_trial(edit self, slot: Size, cores: Size?) {
 
 // Frees any cores above the limit. The program has already stopped the workers that were on them.
 pub fn Ledger.set_limit(edit self, slot: Size, limit: Limit, now: Duration) {
+  claim takes_no_core(old @accounts, @accounts, slot)
+    and stops_no_worker(old @accounts, @accounts, slot)
+  claim @accounts[slot].cores == min(old @accounts[slot].cores, limit)
+
   edit account = @accounts[slot]
   account.limit = limit
   if account.cores > limit {
@@ -294,6 +362,11 @@ pub fn Ledger.grant_spare(edit self, now: Duration) -> Bool {
 // Returns false, and moves nothing, if that's not allowed. The estimates are those of this moment,
 // since they may have changed while the donor was getting to a safe point.
 pub fn Ledger.pass_core(edit self, donor: Size, now: Duration) -> Bool {
+  spec was = old @accounts[donor]
+  claim stops_no_worker(old @accounts, @accounts, donor)
+  claim if @accounts[donor].workers < was.workers { was.owed > 0 and now >= was.deadline }
+  claim @accounts[donor].cores == was.cores - Int(result)
+
   if @accounts[donor].cores < 2 { return false }
   if not @accounts[donor].has_idle_core() and not @accounts[donor].is_overdue(now) { return false }
   receiver = @highest_bidder()
@@ -344,6 +417,12 @@ fn Account.trial_of_fewer(self) -> Reason? {
 // that's pending can shrink but not grow, since the extra workers wouldn't get a whole grace
 // period.
 pub fn Ledger.ask(edit self, slot: Size, count: Size, now: Duration) {
+  claim if @accounts[slot].owed > old @accounts[slot].owed {
+    @accounts[slot].deadline == now + @grace
+  }
+
+  claim if old @accounts[slot].owed > 0 { @accounts[slot].deadline == old @accounts[slot].deadline }
+
   edit account = @accounts[slot]
   if account.owed > 0 {
     account.owed = min(account.owed, count)
@@ -356,6 +435,7 @@ pub fn Ledger.ask(edit self, slot: Size, count: Size, now: Duration) {
 // Records that a worker has stopped between jobs, which leaves its core idle.
 pub fn Ledger.stop_worker(edit self, slot: Size, now: Duration) {
   require slot < @accounts.size, @accounts[slot].workers > 0
+  claim stops_no_worker(old @accounts, @accounts, slot)
 
   edit account = @accounts[slot]
   account.set_workers(account.workers - 1, now)
