@@ -36,7 +36,7 @@ pub data Settings {
   // How long each program runs between its trials. With none, there are no trials.
   trial_interval: Duration? = 500ms,
   // How long a trial may go on after a grace period, if it hasn't produced a measurement.
-  trial_timeout: Duration = 100ms,
+  trial_timeout: Duration where it >= 0s = 100ms,
 }
 
 // A call that fails changes nothing.
