@@ -142,6 +142,8 @@ pub fn Allocator.set_limit(edit self, pid: Pid, limit: Limit, now: Duration) fai
 }
 
 // Reports the useful work that a program has done since its last report, in any unit of its own.
+// Count jobs that are partly done, or else use a window that spans many jobs, since a window with
+// no work in it is taken for a stall.
 pub fn Allocator.report(edit self, pid: Pid, work: Size, now: Duration) fails Problem {
   slot = @begin(pid, now)
   if @settings.policy is :equal_split { return }

@@ -59,6 +59,24 @@ test "a sleeper gives up its cores, and gets them back without being measured ag
   expect allocator.safe_point(0, 2s) == 8
 }
 
+test "waking a program that's awake changes nothing, and nor does a second sleep" {
+  var allocator = settled([linear, half])
+  allocator.wake(1, 1s)
+  expect allocator.take_moves() == []
+  allocator.sleep(1, 1s)
+  _ = allocator.take_moves()
+  allocator.sleep(1, 1s)
+  expect allocator.take_moves() == [] and allocator.all_cores() == [8, 0]
+}
+
+test "a higher limit is acted on at once" {
+  var allocator = settled([linear])
+  allocator.set_limit(0, 3, 1s)
+  expect allocator.workers(0) == 3 and allocator.free_cores() == 5
+  allocator.set_limit(0, 6, 1s)
+  expect allocator.safe_point(0, 1s) == 6
+}
+
 // Program 0 has seven busy workers, and at 1010 ms is asked to release one of them for program 1.
 fn with_request() -> Allocator {
   var allocator = settled([half], no_trials)

@@ -57,6 +57,12 @@ test "a run that would outlast the clock fails" {
   expect run(machine, [Program { name: "p", phases: [stuck] }]) fails TooLong {}
 }
 
+test "a run fails if one report would hold too much work" {
+  decade = 3650 * 24h
+  machine = Machine { cores: 1, settings: Settings { window: decade } }
+  expect run(machine, [program(1, decade)]) fails TooLong {}
+}
+
 type Few = Int where 1 <= it <= 12
 type Percent = Int where 0 <= it <= 100
 
