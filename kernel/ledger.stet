@@ -130,6 +130,9 @@ pub type Ledger {
     stops_no_worker((old self).accounts, @accounts, none)
   }
 
+  claim every method except [open, close, ask] {
+    adds_no_request((old self).accounts, @accounts, none)
+  }
   claim every method {
     @total == old @total and @margin == old @margin and @grace == old @grace
   }
@@ -160,6 +163,13 @@ spec fn stops_no_worker(before: [Account], after: [Account], exempt: Size?) -> B
 spec fn takes_no_core(before: [Account], after: [Account], exempt: Size?) -> Bool {
   after.size == before.size
     and every slot, account in before { slot == exempt or after[slot].cores >= account.cores }
+}
+
+spec fn adds_no_request(before: [Account], after: [Account], exempt: Size?) -> Bool {
+  after.size == before.size and every slot, account in before {
+    slot == exempt
+      or (after[slot].owed <= account.owed and after[slot].deadline == account.deadline)
+  }
 }
 
 // The spec's own wording of the rule, which follows from the claims on the type.
@@ -210,6 +220,10 @@ pub fn Ledger.wake(edit self, slot: Size, now: Duration) {
   claim @accounts[slot].cores <= max(old @accounts[slot].cores, 1) and @free <= old @free
   claim every other, account in old @accounts {
     @accounts[other].cores <= account.cores or other == slot
+  }
+
+  claim every other, account in old @accounts {
+    account.workers - @accounts[other].workers <= max(account.cores - @accounts[other].cores, 0)
   }
 
   claim if old @free > 0 or old @accounts[slot].cores > 0 {
@@ -418,6 +432,7 @@ fn Account.trial_of_fewer(self) -> Reason? {
 // period.
 pub fn Ledger.ask(edit self, slot: Size, count: Size, now: Duration) {
   require slot < @accounts.size
+  claim adds_no_request(old @accounts, @accounts, slot)
   claim if @accounts[slot].owed > old @accounts[slot].owed {
     @accounts[slot].deadline == now + @grace
   }
