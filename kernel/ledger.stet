@@ -130,6 +130,10 @@ pub type Ledger {
     stops_no_worker((old self).accounts, @accounts, none)
   }
 
+  claim every method except [open, close, wake, sleep, set_limit, stop_worker] {
+    interrupts_only_for_gain(old self, self)
+  }
+
   claim every method except [open, close, ask] {
     adds_no_request((old self).accounts, @accounts, none)
   }
@@ -149,6 +153,22 @@ spec fn keeps_margin(before: Ledger, after: Ledger) -> Bool {
         and every other, receiver in before.accounts {
           after.accounts[other].cores <= receiver.cores
             or (receiver.trial is some(wanted) and after.accounts[other].cores <= wanted)
+            or receiver.gain(receiver.cores) - loss > before.margin
+        }
+    }
+  }
+}
+
+// Whoever lost a worker lost its core too, and each party that got one gained more than that loss
+// by over the margin. There's no exception for a trial.
+spec fn interrupts_only_for_gain(before: Ledger, after: Ledger) -> Bool {
+  after.accounts.size == before.accounts.size and every slot, donor in before.accounts {
+    if after.accounts[slot].workers < donor.workers {
+      loss = donor.gain(donor.cores - 1)
+      after.accounts[slot].cores == donor.cores - 1
+        and (after.free <= before.free or 0 - loss > before.margin)
+        and every other, receiver in before.accounts {
+          after.accounts[other].cores <= receiver.cores
             or receiver.gain(receiver.cores) - loss > before.margin
         }
     }

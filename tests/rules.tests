@@ -117,6 +117,7 @@ fn Host.check_move(edit self, move: Move) {
 
   if move.interrupts and move.reason is not :first_core and move.donor is some(pid) {
     @seen.add("interruption")
+    expect move.reason is :trade(_)
     expect @now >= (@books[pid].asked_at else @now) + @settings.grace
   }
 }

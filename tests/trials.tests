@@ -67,3 +67,82 @@ test "a program with short jobs begins to scale" {
   expect equal_split_ms(programs) == [4500]
   expect run(programs).finished() <= 5s
 }
+
+table Length | time: Duration {
+  tiny       | 10ms
+  short      | 60ms
+  medium     | 500ms
+  long       | 2s
+  very_long  | 6s
+}
+
+table Scales       | serial: F64 | crosstalk: F64 {
+  perfectly        | 0.0         | 0.0
+  well             | 0.02        | 0.0
+  poorly           | 0.3         | 0.0
+  not_at_all       | 1.0         | 0.0
+  to_a_wide_peak   | 0.1         | 0.01
+  to_a_narrow_peak | 0.0         | 0.1
+}
+
+// Equal jobs end together, so that safe points are rare. A straggler takes as long as a whole
+// program, and doesn't show in the safe points of the short jobs around it.
+type Mix = equal | uneven | stragglers
+type Cores = Int where 2 <= it <= 16
+
+data Steady { length: Length, mix: Mix, scales: Scales }
+
+// There are at least 15 jobs for each core, and at least six seconds of them.
+fn Steady.phase(self, cores: Cores) -> Phase {
+  time = @length.time
+  each_core = max(15, 6000 / time.ms())
+  lengths: List<Duration> = match @mix {
+    :equal => [time]
+    :uneven => [time * 55 / 100, time, time * 145 / 100]
+    :stragglers => List.filled_by(each_core * cores / 2, i => if i == cores {
+      time * each_core / 3
+    } else {
+      time
+    })
+  }
+
+  phase(each_core * cores, lengths, @scales.serial, @scales.crosstalk)
+}
+
+fn expect_cheap_trials(programs: [Program], cores: Cores) {
+  untried = run(programs, Settings { trial_interval: none }, cores)
+  for pid, outcome in run(programs, Settings {}, cores).outcomes {
+    expect outcome.finished <= untried.outcomes[pid].finished * 115 / 100
+  }
+}
+
+test "trials cost a steady program little, whatever its jobs" (steady: Steady, cores: Cores) {
+  set_time_limit(120s)
+  expect_cheap_trials([program([steady.phase(cores)], redo: 1h)], cores)
+}
+
+// The two gain differently from a core. Programs that gain about the same may keep each other's.
+test "trials cost neither of two programs much, whatever their jobs" (
+  first: (Length, Mix),
+  second: (Length, Mix),
+) {
+  set_time_limit(120s)
+  build = Steady { length: first.0, mix: first.1, scales: :well }
+  suite = Steady { length: second.0, mix: second.1, scales: :poorly }
+  expect_cheap_trials([build, suite].map(it => program([it.phase(16)], redo: 1h)), 16)
+}
+
+test "a program that begins to scale gets cores, whatever its jobs and its neighbor's" (
+  late: (Length, Mix),
+  neighbor: (Length, Mix)?,
+) {
+  set_time_limit(120s)
+  scaling = Steady { length: late.0, mix: late.1, scales: :well }.phase(16)
+  var programs: List<Program> = [program([phase(6, [late.0.time], 1.0), scaling])]
+  if neighbor is some((length, mix)) {
+    programs.push(program([Steady { length, mix, scales: :poorly }.phase(16)]))
+  }
+
+  // Unnoticed, it would do all of that work on one core.
+  expect run(programs).outcomes[0].finished.micros() <= scaling.jobs.sum(job => job.micros()) / 5
+}
