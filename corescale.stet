@@ -6,8 +6,10 @@
 
 pub module
 
-import ./kernel/ledger { Ledger }
-import ./kernel/plan { Plan }
+import random
+
+import ./kernel/ledger { Account, Ledger }
+import ./kernel/plan { Plan, pass_idle_cores }
 import ./kernel/speedup
 import ./kernel/study { Study }
 
@@ -33,9 +35,10 @@ pub data Settings {
   grace: Duration where it >= 0s = 50ms,
   // The shortest time over which progress is measured, and the time between ticks.
   window: Duration where it > 0s = 10ms,
-  // How long each program runs between its trials. With none, there are no trials.
+  // The least time between a program's trials. With none, there are no trials.
   trial_interval: Duration? = 500ms,
-  // How long a trial may go on after a grace period, if it hasn't produced a measurement.
+  // How long a trial may go on after a grace period, if it hasn't produced a measurement. A trial
+  // of more cores that was still waiting for a safe point is then repeated.
   trial_timeout: Duration where it >= 0s = 100ms,
 }
 
@@ -65,7 +68,8 @@ pub data Status {
 // The program is asked to release this many workers, and will lose them at the deadline.
 pub data Request { workers: Size, deadline: Duration }
 
-type OpenTrial { pid: Pid, ends: Duration }
+// If the program is waiting to start more workers, `waits_with` is how many it has until then.
+type OpenTrial { pid: Pid, ends: Duration, waits_with: Size? }
 
 // Every time is a Duration since the machine started.
 pub type Allocator {
@@ -77,6 +81,8 @@ pub type Allocator {
   studies: List<Study> = [],
   // There's one trial at a time, since two could each be waiting for the other's cores.
   trial: OpenTrial? = none,
+  // The seed is fixed, so the same calls always give the same moves.
+  rng: random.Rng = random.new(0),
   now: Duration = 0s,
   // When the host should next call `tick`. Any call but `report` may bring it forward.
   pub readonly next_tick: Duration = 0s,
@@ -119,6 +125,8 @@ pub fn Allocator.sleep(edit self, pid: Pid, now: Duration) fails Problem {
   slot = @begin(pid, now)
   @end_trial(slot)
   @ledger.sleep(slot, now)
+  @studies[slot].budget.stop(now)
+  @studies[slot].share = 0
   @rebalance()
 }
 
@@ -135,6 +143,7 @@ pub fn Allocator.set_limit(edit self, pid: Pid, limit: Limit, now: Duration) fai
   cores = @ledger.accounts[slot].cores
   was = @ledger.accounts[slot].limit
   @ledger.set_limit(slot, limit, now)
+  @studies[slot].share = min(@studies[slot].share, limit)
 
   // A program may call this after every job, so only plan again if the limit frees a core, or was
   // holding the program back.
@@ -153,7 +162,10 @@ pub fn Allocator.report(edit self, pid: Pid, work: Size, now: Duration) fails Pr
   rate = study.meter.add(work, now, steady_since, @settings.window) else return
   if workers == 0 or not study.table.record(workers, rate) { return }
   ends_trial = @ledger.accounts[slot].trial == workers
-  if ends_trial { study.table.forget_slower_beyond(workers) }
+
+  // A trial of fewer cores keeps what's known about the peak, or the program would overshoot it
+  // again.
+  if ends_trial and workers > study.share { study.table.forget_slower_beyond(workers) }
   @ledger.set_estimate(slot, :measured(study.table.curve()))
   if ends_trial { @end_trial(slot) }
 }
@@ -163,26 +175,36 @@ pub fn Allocator.report(edit self, pid: Pid, work: Size, now: Duration) fails Pr
 // program must start the new ones.
 pub fn Allocator.safe_point(edit self, pid: Pid, now: Duration) -> Size fails Problem {
   slot = @begin(pid, now)
-  if @ledger.accounts[slot].owed > 0 {
+  if @should_stop_worker(slot) {
     @ledger.stop_worker(slot, now)
-    if not @ledger.pass_core(slot, now) { @ledger.ask(slot, 0, now) }
+    @pass_core(slot)
   }
 
+  grows_in_trial = @trial is not none and @ledger.accounts[slot].has_idle_core()
   @ledger.start_workers(slot, now)
-  @ledger.accounts[slot].workers
+  workers = @ledger.accounts[slot].workers
+  edit study = @studies[slot]
+  if grows_in_trial { study.grow_in_trial(workers, now) }
+  if workers > 0 { study.budget.run(study.slowdown(workers), now) }
+  workers
 }
 
 // Acts on the latest measurements, starts a trial if one is due, and takes the workers whose grace
 // period has ended.
 pub fn Allocator.tick(edit self, now: Duration) fails Problem {
   @set_clock(now)
-  if @trial is some(trial) and now >= trial.ends { @end_trial(@slots[trial.pid]) }
-  @plan.rebalance(edit @ledger, now)
-  if @trial is none and @due_for_trial() is some(slot) { @start_trial(slot) }
-  for slot in 0..@studies.size {
-    while @ledger.accounts[slot].is_overdue(now) {
-      if not @ledger.pass_core(slot, now) { @ledger.ask(slot, 0, now) }
+  if @trial is some(trial) and now >= trial.ends { @time_out(trial) }
+  @replan()
+  if @trial is none {
+    for slot, edit study in @studies {
+      study.follow_plan(@ledger.accounts[slot].cores, @plan.shares[slot])
     }
+
+    if @due_for_trial() is some(slot) { @start_trial(slot) }
+  }
+
+  for slot in 0..@studies.size {
+    while @ledger.accounts[slot].is_overdue(now) { @pass_core(slot) }
   }
 
   @next_tick = now + @settings.window
@@ -223,29 +245,90 @@ fn Allocator.set_clock(edit self, now: Duration) {
   @now = now
 }
 
-// Of the programs that are running, the one that has gone longest without a trial is next.
+// A worker stops if it was asked for, if the open trial needs its core, or if it's left over from a
+// trial.
+fn Allocator.should_stop_worker(self, slot: Size) -> Bool {
+  Account { workers, owed, trial, .. } = @ledger.accounts[slot]
+  study = @studies[slot]
+  owed > 0
+    or (@trial is not none and study.keeps is some(keeps) and workers > keeps)
+    or (study.added > 0 and trial is none and workers > @plan.shares[slot])
+}
+
+// If the move has stopped being worth it, the program is let off the rest as well.
+fn Allocator.pass_core(edit self, slot: Size) {
+  if @ledger.pass_core(slot, @now) {
+    @studies[slot].give_back(@ledger.accounts[slot].cores, @now)
+  } else {
+    @ledger.ask(slot, 0, @now)
+    @studies[slot].let_off()
+  }
+}
+
+// Of the programs that are running and at their planned share, the one that has been due for
+// longest is next. Holding any other to a count would put off a move that the margin calls for.
 fn Allocator.due_for_trial(self) -> Size? {
-  var due: Size? = none, oldest = @now - (try @settings.trial_interval) + 1us
+  interval = try @settings.trial_interval
+  var due: Size? = none, oldest = @now + 1us
   for slot, study in @studies {
-    is_running = @ledger.accounts[slot].workers > 0
-    if study.tried_at < oldest and is_running and study.table.has_baseline() {
-      (due, oldest) = (slot, study.tried_at)
+    account = @ledger.accounts[slot]
+    is_ready = account.workers > 0 and account.cores == study.share and study.table.has_baseline()
+    if study.due_at(interval) < oldest and is_ready {
+      (due, oldest) = (slot, study.due_at(interval))
     }
   }
 
   due
 }
 
-// The step is from the program's planned share, and not from the cores that it holds. The last
-// trial may have borrowed some of those, and this one would then only win them back.
+// A program that can't afford its trial misses its turn. So does one that would give up cores
+// before it has started workers on them.
 fn Allocator.start_trial(edit self, slot: Size) {
-  most = min(@ledger.accounts[slot].limit, @ledger.total)
-  @studies[slot].tried_at = @now
-  cores = @studies[slot].next_trial(@plan.shares[slot], most) else return
-  ends = @now + @settings.grace + @settings.trial_timeout
-  @trial = OpenTrial { pid: @ledger.accounts[slot].pid, ends }
-  @ledger.set_trial(slot, cores)
-  @rebalance()
+  Account { pid, cores, workers, limit, .. } = @ledger.accounts[slot]
+  return_time = @studies.max_by(study => study.return_time())?.return_time() else 0s
+  edit study = @studies[slot]
+  is_repeat = study.unfinished is not none
+  study.tried_at = @now
+  count = study.next_trial(workers, min(limit, @ledger.total)) else return
+  if count < cores and (workers < cores or not study.can_try(count, return_time, @now)) { return }
+  var length = @settings.grace + @settings.trial_timeout
+
+  // Repeats that kept a steady beat could miss a program's safe points for good.
+  if is_repeat { length -= @rng.below(length.micros() / 2 + 1) * 1us }
+  ends = @now + length + study.overtime(count, @now)
+  @ledger.set_trial(slot, count)
+  has_lender = @find_cores(slot, count)
+  is_waiting = count > workers and (has_lender or @ledger.accounts[slot].has_idle_core())
+  @trial = OpenTrial { pid, ends, waits_with: if is_waiting { workers } else { none } }
+}
+
+// Moves the free and idle cores that a trial needs. For the rest, it notes which programs are to
+// stop workers at their safe points. Returns whether any program has to give up a core.
+fn Allocator.find_cores(edit self, tried: Size, count: Size) -> Bool {
+  while @ledger.grant_spare(@now) {}
+  wanted = count - @ledger.accounts[tried].cores
+  @plan.borrow(@ledger.accounts, tried, wanted, (slot, keeps) => {
+    @studies[slot].can_lend(keeps, @studies[tried].return_time(), @now)
+  })
+
+  for slot, edit study in @studies {
+    keeps = if slot == tried { count } else { @plan.shares[slot] }
+    study.keeps = if keeps < study.share { keeps } else { none }
+    if keeps < study.share { pass_idle_cores(edit @ledger, slot, keeps, @now) }
+  }
+
+  @studies.any(study => study.keeps is not none)
+}
+
+// A trial of more cores that's still waiting for a safe point is repeated, and not extended. That
+// way, a long job doesn't hold up other programs' trials, or moves that the margin calls for.
+fn Allocator.time_out(edit self, trial: OpenTrial) {
+  slot = @slots[trial.pid]
+  if trial.waits_with == @ledger.accounts[slot].workers {
+    @studies[slot].unfinished = @ledger.accounts[slot].trial
+  }
+
+  @end_trial(slot)
 }
 
 // Ends a program's trial, if it's on one.
@@ -257,8 +340,12 @@ fn Allocator.end_trial(edit self, slot: Size) {
 }
 
 fn Allocator.rebalance(edit self) {
-  @plan.rebalance(edit @ledger, @now)
+  @replan()
   @tick_by_deadlines()
+}
+
+fn Allocator.replan(edit self) {
+  @plan.rebalance(edit @ledger, @now, slot => @studies[slot].excused(@now))
 }
 
 fn Allocator.tick_by_deadlines(edit self) {

@@ -193,3 +193,59 @@ test "a program that stalled for a moment is back to full speed after one trial"
   allocator.run([linear], 40)
   expect allocator.all_cores() == [8]
 }
+
+// Runs some windows in which only these programs reach safe points. The rest are in long jobs.
+fn Allocator.run_only(edit self, pids: [Pid], programs: [Rates], windows: Size) {
+  for _ in 0..windows {
+    for pid in pids { _ = @safe_point(pid, @now) }
+    now = @now + @settings.window
+    for pid, rates in programs { @report(pid, rates[@workers(pid) - 1], now) }
+    @tick(now)
+  }
+}
+
+test "a trial waits for the lender's safe point, and then for the borrower's" {
+  var allocator = settled([half, peaked])
+  improved: Rates = [100, 180, 260, 340, 420, 500, 580, 660]
+  allocator.run_only([], [half, improved], 200)
+  expect allocator.take_moves() == [] and allocator.status(0)?.request is none
+  allocator.run([half, improved], 5000)
+  expect allocator.all_cores() == [1, 7]
+  expect not allocator.take_moves().any(move => move.interrupts)
+}
+
+test "trials that wait on long jobs don't keep a newcomer from the cores that it gains from" {
+  var allocator = settled([half, peaked])
+  allocator.run_only([], [half, peaked], each(0..70))
+  arrived = allocator.now
+  allocator.admit(2, 8, arrived)
+  while allocator.all_cores() != [1, 1, 6] {
+    allocator.run_only([2], [half, peaked, linear], 1)
+    expect allocator.now - arrived <= 500ms
+  }
+}
+
+test "a worker that a trial added is only asked for once its program has had time to stop it" {
+  var allocator = settled([peaked])
+  allocator.run([peaked], 31)
+  expect allocator.workers(0) == 3 and allocator.status(0)?.trial is none
+  expect allocator.status(0)?.request is none
+  if each(true, false) {
+    expect allocator.safe_point(0, allocator.now) == 2
+  } else {
+    // It started the worker at 500 ms, and has had a safe point every 10 ms.
+    allocator.run_only([], [peaked], 1)
+    expect allocator.status(0)?.request == Request { workers: 1, deadline: 520ms + 50ms }
+  }
+}
+
+test "a baseline is measured again soon after a change, and in the end without one" {
+  var allocator = settled([linear])
+  (rates, windows) = each(
+    ([300, 600, 900, 1200, 1500, 1800, 2100, 2400], 300),
+    ([200, 286, 371, 457, 543, 629, 714, 800], 30_000),
+  )
+  allocator.run([rates], windows)
+  speedups = allocator.speedups(0) else []
+  expect speedups.last() == Speedup { cores: 8, speedup: 1000 * rates[7] / rates[0] }
+}

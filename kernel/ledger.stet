@@ -93,11 +93,9 @@ pub fn Account.bid(self, cores: Size) -> Score? {
 }
 
 // How readily the program would give up a core if it had `cores`, which is minus its loss, or none
-// if it can't spare one. A tie goes to the program that has more.
+// if it can't spare one, or a trial holds it. A tie goes to the program that has more.
 pub fn Account.offer(self, cores: Size) -> Score? {
-  if cores < 2 { return none }
-  tried = @trial else return Score { value: -@gain(cores - 1), tie: cores }
-  if cores > tried { Score { value: overriding, tie: cores } } else { none }
+  if cores <= (@trial else 1) { none } else { Score { value: -@gain(cores - 1), tie: cores } }
 }
 
 pub type Ledger {
@@ -378,6 +376,16 @@ fn Ledger.highest_bidder(self) -> Size? {
   slot
 }
 
+// The same, but passing over a program that only wants the core for a trial.
+fn Ledger.highest_bidder_off_trial(edit self) -> Size? {
+  first = try @highest_bidder()
+  if @accounts[first].trial is none { return first }
+  @bids.set(first, none)
+  second = @highest_bidder()
+  @rank(first)
+  second
+}
+
 // Gives one free core to the program that gains most. Returns false if there's no such core, or
 // nobody would gain.
 pub fn Ledger.grant_spare(edit self, now: Duration) -> Bool {
@@ -394,7 +402,8 @@ pub fn Ledger.grant_spare(edit self, now: Duration) -> Bool {
 
 // Passes one of a program's cores to the one that gains most, or to the pool if nobody would gain.
 // Returns false, and moves nothing, if that's not allowed. The estimates are those of this moment,
-// since they may have changed while the donor was getting to a safe point.
+// since they may have changed while the donor was getting to a safe point. A trial only moves a
+// core that has no worker.
 pub fn Ledger.pass_core(edit self, donor: Size, now: Duration) -> Bool {
   spec was = old @accounts[donor]
   claim stops_no_worker(old @accounts, @accounts, donor)
@@ -402,10 +411,12 @@ pub fn Ledger.pass_core(edit self, donor: Size, now: Duration) -> Bool {
   claim @accounts[donor].cores == was.cores - Int(result)
 
   if @accounts[donor].cores < 2 { return false }
-  if not @accounts[donor].has_idle_core() and not @accounts[donor].is_overdue(now) { return false }
-  receiver = @highest_bidder()
+  is_busy = not @accounts[donor].has_idle_core()
+  if is_busy and not @accounts[donor].is_overdue(now) { return false }
+  receiver = if is_busy { @highest_bidder_off_trial() } else { @highest_bidder() }
   if receiver == donor { return false }
-  reason = @reason_to_pass(donor, receiver) else return false
+  trial = if is_busy { none } else { @trial_to_pass(donor, receiver) }
+  reason = trial else @trade(donor, receiver) else return false
   interrupts = @accounts[donor].drop_core(now)
   var move = Move {
     at: now,
@@ -429,9 +440,11 @@ pub fn Ledger.pass_core(edit self, donor: Size, now: Duration) -> Bool {
   true
 }
 
-fn Ledger.reason_to_pass(self, donor: Size, receiver: Size?) -> Reason? {
-  if @accounts[donor].trial_of_fewer() is some(reason) { return reason }
-  if receiver is some(slot) and @accounts[slot].trial_of_more() is some(reason) { return reason }
+fn Ledger.trial_to_pass(self, donor: Size, receiver: Size?) -> Reason? {
+  @accounts[donor].trial_of_fewer() else @accounts[try receiver].trial_of_more()
+}
+
+fn Ledger.trade(self, donor: Size, receiver: Size?) -> Reason? {
   loss = @accounts[donor].loss()
   gain: Int = if receiver is some(slot) { @accounts[slot].gain(@accounts[slot].cores) } else { 0 }
   if gain - loss > @margin { :trade(Trade { gain, loss }) } else { none }

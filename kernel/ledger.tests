@@ -160,3 +160,26 @@ test "a trial moves cores against the estimates, marks them, and stops at its co
   expect ledger.moves.map(move => move.reason) == [:trial(Trial { pid: 0, cores: 2 })]
   expect ledger.free == 1 and not ledger.grant_spare(1s)
 }
+
+test "a trial takes no busy core, even one that's overdue" {
+  var ledger = three_and_one(1000, 0)
+  ledger.start_workers(0, 0s)
+  ledger.set_trial(each(0, 1), 2)
+  ledger.ask(0, 1, 1s)
+  expect not ledger.pass_core(0, 9s) and ledger.accounts[0].workers == 3
+}
+
+test "an overdue core goes to the program that gains, and not to one on trial" {
+  var ledger = machine(5, 3)
+  ledger.set_estimate(0, line(100))
+  ledger.grant_spares()
+  ledger.start_workers(0, 0s)
+  ledger.set_estimate(1, line(1000))
+  ledger.set_trial(2, 2)
+  ledger.ask(0, 1, 1s)
+  expect ledger.pass_core(0, 1050ms) and ledger.shares() == [2, 2, 1]
+
+  // The trial is still first in line for a core that has no worker.
+  ledger.stop_worker(0, 2s)
+  expect ledger.pass_core(0, 2s) and ledger.shares() == [1, 2, 2]
+}

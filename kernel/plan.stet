@@ -1,6 +1,6 @@
 // Works out who should shrink. A plan is only a proposal: the ledger checks each core that moves.
 import ./ledger { Account, Ledger }
-import ./ranking { Ranking }
+import ./ranking { Ranking, Score }
 
 pub type Plan {
   // The cores that each slot should have.
@@ -13,17 +13,21 @@ pub type Plan {
 pub fn Plan.new() -> Plan { Plan {} }
 
 // Grants the spare cores, and then gets the programs that have too many to give some up. Idle cores
-// move at once, and busy ones are asked for.
-pub fn Plan.rebalance(edit self, edit ledger: Ledger, now: Duration) {
+// move at once, and busy ones are asked for, apart from those that a slot is excused.
+pub fn Plan.rebalance(edit self, edit ledger: Ledger, now: Duration, excused: fn(Size) -> Size) {
   while ledger.grant_spare(now) {}
   @trade_on_paper(ledger.accounts, ledger.margin)
   for slot, share in @shares {
-    while ledger.accounts[slot].cores > share and ledger.accounts[slot].has_idle_core() {
-      if not ledger.pass_core(slot, now) { break }
-    }
-
-    surplus = max(ledger.accounts[slot].workers - share, 0)
+    pass_idle_cores(edit ledger, slot, share, now)
+    surplus = max(ledger.accounts[slot].workers - share - excused(slot), 0)
     if surplus != ledger.accounts[slot].owed { ledger.ask(slot, surplus, now) }
+  }
+}
+
+// Passes on the cores that a program has beyond its share, if they have no workers.
+pub fn pass_idle_cores(edit ledger: Ledger, slot: Size, share: Int, now: Duration) {
+  while ledger.accounts[slot].cores > share and ledger.accounts[slot].has_idle_core() {
+    if not ledger.pass_core(slot, now) { return }
   }
 }
 
@@ -32,7 +36,7 @@ pub fn Plan.rebalance(edit self, edit ledger: Ledger, now: Duration) {
 fn Plan.trade_on_paper(edit self, accounts: [Account], margin: Size) {
   @shares.clear()
   for account in accounts { @shares.push(account.cores) }
-  @bids.fill(accounts.size, slot => accounts[slot].bid(accounts[slot].cores))
+  @bids.fill(accounts.size, slot => bid_off_trial(accounts[slot], accounts[slot].cores))
   @offers.fill(accounts.size, slot => accounts[slot].offer(accounts[slot].cores))
 
   while @offers.best() is some(offer) {
@@ -45,6 +49,29 @@ fn Plan.trade_on_paper(edit self, accounts: [Account], margin: Size) {
 
 fn Plan.change_share(edit self, accounts: [Account], slot: Size, change: Int) {
   @shares[slot] += change
-  @bids.set(slot, accounts[slot].bid(@shares[slot]))
+  @bids.set(slot, bid_off_trial(accounts[slot], @shares[slot]))
   @offers.set(slot, accounts[slot].offer(@shares[slot]))
+}
+
+// A trial is no reason to ask for a worker, since a request ends in an interruption.
+fn bid_off_trial(account: Account, cores: Size) -> Score? {
+  if account.trial is none { account.bid(cores) } else { none }
+}
+
+// Takes up to `count` cores out of the shares of those who lose least, for a trial. It stops at a
+// lender that can't do with the cores that it would be left. Passing on to the next would have that
+// one win a core back from the first, by a request.
+pub fn Plan.borrow(
+  edit self,
+  accounts: [Account],
+  borrower: Size,
+  count: Int,
+  can_do_with: fn(Size, Size) -> Bool,
+) {
+  @offers.set(borrower, none)
+  for _ in 0..count {
+    offer = @offers.best() else return
+    if not can_do_with(offer.slot, @shares[offer.slot] - 1) { return }
+    @change_share(accounts, offer.slot, -1)
+  }
 }

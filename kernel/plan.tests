@@ -15,7 +15,7 @@ fn Ledger.measure(edit self, slot: Size, rates: Rates) {
 
 fn Ledger.settle(edit self, now: Duration) {
   var plan = Plan.new()
-  plan.rebalance(edit self, now)
+  plan.rebalance(edit self, now, _ => 0)
 }
 
 // Nine cores, shared out among three programs.

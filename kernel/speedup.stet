@@ -23,6 +23,8 @@ pub type Table {
   serial: Int = 0,
   // The last measurement was far from what the table said, and was set aside.
   has_doubt: Bool = false,
+  // There's a sign that the program has changed since its baseline was measured.
+  pub readonly has_stale_baseline: Bool = false,
 }
 
 pub fn Table.new() -> Table { Table {} }
@@ -42,7 +44,12 @@ pub fn Table.record(edit self, cores: Size, rate: F64) -> Bool {
   if @find(cores) is some(at) and is_surprise(@points[at].rate, rate) {
     if not replace(edit @has_doubt, true) { return false }
     @size = if cores == 1 { 0 } else { 1 }
+    @has_stale_baseline = true
   }
+
+  // A speedup that's far above the number of cores is a sign too.
+  if is_far_below(F64(cores) * @points[0].rate, rate) { @has_stale_baseline = true }
+  if cores == 1 { @has_stale_baseline = false }
 
   @has_doubt = false
   @serial += 1
@@ -58,8 +65,10 @@ pub fn Table.record(edit self, cores: Size, rate: F64) -> Bool {
 }
 
 fn is_surprise(known: F64, measured: F64) -> Bool {
-  min(known, measured) < 0.75 * max(known, measured)
+  is_far_below(min(known, measured), max(known, measured))
 }
+
+fn is_far_below(rate: F64, other: F64) -> Bool { rate < 0.75 * other }
 
 fn Table.find(self, cores: Size) -> Int? {
   @points[..@size].find_where(point => point.cores == cores)
@@ -76,11 +85,12 @@ fn Table.insert(edit self, point: Point) {
   @size += 1
 }
 
-// The baseline is never the one that's forgotten.
+// The baseline is never the one that's forgotten. Nor is the fastest, since trials step from there.
 fn Table.forget_oldest(edit self) {
-  var oldest = 1
+  fastest = @points.find_max_by(point => point.rate)
+  var oldest = if fastest == 1 { 2 } else { 1 }
   for at in 2..@size {
-    if @points[at].serial < @points[oldest].serial { oldest = at }
+    if at != fastest and @points[at].serial < @points[oldest].serial { oldest = at }
   }
 
   for at in oldest + 1..@size { @points[at - 1] = @points[at] }
@@ -164,4 +174,29 @@ pub fn Curve.gain(self, cores: Int) -> Gain {
   }
 
   lowest
+}
+
+// The most cores that the program is expected to gain from.
+pub fn Curve.peak(self) -> Int {
+  @stretches.last_where(stretch => stretch.gain > 0)?.last else 1
+}
+
+// The share of its speed that a program would lose by going down from `cores` to `fewer`.
+pub fn Curve.slowdown(self, cores: Size, fewer: Size) -> F64 {
+  1.0 - @best_speedup(fewer) / @best_speedup(cores)
+}
+
+// The share of its speed that a program with `cores` would lose by having one more.
+pub fn Curve.harm(self, cores: Size) -> F64 { F64(max(-@gain(cores), 0)) / @best_speedup(cores) }
+
+// The highest speedup on up to this many cores.
+fn Curve.best_speedup(self, cores: Size) -> F64 {
+  var speedup = F64(unit), from = 1
+  for stretch in @stretches {
+    if stretch.gain <= 0 or from >= cores { break }
+    speedup += F64(stretch.gain) * F64(min(stretch.last, cores) - from)
+    from = stretch.last
+  }
+
+  speedup
 }

@@ -82,3 +82,24 @@ test "a baseline that has changed clears the whole table" {
   table = table_of([(1, 100.0), (2, 150.0), (1, 10.0), (1, 10.0)])
   expect table.speedups() == [Speedup { cores: 1, speedup: 1000 }]
 }
+
+test "a full table keeps its fastest point, however old" {
+  var table = table_of([(1, 1.0), (2, 9.0)])
+  for cores in 3..=9 { _ = table.record(cores, 2.0) }
+  expect table.speedups().map(it => it.cores) == [1, 2, 4, 5, 6, 7, 8, 9]
+}
+
+test "a change, or a speedup far above the cores, puts the baseline in doubt until it's measured" {
+  expect not table_of([(1, 100.0), (2, 250.0), (2, 100.0)]).has_stale_baseline
+  var table = table_of([(1, 100.0), (2, 200.0), (2, 100.0), (2, 100.0), (4, 100.0)])
+  expect table.has_stale_baseline and table.record(1, 100.0) and not table.has_stale_baseline
+  expect table_of([(1, 100.0), (2, 300.0)]).has_stale_baseline
+}
+
+test "a curve says where it peaks, and what fewer cores or one more would cost" {
+  curve = table_of([(1, 100.0), (2, 200.0), (4, 400.0), (8, 200.0)]).curve()
+  expect curve.peak() == 4 and Curve.new().peak() == 1
+  expect curve.slowdown(4, 3) == 0.25 and curve.slowdown(8, 4) == 0.0
+  expect curve.slowdown(8, 1) == 0.75
+  expect curve.harm(3) == 0.0 and curve.harm(4) == 0.125
+}

@@ -1,4 +1,6 @@
-// What has been learned about one program, and which core count to try for it next.
+// What has been learned about one program, which core count to try for it next, and whether it can
+// afford that.
+import ./budget { Budget, time_to_repay }
 import ./meter { Meter }
 import ./speedup { Table }
 
@@ -8,33 +10,122 @@ type Probe = more | fewer | baseline
 
 const probes: [Probe; 4] = [:more, :fewer, :more, :baseline]
 
+// One long job among many short ones leaves no gap in the safe points. But its worker is the last
+// to stop, and until it ends, a program that's down to that worker can't grow again. So a trial of
+// one core is priced as if a job this long were running.
+const unseen_job = 10s
+
 pub type Study {
   pub meter: Meter,
   pub table: Table = Table.new(),
-  // When the program's last trial ended, or else when it arrived.
+  pub budget: Budget = Budget.new(),
+  // When the program's last trial ended, or else when it arrived. Paying for one puts this later.
   pub tried_at: Duration,
   next_probe: Size = 0,
+  // The count of a trial that ran out of time while it waited for a safe point.
+  pub unfinished: Size? = none,
+  // The cores that it would have but for trials, which is its planned share when none was last
+  // open.
+  pub share: Size = 0,
+  // The cores that the open trial leaves it, if that's fewer.
+  pub keeps: Size? = none,
+  // The workers that a trial added, until the plan has let them stay or taken them back.
+  pub readonly added: Size = 0,
+  added_at: Duration = 0s,
 }
 
 pub fn Study.new(now: Duration) -> Study { Study { meter: Meter.new(now), tried_at: now } }
 
-// Chooses a count other than `cores`, from 1 to `most`, or returns none if there's no other.
-pub fn Study.next_trial(edit self, cores: Size, most: Size) -> Size? {
-  require 1 <= cores <= most
-  claim if result is some(count) { 1 <= count <= most and count != cores }
+pub fn Study.due_at(self, interval: Duration) -> Duration {
+  if @unfinished is none { @tried_at + interval } else { @tried_at }
+}
 
-  // A smaller step would be lost in the noise.
-  step = max(cores / 4, 1)
+// Records the plan between two trials. If that moves any of the program's cores, its unfinished
+// trial is dropped, so that repeating it doesn't keep holding up such moves.
+pub fn Study.follow_plan(edit self, cores: Size, share: Size) {
+  @share = share
+  if cores == share { @added = 0 } else { @unfinished = none }
+}
+
+// Chooses a count other than `workers`, from 1 to `most`, or returns none if there's no other.
+pub fn Study.next_trial(edit self, workers: Size, most: Size) -> Size? {
+  require 1 <= @share <= most
+  claim if result is some(count) { 1 <= count <= most and count != workers }
+
+  if @unfinished.take() is some(count) and 1 <= count <= most and count != workers { return count }
+
+  // Cores stay where a trial leaves them, so steps from beyond the peak would go ever further past
+  // it.
+  useful = @table.curve().peak().clamp(1, @share)
   for _ in 0..probes.size {
     count = match probes[@next_probe] {
-      :more => min(cores + step, most)
-      :fewer => max(cores - step, 1)
+      :more => min(useful + step(useful), most)
+      :fewer => max(@share - step(@share), 1)
       :baseline => 1
     }
 
     @next_probe = (@next_probe + 1) % probes.size
-    if count != cores { return count }
+    if count != workers { return count }
   }
 
   none
+}
+
+// A smaller step would be lost in the noise.
+fn step(cores: Size) -> Size { max(cores / 4, 1) }
+
+// Records that the program has started workers during a trial, its own or another's, and has this
+// many.
+pub fn Study.grow_in_trial(edit self, workers: Size, now: Duration) {
+  if workers > @share { (@added, @added_at) = (workers - @share, now) }
+}
+
+// How long the program can be expected to take to stop a worker that a trial added. Asking for it
+// might kill a job of any age. But if it had just one worker, all of its jobs began in the trial.
+pub fn Study.return_time(self) -> Duration {
+  if @share > 1 { @budget.longest_wait } else { 0s }
+}
+
+// How many workers it isn't to be asked for yet.
+pub fn Study.excused(self, now: Duration) -> Size {
+  if @added > 0 and now < @added_at + @return_time() * 2 { @added } else { 0 }
+}
+
+pub fn Study.let_off(edit self) { (@keeps, @added) = (none, 0) }
+
+// The share of its speed that the program loses by having only this many cores.
+pub fn Study.slowdown(self, cores: Size) -> F64 {
+  if cores >= @share { 0.0 } else { @table.curve().slowdown(@share, cores) }
+}
+
+// How much longer than usual a trial may last. A baseline that's in doubt is worth waiting for all
+// but one of the workers to stop.
+pub fn Study.overtime(self, count: Size, now: Duration) -> Duration {
+  if count == 1 and @table.has_stale_baseline { @budget.wait(now) * 2 } else { 0s }
+}
+
+// Whoever gets the program's cores may take `return_time` to give them back.
+pub fn Study.can_try(self, count: Size, return_time: Duration, now: Duration) -> Bool {
+  unseen = if count == 1 and not @table.has_stale_baseline { unseen_job } else { 0s }
+  time = @overtime(count, now) + return_time + max(@budget.wait(now), unseen)
+  @budget.covers(@slowdown(count), time, now)
+}
+
+// The borrower may take `return_time` to give the cores back. The program's own wait for a safe
+// point comes on top, unless it's going without them already.
+pub fn Study.can_lend(self, keeps: Size, return_time: Duration, now: Duration) -> Bool {
+  slowdown = @slowdown(keeps)
+  wait = if slowdown > @budget.slowdown { @budget.wait(now) } else { 0s }
+  @budget.covers(slowdown, return_time + wait, now)
+}
+
+// Records that the program has passed on a core, and has this many left. If a trial had added it,
+// the next trial waits until the harm that it did is paid for.
+pub fn Study.give_back(edit self, cores: Size, now: Duration) {
+  if @added == 0 { return }
+  @added -= 1
+
+  // With one core left, it may have lost a job that began in the trial.
+  harm = if cores == 1 { 1.0 } else { @table.curve().harm(cores) }
+  @tried_at += time_to_repay(harm, now - @added_at)
 }

@@ -1,5 +1,13 @@
-fn trials(cores: Size, most: Size) -> List<Int?> {
+// A program with this many cores, which has been measured at these rates on 1, 2, 4 and so on.
+fn studied(share: Size, rates: [F64] = [1.0, 2.0, 4.0, 8.0]) -> Study {
   var study = Study.new(0s)
+  for i, rate in rates { _ = study.table.record(1 << i, rate) }
+  study.follow_plan(share, share)
+  study
+}
+
+fn trials(cores: Size, most: Size) -> List<Int?> {
+  var study = studied(cores)
   List.filled_by(5, _ => study.next_trial(cores, most))
 }
 
@@ -8,4 +16,30 @@ test "trials take turns, and pass over counts that aren't possible" {
   expect trials(8, 8) == [6, 1, 6, 1, 6]
   expect trials(1, 8) == [2, 2, 2, 2, 2]
   expect trials(1, 1).all(count => count is none)
+}
+
+test "a trial of more cores steps from the peak, if the program is past it" {
+  var study = studied(8, [1.0, 2.0, 4.0, 3.9])
+  expect study.next_trial(8, 16) == 5
+}
+
+test "an unfinished trial is repeated at once, unless the plan moves the program's cores" {
+  var study = studied(8)
+  study.unfinished = 9
+  expect study.due_at(1s) == 0s and study.next_trial(8, 16) == 9 and study.due_at(1s) == 1s
+  study.unfinished = 9
+  study.follow_plan(8, 7)
+  expect study.due_at(1s) == 1s
+}
+
+test "a core that did harm puts off the next trial until that's paid for" {
+  var study = studied(2, [1.0, 2.0, 1.0])
+  study.tried_at = 10s
+  study.grow_in_trial(3, 10s)
+  study.give_back(2, 12s)
+  expect study.due_at(0s) == 20s
+
+  // The trial only added one.
+  study.give_back(1, 13s)
+  expect study.due_at(0s) == 20s
 }

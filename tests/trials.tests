@@ -146,3 +146,9 @@ test "a program that begins to scale gets cores, whatever its jobs and its neigh
   // Unnoticed, it would do all of that work on one core.
   expect run(programs).outcomes[0].finished.micros() <= scaling.jobs.sum(job => job.micros()) / 5
 }
+
+test "cores that a neighbor's trial hands over are won back without killing a slow job" {
+  slow_and_quick = List.filled_by(500, i => if i == 5 { 10s } else { 60ms })
+  suite = program([phase(2000, slow_and_quick, 0.3)])
+  expect_cheap_trials([program([phase(40_000, [11ms, 20ms, 29ms], 0.1)]), suite], 8)
+}
