@@ -1,15 +1,10 @@
 # Notes
 
 ## Open questions about the spec
-- **A program arrives, and no core is free. Does it wait for the margin, or for a grace period?**
-  The spec says that it keeps a core, and also that cores move only by the margin and after a grace
-  period. All three can't hold. We put the core first: going from no core to one counts as a gain
-  that beats any margin, and the donor gets no grace period for that one core. Such a move is marked
-  `first_core`.
-- **Does the margin apply to a free core?** It has no donor, so we say no: it goes to whichever
-  program gains most, if that gain is above zero.
-- **What is "an equal split"?** We take the strongest reading, so that the comparison is fair: the
-  cores are split again whenever a program comes or goes, and what one can't use goes to the others.
+- **Two programs gain about the same from a core. Should a trial's cores go back?** Trials should
+  cost a program little, but once one ends, only the margin may move a core. We put the margin
+  first, so the cores stay. One program can then finish much later than with trials off, and the
+  other sooner. README.md has an example.
 
 ## Rules that must always hold
 1. No core is lost or counted twice: assigned and free cores add up to the machine's total.
@@ -17,11 +12,17 @@
 3. Outside a marked trial, a core is taken from my program only if the receiver's estimated gain exceeds
    my loss by more than the margin (or the receiver had no core at all).
 4. My worker isn't stopped in the middle of a job until I was asked and the grace period has passed
-   (or another program had no core at all).
+   (or another program had no core at all). A trial never stops one. If I'm asked for a core for
+   another program's gain, I do lose it after the grace period.
 5. A spare core goes to the program that gains most from it.
 6. In a simulation every job gets done, and the allocations that I'm shown are those that ran.
+7. Trying other core counts costs my program only a small share of its time, however long its jobs are.
+8. If my program begins to scale, it gets the cores that it can use.
 
 ## Other rules
+- A program's first core needs no margin and no grace period. Such a move is marked `first_core`.
+- A free core needs only a gain above zero.
+- The equal split is redone whenever a program comes or goes, and what one can't use goes to the others.
 - The margin must be beaten, not just met, and is checked when the core changes hands. If the move
   has stopped being worth it by then, the request is withdrawn.
 - A core goes back to the pool unasked only if it slows its program by more than the margin, or in a
@@ -33,9 +34,22 @@
   runnable, until a program sleeps or exits. There's no time slicing.
 - A core that has no worker yet can be moved at once, with no grace period.
 - A pending request can shrink but not grow. More workers are asked for once it's settled.
-- One program is on trial at a time. Afterward, its cores stay put until the margin moves them.
+- One program is on trial at a time, and not while the margin calls for its cores to change.
+  Afterward, its cores stay put until the margin moves them.
+- A trial makes no request. It takes free cores, idle ones, and workers at their safe points.
+- A trial of more cores steps from the count at which the program stops gaining, if it's past that.
+  If it runs out of time while waiting for a safe point, it's repeated after any other that's due.
+- A program gives cores to a trial, its own or another's, only if 5% of its running time covers what
+  trials have cost it and what this one is expected to. Otherwise its own trial is skipped, and
+  another's goes without. Only those who lose least are asked to lend.
+- A worker that a trial added and the margin wants back stops at the next safe point. It's only asked
+  for after twice the program's longest wait for a safe point, or at once if that leaves the program
+  one core. The program's next trial is put off by 20 times the time that the worker cost it.
+- A trial of one core is priced as if a 10-second job were running, so it's rare. That's unless the
+  baseline is in doubt, because the table was cleared or shows a speedup of over 4/3 of the cores.
 - Two measurements in a row that differ from the table by over a quarter clear the table, apart from
-  its baseline. If it's the baseline that differs, that goes too. A table outlasts a sleep.
+  its baseline. If it's the baseline that differs, that goes too. A table outlasts a sleep. A full
+  one forgets its oldest point, but not its baseline or its fastest.
 - The allocator counts cores. Choosing which physical core moves is the host's job.
 - In a simulation, the interrupted job is the one with the most left to do, and a program's limit is
   the number of jobs left in its phase.
