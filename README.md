@@ -11,16 +11,16 @@ The demo runs a build, a test suite and an indexer together. Give it a number to
 ```text
 Time from arrival to finish
           measured  equal split  change
-build       3.854s       6.627s  -41.8%
-tests       7.442s       6.511s  +14.3%
-indexer     8.736s      24.152s  -63.8%
-mean        6.677s      12.430s  -46.3%
-all done    9.736s      25.152s  -61.3%
+build       3.803s       6.627s  -42.6%
+tests       7.302s       6.511s  +12.1%
+indexer     8.685s      24.152s  -64.0%
+mean        6.597s      12.430s  -46.9%
+all done    9.685s      25.152s  -61.5%
 
 Cores over time (a full bar is all 32)
 measured     0s                                                       25.152s
-  build      ▅█▇▇▇▇▆▆▃▂······················································
-  tests      ▂▁▁▁▁▁▁▂▅▅▇▇▇▇▇▇▇▇▆·············································
+  build      ▅█▇▇▇▇▇▃▂▂······················································
+  tests      ▂▁▁▁▁▁▁▄▅▅▇▇▇▇▇▇▇▇▄·············································
   indexer    ··▁▁▁▁▁▁▁▁▁▁▁▁▁▁▁▁▁▁▁▁▁▁▁·······································
 equal split  0s                                                       25.152s
   build      ▄▄▃▃▃▃▃▃▃▃▃▃▃▃▂▃▂···············································
@@ -73,19 +73,50 @@ call takes the time since the machine started. examples/host.stet is a small, wh
 | `margin` | 50 | How far a gain must exceed a loss, in thousandths of a program's speed on one core |
 | `grace` | 50ms | How long a program has to release a worker |
 | `window` | 10ms | The shortest time over which progress is measured |
-| `trial_interval` | 500ms | The time between a program's trials, or none for no trials |
+| `trial_interval` | 500ms | The least time between a program's trials, or none for no trials |
 | `trial_timeout` | 100ms | How long a trial may wait for a measurement, after a grace period |
 
 ## How it decides
 A program starts on one core, which gives its baseline. Its table holds up to eight core counts, and
 its gains are read off straight lines between them, extended to twice the largest count. So a
 program that scales keeps doubling until that stops paying. Now and then a marked trial holds one
-program to a quarter more cores, a quarter fewer, or just one, to keep its table true.
+program to a quarter more cores, a quarter fewer, or just one, to keep its table true. A trial takes
+workers only between jobs, and only from a program whose budget covers it. That's 5% of its time.
 
 The aim is the highest total speedup at each moment. That usually shortens the mean time to finish,
 but a program that scales poorly can finish later than under an equal split, and so can the last
-one. Measuring has a cost too, and jobs much longer than the grace period raise it. NOTES.md has the
-finer rules.
+one. NOTES.md has the finer rules.
+
+## What measuring costs
+With the default settings, a program whose scaling is steady finishes within about 15% of its time
+with trials off, whether its jobs are short or long. bench/trials.stet measured these on 16 simulated
+cores. The build has 600 s of work, scales almost perfectly, and starts an interrupted job over.
+
+| | Default | Trials off | Equal split |
+|-|-:|-:|-:|
+| The build, with jobs of about 20 ms | 43.4 s | 43.2 s | 43.1 s |
+| with jobs of about 0.5 s | 44.8 s | 44.4 s | 43.5 s |
+| with jobs of about 2 s | 47.6 s | 48.3 s | 44.7 s |
+| with jobs of about 5 s | 53.3 s | 56.0 s | 47.3 s |
+| with jobs of about 20 s | 85.2 s | 96.1 s | 63.4 s |
+| The 2 s build, and a test suite beside it | 51.1 s, 98.3 s | 50.6 s, 98.5 s | 78.0 s, 73.2 s |
+| The 2 s build, after 18 s that don't scale | 66.5 s | 618.0 s | 62.7 s |
+| Two that scale perfectly, with 20 ms and 2 s jobs | 76.2 s, 55.1 s | 42.9 s, 78.2 s | 74.8 s, 76.5 s |
+
+The promise stops here:
+- **It compares with trials off, and not with an equal split.** A program starts on one core and only
+  grows between jobs, which costs it one or two jobs' length, with trials or without.
+- **A trial can change the split for good.** If a rival gains about as much from a core, or more, it
+  keeps one that a trial gave it, since only the margin can move it back. One program may then finish
+  much later, as in the last row. This is likelier with more programs and fewer cores.
+- **The budget goes by the longest wait for a safe point so far.** If a far longer job turns up during
+  a trial, the cores that were given up can stay idle until it ends. Later trials wait until that's
+  paid for, but a short run may be over first.
+- **Long jobs make a change slower to notice.** A program that begins to scale is tried when one of its
+  jobs ends, and with no core free, one of a lender's too. Alone, that takes a few jobs' length. Beside
+  others with long jobs it can take tens, above all if the lender has few cores.
+- **Other settings and noisy reports can cost more.** Noise moves cores by the margin, and such a
+  move interrupts a job that outlasts the grace period.
 
 ## What's proved
 These hold for the ledger (kernel/ledger.stet), the only code that can move a core, whatever it's
@@ -99,12 +130,16 @@ asked to do. They say nothing of a call that panics.
   become runnable when none is free.
 - A worker that its program hasn't stopped keeps its core until a request's deadline, which is a
   grace period after the request. The exception is again that first core.
+- Even then, it only loses the core if the receiver's estimated gain exceeds the loss by more than
+  the margin. So apart from that first core, nothing else interrupts a job, and a trial's move doesn't.
 
 ## What's only tested
 - That the estimates follow from the measurements, that a spare core goes to the highest gain, and
   that each move's record is true. A generated host checks these, and the rules above, against its
   own books (tests/rules.tests).
 - That `Allocator` passes each call to the ledger correctly, and when it starts and ends trials.
+- That trials cost little, and find a program that has begun to scale. Generated programs, alone and
+  in pairs, are timed with trials and without (tests/trials.tests).
 - That a plan is within the margin of the best split, against a search of every split.
 - The simulation, the equal split, the table of times and the chart.
 
@@ -114,6 +149,6 @@ of the number of programs. A tick, an arrival, an exit, a sleep or a wake looks 
 
 | Cores | Programs | `safe_point`, with no request | `report`, within a window | `tick` | Simulating both policies |
 |-:|-:|-:|-:|-:|-|
-| 16 | 3 | 2 ns | 5 ns | 80 ns | 900,000 jobs in 0.2 s |
-| 256 | 64 | 5 ns | 9 ns | 2 µs | 1,280,000 jobs in 0.4 s |
-| 4,096 | 1,024 | 5 ns | 9 ns | 28 µs | 2,048,000 jobs in 1.3 s |
+| 16 | 3 | 19 ns | 4 ns | 70 ns | 900,000 jobs in 0.2 s |
+| 256 | 64 | 10 ns | 8 ns | 1 µs | 1,280,000 jobs in 0.3 s |
+| 4,096 | 1,024 | 10 ns | 8 ns | 18 µs | 2,048,000 jobs in 1.2 s |
