@@ -41,7 +41,7 @@
   If it runs out of time while waiting for a safe point, it's repeated after any other that's due.
 - A program gives cores to a trial, its own or another's, only if 5% of its running time covers what
   trials have cost it and what this one is expected to. Otherwise its own trial is skipped, and
-  another's goes without. Only those who lose least are asked to lend.
+  another's goes without. Only those who lose least lend.
 - A worker that a trial added and the margin wants back stops at the next safe point. It's only asked
   for after twice the program's longest wait for a safe point, or at once if that leaves the program
   one core. The program's next trial is put off by 20 times the time that the worker cost it.

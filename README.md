@@ -105,7 +105,7 @@ cores. The build has 600 s of work, scales almost perfectly, and starts an inter
 
 The promise stops here:
 - **It compares with trials off, and not with an equal split.** A program starts on one core and only
-  grows between jobs, which costs it one or two jobs' length, with trials or without.
+  grows between jobs, which here costs it up to two jobs' length, with trials or without.
 - **A trial can change the split for good.** If a rival gains about as much from a core, or more, it
   keeps one that a trial gave it, since only the margin can move it back. One program may then finish
   much later, as in the last row. This is likelier with more programs and fewer cores.
@@ -131,7 +131,7 @@ asked to do. They say nothing of a call that panics.
 - A worker that its program hasn't stopped keeps its core until a request's deadline, which is a
   grace period after the request. The exception is again that first core.
 - Even then, it only loses the core if the receiver's estimated gain exceeds the loss by more than
-  the margin. So apart from that first core, nothing else interrupts a job, and a trial's move doesn't.
+  the margin. A trial is no exception, though the margin may win a core back after one.
 
 ## What's only tested
 - That the estimates follow from the measurements, that a spare core goes to the highest gain, and
