@@ -1,7 +1,7 @@
 // Drives the allocator as a host would, with generated calls, and checks the rules in NOTES.md
 // after each. The host keeps its own books, from nothing but its calls and the moves that it's
 // given.
-import corescale { Allocator, Move, Policy, Problem, Settings, Speedup, Status }
+import corescale { Allocator, Move, Policy, Problem, Request, Settings, Speedup, Status }
 import random
 
 const pids = 5
@@ -30,9 +30,17 @@ data Books {
   limit: Int = 12,
   cores: Int = 0,
   workers: Int = 0,
-  // When the host first saw the request that's pending.
-  asked_at: Duration? = none,
+  request: Request? = none,
+  // How many times a program had become runnable before this one did.
+  turn: Int = 0,
+  last_safe_point: Duration? = none,
+  longest_wait: Duration = 0s,
+  // When it last started workers while a trial was open, unless the machine has settled since.
+  grew_in_trial: Duration? = none,
 }
+
+// The trial that's open, and the latest that the host can tell it may have begun.
+data Watched { pid: Int, cores: Int, is_of_more: Bool, since: Duration }
 
 type Host {
   total: Int,
@@ -42,16 +50,26 @@ type Host {
   books: [Books; pids] = [Books {}; pids],
   now: Duration = 0s,
   last_call: Duration = 0s,
+  turns: Int = 0,
+  trial: Watched? = none,
   seen: Set<Text> = Set(),
 }
 
-fn Host.new(total: Count, policy: Policy, margin: Size, grace: Duration) -> Host {
+// With no trials, or rare ones, a worker that stops for no reason has no trial to hide behind.
+table Mode        | policy: Policy | trial_interval: Duration? {
+  frequent_trials | :measured      | 20ms
+  rare_trials     | :measured      | 120ms
+  no_trials       | :measured      | none
+  equal_split     | :equal_split   | 20ms
+}
+
+fn Host.new(total: Count, mode: Mode, margin: Size, grace: Duration) -> Host {
   settings = Settings {
-    policy,
+    policy: mode.policy,
     margin,
     grace,
     window: 2ms,
-    trial_interval: 20ms,
+    trial_interval: mode.trial_interval,
     trial_timeout: 10ms,
   }
 
@@ -77,12 +95,16 @@ fn Host.call(edit self, call: Call, at: Duration) {
 
   @send(call, at)
   @last_call = at
-  for move in @allocator.take_moves() {
+  moves = @allocator.take_moves()
+  if call is :safe_point(pid) { @check_safe_point(pid, moves) }
+  for move in moves {
     @check_move(move)
     @apply(move)
   }
 
   @check_state()
+  @watch_trial(call is :tick)
+  if call is :tick { @check_tick(moves) }
 }
 
 // All that a host can look at.
@@ -106,7 +128,8 @@ fn Host.send(edit self, call: Call, at: Duration) {
   match call {
     :admit(pid) => {
       @allocator.admit(pid, 12, at)
-      @books[pid] = Books { is_admitted: true, is_runnable: true }
+      @books[pid] = Books { is_admitted: true }
+      @make_runnable(pid)
     }
     :exit(pid) => {
       @allocator.exit(pid, at)
@@ -116,10 +139,11 @@ fn Host.send(edit self, call: Call, at: Duration) {
       @allocator.sleep(pid, at)
       @books[pid].is_runnable = false
       @books[pid].workers = 0
+      @books[pid].end_wait(at)
     }
     :wake(pid) => {
       @allocator.wake(pid, at)
-      @books[pid].is_runnable = true
+      @make_runnable(pid)
     }
     :limit(pid, limit) => {
       @allocator.set_limit(pid, limit, at)
@@ -129,13 +153,98 @@ fn Host.send(edit self, call: Call, at: Duration) {
     :report(pid, work) => @allocator.report(pid, work, at)
     :safe_point(pid) => {
       workers = @allocator.safe_point(pid, at)
-      expect workers >= @books[pid].workers - 1
-      @books[pid].workers = workers
+      edit books = @books[pid]
+      expect workers >= books.workers - 1
+      if @trial is not none and books.workers < books.cores { books.grew_in_trial = at }
+      books.workers = workers
+      books.end_wait(at)
+      if workers > 0 { books.last_safe_point = at }
     }
-    :tick => {
-      @allocator.tick(at)
-      expect @allocator.next_tick > at
+    :tick => @allocator.tick(at)
+  }
+}
+
+fn Host.make_runnable(edit self, pid: Int) {
+  if @books[pid].is_runnable { return }
+  @books[pid].is_runnable = true
+  @books[pid].turn = @turns
+  @turns += 1
+}
+
+fn Books.wait(self, now: Duration) -> Duration {
+  max(@longest_wait, now - (@last_safe_point else now))
+}
+
+fn Books.end_wait(edit self, now: Duration) {
+  (@longest_wait, @last_safe_point) = (@wait(now), none)
+}
+
+fn Books.is_waiting(self) -> Bool { @is_runnable and @cores == 0 }
+
+fn Books.has_idle_core(self) -> Bool { @workers < @cores }
+
+// A safe point gives up one core at most, and only for a request or because of a trial. A request
+// that it doesn't answer is withdrawn.
+fn Host.check_safe_point(edit self, pid: Int, moves: [Move]) {
+  books = @books[pid]
+  expect books.workers == books.cores - moves.size
+  if moves.is_empty() {
+    expect @allocator.status(pid)?.request is none
+    return
+  }
+
+  expect moves is [move] and move.donor == pid and not move.interrupts
+  if books.request is not none {
+    @seen.add("stop for a request")
+  } else if @trial is some(trial) and trial.is_of_more and trial.pid != pid {
+    @seen.add("stop to lend")
+  } else if @trial is some(trial) and trial.pid == pid and trial.cores < books.cores {
+    @seen.add("stop to try fewer")
+  } else {
+    @seen.add("stop after a trial")
+    expect books.grew_in_trial is not none
+  }
+}
+
+// There's one trial at a time. Only a tick starts one, and the first tick after its time ends it.
+fn Host.watch_trial(edit self, is_tick: Bool) {
+  var open = List<Watched>()
+  for pid, books in @books {
+    if @allocator.status(pid)?.trial is some(cores) {
+      expect books.is_runnable and @settings.trial_interval is not none
+      open.push(Watched { pid, cores, is_of_more: cores > books.workers, since: @now })
     }
+  }
+
+  expect open.size <= 1
+  was = replace(edit @trial, open.first())
+  trial = open.first() else return
+
+  // A trial that's still waiting to start its workers can be repeated, which looks the same.
+  if is_tick and trial.is_of_more { return }
+  if was is some(known) and known.pid == trial.pid and known.cores == trial.cores {
+    @trial = known
+    overtime = if trial.cores == 1 { @books[trial.pid].wait(@now) * 2 } else { 0s }
+    expect not is_tick or @now < known.since + @settings.grace + @settings.trial_timeout + overtime
+  } else {
+    expect is_tick
+  }
+}
+
+// A tick leaves no request overdue, and no core free that a program off trial would gain from.
+fn Host.check_tick(edit self, moves: [Move]) {
+  expect @now < @allocator.next_tick <= @now + @settings.window
+  expect not @books.any(books => books.request is some(request) and request.deadline <= @now)
+  if @free > 0 { @check_nobody_gains_more(0) }
+
+  // The margin wants nothing moved, so whatever trials added is there to stay.
+  is_settled = @trial is none and moves.is_empty() and @books.all(books => {
+    is_excused = books.grew_in_trial is some(at) and @now < at + books.longest_wait * 2
+    books.request is none and not is_excused
+  })
+
+  if is_settled {
+    for edit books in @books { books.grew_in_trial = none }
   }
 }
 
@@ -148,7 +257,9 @@ fn Host.check_move(edit self, move: Move) {
   match move.reason {
     :first_core => {
       @seen.add("first core")
-      expect move.cores == 1 and move.receiver is some(pid) and @books[pid].cores == 0
+      longest = @books.filter(books => books.is_waiting()).min_by(books => books.turn)
+      expect move.cores == 1 and move.receiver is some(pid) and @books[pid] == longest
+      if move.donor is some(pid) and @books[pid].is_runnable { @check_first_core_donor(pid) }
     }
     :released => {
       expect move.receiver is none
@@ -177,10 +288,35 @@ fn Host.check_move(edit self, move: Move) {
     }
   }
 
-  if move.interrupts and move.reason is not :first_core and move.donor is some(pid) {
+  pid = move.donor else {
+    expect not move.interrupts
+    return
+  }
+
+  expect move.interrupts == not @books[pid].has_idle_core()
+  if move.interrupts and move.reason is not :first_core {
     @seen.add("interruption")
     expect move.reason is :trade(_)
-    expect @now >= (@books[pid].asked_at else @now) + @settings.grace
+
+    // With no grace period, one tick both asks for a worker and takes it.
+    if @settings.grace == 0s { return }
+    request = @books[pid].request else panic("it wasn't asked")
+    expect request.workers > 0 and @now >= request.deadline
+    @books[pid].request = Request { ..request, workers: request.workers - 1 }
+  }
+}
+
+// It's only taken if none is free. An idle one comes first, and then the one whose loss is least.
+fn Host.check_first_core_donor(edit self, donor: Int) {
+  @seen.add("first core from a program")
+  expect @free == 0 and @books[donor].cores >= 2
+  for pid, books in @books {
+    if books.cores < 2 { continue }
+    if books.has_idle_core() == @books[donor].has_idle_core() {
+      expect @gain(donor, -1) <= @gain(pid, -1) + 2.0 * @rounding()
+    } else {
+      expect @books[donor].has_idle_core()
+    }
   }
 }
 
@@ -259,27 +395,34 @@ fn Host.check_state(edit self) {
 
     if status is some(known) and known.request is some(request) {
       expect @allocator.next_tick <= request.deadline
-      books.asked_at = books.asked_at else @now
-    } else {
-      books.asked_at = none
+      expect request.workers < books.workers
+
+      // A request has a whole grace period, and after that can only shrink.
+      expect request.deadline == @now + @settings.grace
+        or (books.request is some(earlier)
+          and request.deadline == earlier.deadline
+          and request.workers <= earlier.workers)
     }
+
+    expect (status?.is_runnable else false) == books.is_runnable
+    books.request = status?.request
   }
 }
 
 test "the rules hold after any calls" (
   total: Count,
-  policy: Policy,
+  mode: Mode,
   margin: u8,
   grace: u8,
   steps: List<Step>,
 ) {
-  var host = Host.new(total, policy, margin, Int(grace) * 1ms)
+  var host = Host.new(total, mode, margin, Int(grace) * 1ms)
   for step in steps { host.step(step) }
 }
 
 // Generated lists are too short for programs to be measured, to grow and to be tried.
-fn long_run(seed: u64, total: Count, policy: Policy, margin: Size, grace: Duration) -> Host {
-  var host = Host.new(total, policy, margin, grace), rng = random.new(seed)
+fn long_run(seed: u64, total: Count, mode: Mode, margin: Size, grace: Duration) -> Host {
+  var host = Host.new(total, mode, margin, grace), rng = random.new(seed)
   for _ in 0..1800 {
     pid = rng.below(pids)
     call: Call = match rng.below(93) {
@@ -306,11 +449,11 @@ fn long_run(seed: u64, total: Count, policy: Policy, margin: Size, grace: Durati
 type Grace = Int where 0 <= it <= 9
 
 test "the rules hold in long runs" (seed: u64, total: Count, margin: u8, grace: Grace) {
-  for policy in Policy.all { _ = long_run(seed, total, policy, margin, grace * 1ms) }
+  for mode in Mode.all { _ = long_run(seed, total, mode, margin, grace * 1ms) }
 }
 
 test "a long run reaches each kind of move, and each refusal" {
-  seen = long_run(1, 10, :measured, 50, 3ms).seen
+  seen = long_run(1, 10, :frequent_trials, 50, 3ms).seen
   for kind in ["first core", "spare", "trade", "trial", "interruption"] { expect seen.has(kind) }
   expect seen.has("there's no program 0") and seen.has("there's already a program 0")
   expect seen.has("the time is earlier than in a previous call")
@@ -319,4 +462,17 @@ test "a long run reaches each kind of move, and each refusal" {
 test "a long run of the equal split reaches each kind of move but a trial's" {
   seen = long_run(1, 10, :equal_split, 50, 3ms).seen
   for kind in ["first core", "spare", "trade", "interruption"] { expect seen.has(kind) }
+}
+
+test "long runs reach each reason to stop a worker at a safe point" {
+  var seen = Set<Text>()
+  for seed in 0..10 {
+    seen.add_all(long_run(u64(seed), 10, :rare_trials, 50, 3ms).seen)
+  }
+
+  for kind in ["for a request", "to lend", "to try fewer", "after a trial"] {
+    expect seen.has("stop {kind}")
+  }
+
+  expect seen.has("first core from a program")
 }
