@@ -8,7 +8,7 @@ pub module
 
 import random
 
-import ./kernel/ledger { Account, Ledger }
+import ./kernel/ledger { Account, Ledger, has_same_programs }
 import ./kernel/plan { Plan, pass_idle_cores }
 import ./kernel/speedup
 import ./kernel/study { Study }
@@ -87,6 +87,38 @@ pub type Allocator {
   // When the host should next call `tick`. Any call but `report` may bring it forward.
   pub readonly next_tick: Duration = 0s,
 }
+  claim @now >= 0s and @studies.size == @ledger.accounts.size
+  claim is_indexed(@slots, @ledger.accounts)
+  // The ledger holds a program to a count only while its trial is the open one.
+  claim every account in @ledger.accounts {
+    (account.trial is not none) == (@trial?.pid == account.pid)
+  }
+
+  claim if @trial is some(trial) {
+    @slots.get(trial.pid) is some(slot) and @studies[slot].unfinished is none
+  }
+
+  claim every pub method {
+    if fails { identical(self, old self) }
+  }
+  // Only a tick starts a trial, and nothing extends one.
+  claim every pub method except [tick] { @trial is none or @trial == old @trial }
+
+spec fn is_indexed(slots: Map<Pid, Size>, accounts: [Account]) -> Bool {
+  every pid, slot in slots { slot < accounts.size and accounts[slot].pid == pid }
+    and every slot, account in accounts { slots.get(account.pid) == slot }
+}
+
+// The programs, their budgets and the open trial are as they were.
+spec fn only_moves_cores(before: Allocator, after: Allocator) -> Bool {
+  has_same_programs(before.ledger, after.ledger)
+    and after.trial == before.trial
+    and after.studies.size == before.studies.size
+    and every slot, study in before.studies { identical(after.studies[slot].budget, study.budget) }
+}
+
+// A call about a program fails only if there's no such program, or the clock went back.
+spec fn Allocator.accepts(self, pid: Pid, now: Duration) -> Bool { @slots.has(pid) and now >= @now }
 
 pub fn Allocator.new(cores: Cores, settings: Settings = Settings {}) -> Allocator {
   margin: Size = if settings.policy is :equal_split { 0 } else { settings.margin }
@@ -96,6 +128,8 @@ pub fn Allocator.new(cores: Cores, settings: Settings = Settings {}) -> Allocato
 // Adds a runnable program that can use up to `limit` cores. It starts its first worker by calling
 // `safe_point`, once it has a core.
 pub fn Allocator.admit(edit self, pid: Pid, limit: Limit, now: Duration) fails Problem {
+  claim succeeds == (not (old @slots).has(pid) and now >= old @now)
+
   if @slots.has(pid) { fail :already_admitted(pid) }
   @set_clock(now)
   slot = @studies.size
@@ -109,6 +143,8 @@ pub fn Allocator.admit(edit self, pid: Pid, limit: Limit, now: Duration) fails P
 
 // Removes a program, and shares out its cores.
 pub fn Allocator.exit(edit self, pid: Pid, now: Duration) fails Problem {
+  claim succeeds == (old self).accepts(pid, now)
+
   slot = @begin(pid, now)
   @end_trial(slot)
   @ledger.sleep(slot, now)
@@ -122,6 +158,8 @@ pub fn Allocator.exit(edit self, pid: Pid, now: Duration) fails Problem {
 // Says that a program has stopped all of its workers to wait for something. It gives up its cores,
 // and keeps its speedup table.
 pub fn Allocator.sleep(edit self, pid: Pid, now: Duration) fails Problem {
+  claim succeeds == (old self).accepts(pid, now)
+
   slot = @begin(pid, now)
   @end_trial(slot)
   @ledger.sleep(slot, now)
@@ -132,6 +170,8 @@ pub fn Allocator.sleep(edit self, pid: Pid, now: Duration) fails Problem {
 
 // Makes a program runnable again. Like a new one, it starts by calling `safe_point`.
 pub fn Allocator.wake(edit self, pid: Pid, now: Duration) fails Problem {
+  claim succeeds == (old self).accepts(pid, now)
+
   @ledger.wake(@begin(pid, now), now)
   @rebalance()
 }
@@ -139,6 +179,8 @@ pub fn Allocator.wake(edit self, pid: Pid, now: Duration) fails Problem {
 // Says how many cores a program can use from now on. If it had more workers than that, it has
 // stopped the extra ones.
 pub fn Allocator.set_limit(edit self, pid: Pid, limit: Limit, now: Duration) fails Problem {
+  claim succeeds == (old self).accepts(pid, now)
+
   slot = @begin(pid, now)
   cores = @ledger.accounts[slot].cores
   was = @ledger.accounts[slot].limit
@@ -154,6 +196,8 @@ pub fn Allocator.set_limit(edit self, pid: Pid, limit: Limit, now: Duration) fai
 // Count jobs that are partly done, or else use a window that spans many jobs, since a window with
 // no work in it is taken for a stall.
 pub fn Allocator.report(edit self, pid: Pid, work: Size, now: Duration) fails Problem {
+  claim succeeds == (old self).accepts(pid, now)
+
   slot = @begin(pid, now)
   if @settings.policy is :equal_split { return }
   workers = @ledger.accounts[slot].workers
@@ -174,6 +218,8 @@ pub fn Allocator.report(edit self, pid: Pid, work: Size, now: Duration) fails Pr
 // workers it has from now on. If that's one fewer, this worker must stop, and if it's more, the
 // program must start the new ones.
 pub fn Allocator.safe_point(edit self, pid: Pid, now: Duration) -> Size fails Problem {
+  claim succeeds == (old self).accepts(pid, now)
+
   slot = @begin(pid, now)
   if @should_stop_worker(slot) {
     @ledger.stop_worker(slot, now)
@@ -192,23 +238,54 @@ pub fn Allocator.safe_point(edit self, pid: Pid, now: Duration) -> Size fails Pr
 // Acts on the latest measurements, starts a trial if one is due, and takes the workers whose grace
 // period has ended.
 pub fn Allocator.tick(edit self, now: Duration) fails Problem {
+  claim succeeds == (now >= old @now)
+
+  // A trial doesn't outlast the first tick after its time is up.
+  claim if succeeds and @trial is some(trial) {
+    if old @trial is some(was) and now < was.ends {
+      trial == was
+    } else {
+      trial.ends <= now + @longest_trial(trial.pid, now)
+    }
+  }
+
+  // Nor is it begun again then, unless its program never got to start the workers that it was for.
+  claim if succeeds and old @trial is some(was) and now >= was.ends and @trial?.pid == was.pid {
+    was.waits_with == (old self).status(was.pid)?.workers
+      or (@settings.trial_interval is some(interval) and interval <= 0s)
+  }
+
   @set_clock(now)
   if @trial is some(trial) and now >= trial.ends { @time_out(trial) }
   @replan()
   if @trial is none {
+    spec before = @studies
     for slot, edit study in @studies {
+      invariant every other, was in before {
+        @studies[other].tried_at == was.tried_at
+          and (was.unfinished is not none or @studies[other].unfinished is none)
+      }
+
       study.follow_plan(@ledger.accounts[slot].cores, @plan.shares[slot])
     }
 
     if @due_for_trial() is some(slot) { @start_trial(slot) }
   }
 
-  for slot in 0..@studies.size {
-    while @ledger.accounts[slot].is_overdue(now) { @pass_core(slot) }
-  }
-
+  @take_overdue_workers()
   @next_tick = now + @settings.window
   @tick_by_deadlines()
+}
+
+// Only a trial of one core can go on for more than a grace period and a timeout.
+spec fn Allocator.longest_trial(self, pid: Pid, now: Duration) -> Duration {
+  usual = @settings.grace + @settings.trial_timeout
+  slot = @slots.get(pid) else return usual
+  if @ledger.accounts[slot].trial == 1 {
+    usual + @studies[slot].budget.wait(now) * 2
+  } else {
+    usual
+  }
 }
 
 // Returns the moves since the last call, oldest first. They pile up until they're taken.
@@ -257,6 +334,8 @@ fn Allocator.should_stop_worker(self, slot: Size) -> Bool {
 
 // If the move has stopped being worth it, the program is let off the rest as well.
 fn Allocator.pass_core(edit self, slot: Size) {
+  claim only_moves_cores(old self, self)
+
   if @ledger.pass_core(slot, @now) {
     @studies[slot].give_back(@ledger.accounts[slot].cores, @now)
   } else {
@@ -265,12 +344,37 @@ fn Allocator.pass_core(edit self, slot: Size) {
   }
 }
 
+fn Allocator.take_overdue_workers(edit self) {
+  claim only_moves_cores(old self, self)
+
+  for slot in 0..@studies.size {
+    invariant only_moves_cores(old self, self)
+
+    while @ledger.accounts[slot].is_overdue(@now) {
+      invariant only_moves_cores(old self, self)
+
+      @pass_core(slot)
+    }
+  }
+}
+
 // Of the programs that are running and at their planned share, the one that has been due for
 // longest is next. Holding any other to a count would put off a move that the margin calls for.
 fn Allocator.due_for_trial(self) -> Size? {
+  claim if result is some(slot) {
+    slot < @studies.size
+      and @settings.trial_interval is some(interval)
+      and @studies[slot].due_at(interval) < @now + 1us
+  }
+
   interval = try @settings.trial_interval
   var due: Size? = none, oldest = @now + 1us
   for slot, study in @studies {
+    invariant oldest <= @now + 1us
+    invariant if due is some(found) {
+      found < slot and @studies[found].due_at(interval) < @now + 1us
+    }
+
     account = @ledger.accounts[slot]
     is_ready = account.workers > 0 and account.cores == study.share and study.table.has_baseline()
     if study.due_at(interval) < oldest and is_ready {
@@ -284,6 +388,11 @@ fn Allocator.due_for_trial(self) -> Size? {
 // A program that can't afford its trial misses its turn. So does one that would give up cores
 // before it has started workers on them.
 fn Allocator.start_trial(edit self, slot: Size) {
+  proved require @trial is none
+  claim if @trial is some(trial) {
+    trial.pid == @ledger.accounts[slot].pid and trial.ends <= @now + @longest_trial(trial.pid, @now)
+  }
+
   Account { pid, cores, workers, limit, .. } = @ledger.accounts[slot]
   return_time = @studies.max_by(study => study.return_time())?.return_time() else 0s
   edit study = @studies[slot]
@@ -297,14 +406,17 @@ fn Allocator.start_trial(edit self, slot: Size) {
   if is_repeat { length -= @rng.below(length.micros() / 2 + 1) * 1us }
   ends = @now + length + study.overtime(count, @now)
   @ledger.set_trial(slot, count)
+  @trial = OpenTrial { pid, ends, waits_with: none }
   has_lender = @find_cores(slot, count)
   is_waiting = count > workers and (has_lender or @ledger.accounts[slot].has_idle_core())
-  @trial = OpenTrial { pid, ends, waits_with: if is_waiting { workers } else { none } }
+  if is_waiting { @trial = OpenTrial { pid, ends, waits_with: workers } }
 }
 
 // Moves the free and idle cores that a trial needs. For the rest, it notes which programs are to
 // stop workers at their safe points. Returns whether any program has to give up a core.
 fn Allocator.find_cores(edit self, tried: Size, count: Size) -> Bool {
+  claim only_moves_cores(old self, self)
+
   while @ledger.grant_spare(@now) {}
   wanted = count - @ledger.accounts[tried].cores
   @plan.borrow(@ledger.accounts, tried, wanted, (slot, keeps) => {
@@ -324,11 +436,9 @@ fn Allocator.find_cores(edit self, tried: Size, count: Size) -> Bool {
 // way, a long job doesn't hold up other programs' trials, or moves that the margin calls for.
 fn Allocator.time_out(edit self, trial: OpenTrial) {
   slot = @slots[trial.pid]
-  if trial.waits_with == @ledger.accounts[slot].workers {
-    @studies[slot].unfinished = @ledger.accounts[slot].trial
-  }
-
+  Account { workers, trial: count, .. } = @ledger.accounts[slot]
   @end_trial(slot)
+  if trial.waits_with == workers { @studies[slot].unfinished = count }
 }
 
 // Ends a program's trial, if it's on one.
@@ -345,6 +455,8 @@ fn Allocator.rebalance(edit self) {
 }
 
 fn Allocator.replan(edit self) {
+  claim only_moves_cores(old self, self)
+
   @plan.rebalance(edit @ledger, @now, slot => @studies[slot].excused(@now))
 }
 

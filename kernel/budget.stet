@@ -17,6 +17,7 @@ pub type Budget {
   pub readonly slowdown: F64 = 0.0,
   pub readonly longest_wait: Duration = 0s,
 }
+  claim @longest_wait >= 0s
 
 pub fn Budget.new() -> Budget { Budget {} }
 

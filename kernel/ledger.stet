@@ -135,6 +135,10 @@ pub type Ledger {
   claim every method except [open, close, ask] {
     adds_no_request((old self).accounts, @accounts, none)
   }
+  claim every method except [open, close, wake, sleep, set_limit, set_trial] {
+    has_same_programs(old self, self)
+  }
+
   claim every method {
     @total == old @total and @margin == old @margin and @grace == old @grace
   }
@@ -187,6 +191,17 @@ spec fn adds_no_request(before: [Account], after: [Account], exempt: Size?) -> B
   after.size == before.size and every slot, account in before {
     slot == exempt
       or (after[slot].owed <= account.owed and after[slot].deadline == account.deadline)
+  }
+}
+
+// Only cores, workers and requests may differ.
+pub spec fn has_same_programs(before: Ledger, after: Ledger) -> Bool {
+  after.accounts.size == before.accounts.size and every slot, was in before.accounts {
+    account = after.accounts[slot]
+    account.pid == was.pid
+      and account.is_runnable == was.is_runnable
+      and account.limit == was.limit
+      and account.trial == was.trial
   }
 }
 
