@@ -121,6 +121,7 @@ pub type Ledger {
       @free == 0 and every other in @accounts { other.cores <= 1 }
     }
   }
+  claim @tickets >= 0 and every account in @accounts { account.ticket <= @tickets }
   claim is_ranked(@bids, @accounts)
   claim has_one_trial_at_most(@accounts)
   // The methods that are left out add or remove a program, or act on a program's own wish to run
@@ -248,6 +249,7 @@ pub spec fn has_same_programs(before: Ledger, after: Ledger) -> Bool {
     account = after.accounts[slot]
     account.pid == was.pid
       and account.is_runnable == was.is_runnable
+      and account.ticket == was.ticket
       and account.limit == was.limit
       and account.trial == was.trial
   }
@@ -315,6 +317,22 @@ pub fn Ledger.wake(edit self, slot: Size, now: Duration) {
       and stops_no_worker(old @accounts, @accounts, none)
   }
 
+  // It's taken from the program that can best spare it.
+  claim every donor, account in old @accounts {
+    if @accounts[donor].cores < account.cores {
+      every rival in old @accounts { not spares_more_easily(rival, account) }
+    }
+  }
+
+  // It goes to the back of the queue, and nobody else's place changes.
+  claim every other, account in old @accounts {
+    if other == slot and not account.is_runnable {
+      every rival in old @accounts { rival.ticket < @accounts[slot].ticket }
+    } else {
+      @accounts[other].ticket == account.ticket
+    }
+  }
+
   if @accounts[slot].is_runnable { return }
   move = Move { at: now, donor: none, receiver: @accounts[slot].pid, cores: 1, reason: :first_core }
   if @free > 0 {
@@ -334,15 +352,37 @@ pub fn Ledger.wake(edit self, slot: Size, now: Duration) {
 }
 
 // An idle core is preferred, since taking it interrupts nothing, and then the smallest loss.
+spec fn spares_more_easily(rival: Account, donor: Account) -> Bool {
+  rival_is_busy = rival.workers == rival.cores
+  donor_is_busy = donor.workers == donor.cores
+  rival.cores >= 2
+    and if rival_is_busy == donor_is_busy {
+      rival.gain(rival.cores - 1) < donor.gain(donor.cores - 1)
+    } else {
+      donor_is_busy
+    }
+}
+
 fn Ledger.first_core_donor(self) -> Size? {
   claim if result is some(slot) {
-    slot < @accounts.size and @accounts[slot].cores >= 2
+    slot < @accounts.size
+      and @accounts[slot].cores >= 2
+      and every rival in @accounts { not spares_more_easily(rival, @accounts[slot]) }
   } else {
     every account in @accounts { account.cores <= 1 }
   }
 
   var best: Size? = none, best_cost = (true, 0)
   for slot, account in @accounts {
+    invariant if best is some(donor) {
+      donor < slot
+        and @accounts[donor].cores >= 2
+        and best_cost == (not @accounts[donor].has_idle_core(), Int(@accounts[donor].loss()))
+        and every rival in @accounts[..slot] { not spares_more_easily(rival, @accounts[donor]) }
+    } else {
+      every rival in @accounts[..slot] { rival.cores <= 1 }
+    }
+
     if account.cores < 2 { continue }
     cost = (not account.has_idle_core(), Int(account.loss()))
     if best is none or cost < best_cost { (best, best_cost) = (slot, cost) }
@@ -373,6 +413,9 @@ pub fn Ledger.sleep(edit self, slot: Size, now: Duration) {
   claim takes_no_core(old @accounts, @accounts, slot)
     and stops_no_worker(old @accounts, @accounts, slot)
   claim not @accounts[slot].is_runnable
+  claim every next, account in old @accounts {
+    if @accounts[next].cores > account.cores { is_first_in_queue(account, old @accounts) }
+  }
 
   heir = @longest_waiting()
   cores = @accounts[slot].cores
@@ -393,9 +436,28 @@ pub fn Ledger.sleep(edit self, slot: Size, now: Duration) {
   rank_all(edit @bids, @accounts)
 }
 
+spec fn is_first_in_queue(account: Account, accounts: [Account]) -> Bool {
+  account.is_waiting()
+    and every rival in accounts { not rival.is_waiting() or account.ticket <= rival.ticket }
+}
+
 fn Ledger.longest_waiting(self) -> Size? {
+  claim if result is some(slot) {
+    slot < @accounts.size and is_first_in_queue(@accounts[slot], @accounts)
+  } else {
+    every account in @accounts { not account.is_waiting() }
+  }
+
   var best: Size? = none, best_ticket = 0
   for slot, account in @accounts {
+    invariant if best is some(first) {
+      first < slot
+        and best_ticket == @accounts[first].ticket
+        and is_first_in_queue(@accounts[first], @accounts[..slot])
+    } else {
+      every rival in @accounts[..slot] { not rival.is_waiting() }
+    }
+
     if account.is_waiting() and (best is none or account.ticket < best_ticket) {
       (best, best_ticket) = (slot, account.ticket)
     }
