@@ -124,6 +124,8 @@ pub type Ledger {
   claim @tickets >= 0 and every account in @accounts { account.ticket <= @tickets }
   claim is_ranked(@bids, @accounts)
   claim has_one_trial_at_most(@accounts)
+  claim has_distinct_pids(@accounts)
+  claim every method except [open, close, take_moves] { is_recorded(old self, self) }
   // The methods that are left out add or remove a program, or act on a program's own wish to run
   // or to stop. Each has its own claim about what happens to the others.
   claim every method except [open, close, wake, sleep, set_limit] { keeps_margin(old self, self) }
@@ -162,6 +164,76 @@ spec fn has_one_trial_at_most(accounts: [Account]) -> Bool {
       account.trial is none or rival.trial is none or slot == other
     }
   }
+}
+
+spec fn has_distinct_pids(accounts: [Account]) -> Bool {
+  every slot, account in accounts {
+    every other, rival in accounts { account.pid != rival.pid or slot == other }
+  }
+}
+
+// How many cores the move gives to a program, or with none, to the pool.
+pub spec fn Move.change(self, party: Pid?) -> Int {
+  (if @receiver == party { @cores } else { 0 }) - (if @donor == party { @cores } else { 0 })
+}
+
+// Either no core changed hands, or one move was added, which says what happened and why.
+spec fn is_recorded(before: Ledger, after: Ledger) -> Bool {
+  after.accounts.size == before.accounts.size
+    and if after.moves.size <= before.moves.size {
+      after.moves == before.moves
+        and every slot, was in before.accounts { after.accounts[slot].cores == was.cores }
+    } else {
+      move = after.moves[before.moves.size]
+      after.moves == before.moves + [move]
+        and move.cores >= 1
+        and move.donor != move.receiver
+        and after.free == before.free + move.change(none)
+        and move.has_true_reason(before)
+        and every slot, was in before.accounts { move.describes(was, after.accounts[slot]) }
+    }
+}
+
+// What's true of the reason, whoever the parties are.
+spec fn Move.has_true_reason(self, before: Ledger) -> Bool {
+  (@donor is not none or not @interrupts) and match @reason {
+    :first_core => @cores == 1 and @receiver is not none
+    :released => @receiver is none and not @interrupts
+    :spare(gain) => @cores == 1 and @donor is none and gain > 0
+    :trade(trade) => {
+      @cores == 1
+        and @donor is not none
+        and trade.gain - trade.loss > before.margin
+        and (@receiver is not none or trade.gain == 0)
+    }
+    :trial(trial) =>
+      @cores == 1 and not @interrupts and (@donor == trial.pid or @receiver == trial.pid)
+  }
+}
+
+// The move is true of this program's cores and workers, and its reason is true of the program.
+spec fn Move.describes(self, was: Account, account: Account) -> Bool {
+  is_donor = @donor == was.pid
+  is_receiver = @receiver == was.pid
+  is_own_wish = is_donor and (@reason is :released or not account.is_runnable)
+  account.cores == was.cores + @change(was.pid)
+    and if is_own_wish {
+      not @interrupts
+    } else {
+      account.workers == was.workers - Int(is_donor and @interrupts)
+    }
+    and match @reason {
+      :first_core => not is_receiver or (was.cores == 0 and account.is_runnable)
+      :released => not is_donor or not account.is_runnable or account.cores == account.limit
+      :spare(gain) => not is_receiver or gain == was.gain(was.cores)
+      :trade(trade) => {
+        (not is_receiver or trade.gain == was.gain(was.cores))
+          and (not is_donor or trade.loss == was.gain(was.cores - 1))
+      }
+      :trial(trial) => trial.pid != was.pid
+        or (was.trial == trial.cores
+          and (account.cores - trial.cores).abs() < (was.cores - trial.cores).abs())
+    }
 }
 
 // The program would gain from another core, and no trial holds it to a count.
@@ -271,7 +343,8 @@ pub fn Ledger.new(total: Size, margin: Size, grace: Duration) -> Ledger {
 
 // Adds a program, asleep, in the last slot.
 pub fn Ledger.open(edit self, pid: Pid, limit: Limit) {
-  claim identical(@accounts, old @accounts + [Account { pid, limit }])
+  proved require every account in @accounts { account.pid != pid }
+  claim identical(@accounts, old @accounts + [Account { pid, limit }]) and @moves == old @moves
 
   @accounts.push(Account { pid, limit })
   rank_all(edit @bids, @accounts)
@@ -280,7 +353,7 @@ pub fn Ledger.open(edit self, pid: Pid, limit: Limit) {
 // Removes a program that's asleep. The one in the last slot takes its place.
 pub fn Ledger.close(edit self, slot: Size) {
   require slot < @accounts.size, not @accounts[slot].is_runnable
-  claim identical(@accounts, (old @accounts).swap_removed(slot))
+  claim identical(@accounts, (old @accounts).swap_removed(slot)) and @moves == old @moves
 
   _ = @accounts.swap_remove(slot)
   rank_all(edit @bids, @accounts)
@@ -626,4 +699,8 @@ pub fn Ledger.start_workers(edit self, slot: Size, now: Duration) {
   account.set_workers(account.cores, now)
 }
 
-pub fn Ledger.take_moves(edit self) -> List<Move> { replace(edit @moves, []) }
+pub fn Ledger.take_moves(edit self) -> List<Move> {
+  claim result == old @moves and @moves.is_empty() and identical(@accounts, old @accounts)
+
+  replace(edit @moves, [])
+}
