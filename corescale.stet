@@ -8,7 +8,7 @@ pub module
 
 import random
 
-import ./kernel/ledger { Account, Ledger, has_same_programs }
+import ./kernel/ledger { Account, Ledger, has_same_programs, net_change }
 import ./kernel/plan { Plan, pass_idle_cores }
 import ./kernel/speedup
 import ./kernel/study { Study }
@@ -101,6 +101,8 @@ pub type Allocator {
   claim every pub method {
     if fails { identical(self, old self) }
   }
+  // No move is kept from the host.
+  claim every method except [take_moves] { @ledger.taken == old @ledger.taken }
   // Only a tick starts a trial, and nothing extends one.
   claim every pub method except [tick] { @trial is none or @trial == old @trial }
 
@@ -289,7 +291,16 @@ spec fn Allocator.longest_trial(self, pid: Pid, now: Duration) -> Duration {
 }
 
 // Returns the moves since the last call, oldest first. They pile up until they're taken.
-pub fn Allocator.take_moves(edit self) -> List<Move> { @ledger.take_moves() }
+pub fn Allocator.take_moves(edit self) -> List<Move> {
+  // A host that adds up all the moves that it was ever given knows who has how many cores.
+  claim @ledger.taken == old @ledger.taken + result
+  claim @free_cores() == @ledger.total + net_change(@ledger.taken, none)
+  claim every pid: Pid {
+    (@status(pid)?.cores else 0) == net_change(@ledger.taken, pid)
+  }
+
+  @ledger.take_moves()
+}
 
 pub fn Allocator.free_cores(self) -> Size { @ledger.free }
 

@@ -107,6 +107,8 @@ pub type Ledger {
   pub readonly accounts: List<Account> = [],
   // The moves that the host hasn't collected yet.
   pub readonly moves: List<Move> = [],
+  // The moves that it has. Only proofs keep them.
+  pub readonly taken: ProofOnly<List<Move>> = proof_only([]),
   tickets: Int = 0,
   // Each slot's bid for its next core.
   bids: Ranking = Ranking.new(),
@@ -125,6 +127,8 @@ pub type Ledger {
   claim is_ranked(@bids, @accounts)
   claim has_one_trial_at_most(@accounts)
   claim has_distinct_pids(@accounts)
+  claim @free == @total + net_change(@taken + @moves, none) and adds_up(@taken + @moves, @accounts)
+  claim every method except [take_moves] { @taken == old @taken }
   claim every method except [open, close, take_moves] { is_recorded(old self, self) }
   // The methods that are left out add or remove a program, or act on a program's own wish to run
   // or to stop. Each has its own claim about what happens to the others.
@@ -175,6 +179,15 @@ spec fn has_distinct_pids(accounts: [Account]) -> Bool {
 // How many cores the move gives to a program, or with none, to the pool.
 pub spec fn Move.change(self, party: Pid?) -> Int {
   (if @receiver == party { @cores } else { 0 }) - (if @donor == party { @cores } else { 0 })
+}
+
+pub spec fn net_change(moves: [Move], party: Pid?) -> Int { moves.sum(move => move.change(party)) }
+
+// The moves add up to each program's cores, and to nothing for a pid that isn't a program's.
+spec fn adds_up(moves: [Move], accounts: [Account]) -> Bool {
+  every account in accounts { account.cores == net_change(moves, account.pid) } and every pid: Pid {
+    net_change(moves, pid) == 0 or any account in accounts { account.pid == pid }
+  }
 }
 
 // Either no core changed hands, or one move was added, which says what happened and why.
@@ -701,6 +714,8 @@ pub fn Ledger.start_workers(edit self, slot: Size, now: Duration) {
 
 pub fn Ledger.take_moves(edit self) -> List<Move> {
   claim result == old @moves and @moves.is_empty() and identical(@accounts, old @accounts)
+  claim @taken == old @taken + result
 
+  @taken = proof_only(@taken + @moves)
   replace(edit @moves, [])
 }
