@@ -8,7 +8,9 @@ pub module
 
 import random
 
-import ./kernel/ledger { Account, Ledger, has_same_programs, net_change }
+import ./kernel/ledger {
+  Account, Ledger, has_same_programs, has_same_workers, interruptions, net_change,
+}
 import ./kernel/plan { Plan, pass_idle_cores }
 import ./kernel/speedup
 import ./kernel/study { Study }
@@ -101,6 +103,11 @@ pub type Allocator {
   claim every pub method {
     if fails { identical(self, old self) }
   }
+  // Each call that's left out has its own claim about the workers that it may start or stop.
+  claim every pub method except [admit, exit, sleep, wake, set_limit, safe_point, tick] {
+    leaves_others(old self, self, none)
+  }
+
   // No move is kept from the host.
   claim every method except [take_moves] { @ledger.taken == old @ledger.taken }
   // Only a tick starts a trial, and nothing extends one.
@@ -109,6 +116,29 @@ pub type Allocator {
 spec fn is_indexed(slots: Map<Pid, Size>, accounts: [Account]) -> Bool {
   every pid, slot in slots { slot < accounts.size and accounts[slot].pid == pid }
     and every slot, account in accounts { slots.get(account.pid) == slot }
+}
+
+// Every program but the caller is still there, is as runnable as it was, and has the same workers.
+spec fn leaves_others(before: Allocator, after: Allocator, caller: Pid?) -> Bool {
+  every was in before.ledger.accounts {
+    was.pid == caller
+      or (after.slots.get(was.pid) is some(slot)
+        and slot < after.ledger.accounts.size
+        and after.ledger.accounts[slot].is_runnable == was.is_runnable
+        and after.ledger.accounts[slot].workers == was.workers)
+  }
+}
+
+// No program was put to sleep or gained a worker, and each that one lost has a move that says so.
+spec fn reports_interruptions(before: Ledger, after: Ledger) -> Bool {
+  after.accounts.size >= before.accounts.size and every slot, was in before.accounts {
+    account = after.accounts[slot]
+    lost = was.workers - account.workers
+    account.pid == was.pid
+      and (account.is_runnable or not was.is_runnable)
+      and lost >= 0
+      and interruptions(after.moves, was.pid) == interruptions(before.moves, was.pid) + lost
+  }
 }
 
 // The programs, their budgets and the open trial are as they were.
@@ -131,6 +161,9 @@ pub fn Allocator.new(cores: Cores, settings: Settings = Settings {}) -> Allocato
 // `safe_point`, once it has a core.
 pub fn Allocator.admit(edit self, pid: Pid, limit: Limit, now: Duration) fails Problem {
   claim succeeds == (not (old @slots).has(pid) and now >= old @now)
+  claim reports_interruptions(old @ledger, @ledger)
+  claim if (old self).free_cores() > 0 { leaves_others(old self, self, pid) }
+  claim if succeeds { @status(pid)?.is_runnable == true }
 
   if @slots.has(pid) { fail :already_admitted(pid) }
   @set_clock(now)
@@ -146,14 +179,18 @@ pub fn Allocator.admit(edit self, pid: Pid, limit: Limit, now: Duration) fails P
 // Removes a program, and shares out its cores.
 pub fn Allocator.exit(edit self, pid: Pid, now: Duration) fails Problem {
   claim succeeds == (old self).accepts(pid, now)
+  claim leaves_others(old self, self, pid)
+  claim if succeeds { @status(pid) is none }
 
   slot = @begin(pid, now)
   @end_trial(slot)
   @ledger.sleep(slot, now)
+  prove leaves_others(old self, self, pid)
   @ledger.close(slot)
   _ = @studies.swap_remove(slot)
   _ = @slots.swap_remove(pid)
   if @ledger.accounts.get(slot) is some(moved) { @slots[moved.pid] = slot }
+  prove leaves_others(old self, self, pid)
   @rebalance()
 }
 
@@ -161,6 +198,8 @@ pub fn Allocator.exit(edit self, pid: Pid, now: Duration) fails Problem {
 // and keeps its speedup table.
 pub fn Allocator.sleep(edit self, pid: Pid, now: Duration) fails Problem {
   claim succeeds == (old self).accepts(pid, now)
+  claim leaves_others(old self, self, pid)
+  claim if succeeds { @status(pid)?.cores == 0 }
 
   slot = @begin(pid, now)
   @end_trial(slot)
@@ -173,6 +212,9 @@ pub fn Allocator.sleep(edit self, pid: Pid, now: Duration) fails Problem {
 // Makes a program runnable again. Like a new one, it starts by calling `safe_point`.
 pub fn Allocator.wake(edit self, pid: Pid, now: Duration) fails Problem {
   claim succeeds == (old self).accepts(pid, now)
+  claim reports_interruptions(old @ledger, @ledger)
+  claim if (old self).free_cores() > 0 { leaves_others(old self, self, pid) }
+  claim if succeeds { @status(pid)?.is_runnable == true }
 
   @ledger.wake(@begin(pid, now), now)
   @rebalance()
@@ -182,6 +224,7 @@ pub fn Allocator.wake(edit self, pid: Pid, now: Duration) fails Problem {
 // stopped the extra ones.
 pub fn Allocator.set_limit(edit self, pid: Pid, limit: Limit, now: Duration) fails Problem {
   claim succeeds == (old self).accepts(pid, now)
+  claim leaves_others(old self, self, pid)
 
   slot = @begin(pid, now)
   cores = @ledger.accounts[slot].cores
@@ -221,6 +264,7 @@ pub fn Allocator.report(edit self, pid: Pid, work: Size, now: Duration) fails Pr
 // program must start the new ones.
 pub fn Allocator.safe_point(edit self, pid: Pid, now: Duration) -> Size fails Problem {
   claim succeeds == (old self).accepts(pid, now)
+  claim leaves_others(old self, self, pid)
 
   slot = @begin(pid, now)
   if @should_stop_worker(slot) {
@@ -241,6 +285,7 @@ pub fn Allocator.safe_point(edit self, pid: Pid, now: Duration) -> Size fails Pr
 // period has ended.
 pub fn Allocator.tick(edit self, now: Duration) fails Problem {
   claim succeeds == (now >= old @now)
+  claim reports_interruptions(old @ledger, @ledger)
 
   // A trial doesn't outlast the first tick after its time is up.
   claim if succeeds and @trial is some(trial) {
@@ -346,6 +391,7 @@ fn Allocator.should_stop_worker(self, slot: Size) -> Bool {
 // If the move has stopped being worth it, the program is let off the rest as well.
 fn Allocator.pass_core(edit self, slot: Size) {
   claim only_moves_cores(old self, self)
+  claim reports_interruptions(old @ledger, @ledger)
 
   if @ledger.pass_core(slot, @now) {
     @studies[slot].give_back(@ledger.accounts[slot].cores, @now)
@@ -357,12 +403,13 @@ fn Allocator.pass_core(edit self, slot: Size) {
 
 fn Allocator.take_overdue_workers(edit self) {
   claim only_moves_cores(old self, self)
+  claim reports_interruptions(old @ledger, @ledger)
 
   for slot in 0..@studies.size {
-    invariant only_moves_cores(old self, self)
+    invariant only_moves_cores(old self, self) and reports_interruptions(old @ledger, @ledger)
 
     while @ledger.accounts[slot].is_overdue(@now) {
-      invariant only_moves_cores(old self, self)
+      invariant only_moves_cores(old self, self) and reports_interruptions(old @ledger, @ledger)
 
       @pass_core(slot)
     }
@@ -404,6 +451,8 @@ fn Allocator.start_trial(edit self, slot: Size) {
     trial.pid == @ledger.accounts[slot].pid and trial.ends <= @now + @longest_trial(trial.pid, @now)
   }
 
+  claim has_same_workers(old @ledger, @ledger)
+
   Account { pid, cores, workers, limit, .. } = @ledger.accounts[slot]
   return_time = @studies.max_by(study => study.return_time())?.return_time() else 0s
   edit study = @studies[slot]
@@ -427,6 +476,7 @@ fn Allocator.start_trial(edit self, slot: Size) {
 // stop workers at their safe points. Returns whether any program has to give up a core.
 fn Allocator.find_cores(edit self, tried: Size, count: Size) -> Bool {
   claim only_moves_cores(old self, self)
+  claim has_same_workers(old @ledger, @ledger)
 
   while @ledger.grant_spare(@now) {}
   wanted = count - @ledger.accounts[tried].cores
@@ -454,6 +504,11 @@ fn Allocator.time_out(edit self, trial: OpenTrial) {
 
 // Ends a program's trial, if it's on one.
 fn Allocator.end_trial(edit self, slot: Size) {
+  claim has_same_workers(old @ledger, @ledger) and @trial?.pid != @ledger.accounts[slot].pid
+  claim every other, was in old @ledger.accounts {
+    identical(@ledger.accounts[other], Account { ..was, trial: @ledger.accounts[other].trial })
+  }
+
   if @ledger.accounts[slot].trial is none { return }
   @ledger.set_trial(slot, none)
   @studies[slot].tried_at = @now
@@ -461,12 +516,15 @@ fn Allocator.end_trial(edit self, slot: Size) {
 }
 
 fn Allocator.rebalance(edit self) {
+  claim only_moves_cores(old self, self) and has_same_workers(old @ledger, @ledger)
+
   @replan()
   @tick_by_deadlines()
 }
 
 fn Allocator.replan(edit self) {
   claim only_moves_cores(old self, self)
+  claim has_same_workers(old @ledger, @ledger)
 
   @plan.rebalance(edit @ledger, @now, slot => @studies[slot].excused(@now))
 }

@@ -311,6 +311,18 @@ spec fn interrupts_only_for_gain(before: Ledger, after: Ledger) -> Bool {
   }
 }
 
+pub spec fn interruptions(moves: [Move], pid: Pid) -> Int {
+  moves.count(move => move.interrupts and move.donor == pid)
+}
+
+// No worker was started or stopped, and no move says that one was.
+pub spec fn has_same_workers(before: Ledger, after: Ledger) -> Bool {
+  after.accounts.size == before.accounts.size and every slot, was in before.accounts {
+    after.accounts[slot].workers == was.workers
+      and interruptions(after.moves, was.pid) == interruptions(before.moves, was.pid)
+  }
+}
+
 spec fn stops_no_worker(before: [Account], after: [Account], exempt: Size?) -> Bool {
   after.size == before.size
     and every slot, account in before { slot == exempt or after[slot].workers >= account.workers }

@@ -1,5 +1,5 @@
 // Works out who should shrink. A plan is only a proposal: the ledger checks each core that moves.
-import ./ledger { Account, Ledger, has_same_programs }
+import ./ledger { Account, Ledger, has_same_programs, has_same_workers }
 import ./ranking { Ranking, Score }
 
 pub type Plan {
@@ -15,7 +15,7 @@ pub fn Plan.new() -> Plan { Plan {} }
 // Grants the spare cores, and then gets the programs that have too many to give some up. Idle cores
 // move at once, and busy ones are asked for, apart from those that a slot is excused.
 pub fn Plan.rebalance(edit self, edit ledger: Ledger, now: Duration, excused: fn(Size) -> Size) {
-  claim has_same_programs(old ledger, ledger)
+  claim has_same_programs(old ledger, ledger) and has_same_workers(old ledger, ledger)
 
   while ledger.grant_spare(now) {}
   @trade_on_paper(ledger.accounts, ledger.margin)
@@ -28,7 +28,7 @@ pub fn Plan.rebalance(edit self, edit ledger: Ledger, now: Duration, excused: fn
 
 // Passes on the cores that a program has beyond its share, if they have no workers.
 pub fn pass_idle_cores(edit ledger: Ledger, slot: Size, share: Int, now: Duration) {
-  claim has_same_programs(old ledger, ledger)
+  claim has_same_programs(old ledger, ledger) and has_same_workers(old ledger, ledger)
 
   while ledger.accounts[slot].cores > share and ledger.accounts[slot].has_idle_core() {
     if not ledger.pass_core(slot, now) { return }
