@@ -9,7 +9,7 @@ pub module
 import random
 
 import ./kernel/ledger {
-  Account, Ledger, has_same_programs, has_same_workers, interruptions, net_change,
+  Account, Ledger, asks_with_grace, has_same_programs, has_same_workers, interruptions, net_change,
 }
 import ./kernel/plan { Plan, pass_idle_cores }
 import ./kernel/speedup
@@ -90,6 +90,11 @@ pub type Allocator {
   pub readonly next_tick: Duration = 0s,
 }
   claim @now >= 0s and @studies.size == @ledger.accounts.size
+  claim @ledger.grace == @settings.grace
+  claim @ledger.margin == if @settings.policy is :measured { @settings.margin } else { 0 }
+  claim every method {
+    @settings == old @settings and @ledger.total == old @ledger.total
+  }
   claim is_indexed(@slots, @ledger.accounts)
   // The ledger holds a program to a count only while its trial is the open one.
   claim every account in @ledger.accounts {
@@ -108,6 +113,11 @@ pub type Allocator {
     leaves_others(old self, self, none)
   }
 
+  claim every pub method { gives_grace(old self, self) }
+  claim every pub method {
+    if (old self).ticks_in_time() { @ticks_in_time() }
+  }
+  claim every pub method except [tick] { @next_tick <= old @next_tick }
   // No move is kept from the host.
   claim every method except [take_moves] { @ledger.taken == old @ledger.taken }
   // Only a tick starts a trial, and nothing extends one.
@@ -141,9 +151,37 @@ spec fn reports_interruptions(before: Ledger, after: Ledger) -> Bool {
   }
 }
 
-// The programs, their budgets and the open trial are as they were.
+// A request that's new or larger has a whole grace period. Any other keeps its deadline.
+spec fn gives_grace(before: Allocator, after: Allocator) -> Bool {
+  every account in after.ledger.accounts {
+    account.owed == 0
+      or account.deadline == after.now + after.settings.grace
+      or (before.slots.get(account.pid) is some(slot)
+        and slot < before.ledger.accounts.size
+        and account.owed <= before.ledger.accounts[slot].owed
+        and account.deadline == before.ledger.accounts[slot].deadline)
+  }
+}
+
+// The host is told to tick by every deadline.
+spec fn Allocator.ticks_in_time(self) -> Bool {
+  every account in @ledger.accounts { account.owed == 0 or @next_tick <= account.deadline }
+}
+
+// No request was made, and any worker that was lost was overdue, and counts toward its request.
+spec fn only_collects(before: Ledger, after: Ledger, now: Duration) -> Bool {
+  after.accounts.size == before.accounts.size and every slot, was in before.accounts {
+    account = after.accounts[slot]
+    account.owed + (was.workers - account.workers) <= was.owed
+      and (account.owed == 0 or account.deadline == was.deadline)
+      and (account.workers == was.workers or now >= was.deadline)
+  }
+}
+
+// The programs, their budgets and the open trial are as they were, and any new request is fair.
 spec fn only_moves_cores(before: Allocator, after: Allocator) -> Bool {
   has_same_programs(before.ledger, after.ledger)
+    and asks_with_grace(before.ledger, after.ledger, before.now)
     and after.trial == before.trial
     and after.studies.size == before.studies.size
     and every slot, study in before.studies { identical(after.studies[slot].budget, study.budget) }
@@ -153,6 +191,11 @@ spec fn only_moves_cores(before: Allocator, after: Allocator) -> Bool {
 spec fn Allocator.accepts(self, pid: Pid, now: Duration) -> Bool { @slots.has(pid) and now >= @now }
 
 pub fn Allocator.new(cores: Cores, settings: Settings = Settings {}) -> Allocator {
+  claim result.settings == settings
+    and result.ledger.total == cores
+    and result.free_cores() == cores
+  claim result.ledger.taken.is_empty() and result.ticks_in_time()
+
   margin: Size = if settings.policy is :equal_split { 0 } else { settings.margin }
   Allocator { settings, ledger: Ledger.new(cores, margin, settings.grace) }
 }
@@ -286,6 +329,17 @@ pub fn Allocator.safe_point(edit self, pid: Pid, now: Duration) -> Size fails Pr
 pub fn Allocator.tick(edit self, now: Duration) fails Problem {
   claim succeeds == (now >= old @now)
   claim reports_interruptions(old @ledger, @ledger)
+  claim if succeeds { @next_tick <= now + @settings.window }
+
+  // A program loses no more workers than it was asked for, and none before the deadline.
+  claim every slot, was in old @ledger.accounts {
+    lost = was.workers - @ledger.accounts[slot].workers
+    lost == 0 or (lost <= was.owed and now >= was.deadline) or now >= now + @settings.grace
+  }
+
+  claim if succeeds {
+    every account in @ledger.accounts { not account.is_overdue(now) }
+  }
 
   // A trial doesn't outlast the first tick after its time is up.
   claim if succeeds and @trial is some(trial) {
@@ -305,20 +359,7 @@ pub fn Allocator.tick(edit self, now: Duration) fails Problem {
   @set_clock(now)
   if @trial is some(trial) and now >= trial.ends { @time_out(trial) }
   @replan()
-  if @trial is none {
-    spec before = @studies
-    for slot, edit study in @studies {
-      invariant every other, was in before {
-        @studies[other].tried_at == was.tried_at
-          and (was.unfinished is not none or @studies[other].unfinished is none)
-      }
-
-      study.follow_plan(@ledger.accounts[slot].cores, @plan.shares[slot])
-    }
-
-    if @due_for_trial() is some(slot) { @start_trial(slot) }
-  }
-
+  if @trial is none { @start_due_trial() }
   @take_overdue_workers()
   @next_tick = now + @settings.window
   @tick_by_deadlines()
@@ -392,6 +433,7 @@ fn Allocator.should_stop_worker(self, slot: Size) -> Bool {
 fn Allocator.pass_core(edit self, slot: Size) {
   claim only_moves_cores(old self, self)
   claim reports_interruptions(old @ledger, @ledger)
+  claim only_collects(old @ledger, @ledger, @now)
 
   if @ledger.pass_core(slot, @now) {
     @studies[slot].give_back(@ledger.accounts[slot].cores, @now)
@@ -404,16 +446,48 @@ fn Allocator.pass_core(edit self, slot: Size) {
 fn Allocator.take_overdue_workers(edit self) {
   claim only_moves_cores(old self, self)
   claim reports_interruptions(old @ledger, @ledger)
+  claim only_collects(old @ledger, @ledger, @now)
+  claim every account in @ledger.accounts { not account.is_overdue(@now) }
 
   for slot in 0..@studies.size {
     invariant only_moves_cores(old self, self) and reports_interruptions(old @ledger, @ledger)
+    invariant only_collects(old @ledger, @ledger, @now)
+    invariant every done in 0..slot { not @ledger.accounts[done].is_overdue(@now) }
 
     while @ledger.accounts[slot].is_overdue(@now) {
       invariant only_moves_cores(old self, self) and reports_interruptions(old @ledger, @ledger)
+      invariant only_collects(old @ledger, @ledger, @now)
+      invariant every done in 0..slot { not @ledger.accounts[done].is_overdue(@now) }
 
       @pass_core(slot)
     }
   }
+}
+
+fn Allocator.start_due_trial(edit self) {
+  proved require @trial is none
+  claim has_same_workers(old @ledger, @ledger) and asks_with_grace(old @ledger, @ledger, @now)
+  claim if @trial is some(trial) {
+    (old self).may_be_tried(trial.pid) and trial.ends <= @now + @longest_trial(trial.pid, @now)
+  }
+
+  for slot, edit study in @studies {
+    invariant every other, was in old @studies {
+      @studies[other].tried_at == was.tried_at
+        and (was.unfinished is not none or @studies[other].unfinished is none)
+    }
+
+    study.follow_plan(@ledger.accounts[slot].cores, @plan.shares[slot])
+  }
+
+  if @due_for_trial() is some(slot) { @start_trial(slot) }
+}
+
+// Trials are on, and the program's last one was unfinished, or was long enough ago.
+spec fn Allocator.may_be_tried(self, pid: Pid) -> Bool {
+  interval = @settings.trial_interval else return false
+  slot = @slots.get(pid) else return false
+  @studies[slot].unfinished is not none or @studies[slot].tried_at + interval < @now + 1us
 }
 
 // Of the programs that are running and at their planned share, the one that has been due for
@@ -450,6 +524,8 @@ fn Allocator.start_trial(edit self, slot: Size) {
   claim if @trial is some(trial) {
     trial.pid == @ledger.accounts[slot].pid and trial.ends <= @now + @longest_trial(trial.pid, @now)
   }
+
+  claim asks_with_grace(old @ledger, @ledger, @now)
 
   claim has_same_workers(old @ledger, @ledger)
 
@@ -496,6 +572,14 @@ fn Allocator.find_cores(edit self, tried: Size, count: Size) -> Bool {
 // A trial of more cores that's still waiting for a safe point is repeated, and not extended. That
 // way, a long job doesn't hold up other programs' trials, or moves that the margin calls for.
 fn Allocator.time_out(edit self, trial: OpenTrial) {
+  proved require @trial == trial
+  claim @trial is none and has_same_workers(old @ledger, @ledger)
+  claim asks_with_grace(old @ledger, @ledger, @now)
+  claim if @may_be_tried(trial.pid) {
+    trial.waits_with == (old self).status(trial.pid)?.workers
+      or (@settings.trial_interval is some(interval) and interval <= 0s)
+  }
+
   slot = @slots[trial.pid]
   Account { workers, trial: count, .. } = @ledger.accounts[slot]
   @end_trial(slot)
@@ -517,6 +601,7 @@ fn Allocator.end_trial(edit self, slot: Size) {
 
 fn Allocator.rebalance(edit self) {
   claim only_moves_cores(old self, self) and has_same_workers(old @ledger, @ledger)
+  claim @ticks_in_time() and @next_tick <= old @next_tick
 
   @replan()
   @tick_by_deadlines()
@@ -530,6 +615,8 @@ fn Allocator.replan(edit self) {
 }
 
 fn Allocator.tick_by_deadlines(edit self) {
+  claim @ticks_in_time() and @next_tick <= old @next_tick
+
   for account in @ledger.accounts {
     if account.owed > 0 { @next_tick = min(@next_tick, account.deadline) }
   }

@@ -323,6 +323,16 @@ pub spec fn has_same_workers(before: Ledger, after: Ledger) -> Bool {
   }
 }
 
+// Each request is what's left of an earlier one, or else has a whole grace period.
+pub spec fn asks_with_grace(before: Ledger, after: Ledger, now: Duration) -> Bool {
+  after.accounts.size == before.accounts.size and every slot, was in before.accounts {
+    account = after.accounts[slot]
+    account.owed == 0
+      or (account.owed <= was.owed and account.deadline == was.deadline)
+      or account.deadline == now + before.grace
+  }
+}
+
 spec fn stops_no_worker(before: [Account], after: [Account], exempt: Size?) -> Bool {
   after.size == before.size
     and every slot, account in before { slot == exempt or after[slot].workers >= account.workers }
@@ -637,6 +647,16 @@ pub fn Ledger.pass_core(edit self, donor: Size, now: Duration) -> Bool {
   claim stops_no_worker(old @accounts, @accounts, donor)
   claim if @accounts[donor].workers < was.workers { was.owed > 0 and now >= was.deadline }
   claim @accounts[donor].cores == was.cores - Int(result)
+
+  // An overdue core does go, if another program would gain enough from it, and more than its own.
+  claim if was.is_overdue(now) and was.cores >= 2 and was.trial is none {
+    result or every rival in old @accounts {
+      gain = rival.gain(rival.cores)
+      not rival.would_gain()
+        or gain - was.gain(was.cores - 1) <= @margin
+        or gain <= was.gain(was.cores)
+    }
+  }
 
   if @accounts[donor].cores < 2 { return false }
   is_busy = not @accounts[donor].has_idle_core()

@@ -1,5 +1,5 @@
 // Works out who should shrink. A plan is only a proposal: the ledger checks each core that moves.
-import ./ledger { Account, Ledger, has_same_programs, has_same_workers }
+import ./ledger { Account, Ledger, asks_with_grace, has_same_programs, has_same_workers }
 import ./ranking { Ranking, Score }
 
 pub type Plan {
@@ -16,6 +16,7 @@ pub fn Plan.new() -> Plan { Plan {} }
 // move at once, and busy ones are asked for, apart from those that a slot is excused.
 pub fn Plan.rebalance(edit self, edit ledger: Ledger, now: Duration, excused: fn(Size) -> Size) {
   claim has_same_programs(old ledger, ledger) and has_same_workers(old ledger, ledger)
+  claim asks_with_grace(old ledger, ledger, now)
 
   while ledger.grant_spare(now) {}
   @trade_on_paper(ledger.accounts, ledger.margin)
@@ -29,6 +30,7 @@ pub fn Plan.rebalance(edit self, edit ledger: Ledger, now: Duration, excused: fn
 // Passes on the cores that a program has beyond its share, if they have no workers.
 pub fn pass_idle_cores(edit ledger: Ledger, slot: Size, share: Int, now: Duration) {
   claim has_same_programs(old ledger, ledger) and has_same_workers(old ledger, ledger)
+  claim asks_with_grace(old ledger, ledger, now)
 
   while ledger.accounts[slot].cores > share and ledger.accounts[slot].has_idle_core() {
     if not ledger.pass_core(slot, now) { return }
