@@ -105,6 +105,15 @@ pub type Allocator {
     @slots.get(trial.pid) is some(slot) and @studies[slot].unfinished is none
   }
 
+  // With no trials, then, a safe point only stops a worker that was asked for.
+  claim if @settings.trial_interval is none or @settings.policy is :equal_split {
+    @trial is none and every study in @studies { study.added == 0 }
+  }
+
+  claim if @settings.policy is :equal_split {
+    every study in @studies { not study.table.has_baseline() }
+  }
+
   claim every pub method {
     if fails { identical(self, old self) }
   }
@@ -203,7 +212,7 @@ pub fn Allocator.new(cores: Cores, settings: Settings = Settings {}) -> Allocato
 // Adds a runnable program that can use up to `limit` cores. It starts its first worker by calling
 // `safe_point`, once it has a core.
 pub fn Allocator.admit(edit self, pid: Pid, limit: Limit, now: Duration) fails Problem {
-  claim succeeds == (not (old @slots).has(pid) and now >= old @now)
+  claim succeeds == (not (old @slots).has(pid) and now >= old @now) and (fails or @now == now)
   claim reports_interruptions(old @ledger, @ledger)
   claim if (old self).free_cores() > 0 { leaves_others(old self, self, pid) }
   claim if succeeds { @status(pid)?.is_runnable == true }
@@ -221,7 +230,7 @@ pub fn Allocator.admit(edit self, pid: Pid, limit: Limit, now: Duration) fails P
 
 // Removes a program, and shares out its cores.
 pub fn Allocator.exit(edit self, pid: Pid, now: Duration) fails Problem {
-  claim succeeds == (old self).accepts(pid, now)
+  claim succeeds == (old self).accepts(pid, now) and (fails or @now == now)
   claim leaves_others(old self, self, pid)
   claim if succeeds { @status(pid) is none }
 
@@ -240,7 +249,7 @@ pub fn Allocator.exit(edit self, pid: Pid, now: Duration) fails Problem {
 // Says that a program has stopped all of its workers to wait for something. It gives up its cores,
 // and keeps its speedup table.
 pub fn Allocator.sleep(edit self, pid: Pid, now: Duration) fails Problem {
-  claim succeeds == (old self).accepts(pid, now)
+  claim succeeds == (old self).accepts(pid, now) and (fails or @now == now)
   claim leaves_others(old self, self, pid)
   claim if succeeds { @status(pid)?.cores == 0 }
 
@@ -254,7 +263,7 @@ pub fn Allocator.sleep(edit self, pid: Pid, now: Duration) fails Problem {
 
 // Makes a program runnable again. Like a new one, it starts by calling `safe_point`.
 pub fn Allocator.wake(edit self, pid: Pid, now: Duration) fails Problem {
-  claim succeeds == (old self).accepts(pid, now)
+  claim succeeds == (old self).accepts(pid, now) and (fails or @now == now)
   claim reports_interruptions(old @ledger, @ledger)
   claim if (old self).free_cores() > 0 { leaves_others(old self, self, pid) }
   claim if succeeds { @status(pid)?.is_runnable == true }
@@ -266,7 +275,7 @@ pub fn Allocator.wake(edit self, pid: Pid, now: Duration) fails Problem {
 // Says how many cores a program can use from now on. If it had more workers than that, it has
 // stopped the extra ones.
 pub fn Allocator.set_limit(edit self, pid: Pid, limit: Limit, now: Duration) fails Problem {
-  claim succeeds == (old self).accepts(pid, now)
+  claim succeeds == (old self).accepts(pid, now) and (fails or @now == now)
   claim leaves_others(old self, self, pid)
 
   slot = @begin(pid, now)
@@ -284,7 +293,7 @@ pub fn Allocator.set_limit(edit self, pid: Pid, limit: Limit, now: Duration) fai
 // Count jobs that are partly done, or else use a window that spans many jobs, since a window with
 // no work in it is taken for a stall.
 pub fn Allocator.report(edit self, pid: Pid, work: Size, now: Duration) fails Problem {
-  claim succeeds == (old self).accepts(pid, now)
+  claim succeeds == (old self).accepts(pid, now) and (fails or @now == now)
 
   slot = @begin(pid, now)
   if @settings.policy is :equal_split { return }
@@ -306,8 +315,20 @@ pub fn Allocator.report(edit self, pid: Pid, work: Size, now: Duration) fails Pr
 // workers it has from now on. If that's one fewer, this worker must stop, and if it's more, the
 // program must start the new ones.
 pub fn Allocator.safe_point(edit self, pid: Pid, now: Duration) -> Size fails Problem {
-  claim succeeds == (old self).accepts(pid, now)
+  claim succeeds == (old self).accepts(pid, now) and (fails or @now == now)
   claim leaves_others(old self, self, pid)
+  claim if succeeds {
+    @status(pid)?.workers == result and @status(pid)?.cores == result
+  }
+
+  // It costs the program one core at most, and only for a request or because of a trial.
+  claim if succeeds and (old @slots).get(pid) is some(slot) {
+    was = old @ledger.accounts[slot]
+    study = old @studies[slot]
+    is_for_trial = old @trial is not none and study.keeps is some(keeps) and result >= keeps
+    result == was.cores
+      or (result == was.cores - 1 and (was.owed > 0 or is_for_trial or study.added > 0))
+  }
 
   slot = @begin(pid, now)
   if @should_stop_worker(slot) {
@@ -327,7 +348,7 @@ pub fn Allocator.safe_point(edit self, pid: Pid, now: Duration) -> Size fails Pr
 // Acts on the latest measurements, starts a trial if one is due, and takes the workers whose grace
 // period has ended.
 pub fn Allocator.tick(edit self, now: Duration) fails Problem {
-  claim succeeds == (now >= old @now)
+  claim succeeds == (now >= old @now) and (fails or @now == now)
   claim reports_interruptions(old @ledger, @ledger)
   claim if succeeds { @next_tick <= now + @settings.window }
 
@@ -495,6 +516,7 @@ spec fn Allocator.may_be_tried(self, pid: Pid) -> Bool {
 fn Allocator.due_for_trial(self) -> Size? {
   claim if result is some(slot) {
     slot < @studies.size
+      and @studies[slot].table.has_baseline()
       and @settings.trial_interval is some(interval)
       and @studies[slot].due_at(interval) < @now + 1us
   }
@@ -504,7 +526,9 @@ fn Allocator.due_for_trial(self) -> Size? {
   for slot, study in @studies {
     invariant oldest <= @now + 1us
     invariant if due is some(found) {
-      found < slot and @studies[found].due_at(interval) < @now + 1us
+      found < slot
+        and @studies[found].table.has_baseline()
+        and @studies[found].due_at(interval) < @now + 1us
     }
 
     account = @ledger.accounts[slot]
@@ -520,7 +544,8 @@ fn Allocator.due_for_trial(self) -> Size? {
 // A program that can't afford its trial misses its turn. So does one that would give up cores
 // before it has started workers on them.
 fn Allocator.start_trial(edit self, slot: Size) {
-  proved require @trial is none
+  proved require @trial is none and @settings.trial_interval is not none
+  proved require slot < @studies.size and @studies[slot].table.has_baseline()
   claim if @trial is some(trial) {
     trial.pid == @ledger.accounts[slot].pid and trial.ends <= @now + @longest_trial(trial.pid, @now)
   }
