@@ -11,7 +11,7 @@ import random
 import ./kernel/ledger {
   Account, Ledger, asks_with_grace, has_same_programs, has_same_workers, interruptions, net_change,
 }
-import ./kernel/plan { Plan, pass_idle_cores }
+import ./kernel/plan { Plan, grant_spares, pass_idle_cores }
 import ./kernel/speedup
 import ./kernel/study { Study }
 
@@ -127,6 +127,7 @@ pub type Allocator {
     if (old self).ticks_in_time() { @ticks_in_time() }
   }
   claim every pub method except [tick] { @next_tick <= old @next_tick }
+  claim every pub method except [sleep, safe_point, tick] { keeps_budgets(old self, self, none) }
   // No move is kept from the host.
   claim every method except [take_moves] { @ledger.taken == old @ledger.taken }
   // Only a tick starts a trial, and nothing extends one.
@@ -192,8 +193,56 @@ spec fn only_moves_cores(before: Allocator, after: Allocator) -> Bool {
   has_same_programs(before.ledger, after.ledger)
     and asks_with_grace(before.ledger, after.ledger, before.now)
     and after.trial == before.trial
-    and after.studies.size == before.studies.size
-    and every slot, study in before.studies { identical(after.studies[slot].budget, study.budget) }
+    and has_same_budgets(before.studies, after.studies)
+}
+
+spec fn has_same_budgets(before: [Study], after: [Study]) -> Bool {
+  after.size == before.size
+    and every slot, was in before { identical(after[slot].budget, was.budget) }
+}
+
+// Each program that's to give cores to the open trial can afford to. The one on trial is priced for
+// its own longest wait for a safe point, and a lender for the time that the borrower may take to
+// give the cores back.
+spec fn Allocator.is_trial_covered(self) -> Bool {
+  trial = @trial else return true
+  tried = @slots.get(trial.pid) else return false
+  tried < @studies.size and every slot, study in @studies {
+    least = if slot == tried { study.budget.wait(@now) } else { @studies[tried].return_time() }
+    if study.keeps is some(keeps) { study.can_do_with(keeps, least, @now) }
+  }
+}
+
+// Nobody has lost a core, unless it's to give cores to the trial, and then only as far as that.
+spec fn Allocator.takes_only_loans(self, before: Ledger) -> Bool {
+  @ledger.accounts.size == before.accounts.size == @studies.size
+    and every slot, was in before.accounts {
+      @ledger.accounts[slot].cores >= min(was.cores, @studies[slot].keeps else was.cores)
+    }
+}
+
+// No budget but the caller's was touched, and no program is to give more to a trial than it was.
+spec fn keeps_budgets(before: Allocator, after: Allocator, caller: Pid?) -> Bool {
+  every from, account in before.ledger.accounts {
+    if after.slots.get(account.pid) is some(slot) {
+      from < before.studies.size
+        and slot < after.studies.size
+        and (account.pid == caller
+          or identical(after.studies[slot].budget, before.studies[from].budget))
+        and (after.studies[slot].keeps is none
+          or after.studies[slot].keeps == before.studies[from].keeps)
+    }
+  }
+}
+
+// Nothing that a trial's price depends on has changed, though a program may have been let off.
+spec fn keeps_prices(before: [Study], after: [Study]) -> Bool {
+  after.size == before.size and every slot, was in before {
+    study = after[slot]
+    identical(study.table, was.table)
+      and study.share == was.share
+      and (study.keeps is none or study.keeps == was.keeps)
+  }
 }
 
 // A call about a program fails only if there's no such program, or the clock went back.
@@ -252,6 +301,11 @@ pub fn Allocator.sleep(edit self, pid: Pid, now: Duration) fails Problem {
   claim succeeds == (old self).accepts(pid, now) and (fails or @now == now)
   claim leaves_others(old self, self, pid)
   claim if succeeds { @status(pid)?.cores == 0 }
+  claim keeps_budgets(old self, self, pid)
+  claim if succeeds and @slots.get(pid) is some(slot) {
+    @studies[slot].budget.carries_on_from(old @studies[slot].budget, now)
+      and @studies[slot].budget.is_stopped()
+  }
 
   slot = @begin(pid, now)
   @end_trial(slot)
@@ -330,6 +384,14 @@ pub fn Allocator.safe_point(edit self, pid: Pid, now: Duration) -> Size fails Pr
       or (result == was.cores - 1 and (was.owed > 0 or is_for_trial or study.added > 0))
   }
 
+  // It's charged for the cores that it's short of, until its next safe point.
+  claim keeps_budgets(old self, self, pid)
+  claim if succeeds and result > 0 and @slots.get(pid) is some(slot) {
+    study = @studies[slot]
+    study.budget.carries_on_from(old @studies[slot].budget, now)
+      and study.budget.is_charged(study.slowdown(result), now)
+  }
+
   slot = @begin(pid, now)
   if @should_stop_worker(slot) {
     @ledger.stop_worker(slot, now)
@@ -351,6 +413,7 @@ pub fn Allocator.tick(edit self, now: Duration) fails Problem {
   claim succeeds == (now >= old @now) and (fails or @now == now)
   claim reports_interruptions(old @ledger, @ledger)
   claim if succeeds { @next_tick <= now + @settings.window }
+  claim has_same_budgets(old @studies, @studies)
 
   // A program loses no more workers than it was asked for, and none before the deadline.
   claim every slot, was in old @ledger.accounts {
@@ -367,7 +430,7 @@ pub fn Allocator.tick(edit self, now: Duration) fails Problem {
     if old @trial is some(was) and now < was.ends {
       trial == was
     } else {
-      trial.ends <= now + @longest_trial(trial.pid, now)
+      trial.ends <= now + @longest_trial(trial.pid, now) and @is_trial_covered()
     }
   }
 
@@ -455,6 +518,7 @@ fn Allocator.pass_core(edit self, slot: Size) {
   claim only_moves_cores(old self, self)
   claim reports_interruptions(old @ledger, @ledger)
   claim only_collects(old @ledger, @ledger, @now)
+  claim keeps_prices(old @studies, @studies)
 
   if @ledger.pass_core(slot, @now) {
     @studies[slot].give_back(@ledger.accounts[slot].cores, @now)
@@ -469,15 +533,16 @@ fn Allocator.take_overdue_workers(edit self) {
   claim reports_interruptions(old @ledger, @ledger)
   claim only_collects(old @ledger, @ledger, @now)
   claim every account in @ledger.accounts { not account.is_overdue(@now) }
+  claim keeps_prices(old @studies, @studies)
 
   for slot in 0..@studies.size {
     invariant only_moves_cores(old self, self) and reports_interruptions(old @ledger, @ledger)
-    invariant only_collects(old @ledger, @ledger, @now)
+    invariant only_collects(old @ledger, @ledger, @now) and keeps_prices(old @studies, @studies)
     invariant every done in 0..slot { not @ledger.accounts[done].is_overdue(@now) }
 
     while @ledger.accounts[slot].is_overdue(@now) {
       invariant only_moves_cores(old self, self) and reports_interruptions(old @ledger, @ledger)
-      invariant only_collects(old @ledger, @ledger, @now)
+      invariant only_collects(old @ledger, @ledger, @now) and keeps_prices(old @studies, @studies)
       invariant every done in 0..slot { not @ledger.accounts[done].is_overdue(@now) }
 
       @pass_core(slot)
@@ -492,16 +557,27 @@ fn Allocator.start_due_trial(edit self) {
     (old self).may_be_tried(trial.pid) and trial.ends <= @now + @longest_trial(trial.pid, @now)
   }
 
+  claim has_same_budgets(old @studies, @studies)
+  claim @takes_only_loans(old @ledger)
+
+  claim @is_trial_covered()
+
   for slot, edit study in @studies {
     invariant every other, was in old @studies {
       @studies[other].tried_at == was.tried_at
         and (was.unfinished is not none or @studies[other].unfinished is none)
     }
 
+    invariant every done in 0..slot { @plan.shares.get(done) == @studies[done].share }
+
     study.follow_plan(@ledger.accounts[slot].cores, @plan.shares[slot])
   }
 
   if @due_for_trial() is some(slot) { @start_trial(slot) }
+}
+
+spec fn Allocator.follows_plan(self) -> Bool {
+  every slot, study in @studies { @plan.shares.get(slot) == study.share }
 }
 
 // Trials are on, and the program's last one was unfinished, or was long enough ago.
@@ -517,6 +593,7 @@ fn Allocator.due_for_trial(self) -> Size? {
   claim if result is some(slot) {
     slot < @studies.size
       and @studies[slot].table.has_baseline()
+      and @ledger.accounts[slot].cores == @studies[slot].share
       and @settings.trial_interval is some(interval)
       and @studies[slot].due_at(interval) < @now + 1us
   }
@@ -528,6 +605,7 @@ fn Allocator.due_for_trial(self) -> Size? {
     invariant if due is some(found) {
       found < slot
         and @studies[found].table.has_baseline()
+        and @ledger.accounts[found].cores == @studies[found].share
         and @studies[found].due_at(interval) < @now + 1us
     }
 
@@ -546,9 +624,15 @@ fn Allocator.due_for_trial(self) -> Size? {
 fn Allocator.start_trial(edit self, slot: Size) {
   proved require @trial is none and @settings.trial_interval is not none
   proved require slot < @studies.size and @studies[slot].table.has_baseline()
+  proved require @ledger.accounts[slot].cores == @studies[slot].share and @follows_plan()
   claim if @trial is some(trial) {
     trial.pid == @ledger.accounts[slot].pid and trial.ends <= @now + @longest_trial(trial.pid, @now)
   }
+
+  claim has_same_budgets(old @studies, @studies)
+  claim @takes_only_loans(old @ledger)
+
+  claim @is_trial_covered()
 
   claim asks_with_grace(old @ledger, @ledger, @now)
 
@@ -576,22 +660,57 @@ fn Allocator.start_trial(edit self, slot: Size) {
 // Moves the free and idle cores that a trial needs. For the rest, it notes which programs are to
 // stop workers at their safe points. Returns whether any program has to give up a core.
 fn Allocator.find_cores(edit self, tried: Size, count: Size) -> Bool {
+  proved require tried < @studies.size and @follows_plan()
+  proved require @trial?.pid == @ledger.accounts[tried].pid
+  proved require count >= @studies[tried].share
+    or @studies[tried].can_do_with(count, @studies[tried].budget.wait(@now), @now)
+  claim @is_trial_covered()
   claim only_moves_cores(old self, self)
   claim has_same_workers(old @ledger, @ledger)
+  claim @takes_only_loans(old @ledger)
 
-  while @ledger.grant_spare(@now) {}
+  grant_spares(edit @ledger, @now)
   wanted = count - @ledger.accounts[tried].cores
   @plan.borrow(@ledger.accounts, tried, wanted, (slot, keeps) => {
     @studies[slot].can_lend(keeps, @studies[tried].return_time(), @now)
   })
 
   for slot, edit study in @studies {
+    invariant every other, was in old @studies {
+      keeps: Int = if other == tried { count } else { @plan.shares.get(other) else 0 }
+      identical(@studies[other], was.keeping(@studies[other].keeps))
+        and (other >= slot
+          or @studies[other].keeps is none
+          or (keeps < was.share and @studies[other].keeps == keeps))
+    }
+
     keeps = if slot == tried { count } else { @plan.shares[slot] }
     study.keeps = if keeps < study.share { keeps } else { none }
-    if keeps < study.share { pass_idle_cores(edit @ledger, slot, keeps, @now) }
   }
 
+  prove every slot, was in old @studies {
+    if @studies[slot].keeps is some(keeps) {
+      was.can_do_with(
+        keeps,
+        if slot == tried { was.budget.wait(@now) } else { old @studies[tried].return_time() },
+        @now,
+      )
+    }
+  }
+
+  @take_idle_loans()
   @studies.any(study => study.keeps is not none)
+}
+
+fn Allocator.take_idle_loans(edit self) {
+  claim @takes_only_loans(old @ledger) and only_moves_cores(old self, self)
+  claim has_same_workers(old @ledger, @ledger)
+
+  for slot, study in @studies {
+    invariant @takes_only_loans(old @ledger)
+
+    if study.keeps is some(keeps) { pass_idle_cores(edit @ledger, slot, keeps, @now) }
+  }
 }
 
 // A trial of more cores that's still waiting for a safe point is repeated, and not extended. That

@@ -18,7 +18,7 @@ pub fn Plan.rebalance(edit self, edit ledger: Ledger, now: Duration, excused: fn
   claim has_same_programs(old ledger, ledger) and has_same_workers(old ledger, ledger)
   claim asks_with_grace(old ledger, ledger, now)
 
-  while ledger.grant_spare(now) {}
+  grant_spares(edit ledger, now)
   @trade_on_paper(ledger.accounts, ledger.margin)
   for slot, share in @shares {
     pass_idle_cores(edit ledger, slot, share, now)
@@ -27,8 +27,20 @@ pub fn Plan.rebalance(edit self, edit ledger: Ledger, now: Duration, excused: fn
   }
 }
 
+pub fn grant_spares(edit ledger: Ledger, now: Duration) {
+  claim has_same_programs(old ledger, ledger) and has_same_workers(old ledger, ledger)
+  claim asks_with_grace(old ledger, ledger, now)
+  claim every slot, was in old ledger.accounts { ledger.accounts[slot].cores >= was.cores }
+
+  while ledger.grant_spare(now) {}
+}
+
 // Passes on the cores that a program has beyond its share, if they have no workers.
 pub fn pass_idle_cores(edit ledger: Ledger, slot: Size, share: Int, now: Duration) {
+  claim every other, was in old ledger.accounts {
+    ledger.accounts[other].cores >= if other == slot { min(was.cores, share) } else { was.cores }
+  }
+
   claim has_same_programs(old ledger, ledger) and has_same_workers(old ledger, ledger)
   claim asks_with_grace(old ledger, ledger, now)
 
@@ -74,8 +86,16 @@ pub fn Plan.borrow(
   count: Int,
   can_do_with: fn(Size, Size) -> Bool,
 ) {
+  claim @shares.size == old @shares.size and every slot, share in @shares {
+    share == old @shares[slot] or (0 <= share < old @shares[slot] and can_do_with(slot, share))
+  }
+
   @offers.set(borrower, none)
   for _ in 0..count {
+    invariant @shares.size == old @shares.size and every slot, share in @shares {
+      share == old @shares[slot] or (0 <= share < old @shares[slot] and can_do_with(slot, share))
+    }
+
     offer = @offers.best() else return
     if not can_do_with(offer.slot, @shares[offer.slot] - 1) { return }
     @change_share(accounts, offer.slot, -1)

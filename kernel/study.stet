@@ -36,6 +36,8 @@ pub type Study {
 
 pub fn Study.new(now: Duration) -> Study { Study { meter: Meter.new(now), tried_at: now } }
 
+pub spec fn Study.keeping(self, keeps: Size?) -> Study { Study { ..self, keeps } }
+
 pub fn Study.due_at(self, interval: Duration) -> Duration {
   if @unfinished is none { @tried_at + interval } else { @tried_at }
 }
@@ -95,6 +97,9 @@ pub fn Study.let_off(edit self) { (@keeps, @added) = (none, 0) }
 
 // The share of its speed that the program loses by having only this many cores.
 pub fn Study.slowdown(self, cores: Size) -> F64 {
+  claim never panics
+  claim terminates
+
   if cores >= @share { 0.0 } else { @table.curve().slowdown(@share, cores) }
 }
 
