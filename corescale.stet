@@ -9,7 +9,8 @@ pub module
 import random
 
 import ./kernel/ledger {
-  Account, Ledger, asks_with_grace, has_same_programs, has_same_workers, interruptions, net_change,
+  Account, Ledger, asks_with_grace, has_same_programs, has_same_workers, reports_interruptions,
+  net_change,
 }
 import ./kernel/plan { Plan, grant_spares, pass_idle_cores }
 import ./kernel/speedup
@@ -149,18 +150,6 @@ spec fn leaves_others(before: Allocator, after: Allocator, caller: Pid?) -> Bool
   }
 }
 
-// No program was put to sleep or gained a worker, and each that one lost has a move that says so.
-spec fn reports_interruptions(before: Ledger, after: Ledger) -> Bool {
-  after.accounts.size >= before.accounts.size and every slot, was in before.accounts {
-    account = after.accounts[slot]
-    lost = was.workers - account.workers
-    account.pid == was.pid
-      and (account.is_runnable or not was.is_runnable)
-      and lost >= 0
-      and interruptions(after.moves, was.pid) == interruptions(before.moves, was.pid) + lost
-  }
-}
-
 // A request that's new or larger has a whole grace period. Any other keeps its deadline.
 spec fn gives_grace(before: Allocator, after: Allocator) -> Bool {
   every account in after.ledger.accounts {
@@ -245,6 +234,15 @@ spec fn keeps_prices(before: [Study], after: [Study]) -> Bool {
   }
 }
 
+// All that holds of passing on cores, or letting their programs off.
+spec fn only_settles(before: Allocator, after: Allocator) -> Bool {
+  only_moves_cores(before, after)
+    and reports_interruptions(before.ledger, after.ledger)
+    and only_collects(before.ledger, after.ledger, before.now)
+    and keeps_prices(before.studies, after.studies)
+    and (not before.ledger.uses_spares() or after.ledger.uses_spares())
+}
+
 // A call about a program fails only if there's no such program, or the clock went back.
 spec fn Allocator.accepts(self, pid: Pid, now: Duration) -> Bool { @slots.has(pid) and now >= @now }
 
@@ -265,6 +263,7 @@ pub fn Allocator.admit(edit self, pid: Pid, limit: Limit, now: Duration) fails P
   claim reports_interruptions(old @ledger, @ledger)
   claim if (old self).free_cores() > 0 { leaves_others(old self, self, pid) }
   claim if succeeds { @status(pid)?.is_runnable == true }
+  claim fails or @ledger.uses_spares()
 
   if @slots.has(pid) { fail :already_admitted(pid) }
   @set_clock(now)
@@ -273,7 +272,9 @@ pub fn Allocator.admit(edit self, pid: Pid, limit: Limit, now: Duration) fails P
   @studies.push(Study.new(now))
   @ledger.open(pid, limit)
   if @settings.policy is :equal_split { @ledger.set_estimate(slot, :equal_split(@ledger.total)) }
+  prove reports_interruptions(old @ledger, @ledger) and gives_grace(old self, self)
   @ledger.wake(slot, now)
+  prove reports_interruptions(old @ledger, @ledger)
   @rebalance()
 }
 
@@ -282,6 +283,7 @@ pub fn Allocator.exit(edit self, pid: Pid, now: Duration) fails Problem {
   claim succeeds == (old self).accepts(pid, now) and (fails or @now == now)
   claim leaves_others(old self, self, pid)
   claim if succeeds { @status(pid) is none }
+  claim fails or @ledger.uses_spares()
 
   slot = @begin(pid, now)
   @end_trial(slot)
@@ -307,6 +309,8 @@ pub fn Allocator.sleep(edit self, pid: Pid, now: Duration) fails Problem {
       and @studies[slot].budget.is_stopped()
   }
 
+  claim fails or @ledger.uses_spares()
+
   slot = @begin(pid, now)
   @end_trial(slot)
   @ledger.sleep(slot, now)
@@ -321,6 +325,7 @@ pub fn Allocator.wake(edit self, pid: Pid, now: Duration) fails Problem {
   claim reports_interruptions(old @ledger, @ledger)
   claim if (old self).free_cores() > 0 { leaves_others(old self, self, pid) }
   claim if succeeds { @status(pid)?.is_runnable == true }
+  claim fails or @ledger.uses_spares()
 
   @ledger.wake(@begin(pid, now), now)
   @rebalance()
@@ -331,6 +336,7 @@ pub fn Allocator.wake(edit self, pid: Pid, now: Duration) fails Problem {
 pub fn Allocator.set_limit(edit self, pid: Pid, limit: Limit, now: Duration) fails Problem {
   claim succeeds == (old self).accepts(pid, now) and (fails or @now == now)
   claim leaves_others(old self, self, pid)
+  claim if (old @ledger).uses_spares() { @ledger.uses_spares() }
 
   slot = @begin(pid, now)
   cores = @ledger.accounts[slot].cores
@@ -375,6 +381,8 @@ pub fn Allocator.safe_point(edit self, pid: Pid, now: Duration) -> Size fails Pr
     @status(pid)?.workers == result and @status(pid)?.cores == result
   }
 
+  claim if (old @ledger).uses_spares() { @ledger.uses_spares() }
+
   // It costs the program one core at most, and only for a request or because of a trial.
   claim if succeeds and (old @slots).get(pid) is some(slot) {
     was = old @ledger.accounts[slot]
@@ -414,6 +422,7 @@ pub fn Allocator.tick(edit self, now: Duration) fails Problem {
   claim reports_interruptions(old @ledger, @ledger)
   claim if succeeds { @next_tick <= now + @settings.window }
   claim has_same_budgets(old @studies, @studies)
+  claim fails or @ledger.uses_spares()
 
   // A program loses no more workers than it was asked for, and none before the deadline.
   claim every slot, was in old @ledger.accounts {
@@ -515,10 +524,7 @@ fn Allocator.should_stop_worker(self, slot: Size) -> Bool {
 
 // If the move has stopped being worth it, the program is let off the rest as well.
 fn Allocator.pass_core(edit self, slot: Size) {
-  claim only_moves_cores(old self, self)
-  claim reports_interruptions(old @ledger, @ledger)
-  claim only_collects(old @ledger, @ledger, @now)
-  claim keeps_prices(old @studies, @studies)
+  claim only_settles(old self, self)
 
   if @ledger.pass_core(slot, @now) {
     @studies[slot].give_back(@ledger.accounts[slot].cores, @now)
@@ -529,20 +535,15 @@ fn Allocator.pass_core(edit self, slot: Size) {
 }
 
 fn Allocator.take_overdue_workers(edit self) {
-  claim only_moves_cores(old self, self)
-  claim reports_interruptions(old @ledger, @ledger)
-  claim only_collects(old @ledger, @ledger, @now)
+  claim only_settles(old self, self)
   claim every account in @ledger.accounts { not account.is_overdue(@now) }
-  claim keeps_prices(old @studies, @studies)
 
   for slot in 0..@studies.size {
-    invariant only_moves_cores(old self, self) and reports_interruptions(old @ledger, @ledger)
-    invariant only_collects(old @ledger, @ledger, @now) and keeps_prices(old @studies, @studies)
+    invariant only_settles(old self, self)
     invariant every done in 0..slot { not @ledger.accounts[done].is_overdue(@now) }
 
     while @ledger.accounts[slot].is_overdue(@now) {
-      invariant only_moves_cores(old self, self) and reports_interruptions(old @ledger, @ledger)
-      invariant only_collects(old @ledger, @ledger, @now) and keeps_prices(old @studies, @studies)
+      invariant only_settles(old self, self)
       invariant every done in 0..slot { not @ledger.accounts[done].is_overdue(@now) }
 
       @pass_core(slot)
@@ -556,6 +557,8 @@ fn Allocator.start_due_trial(edit self) {
   claim if @trial is some(trial) {
     (old self).may_be_tried(trial.pid) and trial.ends <= @now + @longest_trial(trial.pid, @now)
   }
+
+  claim if (old @ledger).uses_spares() { @ledger.uses_spares() }
 
   claim has_same_budgets(old @studies, @studies)
   claim @takes_only_loans(old @ledger)
@@ -628,6 +631,8 @@ fn Allocator.start_trial(edit self, slot: Size) {
   claim if @trial is some(trial) {
     trial.pid == @ledger.accounts[slot].pid and trial.ends <= @now + @longest_trial(trial.pid, @now)
   }
+
+  claim if (old @ledger).uses_spares() { @ledger.uses_spares() }
 
   claim has_same_budgets(old @studies, @studies)
   claim @takes_only_loans(old @ledger)
@@ -746,6 +751,7 @@ fn Allocator.end_trial(edit self, slot: Size) {
 fn Allocator.rebalance(edit self) {
   claim only_moves_cores(old self, self) and has_same_workers(old @ledger, @ledger)
   claim @ticks_in_time() and @next_tick <= old @next_tick
+  claim @ledger.uses_spares()
 
   @replan()
   @tick_by_deadlines()
@@ -754,6 +760,7 @@ fn Allocator.rebalance(edit self) {
 fn Allocator.replan(edit self) {
   claim only_moves_cores(old self, self)
   claim has_same_workers(old @ledger, @ledger)
+  claim @ledger.uses_spares()
 
   @plan.rebalance(edit @ledger, @now, slot => @studies[slot].excused(@now))
 }

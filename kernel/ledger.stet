@@ -115,7 +115,8 @@ pub type Ledger {
 }
   claim @free + @accounts.sum(account => account.cores) == @total
   claim every account in @accounts {
-    account.workers <= account.cores and (account.is_runnable or account.cores == 0)
+    account.workers <= account.cores <= account.limit
+      and (account.is_runnable or account.cores == 0)
   }
   // A program only goes without while no core is free and nobody has two.
   claim every account in @accounts {
@@ -207,6 +208,10 @@ spec fn is_recorded(before: Ledger, after: Ledger) -> Bool {
     }
 }
 
+spec fn is_dated(before: [Move], after: [Move], now: Duration) -> Bool {
+  every position in before.size..after.size { after[position].at == now }
+}
+
 // What's true of the reason, whoever the parties are.
 spec fn Move.has_true_reason(self, before: Ledger) -> Bool {
   (@donor is not none or not @interrupts) and match @reason {
@@ -252,6 +257,13 @@ spec fn Move.describes(self, was: Account, account: Account) -> Bool {
 // The program would gain from another core, and no trial holds it to a count.
 pub spec fn Account.would_gain(self) -> Bool {
   @is_runnable and @trial is none and @cores < @limit and @gain(@cores) > 0
+}
+
+// No core is free that a program would gain from. That can wait while a trial is open.
+pub spec fn Ledger.uses_spares(self) -> Bool {
+  @free == 0
+    or (every account in @accounts { not account.would_gain() })
+    or any account in @accounts { account.trial is not none }
 }
 
 // Of two equal gains, that of the program with fewer cores counts as higher.
@@ -311,7 +323,7 @@ spec fn interrupts_only_for_gain(before: Ledger, after: Ledger) -> Bool {
   }
 }
 
-pub spec fn interruptions(moves: [Move], pid: Pid) -> Int {
+spec fn interruptions(moves: [Move], pid: Pid) -> Int {
   moves.count(move => move.interrupts and move.donor == pid)
 }
 
@@ -320,6 +332,18 @@ pub spec fn has_same_workers(before: Ledger, after: Ledger) -> Bool {
   after.accounts.size == before.accounts.size and every slot, was in before.accounts {
     after.accounts[slot].workers == was.workers
       and interruptions(after.moves, was.pid) == interruptions(before.moves, was.pid)
+  }
+}
+
+// No program was put to sleep or gained a worker, and each that one lost has a move that says so.
+pub spec fn reports_interruptions(before: Ledger, after: Ledger) -> Bool {
+  after.accounts.size >= before.accounts.size and every slot, was in before.accounts {
+    account = after.accounts[slot]
+    lost = was.workers - account.workers
+    account.pid == was.pid
+      and (account.is_runnable or not was.is_runnable)
+      and lost >= 0
+      and interruptions(after.moves, was.pid) == interruptions(before.moves, was.pid) + lost
   }
 }
 
@@ -409,6 +433,8 @@ fn rank_all(edit bids: Ranking, accounts: [Account]) {
 pub fn Ledger.wake(edit self, slot: Size, now: Duration) {
   require slot < @accounts.size
   claim @accounts.size == old @accounts.size and @accounts[slot].is_runnable
+  claim reports_interruptions(old self, self)
+  claim is_dated(old @moves, @moves, now)
 
   // One core at most is taken, and only if it had none and none was free.
   claim @accounts[slot].cores <= max(old @accounts[slot].cores, 1) and @free <= old @free
@@ -525,6 +551,8 @@ pub fn Ledger.sleep(edit self, slot: Size, now: Duration) {
     if @accounts[next].cores > account.cores { is_first_in_queue(account, old @accounts) }
   }
 
+  claim is_dated(old @moves, @moves, now)
+
   heir = @longest_waiting()
   cores = @accounts[slot].cores
   move = Move { at: now, donor: @accounts[slot].pid, receiver: none, cores, reason: :released }
@@ -594,6 +622,7 @@ pub fn Ledger.set_limit(edit self, slot: Size, limit: Limit, now: Duration) {
   claim takes_no_core(old @accounts, @accounts, slot)
     and stops_no_worker(old @accounts, @accounts, slot)
   claim @accounts[slot].cores == min(old @accounts[slot].cores, limit)
+  claim is_dated(old @moves, @moves, now)
 
   edit account = @accounts[slot]
   account.limit = limit
@@ -626,6 +655,7 @@ fn Ledger.highest_bidder_off_trial(edit self) -> Size? {
 pub fn Ledger.grant_spare(edit self, now: Duration) -> Bool {
   claim if result { @free == old @free - 1 } else { identical(self, old self) }
   claim result or @free == 0 or every account in @accounts { not account.would_gain() }
+  claim is_dated(old @moves, @moves, now)
 
   if @free == 0 { return false }
   slot = @highest_bidder() else return false
@@ -647,6 +677,8 @@ pub fn Ledger.pass_core(edit self, donor: Size, now: Duration) -> Bool {
   claim stops_no_worker(old @accounts, @accounts, donor)
   claim if @accounts[donor].workers < was.workers { was.owed > 0 and now >= was.deadline }
   claim @accounts[donor].cores == was.cores - Int(result)
+  claim if (old self).uses_spares() { @uses_spares() }
+  claim is_dated(old @moves, @moves, now)
 
   // An overdue core does go, if another program would gain enough from it, and more than its own.
   claim if was.is_overdue(now) and was.cores >= 2 and was.trial is none {

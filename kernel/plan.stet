@@ -17,6 +17,7 @@ pub fn Plan.new() -> Plan { Plan {} }
 pub fn Plan.rebalance(edit self, edit ledger: Ledger, now: Duration, excused: fn(Size) -> Size) {
   claim has_same_programs(old ledger, ledger) and has_same_workers(old ledger, ledger)
   claim asks_with_grace(old ledger, ledger, now)
+  claim ledger.uses_spares()
 
   grant_spares(edit ledger, now)
   @trade_on_paper(ledger.accounts, ledger.margin)
@@ -31,6 +32,7 @@ pub fn grant_spares(edit ledger: Ledger, now: Duration) {
   claim has_same_programs(old ledger, ledger) and has_same_workers(old ledger, ledger)
   claim asks_with_grace(old ledger, ledger, now)
   claim every slot, was in old ledger.accounts { ledger.accounts[slot].cores >= was.cores }
+  claim ledger.uses_spares()
 
   while ledger.grant_spare(now) {}
 }
@@ -40,6 +42,8 @@ pub fn pass_idle_cores(edit ledger: Ledger, slot: Size, share: Int, now: Duratio
   claim every other, was in old ledger.accounts {
     ledger.accounts[other].cores >= if other == slot { min(was.cores, share) } else { was.cores }
   }
+
+  claim if (old ledger).uses_spares() { ledger.uses_spares() }
 
   claim has_same_programs(old ledger, ledger) and has_same_workers(old ledger, ledger)
   claim asks_with_grace(old ledger, ledger, now)
