@@ -6,11 +6,13 @@
 
 pub module
 
+part rules, proofs/corescale
+
 import random
 
 import ./kernel/ledger {
-  Account, Ledger, asks_with_grace, has_same_programs, has_same_workers, reports_interruptions,
-  net_change,
+  Account, Ledger, asks_with_grace, has_same_programs, has_same_workers, net_change,
+  reports_interruptions,
 }
 import ./kernel/plan { Plan, grant_spares, pass_idle_cores }
 import ./kernel/speedup
@@ -91,12 +93,31 @@ pub type Allocator {
   pub readonly next_tick: Duration = 0s,
 }
   claim @now >= 0s and @studies.size == @ledger.accounts.size
+  claim is_indexed(@slots, @ledger.accounts)
   claim @ledger.grace == @settings.grace
   claim @ledger.margin == if @settings.policy is :measured { @settings.margin } else { 0 }
   claim every method {
     @settings == old @settings and @ledger.total == old @ledger.total
   }
-  claim is_indexed(@slots, @ledger.accounts)
+  claim every pub method {
+    if fails { identical(self, old self) }
+  }
+
+  // No move is kept from the host.
+  claim every method except [take_moves] { @ledger.taken == old @ledger.taken }
+
+  // Each call that's left out has its own claim about the workers that it may start or stop.
+  claim every pub method except [admit, exit, sleep, wake, set_limit, safe_point, tick] {
+    leaves_others(old self, self, none)
+  }
+
+  // A request has its grace period, and the host is told when that ends.
+  claim every pub method { gives_grace(old self, self) }
+  claim every pub method {
+    if (old self).ticks_in_time() { @ticks_in_time() }
+  }
+  claim every pub method except [tick] { @next_tick <= old @next_tick }
+
   // The ledger holds a program to a count only while its trial is the open one.
   claim every account in @ledger.accounts {
     (account.trial is not none) == (@trial?.pid == account.pid)
@@ -106,7 +127,11 @@ pub type Allocator {
     @slots.get(trial.pid) is some(slot) and @studies[slot].unfinished is none
   }
 
-  // With no trials, then, a safe point only stops a worker that was asked for.
+  // Only a tick starts a trial, and nothing extends one or adds to its price.
+  claim every pub method except [tick] { @trial is none or @trial == old @trial }
+  claim every pub method except [sleep, safe_point, tick] { keeps_budgets(old self, self, none) }
+
+  // With trials off, there's none, and no worker is left over from one.
   claim if @settings.trial_interval is none or @settings.policy is :equal_split {
     @trial is none and every study in @studies { study.added == 0 }
   }
@@ -114,137 +139,6 @@ pub type Allocator {
   claim if @settings.policy is :equal_split {
     every study in @studies { not study.table.has_baseline() }
   }
-
-  claim every pub method {
-    if fails { identical(self, old self) }
-  }
-  // Each call that's left out has its own claim about the workers that it may start or stop.
-  claim every pub method except [admit, exit, sleep, wake, set_limit, safe_point, tick] {
-    leaves_others(old self, self, none)
-  }
-
-  claim every pub method { gives_grace(old self, self) }
-  claim every pub method {
-    if (old self).ticks_in_time() { @ticks_in_time() }
-  }
-  claim every pub method except [tick] { @next_tick <= old @next_tick }
-  claim every pub method except [sleep, safe_point, tick] { keeps_budgets(old self, self, none) }
-  // No move is kept from the host.
-  claim every method except [take_moves] { @ledger.taken == old @ledger.taken }
-  // Only a tick starts a trial, and nothing extends one.
-  claim every pub method except [tick] { @trial is none or @trial == old @trial }
-
-spec fn is_indexed(slots: Map<Pid, Size>, accounts: [Account]) -> Bool {
-  every pid, slot in slots { slot < accounts.size and accounts[slot].pid == pid }
-    and every slot, account in accounts { slots.get(account.pid) == slot }
-}
-
-// Every program but the caller is still there, is as runnable as it was, and has the same workers.
-spec fn leaves_others(before: Allocator, after: Allocator, caller: Pid?) -> Bool {
-  every was in before.ledger.accounts {
-    was.pid == caller
-      or (after.slots.get(was.pid) is some(slot)
-        and slot < after.ledger.accounts.size
-        and after.ledger.accounts[slot].is_runnable == was.is_runnable
-        and after.ledger.accounts[slot].workers == was.workers)
-  }
-}
-
-// A request that's new or larger has a whole grace period. Any other keeps its deadline.
-spec fn gives_grace(before: Allocator, after: Allocator) -> Bool {
-  every account in after.ledger.accounts {
-    account.owed == 0
-      or account.deadline == after.now + after.settings.grace
-      or (before.slots.get(account.pid) is some(slot)
-        and slot < before.ledger.accounts.size
-        and account.owed <= before.ledger.accounts[slot].owed
-        and account.deadline == before.ledger.accounts[slot].deadline)
-  }
-}
-
-// The host is told to tick by every deadline.
-spec fn Allocator.ticks_in_time(self) -> Bool {
-  every account in @ledger.accounts { account.owed == 0 or @next_tick <= account.deadline }
-}
-
-// No request was made, and any worker that was lost was overdue, and counts toward its request.
-spec fn only_collects(before: Ledger, after: Ledger, now: Duration) -> Bool {
-  after.accounts.size == before.accounts.size and every slot, was in before.accounts {
-    account = after.accounts[slot]
-    account.owed + (was.workers - account.workers) <= was.owed
-      and (account.owed == 0 or account.deadline == was.deadline)
-      and (account.workers == was.workers or now >= was.deadline)
-  }
-}
-
-// The programs, their budgets and the open trial are as they were, and any new request is fair.
-spec fn only_moves_cores(before: Allocator, after: Allocator) -> Bool {
-  has_same_programs(before.ledger, after.ledger)
-    and asks_with_grace(before.ledger, after.ledger, before.now)
-    and after.trial == before.trial
-    and has_same_budgets(before.studies, after.studies)
-}
-
-spec fn has_same_budgets(before: [Study], after: [Study]) -> Bool {
-  after.size == before.size
-    and every slot, was in before { identical(after[slot].budget, was.budget) }
-}
-
-// Each program that's to give cores to the open trial can afford to. The one on trial is priced for
-// its own longest wait for a safe point, and a lender for the time that the borrower may take to
-// give the cores back.
-spec fn Allocator.is_trial_covered(self) -> Bool {
-  trial = @trial else return true
-  tried = @slots.get(trial.pid) else return false
-  tried < @studies.size and every slot, study in @studies {
-    least = if slot == tried { study.budget.wait(@now) } else { @studies[tried].return_time() }
-    if study.keeps is some(keeps) { study.can_do_with(keeps, least, @now) }
-  }
-}
-
-// Nobody has lost a core, unless it's to give cores to the trial, and then only as far as that.
-spec fn Allocator.takes_only_loans(self, before: Ledger) -> Bool {
-  @ledger.accounts.size == before.accounts.size == @studies.size
-    and every slot, was in before.accounts {
-      @ledger.accounts[slot].cores >= min(was.cores, @studies[slot].keeps else was.cores)
-    }
-}
-
-// No budget but the caller's was touched, and no program is to give more to a trial than it was.
-spec fn keeps_budgets(before: Allocator, after: Allocator, caller: Pid?) -> Bool {
-  every from, account in before.ledger.accounts {
-    if after.slots.get(account.pid) is some(slot) {
-      from < before.studies.size
-        and slot < after.studies.size
-        and (account.pid == caller
-          or identical(after.studies[slot].budget, before.studies[from].budget))
-        and (after.studies[slot].keeps is none
-          or after.studies[slot].keeps == before.studies[from].keeps)
-    }
-  }
-}
-
-// Nothing that a trial's price depends on has changed, though a program may have been let off.
-spec fn keeps_prices(before: [Study], after: [Study]) -> Bool {
-  after.size == before.size and every slot, was in before {
-    study = after[slot]
-    identical(study.table, was.table)
-      and study.share == was.share
-      and (study.keeps is none or study.keeps == was.keeps)
-  }
-}
-
-// All that holds of passing on cores, or letting their programs off.
-spec fn only_settles(before: Allocator, after: Allocator) -> Bool {
-  only_moves_cores(before, after)
-    and reports_interruptions(before.ledger, after.ledger)
-    and only_collects(before.ledger, after.ledger, before.now)
-    and keeps_prices(before.studies, after.studies)
-    and (not before.ledger.uses_spares() or after.ledger.uses_spares())
-}
-
-// A call about a program fails only if there's no such program, or the clock went back.
-spec fn Allocator.accepts(self, pid: Pid, now: Duration) -> Bool { @slots.has(pid) and now >= @now }
 
 pub fn Allocator.new(cores: Cores, settings: Settings = Settings {}) -> Allocator {
   claim result.settings == settings
@@ -424,7 +318,8 @@ pub fn Allocator.tick(edit self, now: Duration) fails Problem {
   claim has_same_budgets(old @studies, @studies)
   claim fails or @ledger.uses_spares()
 
-  // A program loses no more workers than it was asked for, and none before the deadline.
+  // A program loses no more workers than it was asked for, and none before the deadline. With no
+  // grace period, one tick can both ask for a worker and take it.
   claim every slot, was in old @ledger.accounts {
     lost = was.workers - @ledger.accounts[slot].workers
     lost == 0 or (lost <= was.owed and now >= was.deadline) or now >= now + @settings.grace
@@ -456,17 +351,6 @@ pub fn Allocator.tick(edit self, now: Duration) fails Problem {
   @take_overdue_workers()
   @next_tick = now + @settings.window
   @tick_by_deadlines()
-}
-
-// Only a trial of one core can go on for more than a grace period and a timeout.
-spec fn Allocator.longest_trial(self, pid: Pid, now: Duration) -> Duration {
-  usual = @settings.grace + @settings.trial_timeout
-  slot = @slots.get(pid) else return usual
-  if @ledger.accounts[slot].trial == 1 {
-    usual + @studies[slot].budget.wait(now) * 2
-  } else {
-    usual
-  }
 }
 
 // Returns the moves since the last call, oldest first. They pile up until they're taken.
@@ -537,6 +421,7 @@ fn Allocator.pass_core(edit self, slot: Size) {
 fn Allocator.take_overdue_workers(edit self) {
   claim only_settles(old self, self)
   claim every account in @ledger.accounts { not account.is_overdue(@now) }
+  claim if (old self).is_trial_covered() { @is_trial_covered() }
 
   for slot in 0..@studies.size {
     invariant only_settles(old self, self)
@@ -553,17 +438,8 @@ fn Allocator.take_overdue_workers(edit self) {
 
 fn Allocator.start_due_trial(edit self) {
   proved require @trial is none
-  claim has_same_workers(old @ledger, @ledger) and asks_with_grace(old @ledger, @ledger, @now)
-  claim if @trial is some(trial) {
-    (old self).may_be_tried(trial.pid) and trial.ends <= @now + @longest_trial(trial.pid, @now)
-  }
-
-  claim if (old @ledger).uses_spares() { @ledger.uses_spares() }
-
-  claim has_same_budgets(old @studies, @studies)
-  claim @takes_only_loans(old @ledger)
-
-  claim @is_trial_covered()
+  claim only_starts_trial(old self, self)
+  claim if @trial is some(trial) { (old self).may_be_tried(trial.pid) }
 
   for slot, edit study in @studies {
     invariant every other, was in old @studies {
@@ -577,17 +453,6 @@ fn Allocator.start_due_trial(edit self) {
   }
 
   if @due_for_trial() is some(slot) { @start_trial(slot) }
-}
-
-spec fn Allocator.follows_plan(self) -> Bool {
-  every slot, study in @studies { @plan.shares.get(slot) == study.share }
-}
-
-// Trials are on, and the program's last one was unfinished, or was long enough ago.
-spec fn Allocator.may_be_tried(self, pid: Pid) -> Bool {
-  interval = @settings.trial_interval else return false
-  slot = @slots.get(pid) else return false
-  @studies[slot].unfinished is not none or @studies[slot].tried_at + interval < @now + 1us
 }
 
 // Of the programs that are running and at their planned share, the one that has been due for
@@ -628,20 +493,8 @@ fn Allocator.start_trial(edit self, slot: Size) {
   proved require @trial is none and @settings.trial_interval is not none
   proved require slot < @studies.size and @studies[slot].table.has_baseline()
   proved require @ledger.accounts[slot].cores == @studies[slot].share and @follows_plan()
-  claim if @trial is some(trial) {
-    trial.pid == @ledger.accounts[slot].pid and trial.ends <= @now + @longest_trial(trial.pid, @now)
-  }
-
-  claim if (old @ledger).uses_spares() { @ledger.uses_spares() }
-
-  claim has_same_budgets(old @studies, @studies)
-  claim @takes_only_loans(old @ledger)
-
-  claim @is_trial_covered()
-
-  claim asks_with_grace(old @ledger, @ledger, @now)
-
-  claim has_same_workers(old @ledger, @ledger)
+  claim only_starts_trial(old self, self)
+  claim if @trial is some(trial) { trial.pid == @ledger.accounts[slot].pid }
 
   Account { pid, cores, workers, limit, .. } = @ledger.accounts[slot]
   return_time = @studies.max_by(study => study.return_time())?.return_time() else 0s

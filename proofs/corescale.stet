@@ -1,0 +1,68 @@
+// What the allocator's helpers tell each other, so that its promises can be proved.
+part of corescale
+
+spec fn is_indexed(slots: Map<Pid, Size>, accounts: [Account]) -> Bool {
+  every pid, slot in slots { slot < accounts.size and accounts[slot].pid == pid }
+    and every slot, account in accounts { slots.get(account.pid) == slot }
+}
+
+// The programs, their budgets and the open trial are as they were, and any new request is fair.
+spec fn only_moves_cores(before: Allocator, after: Allocator) -> Bool {
+  has_same_programs(before.ledger, after.ledger)
+    and asks_with_grace(before.ledger, after.ledger, before.now)
+    and after.trial == before.trial
+    and has_same_budgets(before.studies, after.studies)
+}
+
+// No request was made, and any worker that was lost was overdue, and counts toward its request.
+spec fn only_collects(before: Ledger, after: Ledger, now: Duration) -> Bool {
+  after.accounts.size == before.accounts.size and every slot, was in before.accounts {
+    account = after.accounts[slot]
+    account.owed + (was.workers - account.workers) <= was.owed
+      and (account.owed == 0 or account.deadline == was.deadline)
+      and (account.workers == was.workers or now >= was.deadline)
+  }
+}
+
+// Nothing that a trial's price depends on has changed, though a program may have been let off.
+spec fn keeps_prices(before: [Study], after: [Study]) -> Bool {
+  after.size == before.size and every slot, was in before {
+    study = after[slot]
+    identical(study.table, was.table)
+      and study.share == was.share
+      and (study.keeps is none or study.keeps == was.keeps)
+  }
+}
+
+// All that holds of passing on cores, or letting their programs off.
+spec fn only_settles(before: Allocator, after: Allocator) -> Bool {
+  only_moves_cores(before, after)
+    and reports_interruptions(before.ledger, after.ledger)
+    and only_collects(before.ledger, after.ledger, before.now)
+    and keeps_prices(before.studies, after.studies)
+    and (not before.ledger.uses_spares() or after.ledger.uses_spares())
+}
+
+spec fn Allocator.follows_plan(self) -> Bool {
+  every slot, study in @studies { @plan.shares.get(slot) == study.share }
+}
+
+// Trials are on, and the program's last one was unfinished, or was long enough ago.
+spec fn Allocator.may_be_tried(self, pid: Pid) -> Bool {
+  interval = @settings.trial_interval else return false
+  slot = @slots.get(pid) else return false
+  @studies[slot].unfinished is not none or @studies[slot].tried_at + interval < @now + 1us
+}
+
+// All that holds of starting a trial, or of finding that none can start.
+spec fn only_starts_trial(before: Allocator, after: Allocator) -> Bool {
+  has_same_workers(before.ledger, after.ledger)
+    and asks_with_grace(before.ledger, after.ledger, before.now)
+    and has_same_budgets(before.studies, after.studies)
+    and (not before.ledger.uses_spares() or after.ledger.uses_spares())
+    and after.takes_only_loans(before.ledger)
+    and after.is_trial_covered()
+    and if after.trial is some(trial) {
+      trial.ends <= after.now + after.longest_trial(trial.pid, after.now)
+    }
+}

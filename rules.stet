@@ -1,0 +1,83 @@
+// The words that the allocator's claims use for its promises to a host.
+part of corescale
+
+// A call about a program fails only if there's no such program, or the clock went back.
+spec fn Allocator.accepts(self, pid: Pid, now: Duration) -> Bool { @slots.has(pid) and now >= @now }
+
+// Every program but the caller is still there, is as runnable as it was, and has the same workers.
+spec fn leaves_others(before: Allocator, after: Allocator, caller: Pid?) -> Bool {
+  every was in before.ledger.accounts {
+    was.pid == caller
+      or (after.slots.get(was.pid) is some(slot)
+        and slot < after.ledger.accounts.size
+        and after.ledger.accounts[slot].is_runnable == was.is_runnable
+        and after.ledger.accounts[slot].workers == was.workers)
+  }
+}
+
+// A request that's new or larger has a whole grace period. Any other keeps its deadline.
+spec fn gives_grace(before: Allocator, after: Allocator) -> Bool {
+  every account in after.ledger.accounts {
+    account.owed == 0
+      or account.deadline == after.now + after.settings.grace
+      or (before.slots.get(account.pid) is some(slot)
+        and slot < before.ledger.accounts.size
+        and account.owed <= before.ledger.accounts[slot].owed
+        and account.deadline == before.ledger.accounts[slot].deadline)
+  }
+}
+
+// The host is told to tick by every deadline.
+spec fn Allocator.ticks_in_time(self) -> Bool {
+  every account in @ledger.accounts { account.owed == 0 or @next_tick <= account.deadline }
+}
+
+// Only a trial of one core can go on for more than a grace period and a timeout.
+spec fn Allocator.longest_trial(self, pid: Pid, now: Duration) -> Duration {
+  usual = @settings.grace + @settings.trial_timeout
+  slot = @slots.get(pid) else return usual
+  if @ledger.accounts[slot].trial == 1 {
+    usual + @studies[slot].budget.wait(now) * 2
+  } else {
+    usual
+  }
+}
+
+// Each program that's to give cores to the open trial can afford to. The one on trial is priced for
+// its own longest wait for a safe point, and a lender for the time that the borrower may take to
+// give the cores back.
+spec fn Allocator.is_trial_covered(self) -> Bool {
+  trial = @trial else return true
+  tried = @slots.get(trial.pid) else return false
+  tried < @studies.size and every slot, study in @studies {
+    least = if slot == tried { study.budget.wait(@now) } else { @studies[tried].return_time() }
+    if study.keeps is some(keeps) { study.can_do_with(keeps, least, @now) }
+  }
+}
+
+// Nobody has lost a core, unless it's to give cores to the trial, and then only as far as that.
+spec fn Allocator.takes_only_loans(self, before: Ledger) -> Bool {
+  @ledger.accounts.size == before.accounts.size == @studies.size
+    and every slot, was in before.accounts {
+      @ledger.accounts[slot].cores >= min(was.cores, @studies[slot].keeps else was.cores)
+    }
+}
+
+spec fn has_same_budgets(before: [Study], after: [Study]) -> Bool {
+  after.size == before.size
+    and every slot, was in before { identical(after[slot].budget, was.budget) }
+}
+
+// No budget but the caller's was touched, and no program is to give more to a trial than it was.
+spec fn keeps_budgets(before: Allocator, after: Allocator, caller: Pid?) -> Bool {
+  every from, account in before.ledger.accounts {
+    if after.slots.get(account.pid) is some(slot) {
+      from < before.studies.size
+        and slot < after.studies.size
+        and (account.pid == caller
+          or identical(after.studies[slot].budget, before.studies[from].budget))
+        and (after.studies[slot].keeps is none
+          or after.studies[slot].keeps == before.studies[from].keeps)
+    }
+  }
+}
