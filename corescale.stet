@@ -156,7 +156,10 @@ pub fn Allocator.admit(edit self, pid: Pid, limit: Limit, now: Duration) fails P
   claim succeeds == (not (old @slots).has(pid) and now >= old @now) and (fails or @now == now)
   claim reports_interruptions(old @ledger, @ledger)
   claim if (old self).free_cores() > 0 { leaves_others(old self, self, pid) }
-  claim if succeeds { @status(pid)?.is_runnable == true }
+  claim if succeeds {
+    @status(pid)?.is_runnable == true and @limit_of(pid) == limit
+  }
+
   claim fails or @ledger.uses_spares()
 
   if @slots.has(pid) { fail :already_admitted(pid) }
@@ -167,8 +170,10 @@ pub fn Allocator.admit(edit self, pid: Pid, limit: Limit, now: Duration) fails P
   @ledger.open(pid, limit)
   if @settings.policy is :equal_split { @ledger.set_estimate(slot, :equal_split(@ledger.total)) }
   prove reports_interruptions(old @ledger, @ledger) and gives_grace(old self, self)
+  prove leaves_others(old self, self, pid)
   @ledger.wake(slot, now)
   prove reports_interruptions(old @ledger, @ledger)
+  prove if (old self).free_cores() > 0 { leaves_others(old self, self, pid) }
   @rebalance()
 }
 
@@ -196,7 +201,7 @@ pub fn Allocator.exit(edit self, pid: Pid, now: Duration) fails Problem {
 pub fn Allocator.sleep(edit self, pid: Pid, now: Duration) fails Problem {
   claim succeeds == (old self).accepts(pid, now) and (fails or @now == now)
   claim leaves_others(old self, self, pid)
-  claim if succeeds { @status(pid)?.cores == 0 }
+  claim if succeeds { @status(pid)?.is_runnable == false }
   claim keeps_budgets(old self, self, pid)
   claim if succeeds and @slots.get(pid) is some(slot) {
     @studies[slot].budget.carries_on_from(old @studies[slot].budget, now)
@@ -231,6 +236,11 @@ pub fn Allocator.set_limit(edit self, pid: Pid, limit: Limit, now: Duration) fai
   claim succeeds == (old self).accepts(pid, now) and (fails or @now == now)
   claim leaves_others(old self, self, pid)
   claim if (old @ledger).uses_spares() { @ledger.uses_spares() }
+  claim if succeeds and (old self).status(pid) is some(was) {
+    @limit_of(pid) == limit
+      and @status(pid)?.is_runnable == was.is_runnable
+      and @status(pid)?.workers == min(was.workers, limit)
+  }
 
   slot = @begin(pid, now)
   cores = @ledger.accounts[slot].cores
@@ -282,8 +292,9 @@ pub fn Allocator.safe_point(edit self, pid: Pid, now: Duration) -> Size fails Pr
     was = old @ledger.accounts[slot]
     study = old @studies[slot]
     is_for_trial = old @trial is not none and study.keeps is some(keeps) and result >= keeps
-    result == was.cores
-      or (result == was.cores - 1 and (was.owed > 0 or is_for_trial or study.added > 0))
+    may_lose_one = was.owed > 0 or is_for_trial or study.added > 0
+    @status(pid)?.is_runnable == was.is_runnable
+      and (result == was.cores or (result == was.cores - 1 and may_lose_one))
   }
 
   // It's charged for the cores that it's short of, until its next safe point.
@@ -365,9 +376,18 @@ pub fn Allocator.take_moves(edit self) -> List<Move> {
   @ledger.take_moves()
 }
 
-pub fn Allocator.free_cores(self) -> Size { @ledger.free }
+pub fn Allocator.free_cores(self) -> Size {
+  claim result + @ledger.accounts.sum(account => account.cores) == @ledger.total
+
+  @ledger.free
+}
 
 pub fn Allocator.status(self, pid: Pid) -> Status? {
+  claim (result is not none) == @slots.has(pid)
+  claim every account in @ledger.accounts {
+    if account.pid == pid and result is some(status) { status.shows(account) }
+  }
+
   account = @ledger.accounts[try @slots.get(pid)]
   request = Request { workers: account.owed, deadline: account.deadline }
   Status {

@@ -4,6 +4,20 @@ part of corescale
 // A call about a program fails only if there's no such program, or the clock went back.
 spec fn Allocator.accepts(self, pid: Pid, now: Duration) -> Bool { @slots.has(pid) and now >= @now }
 
+spec fn Allocator.limit_of(self, pid: Pid) -> Limit? { @ledger.accounts[try @slots.get(pid)].limit }
+
+spec fn Status.shows(self, account: Account) -> Bool {
+  @is_runnable == account.is_runnable
+    and @cores == account.cores
+    and @workers == account.workers
+    and @trial == account.trial
+    and if @request is some(request) {
+      request.workers == account.owed > 0 and request.deadline == account.deadline
+    } else {
+      account.owed == 0
+    }
+}
+
 // Every program but the caller is still there, is as runnable as it was, and has the same workers.
 spec fn leaves_others(before: Allocator, after: Allocator, caller: Pid?) -> Bool {
   every was in before.ledger.accounts {
@@ -63,12 +77,15 @@ spec fn Allocator.takes_only_loans(self, before: Ledger) -> Bool {
     }
 }
 
+// No budget was touched, and no more workers count as a trial's.
 spec fn has_same_budgets(before: [Study], after: [Study]) -> Bool {
-  after.size == before.size
-    and every slot, was in before { identical(after[slot].budget, was.budget) }
+  after.size == before.size and every slot, was in before {
+    identical(after[slot].budget, was.budget) and after[slot].added <= was.added
+  }
 }
 
 // No budget but the caller's was touched, and no program is to give more to a trial than it was.
+// Only the caller has more workers that count as a trial's, and only if one was open.
 spec fn keeps_budgets(before: Allocator, after: Allocator, caller: Pid?) -> Bool {
   every from, account in before.ledger.accounts {
     if after.slots.get(account.pid) is some(slot) {
@@ -76,6 +93,8 @@ spec fn keeps_budgets(before: Allocator, after: Allocator, caller: Pid?) -> Bool
         and slot < after.studies.size
         and (account.pid == caller
           or identical(after.studies[slot].budget, before.studies[from].budget))
+        and (after.studies[slot].added <= before.studies[from].added
+          or (account.pid == caller and before.trial is not none))
         and (after.studies[slot].keeps is none
           or after.studies[slot].keeps == before.studies[from].keeps)
     }
