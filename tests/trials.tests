@@ -1,4 +1,6 @@
 // What trials cost and what they find, in whole simulated runs with the default settings.
+import random
+
 import corescale { Settings }
 import simulation { Machine, Run }
 import workload { Law, Phase, Program }
@@ -151,4 +153,189 @@ test "cores that a neighbor's trial hands over are won back without killing a sl
   slow_and_quick = List.filled_by(500, i => if i == 5 { 10s } else { 60ms })
   suite = program([phase(2000, slow_and_quick, 0.3)])
   expect_cheap_trials([program([phase(40_000, [11ms, 20ms, 29ms], 0.1)]), suite], 8)
+}
+
+// A program that sleeps does its work once before and once after.
+table Timing  | arrives: Duration | sleeps: Duration? {
+  at_once     | 0s                | none
+  late        | 9s                | none
+  short_sleep | 37ms              | 300ms
+  long_sleep  | 1200ms            | 20s
+}
+
+fn Timing.program(self, work: Phase, redo: Duration) -> Program {
+  var phases: List<Phase> = [work]
+  if @sleeps is some(wait) { phases.push(Phase { ..work, wait }) }
+  Program { name: "p", phases, arrives: @arrives, redo }
+}
+
+// A program's time awake, with trials and without.
+data Times { tried: Duration, untried: Duration }
+
+fn Times.is_close(self) -> Bool { @tried <= @untried * 115 / 100 }
+
+fn times(machine: Machine, programs: [Program]) -> List<Times> {
+  tried = simulation.run(machine, programs).outcomes
+  off = Machine { ..machine, settings: Settings { trial_interval: none } }
+  untried = simulation.run(off, programs).outcomes
+  List.filled_by(programs.size, pid => {
+    asleep = programs[pid].phases.sum(phase => phase.wait.micros()) * 1us
+    Times { tried: tried[pid].turnaround() - asleep, untried: untried[pid].turnaround() - asleep }
+  })
+}
+
+test "trials cost little if a program arrives late, or sleeps" (
+  steady: Steady,
+  timing: Timing,
+  cores: Cores,
+) {
+  set_time_limit(120s)
+  expect times(Machine { cores }, [timing.program(steady.phase(cores), 1h)])[0].is_close()
+}
+
+type Timed = (Length, Mix, Timing)
+
+// Returns the suite's times.
+//
+// The build only grows between jobs, and a trial can save it one such step. It then wins the
+// suite's cores a job sooner, as README.md says, so that much of the suite's time isn't counted.
+fn expect_cheap_for_both(first: Timed, second: Timed) -> Times {
+  programs = [
+    first.2.program(Steady { length: first.0, mix: first.1, scales: :well }.phase(16), 1h),
+    second.2.program(Steady { length: second.0, mix: second.1, scales: :poorly }.phase(16), 1h),
+  ]
+
+  both = times(Machine { cores: 16 }, programs)
+  (build, suite) = (both[0], both[1])
+  expect build.is_close()
+  expect Times { ..suite, tried: suite.tried - first.0.time }.is_close()
+  suite
+}
+
+test "trials cost neither of two programs much, whenever they come and go" (
+  first: Timed,
+  second: Timed,
+) {
+  set_time_limit(120s)
+  _ = expect_cheap_for_both(first, second)
+}
+
+test "a trial gets a late build its cores one job sooner, and the suite pays about that much" {
+  build: Timed = (:very_long, each(:equal, :stragglers), :late)
+  suite = expect_cheap_for_both(build, (:short, :equal, :at_once))
+  expect suite.tried - suite.untried <= 8s
+}
+
+table Noise | share: F64 {
+  exact     | 0.0
+  slight    | 0.01
+  rough     | 0.03
+  wild      | 0.1
+}
+
+// Noise also moves cores by the margin, which can interrupt a long job. That's the margin's cost
+// and not a trial's, so here an interruption loses little.
+const loses_little = 1ms
+
+test "trials cost little if a program's reports are noisy" (
+  steady: Steady,
+  timing: Timing,
+  cores: Cores,
+  noise: Noise,
+  seed: u64,
+) {
+  set_time_limit(120s)
+  programs = [timing.program(steady.phase(cores), loses_little)]
+  expect times(Machine { cores, noise: noise.share, seed }, programs)[0].is_close()
+}
+
+type Neighbors = List<Timed> where it.size <= 3
+
+// How long a program that begins to scale is awake, and how much work it has that scales.
+// Unnoticed, it would do all of that on one core.
+fn late_scaler(late: Timed, neighbors: Neighbors, machine: Machine) -> (Duration, Duration) {
+  (length, mix, timing) = late
+  scaling = Steady { length, mix, scales: :well }.phase(16)
+  asleep = timing.sleeps else 0s
+  phases = [phase(6, [length.time], 1.0), Phase { ..scaling, wait: asleep }]
+  var programs: List<Program> = [Program { ..program(phases), arrives: timing.arrives }]
+  for neighbor in neighbors {
+    work = Steady { length: neighbor.0, mix: neighbor.1, scales: :poorly }.phase(16)
+    programs.push(neighbor.2.program(work, starts_over))
+  }
+
+  awake = simulation.run(machine, programs).outcomes[0].turnaround() - asleep
+  (awake, scaling.jobs.sum(job => job.micros()) * 1us)
+}
+
+// With no core free, its safe point has to fall in its own turn on trial, while a lender can afford
+// that. So README.md allows it tens of its neighbors' jobs.
+fn expect_noticed(late: Timed, neighbors: Neighbors, machine: Machine) {
+  (awake, work) = late_scaler(late, neighbors, machine)
+  expect awake <= work / 5 + (neighbors.map(neighbor => neighbor.0.time).max() else 0s) * 99
+}
+
+test "a program that begins to scale gets cores, despite noise, a sleep and several neighbors" (
+  late: Timed,
+  neighbors: Neighbors,
+  noise: Noise,
+  seed: u64,
+) {
+  set_time_limit(120s)
+  expect_noticed(late, neighbors, Machine { cores: 16, noise: noise.share, seed })
+}
+
+test "the slowest that were found to be noticed still take under half the time of one core" {
+  stragglers: Timed = (:long, :stragglers, :at_once)
+  (awake, work) = if each(true, false) {
+    late_scaler(stragglers, [stragglers, stragglers], Machine { cores: 16 })
+  } else {
+    neighbors: Neighbors = [(:very_long, :equal, :short_sleep), (:very_long, :stragglers, :at_once)]
+    late_scaler((:medium, :stragglers, :long_sleep), neighbors, Machine { cores: 16 })
+  }
+
+  expect awake <= work / 2
+}
+
+fn one_of<T: Copy>(choices: [T], edit rng: random.Rng) -> T { choices[rng.below(choices.size)] }
+
+fn timed(edit rng: random.Rng) -> Timed {
+  (one_of(Length.all, edit rng), one_of(Mix.all, edit rng), one_of(Timing.all, edit rng))
+}
+
+test "among two or three neighbors, a program that begins to scale is noticed soon on average" {
+  set_time_limit(120s)
+  var rng = random.new(1), total = 0.0
+  for _ in 0..40 {
+    neighbors = List.filled_by(rng.between(2, 3), _ => timed(edit rng))
+    machine = Machine { cores: 16, noise: one_of(Noise.all, edit rng).share }
+    (awake, work) = late_scaler(timed(edit rng), neighbors, machine)
+    total += awake.float_seconds() / work.float_seconds()
+  }
+
+  expect total / 40.0 <= 1.0 / 5.0
+}
+
+// Programs that compete can keep each other's cores after a trial, so one of them can gain or lose
+// a lot. What trials waste shows in the mean, which is held to the budget's 5%.
+test "trials cost crowds of three to five programs little on average" {
+  set_time_limit(120s)
+  var rng = random.new(1), all = List<Times>()
+  for _ in 0..40 {
+    cores = rng.between(6, 16)
+    programs = List.filled_by(rng.between(3, 5), _ => {
+      (length, mix, timing) = timed(edit rng)
+      timing.program(Steady { length, mix, scales: one_of(Scales.all, edit rng) }.phase(cores), 1h)
+    })
+
+    noise = one_of(Noise.all, edit rng).share
+    all.append(times(Machine { cores, noise, seed: 1 }, programs))
+  }
+
+  var total = 0.0
+  for it in all {
+    total += it.tried.float_seconds() / it.untried.float_seconds()
+  }
+
+  expect total / F64(all.size) <= 1.05
 }
