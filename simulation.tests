@@ -124,3 +124,37 @@ test "every job is paid for in core time, and the allocations are what the moves
     }
   }
 }
+
+// How long a program had a core.
+fn Outcome.running(self) -> Duration {
+  var total = 0s
+  for i in 1..@allocation.size {
+    if @allocation[i - 1].cores > 0 { total += @allocation[i].from - @allocation[i - 1].from }
+  }
+
+  total
+}
+
+// A program that's as fast on any number of workers has a core for just as long as its work takes.
+// So a job that was dropped or run twice would show, and so would an allocation that's misdated.
+test "every job is done exactly once, in the time that its program is shown to have cores" (
+  cores: Few,
+  drawn: DrawnPrograms,
+  policy: Policy,
+  grace_ms: Percent,
+) {
+  settings = Settings { policy, grace: grace_ms * 100us, window: 3ms, trial_interval: 20ms }
+  var programs = drawn.map(it => it.program())
+  for edit program in programs {
+    for edit phase in program.phases { phase.scaling = :listed([1.0]) }
+  }
+
+  for pid, outcome in run(Machine { cores, settings }, programs).outcomes {
+    jobs = programs[pid].phases.flat_map(phase => phase.jobs)
+    work = jobs.sum(job => job.micros()) + outcome.repeated.micros()
+
+    // Each job's end, and each interruption's loss, is rounded to a microsecond.
+    expect (outcome.running().micros() - work).abs() <= jobs.size + outcome.interruptions
+    expect outcome.repeated <= programs[pid].redo * outcome.interruptions
+  }
+}
