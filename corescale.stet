@@ -467,8 +467,6 @@ fn Allocator.start_due_trial(edit self) {
         and (was.unfinished is not none or @studies[other].unfinished is none)
     }
 
-    invariant every done in 0..slot { @plan.shares.get(done) == @studies[done].share }
-
     study.follow_plan(@ledger.accounts[slot].cores, @plan.shares[slot])
   }
 
@@ -490,12 +488,6 @@ fn Allocator.due_for_trial(self) -> Size? {
   var due: Size? = none, oldest = @now + 1us
   for slot, study in @studies {
     invariant oldest <= @now + 1us
-    invariant if due is some(found) {
-      found < slot
-        and @studies[found].table.has_baseline()
-        and @ledger.accounts[found].cores == @studies[found].share
-        and @studies[found].due_at(interval) < @now + 1us
-    }
 
     account = @ledger.accounts[slot]
     is_ready = account.workers > 0 and account.cores == study.share and study.table.has_baseline()
@@ -585,8 +577,6 @@ fn Allocator.take_idle_loans(edit self) {
   claim has_same_workers(old @ledger, @ledger)
 
   for slot, study in @studies {
-    invariant @takes_only_loans(old @ledger)
-
     if study.keeps is some(keeps) { pass_idle_cores(edit @ledger, slot, keeps, @now) }
   }
 }

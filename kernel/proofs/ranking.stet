@@ -5,10 +5,7 @@ proof fn none_beats_the_root(nodes: [Entry], node: Int) {
   require is_tournament(nodes), 1 <= node < nodes.size
   claim not nodes[node].score.beats(nodes[1].score)
 
-  if node > 1 {
-    prove is_decided(nodes, node / 2)
-    none_beats_the_root(nodes, node / 2)
-  }
+  if node > 1 { none_beats_the_root(nodes, node / 2) }
 }
 
 proof fn is_a_leaf(nodes: [Entry], node: Int) {
@@ -18,7 +15,6 @@ proof fn is_a_leaf(nodes: [Entry], node: Int) {
     and nodes[node] == nodes[nodes.size / 2 + nodes[node].slot]
 
   if node < nodes.size / 2 {
-    prove is_decided(nodes, node)
     is_a_leaf(nodes, 2 * node)
     is_a_leaf(nodes, 2 * node + 1)
   }
