@@ -123,8 +123,11 @@ pub type Allocator {
     (account.trial is not none) == (@trial?.pid == account.pid)
   }
 
+  // Only a trial of more workers than its program had can be waiting for a safe point.
   claim if @trial is some(trial) {
-    @slots.get(trial.pid) is some(slot) and @studies[slot].unfinished is none
+    @slots.get(trial.pid) is some(slot)
+      and @studies[slot].unfinished is none
+      and (trial.waits_with is not some(workers) or workers < (@ledger.accounts[slot].trial else 0))
   }
 
   // Only a tick starts a trial, and nothing extends one or adds to its price.
