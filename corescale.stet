@@ -143,6 +143,12 @@ pub type Allocator {
     every study in @studies { not study.table.has_baseline() }
   }
 
+// The ledger takes these on trust, so only the call that means one can make it.
+claim never uses Ledger.stop_worker except [Allocator.safe_point]
+claim never uses Ledger.wake except [Allocator.admit, Allocator.wake]
+claim never uses Ledger.sleep except [Allocator.sleep, Allocator.exit]
+claim never uses Ledger.set_limit except [Allocator.set_limit]
+
 pub fn Allocator.new(cores: Cores, settings: Settings = Settings {}) -> Allocator {
   claim result.settings == settings
     and result.ledger.total == cores

@@ -18,13 +18,14 @@ spec fn Status.shows(self, account: Account) -> Bool {
     }
 }
 
-// Every program but the caller is still there, is as runnable as it was, and has the same workers.
+// Every program but the caller is still there, as runnable as it was, with its limit and workers.
 spec fn leaves_others(before: Allocator, after: Allocator, caller: Pid?) -> Bool {
   every was in before.ledger.accounts {
     was.pid == caller
       or (after.slots.get(was.pid) is some(slot)
         and slot < after.ledger.accounts.size
         and after.ledger.accounts[slot].is_runnable == was.is_runnable
+        and after.ledger.accounts[slot].limit == was.limit
         and after.ledger.accounts[slot].workers == was.workers)
   }
 }

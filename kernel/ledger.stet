@@ -155,6 +155,10 @@ pub type Ledger {
     has_same_programs(old self, self)
   }
 
+  claim every method except [open, close, wake] {
+    every slot, was in old @accounts { @accounts[slot].ticket == was.ticket }
+  }
+
   claim every method {
     @total == old @total and @margin == old @margin and @grace == old @grace
   }
