@@ -4,7 +4,8 @@
 - **Two programs gain about the same from a core. Should a trial's cores go back?** Trials should
   cost a program little, but once one ends, only the margin may move a core. We put the margin
   first, so the cores stay. One program can then finish much later than with trials off, and the
-  other sooner. README.md has an example.
+  other sooner. With three to five programs, that's so in about one run in ten. README.md has an
+  example.
 
 ## Rules that must always hold
 1. No core is lost or counted twice: assigned and free cores add up to the machine's total.
@@ -21,7 +22,8 @@
 
 ## Other rules
 - A program's first core needs no margin and no grace period. Such a move is marked `first_core`.
-- A free core needs only a gain above zero.
+- A free core needs only a gain above zero. A program on trial gets only those that bring it to its
+  count, whatever it would gain from more.
 - The equal split is redone whenever a program comes or goes, and what one can't use goes to the others.
 - The margin must be beaten, not just met, and is checked when the core changes hands. If the move
   has stopped being worth it by then, the request is withdrawn.

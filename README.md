@@ -108,7 +108,9 @@ The promise stops here:
   grows between jobs, which here costs it up to two jobs' length, with trials or without.
 - **A trial can change the split for good.** If a rival gains about as much from a core, or more, it
   keeps one that a trial gave it, since only the margin can move it back. One program may then finish
-  much later, as in the last row. This is likelier with more programs and fewer cores.
+  much later, as in the last row. A trial can also show a job sooner that a rival gains more, and the
+  rival then wins its cores that much sooner. In about one in ten drawn crowds of three to five
+  programs, one took over 15% longer, and at worst three times as long. The mean was about 3% longer.
 - **The budget goes by the longest wait for a safe point so far.** If a far longer job turns up during
   a trial, the cores that were given up can stay idle until it ends. Later trials wait until that's
   paid for, but a short run may be over first.
@@ -116,32 +118,79 @@ The promise stops here:
   jobs ends, and with no core free, one of a lender's too. Alone, that takes a few jobs' length. Beside
   others with long jobs it can take tens, above all if the lender has few cores.
 - **Other settings and noisy reports can cost more.** Noise moves cores by the margin, and such a
-  move interrupts a job that outlasts the grace period.
+  move interrupts a job that outlasts the grace period. With reports that were up to 10% out, that
+  made a lone program up to 30% slower in rare runs. If an interruption loses little, it stayed
+  within 7%, though with reports that were up to 30% out it took up to 46% longer.
 
 ## What's proved
-These hold for the ledger (kernel/ledger.stet), the only code that can move a core, whatever it's
-asked to do. They say nothing of a call that panics.
-- Assigned and free cores always add up to the machine's total.
+These hold for any calls that a host makes to an `Allocator`, with any settings. They say nothing of
+a call that panics. A gain or a loss is the allocator's estimate, and working that out is only
+tested. The claims are in corescale.stet and kernel/, and rules.stet in each place has their terms.
+
+**Cores**
+- Assigned and free cores always add up to the machine's total, and nobody has more than its limit.
 - While there are no more runnable programs than cores, each has at least one. One goes without only
-  while no core is free and nobody has two.
-- A program loses a core only if the receiver's estimated gain exceeds its own estimated loss by
-  more than the margin, or if the move brings a program on trial nearer to the count that's being
-  tried. The exceptions are cores that it gives up itself, and one core for a program that has just
-  become runnable when none is free.
-- A worker that its program hasn't stopped keeps its core until a request's deadline, which is a
-  grace period after the request. The exception is again that first core.
-- Even then, it only loses the core if the receiver's estimated gain exceeds the loss by more than
-  the margin. A trial is no exception, though the margin may win a core back after one.
+  while no core is free and nobody has two. Those that wait are served in order.
+- A program loses a core only if the receiver's gain exceeds its own loss by more than the margin, or
+  if the move brings a program on trial nearer to the count that's being tried. The exceptions are
+  cores that it gives up itself, and one core for a program that has just become runnable when none
+  is free.
+- That first core has no worker on it if any program with two has such a core. Among those, it's the
+  one whose loss is least.
+- Apart from a first core, a program only gets one for its trial or because it gains. Then no
+  program that's below its limit and not on trial would gain more. Equal gains go to the one with
+  fewer cores.
+- After a tick, an arrival, an exit, a sleep or a wake, no core is free that a program would gain
+  from, unless a trial is open.
+
+**Moves and calls**
+- Every change of hands is recorded as a move, with its true time, parties, number of cores and
+  reason. The moves that a host has taken add up to what `status` and `free_cores` say.
+- A call fails exactly when its pid is unknown (for `admit`, known) or its time is earlier than the
+  last. It then changes nothing.
+
+**Workers**
+- A program's workers change only by its own `safe_point`, `set_limit`, `sleep` or `exit`, or by a
+  move that says it `interrupts`. Only `tick`, `admit` and `wake` can stop another program's worker,
+  and the last two only when no core is free.
+- A tick interrupts no more workers than were asked for, none before the deadline, and only for a
+  gain that beats the margin. With no grace period, one tick can both ask and take. A trial's move
+  never interrupts, though the margin may win a core back after one.
+- A new request has a whole grace period, and `next_tick` is never after its deadline. After a tick,
+  no request is overdue: its workers were taken, or it was withdrawn.
+- A safe point costs a program one core at most. It must have been asked, or be giving cores to the
+  open trial, or have workers that count as added while one was open. With trials off, it must have
+  been asked.
+
+**Trials**
+- There's one at a time, and none with trials off or under an equal split. Only a tick starts one, and
+  nothing extends it.
+- It ends by the first tick after a grace period and a timeout. A trial of one core may add twice its
+  program's longest wait for a safe point.
+- The tick that ends a trial only starts another for that program if the trial was still waiting to
+  start more workers, or `trial_interval` isn't above zero. Such repeats have no limit.
+- A trial only starts if each program that's to give it cores expects to lose nothing, or would still
+  have lost no more than 5% of its running time. A program is charged from one safe point to the next
+  for the cores that it's short of, and earns nothing while it sleeps. That's the price that's
+  expected, and not what the trial then costs. A core that the margin was taking from a program
+  anyway can go to a trial without being priced.
 
 ## What's only tested
-- That the estimates follow from the measurements, that a spare core goes to the highest gain, and
-  that each move's record is true. A generated host checks these, and the rules above, against its
-  own books (tests/rules.tests).
-- That `Allocator` passes each call to the ledger correctly, and when it starts and ends trials.
-- That trials cost little, and find a program that has begun to scale. Generated programs, alone and
-  in pairs, are timed with trials and without (tests/trials.tests).
+- That the estimates follow from the measurements, and what a program is expected to lose on fewer
+  cores.
+- That the allocator acts when it should: that it asks for the cores that the margin calls for, takes
+  them at a safe point or the deadline, and starts trials. And that a worker stops counting as a
+  trial's once the plan lets it stay.
 - That a plan is within the margin of the best split, against a search of every split.
-- The simulation, the equal split, the table of times and the chart.
+- What trials really cost, and that they find a program that has begun to scale (tests/trials.tests).
+  Drawn programs arrive late, sleep and report with noise. One or two are each held to the 15%, within
+  the limits above. Crowds of three to five are only held to 5% on average.
+- That the equal split is even.
+- The simulation, including that it does each job exactly once, the table of times and the chart.
+
+A generated host also checks the gains, and the proved rules apart from the budget's, against its own
+books (tests/rules.tests). It makes bad calls too, and runs with frequent trials, rare ones, none, and
+the equal split.
 
 ## Speed
 bench/main.stet measured these on one core. Moving a core takes time in proportion to the logarithm
