@@ -2,7 +2,7 @@
 // earlier phase doesn't keep cores from a neighbor that would use them.
 import corescale { Settings }
 import simulation { Machine }
-import workload { Law, Phase, Program, varied_jobs }
+import workload { Law, Phase, Program, Scaling, varied_jobs }
 
 fn phase(jobs: Size, law: Law, wait: Duration = 0s) -> Phase {
   Phase { jobs: varied_jobs(jobs, 20ms), scaling: :law(law), wait }
@@ -17,4 +17,63 @@ test "a build that wakes to link doesn't keep the cores that it compiled on" {
   // The suite takes a little over 8 s on 63 cores.
   expect outcomes[1].turnaround() <= 10s
   expect outcomes[0].cores_at(5s) <= 2
+}
+
+table Scales | serial: F64 | crosstalk: F64 {
+  perfectly  | 0.0         | 0.0
+  well       | 0.02        | 0.0
+  poorly     | 0.3         | 0.0
+  not_at_all | 1.0         | 0.0
+  to_a_peak  | 0.2         | 0.08
+}
+
+fn Scales.law(self) -> Law { Law { serial: @serial, crosstalk: @crosstalk } }
+
+type Cores = Int where 4 <= it <= 64
+type Jobs = Int where 1 <= it <= 400
+
+// The machine's total speedup, 10 s after a program has woken beside a neighbor.
+fn total_speedup(machine: Machine, earlier: Phase, later: Scales, neighbor: Scales) -> F64 {
+  alone = simulation.run(machine, [Program { name: "p", phases: [earlier] }]).finished()
+  work = [later, neighbor].map(it => {
+    phase(800 * (it.law().best_speedup(machine.cores).ceil().to_int_clamped(1)), it.law(), 1s)
+  })
+
+  outcomes = simulation.run(machine, [
+    Program { name: "p", phases: [earlier, work[0]] },
+    Program { name: "neighbor", phases: [Phase { ..work[1], wait: 0s }], arrives: alone + 100ms },
+  ]).outcomes
+
+  // One moment might fall in a trial.
+  var total = 0.0
+  for sample in 0..100 {
+    for pid in 0..2 {
+      total += work[pid].scaling.speedup(outcomes[pid].cores_at(alone + 11s + sample * 20ms))
+    }
+  }
+
+  total / 100.0
+}
+
+fn Law.best_speedup(self, cores: Int) -> F64 {
+  List.filled_by(cores, i => Scaling.law(self).speedup(i + 1)).max() else 1.0
+}
+
+// A table is allowed to be a quarter out before it's cleared.
+test "whatever a program did earlier, the machine soon does as much as if it were new" (
+  cores: Cores,
+  earlier: (Jobs, Scales),
+  later: Scales,
+  neighbor: Scales,
+  has_trials: Bool,
+) {
+  set_time_limit(120s)
+
+  // Only a trial can find that a program scales better than it did, or a peak that it's past.
+  if not has_trials and (Int(later) < Int(earlier.1) or later is :to_a_peak) { return }
+  settings = if has_trials { Settings {} } else { Settings { trial_interval: none } }
+  machine = Machine { cores, settings }
+  unmeasured = Phase { jobs: [0s] }
+  expect total_speedup(machine, phase(earlier.0, earlier.1.law()), later, neighbor)
+    >= 0.75 * total_speedup(machine, unmeasured, later, neighbor)
 }
