@@ -52,6 +52,8 @@
 - Two measurements in a row that differ from the table by over a quarter clear the table, apart from
   its baseline. If it's the baseline that differs, that goes too. A table outlasts a sleep. A full
   one forgets its oldest point, but not its baseline or its fastest.
+- On the count that's planned for a program, a measurement also differs from the table if it's over a
+  quarter below the line between two points on either side. On any other count, that's just a dip.
 - The allocator counts cores. Choosing which physical core moves is the host's job.
 - In a simulation, the interrupted job is the one with the most left to do, and a program's limit is
   the number of jobs left in its phase.

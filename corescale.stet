@@ -274,7 +274,7 @@ pub fn Allocator.report(edit self, pid: Pid, work: Size, now: Duration) fails Pr
   steady_since = @ledger.accounts[slot].steady_since
   edit study = @studies[slot]
   rate = study.meter.add(work, now, steady_since, @settings.window) else return
-  if workers == 0 or not study.table.record(workers, rate) { return }
+  if workers == 0 or not study.table.record(workers, rate, stays: workers == study.share) { return }
   ends_trial = @ledger.accounts[slot].trial == workers
 
   // A trial of fewer cores keeps what's known about the peak, or the program would overshoot it

@@ -249,3 +249,11 @@ test "a baseline is measured again soon after a change, and in the end without o
   speedups = allocator.speedups(0) else []
   expect speedups.last() == Speedup { cores: 8, speedup: 1000 * rates[7] / rates[0] }
 }
+
+test "a program that gains from cores in pairs keeps its table through trials of an odd count" {
+  in_pairs: Rates = [100, 200, 200, 400, 400, 600, 600, 800]
+  var allocator = Allocator.new(4)
+  allocator.admit(0, 4, 0s)
+  allocator.run([in_pairs], 1000)
+  expect allocator.speedups(0)?.map(it => it.speedup) == [1000, 2000, 2000, 4000]
+}

@@ -36,12 +36,16 @@ pub fn Table.has_baseline(self) -> Bool { @size > 0 }
 //
 // One that's far from the table's may be a fluke, so it's set aside too. A second in a row means
 // that the program has changed, and then the table starts again from its baseline.
-pub fn Table.record(edit self, cores: Size, rate: F64) -> Bool {
+//
+// The curve passes over a dip, which is fine for a count that the program is passing through. But
+// if it `stays` there, it may never get to the points on either side, and find them out of date.
+pub fn Table.record(edit self, cores: Size, rate: F64, stays: Bool = false) -> Bool {
   require cores >= 1, rate >= 0.0
   claim never allocates
 
   if (if cores == 1 { rate == 0.0 } else { not @has_baseline() }) { return false }
-  if @find(cores) is some(at) and is_surprise(@points[at].rate, rate) {
+  has_changed = @find(cores) is some(at) and is_surprise(@points[at].rate, rate)
+  if has_changed or (stays and @is_deep_dip(cores, rate)) {
     if not replace(edit @has_doubt, true) { return false }
     @size = if cores == 1 { 0 } else { 1 }
     @has_stale_baseline = true
@@ -69,6 +73,18 @@ fn is_surprise(known: F64, measured: F64) -> Bool {
 }
 
 fn is_far_below(rate: F64, other: F64) -> Bool { rate < 0.75 * other }
+
+// Whether the rate is far below the line between a point with fewer cores and one with more.
+fn Table.is_deep_dip(self, cores: Size, rate: F64) -> Bool {
+  for from, left in @points[..@size] {
+    for to in from + 1..@size {
+      if not (left.cores < cores < @points[to].cores) { continue }
+      if is_far_below(rate, left.rate + @slope(from, to) * F64(cores - left.cores)) { return true }
+    }
+  }
+
+  false
+}
 
 fn Table.find(self, cores: Size) -> Int? {
   @points[..@size].find_where(point => point.cores == cores)

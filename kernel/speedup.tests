@@ -103,3 +103,11 @@ test "a curve says where it peaks, and what fewer cores or one more would cost" 
   expect curve.slowdown(8, 1) == 0.75
   expect curve.harm(3) == 0.0 and curve.harm(4) == 0.125
 }
+
+test "a deep dip clears the table only if the program stays in it" {
+  var table = table_of([(1, 100.0), (2, 200.0), (8, 800.0)])
+  expect table.record(7, 530.0, stays: true) and table.record(6, 100.0)
+  expect gains(table, 7).all(gain => gain == 1000)
+  expect not table.record(6, 100.0, stays: true) and table.record(6, 100.0, stays: true)
+  expect table.speedups().map(it => (it.cores, it.speedup)) == [(1, 1000), (6, 1000)]
+}
