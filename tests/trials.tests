@@ -1,4 +1,4 @@
-// What trials cost and what they find, in whole simulated runs with the default settings.
+// What trials cost and what they find, in whole simulated runs, mostly with the default settings.
 import random
 
 import corescale { Settings }
@@ -338,4 +338,28 @@ test "trials cost crowds of three to five programs little on average" {
   }
 
   expect total / F64(all.size) <= 1.05
+}
+
+// Its first 6 s of work get slower with more cores, and the other 120 s scale perfectly.
+fn late_to_scale() -> Program {
+  program([phase(300, [20ms], 1.0, 0.1), phase(6000, [20ms], 0.0)], loses_little)
+}
+
+test "a program that begins to scale is noticed with a window of 100 ms" {
+  expect run([late_to_scale()], Settings { window: 100ms }).finished() <= 20s
+}
+
+// How long a program with 100 s of work that scales perfectly takes, if it joins two that don't.
+fn newcomer_time(settings: Settings, arrives: Duration) -> Duration {
+  programs = [
+    program([phase(10_000, [20ms], 0.1)]),
+    program([phase(2500, [20ms], 1.0, 0.1)]),
+    Program { ..program([phase(5000, [20ms], 0.0)]), arrives },
+  ]
+
+  run(programs, settings).outcomes[2].turnaround()
+}
+
+test "a grace period that's too long to kill any job doesn't keep a newcomer from its cores" {
+  expect newcomer_time(Settings { grace: 1h }, 5s) <= 9s
 }
