@@ -363,3 +363,30 @@ fn newcomer_time(settings: Settings, arrives: Duration) -> Duration {
 test "a grace period that's too long to kill any job doesn't keep a newcomer from its cores" {
   expect newcomer_time(Settings { grace: 1h }, 5s) <= 9s
 }
+
+table Grace | time: Duration {
+  zero      | 0s
+  usual     | 50ms
+  long      | 10s
+  endless   | 1000h
+}
+
+type Millis = Int where 0 <= it <= 300
+
+data Drawn { window: Millis, grace: Grace, trial_timeout: Millis }
+
+fn Drawn.settings(self) -> Settings {
+  Settings { window: (@window + 1) * 1ms, grace: @grace.time, trial_timeout: @trial_timeout * 1ms }
+}
+
+// These programs reach safe points all the time, so the grace period shouldn't matter to them. Each
+// is allowed its time on all the cores that it could have, and then 2 s and 40 windows to get them.
+test "a program that begins to scale gets its cores, whatever the settings" (drawn: Drawn) {
+  settings = drawn.settings()
+  expect run([late_to_scale()], settings).finished() <= 6s + 120s / 16 + 2s + settings.window * 40
+}
+
+test "a newcomer gets its cores, whatever the settings" (drawn: Drawn, arrives: Millis) {
+  settings = drawn.settings()
+  expect newcomer_time(settings, arrives * 30ms) <= 100s / 14 + 2s + settings.window * 40
+}
