@@ -74,7 +74,7 @@ call takes the time since the machine started. examples/host.stet is a small, wh
 | `grace` | 50ms | How long a program has to release a worker |
 | `window` | 10ms | The shortest time over which progress is measured |
 | `trial_interval` | 500ms | The least time between a program's trials, or none for no trials |
-| `trial_timeout` | 100ms | How long a trial may wait for a measurement, after a grace period |
+| `trial_timeout` | 100ms | How long a trial may wait for a measurement, after five windows |
 
 ## How it decides
 A program starts on one core, which gives its baseline. Its table holds up to eight core counts, and
@@ -165,7 +165,7 @@ tested. The claims are in corescale.stet and kernel/, and rules.stet in each pla
 **Trials**
 - There's one at a time, and none with trials off or under an equal split. Only a tick starts one, and
   nothing extends it.
-- It ends by the first tick after a grace period and a timeout. A trial of one core may add twice its
+- It ends by the first tick after five windows and a timeout. A trial of one core may add twice its
   program's longest wait for a safe point.
 - The tick that ends a trial only starts another for that program if the trial was still waiting to
   start more workers, or `trial_interval` isn't above zero. Such repeats have no limit.

@@ -42,10 +42,14 @@ pub data Settings {
   window: Duration where it > 0s = 10ms,
   // The least time between a program's trials. With none, there are no trials.
   trial_interval: Duration? = 500ms,
-  // How long a trial may go on after a grace period, if it hasn't produced a measurement. A trial
-  // of more cores that was still waiting for a safe point is then repeated.
+  // How long a trial may go on after five windows, if it hasn't produced a measurement. A trial of
+  // more cores that was still waiting for a safe point is then repeated.
   trial_timeout: Duration where it >= 0s = 100ms,
 }
+
+// The report that spans a change of workers is left out, and a surprise has to be measured twice.
+// Each measurement takes two reports, if they come a little less than a window apart.
+const windows_per_trial = 5
 
 // A call that fails changes nothing.
 pub type Problem = unknown_program(Pid) | already_admitted(Pid) | clock_went_back
@@ -524,7 +528,7 @@ fn Allocator.start_trial(edit self, slot: Size) {
   study.tried_at = @now
   count = study.next_trial(workers, min(limit, @ledger.total)) else return
   if count < cores and (workers < cores or not study.can_try(count, return_time, @now)) { return }
-  var length = @settings.grace + @settings.trial_timeout
+  var length = @settings.window * windows_per_trial + @settings.trial_timeout
 
   // Repeats that kept a steady beat could miss a program's safe points for good.
   if is_repeat { length -= @rng.below(length.micros() / 2 + 1) * 1us }

@@ -47,9 +47,9 @@ spec fn Allocator.ticks_in_time(self) -> Bool {
   every account in @ledger.accounts { account.owed == 0 or @next_tick <= account.deadline }
 }
 
-// Only a trial of one core can go on for more than a grace period and a timeout.
+// Only a trial of one core can go on for more than five windows and a timeout.
 spec fn Allocator.longest_trial(self, pid: Pid, now: Duration) -> Duration {
-  usual = @settings.grace + @settings.trial_timeout
+  usual = @settings.window * 5 + @settings.trial_timeout
   slot = @slots.get(pid) else return usual
   if @ledger.accounts[slot].trial == 1 {
     usual + @studies[slot].budget.wait(now) * 2

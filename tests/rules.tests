@@ -225,7 +225,8 @@ fn Host.watch_trial(edit self, is_tick: Bool) {
   if was is some(known) and known.pid == trial.pid and known.cores == trial.cores {
     @trial = known
     overtime = if trial.cores == 1 { @books[trial.pid].wait(@now) * 2 } else { 0s }
-    expect not is_tick or @now < known.since + @settings.grace + @settings.trial_timeout + overtime
+    usual = @settings.window * 5 + @settings.trial_timeout
+    expect not is_tick or @now < known.since + usual + overtime
   } else {
     expect is_tick
   }
