@@ -49,6 +49,8 @@
   one core. The program's next trial is put off by 20 times the time that the worker cost it.
 - A trial of one core is priced as if a 10-second job were running, so it's rare. That's unless the
   baseline is in doubt, because the table was cleared or shows a speedup of over 4/3 of the cores.
+- While a baseline is in doubt, half of what the program's budget earns is saved for that trial, which
+  stays due if the program has cores that it hasn't started workers on.
 - Two measurements in a row that differ from the table by over a quarter clear the table, apart from
   its baseline. If it's the baseline that differs, that goes too. A table outlasts a sleep. A full
   one forgets its oldest point, but not its baseline or its fastest.

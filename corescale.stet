@@ -279,7 +279,9 @@ pub fn Allocator.report(edit self, pid: Pid, work: Size, now: Duration) fails Pr
   edit study = @studies[slot]
   rate = study.meter.add(work, now, steady_since, @settings.window) else return
   if workers == 0 or not study.table.record(workers, rate, stays: workers == study.share) { return }
-  ends_trial = @ledger.accounts[slot].trial == workers
+  trial = @ledger.accounts[slot].trial
+  ends_trial = trial == workers
+  study.review_savings(is_on_trial_of_one: trial == 1, now)
 
   // A trial of fewer cores keeps what's known about the peak, or the program would overshoot it
   // again.
@@ -513,7 +515,8 @@ fn Allocator.due_for_trial(self) -> Size? {
 }
 
 // A program that can't afford its trial misses its turn. So does one that would give up cores
-// before it has started workers on them.
+// before it has started workers on them. That could happen at every turn, so a baseline that's in
+// doubt stays due.
 fn Allocator.start_trial(edit self, slot: Size) {
   proved require @trial is none and @settings.trial_interval is not none
   proved require slot < @studies.size and @studies[slot].table.has_baseline()
@@ -527,7 +530,12 @@ fn Allocator.start_trial(edit self, slot: Size) {
   is_repeat = study.unfinished is not none
   study.tried_at = @now
   count = study.next_trial(workers, min(limit, @ledger.total)) else return
-  if count < cores and (workers < cores or not study.can_try(count, return_time, @now)) { return }
+  if count < cores and not study.can_try(count, return_time, @now) { return }
+  if count < cores and workers < cores {
+    if count == 1 and study.table.has_stale_baseline { study.unfinished = count }
+    return
+  }
+
   var length = @settings.window * windows_per_trial + @settings.trial_timeout
 
   // Repeats that kept a steady beat could miss a program's safe points for good.

@@ -92,6 +92,22 @@ pub fn Budget.covers(self, slowdown: F64, time: Duration, now: Duration) -> Bool
   slowdown == 0.0 or (lost + slowdown * F64(time.micros())) * F64(parts) <= F64(ran.micros())
 }
 
+// How long the program has run.
+pub fn Budget.age(self, now: Duration) -> Duration { @as_of(now).ran }
+
+// Whether that loss would leave it with half of what it has earned since it had run for `since`.
+pub fn Budget.keeps_half(
+  self,
+  since: Duration,
+  slowdown: F64,
+  time: Duration,
+  now: Duration,
+) -> Bool {
+  var rest = @as_of(now)
+  rest.ran -= (rest.ran - since) / 2
+  rest.covers(slowdown, time, now)
+}
+
 fn Budget.as_of(self, now: Duration) -> Budget {
   var budget = self
   budget.stop(now)

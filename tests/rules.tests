@@ -467,7 +467,7 @@ test "a long run of the equal split reaches each kind of move but a trial's" {
 
 test "long runs reach each reason to stop a worker at a safe point" {
   var seen = Set<Text>()
-  for seed in 0..10 {
+  for seed in 0..150 {
     seen.add_all(long_run(u64(seed), 10, :rare_trials, 50, 3ms).seen)
   }
 
