@@ -257,3 +257,25 @@ test "a program that gains from cores in pairs keeps its table through trials of
   allocator.run([in_pairs], 1000)
   expect allocator.speedups(0)?.map(it => it.speedup) == [1000, 2000, 2000, 4000]
 }
+
+// Program 0 wakes and takes the free cores. Then program 1 wakes, and would gain more from them.
+test "a program that wakes during another's trial is asked for its cores like any other" {
+  var allocator = settled([half, linear, peaked])
+  allocator.set_limit(1, 4, allocator.now)
+
+  // Program 0's jobs take 20 s.
+  allocator.run_only([1, 2], [half, linear, peaked], 2000)
+  for pid in 0..2 { allocator.sleep(pid, allocator.now) }
+  is_during_trial = each(false, true)
+  while (allocator.status(2)?.trial is not none) != is_during_trial {
+    allocator.tick(allocator.next_tick)
+  }
+
+  for pid in 0..2 {
+    allocator.wake(pid, allocator.now)
+    _ = allocator.safe_point(pid, allocator.now)
+  }
+
+  allocator.run_only([1, 2], [half, linear, peaked], 20)
+  expect allocator.all_cores()[1] == 4
+}
