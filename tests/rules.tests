@@ -35,7 +35,9 @@ data Books {
   turn: Int = 0,
   last_safe_point: Duration? = none,
   longest_wait: Duration = 0s,
-  // When it last started workers while a trial was open, unless the machine has settled since.
+  // A trial's move has given it a core since its last safe point.
+  has_trial_core: Bool = false,
+  // When it last started workers on such cores, unless it has slept or the machine has settled.
   grew_in_trial: Duration? = none,
 }
 
@@ -139,6 +141,8 @@ fn Host.send(edit self, call: Call, at: Duration) {
       @allocator.sleep(pid, at)
       @books[pid].is_runnable = false
       @books[pid].workers = 0
+      @books[pid].has_trial_core = false
+      @books[pid].grew_in_trial = none
       @books[pid].end_wait(at)
     }
     :wake(pid) => {
@@ -155,7 +159,8 @@ fn Host.send(edit self, call: Call, at: Duration) {
       workers = @allocator.safe_point(pid, at)
       edit books = @books[pid]
       expect workers >= books.workers - 1
-      if @trial is not none and books.workers < books.cores { books.grew_in_trial = at }
+      has_trial_core = replace(edit books.has_trial_core, false) and books.has_idle_core()
+      if @trial is not none and has_trial_core { books.grew_in_trial = at }
       books.workers = workers
       books.end_wait(at)
       if workers > 0 { books.last_safe_point = at }
@@ -237,6 +242,7 @@ fn Host.check_tick(edit self, moves: [Move]) {
   expect @now < @allocator.next_tick <= @now + @settings.window
   expect not @books.any(books => books.request is some(request) and request.deadline <= @now)
   if @free > 0 { @check_nobody_gains_more(0) }
+  if moves.is_empty() { @check_cores_are_asked_for() }
 
   // The margin wants nothing moved, so whatever trials added is there to stay.
   is_settled = @trial is none and moves.is_empty() and @books.all(books => {
@@ -247,6 +253,27 @@ fn Host.check_tick(edit self, moves: [Move]) {
   if is_settled {
     for edit books in @books { books.grew_in_trial = none }
   }
+}
+
+// If the margin calls for a move, a program that loses no more by it has been asked for a worker.
+// The only excuse is a worker that a trial gave it.
+fn Host.check_cores_are_asked_for(self) {
+  for receiver in 0..pids {
+    for donor in 0..pids {
+      if receiver == donor or not @can_grow(receiver) or @books[donor].cores < 2 { continue }
+      most = @gain(donor, -1) + 2.0 * @rounding()
+      if @trial?.pid == donor or max(@gain(receiver, 0), 0.0) - most <= F64(@margin()) { continue }
+      expect List.filled_by(pids, pid => pid).any(pid => {
+        (@books[pid].request is not none or @books[pid].grew_in_trial is not none)
+          and @gain(pid, -1) <= most
+      })
+    }
+  }
+}
+
+fn Host.can_grow(self, pid: Int) -> Bool {
+  books = @books[pid]
+  books.is_runnable and books.cores < books.limit and @allocator.status(pid)?.trial is none
 }
 
 fn Host.margin(self) -> Size {
@@ -286,6 +313,7 @@ fn Host.check_move(edit self, move: Move) {
       expect @allocator.status(trial.pid)?.trial == trial.cores
       expect (if cores < trial.cores { move.receiver } else { move.donor }) == trial.pid
       expect cores != trial.cores
+      if move.receiver is some(pid) { @books[pid].has_trial_core = true }
     }
   }
 
@@ -362,10 +390,8 @@ fn Host.is_gain(self, party: Int?, offset: Int, gain: Int) -> Bool {
 }
 
 fn Host.check_nobody_gains_more(self, gain: Int) {
-  for pid, books in @books {
-    if books.is_runnable and books.cores < books.limit and @allocator.status(pid)?.trial is none {
-      expect @gain(pid, 0) <= F64(gain) + @rounding()
-    }
+  for pid in 0..pids {
+    if @can_grow(pid) { expect @gain(pid, 0) <= F64(gain) + @rounding() }
   }
 }
 
