@@ -159,7 +159,7 @@ tested. The claims are in corescale.stet and kernel/, and rules.stet in each pla
 - A new request has a whole grace period, and `next_tick` is never after its deadline. After a tick,
   no request is overdue: its workers were taken, or it was withdrawn.
 - A safe point costs a program one core at most. It must have been asked, or be giving cores to the
-  open trial, or have workers that count as added while one was open. With trials off, it must have
+  open trial, or have started workers on cores that a trial gave it. With trials off, it must have
   been asked.
 
 **Trials**

@@ -227,7 +227,7 @@ pub fn Allocator.sleep(edit self, pid: Pid, now: Duration) fails Problem {
   @end_trial(slot)
   @ledger.sleep(slot, now)
   @studies[slot].budget.stop(now)
-  @studies[slot].share = 0
+  @studies[slot].limit_to(0)
   @rebalance()
 }
 
@@ -259,7 +259,7 @@ pub fn Allocator.set_limit(edit self, pid: Pid, limit: Limit, now: Duration) fai
   cores = @ledger.accounts[slot].cores
   was = @ledger.accounts[slot].limit
   @ledger.set_limit(slot, limit, now)
-  @studies[slot].share = min(@studies[slot].share, limit)
+  @studies[slot].limit_to(limit)
 
   // A program may call this after every job, so only plan again if the limit frees a core, or was
   // holding the program back.
@@ -312,6 +312,11 @@ pub fn Allocator.safe_point(edit self, pid: Pid, now: Duration) -> Size fails Pr
       and (result == was.cores or (result == was.cores - 1 and may_lose_one))
   }
 
+  // A worker only counts as a trial's if a trial's move brought its core.
+  claim if succeeds and (old @slots).get(pid) is some(slot) {
+    @studies[slot].added <= old @studies[slot].added + old @ledger.accounts[slot].from_trial
+  }
+
   // It's charged for the cores that it's short of, until its next safe point.
   claim keeps_budgets(old self, self, pid)
   claim if succeeds and result > 0 and @slots.get(pid) is some(slot) {
@@ -326,11 +331,11 @@ pub fn Allocator.safe_point(edit self, pid: Pid, now: Duration) -> Size fails Pr
     @pass_core(slot)
   }
 
-  grows_in_trial = @trial is not none and @ledger.accounts[slot].has_idle_core()
+  from_trial = @ledger.accounts[slot].from_trial
   @ledger.start_workers(slot, now)
   workers = @ledger.accounts[slot].workers
   edit study = @studies[slot]
-  if grows_in_trial { study.grow_in_trial(workers, now) }
+  if @trial is not none and from_trial > 0 { study.grow_in_trial(from_trial, workers, now) }
   if workers > 0 { study.budget.run(study.slowdown(workers), now) }
   workers
 }

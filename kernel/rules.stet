@@ -32,6 +32,17 @@ spec fn is_recorded(before: Ledger, after: Ledger) -> Bool {
     }
 }
 
+// A core only counts as having come by a trial's move if it did.
+spec fn credits_only_trials(before: Ledger, after: Ledger) -> Bool {
+  after.accounts.size == before.accounts.size and every slot, was in before.accounts {
+    after.accounts[slot].from_trial <= was.from_trial
+      or (after.accounts[slot].from_trial == was.from_trial + 1
+        and after.moves.get(before.moves.size) is some(move)
+        and move.receiver == was.pid
+        and move.reason is :trial(_))
+  }
+}
+
 spec fn is_dated(before: [Move], after: [Move], now: Duration) -> Bool {
   every position in before.size..after.size { after[position].at == now }
 }

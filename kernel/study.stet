@@ -78,10 +78,18 @@ pub fn Study.next_trial(edit self, workers: Size, most: Size) -> Size? {
 // A smaller step would be lost in the noise.
 fn step(cores: Size) -> Size { max(cores / 4, 1) }
 
-// Records that the program has started workers during a trial, its own or another's, and has this
-// many.
-pub fn Study.grow_in_trial(edit self, workers: Size, now: Duration) {
-  if workers > @share { (@added, @added_at) = (workers - @share, now) }
+// Records that the program has started workers on `count` cores that a trial gave it, its own or
+// another's, and has `workers` in all.
+pub fn Study.grow_in_trial(edit self, count: Size, workers: Size, now: Duration) {
+  if workers > @share {
+    (@added, @added_at) = (min(@added + count, workers - @share), now)
+  }
+}
+
+// Records that the program has stopped any workers beyond this many.
+pub fn Study.limit_to(edit self, most: Size) {
+  @share = min(@share, most)
+  @added = min(@added, most - @share)
 }
 
 // How long the program can be expected to take to stop a worker that a trial added. Asking for it
