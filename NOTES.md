@@ -5,7 +5,17 @@
   cost a program little, but once one ends, only the margin may move a core. We put the margin
   first, so the cores stay. One program can then finish much later than with trials off, and the
   other sooner. With three to five programs, that's so in about one run in ten. README.md has an
-  example.
+  example. Winning a trial's cores back also interrupts jobs, about 2.5 times as many in such crowds
+  as with trials off.
+- **Should a program that can't be measured get an equal share?** It now keeps one or two cores, even
+  if the rest are free. That's so if its phases are shorter than a window. The alternative is to guess
+  that it scales, or to add up shorter stretches on each count.
+- **Should trials look past a plateau?** They step a quarter beyond the peak, so a program that gains
+  from its third core but not its second never gets three. Longer steps would cost every program that
+  really has stopped gaining.
+- **Should a baseline that isn't in doubt be worth waiting for?** Its trial ends after the usual time,
+  which is too short for long jobs, so a start that was 30% slow can go uncorrected. Waiting would
+  cost every program with long jobs more of its budget.
 
 ## Rules that must always hold
 1. No core is lost or counted twice: assigned and free cores add up to the machine's total.

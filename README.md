@@ -11,16 +11,16 @@ The demo runs a build, a test suite and an indexer together. Give it a number to
 ```text
 Time from arrival to finish
           measured  equal split  change
-build       3.803s       6.627s  -42.6%
-tests       7.302s       6.511s  +12.1%
-indexer     8.685s      24.152s  -64.0%
-mean        6.597s      12.430s  -46.9%
-all done    9.685s      25.152s  -61.5%
+build       3.791s       6.627s  -42.8%
+tests       7.312s       6.511s  +12.3%
+indexer     8.677s      24.152s  -64.1%
+mean        6.593s      12.430s  -47.0%
+all done    9.677s      25.152s  -61.5%
 
 Cores over time (a full bar is all 32)
 measured     0s                                                       25.152s
-  build      ▅█▇▇▇▇▇▃▂▂······················································
-  tests      ▂▁▁▁▁▁▁▄▅▅▇▇▇▇▇▇▇▇▄·············································
+  build      ▅█▇▇▇▇▇▃▃▂······················································
+  tests      ▂▁▁▁▁▁▁▄▄▅█▇▇▇▇▇▇▇▄·············································
   indexer    ··▁▁▁▁▁▁▁▁▁▁▁▁▁▁▁▁▁▁▁▁▁▁▁·······································
 equal split  0s                                                       25.152s
   build      ▄▄▃▃▃▃▃▃▃▃▃▃▃▃▂▃▂···············································
@@ -62,7 +62,7 @@ call takes the time since the machine started. examples/host.stet is a small, wh
 | `admit`, `exit` | A program starts or ends. You choose its pid. |
 | `sleep`, `wake` | It stops or starts being runnable. |
 | `set_limit` | The most cores that it can use has changed. |
-| `report` | It has done some useful work, in any unit. Report about once a window. |
+| `report` | It has done some useful work, in any unit. Report about once a window, and count jobs that are partly done. |
 | `safe_point` | A worker is between jobs, or the program has none yet. The answer is how many workers it has from now on. |
 | `tick` | The time has reached `next_tick`. |
 | `take_moves` | After any of those. If a move `interrupts`, stop one of its donor's workers. |
@@ -100,7 +100,7 @@ cores. The build has 600 s of work, scales almost perfectly, and starts an inter
 | with jobs of about 5 s | 53.3 s | 56.0 s | 47.3 s |
 | with jobs of about 20 s | 85.2 s | 96.1 s | 63.4 s |
 | The 2 s build, and a test suite beside it | 51.1 s, 98.3 s | 50.6 s, 98.5 s | 78.0 s, 73.2 s |
-| The 2 s build, after 18 s that don't scale | 66.5 s | 618.0 s | 62.7 s |
+| The 2 s build, after 18 s that don't scale | 66.3 s | 618.0 s | 62.7 s |
 | Two that scale perfectly, with 20 ms and 2 s jobs | 76.2 s, 55.1 s | 42.9 s, 78.2 s | 74.8 s, 76.5 s |
 
 The promise stops here:
@@ -113,7 +113,8 @@ The promise stops here:
   programs, one took over 15% longer, and at worst three times as long. The mean was about 3% longer.
 - **The budget goes by the longest wait for a safe point so far.** If a far longer job turns up during
   a trial, the cores that were given up can stay idle until it ends. Later trials wait until that's
-  paid for, but a short run may be over first.
+  paid for, but a short run may be over first. One that ended with a 60 s job for each core took up
+  to twice as long.
 - **Long jobs make a change slower to notice.** A program that begins to scale is tried when one of its
   jobs ends, and with no core free, one of a lender's too. Alone, that takes a few jobs' length. Beside
   others with long jobs it can take tens, above all if the lender has few cores.
@@ -121,6 +122,21 @@ The promise stops here:
   move interrupts a job that outlasts the grace period. With reports that were up to 10% out, that
   made a lone program up to 30% slower in rare runs. If an interruption loses little, it stayed
   within 7%, though with reports that were up to 30% out it took up to 46% longer.
+
+## What measuring misses
+- **Phases shorter than a window.** A measurement needs a whole window on the same number of workers.
+  A program with a barrier after every 16 jobs of 1 ms stayed on two of 16 cores, and took 7.7 times
+  as long as under an equal split. A window of 1 ms cured that.
+- **Reports of whole jobs.** A window with no work in it is taken for a stall. A program that only
+  reported its 100 ms jobs as they ended did one core's work on 16. If you can't count jobs that are
+  partly done, use a window that spans many.
+- **A gain beyond a plateau.** A program that gains nothing from its second core, but would from its
+  third, isn't tried on three.
+- **A slow start.** The first measurement is the baseline, so a program that starts slowly seems to
+  scale better than it does, and wins cores for that. If it shows a speedup of over 4/3 of its cores,
+  that's put right within about 200 jobs' length. A smaller error stays for over three minutes, and
+  with long jobs it can stay for good. With trials off, either can.
+- **A small change.** A table can be up to a quarter out before it's cleared.
 
 ## What's proved
 These hold for any calls that a host makes to an `Allocator`, with any settings. They say nothing of
@@ -144,8 +160,9 @@ tested. The claims are in corescale.stet and kernel/, and rules.stet in each pla
   from, unless a trial is open.
 
 **Moves and calls**
-- Every change of hands is recorded as a move, with its true time, parties, number of cores and
-  reason. The moves that a host has taken add up to what `status` and `free_cores` say.
+- Every change of hands is recorded as a move, with its true parties, number of cores and reason.
+  Its time is only tested. The moves that a host has taken add up to what `status` and `free_cores`
+  say.
 - A call fails exactly when its pid is unknown (for `admit`, known) or its time is earlier than the
   last. It then changes nothing.
 
@@ -185,6 +202,9 @@ tested. The claims are in corescale.stet and kernel/, and rules.stet in each pla
 - What trials really cost, and that they find a program that has begun to scale (tests/trials.tests).
   Drawn programs arrive late, sleep and report with noise. One or two are each held to the 15%, within
   the limits above. Crowds of three to five are only held to 5% on average.
+- That programs get their cores with other windows, grace periods and timeouts (tests/trials.tests),
+  that an earlier phase's table doesn't keep cores (tests/history.tests), and that a baseline that's
+  in doubt is measured again (tests/baseline.tests).
 - That the equal split is even.
 - The simulation, including that it does each job exactly once, the table of times and the chart.
 
