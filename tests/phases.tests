@@ -2,7 +2,7 @@
 // window.
 import corescale { Settings }
 import simulation { Machine }
-import workload { Law, Phase, Program }
+import workload { Law, Phase, Program, Scaling, varied_jobs }
 
 const choked = Law { serial: 1.0, crosstalk: 0.1 }
 
@@ -25,4 +25,62 @@ test "short phases of uneven jobs get the machine" {
 
 test "a solver with short phases that gets slower with more cores is found out" {
   expect time_alone(List.filled(2000, phase(16, [1ms], choked))) <= 37s
+}
+
+table Length | time: Duration {
+  instant    | 50us
+  tiny       | 300us
+  short      | 2ms
+  long       | 15ms
+}
+
+table Scales       | serial: F64 | crosstalk: F64 {
+  perfectly        | 0.0         | 0.0
+  poorly           | 0.3         | 0.0
+  to_a_narrow_peak | 0.0         | 0.1
+  backwards        | 1.0         | 0.1
+}
+
+// What comes before each phase.
+type Gap = nothing | short_sleep | long_sleep | serial_job
+type Jobs = Int where 2 <= it <= 64
+
+data Rounds { jobs: Jobs, length: Length, is_even: Bool, gap: Gap }
+
+// Enough rounds to take about this long on one core.
+fn Rounds.phases(self, scales: Scales, work: Duration) -> List<Phase> {
+  time = @length.time
+  scaling = Scaling.law(Law { serial: scales.serial, crosstalk: scales.crosstalk })
+  jobs = if @is_even { List.filled(@jobs, time) } else { varied_jobs(@jobs, time) }
+  round: List<Phase> = match @gap {
+    :nothing => [Phase { jobs, scaling }]
+    :short_sleep => [Phase { jobs, scaling, wait: time }]
+    :long_sleep => [Phase { jobs, scaling, wait: time * 20 }]
+    :serial_job => [Phase { jobs: [time * 5] }, Phase { jobs, scaling }]
+  }
+
+  List.filled(work.micros() / (time * @jobs).micros(), round).flat_map(it => it)
+}
+
+fn time_asleep(phases: [Phase]) -> Duration { phases.sum(phase => phase.wait.micros()) * 1us }
+
+// How long the program is awake if it has all of the best machine for it, with nothing to find out.
+fn best_time_awake(phases: [Phase]) -> Duration {
+  settings = Settings { policy: :equal_split }
+  times = [1, 3, 16].map(cores => {
+    simulation.run(Machine { cores, settings }, [Program { name: "p", phases }]).finished()
+  })
+
+  (times.min() else 0s) - time_asleep(phases)
+}
+
+// It's allowed the 15% that trials may cost, and a few windows and jobs to get started.
+test "a program does about as well as on the best count for it, however short its phases" (
+  rounds: Rounds,
+  scales: Scales,
+) {
+  set_time_limit(120s)
+  phases = rounds.phases(scales, 4s)
+  expect time_alone(phases) - time_asleep(phases)
+    <= best_time_awake(phases) * 115 / 100 + 100ms + rounds.length.time * 10
 }
