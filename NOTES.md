@@ -7,9 +7,6 @@
   other sooner. With three to five programs, that's so in about one run in ten. README.md has an
   example. Winning a trial's cores back also interrupts jobs, about 2.5 times as many in such crowds
   as with trials off.
-- **Should a program that can't be measured get an equal share?** It now keeps one or two cores, even
-  if the rest are free. That's so if its phases are shorter than a window. The alternative is to guess
-  that it scales, or to add up shorter stretches on each count.
 - **Should trials look past a plateau?** They step a quarter beyond the peak, so a program that gains
   from its third core but not its second never gets three. Longer steps would cost every program that
   really has stopped gaining.
@@ -28,7 +25,7 @@
 5. A spare core goes to the program that gains most from it.
 6. In a simulation every job gets done, and the allocations that I'm shown are those that ran.
 7. Trying other core counts costs my program only a small share of its time, however long its jobs are.
-8. If my program begins to scale, it gets the cores that it can use.
+8. If my program scales, or begins to, it gets the cores that it can use, even if its phases are short.
 
 ## Other rules
 - A program's first core needs no margin and no grace period. Such a move is marked `first_core`.
@@ -61,6 +58,8 @@
   baseline is in doubt, because the table was cleared or shows a speedup of over 4/3 of the cores.
 - While a baseline is in doubt, half of what the program's budget earns is saved for that trial, which
   stays due if the program has cores that it hasn't started workers on.
+- Stretches on one number of workers that are each shorter than a window are added up until they make
+  one. A measurement starts the totals for smaller numbers again.
 - Two measurements in a row that differ from the table by over a quarter clear the table, apart from
   its baseline. If it's the baseline that differs, that goes too. A table outlasts a sleep. A full
   one forgets its oldest point, but not its baseline or its fastest.

@@ -62,11 +62,15 @@ call takes the time since the machine started. examples/host.stet is a small, wh
 | `admit`, `exit` | A program starts or ends. You choose its pid. |
 | `sleep`, `wake` | It stops or starts being runnable. |
 | `set_limit` | The most cores that it can use has changed. |
-| `report` | It has done some useful work, in any unit. Report about once a window, and count jobs that are partly done. |
+| `report` | It has done some useful work, in any unit. Report about once a window and whenever its workers change, and count jobs that are partly done. |
 | `safe_point` | A worker is between jobs, or the program has none yet. The answer is how many workers it has from now on. |
 | `tick` | The time has reached `next_tick`. |
 | `take_moves` | After any of those. If a move `interrupts`, stop one of its donor's workers. |
 | `status`, `speedups`, `free_cores` | To look. |
+
+A report that spans a change of workers is left out. So for a program whose phases are shorter than a
+window, the host has to report at each change, just before or just after it and with the same time. That
+includes a lower limit, a sleep and an interruption. Its short stretches on each count are then added up.
 
 | Setting | Default | What it is |
 |-|-|-|
@@ -124,9 +128,6 @@ The promise stops here:
   within 7%, though with reports that were up to 30% out it took up to 46% longer.
 
 ## What measuring misses
-- **Phases shorter than a window.** A measurement needs a whole window on the same number of workers.
-  A program with a barrier after every 16 jobs of 1 ms stayed on two of 16 cores, and took 7.7 times
-  as long as under an equal split. A window of 1 ms cured that.
 - **Reports of whole jobs.** A window with no work in it is taken for a stall. A program that only
   reported its 100 ms jobs as they ended did one core's work on 16. If you can't count jobs that are
   partly done, use a window that spans many.

@@ -14,6 +14,7 @@ import ./kernel/ledger {
   Account, Ledger, asks_with_grace, has_same_programs, has_same_workers, net_change,
   reports_interruptions,
 }
+import ./kernel/meter { Measurement }
 import ./kernel/plan { Plan, grant_spares, pass_idle_cores }
 import ./kernel/speedup
 import ./kernel/study { Study }
@@ -269,16 +270,18 @@ pub fn Allocator.set_limit(edit self, pid: Pid, limit: Limit, now: Duration) fai
 // Reports the useful work that a program has done since its last report, in any unit of its own.
 // Count jobs that are partly done, or else use a window that spans many jobs, since a window with
 // no work in it is taken for a stall.
+//
+// A report that spans a change of workers is left out. So if they change more often than once a
+// window, report whenever they do, just before or just after, and with the same time.
 pub fn Allocator.report(edit self, pid: Pid, work: Size, now: Duration) fails Problem {
   claim succeeds == (old self).accepts(pid, now) and (fails or @now == now)
 
   slot = @begin(pid, now)
   if @settings.policy is :equal_split { return }
-  workers = @ledger.accounts[slot].workers
-  steady_since = @ledger.accounts[slot].steady_since
+  stretch = @ledger.accounts[slot].stretch_to(now)
   edit study = @studies[slot]
-  rate = study.meter.add(work, now, steady_since, @settings.window) else return
-  if workers == 0 or not study.table.record(workers, rate, stays: workers == study.share) { return }
+  Measurement { workers, rate } = study.meter.add(work, now, stretch, @settings.window) else return
+  if not study.table.record(workers, rate, stays: workers == study.share) { return }
   trial = @ledger.accounts[slot].trial
   ends_trial = trial == workers
   study.review_savings(is_on_trial_of_one: trial == 1, now)

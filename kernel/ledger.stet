@@ -2,6 +2,7 @@
 // hold are claimed here, and the code that decides what to try can't break them.
 part rules
 
+import ./meter { Stretch }
 import ./ranking { Ranking, Score, absent }
 import ./speedup { Curve, Gain }
 
@@ -55,8 +56,9 @@ pub data Account {
   workers: Size = 0,
   // How many of its idle cores came by a trial's move.
   from_trial: Size = 0,
-  // When the number of workers last changed.
+  // When the number of workers last changed, and the stretch that ended then.
   steady_since: Duration = 0s,
+  earlier: Stretch = Stretch {},
   // How many workers the program has been asked to release, and when its grace period ends.
   owed: Size = 0,
   deadline: Duration = 0s,
@@ -71,6 +73,12 @@ pub fn Account.is_waiting(self) -> Bool { @is_runnable and @cores == 0 }
 pub fn Account.has_idle_core(self) -> Bool { @workers < @cores }
 
 pub fn Account.is_overdue(self, now: Duration) -> Bool { @owed > 0 and now >= @deadline }
+
+// The stretch that leads up to this moment. A change at this very moment isn't part of it, so it
+// makes no difference whether the host reports just before a change or just after.
+pub fn Account.stretch_to(self, now: Duration) -> Stretch {
+  if now > @steady_since { Stretch { workers: @workers, since: @steady_since } } else { @earlier }
+}
 
 // What the program would gain from one more core, if it had `cores`.
 pub fn Account.gain(self, cores: Size) -> Gain {
@@ -320,7 +328,7 @@ fn Account.add_core(edit self, reason: Reason) {
 
 // A worker that stops, for whatever reason, counts toward those that are owed.
 fn Account.set_workers(edit self, workers: Size, now: Duration) {
-  if workers != @workers { @steady_since = now }
+  if workers != @workers { (@earlier, @steady_since) = (@stretch_to(now), now) }
   if workers < @workers { @owed = max(@owed - (@workers - workers), 0) }
   @workers = workers
   @from_trial = min(@from_trial, @cores - workers)
