@@ -84,3 +84,24 @@ test "a program does about as well as on the best count for it, however short it
   expect time_alone(phases) - time_asleep(phases)
     <= best_time_awake(phases) * 115 / 100 + 100ms + rounds.length.time * 10
 }
+
+test "a solver that sleeps between short phases is noticed when it begins to scale" {
+  phases =
+    List.filled(125, phase(16, [1ms], choked, 1ms)) + List.filled(2500, phase(16, [1ms], wait: 1ms))
+
+  // It takes 44.6 s on one core.
+  expect time_alone(phases) <= 10s
+}
+
+// How long a program takes beside a test suite that gains a little from any core that it leaves.
+fn time_beside_suite(take phases: List<Phase>, settings: Settings) -> Duration {
+  suite = Phase { jobs: varied_jobs(4000, 20ms, 1), scaling: :law(Law { serial: 0.2 }) }
+  programs = [Program { name: "p", phases }, Program { name: "tests", phases: [suite] }]
+  simulation.run(Machine { cores: 16, settings }, programs).outcomes[0].finished
+}
+
+test "a trial doesn't keep a solver from the cores that it released at a barrier" {
+  phases = List.filled(3000, phase(60, [200us]))
+  expect time_beside_suite(phases, Settings {})
+    <= time_beside_suite(phases, Settings { trial_interval: none }) * 115 / 100
+}
