@@ -105,3 +105,33 @@ test "a trial doesn't keep a solver from the cores that it released at a barrier
   expect time_beside_suite(phases, Settings {})
     <= time_beside_suite(phases, Settings { trial_interval: none }) * 115 / 100
 }
+
+// A trial starts workers when a job ends, so a phase needs a few more jobs than that.
+test "a program that begins to scale gets its cores, however short its phases" (rounds: Rounds) {
+  set_time_limit(120s)
+  with_jobs = Rounds { ..rounds, jobs: max(rounds.jobs, 8) }
+  early = with_jobs.phases(:backwards, 1s)
+  late = with_jobs.phases(:perfectly, 16s)
+
+  // It takes 16 s longer if it isn't noticed.
+  expect time_alone(early + late) - time_asleep(early + late)
+    <= best_time_awake(early) + best_time_awake(late) * 115 / 100 + 3s
+}
+
+// Who has the cores after each barrier is a matter of luck, so one run can be far from the mean.
+test "trials cost a program with short phases little on average, beside one that takes its cores" {
+  set_time_limit(120s)
+  var total = 0.0, count = 0
+  for jobs in [4, 16, 60] {
+    for length in [Length.tiny, :short] {
+      for gap in [Gap.nothing, :short_sleep] {
+        phases = Rounds { jobs, length, is_even: count % 3 != 0, gap }.phases(:perfectly, 12s)
+        untried = time_beside_suite(phases, Settings { trial_interval: none })
+        total += time_beside_suite(phases, Settings {}).float_seconds() / untried.float_seconds()
+        count += 1
+      }
+    }
+  }
+
+  expect total / F64(count) <= 1.05
+}
