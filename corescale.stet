@@ -225,7 +225,9 @@ pub fn Allocator.sleep(edit self, pid: Pid, now: Duration) fails Problem {
   claim fails or @ledger.uses_spares()
 
   slot = @begin(pid, now)
+  tried = @ledger.accounts[slot].trial
   @end_trial(slot)
+  if tried is some(count) { @studies[slot].break_off_trial(count, now) }
   @ledger.sleep(slot, now)
   @studies[slot].budget.stop(now)
   @studies[slot].limit_to(0)
@@ -329,6 +331,7 @@ pub fn Allocator.safe_point(edit self, pid: Pid, now: Duration) -> Size fails Pr
   }
 
   slot = @begin(pid, now)
+  is_starting = @ledger.accounts[slot].workers == 0
   if @should_stop_worker(slot) {
     @ledger.stop_worker(slot, now)
     @pass_core(slot)
@@ -340,6 +343,9 @@ pub fn Allocator.safe_point(edit self, pid: Pid, now: Duration) -> Size fails Pr
   edit study = @studies[slot]
   if @trial is not none and from_trial > 0 { study.grow_in_trial(from_trial, workers, now) }
   if workers > 0 { study.budget.run(study.slowdown(workers), now) }
+
+  // A program that's only awake for moments could miss every tick, and so never be tried.
+  if is_starting and @trial is none and @is_due(slot) { @next_tick = min(@next_tick, now) }
   workers
 }
 
@@ -522,6 +528,11 @@ fn Allocator.due_for_trial(self) -> Size? {
   due
 }
 
+fn Allocator.is_due(self, slot: Size) -> Bool {
+  interval = @settings.trial_interval else return false
+  @studies[slot].table.has_baseline() and @studies[slot].due_at(interval) <= @now
+}
+
 // A program that can't afford its trial misses its turn. So does one that would give up cores
 // before it has started workers on them. That could happen at every turn, so a baseline that's in
 // doubt stays due.
@@ -537,7 +548,8 @@ fn Allocator.start_trial(edit self, slot: Size) {
   edit study = @studies[slot]
   is_repeat = study.unfinished is not none
   study.tried_at = @now
-  count = study.next_trial(workers, min(limit, @ledger.total)) else return
+  most = min(study.reach(limit), @ledger.total)
+  count = study.next_trial(workers, most) else return
   if count < cores and not study.can_try(count, return_time, @now) { return }
   if count < cores and workers < cores {
     if count == 1 and study.table.has_stale_baseline { study.unfinished = count }
@@ -548,7 +560,9 @@ fn Allocator.start_trial(edit self, slot: Size) {
 
   // Repeats that kept a steady beat could miss a program's safe points for good.
   if is_repeat { length -= @rng.below(length.micros() / 2 + 1) * 1us }
-  ends = @now + length + study.overtime(count, @now)
+  length += study.overtime(count, @now)
+  if not is_repeat { study.begin_trial(length, @now) }
+  ends = @now + length
   @ledger.set_trial(slot, count)
   @trial = OpenTrial { pid, ends, waits_with: none }
   has_lender = @find_cores(slot, count)

@@ -22,8 +22,13 @@ pub type Study {
   // When the program's last trial ended, or else when it arrived. Paying for one puts this later.
   pub tried_at: Duration,
   next_probe: Size = 0,
-  // The count of a trial that ran out of time, or couldn't start, for want of a safe point.
+  // The count of a trial that ran out of time, or couldn't start, for want of a safe point. Or else
+  // a sleep ended it.
   pub unfinished: Size? = none,
+  // A trial that a sleep ends is repeated, until the program has run for this long.
+  repeats_until: Duration = 0s,
+  // Its highest limit since its last trial.
+  highest_limit: Size = 0,
   // The cores that it would have but for trials, which is its planned share when none was last
   // open.
   pub share: Size = 0,
@@ -75,6 +80,22 @@ pub fn Study.next_trial(edit self, workers: Size, most: Size) -> Size? {
   none
 }
 
+// The most cores that are worth trying. The limit alone won't do, since that falls toward the end
+// of each phase, and a trial can span many.
+pub fn Study.reach(edit self, limit: Size) -> Size {
+  max(replace(edit @highest_limit, limit), limit)
+}
+
+// Records the start of a trial that isn't a repeat.
+pub fn Study.begin_trial(edit self, length: Duration, now: Duration) {
+  @repeats_until = @budget.age(now) + length
+}
+
+// Records that the program has gone to sleep during a trial of this count.
+pub fn Study.break_off_trial(edit self, count: Size, now: Duration) {
+  if @budget.age(now) < @repeats_until { @unfinished = count }
+}
+
 // A smaller step would be lost in the noise.
 fn step(cores: Size) -> Size { max(cores / 4, 1) }
 
@@ -88,6 +109,7 @@ pub fn Study.grow_in_trial(edit self, count: Size, workers: Size, now: Duration)
 
 // Records that the program has stopped any workers beyond this many.
 pub fn Study.limit_to(edit self, most: Size) {
+  @highest_limit = max(@highest_limit, most)
   @share = min(@share, most)
   @added = min(@added, most - @share)
 }
