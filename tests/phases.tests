@@ -135,3 +135,13 @@ test "trials cost a program with short phases little on average, beside one that
 
   expect total / F64(count) <= 1.05
 }
+
+test "a change in either direction is noticed, though serial jobs between phases don't show it" {
+  rounds = Rounds { jobs: 8, length: :short, is_even: false, gap: :serial_job }
+  (early, late) = each(
+    (rounds.phases(:backwards, 1s), rounds.phases(:perfectly, 16s)),
+    (rounds.phases(:perfectly, 1s), rounds.phases(:backwards, 16s)),
+  )
+
+  expect time_alone(early + late) <= best_time_awake(early) + best_time_awake(late) + 3s
+}
