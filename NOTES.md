@@ -62,9 +62,9 @@
   stays due if the program has cores that it hasn't started workers on.
 - Stretches on one number of workers that are each shorter than a window are added up until they make
   one. A measurement starts the totals for smaller numbers again.
-- Two measurements in a row that differ from the table by over a quarter clear the table, apart from
-  its baseline. If it's the baseline that differs, that goes too. A table outlasts a sleep. A full
-  one forgets its oldest point, but not its baseline or its fastest.
+- Two measurements in a row, or in a row on one count, that differ from the table by over a quarter
+  clear the table, apart from its baseline. If it's the baseline that differs, that goes too. A table
+  outlasts a sleep. A full one forgets its oldest point, but not its baseline or its fastest.
 - On the count that's planned for a program, a measurement also differs from the table if it's over a
   quarter below the line between two points on either side. On any other count, that's just a dip.
 - The allocator counts cores. Choosing which physical core moves is the host's job.

@@ -23,6 +23,8 @@ pub type Table {
   serial: Int = 0,
   // The last measurement was far from what the table said, and was set aside.
   has_doubt: Bool = false,
+  // The count of the last measurement that was set aside, until that count is measured again.
+  doubted: Size? = none,
   // There's a sign that the program has changed since its baseline was measured.
   pub readonly has_stale_baseline: Bool = false,
 }
@@ -35,7 +37,8 @@ pub fn Table.has_baseline(self) -> Bool { @size > 0 }
 // and of a baseline of zero, which nothing could be compared with.
 //
 // One that's far from the table's may be a fluke, so it's set aside too. A second in a row means
-// that the program has changed, and then the table starts again from its baseline.
+// that the program has changed, and then the table starts again from its baseline. So does a second
+// in a row on one count, since a program with short phases is measured on others in between.
 //
 // The curve passes over a dip, which is fine for a count that the program is passing through. But
 // if it `stays` there, it may never get to the points on either side, and find them out of date.
@@ -46,9 +49,13 @@ pub fn Table.record(edit self, cores: Size, rate: F64, stays: Bool = false) -> B
   if (if cores == 1 { rate == 0.0 } else { not @has_baseline() }) { return false }
   has_changed = @find(cores) is some(at) and is_surprise(@points[at].rate, rate)
   if has_changed or (stays and @is_deep_dip(cores, rate)) {
-    if not replace(edit @has_doubt, true) { return false }
+    if not @has_doubt and @doubted != cores {
+      (@has_doubt, @doubted) = (true, cores)
+      return false
+    }
+
     @size = if cores == 1 { 0 } else { 1 }
-    @has_stale_baseline = true
+    (@has_stale_baseline, @doubted) = (true, none)
   }
 
   // A speedup that's far above the number of cores is a sign too.
@@ -56,6 +63,7 @@ pub fn Table.record(edit self, cores: Size, rate: F64, stays: Bool = false) -> B
   if cores == 1 { @has_stale_baseline = false }
 
   @has_doubt = false
+  if @doubted == cores { @doubted = none }
   @serial += 1
   if @find(cores) is some(at) {
     // Averaging damps the noise, and halves an old error with each measurement.

@@ -78,6 +78,16 @@ test "one surprise is set aside, and two in a row clear all but the baseline" {
   expect table.record(4, 130.0) and gains(table, 3) == [100, 100, 100]
 }
 
+test "two surprises in a row on one count clear the table, whatever is measured in between" {
+  var table = table_of([(1, 100.0), (2, 200.0), (4, 400.0)])
+  expect not table.record(4, 130.0) and table.record(1, 100.0)
+  if each(true, false) {
+    expect table.record(4, 130.0) and gains(table, 3) == [100, 100, 100]
+  } else {
+    expect not table.record(2, 100.0)
+  }
+}
+
 test "a baseline that has changed clears the whole table" {
   table = table_of([(1, 100.0), (2, 150.0), (1, 10.0), (1, 10.0)])
   expect table.speedups() == [Speedup { cores: 1, speedup: 1000 }]
