@@ -242,8 +242,9 @@ pub fn Allocator.wake(edit self, pid: Pid, now: Duration) fails Problem {
   claim if succeeds { @status(pid)?.is_runnable == true }
   claim fails or @ledger.uses_spares()
 
-  @ledger.wake(@begin(pid, now), now)
-  @rebalance()
+  slot = @begin(pid, now)
+  @ledger.wake(slot, now)
+  @resume(slot)
 }
 
 // Says how many cores a program can use from now on. If it had more workers than that, it has
@@ -266,7 +267,7 @@ pub fn Allocator.set_limit(edit self, pid: Pid, limit: Limit, now: Duration) fai
 
   // A program may call this after every job, so only plan again if the limit frees a core, or was
   // holding the program back.
-  if limit < cores or (cores == was and limit > was) { @rebalance() }
+  if limit < cores { @rebalance() } else if cores == was and limit > was { @resume(slot) }
 }
 
 // Reports the useful work that a program has done since its last report, in any unit of its own.
@@ -652,6 +653,26 @@ fn Allocator.end_trial(edit self, slot: Size) {
   @ledger.set_trial(slot, none)
   @studies[slot].tried_at = @now
   @trial = none
+}
+
+// Finds cores for a program that has woken, or has more jobs again. Others may have taken the ones
+// that it released, and the margin can't move a core to a program on trial, or from one. So if it
+// would be left short, the open trial ends.
+fn Allocator.resume(edit self, slot: Size) {
+  cores = @cores_within_reach(slot)
+  is_short = @studies[slot].resume(cores, @ledger.accounts[slot].limit)
+  if is_short and @trial is some(trial) { @end_trial(@slots[trial.pid]) }
+  @rebalance()
+  if @trial is not none { @take_idle_loans() }
+}
+
+// The cores that a program has, and those that it could have at once without ending a trial.
+fn Allocator.cores_within_reach(self, slot: Size) -> Int {
+  Account { pid, cores, trial, .. } = @ledger.accounts[slot]
+  if trial is not none { return cores + @ledger.free }
+  cores + @ledger.free + @ledger.accounts.sum(other => {
+    if other.pid == pid or other.trial is not none { 0 } else { other.cores - other.workers }
+  })
 }
 
 fn Allocator.rebalance(edit self) {
