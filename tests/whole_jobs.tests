@@ -1,7 +1,7 @@
 // Programs that only know how many of their jobs have ended, and programs that stall. The
 // simulation can't show either, since it counts work as it's done.
 import corescale { Allocator, Settings }
-import workload { Law, Phase }
+import workload { Law, Phase, varied_jobs }
 import /simulator/crew { Crew }
 
 const choked = Law { serial: 1.0, crosstalk: 0.1 }
@@ -130,4 +130,115 @@ test "a program that hangs loses its cores to one that gains, with or without it
   cores = cores_with_hangs(each(Reports.all), 20s, now => now >= 5s)
   expect cores[499][0] > 8 and cores[549][1] >= 14
   expect cores[549..].all(it => it[0] == 1)
+}
+
+table Length | time: Duration {
+  tiny       | 4ms
+  short      | 15ms
+  medium     | 100ms
+  long       | 700ms
+}
+
+// Each has the count that's best for it.
+table Scales     | serial: F64 | crosstalk: F64 | best: Int {
+  perfectly      | 0.0         | 0.0            | 16
+  poorly         | 0.3         | 0.0            | 16
+  to_a_wide_peak | 0.1         | 0.01           | 9
+  backwards      | 1.0         | 0.1            | 1
+}
+
+type Mix = equal | in_turn | varied
+
+data Steady { length: Length, mix: Mix, scales: Scales, seed: u8 }
+
+fn Steady.phase(self, count: Size) -> Phase {
+  time = @length.time
+  lengths: List<Duration> = match @mix {
+    :equal => [time]
+    :in_turn => [time / 2, time, time * 3 / 2]
+    :varied => varied_jobs(count, time, @seed)
+  }
+
+  phase(count, lengths, Law { serial: @scales.serial, crosstalk: @scales.crosstalk })
+}
+
+// How long the phase takes on its best count, with no worker ever idle.
+fn Steady.best_time(self, count: Size) -> Duration {
+  work = @phase(count)
+  micros = F64(work.jobs.sum(job => job.micros())) / work.scaling.speedup(@scales.best)
+  micros.to_int_clamped() * 1us
+}
+
+// It takes about 30 jobs' length to be measured on 1, 2, 4 and 8 cores, or 40 windows.
+fn Steady.time_to_grow(self) -> Duration { @length.time * 30 + 400ms }
+
+test "whatever its jobs, a program does about as well as on its best count, zeros or not" (
+  steady: Steady,
+) {
+  set_time_limit(120s)
+  phases: List<Phase> = [steady.phase(900)]
+  time = time_alone(phases, :with_zeros)
+  expect time <= steady.best_time(900) * 115 / 100 + steady.time_to_grow()
+  expect time <= time_alone(phases, :with_zeros, Settings { trial_interval: none }) * 115 / 100
+  expect time == time_alone(phases, :without_zeros)
+}
+
+type PhaseJobs = Int where 16 <= it <= 80
+
+test "barriers don't keep a program that counts whole jobs from its cores" (
+  length: Length,
+  mix: Mix,
+  jobs: PhaseJobs,
+) {
+  set_time_limit(120s)
+  steady = Steady { length, mix, scales: :perfectly, seed: 0 }
+  phases = List.filled(1500 / jobs, steady.phase(jobs))
+  equal_split = time_alone(phases, :with_zeros, Settings { policy: :equal_split })
+  expect time_alone(phases, :with_zeros) <= equal_split * 115 / 100 + steady.time_to_grow()
+}
+
+// Unnoticed, it would take 1,500 jobs' length on one core.
+test "a program that counts whole jobs is noticed when it begins to scale" (
+  length: Length,
+  mix: Mix,
+  seed: u8,
+) {
+  set_time_limit(120s)
+  early = Steady { length, mix, scales: :backwards, seed }
+  late = Steady { ..early, scales: :perfectly }
+  expect time_alone([early.phase(100), late.phase(1500)], :with_zeros)
+    <= early.best_time(100) + late.best_time(1500) + length.time * 200 + 2s
+}
+
+// The first would have 15 cores if it took no time to measure, and the second has the last core.
+test "two programs that count whole jobs each get what they gain from" (
+  first: (Length, Mix),
+  second: (Length, Mix),
+  gains_nothing: Bool,
+) {
+  set_time_limit(120s)
+  build = Steady { length: first.0, mix: first.1, scales: :perfectly, seed: 1 }
+  scales: Scales = if gains_nothing { :backwards } else { :poorly }
+  suite = Steady { length: second.0, mix: second.1, scales, seed: 2 }
+  jobs = (200 * max(first.0.time, second.0.time).ms() + 4000) * 15 / first.0.time.ms()
+  if jobs > 30_000 { return }
+  work = build.best_time(jobs) * 16 / 15
+  programs: List<List<Phase>> = [[build.phase(jobs)], [suite.phase(work.ms() / second.0.time.ms())]]
+  expect run(programs, :with_zeros)[0] <= work * 115 / 100 + build.time_to_grow()
+}
+
+type Ticks = Int where 1 <= it <= 300
+
+test "a program loses its cores within half a second whenever it hangs, and has them back after" (
+  reports: Reports,
+  runs: Ticks,
+  hangs: Ticks,
+) {
+  // It runs for a while, hangs for a while, and does both again.
+  (working, period) = (runs + 100, runs + 100 + hangs + 50)
+  cores = cores_with_hangs(reports, period * 2 * 10ms, now => now.ms() / 10 % period >= working)
+  for start in [0, period] {
+    expect cores[start + working - 50..start + working].any(it => it[0] >= 14)
+    expect cores[start + working + 49..start + period].all(it => it[0] == 1)
+  }
 }
