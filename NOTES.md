@@ -25,7 +25,10 @@
 5. A spare core goes to the program that gains most from it.
 6. In a simulation every job gets done, and the allocations that I'm shown are those that ran.
 7. Trying other core counts costs my program only a small share of its time, however long its jobs are.
-8. If my program scales, or begins to, it gets the cores that it can use, even if its phases are short.
+8. If my program scales, or begins to, it gets the cores that it can use, even if its phases are short
+   or it can only count whole jobs.
+9. A program that gains nothing from more cores, or that has stalled, doesn't keep them from one that
+   gains.
 
 ## Other rules
 - A program's first core needs no margin and no grace period. Such a move is marked `first_core`.
@@ -64,6 +67,16 @@
   stays due if the program has cores that it hasn't started workers on.
 - Stretches on one number of workers that are each shorter than a window are added up until they make
   one. A measurement starts the totals for smaller numbers again.
+- A program is taken to count whole jobs once a job ends and it reports work after a window with none,
+  or no more than a unit a job. It's no longer taken to if it reports work twice running with no job
+  ended, or if a batch shows jobs of a window or less, and more than a unit each.
+- Such a program is measured over a batch of at least 12 jobs, two for each worker, and eight windows.
+  A batch goes on through a barrier, a sleep or another's trial, and counts the workers that ran.
+- For any other program, a window with no work is only a measurement if a job has ended since its
+  last work.
+- A stalled program has no trials, and `speedups` shows it doing no work on two cores. It has its table
+  back as soon as it reports work. Only time with a worker counts toward a stall, and no more than a
+  window for each tick.
 - Two measurements in a row, or in a row on one count, that differ from the table by over a quarter
   clear the table, apart from its baseline. If it's the baseline that differs, that goes too. A table
   outlasts a sleep. A full one forgets its oldest point, but not its baseline or its fastest.

@@ -228,6 +228,7 @@ pub fn Allocator.sleep(edit self, pid: Pid, now: Duration) fails Problem {
   tried = @ledger.accounts[slot].trial
   @end_trial(slot)
   if tried is some(count) { @studies[slot].break_off_trial(count, now) }
+  @studies[slot].jobs.end_jobs(@ledger.accounts[slot].workers)
   @ledger.sleep(slot, now)
   @studies[slot].budget.stop(now)
   @studies[slot].limit_to(0)
@@ -262,6 +263,7 @@ pub fn Allocator.set_limit(edit self, pid: Pid, limit: Limit, now: Duration) fai
   slot = @begin(pid, now)
   cores = @ledger.accounts[slot].cores
   was = @ledger.accounts[slot].limit
+  @studies[slot].jobs.end_jobs(max(@ledger.accounts[slot].workers - limit, 0))
   @ledger.set_limit(slot, limit, now)
   @studies[slot].limit_to(limit)
 
@@ -271,8 +273,8 @@ pub fn Allocator.set_limit(edit self, pid: Pid, limit: Limit, now: Duration) fai
 }
 
 // Reports the useful work that a program has done since its last report, in any unit of its own.
-// Count jobs that are partly done, or else use a window that spans many jobs, since a window with
-// no work in it is taken for a stall.
+// It's measured soonest if that counts jobs that are partly done, but it may count only those that
+// have ended. A program that reports no work for too long has stalled, whether or not it says so.
 //
 // A report that spans a change of workers is left out. So if they change more often than once a
 // window, report whenever they do, just before or just after, and with the same time.
@@ -281,9 +283,11 @@ pub fn Allocator.report(edit self, pid: Pid, work: Size, now: Duration) fails Pr
 
   slot = @begin(pid, now)
   if @settings.policy is :equal_split { return }
-  stretch = @ledger.accounts[slot].stretch_to(now)
+  was_stalled = @studies[slot].jobs.is_stalled
+  measured = @studies[slot].measure(work, now, @ledger.accounts[slot], @settings.window)
+  if was_stalled and work > 0 { @update_estimate(slot) }
+  Measurement { workers, rate } = measured else return
   edit study = @studies[slot]
-  Measurement { workers, rate } = study.meter.add(work, now, stretch, @settings.window) else return
   if not study.table.record(workers, rate, stays: workers == study.share) { return }
   trial = @ledger.accounts[slot].trial
   ends_trial = trial == workers
@@ -292,7 +296,7 @@ pub fn Allocator.report(edit self, pid: Pid, work: Size, now: Duration) fails Pr
   // A trial of fewer cores keeps what's known about the peak, or the program would overshoot it
   // again.
   if ends_trial and workers > study.share { study.table.forget_slower_beyond(workers) }
-  @ledger.set_estimate(slot, :measured(study.table.curve()))
+  @update_estimate(slot)
   if ends_trial { @end_trial(slot) }
 }
 
@@ -333,6 +337,7 @@ pub fn Allocator.safe_point(edit self, pid: Pid, now: Duration) -> Size fails Pr
 
   slot = @begin(pid, now)
   is_starting = @ledger.accounts[slot].workers == 0
+  if not is_starting { @studies[slot].jobs.end_jobs(1) }
   if @should_stop_worker(slot) {
     @ledger.stop_worker(slot, now)
     @pass_core(slot)
@@ -387,6 +392,7 @@ pub fn Allocator.tick(edit self, now: Duration) fails Problem {
 
   @set_clock(now)
   if @trial is some(trial) and now >= trial.ends { @time_out(trial) }
+  if @settings.policy is :measured { @notice_stalls() }
   @replan()
   if @trial is none { @start_due_trial() }
   @take_overdue_workers()
@@ -429,9 +435,10 @@ pub fn Allocator.status(self, pid: Pid) -> Status? {
   }
 }
 
-// Returns a program's speedup table, in order of cores.
+// Returns a program's speedup table, in order of cores. While it's stalled, that shows no work on
+// two.
 pub fn Allocator.speedups(self, pid: Pid) -> List<Speedup>? {
-  @studies[try @slots.get(pid)].table.speedups()
+  @studies[try @slots.get(pid)].current_table().speedups()
 }
 
 // Checks a call's arguments, and returns the program's slot.
@@ -444,6 +451,17 @@ fn Allocator.begin(edit self, pid: Pid, now: Duration) -> Size {
 fn Allocator.set_clock(edit self, now: Duration) {
   if now < @now { fail Problem.clock_went_back }
   @now = now
+}
+
+fn Allocator.update_estimate(edit self, slot: Size) {
+  @ledger.set_estimate(slot, :measured(@studies[slot].current_table().curve()))
+}
+
+fn Allocator.notice_stalls(edit self) {
+  for slot in 0..@studies.size {
+    has_stalled = @studies[slot].jobs.tick(@ledger.accounts[slot], @now, @settings.window)
+    if has_stalled { @update_estimate(slot) }
+  }
 }
 
 // A worker stops if it was asked for, if the open trial needs its core, or if it's left over from a
@@ -520,7 +538,7 @@ fn Allocator.due_for_trial(self) -> Size? {
     invariant oldest <= @now + 1us
 
     account = @ledger.accounts[slot]
-    is_ready = account.workers > 0 and account.cores == study.share and study.table.has_baseline()
+    is_ready = account.workers > 0 and account.cores == study.share and study.can_be_tried()
     if study.due_at(interval) < oldest and is_ready {
       (due, oldest) = (slot, study.due_at(interval))
     }
@@ -531,7 +549,7 @@ fn Allocator.due_for_trial(self) -> Size? {
 
 fn Allocator.is_due(self, slot: Size) -> Bool {
   interval = @settings.trial_interval else return false
-  @studies[slot].table.has_baseline() and @studies[slot].due_at(interval) <= @now
+  @studies[slot].can_be_tried() and @studies[slot].due_at(interval) <= @now
 }
 
 // A program that can't afford its trial misses its turn. So does one that would give up cores

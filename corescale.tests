@@ -109,7 +109,7 @@ test "a program that reaches no safe point loses its worker when the grace perio
 
 test "a worker stays if the move has stopped being worth it by the safe point" {
   var allocator = with_request()
-  allocator.report(0, 0, 1010ms)
+  allocator.report(0, 1, 1010ms)
   allocator.report(0, 2000, 1020ms)
   expect allocator.safe_point(0, 1020ms) == 7 and allocator.take_moves() == []
   expect allocator.status(0)?.request is none
@@ -268,6 +268,7 @@ test "a program that wakes during another's trial is asked for its cores like an
   for pid in 0..2 { allocator.sleep(pid, allocator.now) }
   is_during_trial = each(false, true)
   while (allocator.status(2)?.trial is not none) != is_during_trial {
+    allocator.report(2, peaked[allocator.workers(2) - 1], allocator.next_tick)
     allocator.tick(allocator.next_tick)
   }
 

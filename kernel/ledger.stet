@@ -59,6 +59,8 @@ pub data Account {
   // When the number of workers last changed, and the stretch that ended then.
   steady_since: Duration = 0s,
   earlier: Stretch = Stretch {},
+  // How many seconds its workers had run for by then, in all.
+  worked: F64 = 0.0,
   // How many workers the program has been asked to release, and when its grace period ends.
   owed: Size = 0,
   deadline: Duration = 0s,
@@ -78,6 +80,10 @@ pub fn Account.is_overdue(self, now: Duration) -> Bool { @owed > 0 and now >= @d
 // makes no difference whether the host reports just before a change or just after.
 pub fn Account.stretch_to(self, now: Duration) -> Stretch {
   if now > @steady_since { Stretch { workers: @workers, since: @steady_since } } else { @earlier }
+}
+
+pub fn Account.worker_seconds(self, now: Duration) -> F64 {
+  @worked + F64(@workers) * (now - @steady_since).float_seconds()
 }
 
 // What the program would gain from one more core, if it had `cores`.
@@ -328,7 +334,10 @@ fn Account.add_core(edit self, reason: Reason) {
 
 // A worker that stops, for whatever reason, counts toward those that are owed.
 fn Account.set_workers(edit self, workers: Size, now: Duration) {
-  if workers != @workers { (@earlier, @steady_since) = (@stretch_to(now), now) }
+  if workers != @workers {
+    (@earlier, @worked, @steady_since) = (@stretch_to(now), @worker_seconds(now), now)
+  }
+
   if workers < @workers { @owed = max(@owed - (@workers - workers), 0) }
   @workers = workers
   @from_trial = min(@from_trial, @cores - workers)

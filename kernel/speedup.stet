@@ -76,6 +76,13 @@ pub fn Table.record(edit self, cores: Size, rate: F64, stays: Bool = false) -> B
   true
 }
 
+// The table of a program that has stalled, which is its baseline and no work on any more cores.
+pub fn Table.stalled(self) -> Table {
+  var table = Table { points: @points, size: min(@size, 1) }
+  _ = table.record(2, 0.0)
+  table
+}
+
 fn is_surprise(known: F64, measured: F64) -> Bool {
   is_far_below(min(known, measured), max(known, measured))
 }

@@ -1,7 +1,9 @@
 // What has been learned about one program, which core count to try for it next, and whether it can
 // afford that.
 import ./budget { Budget, time_to_repay }
-import ./meter { Meter }
+import ./jobs { JobMeter }
+import ./ledger { Account }
+import ./meter { Measurement, Meter }
 import ./speedup { Table }
 
 // Trials test what the program's ordinary running never shows: its rate on more cores, on fewer,
@@ -16,7 +18,8 @@ const probes: [Probe; 4] = [:more, :fewer, :more, :baseline]
 const unseen_job = 10s
 
 pub type Study {
-  pub meter: Meter,
+  meter: Meter,
+  pub jobs: JobMeter = JobMeter.new(),
   pub table: Table = Table.new(),
   pub budget: Budget = Budget.new(),
   // When the program's last trial ended, or else when it arrived. Paying for one puts this later.
@@ -47,6 +50,28 @@ pub type Study {
 pub fn Study.new(now: Duration) -> Study { Study { meter: Meter.new(now), tried_at: now } }
 
 pub spec fn Study.keeping(self, keeps: Size?) -> Study { Study { ..self, keeps } }
+
+// Adds a report, and returns a measurement if it completes one.
+pub fn Study.measure(
+  edit self,
+  work: Size,
+  now: Duration,
+  account: Account,
+  window: Duration,
+) -> Measurement? {
+  of_window = @meter.add(work, now, account.stretch_to(now), window)
+  of_batch = @jobs.add(work, now, account, @share, window)
+  if @jobs.counts_whole_jobs() { return of_batch }
+  if of_window?.rate == 0.0 and @jobs.may_be_in_long_job() { none } else { of_window }
+}
+
+// The table that the program's gains are read off. A stall may turn out to be a long job, so it
+// only stands in for what was measured, and doesn't clear it.
+pub fn Study.current_table(self) -> Table {
+  if @jobs.is_stalled { @table.stalled() } else { @table }
+}
+
+pub fn Study.can_be_tried(self) -> Bool { @table.has_baseline() and not @jobs.is_stalled }
 
 pub fn Study.due_at(self, interval: Duration) -> Duration {
   if @unfinished is none { @tried_at + interval } else { @tried_at }

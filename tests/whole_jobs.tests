@@ -69,10 +69,11 @@ fn Runner.end_job(edit self, edit allocator: Allocator, pid: Int, phases: [Phase
     }
 
     @crew = Crew.new(phases[@phase], now)
+    allocator.set_limit(pid, @crew.unfinished_jobs(), now)
   }
 
+  workers = min(allocator.safe_point(pid, now), @crew.unfinished_jobs())
   allocator.set_limit(pid, @crew.unfinished_jobs(), now)
-  workers = allocator.safe_point(pid, now)
   @crew.staff(workers)
 }
 

@@ -1,0 +1,104 @@
+// Measures a program that only counts its jobs as they end, and tells a long job from a stall.
+//
+// A window says little about such a program, since it holds a few jobs' work or none. So it's
+// measured over a batch of jobs instead, from one report with work in it to another.
+import ./ledger { Account }
+import ./meter { Measurement }
+
+// Jobs differ in length, and those that are under way at either end of a batch blur it. So does the
+// time between a job's end and its report.
+const least_jobs = 12
+const jobs_per_worker = 2
+const least_windows = 8
+
+const windows_before_stall = 25
+
+// `from` is how many seconds the program's workers had run for when the batch began.
+type Batch { workers: Size, from: F64, work: F64 = 0.0, jobs: Int = 0 }
+
+fn batch_size(workers: Size) -> Int { max(least_jobs, jobs_per_worker * workers) }
+
+// A batch goes on through a barrier, since the jobs that end there did their work before it. It
+// also goes on through another program's trial, or those could keep it from ever ending.
+fn Batch.goes_on(self, account: Account, share: Size) -> Bool {
+  if @workers == 0 { return false }
+  is_at_barrier =
+    account.workers < @workers and (account.workers == 0 or account.workers == account.limit)
+  account.workers == @workers or is_at_barrier or (account.trial else share) == @workers
+}
+
+pub type JobMeter {
+  // The batch so far, if the program is taken to count whole jobs.
+  batch: Batch? = none,
+  // How many jobs have ended since work was last reported, and whether any had before that report.
+  // It starts at one because a host may report a job before its safe point.
+  ended: Int = 1,
+  had_ended: Bool = true,
+  // How long it has run since work was last reported, up to `checked_at`.
+  silence: Duration = 0s,
+  checked_at: Duration = 0s,
+  // How long its last batch took, or its longest silence since. With no batch, its last silence.
+  span: Duration = 0s,
+  pub readonly is_stalled: Bool = false,
+}
+
+pub fn JobMeter.new() -> JobMeter { JobMeter {} }
+
+pub fn JobMeter.counts_whole_jobs(self) -> Bool { @batch is not none }
+
+pub fn JobMeter.batch_time(self) -> Duration {
+  if @batch is none { 0s } else { @span }
+}
+
+pub fn JobMeter.end_jobs(edit self, count: Size) { @ended += count }
+
+// If a job has ended, a long one is no excuse for having done no work.
+pub fn JobMeter.may_be_in_long_job(self) -> Bool { @ended == 0 }
+
+// Returns whether the program has just been found to have stalled. A tick counts for a window at
+// most, since a host that was held up couldn't report either.
+pub fn JobMeter.tick(edit self, account: Account, now: Duration, window: Duration) -> Bool {
+  from = max(replace(edit @checked_at, now), account.steady_since)
+  if account.workers > 0 { @silence += min(now - from, window) }
+  @silence >= max(window * windows_before_stall, @span * 2) and not replace(edit @is_stalled, true)
+}
+
+// Adds the work that was done since the last report, by a program that would have `share` cores but
+// for trials. A report of none is the same as no report.
+pub fn JobMeter.add(
+  edit self,
+  work: Size,
+  now: Duration,
+  account: Account,
+  share: Size,
+  window: Duration,
+) -> Measurement? {
+  if work == 0 { return none }
+  (ended, silence) = (replace(edit @ended, 0), replace(edit @silence, 0s))
+  (@checked_at, @is_stalled, @span) = (now, false, max(@batch_time(), silence))
+
+  // Work that keeps coming while no job ends is from jobs that are partly done.
+  if not replace(edit @had_ended, ended > 0) and ended == 0 { @batch = none }
+  looks_whole = ended > 0 and (silence >= window or work <= ended)
+  if @batch is none and not looks_whole { return none }
+
+  next = Batch { workers: account.workers, from: account.worker_seconds(now) }
+  var batch = replace(edit @batch, next) else return none
+  if not batch.goes_on(account, share) { return none }
+  batch.work += F64(work)
+  batch.jobs += ended
+
+  // With fewer workers for some of the batch, this is how long it would have taken with all.
+  seconds = (next.from - batch.from) / F64(batch.workers)
+  if batch.jobs < batch_size(batch.workers) or seconds < (window * least_windows).float_seconds() {
+    @batch = batch
+    return none
+  }
+
+  @span = (seconds * 1e6).to_int_clamped() * 1us
+
+  // Windows do for short jobs that aren't simply counted. It was only a stall that said otherwise.
+  has_short_jobs = next.from - batch.from <= F64(batch.jobs) * window.float_seconds()
+  if has_short_jobs and batch.work > F64(batch.jobs) { @batch = none }
+  Measurement { workers: batch.workers, rate: batch.work / seconds }
+}
