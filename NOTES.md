@@ -71,7 +71,9 @@
   or no more than a unit a job. It's no longer taken to if it reports work twice running with no job
   ended, or if a batch shows jobs of a window or less, and more than a unit each.
 - Such a program is measured over a batch of at least 12 jobs, two for each worker, and eight windows.
-  A batch goes on through a barrier, a sleep or another's trial, and counts the workers that ran.
+  A batch goes on through a barrier, a sleep or a loan to a trial, and counts the workers that ran.
+- Its trials are four batches' time further apart, and may last three batches longer. Its lenders are
+  priced for that.
 - For any other program, a window with no work is only a measurement if a job has ended since its
   last work.
 - A stalled program has no trials, and `speedups` shows it doing no work on two cores. It has its table

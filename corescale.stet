@@ -44,7 +44,8 @@ pub data Settings {
   // The least time between a program's trials. With none, there are no trials.
   trial_interval: Duration? = 500ms,
   // How long a trial may go on after five windows, if it hasn't produced a measurement. A trial of
-  // more cores that was still waiting for a safe point is then repeated.
+  // more cores that was still waiting for a safe point is then repeated. A program that counts
+  // whole jobs also has the time for three batches of them.
   trial_timeout: Duration where it >= 0s = 100ms,
 }
 
@@ -593,6 +594,7 @@ fn Allocator.start_trial(edit self, slot: Size) {
 // stop workers at their safe points. Returns whether any program has to give up a core.
 fn Allocator.find_cores(edit self, tried: Size, count: Size) -> Bool {
   proved require tried < @studies.size and @follows_plan()
+  proved require count >= 1 and @ledger.accounts[tried].trial == count
   proved require @trial?.pid == @ledger.accounts[tried].pid
   proved require count >= @studies[tried].share
     or @studies[tried].can_do_with(count, @studies[tried].budget.wait(@now), @now)
@@ -604,7 +606,7 @@ fn Allocator.find_cores(edit self, tried: Size, count: Size) -> Bool {
   grant_spares(edit @ledger, @now)
   wanted = count - @ledger.accounts[tried].cores
   @plan.borrow(@ledger.accounts, tried, wanted, (slot, keeps) => {
-    @studies[slot].can_lend(keeps, @studies[tried].return_time(), @now)
+    @studies[slot].can_lend(keeps, @studies[tried].loan_time(count), @now)
   })
 
   for slot, edit study in @studies {
@@ -624,7 +626,7 @@ fn Allocator.find_cores(edit self, tried: Size, count: Size) -> Bool {
     if @studies[slot].keeps is some(keeps) {
       was.can_do_with(
         keeps,
-        if slot == tried { was.budget.wait(@now) } else { old @studies[tried].return_time() },
+        if slot == tried { was.budget.wait(@now) } else { old @studies[tried].loan_time(count) },
         @now,
       )
     }

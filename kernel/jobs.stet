@@ -18,13 +18,11 @@ type Batch { workers: Size, from: F64, work: F64 = 0.0, jobs: Int = 0 }
 
 fn batch_size(workers: Size) -> Int { max(least_jobs, jobs_per_worker * workers) }
 
-// A batch goes on through a barrier, since the jobs that end there did their work before it. It
-// also goes on through another program's trial, or those could keep it from ever ending.
+// A batch goes on with fewer workers through a barrier, since the jobs that end there did their
+// work before it. So it does through a loan to a trial, or those could keep it from ever ending.
 fn Batch.goes_on(self, account: Account, share: Size) -> Bool {
-  if @workers == 0 { return false }
-  is_at_barrier =
-    account.workers < @workers and (account.workers == 0 or account.workers == account.limit)
-  account.workers == @workers or is_at_barrier or (account.trial else share) == @workers
+  if account.workers >= @workers { return account.workers == @workers > 0 }
+  account.workers == 0 or account.workers == account.limit or (account.trial else share) == @workers
 }
 
 pub type JobMeter {
@@ -39,6 +37,8 @@ pub type JobMeter {
   checked_at: Duration = 0s,
   // How long its last batch took, or its longest silence since. With no batch, its last silence.
   span: Duration = 0s,
+  // How long a job took in its last batch, on average.
+  job_time: Duration = 0s,
   pub readonly is_stalled: Bool = false,
 }
 
@@ -48,6 +48,15 @@ pub fn JobMeter.counts_whole_jobs(self) -> Bool { @batch is not none }
 
 pub fn JobMeter.batch_time(self) -> Duration {
   if @batch is none { 0s } else { @span }
+}
+
+// How long a batch would take on this many workers, if its jobs took as long as the last batch's.
+pub fn JobMeter.time_to_measure(self, workers: Size) -> Duration {
+  require workers >= 1
+  claim result >= 0s and (@counts_whole_jobs() or result == 0s)
+
+  if @batch is none { return 0s }
+  max(@job_time * batch_size(workers) / workers, @span)
 }
 
 pub fn JobMeter.end_jobs(edit self, count: Size) { @ended += count }
@@ -95,10 +104,13 @@ pub fn JobMeter.add(
     return none
   }
 
-  @span = (seconds * 1e6).to_int_clamped() * 1us
+  @span = in_time(seconds)
+  @job_time = in_time((next.from - batch.from) / F64(batch.jobs))
 
   // Windows do for short jobs that aren't simply counted. It was only a stall that said otherwise.
-  has_short_jobs = next.from - batch.from <= F64(batch.jobs) * window.float_seconds()
-  if has_short_jobs and batch.work > F64(batch.jobs) { @batch = none }
+  if @job_time <= window and batch.work > F64(batch.jobs) { @batch = none }
   Measurement { workers: batch.workers, rate: batch.work / seconds }
 }
+
+// A Duration stops at its largest value, which is as good as forever.
+fn in_time(seconds: F64) -> Duration { (seconds * 1e6).round().to_int_clamped(0) * 1us }

@@ -73,8 +73,9 @@ pub fn Study.current_table(self) -> Table {
 
 pub fn Study.can_be_tried(self) -> Bool { @table.has_baseline() and not @jobs.is_stalled }
 
+// A trial takes a batch or more, so a program that's measured by batches has them less often.
 pub fn Study.due_at(self, interval: Duration) -> Duration {
-  if @unfinished is none { @tried_at + interval } else { @tried_at }
+  if @unfinished is none { @tried_at + interval + @jobs.batch_time() * 4 } else { @tried_at }
 }
 
 // Records the plan between two trials. If that moves any of the program's cores, its unfinished
@@ -159,6 +160,11 @@ pub fn Study.return_time(self) -> Duration {
   if @share > 1 { @budget.longest_wait } else { 0s }
 }
 
+// How long a trial of this count can be expected to keep a lender's cores, beyond the usual time.
+pub fn Study.loan_time(self, count: Size) -> Duration {
+  @return_time() + @jobs.time_to_measure(count) * 3
+}
+
 // How many workers it isn't to be asked for yet.
 pub fn Study.excused(self, now: Duration) -> Size {
   if @added > 0 and now < @added_at + @return_time() * 2 { @added } else { 0 }
@@ -186,9 +192,10 @@ fn Study.keeps_savings(self, slowdown: F64, time: Duration, now: Duration) -> Bo
 }
 
 // How much longer than usual a trial may last. A baseline that's in doubt is worth waiting for all
-// but one of the workers to stop.
+// but one of the workers to stop. A batch may be slower than the last, and a surprise takes two.
 pub fn Study.overtime(self, count: Size, now: Duration) -> Duration {
-  if count == 1 and @table.has_stale_baseline { @budget.wait(now) * 2 } else { 0s }
+  wait = if count == 1 and @table.has_stale_baseline { @budget.wait(now) * 2 } else { 0s }
+  wait + @jobs.time_to_measure(count) * 3
 }
 
 // The budget covers having only this many cores, for this long or longer.
@@ -231,6 +238,7 @@ pub fn Study.give_back(edit self, cores: Size, now: Duration) {
   @added -= 1
 
   // With one core left, it may have lost a job that began in the trial.
-  harm = if cores == 1 { 1.0 } else { @table.curve().harm(cores) }
-  @tried_at += time_to_repay(harm, now - @added_at)
+  time = now - @added_at
+  job = if cores == 1 { min(time, @budget.wait(now)) } else { 0s }
+  @tried_at += max(time_to_repay(@table.curve().harm(cores), time), time_to_repay(1.0, job))
 }

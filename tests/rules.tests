@@ -39,10 +39,14 @@ data Books {
   has_trial_core: Bool = false,
   // When it last started workers on such cores, unless it has slept or the machine has settled.
   grew_in_trial: Duration? = none,
+  // How many times running it has reported work with no job ended. After two, it counts jobs that
+  // are partly done.
+  has_ended_job: Bool = true,
+  partial_reports: Int = 2,
 }
 
 // The trial that's open, and the latest that the host can tell it may have begun.
-data Watched { pid: Int, cores: Int, is_of_more: Bool, since: Duration }
+data Watched { pid: Int, cores: Int, is_of_more: Bool, since: Duration, may_need_batches: Bool }
 
 type Host {
   total: Int,
@@ -139,6 +143,7 @@ fn Host.send(edit self, call: Call, at: Duration) {
     }
     :sleep(pid) => {
       @allocator.sleep(pid, at)
+      if @books[pid].workers > 0 { @books[pid].has_ended_job = true }
       @books[pid].is_runnable = false
       @books[pid].workers = 0
       @books[pid].has_trial_core = false
@@ -151,16 +156,21 @@ fn Host.send(edit self, call: Call, at: Duration) {
     }
     :limit(pid, limit) => {
       @allocator.set_limit(pid, limit, at)
+      if @books[pid].workers > limit { @books[pid].has_ended_job = true }
       @books[pid].limit = limit
       @books[pid].workers = min(@books[pid].workers, limit)
     }
-    :report(pid, work) => @allocator.report(pid, work, at)
+    :report(pid, work) => {
+      @allocator.report(pid, work, at)
+      if work > 0 { @books[pid].count_report() }
+    }
     :safe_point(pid) => {
       workers = @allocator.safe_point(pid, at)
       edit books = @books[pid]
       expect workers >= books.workers - 1
       has_trial_core = replace(edit books.has_trial_core, false) and books.has_idle_core()
       if @trial is not none and has_trial_core { books.grew_in_trial = at }
+      if books.workers > 0 { books.has_ended_job = true }
       books.workers = workers
       books.end_wait(at)
       if workers > 0 { books.last_safe_point = at }
@@ -182,6 +192,10 @@ fn Books.wait(self, now: Duration) -> Duration {
 
 fn Books.end_wait(edit self, now: Duration) {
   (@longest_wait, @last_safe_point) = (@wait(now), none)
+}
+
+fn Books.count_report(edit self) {
+  @partial_reports = if replace(edit @has_ended_job, false) { 0 } else { @partial_reports + 1 }
 }
 
 fn Books.is_waiting(self) -> Bool { @is_runnable and @cores == 0 }
@@ -212,12 +226,21 @@ fn Host.check_safe_point(edit self, pid: Int, moves: [Move]) {
 }
 
 // There's one trial at a time. Only a tick starts one, and the first tick after its time ends it.
+// The host can't tell how long that is for a program that may be measured in batches.
 fn Host.watch_trial(edit self, is_tick: Bool) {
   var open = List<Watched>()
   for pid, books in @books {
     if @allocator.status(pid)?.trial is some(cores) {
       expect books.is_runnable and @settings.trial_interval is not none
-      open.push(Watched { pid, cores, is_of_more: cores > books.workers, since: @now })
+      may_need_batches = books.partial_reports < 2
+        or (@trial is some(known) and known.pid == pid and known.may_need_batches)
+      open.push(Watched {
+        pid,
+        cores,
+        is_of_more: cores > books.workers,
+        since: @now,
+        may_need_batches,
+      })
     }
   }
 
@@ -231,7 +254,7 @@ fn Host.watch_trial(edit self, is_tick: Bool) {
     @trial = known
     overtime = if trial.cores == 1 { @books[trial.pid].wait(@now) * 2 } else { 0s }
     usual = @settings.window * 5 + @settings.trial_timeout
-    expect not is_tick or @now < known.since + usual + overtime
+    expect not is_tick or known.may_need_batches or @now < known.since + usual + overtime
   } else {
     expect is_tick
   }

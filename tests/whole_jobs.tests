@@ -243,3 +243,7 @@ test "a program loses its cores within half a second whenever it hangs, and has 
     expect cores[start + working + 49..start + period].all(it => it[0] == 1)
   }
 }
+
+test "a batch that began with a phase's last job isn't carried on with the next phase's workers" {
+  expect time_alone(List.filled(45, phase(33, [4ms])), :with_zeros) <= 1s
+}
