@@ -689,7 +689,7 @@ fn Allocator.resume(edit self, slot: Size) {
 // The cores that a program has, and those that it could have at once without ending a trial.
 fn Allocator.cores_within_reach(self, slot: Size) -> Int {
   Account { pid, cores, trial, .. } = @ledger.accounts[slot]
-  if trial is not none { return cores + @ledger.free }
+  if trial is some(count) { return min(cores + @ledger.free, count) }
   cores + @ledger.free + @ledger.accounts.sum(other => {
     if other.pid == pid or other.trial is not none { 0 } else { other.cores - other.workers }
   })

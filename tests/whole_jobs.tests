@@ -247,3 +247,9 @@ test "a program loses its cores within half a second whenever it hangs, and has 
 test "a batch that began with a phase's last job isn't carried on with the next phase's workers" {
   expect time_alone(List.filled(45, phase(33, [4ms])), :with_zeros) <= 1s
 }
+
+test "a trial that began with a phase's last job doesn't hold the next phase to two cores" {
+  phases = List.filled(78, phase(19, tenths))
+  expect time_alone(phases, :with_zeros)
+    <= time_alone(phases, :with_zeros, Settings { trial_interval: none }) * 115 / 100
+}
