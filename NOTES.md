@@ -70,7 +70,7 @@
 - A program is taken to count whole jobs once a job ends and it reports work after a window with none,
   or no more than a unit a job. It's no longer taken to if it reports work twice running with no job
   ended, or if a batch shows jobs of a window or less, and more than a unit each.
-- Such a program is measured over a batch of at least 12 jobs, two for each worker, and eight windows.
+- Such a program is measured over a batch of at least 16 jobs, two for each worker, and eight windows.
   A batch goes on through a barrier, a sleep or a loan to a trial, and counts the workers that ran.
 - Its trials are four batches' time further apart, and may last three batches longer. Its lenders are
   priced for that.

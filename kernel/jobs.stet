@@ -7,7 +7,7 @@ import ./meter { Measurement }
 
 // Jobs differ in length, and those that are under way at either end of a batch blur it. So does the
 // time between a job's end and its report.
-const least_jobs = 12
+const least_jobs = 16
 const jobs_per_worker = 2
 const least_windows = 8
 

@@ -20,8 +20,8 @@ fn Counted.wait(edit self, windows: Size) {
   }
 }
 
-test "a batch has twelve jobs, two for each worker and eight windows" {
-  (workers, windows, jobs, reports) = each((1, 10, 1, 12), (16, 10, 4, 8), (1, 1, 5, 8))
+test "a batch has 16 jobs, two for each worker and eight windows" {
+  (workers, windows, jobs, reports) = each((1, 10, 1, 16), (16, 10, 4, 8), (1, 1, 5, 8))
   var program = on(workers)
   expect program.report(windows, jobs, jobs) is none
   for _ in 1..reports { expect program.report(windows, jobs, jobs) is none }

@@ -173,15 +173,23 @@ fn Steady.best_time(self, count: Size) -> Duration {
 // It takes about 30 jobs' length to be measured on 1, 2, 4 and 8 cores, or 40 windows.
 fn Steady.time_to_grow(self) -> Duration { @length.time * 30 + 400ms }
 
-test "whatever its jobs, a program does about as well as on its best count, zeros or not" (
-  steady: Steady,
-) {
-  set_time_limit(120s)
+fn expect_near_best(steady: Steady) {
   phases: List<Phase> = [steady.phase(900)]
   time = time_alone(phases, :with_zeros)
   expect time <= steady.best_time(900) * 115 / 100 + steady.time_to_grow()
   expect time <= time_alone(phases, :with_zeros, Settings { trial_interval: none }) * 115 / 100
   expect time == time_alone(phases, :without_zeros)
+}
+
+test "whatever its jobs, a program does about as well as on its best count, zeros or not" (
+  steady: Steady,
+) {
+  set_time_limit(120s)
+  expect_near_best(steady)
+}
+
+test "a run of short jobs in one trial's batch doesn't make a false peak" {
+  expect_near_best(Steady { length: :medium, mix: :varied, scales: :poorly, seed: each(41, 185) })
 }
 
 type PhaseJobs = Int where 16 <= it <= 80
