@@ -1,7 +1,7 @@
 // Programs that stop gaining from more cores, and may gain again further on.
 import corescale { Settings }
 import simulation { Machine, Outcome }
-import workload { Listed, Phase, Program }
+import workload { Law, Listed, Phase, Program, varied_jobs }
 
 // An interrupted job starts over.
 fn program(take jobs: List<Duration>, take speedups: Listed) -> Program {
@@ -15,4 +15,85 @@ fn run(programs: [Program], settings: Settings = Settings {}) -> List<Outcome> {
 test "a program that gains nothing from its second core, but does from more, gets them" {
   speedups: Listed = each([0.9, 2.5, 3.4, 4.3, 5.2, 6.0, 7.0], [1.0, 1.0, 4.0, 4.0, 4.0, 4.0, 8.0])
   expect run([program(List.filled(2000, 20ms), speedups)])[0].finished <= 12s
+}
+
+table Length | time: Duration {
+  short      | 30ms
+  medium     | 300ms
+  long       | 3s
+}
+
+// What each core on the plateau adds to the speedup.
+table Slope | gain: F64 {
+  rising    | 0.02
+  level     | 0.0
+  sagging   | -0.03
+  falling   | -0.1
+}
+
+// Twice this still leaves a core for a neighbor.
+type Stop = Int where 1 <= it <= 7
+
+// It scales perfectly up to `stop` cores, and then not at all until twice that, or four.
+data Plateau { stop: Stop, slope: Slope, length: Length }
+
+fn Plateau.end(self) -> Int { max(@stop * 2, 4) }
+
+// It has this speedup at the plateau's end and beyond, and work for `time` on that many cores.
+fn Plateau.program(self, beyond: F64, time: Duration) -> Program {
+  speedups = List.filled_by(@end() - 1, i => {
+    cores = i + 2
+    F64(min(cores, @stop)) + F64(max(cores - @stop, 0)) * @slope.gain
+  })
+
+  jobs = varied_jobs(time.ms() * @end() / @length.time.ms(), @length.time)
+  program(jobs, speedups[..@end() - 2] + [beyond])
+}
+
+// A test suite that gains a little from every core, and runs for longer than this.
+fn suite(length: Length, time: Duration) -> Program {
+  jobs = varied_jobs(time.ms() * 3 / length.time.ms(), length.time, 1)
+  Program { name: "tests", phases: [Phase { jobs, scaling: :law(Law { serial: 0.3 }) }], redo: 1h }
+}
+
+test "a gain at twice the count where a program stopped gaining is found, or at four cores" (
+  plateau: Plateau,
+  has_neighbor: Bool,
+) {
+  set_time_limit(120s)
+  found = 10s + plateau.length.time * 400
+  var programs: List<Program> = [plateau.program(F64(plateau.end()), found * 5 / 4)]
+  if has_neighbor { programs.push(suite(plateau.length, found * 2)) }
+
+  // Unnoticed, it would take about two and a half times `found`, or more.
+  expect run(programs)[0].finished <= found * 2
+}
+
+table Cliff | speedup: F64 {
+  mild      | 0.8
+  steep     | 0.2
+}
+
+// The program runs for anything from 15 jobs' length to 1,000.
+table Duty | jobs: Int {
+  brief    | 15
+  middling | 120
+  lasting  | 1000
+}
+
+test "looking past a plateau costs little, even if all that's there is a cliff" (
+  plateau: Plateau,
+  cliff: Cliff,
+  duty: Duty,
+  neighbor: Length?,
+) {
+  set_time_limit(120s)
+  time = max(plateau.length.time * duty.jobs, 3s)
+  var programs: List<Program> = [plateau.program(cliff.speedup, time)]
+  if neighbor is some(length) {
+    programs.push(suite(length, max(min(time, 100s), length.time * 30)))
+  }
+
+  untried = run(programs, Settings { trial_interval: none })
+  for pid, outcome in run(programs) { expect outcome.finished <= untried[pid].finished * 115 / 100 }
 }
