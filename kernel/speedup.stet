@@ -191,6 +191,17 @@ pub fn Table.curve(self) -> Curve {
   curve
 }
 
+// The share of its speed that a program with `cores` would lose by having one more. The curve
+// passes over a dip, and so would spread a sudden fall over all the cores up to the table's last.
+pub fn Table.harm(self, cores: Size) -> F64 {
+  require cores >= 1
+
+  curve = @curve()
+  next = @points[..@size].find_where(point => point.cores > cores)
+  gain = if next is some(at) { @in_units(@slope(at - 1, at)) } else { 0 }
+  F64(max(-min(gain, curve.gain(cores)), 0)) / curve.best_speedup(cores)
+}
+
 fn Table.slope(self, from: Int, to: Int) -> F64 {
   (@points[to].rate - @points[from].rate) / F64(@points[to].cores - @points[from].cores)
 }
@@ -216,9 +227,6 @@ pub fn Curve.peak(self) -> Int {
 pub fn Curve.slowdown(self, cores: Size, fewer: Size) -> F64 {
   1.0 - @best_speedup(fewer) / @best_speedup(cores)
 }
-
-// The share of its speed that a program with `cores` would lose by having one more.
-pub fn Curve.harm(self, cores: Size) -> F64 { F64(max(-@gain(cores), 0)) / @best_speedup(cores) }
 
 // The highest speedup on up to this many cores.
 fn Curve.best_speedup(self, cores: Size) -> F64 {

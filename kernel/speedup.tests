@@ -107,11 +107,16 @@ test "a change, or a speedup far above the cores, puts the baseline in doubt unt
 }
 
 test "a curve says where it peaks, and what fewer cores or one more would cost" {
-  curve = table_of([(1, 100.0), (2, 200.0), (4, 400.0), (8, 200.0)]).curve()
+  table = table_of([(1, 100.0), (2, 200.0), (4, 400.0), (8, 200.0)])
+  curve = table.curve()
   expect curve.peak() == 4 and Curve.new().peak() == 1
   expect curve.slowdown(4, 3) == 0.25 and curve.slowdown(8, 4) == 0.0
   expect curve.slowdown(8, 1) == 0.75
-  expect curve.harm(3) == 0.0 and curve.harm(4) == 0.125
+  expect table.harm(3) == 0.0 and table.harm(4) == 0.125
+}
+
+test "the harm of a cliff isn't spread over the cores beyond it" {
+  expect table_of([(1, 100.0), (4, 400.0), (5, 100.0), (16, 100.0)]).harm(4) == 0.75
 }
 
 test "a deep dip clears the table only if the program stays in it" {

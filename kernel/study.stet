@@ -240,5 +240,5 @@ pub fn Study.give_back(edit self, cores: Size, now: Duration) {
   // With one core left, it may have lost a job that began in the trial.
   time = now - @added_at
   job = if cores == 1 { min(time, @budget.wait(now)) } else { 0s }
-  @tried_at += max(time_to_repay(@table.curve().harm(cores), time), time_to_repay(1.0, job))
+  @tried_at += max(time_to_repay(@table.harm(cores), time), time_to_repay(1.0, job))
 }

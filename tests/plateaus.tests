@@ -97,3 +97,9 @@ test "looking past a plateau costs little, even if all that's there is a cliff" 
   untried = run(programs, Settings { trial_interval: none })
   for pid, outcome in run(programs) { expect outcome.finished <= untried[pid].finished * 115 / 100 }
 }
+
+test "a program with long jobs isn't tried over the same cliff again and again" {
+  programs = [Plateau { stop: 4, slope: :falling, length: :long }.program(0.2, 45s)]
+  untried = run(programs, Settings { trial_interval: none })
+  expect run(programs)[0].finished <= untried[0].finished * 115 / 100
+}
