@@ -7,9 +7,6 @@
   other sooner. With three to five programs, that's so in about one run in ten. README.md has an
   example. Winning a trial's cores back also interrupts jobs, about 2.5 times as many in such crowds
   as with trials off.
-- **Should trials look past a plateau?** They step a quarter beyond the peak, so a program that gains
-  from its third core but not its second never gets three. Longer steps would cost every program that
-  really has stopped gaining.
 - **Should a baseline that isn't in doubt be worth waiting for?** Its trial ends after the usual time,
   which is too short for long jobs, so a start that was 30% slow can go uncorrected. Waiting would
   cost every program with long jobs more of its budget.
@@ -51,6 +48,9 @@
 - A trial makes no request. It takes free cores, idle ones, and workers at their safe points.
 - A trial of more cores steps from the count at which the program stops gaining, if it's past that.
   If it runs out of time while waiting for a safe point, it's repeated after any other that's due.
+- A program has stopped gaining if its next core would add no more than 50 thousandths. Every other
+  trial of more then goes to twice that count, or four, as far as its limit and the machine allow. It
+  has to have run, since the last such trial, for 20 times as long as the added workers may stay.
 - A sleep ends a trial, and it's repeated when the program wakes, until it has had a trial's length of
   running time. A trial may try any count up to the program's highest limit since its last.
 - A trial ends if any program wakes or has more jobs again, and can't get back the cores that it had,

@@ -569,7 +569,7 @@ fn Allocator.start_trial(edit self, slot: Size) {
   is_repeat = study.unfinished is not none
   study.tried_at = @now
   most = min(study.reach(limit), @ledger.total)
-  count = study.next_trial(workers, most) else return
+  count = study.next_trial(workers, most, @now) else return
   if count < cores and not study.can_try(count, return_time, @now) { return }
   if count < cores and workers < cores {
     if count == 1 and study.table.has_stale_baseline { study.unfinished = count }

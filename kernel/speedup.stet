@@ -218,6 +218,9 @@ pub fn Curve.gain(self, cores: Int) -> Gain {
   lowest
 }
 
+// Whether a program with this many cores has stopped gaining. So little could be just noise.
+pub fn Curve.is_flat_after(self, cores: Int) -> Bool { @gain(cores) <= unit / 20 }
+
 // The most cores that the program is expected to gain from.
 pub fn Curve.peak(self) -> Int {
   @stretches.last_where(stretch => stretch.gain > 0)?.last else 1

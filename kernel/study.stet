@@ -7,10 +7,11 @@ import ./meter { Measurement, Meter }
 import ./speedup { Table }
 
 // Trials test what the program's ordinary running never shows: its rate on more cores, on fewer,
-// and on just one, which all of its speedups depend on.
-type Probe = more | fewer | baseline
+// and on just one, which all of its speedups depend on. Every other trial of more looks further, if
+// the program has stopped gaining.
+type Probe = more | fewer | further | baseline
 
-const probes: [Probe; 4] = [:more, :fewer, :more, :baseline]
+const probes: [Probe; 4] = [:more, :fewer, :further, :baseline]
 
 // One long job among many short ones leaves no gap in the safe points. But its worker is the last
 // to stop, and until it ends, a program that's down to that worker can't grow again. So a trial of
@@ -25,6 +26,8 @@ pub type Study {
   // When the program's last trial ended, or else when it arrived. Paying for one puts this later.
   pub tried_at: Duration,
   next_probe: Size = 0,
+  // How long it had run when a trial last looked past a plateau.
+  looked_past_at: Duration = 0s,
   // The count of a trial that ran out of time, or couldn't start, for want of a safe point. Or else
   // a sleep ended it.
   pub unfinished: Size? = none,
@@ -86,7 +89,7 @@ pub fn Study.follow_plan(edit self, cores: Size, share: Size) {
 }
 
 // Chooses a count other than `workers`, from 1 to `most`, or returns none if there's no other.
-pub fn Study.next_trial(edit self, workers: Size, most: Size) -> Size? {
+pub fn Study.next_trial(edit self, workers: Size, most: Size, now: Duration) -> Size? {
   require 1 <= @share <= most
   claim if result is some(count) { 1 <= count <= most and count != workers }
 
@@ -97,7 +100,11 @@ pub fn Study.next_trial(edit self, workers: Size, most: Size) -> Size? {
   useful = @table.curve().peak().clamp(1, @share)
   for _ in 0..probes.size {
     count = match probes[@next_probe] {
-      :more => min(useful + step(useful), most)
+      :further if @can_look_past(useful, now) => {
+        @looked_past_at = @budget.age(now)
+        min(max(useful * 2, 4), most)
+      }
+      :more | :further => min(useful + step(useful), most)
       :fewer => max(@share - step(@share), 1)
       :baseline => 1
     }
@@ -123,6 +130,13 @@ pub fn Study.begin_trial(edit self, length: Duration, now: Duration) {
 // Records that the program has gone to sleep during a trial of this count.
 pub fn Study.break_off_trial(edit self, count: Size, now: Duration) {
   if @budget.age(now) < @repeats_until { @unfinished = count }
+}
+
+// There may be a cliff beyond a plateau. So the program has to have earned enough, since it last
+// looked, to do no work at all for as long as the added workers may stay.
+fn Study.can_look_past(self, cores: Size, now: Duration) -> Bool {
+  price = time_to_repay(1.0, @return_time() * 2 + @jobs.batch_time())
+  @table.curve().is_flat_after(cores) and @budget.age(now) - @looked_past_at >= price
 }
 
 // A smaller step would be lost in the noise.

@@ -8,7 +8,7 @@ fn studied(share: Size, rates: [F64] = [1.0, 2.0, 4.0, 8.0]) -> Study {
 
 fn trials(cores: Size, most: Size) -> List<Int?> {
   var study = studied(cores)
-  List.filled_by(5, _ => study.next_trial(cores, most))
+  List.filled_by(5, _ => study.next_trial(cores, most, 0s))
 }
 
 test "trials take turns, and pass over counts that aren't possible" {
@@ -20,13 +20,35 @@ test "trials take turns, and pass over counts that aren't possible" {
 
 test "a trial of more cores steps from the peak, if the program is past it" {
   var study = studied(8, [1.0, 2.0, 4.0, 3.9])
-  expect study.next_trial(8, 16) == 5
+  expect study.next_trial(8, 16, 0s) == 5
+}
+
+test "every other trial of more cores looks past a plateau, to twice its start or to four" {
+  (share, rates, most, further) = each(
+    (1, [1.0, 0.9, 0.8, 0.7], 16, 4),
+    (1, [1.0, 1.02, 1.0, 1.0], 3, 3),
+    (4, [1.0, 2.0, 4.0, 4.0], 16, 8),
+  )
+
+  var study = studied(share, rates)
+  counts = List.filled_by(3, _ => study.next_trial(share, most, 0s))
+  expect counts[0] == share + 1 and counts[1..].has(further)
+}
+
+test "a program with long jobs has to earn each look past its plateau" {
+  var study = studied(4, [1.0, 2.0, 4.0, 4.0])
+  study.budget.run(0.0, 0s)
+  for second in 1..=100 {
+    study.budget.run(0.0, second * 1s)
+    counts = List.filled_by(4, _ => study.next_trial(4, 16, second * 1s))
+    expect counts.has(8) == (second == 40 or second == 80)
+  }
 }
 
 test "an unfinished trial is repeated at once, unless the plan moves the program's cores" {
   var study = studied(8)
   study.unfinished = 9
-  expect study.due_at(1s) == 0s and study.next_trial(8, 16) == 9 and study.due_at(1s) == 1s
+  expect study.due_at(1s) == 0s and study.next_trial(8, 16, 0s) == 9 and study.due_at(1s) == 1s
   study.unfinished = 9
   study.follow_plan(8, 7)
   expect study.due_at(1s) == 1s
