@@ -191,6 +191,19 @@ pub fn Table.curve(self) -> Curve {
   curve
 }
 
+// The share of its speed that a program would lose by going down from `cores` to `fewer`. The curve
+// passes over a dip, but a program that's held in one doesn't.
+pub fn Table.slowdown(self, cores: Size, fewer: Size) -> F64 {
+  curve = @curve()
+  speedup = if @find(fewer) is some(at) and @is_deep_dip(fewer, @points[at].rate) {
+    F64(@in_units(@points[at].rate))
+  } else {
+    curve.best_speedup(fewer)
+  }
+
+  1.0 - speedup / curve.best_speedup(cores)
+}
+
 // The share of its speed that a program with `cores` would lose by having one more. The curve
 // passes over a dip, and so would spread a sudden fall over all the cores up to the table's last.
 pub fn Table.harm(self, cores: Size) -> F64 {
@@ -224,11 +237,6 @@ pub fn Curve.is_flat_after(self, cores: Int) -> Bool { @gain(cores) <= unit / 20
 // The most cores that the program is expected to gain from.
 pub fn Curve.peak(self) -> Int {
   @stretches.last_where(stretch => stretch.gain > 0)?.last else 1
-}
-
-// The share of its speed that a program would lose by going down from `cores` to `fewer`.
-pub fn Curve.slowdown(self, cores: Size, fewer: Size) -> F64 {
-  1.0 - @best_speedup(fewer) / @best_speedup(cores)
 }
 
 // The highest speedup on up to this many cores.

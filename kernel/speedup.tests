@@ -110,9 +110,13 @@ test "a curve says where it peaks, and what fewer cores or one more would cost" 
   table = table_of([(1, 100.0), (2, 200.0), (4, 400.0), (8, 200.0)])
   curve = table.curve()
   expect curve.peak() == 4 and Curve.new().peak() == 1
-  expect curve.slowdown(4, 3) == 0.25 and curve.slowdown(8, 4) == 0.0
-  expect curve.slowdown(8, 1) == 0.75
+  expect table.slowdown(4, 3) == 0.25 and table.slowdown(8, 4) == 0.0
+  expect table.slowdown(8, 1) == 0.75
   expect table.harm(3) == 0.0 and table.harm(4) == 0.125
+}
+
+test "going down into a deep dip costs what was measured there" {
+  expect table_of([(1, 100.0), (4, 400.0), (7, 400.0), (8, 800.0)]).slowdown(8, 7) == 0.5
 }
 
 test "the harm of a cliff isn't spread over the cores beyond it" {

@@ -103,3 +103,8 @@ test "a program with long jobs isn't tried over the same cliff again and again" 
   untried = run(programs, Settings { trial_interval: none })
   expect run(programs)[0].finished <= untried[0].finished * 115 / 100
 }
+
+test "a program that's just past its plateau doesn't keep lending the core that got it there" {
+  past = Plateau { stop: 7, slope: :falling, length: :long }.program(14.0, 600s)
+  expect run([past, suite(:long, 1000s)])[0].finished <= 600s * 115 / 100
+}
