@@ -108,3 +108,18 @@ test "a program that's just past its plateau doesn't keep lending the core that 
   past = Plateau { stop: 7, slope: :falling, length: :long }.program(14.0, 600s)
   expect run([past, suite(:long, 1000s)])[0].finished <= 600s * 115 / 100
 }
+
+// It starts with nothing beyond its plateau, so that it can't get there by doubling.
+test "a gain beyond a plateau is found, though the lender's jobs are far longer than a trial" (
+  plateau: Plateau,
+  lender: Length,
+) {
+  set_time_limit(120s)
+  job = max(plateau.length.time, lender.time)
+  if job > plateau.length.time * 10 { return }
+  found = 10s + job * 200
+  early = plateau.program(F64(plateau.stop) - 0.5, job * 10)
+  late = plateau.program(F64(plateau.end()), found * 5 / 4)
+  programs = [Program { ..late, phases: early.phases + late.phases }, suite(lender, found * 4)]
+  expect run(programs)[0].finished <= found * 2
+}
