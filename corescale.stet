@@ -53,6 +53,8 @@ pub data Settings {
 // Each measurement takes two reports, if they come a little less than a window apart.
 const windows_per_trial = 5
 
+fn Settings.usual_trial(self) -> Duration { @window * windows_per_trial + @trial_timeout }
+
 // A call that fails changes nothing.
 pub type Problem = unknown_program(Pid) | already_admitted(Pid) | clock_went_back
 
@@ -80,7 +82,8 @@ pub data Status {
 pub data Request { workers: Size, deadline: Duration }
 
 // If the program is waiting to start more workers, `waits_with` is how many it has until then.
-type OpenTrial { pid: Pid, ends: Duration, waits_with: Size? }
+// `patience` is how much of its time is for gathering the cores for a look past a plateau.
+type OpenTrial { pid: Pid, ends: Duration, patience: Duration, waits_with: Size? = none }
 
 // Every time is a Duration since the machine started.
 pub type Allocator {
@@ -179,6 +182,7 @@ pub fn Allocator.admit(edit self, pid: Pid, limit: Limit, now: Duration) fails P
 
   if @slots.has(pid) { fail :already_admitted(pid) }
   @set_clock(now)
+  @end_long_trial()
   slot = @studies.size
   @slots[pid] = slot
   @studies.push(Study.new(now))
@@ -381,7 +385,7 @@ pub fn Allocator.tick(edit self, now: Duration) fails Problem {
     if old @trial is some(was) and now < was.ends {
       trial == was
     } else {
-      trial.ends <= now + @longest_trial(trial.pid, now) and @is_trial_covered()
+      @is_on_time(trial) and @is_trial_covered()
     }
   }
 
@@ -565,37 +569,65 @@ fn Allocator.start_trial(edit self, slot: Size) {
 
   Account { pid, cores, workers, limit, .. } = @ledger.accounts[slot]
   return_time = @studies.max_by(study => study.return_time())?.return_time() else 0s
+  is_repeat = @studies[slot].unfinished is not none
+  @studies[slot].tried_at = @now
+  most = min(@studies[slot].reach(limit), @ledger.total)
+  var count = @studies[slot].next_trial(workers, most, @now) else return
+  if @studies[slot].is_leap(count) { count = min(count, @most_cores_for_one()) }
+  patience = @patience_for(slot, count)
   edit study = @studies[slot]
-  is_repeat = study.unfinished is not none
-  study.tried_at = @now
-  most = min(study.reach(limit), @ledger.total)
-  count = study.next_trial(workers, most, @now) else return
+  if patience is none { count = study.step_up(most) }
+  if count == workers { return }
   if count < cores and not study.can_try(count, return_time, @now) { return }
   if count < cores and workers < cores {
     if count == 1 and study.table.has_stale_baseline { study.unfinished = count }
     return
   }
 
-  var length = @settings.window * windows_per_trial + @settings.trial_timeout
+  var length = @settings.usual_trial()
 
   // Repeats that kept a steady beat could miss a program's safe points for good.
   if is_repeat { length -= @rng.below(length.micros() / 2 + 1) * 1us }
-  length += study.overtime(count, @now)
+  length += study.overtime(count, @now) + (patience else 0s)
   if not is_repeat { study.begin_trial(length, @now) }
-  ends = @now + length
+  trial = OpenTrial { pid, ends: @now + length, patience: patience else 0s }
   @ledger.set_trial(slot, count)
-  @trial = OpenTrial { pid, ends, waits_with: none }
-  has_lender = @find_cores(slot, count)
+  @trial = trial
+  has_lender = @find_cores(slot, count, trial.patience)
   is_waiting = count > workers and (has_lender or @ledger.accounts[slot].has_idle_core())
-  if is_waiting { @trial = OpenTrial { pid, ends, waits_with: workers } }
+  if is_waiting { @trial = OpenTrial { ..trial, waits_with: workers } }
+}
+
+// Every other program that has a core keeps one.
+fn Allocator.most_cores_for_one(self) -> Size {
+  @ledger.total + 1 - @ledger.accounts.count(account => account.cores > 0)
+}
+
+// A look past a plateau is no use without all of its cores, and each that's borrowed takes a safe
+// point. Returns how much longer the trial has to wait for those, or none if it can't have them
+// all.
+fn Allocator.patience_for(self, tried: Size, count: Size) -> Duration? {
+  wanted = count - @ledger.accounts[tried].cores - @ledger.free
+  if wanted <= 0 or not @studies[tried].is_leap(count) { return 0s }
+  var wait = 0s
+  for slot, study in @studies {
+    if slot == tried or study.share > 1 { wait = max(wait, study.budget.wait(@now)) }
+  }
+
+  time = @studies[tried].loan_time(count) + wait * 2
+  can_borrow = @plan.can_borrow(@ledger.accounts, tried, wanted, (slot, keeps) => {
+    @studies[slot].can_lend(keeps, time, @now)
+  })
+
+  if can_borrow { wait * 2 } else { none }
 }
 
 // Moves the free and idle cores that a trial needs. For the rest, it notes which programs are to
 // stop workers at their safe points. Returns whether any program has to give up a core.
-fn Allocator.find_cores(edit self, tried: Size, count: Size) -> Bool {
+fn Allocator.find_cores(edit self, tried: Size, count: Size, patience: Duration) -> Bool {
   proved require tried < @studies.size and @follows_plan()
   proved require count >= 1 and @ledger.accounts[tried].trial == count
-  proved require @trial?.pid == @ledger.accounts[tried].pid
+  proved require @trial?.pid == @ledger.accounts[tried].pid and @trial?.patience == patience
   proved require count >= @studies[tried].share
     or @studies[tried].can_do_with(count, @studies[tried].budget.wait(@now), @now)
   claim @is_trial_covered()
@@ -606,7 +638,7 @@ fn Allocator.find_cores(edit self, tried: Size, count: Size) -> Bool {
   grant_spares(edit @ledger, @now)
   wanted = count - @ledger.accounts[tried].cores
   @plan.borrow(@ledger.accounts, tried, wanted, (slot, keeps) => {
-    @studies[slot].can_lend(keeps, @studies[tried].loan_time(count), @now)
+    @studies[slot].can_lend(keeps, @studies[tried].loan_time(count) + patience, @now)
   })
 
   for slot, edit study in @studies {
@@ -626,7 +658,11 @@ fn Allocator.find_cores(edit self, tried: Size, count: Size) -> Bool {
     if @studies[slot].keeps is some(keeps) {
       was.can_do_with(
         keeps,
-        if slot == tried { was.budget.wait(@now) } else { old @studies[tried].loan_time(count) },
+        if slot == tried {
+          was.budget.wait(@now)
+        } else {
+          old @studies[tried].loan_time(count) + patience
+        },
         @now,
       )
     }
@@ -660,6 +696,16 @@ fn Allocator.time_out(edit self, trial: OpenTrial) {
   Account { workers, trial: count, .. } = @ledger.accounts[slot]
   @end_trial(slot)
   if trial.waits_with == workers { @studies[slot].unfinished = count }
+}
+
+// A trial holds its cores against the margin, and a newcomer shouldn't wait more than the usual
+// time for them. A trial of one core holds none to spare.
+fn Allocator.end_long_trial(edit self) {
+  trial = @trial else return
+  slot = @slots[trial.pid]
+  if trial.ends > @now + @settings.usual_trial() and @ledger.accounts[slot].trial != 1 {
+    @end_trial(slot)
+  }
 }
 
 // Ends a program's trial, if it's on one.

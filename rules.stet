@@ -47,25 +47,34 @@ spec fn Allocator.ticks_in_time(self) -> Bool {
   every account in @ledger.accounts { account.owed == 0 or @next_tick <= account.deadline }
 }
 
-// Only a trial of one core, or of a program that counts whole jobs, can go on for more than five
-// windows and a timeout.
-spec fn Allocator.longest_trial(self, pid: Pid, now: Duration) -> Duration {
+// A trial that starts now has five windows and a timeout. It only has more if it's of one core, if
+// its program counts whole jobs, or if it's of more than a step beyond its program's share.
+spec fn Allocator.is_on_time(self, trial: OpenTrial) -> Bool {
+  slot = @slots.get(trial.pid) else return false
+  count = @ledger.accounts[slot].trial else return false
+  study = @studies[slot]
   usual = @settings.window * 5 + @settings.trial_timeout
-  slot = @slots.get(pid) else return usual
-  count = @ledger.accounts[slot].trial else return usual
-  wait = if count == 1 { @studies[slot].budget.wait(now) * 2 } else { 0s }
-  usual + (wait + @studies[slot].jobs.time_to_measure(count) * 3)
+  wait = if count == 1 { study.budget.wait(@now) * 2 } else { 0s }
+  trial.ends <= @now + (usual + (wait + study.jobs.time_to_measure(count) * 3 + trial.patience))
+    and (trial.patience == 0s
+      or (count > study.share + max(study.share / 4, 1)
+        and any other in @studies { trial.patience == other.budget.wait(@now) * 2 }))
 }
 
 // Each program that's to give cores to the open trial can afford to. The one on trial is priced for
 // its own longest wait for a safe point, and a lender for the time that the borrower may take to
-// be measured in batches and to give the cores back.
+// gather the cores, to be measured in batches and to give them back.
 spec fn Allocator.is_trial_covered(self) -> Bool {
   trial = @trial else return true
   tried = @slots.get(trial.pid) else return false
   count = @ledger.accounts[tried].trial else return false
   tried < @studies.size and every slot, study in @studies {
-    least = if slot == tried { study.budget.wait(@now) } else { @studies[tried].loan_time(count) }
+    least = if slot == tried {
+      study.budget.wait(@now)
+    } else {
+      @studies[tried].loan_time(count) + trial.patience
+    }
+
     if study.keeps is some(keeps) { study.can_do_with(keeps, least, @now) }
   }
 }

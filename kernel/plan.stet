@@ -80,6 +80,19 @@ fn bid_off_trial(account: Account, cores: Size) -> Score? {
   if account.trial is none { account.bid(cores) } else { none }
 }
 
+// Whether `borrow` would find all of these cores.
+pub fn Plan.can_borrow(
+  self,
+  accounts: [Account],
+  borrower: Size,
+  count: Int,
+  can_do_with: fn(Size, Size) -> Bool,
+) -> Bool {
+  var plan = copy self
+  plan.borrow(accounts, borrower, count, can_do_with)
+  @shares.sum() - plan.shares.sum() == count
+}
+
 // Takes up to `count` cores out of the shares of those who lose least, for a trial. It stops at a
 // lender that can't do with the cores that it would be left. Passing on to the next would have that
 // one win a core back from the first, by a request.

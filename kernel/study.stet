@@ -95,16 +95,13 @@ pub fn Study.next_trial(edit self, workers: Size, most: Size, now: Duration) -> 
 
   if @unfinished.take() is some(count) and 1 <= count <= most and count != workers { return count }
 
-  // Cores stay where a trial leaves them, so steps from beyond the peak would go ever further past
-  // it.
-  useful = @table.curve().peak().clamp(1, @share)
   for _ in 0..probes.size {
     count = match probes[@next_probe] {
-      :further if @can_look_past(useful, now) => {
+      :further if @can_look_past(now) => {
         @looked_past_at = @budget.age(now)
-        min(max(useful * 2, 4), most)
+        min(max(@useful_cores() * 2, 4), most)
       }
-      :more | :further => min(useful + step(useful), most)
+      :more | :further => @step_up(most)
       :fewer => max(@share - step(@share), 1)
       :baseline => 1
     }
@@ -132,11 +129,22 @@ pub fn Study.break_off_trial(edit self, count: Size, now: Duration) {
   if @budget.age(now) < @repeats_until { @unfinished = count }
 }
 
+// Cores stay where a trial leaves them, so steps from beyond the peak would go ever further past
+// it.
+fn Study.useful_cores(self) -> Size { @table.curve().peak().clamp(1, @share) }
+
+pub fn Study.step_up(self, most: Size) -> Size {
+  min(@useful_cores() + step(@useful_cores()), most)
+}
+
+// Only a look past a plateau goes more than a step beyond the program's share.
+pub fn Study.is_leap(self, count: Size) -> Bool { count > @share + step(@share) }
+
 // There may be a cliff beyond a plateau. So the program has to have earned enough, since it last
 // looked, to do no work at all for as long as the added workers may stay.
-fn Study.can_look_past(self, cores: Size, now: Duration) -> Bool {
+fn Study.can_look_past(self, now: Duration) -> Bool {
   price = time_to_repay(1.0, @return_time() * 2 + @jobs.batch_time())
-  @table.curve().is_flat_after(cores) and @budget.age(now) - @looked_past_at >= price
+  @table.curve().is_flat_after(@useful_cores()) and @budget.age(now) - @looked_past_at >= price
 }
 
 // A smaller step would be lost in the noise.

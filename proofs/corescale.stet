@@ -62,7 +62,5 @@ spec fn only_starts_trial(before: Allocator, after: Allocator) -> Bool {
     and (not before.ledger.uses_spares() or after.ledger.uses_spares())
     and after.takes_only_loans(before.ledger)
     and after.is_trial_covered()
-    and if after.trial is some(trial) {
-      trial.ends <= after.now + after.longest_trial(trial.pid, after.now)
-    }
+    and if after.trial is some(trial) { after.is_on_time(trial) }
 }

@@ -1,5 +1,5 @@
 // Programs that stop gaining from more cores, and may gain again further on.
-import corescale { Settings }
+import corescale { Settings, Trial }
 import simulation { Machine, Outcome }
 import workload { Law, Listed, Phase, Program, varied_jobs }
 
@@ -122,4 +122,13 @@ test "a gain beyond a plateau is found, though the lender's jobs are far longer 
   late = plateau.program(F64(plateau.end()), found * 5 / 4)
   programs = [Program { ..late, phases: early.phases + late.phases }, suite(lender, found * 4)]
   expect run(programs)[0].finished <= found * 2
+}
+
+test "a newcomer ends a look past a plateau that's still gathering its cores" {
+  flat = Plateau { stop: 4, slope: :level, length: :long }.program(4.0, 200s)
+  newcomer = Program { name: "new", phases: [Phase { jobs: [1s] }], arrives: 142500ms }
+  moves = simulation.run(Machine { cores: 16 }, [flat, suite(:long, 500s), newcomer]).moves
+  loans = moves.filter(move => move.reason == :trial(Trial { pid: 0, cores: 8 }))
+  expect loans.any(move => 142s < move.at < newcomer.arrives)
+  expect not loans.any(move => newcomer.arrives <= move.at < newcomer.arrives + 1s)
 }
