@@ -56,8 +56,8 @@
 - A newcomer ends a trial that has more than the usual time left, unless it's of one core.
 - A sleep ends a trial, and it's repeated when the program wakes, until it has had a trial's length of
   running time. A trial may try any count up to the program's highest limit since its last.
-- A trial ends if any program wakes or has more jobs again, and can't get back the cores that it had,
-  apart from those that it agreed to lend.
+- A trial ends if a program wakes or has more jobs again, and the trial would keep it from the cores
+  that it had, apart from those that it agreed to lend.
 - A program gives cores to a trial, its own or another's, only if 5% of its running time covers what
   trials have cost it and what this one is expected to. Otherwise its own trial is skipped, and
   another's goes without. Only those who lose least lend.

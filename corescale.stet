@@ -725,20 +725,24 @@ fn Allocator.end_trial(edit self, slot: Size) {
 // that it released, and the margin can't move a core to a program on trial, or from one. So if it
 // would be left short, the open trial ends.
 fn Allocator.resume(edit self, slot: Size) {
-  cores = @cores_within_reach(slot)
-  is_short = @studies[slot].resume(cores, @ledger.accounts[slot].limit)
-  if is_short and @trial is some(trial) { @end_trial(@slots[trial.pid]) }
+  needed = @studies[slot].resume(@ledger.accounts[slot].limit)
+  if @trial is some(trial) {
+    if @cores_within_reach(slot, trial) < needed {
+      @end_trial(@slots[trial.pid])
+    } else {
+      @take_idle_loans()
+    }
+  }
+
   @rebalance()
-  if @trial is not none { @take_idle_loans() }
 }
 
-// The cores that a program has, and those that it could have at once without ending a trial.
-fn Allocator.cores_within_reach(self, slot: Size) -> Int {
-  Account { pid, cores, trial, .. } = @ledger.accounts[slot]
-  if trial is some(count) { return min(cores + @ledger.free, count) }
-  cores + @ledger.free + @ledger.accounts.sum(other => {
-    if other.pid == pid or other.trial is not none { 0 } else { other.cores - other.workers }
-  })
+// The most cores that a program could have while this trial is open. If it's the one on trial,
+// those can only be free ones.
+fn Allocator.cores_within_reach(self, slot: Size, trial: OpenTrial) -> Int {
+  tried = @ledger.accounts[@slots[trial.pid]]
+  if @ledger.accounts[slot].trial is some(count) { return min(tried.cores + @ledger.free, count) }
+  @most_cores_for_one() - (tried.cores - 1)
 }
 
 fn Allocator.rebalance(edit self) {

@@ -168,12 +168,12 @@ pub fn Study.limit_to(edit self, most: Size) {
   @added = min(@added, most - @share)
 }
 
-// Records that the program has woken, or has more jobs again. Returns whether these cores are fewer
-// than it had before, apart from any that it's to give to the open trial.
-pub fn Study.resume(edit self, cores: Int, limit: Size) -> Bool {
+// Records that the program has woken, or has more jobs again. Returns how many cores it had before,
+// less any that it's to give to the open trial.
+pub fn Study.resume(edit self, limit: Size) -> Int {
   @share = max(@share, min(@planned, limit))
   loan = @planned - (@keeps else @planned)
-  cores + loan < min(replace(edit @share_before_cut, 0), limit)
+  min(replace(edit @share_before_cut, 0), limit) - loan
 }
 
 // How long the program can be expected to take to stop a worker that a trial added. Asking for it

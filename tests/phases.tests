@@ -145,3 +145,20 @@ test "a change in either direction is noticed, though serial jobs between phases
 
   expect time_alone(early + late) <= best_time_awake(early) + best_time_awake(late) + 3s
 }
+
+// The suite takes the solver's cores while it sleeps, so it's short of them whenever it wakes.
+test "a solver that keeps waking doesn't end every trial of a program that has begun to scale" {
+  job = each(20ms, 200ms)
+  late = Program {
+    name: "late",
+    phases: [phase(2000 / job.ms(), [job], choked), phase(100_000 / job.ms(), [job])],
+  }
+
+  solver = Program {
+    name: "solver",
+    phases: List.filled(20_000, phase(16, [1ms], Law { serial: 0.1 }, 2ms)),
+  }
+
+  suite = Program { name: "tests", phases: [phase(200_000, [1ms], Law { serial: 0.3 })] }
+  expect simulation.run(Machine { cores: 16 }, [late, solver, suite]).outcomes[0].finished <= 20s
+}
