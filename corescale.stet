@@ -400,7 +400,9 @@ pub fn Allocator.tick(edit self, now: Duration) fails Problem {
   if @settings.policy is :measured { @notice_stalls() }
   @replan()
   if @trial is none { @start_due_trial() }
+  spec started = self
   @take_overdue_workers()
+  prove if @trial is some(trial) and started.is_on_time(trial) { @is_on_time(trial) }
   @next_tick = now + @settings.window
   @tick_by_deadlines()
 }
@@ -463,6 +465,11 @@ fn Allocator.update_estimate(edit self, slot: Size) {
 }
 
 fn Allocator.notice_stalls(edit self) {
+  claim only_moves_cores(old self, self) and has_same_workers(old @ledger, @ledger)
+  claim every slot, was in old @studies {
+    identical(@studies[slot], was.counting(@studies[slot].jobs))
+  }
+
   for slot in 0..@studies.size {
     has_stalled = @studies[slot].jobs.tick(@ledger.accounts[slot], @now, @settings.window)
     if has_stalled { @update_estimate(slot) }
@@ -593,7 +600,9 @@ fn Allocator.start_trial(edit self, slot: Size) {
   trial = OpenTrial { pid, ends: @now + length, patience: patience else 0s }
   @ledger.set_trial(slot, count)
   @trial = trial
+  prove @is_on_time(trial)
   has_lender = @find_cores(slot, count, trial.patience)
+  prove @is_on_time(trial)
   is_waiting = count > workers and (has_lender or @ledger.accounts[slot].has_idle_core())
   if is_waiting { @trial = OpenTrial { ..trial, waits_with: workers } }
 }
@@ -607,10 +616,14 @@ fn Allocator.most_cores_for_one(self) -> Size {
 // point. Returns how much longer the trial has to wait for those, or none if it can't have them
 // all.
 fn Allocator.patience_for(self, tried: Size, count: Size) -> Duration? {
+  claim if result is some(patience) { @is_fair_patience(tried, count, patience) }
+
   wanted = count - @ledger.accounts[tried].cores - @ledger.free
   if wanted <= 0 or not @studies[tried].is_leap(count) { return 0s }
   var wait = 0s
   for slot, study in @studies {
+    invariant wait == 0s or any other in @studies { wait == other.budget.wait(@now) }
+
     if slot == tried or study.share > 1 { wait = max(wait, study.budget.wait(@now)) }
   }
 
@@ -634,6 +647,9 @@ fn Allocator.find_cores(edit self, tried: Size, count: Size, patience: Duration)
   claim only_moves_cores(old self, self)
   claim has_same_workers(old @ledger, @ledger)
   claim @takes_only_loans(old @ledger)
+  claim every slot, was in old @studies {
+    identical(@studies[slot], was.keeping(@studies[slot].keeps))
+  }
 
   grant_spares(edit @ledger, @now)
   wanted = count - @ledger.accounts[tried].cores
@@ -668,6 +684,15 @@ fn Allocator.find_cores(edit self, tried: Size, count: Size, patience: Duration)
     }
   }
 
+  prove @studies[tried].loan_time(count) == old @studies[tried].loan_time(count)
+  prove @studies[tried].budget.wait(@now) == old @studies[tried].budget.wait(@now)
+  prove every slot, was in old @studies {
+    if @studies[slot].keeps is some(keeps) {
+      identical(@studies[slot].slowdown(keeps), was.slowdown(keeps))
+    }
+  }
+
+  prove @is_trial_covered()
   @take_idle_loans()
   @studies.any(study => study.keeps is not none)
 }
@@ -701,6 +726,8 @@ fn Allocator.time_out(edit self, trial: OpenTrial) {
 // A trial holds its cores against the margin, and a newcomer shouldn't wait more than the usual
 // time for them. A trial of one core holds none to spare.
 fn Allocator.end_long_trial(edit self) {
+  claim may_end_trial(old self, self)
+
   trial = @trial else return
   slot = @slots[trial.pid]
   if trial.ends > @now + @settings.usual_trial() and @ledger.accounts[slot].trial != 1 {
@@ -725,6 +752,10 @@ fn Allocator.end_trial(edit self, slot: Size) {
 // that it released, and the margin can't move a core to a program on trial, or from one. So if it
 // would be left short, the open trial ends.
 fn Allocator.resume(edit self, slot: Size) {
+  claim may_end_trial(old self, self)
+  claim @ticks_in_time() and @next_tick <= old @next_tick
+  claim @ledger.uses_spares()
+
   needed = @studies[slot].resume(@ledger.accounts[slot].limit)
   if @trial is some(trial) {
     if @cores_within_reach(slot, trial) < needed {

@@ -56,9 +56,15 @@ spec fn Allocator.is_on_time(self, trial: OpenTrial) -> Bool {
   usual = @settings.window * 5 + @settings.trial_timeout
   wait = if count == 1 { study.budget.wait(@now) * 2 } else { 0s }
   trial.ends <= @now + (usual + (wait + study.jobs.time_to_measure(count) * 3 + trial.patience))
-    and (trial.patience == 0s
-      or (count > study.share + max(study.share / 4, 1)
-        and any other in @studies { trial.patience == other.budget.wait(@now) * 2 }))
+    and @is_fair_patience(slot, count, trial.patience)
+}
+
+// Such a trial may wait for its cores for twice some program's longest wait for a safe point.
+spec fn Allocator.is_fair_patience(self, slot: Size, count: Size, patience: Duration) -> Bool {
+  share = @studies[slot].share
+  patience == 0s
+    or (count > share + max(share / 4, 1)
+      and any study in @studies { patience == study.budget.wait(@now) * 2 })
 }
 
 // Each program that's to give cores to the open trial can afford to. The one on trial is priced for

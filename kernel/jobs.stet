@@ -36,7 +36,7 @@ pub type JobMeter {
   silence: Duration = 0s,
   checked_at: Duration = 0s,
   // How long its last batch took, or its longest silence since. With no batch, its last silence.
-  span: Duration = 0s,
+  span: Duration where it >= 0s = 0s,
   // How long a job took in its last batch, on average.
   job_time: Duration = 0s,
   pub readonly is_stalled: Bool = false,
@@ -52,10 +52,10 @@ pub fn JobMeter.batch_time(self) -> Duration {
 
 // How long a batch would take on this many workers, if its jobs took as long as the last batch's.
 pub fn JobMeter.time_to_measure(self, workers: Size) -> Duration {
-  require workers >= 1
   claim result >= 0s and (@counts_whole_jobs() or result == 0s)
+  claim never panics
 
-  if @batch is none { return 0s }
+  if @batch is none or workers == 0 { return 0s }
   max(@job_time * batch_size(workers) / workers, @span)
 }
 

@@ -54,6 +54,8 @@ pub fn Study.new(now: Duration) -> Study { Study { meter: Meter.new(now), tried_
 
 pub spec fn Study.keeping(self, keeps: Size?) -> Study { Study { ..self, keeps } }
 
+pub spec fn Study.counting(self, jobs: JobMeter) -> Study { Study { ..self, jobs } }
+
 // Adds a report, and returns a measurement if it completes one.
 pub fn Study.measure(
   edit self,
@@ -92,6 +94,7 @@ pub fn Study.follow_plan(edit self, cores: Size, share: Size) {
 pub fn Study.next_trial(edit self, workers: Size, most: Size, now: Duration) -> Size? {
   require 1 <= @share <= most
   claim if result is some(count) { 1 <= count <= most and count != workers }
+  claim @unfinished is none
 
   if @unfinished.take() is some(count) and 1 <= count <= most and count != workers { return count }
 

@@ -14,6 +14,21 @@ spec fn only_moves_cores(before: Allocator, after: Allocator) -> Bool {
     and has_same_budgets(before.studies, after.studies)
 }
 
+// The same, except that the open trial may have ended. Nobody is to give more to it than before.
+spec fn may_end_trial(before: Allocator, after: Allocator) -> Bool {
+  has_same_workers(before.ledger, after.ledger)
+    and asks_with_grace(before.ledger, after.ledger, before.now)
+    and (after.trial is none or after.trial == before.trial)
+    and has_same_budgets(before.studies, after.studies)
+    and every slot, was in before.ledger.accounts {
+      account = after.ledger.accounts[slot]
+      account.pid == was.pid
+        and account.is_runnable == was.is_runnable
+        and account.limit == was.limit
+        and after.studies[slot].keeps == before.studies[slot].keeps
+    }
+}
+
 // No request was made, and any worker that was lost was overdue, and counts toward its request.
 spec fn only_collects(before: Ledger, after: Ledger, now: Duration) -> Bool {
   after.accounts.size == before.accounts.size and every slot, was in before.accounts {
@@ -29,6 +44,7 @@ spec fn keeps_prices(before: [Study], after: [Study]) -> Bool {
   after.size == before.size and every slot, was in before {
     study = after[slot]
     identical(study.table, was.table)
+      and identical(study.jobs, was.jobs)
       and study.share == was.share
       and (study.keeps is none or study.keeps == was.keeps)
   }
