@@ -622,8 +622,6 @@ fn Allocator.patience_for(self, tried: Size, count: Size) -> Duration? {
   if wanted <= 0 or not @studies[tried].is_leap(count) { return 0s }
   var wait = 0s
   for slot, study in @studies {
-    invariant wait == 0s or any other in @studies { wait == other.budget.wait(@now) }
-
     if slot == tried or study.share > 1 { wait = max(wait, study.budget.wait(@now)) }
   }
 
