@@ -261,3 +261,18 @@ test "a trial that began with a phase's last job doesn't hold the next phase to 
   expect time_alone(phases, :with_zeros)
     <= time_alone(phases, :with_zeros, Settings { trial_interval: none }) * 115 / 100
 }
+
+// A host can't tell this from a hang. The suite would take 45 s on the one core that it had.
+test "a program that counts whole jobs loses its cores while they're all far longer than before" {
+  build: List<Phase> = [phase(800, tenths), phase(16, [30s]), phase(1500, tenths)]
+  suite: List<Phase> = [phase(2250, [20ms], Law { serial: 0.2 })]
+  expect run([build, suite], each(Reports.all))[1] <= 20s
+}
+
+test "a program that was wrongly taken to have stalled has its cores back when a job ends" {
+  phases: List<Phase> = [phase(800, tenths), phase(16, [5s]), phase(1500, tenths)]
+
+  // The two large phases take 18 s. The first long job runs alone, and so does the second, which
+  // starts before the first is reported. The other 14 run together.
+  expect time_alone(phases, each(Reports.all)) <= 18s + 5s * 3
+}
