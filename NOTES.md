@@ -1,15 +1,13 @@
 # Notes
 
 ## Open questions about the spec
-- **Two programs gain about the same from a core. Should a trial's cores go back?** Trials should
-  cost a program little, but once one ends, only the margin may move a core. We put the margin
-  first, so the cores stay. One program can then finish much later than with trials off, and the
-  other sooner. With three to five programs, that's so in about one run in ten. README.md has an
-  example. Winning a trial's cores back also interrupts jobs, about 2.5 times as many in such crowds
-  as with trials off.
-- **Should a baseline that isn't in doubt be worth waiting for?** Its trial ends after the usual time,
-  which is too short for long jobs, so a start that was 30% slow can go uncorrected. Waiting would
-  cost every program with long jobs more of its budget.
+- **Should a request outlast a barrier?** A program's limit falls at each barrier, which withdraws any
+  request that was made for it. So if its phases are shorter than the grace period, a neighbor is never
+  interrupted for it, and keeps the cores that it picked up at a barrier until its own jobs end. Keeping
+  the request would kill jobs for a program that can't use the cores at that moment.
+- **Should a batch be larger if its jobs vary widely?** Sixteen jobs can't show a small loss if a few
+  of them take most of the time, so such a program can lose over 15% to trials. README.md has figures.
+  Larger batches would slow every such program's start.
 
 ## Rules that must always hold
 1. No core is lost or counted twice: assigned and free cores add up to the machine's total.
@@ -22,6 +20,8 @@
 5. A spare core goes to the program that gains most from it.
 6. In a simulation every job gets done, and the allocations that I'm shown are those that ran.
 7. Trying other core counts costs my program only a small share of its time, however long its jobs are.
+   That stops where programs compete for the same cores: in about one crowd in ten, one of them loses
+   over 15%. It also stops at noisy reports and other settings. README.md gives each limit.
 8. If my program scales, or begins to, it gets the cores that it can use, even if its phases are short
    or it can only count whole jobs.
 9. A program that gains nothing from more cores, or that has stalled, doesn't keep them from one that
@@ -44,7 +44,8 @@
 - A core that has no worker yet can be moved at once, with no grace period.
 - A pending request can shrink but not grow. More workers are asked for once it's settled.
 - One program is on trial at a time, and not while the margin calls for its cores to change.
-  Afterward, its cores stay put until the margin moves them.
+- A trial's cores stay where it leaves them, since only the margin moves a core outside a trial. That's
+  so even if the program that gave them gains about as much from them.
 - A trial makes no request. It takes free cores, idle ones, and workers at their safe points.
 - A trial of more cores steps from the count at which the program stops gaining, if it's past that.
   If it runs out of time while waiting for a safe point, it's repeated after any other that's due.
@@ -66,6 +67,8 @@
   one core. The program's next trial is put off by 20 times the time that the worker cost it.
 - A trial of one core is priced as if a 10-second job were running, so it's rare. That's unless the
   baseline is in doubt, because the table was cleared or shows a speedup of over 4/3 of the cores.
+- A baseline that isn't in doubt isn't waited for. Its trial ends after the usual time, even if the
+  program's other workers haven't stopped by then.
 - While a baseline is in doubt, half of what the program's budget earns is saved for that trial, which
   stays due if the program has cores that it hasn't started workers on.
 - Stretches on one number of workers that are each shorter than a window are added up until they make

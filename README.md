@@ -11,16 +11,16 @@ The demo runs a build, a test suite and an indexer together. Give it a number to
 ```text
 Time from arrival to finish
           measured  equal split  change
-build       3.791s       6.627s  -42.8%
-tests       7.312s       6.511s  +12.3%
-indexer     8.677s      24.152s  -64.1%
-mean        6.593s      12.430s  -47.0%
-all done    9.677s      25.152s  -61.5%
+build       3.784s       6.627s  -42.9%
+tests       7.443s       6.511s  +14.3%
+indexer     8.695s      24.152s  -64.0%
+mean        6.641s      12.430s  -46.6%
+all done    9.695s      25.152s  -61.5%
 
 Cores over time (a full bar is all 32)
 measured     0s                                                       25.152s
-  build      ▅█▇▇▇▇▇▃▃▂······················································
-  tests      ▂▁▁▁▁▁▁▄▄▅█▇▇▇▇▇▇▇▄·············································
+  build      ▅▇▇▇▇▇▇▆▅▂······················································
+  tests      ▂▁▁▁▁▁▁▂▃▅▇▇▇▇▇▇▇▇▆·············································
   indexer    ··▁▁▁▁▁▁▁▁▁▁▁▁▁▁▁▁▁▁▁▁▁▁▁·······································
 equal split  0s                                                       25.152s
   build      ▄▄▃▃▃▃▃▃▃▃▃▃▃▃▂▃▂···············································
@@ -62,15 +62,23 @@ call takes the time since the machine started. examples/host.stet is a small, wh
 | `admit`, `exit` | A program starts or ends. You choose its pid. |
 | `sleep`, `wake` | It stops or starts being runnable. |
 | `set_limit` | The most cores that it can use has changed. |
-| `report` | It has done some useful work, in any unit. Report about once a window and whenever its workers change, and count jobs that are partly done. |
+| `report` | It has done some useful work, in any unit. See below. |
 | `safe_point` | A worker is between jobs, or the program has none yet. The answer is how many workers it has from now on. |
 | `tick` | The time has reached `next_tick`. |
 | `take_moves` | After any of those. If a move `interrupts`, stop one of its donor's workers. |
 | `status`, `speedups`, `free_cores` | To look. |
 
-A report that spans a change of workers is left out. So for a program whose phases are shorter than a
-window, the host has to report at each change, just before or just after it and with the same time. That
-includes a lower limit, a sleep and an interruption. Its short stretches on each count are then added up.
+A host reports each program's work in one of two ways, and the allocator works out which.
+- **Work as it's done,** including jobs that are partly done. This is measured soonest. Report about
+  once a window. If a program's phases are shorter than that, also report whenever its workers change,
+  just before or just after and with the same time, since a report that spans a change is left out.
+  That includes a lower limit, a sleep and an interruption.
+- **Whole jobs.** Report the jobs that have ended by the next tick, and call `safe_point` once for each.
+  Reports of zero make no difference.
+
+**A program has stalled once it has run for 25 windows with no work reported, and for twice as long as
+it usually takes.** That's the time of its last measurement, or of its longest silence since. It then
+goes down to one core, until it reports work again.
 
 | Setting | Default | What it is |
 |-|-|-|
@@ -84,8 +92,12 @@ includes a lower limit, a sleep and an interruption. Its short stretches on each
 A program starts on one core, which gives its baseline. Its table holds up to eight core counts, and
 its gains are read off straight lines between them, extended to twice the largest count. So a
 program that scales keeps doubling until that stops paying. Now and then a marked trial holds one
-program to a quarter more cores, a quarter fewer, or just one, to keep its table true. A trial takes
+program to a quarter more cores, a quarter fewer, or just one, to keep its table true. One that has
+stopped gaining is also tried on twice that count, or on four cores if that's more. A trial takes
 workers only between jobs, and only from a program whose budget covers it. That's 5% of its time.
+
+A measurement takes a window on one number of workers, which short phases add up to between them. For
+a program that counts whole jobs, it takes a batch of at least 16 jobs, and two for each worker.
 
 The aim is the highest total speedup at each moment. That usually shortens the mean time to finish,
 but a program that scales poorly can finish later than under an equal split, and so can the last
@@ -104,7 +116,7 @@ cores. The build has 600 s of work, scales almost perfectly, and starts an inter
 | with jobs of about 5 s | 53.3 s | 56.0 s | 47.3 s |
 | with jobs of about 20 s | 85.2 s | 96.1 s | 63.4 s |
 | The 2 s build, and a test suite beside it | 51.1 s, 98.3 s | 50.6 s, 98.5 s | 78.0 s, 73.2 s |
-| The 2 s build, after 18 s that don't scale | 66.3 s | 618.0 s | 62.7 s |
+| The 2 s build, after 18 s that don't scale | 65.4 s | 618.0 s | 62.7 s |
 | Two that scale perfectly, with 20 ms and 2 s jobs | 76.2 s, 55.1 s | 42.9 s, 78.2 s | 74.8 s, 76.5 s |
 
 The promise stops here:
@@ -115,6 +127,9 @@ The promise stops here:
   much later, as in the last row. A trial can also show a job sooner that a rival gains more, and the
   rival then wins its cores that much sooner. In about one in ten drawn crowds of three to five
   programs, one took over 15% longer, and at worst three times as long. The mean was about 3% longer.
+- **Barriers make that likelier.** A neighbor picks up the cores that a program frees at a barrier, and
+  trials change how many it takes. In 2 of 150 drawn pairs, the program with barriers took over 15%
+  longer. Beside a neighbor with jobs of seconds, one took 37% longer.
 - **The budget goes by the longest wait for a safe point so far.** If a far longer job turns up during
   a trial, the cores that were given up can stay idle until it ends. Later trials wait until that's
   paid for, but a short run may be over first. One that ended with a 60 s job for each core took up
@@ -126,17 +141,31 @@ The promise stops here:
   move interrupts a job that outlasts the grace period. With reports that were up to 10% out, that
   made a lone program up to 30% slower in rare runs. If an interruption loses little, it stayed
   within 7%, though with reports that were up to 30% out it took up to 46% longer.
+  Counts of whole jobs are noisy too, if the jobs differ in length. Jobs of half to one and a half
+  times their mean kept to the 15%. With lengths that were spread exponentially, up to one run in six
+  went over it, if the program gained from only a few cores.
 
 ## What measuring misses
-- **Reports of whole jobs.** A window with no work in it is taken for a stall. A program that only
-  reported its 100 ms jobs as they ended did one core's work on 16. If you can't count jobs that are
-  partly done, use a window that spans many.
-- **A gain beyond a plateau.** A program that gains nothing from its second core, but would from its
-  third, isn't tried on three.
+- **A long job looks like a stall,** unless work is reported while it runs. If all of a program's
+  workers go for twice its last measurement's time without ending one, it's cut to one core, even with
+  the rest free. On eight cores or more, that's four times its usual job, and never under 25 windows.
+  The other jobs are interrupted, and it takes up to two of the long ones to grow again. In the other
+  direction, a program that hangs keeps its cores for that long, and until any trial of its own ends.
+- **Whole jobs are slow to measure.** Growing from one core to 16 takes about 30 jobs' length. So 1,500
+  jobs of 100 ms take 12.6 s, against 9.5 s under an equal split, and a run of 300 takes over twice
+  as long as it need. Noticing that such a program has begun to scale can take 200 jobs' length.
+- **A gain far beyond a plateau.** A gain that only begins past twice the count at which the table shows
+  the program stop gaining, or past four cores, may never be found. A nearer one is found within a few
+  seconds if jobs are short. It can take a few hundred jobs' length if they're long, if a lender's
+  are, or if they're counted whole.
+- **A few jobs between sleeps.** A program that sleeps before each phase starts it with its usual cores,
+  and a trial's extra workers only start once a job has ended. So it may not be tried on a count that
+  needs nearly all of a phase's jobs.
 - **A slow start.** The first measurement is the baseline, so a program that starts slowly seems to
   scale better than it does, and wins cores for that. If it shows a speedup of over 4/3 of its cores,
-  that's put right within about 200 jobs' length. A smaller error stays for over three minutes, and
-  with long jobs it can stay for good. With trials off, either can.
+  that's put right within about 200 jobs' length, or ten times that if it counts whole jobs. A
+  smaller error isn't waited for. It stays for over three minutes, and with long jobs it can stay for
+  good. With trials off, either can.
 - **A small change.** A table can be up to a quarter out before it's cleared.
 
 ## What's proved
@@ -184,7 +213,9 @@ tested. The claims are in corescale.stet and kernel/, and rules.stet in each pla
 - There's one at a time, and none with trials off or under an equal split. Only a tick starts one, and
   nothing extends it.
 - It ends by the first tick after five windows and a timeout. A trial of one core may add twice its
-  program's longest wait for a safe point.
+  program's longest wait for a safe point, and a look past a plateau twice some program's. One of a
+  program that counts whole jobs may add three times what a batch is expected to take. Working that
+  out, and telling which programs count whole jobs, is only tested.
 - The tick that ends a trial only starts another for that program if the trial was still waiting to
   start more workers, or `trial_interval` isn't above zero. Such repeats have no limit.
 - A trial only starts if each program that's to give it cores expects to lose nothing, or would still
@@ -206,12 +237,15 @@ tested. The claims are in corescale.stet and kernel/, and rules.stet in each pla
 - That programs get their cores with other windows, grace periods and timeouts (tests/trials.tests),
   that an earlier phase's table doesn't keep cores (tests/history.tests), and that a baseline that's
   in doubt is measured again (tests/baseline.tests).
+- That a program gets its cores if its phases are short (tests/phases.tests), if it counts whole jobs
+  (tests/whole_jobs.tests), or if its gain lies beyond a plateau (tests/plateaus.tests), and what trials
+  cost each of those. And that a program that stalls loses its cores, and has them back afterward.
 - That the equal split is even.
 - The simulation, including that it does each job exactly once, the table of times and the chart.
 
 A generated host also checks the gains, and the proved rules apart from the budget's, against its own
 books (tests/rules.tests). It makes bad calls too, and runs with frequent trials, rare ones, none, and
-the equal split.
+the equal split. It doesn't time the trials of a program that may count whole jobs.
 
 ## Speed
 bench/main.stet measured these on one core. Moving a core takes time in proportion to the logarithm
@@ -219,6 +253,6 @@ of the number of programs. A tick, an arrival, an exit, a sleep or a wake looks 
 
 | Cores | Programs | `safe_point`, with no request | `report`, within a window | `tick` | Simulating both policies |
 |-:|-:|-:|-:|-:|-|
-| 16 | 3 | 19 ns | 4 ns | 70 ns | 900,000 jobs in 0.2 s |
-| 256 | 64 | 10 ns | 8 ns | 1 µs | 1,280,000 jobs in 0.3 s |
-| 4,096 | 1,024 | 10 ns | 8 ns | 18 µs | 2,048,000 jobs in 1.2 s |
+| 16 | 3 | 7 ns | 9 ns | 100 ns | 900,000 jobs in 0.2 s |
+| 256 | 64 | 12 ns | 13 ns | 1.5 µs | 1,280,000 jobs in 0.4 s |
+| 4,096 | 1,024 | 12 ns | 14 ns | 27 µs | 2,048,000 jobs in 1.4 s |
