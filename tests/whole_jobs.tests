@@ -276,3 +276,13 @@ test "a program that was wrongly taken to have stalled has its cores back when a
   // starts before the first is reported. The other 14 run together.
   expect time_alone(phases, each(Reports.all)) <= 18s + 5s * 3
 }
+
+// Its first batch is a third as fast as the rest, so it seems to gain more than its neighbor does.
+test "a baseline that's in doubt is put right for a program that counts whole jobs too" {
+  law = Law { serial: 0.02 }
+  slow_starter: List<Phase> = [phase(17, [300ms], law), phase(60_000, tenths, law)]
+  neighbor: List<Phase> = [phase(30_000, tenths)]
+
+  // The neighbor takes 200 s on 15 cores. Otherwise it has one until the other ends, after 500 s.
+  expect run([slow_starter, neighbor], :with_zeros)[1] <= 200s + 100ms * 2000
+}
