@@ -46,7 +46,15 @@ data Books {
 }
 
 // The trial that's open, and the latest that the host can tell it may have begun.
-data Watched { pid: Int, cores: Int, is_of_more: Bool, since: Duration, may_need_batches: Bool }
+data Watched {
+  pid: Int,
+  cores: Int,
+  is_of_more: Bool,
+  since: Duration,
+  may_need_batches: Bool,
+  // How much longer it may take, if it looks past a plateau.
+  patience: Duration,
+}
 
 type Host {
   total: Int,
@@ -232,14 +240,16 @@ fn Host.watch_trial(edit self, is_tick: Bool) {
   for pid, books in @books {
     if @allocator.status(pid)?.trial is some(cores) {
       expect books.is_runnable and @settings.trial_interval is not none
-      may_need_batches = books.partial_reports < 2
-        or (@trial is some(known) and known.pid == pid and known.may_need_batches)
+      earlier = if @trial?.pid == pid { @trial } else { none }
+      longest_wait = @books.map(it => it.wait(@now)).max() else 0s
+      patience = if cores >= books.workers + 2 { longest_wait * 2 } else { 0s }
       open.push(Watched {
         pid,
         cores,
         is_of_more: cores > books.workers,
         since: @now,
-        may_need_batches,
+        may_need_batches: books.partial_reports < 2 or earlier?.may_need_batches == true,
+        patience: max(patience, earlier?.patience else 0s),
       })
     }
   }
@@ -252,7 +262,7 @@ fn Host.watch_trial(edit self, is_tick: Bool) {
   if is_tick and trial.is_of_more { return }
   if was is some(known) and known.pid == trial.pid and known.cores == trial.cores {
     @trial = known
-    overtime = if trial.cores == 1 { @books[trial.pid].wait(@now) * 2 } else { 0s }
+    overtime = if trial.cores == 1 { @books[trial.pid].wait(@now) * 2 } else { known.patience }
     usual = @settings.window * 5 + @settings.trial_timeout
     expect not is_tick or known.may_need_batches or @now < known.since + usual + overtime
   } else {
@@ -500,6 +510,10 @@ type Grace = Int where 0 <= it <= 9
 
 test "the rules hold in long runs" (seed: u64, total: Count, margin: u8, grace: Grace) {
   for mode in Mode.all { _ = long_run(seed, total, mode, margin, grace * 1ms) }
+}
+
+test "the rules hold in a long run that waits for the cores to look past a plateau" {
+  for mode in Mode.all { _ = long_run(5010621041540615578, 6, mode, 0, 1ms) }
 }
 
 test "a long run reaches each kind of move, and each refusal" {
