@@ -54,6 +54,7 @@
   has to have run, since the last such trial, for 20 times as long as the added workers may stay.
 - If such a trial needs loans, it has twice the longest wait for a safe point longer, of its program or
   any with a core to spare. Unless lenders can afford all of its cores for that long, it's a step.
+  It ends early if the program's limit falls below its count, once it's measured at that limit.
 - A newcomer ends a trial that has more than the usual time left, unless it's of one core.
 - A sleep ends a trial, and it's repeated when the program wakes, until it has had a trial's length of
   running time. A trial may try any count up to the program's highest limit since its last.

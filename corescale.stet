@@ -294,8 +294,11 @@ pub fn Allocator.report(edit self, pid: Pid, work: Size, now: Duration) fails Pr
   Measurement { workers, rate } = measured else return
   edit study = @studies[slot]
   if not study.table.record(workers, rate, stays: workers == study.share) { return }
-  trial = @ledger.accounts[slot].trial
-  ends_trial = trial == workers
+  Account { trial, limit, .. } = @ledger.accounts[slot]
+
+  // A look past a plateau doesn't wait on for cores that the program no longer has jobs for.
+  is_patient = trial is not none and @trial is some(open) and open.patience > 0s
+  ends_trial = trial == workers or (is_patient and workers == limit > study.share)
   study.review_savings(is_on_trial_of_one: trial == 1, now)
 
   // A trial of fewer cores keeps what's known about the peak, or the program would overshoot it

@@ -285,6 +285,11 @@ test "a program that begins to scale gets cores, despite noise, a sleep and seve
   expect_noticed(late, neighbors, Machine { cores: 16, noise: noise.share, seed })
 }
 
+test "a look past a plateau, as a serial phase ends, doesn't put off the trial that finds a gain" {
+  neighbor: Timed = (:tiny, :equal, :at_once)
+  expect_noticed((:medium, :stragglers, :late), [neighbor, neighbor], Machine { cores: 16 })
+}
+
 test "the slowest that were found to be noticed still take under half the time of one core" {
   stragglers: Timed = (:long, :stragglers, :at_once)
   (awake, work) = if each(true, false) {
