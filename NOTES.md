@@ -1,13 +1,10 @@
 # Notes
 
 ## Open questions about the spec
-- **Should a request outlast a barrier?** A program's limit falls at each barrier, which withdraws any
-  request that was made for it. So if its phases are shorter than the grace period, a neighbor is never
-  interrupted for it, and keeps the cores that it picked up at a barrier until its own jobs end. Keeping
-  the request would kill jobs for a program that can't use the cores at that moment.
-- **Should a batch be larger if its jobs vary widely?** Sixteen jobs can't show a small loss if a few
-  of them take most of the time, so such a program can lose over 15% to trials. README.md has figures.
-  Larger batches would slow every such program's start.
+- **Is a program that counts whole jobs at half of its profile's rate running longer jobs, or scaling
+  worse?** Its host makes the same calls either way, and the ticket wants the first to keep its cores
+  and the second found out soon. It's taken for longer jobs, so only trials find the second. README.md
+  says what that costs.
 
 ## Rules that must always hold
 1. No core is lost or counted twice: assigned and free cores add up to the machine's total.
@@ -26,6 +23,11 @@
    or it can only count whole jobs.
 9. A program that gains nothing from more cores, or that has stalled, doesn't keep them from one that
    gains.
+10. With a right profile, my program starts on the cores that it can use, without waiting to be measured
+    again.
+11. A profile is only a first guess. What's measured overrules it, and it never wins a core that the
+    same measured gain wouldn't.
+12. If no program is given a profile, profiles change no move.
 
 ## Other rules
 - A program's first core needs no margin and no grace period. Such a move is marked `first_core`.
@@ -44,6 +46,8 @@
 - A core that has no worker yet can be moved at once, with no grace period.
 - A pending request can shrink but not grow. More workers are asked for once it's settled.
 - One program is on trial at a time, and not while the margin calls for its cores to change.
+- A request doesn't outlast a barrier. A lower limit withdraws any that was made for the program, since
+  keeping it would kill jobs for a program that can't use the cores at that moment.
 - A trial's cores stay where it leaves them, since only the margin moves a core outside a trial. That's
   so even if the program that gave them gains about as much from them.
 - A trial makes no request. It takes free cores, idle ones, and workers at their safe points.
@@ -79,6 +83,7 @@
   ended, or if a batch shows jobs of a window or less, and more than a unit each.
 - Such a program is measured over a batch of at least 16 jobs, two for each worker, and eight windows.
   A batch goes on through a barrier, a sleep or a loan to a trial, and counts the workers that ran.
+- A batch is no larger if its jobs vary widely, since that would slow every such program's start.
 - Its trials are four batches' time further apart, and may last three batches longer. Its lenders are
   priced for that.
 - For any other program, a window with no work is only a measurement if a job has ended since its
@@ -91,6 +96,10 @@
   outlasts a sleep. A full one forgets its oldest point, but not its baseline or its fastest.
 - On the count that's planned for a program, a measurement also differs from the table if it's over a
   quarter below the line between two points on either side. On any other count, that's just a dip.
+- A program with a profile has no trials until it has been measured in this run, and a window with no
+  work isn't a measurement until it has reported some.
+- A profile carries any doubt about its baseline, but no budget for trials.
+- An equal split hands back the profile that it was given, unchanged.
 - The allocator counts cores. Choosing which physical core moves is the host's job.
 - In a simulation, the interrupted job is the one with the most left to do, and a program's limit is
   the number of jobs left in its phase.
