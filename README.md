@@ -245,7 +245,8 @@ tested. The claims are in corescale.stet and kernel/, and rules.stet in each pla
 
 A generated host also checks the gains, and the proved rules apart from the budget's, against its own
 books (tests/rules.tests). It makes bad calls too, and runs with frequent trials, rare ones, none, and
-the equal split. It doesn't time the trials of a program that may count whole jobs.
+the equal split. It times each trial, and allows a program that may count whole jobs three of the
+longest batches that the host's own calls could have made.
 
 ## Speed
 bench/main.stet measured these on one core. Moving a core takes time in proportion to the logarithm

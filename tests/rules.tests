@@ -45,14 +45,60 @@ data Books {
   partial_reports: Int = 2,
 }
 
+// The jobs that have ended since some report of work, and how long the workers have run since.
+data Batch { workers: Int, jobs: Int = 0, worker_time: Duration = 0s }
+
+// How long a program's batches can take. The host can't tell which reports the allocator starts one
+// at, so it starts one at each, and keeps the worst.
+data Pace {
+  open: List<Batch> = [],
+  silence: Duration = 0s,
+  // The longest of its batches and silences, and the longest that a batch's jobs took on average.
+  longest: Duration = 0s,
+  job_time: Duration = 0s,
+}
+
+fn jobs_in_batch(workers: Int) -> Int { max(16, 2 * workers) }
+
+fn Pace.run(edit self, workers: Int, time: Duration) {
+  if workers > 0 { @silence += time }
+  for edit batch in @open { batch.worker_time += time * workers }
+}
+
+fn Pace.end_jobs(edit self, count: Int) {
+  for edit batch in @open { batch.jobs += count }
+}
+
+// A batch of exactly eight windows may be taken for a little less, so it's also left open.
+fn Pace.report_work(edit self, workers: Int, window: Duration) {
+  @longest = max(@longest, replace(edit @silence, 0s))
+  for batch in replace(edit @open, []) {
+    least = window * 8 * batch.workers
+    has_jobs = batch.jobs >= jobs_in_batch(batch.workers)
+    if has_jobs and batch.worker_time >= least {
+      @longest = max(@longest, batch.worker_time / batch.workers + 1us)
+      @job_time = max(@job_time, batch.worker_time / batch.jobs + 1us)
+    }
+
+    if not has_jobs or batch.worker_time <= least { @open.push(batch) }
+  }
+
+  if workers > 0 { @open.push(Batch { workers }) }
+}
+
+fn Pace.batch_time(self, workers: Int) -> Duration {
+  max(@longest, @job_time * jobs_in_batch(workers) / workers)
+}
+
 // The trial that's open, and the latest that the host can tell it may have begun.
 data Watched {
   pid: Int,
   cores: Int,
   is_of_more: Bool,
   since: Duration,
-  may_need_batches: Bool,
-  // How much longer it may take, if it looks past a plateau.
+  // How much longer it may take, if its program may count whole jobs.
+  for_batches: Duration,
+  // How much longer it may take, if it's of one core or looks past a plateau.
   patience: Duration,
 }
 
@@ -62,6 +108,7 @@ type Host {
   allocator: Allocator,
   free: Int,
   books: [Books; pids] = [Books {}; pids],
+  paces: List<Pace> = List.filled(pids, Pace {}),
   now: Duration = 0s,
   last_call: Duration = 0s,
   turns: Int = 0,
@@ -94,7 +141,10 @@ fn Host.step(edit self, step: Step) {
   match step {
     :call(call) => @call(call, @now)
     :backdated(call) => @call(call, @last_call - 1us)
-    :pass(ms) => @now += ms * 1ms
+    :pass(ms) => {
+      @now += ms * 1ms
+      for pid, edit pace in @paces { pace.run(@books[pid].workers, ms * 1ms) }
+    }
   }
 }
 
@@ -143,6 +193,7 @@ fn Host.send(edit self, call: Call, at: Duration) {
     :admit(pid) => {
       @allocator.admit(pid, 12, at)
       @books[pid] = Books { is_admitted: true }
+      @paces[pid] = Pace {}
       @make_runnable(pid)
     }
     :exit(pid) => {
@@ -151,7 +202,7 @@ fn Host.send(edit self, call: Call, at: Duration) {
     }
     :sleep(pid) => {
       @allocator.sleep(pid, at)
-      if @books[pid].workers > 0 { @books[pid].has_ended_job = true }
+      @end_jobs(pid, @books[pid].workers)
       @books[pid].is_runnable = false
       @books[pid].workers = 0
       @books[pid].has_trial_core = false
@@ -164,27 +215,35 @@ fn Host.send(edit self, call: Call, at: Duration) {
     }
     :limit(pid, limit) => {
       @allocator.set_limit(pid, limit, at)
-      if @books[pid].workers > limit { @books[pid].has_ended_job = true }
+      @end_jobs(pid, max(@books[pid].workers - limit, 0))
       @books[pid].limit = limit
       @books[pid].workers = min(@books[pid].workers, limit)
     }
     :report(pid, work) => {
       @allocator.report(pid, work, at)
-      if work > 0 { @books[pid].count_report() }
+      if work > 0 {
+        @books[pid].count_report()
+        @paces[pid].report_work(@books[pid].workers, @settings.window)
+      }
     }
     :safe_point(pid) => {
       workers = @allocator.safe_point(pid, at)
+      @end_jobs(pid, min(@books[pid].workers, 1))
       edit books = @books[pid]
       expect workers >= books.workers - 1
       has_trial_core = replace(edit books.has_trial_core, false) and books.has_idle_core()
       if @trial is not none and has_trial_core { books.grew_in_trial = at }
-      if books.workers > 0 { books.has_ended_job = true }
       books.workers = workers
       books.end_wait(at)
       if workers > 0 { books.last_safe_point = at }
     }
     :tick => @allocator.tick(at)
   }
+}
+
+fn Host.end_jobs(edit self, pid: Int, count: Int) {
+  if count > 0 { @books[pid].has_ended_job = true }
+  @paces[pid].end_jobs(count)
 }
 
 fn Host.make_runnable(edit self, pid: Int) {
@@ -234,7 +293,7 @@ fn Host.check_safe_point(edit self, pid: Int, moves: [Move]) {
 }
 
 // There's one trial at a time. Only a tick starts one, and the first tick after its time ends it.
-// The host can't tell how long that is for a program that may be measured in batches.
+// A program that may count whole jobs also has the time for three batches.
 fn Host.watch_trial(edit self, is_tick: Bool) {
   var open = List<Watched>()
   for pid, books in @books {
@@ -242,13 +301,15 @@ fn Host.watch_trial(edit self, is_tick: Bool) {
       expect books.is_runnable and @settings.trial_interval is not none
       earlier = if @trial?.pid == pid { @trial } else { none }
       longest_wait = @books.map(it => it.wait(@now)).max() else 0s
-      patience = if cores >= books.workers + 2 { longest_wait * 2 } else { 0s }
+      own_wait = if cores == 1 { books.wait(@now) } else { 0s }
+      patience = (if cores >= books.workers + 2 { longest_wait } else { own_wait }) * 2
+      for_batches = if books.partial_reports < 2 { @paces[pid].batch_time(cores) * 3 } else { 0s }
       open.push(Watched {
         pid,
         cores,
         is_of_more: cores > books.workers,
         since: @now,
-        may_need_batches: books.partial_reports < 2 or earlier?.may_need_batches == true,
+        for_batches: max(for_batches, earlier?.for_batches else 0s),
         patience: max(patience, earlier?.patience else 0s),
       })
     }
@@ -262,9 +323,9 @@ fn Host.watch_trial(edit self, is_tick: Bool) {
   if is_tick and trial.is_of_more { return }
   if was is some(known) and known.pid == trial.pid and known.cores == trial.cores {
     @trial = known
-    overtime = if trial.cores == 1 { @books[trial.pid].wait(@now) * 2 } else { known.patience }
     usual = @settings.window * 5 + @settings.trial_timeout
-    expect not is_tick or known.may_need_batches or @now < known.since + usual + overtime
+    expect not is_tick or @now < known.since + usual + known.patience + known.for_batches
+    if is_tick and @now >= known.since + usual + known.patience { @seen.add("time for batches") }
   } else {
     expect is_tick
   }
@@ -539,4 +600,32 @@ test "long runs reach each reason to stop a worker at a safe point" {
   }
 
   expect seen.has("first core from a program")
+}
+
+// A program counts whole jobs until one of its trials begins. Then its jobs stop ending, so that
+// only the trial's time can end it. The host checks when that is.
+test "a trial of a program that counts whole jobs ends in time if its batch never does" (
+  total: Count,
+  job: Count,
+  trials_before: Who,
+) {
+  var host = Host.new(max(total, 2), :frequent_trials, 50, 3ms), trials = 0
+  host.step(:call(:admit(0)))
+  host.step(:call(:safe_point(0)))
+  while trials <= trials_before or host.trial?.is_of_more != false {
+    was_open = host.trial is not none
+    host.step(:pass(job))
+    workers = host.books[0].workers
+    for _ in 0..workers { host.step(:call(:safe_point(0))) }
+    host.step(:call(:report(0, u8(workers))))
+    host.step(:call(:tick))
+    if host.trial is not none and not was_open { trials += 1 }
+  }
+
+  while host.trial is not none {
+    host.step(:pass(1))
+    host.step(:call(:tick))
+  }
+
+  expect host.seen.has("time for batches")
 }
