@@ -14,8 +14,8 @@ import ./kernel/ledger {
   Account, Ledger, asks_with_grace, has_same_programs, has_same_workers, net_change,
   reports_interruptions,
 }
-import ./kernel/meter { Measurement }
 import ./kernel/plan { Plan, grant_spares, pass_idle_cores }
+import ./kernel/profile as profiles
 import ./kernel/speedup
 import ./kernel/study { Study }
 
@@ -26,6 +26,7 @@ pub type Reason = ledger.Reason
 pub type Trade = ledger.Trade
 pub type Trial = ledger.Trial
 pub type Speedup = speedup.Speedup
+pub type Profile = profiles.Profile
 
 pub type Cores = Int where 1 <= it <= 1 << 56
 
@@ -169,8 +170,10 @@ pub fn Allocator.new(cores: Cores, settings: Settings = Settings {}) -> Allocato
 }
 
 // Adds a runnable program that can use up to `limit` cores. It starts its first worker by calling
-// `safe_point`, once it has a core.
-pub fn Allocator.admit(edit self, pid: Pid, limit: Limit, now: Duration) fails Problem {
+// `safe_point`, once it has a core. With the profile of an earlier run, its gains are known at
+// once.
+pub fn Allocator.admit(edit self, pid: Pid, limit: Limit, now: Duration, profile: Profile? = none)
+    fails Problem {
   claim succeeds == (not (old @slots).has(pid) and now >= old @now) and (fails or @now == now)
   claim reports_interruptions(old @ledger, @ledger)
   claim if (old self).free_cores() > 0 { leaves_others(old self, self, pid) }
@@ -185,9 +188,15 @@ pub fn Allocator.admit(edit self, pid: Pid, limit: Limit, now: Duration) fails P
   @end_long_trial()
   slot = @studies.size
   @slots[pid] = slot
-  @studies.push(Study.new(now))
+  @studies.push(Study.new(now, profile))
   @ledger.open(pid, limit)
-  if @settings.policy is :equal_split { @ledger.set_estimate(slot, :equal_split(@ledger.total)) }
+  if @settings.policy is :equal_split {
+    @ledger.set_estimate(slot, :equal_split(@ledger.total))
+  } else if profile is some(given) {
+    @studies[slot].start_from_profile(given)
+    @update_estimate(slot)
+  }
+
   prove reports_interruptions(old @ledger, @ledger) and gives_grace(old self, self)
   prove leaves_others(old self, self, pid)
   @ledger.wake(slot, now)
@@ -291,10 +300,11 @@ pub fn Allocator.report(edit self, pid: Pid, work: Size, now: Duration) fails Pr
   was_stalled = @studies[slot].jobs.is_stalled
   measured = @studies[slot].measure(work, now, @ledger.accounts[slot], @settings.window)
   if was_stalled and work > 0 { @update_estimate(slot) }
-  Measurement { workers, rate } = measured else return
-  edit study = @studies[slot]
-  if not study.table.record(workers, rate, stays: workers == study.share) { return }
+  measurement = measured else return
+  workers = measurement.workers
   Account { trial, limit, .. } = @ledger.accounts[slot]
+  edit study = @studies[slot]
+  if not study.record(measurement, limit) { return }
 
   // A look past a plateau doesn't wait on for cores that the program no longer has jobs for.
   is_patient = trial is not none and @trial is some(open) and open.patience > 0s
@@ -303,7 +313,7 @@ pub fn Allocator.report(edit self, pid: Pid, work: Size, now: Duration) fails Pr
 
   // A trial of fewer cores keeps what's known about the peak, or the program would overshoot it
   // again.
-  if ends_trial and workers > study.share { study.table.forget_slower_beyond(workers) }
+  if ends_trial and workers > study.share { study.forget_slower_beyond(workers) }
   @update_estimate(slot)
   if ends_trial { @end_trial(slot) }
 }
@@ -449,6 +459,12 @@ pub fn Allocator.status(self, pid: Pid) -> Status? {
 // two.
 pub fn Allocator.speedups(self, pid: Pid) -> List<Speedup>? {
   @studies[try @slots.get(pid)].current_table().speedups()
+}
+
+// Returns what a program's next run should be admitted with. There's none for an unknown program,
+// or one that was given none and hasn't been measured.
+pub fn Allocator.profile(self, pid: Pid) -> Profile? {
+  @studies[try @slots.get(pid)].memory.profile()
 }
 
 // Checks a call's arguments, and returns the program's slot.

@@ -280,3 +280,38 @@ test "a program that wakes during another's trial is asked for its cores like an
   allocator.run_only([1, 2], [half, linear, peaked], 20)
   expect allocator.all_cores()[1] == 4
 }
+
+test "there's no profile of an unknown program, or of one that hasn't been measured" {
+  var allocator = Allocator.new(8)
+  allocator.admit(0, 8, 0s)
+  expect allocator.profile(0) is none and allocator.profile(1) is none
+  allocator.run([linear], 1)
+  expect allocator.profile(0) is not none
+  allocator.exit(0, 1s)
+  expect allocator.profile(0) is none
+}
+
+test "a profile wins free and idle cores as it's admitted, up to its limit, and asks for busy ones" {
+  (linear_profile, half_profile) = (settled([linear]).profile(0), settled([half]).profile(0))
+  var allocator = Allocator.new(8)
+  allocator.admit(0, 3, 0s, half_profile)
+  expect allocator.safe_point(0, 0s) == 3 and allocator.profile(0) == half_profile
+  allocator.admit(1, 8, 0s, half_profile)
+  allocator.admit(2, 8, 0s, linear_profile)
+  expect allocator.all_cores() == [3, 1, 4] and allocator.safe_point(2, 0s) == 4
+  expect allocator.status(0)?.request == Request { workers: 2, deadline: 50ms }
+}
+
+test "a profile doesn't beat the margin with an equal gain, or jump the queue for a first core" {
+  profile = settled([linear]).profile(0)
+  var allocator = settled([linear])
+  allocator.admit(1, 8, 1s, profile)
+  expect allocator.all_cores() == [7, 1] and allocator.status(0)?.request is none
+  var small = Allocator.new(1)
+  for pid in 0..3 {
+    small.admit(pid, 8, 0s, if pid == 2 { profile } else { none })
+  }
+
+  small.exit(0, 0s)
+  expect small.status(1)?.cores == 1 and small.status(2)?.cores == 0
+}

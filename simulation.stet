@@ -5,7 +5,7 @@ pub module
 
 import random
 
-import ./corescale { Allocator, Cores, Move, Pid, Problem, Settings, Speedup }
+import ./corescale { Allocator, Cores, Move, Pid, Problem, Profile, Settings, Speedup }
 import ./simulator/crew { Crew }
 import ./workload { Fraction, Program }
 
@@ -31,6 +31,8 @@ pub data Outcome {
   repeated: Duration = 0s,
   // Its speedup table when it finished.
   speedups: List<Speedup> = [],
+  // For its next run. There's none if it was given none, and was never measured.
+  profile: Profile? = none,
 }
 
 pub data Share { from: Duration, cores: Size }
@@ -204,7 +206,7 @@ fn Kernel.limit(self, pid: Pid) -> Int {
 
 fn Kernel.wake(edit self, pid: Pid) {
   if @processes[pid].phase == 0 {
-    @allocator.admit(pid, @limit(pid), @now)
+    @allocator.admit(pid, @limit(pid), @now, @programs[pid].profile)
   } else {
     @allocator.set_limit(pid, @limit(pid), @now)
     @allocator.wake(pid, @now)
@@ -253,6 +255,7 @@ fn Kernel.end_phase(edit self, pid: Pid) {
 fn Kernel.exit(edit self, pid: Pid) {
   @outcomes[pid].finished = @now
   @outcomes[pid].speedups = @allocator.speedups(pid) else panic("it hasn't exited yet")
+  @outcomes[pid].profile = @allocator.profile(pid)
   _ = @running.swap_remove(pid)
   @allocator.exit(pid, @now)
 }

@@ -1,9 +1,11 @@
-// Describes the programs that a simulation runs. The allocator is never shown any of this. It has
-// to find out how a program scales by measuring it.
+// Describes the programs that a simulation runs. The allocator is never shown any of this but a
+// profile. It has to find out how a program scales by measuring it.
 
 pub module
 
 import random
+
+import ./corescale { Profile }
 
 pub data Program {
   name: Text,
@@ -11,6 +13,8 @@ pub data Program {
   arrives: Duration = 0s,
   // An interrupted job goes back in the queue, and has to repeat up to this much of its work.
   redo: Duration = 1ms,
+  // What an earlier run learned, which the program is admitted with.
+  profile: Profile? = none,
 } where not phases.is_empty() and arrives >= 0s and redo >= 0s
 
 // A batch of jobs, which workers take in order. It must be finished before the next phase begins.

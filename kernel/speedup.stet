@@ -1,4 +1,5 @@
 // A program's speedup table, and the estimates that are drawn from it.
+import ./meter { Measurement }
 
 // Speedups and gains are counted in thousandths of the program's speed on one core.
 pub const unit = 1000
@@ -31,7 +32,35 @@ pub type Table {
 
 pub fn Table.new() -> Table { Table {} }
 
+// A table of an earlier run's rates. They're older than any that this run measures.
+pub fn Table.given(rates: [Measurement], has_stale_baseline: Bool) -> Table {
+  require rates.size <= capacity
+
+  var table = Table { has_stale_baseline }
+  for it in rates { table.insert(Point { cores: it.workers, rate: it.rate }) }
+  table
+}
+
 pub fn Table.has_baseline(self) -> Bool { @size > 0 }
+
+pub fn Table.most_cores(self) -> Size { @points[..@size].last()?.cores else 0 }
+
+pub fn Table.has_room_for(self, cores: Size) -> Bool {
+  @size < capacity or @find(cores) is not none
+}
+
+pub fn Table.rates(self) -> List<Measurement> {
+  @points[..@size].map(point => Measurement { workers: point.cores, rate: point.rate })
+}
+
+// Whether this is about the best rate that the table promises on up to this many cores.
+pub fn Table.bears_out(self, cores: Size, rate: F64) -> Bool {
+  not is_surprise(@best_rate(cores), rate)
+}
+
+fn Table.best_rate(self, cores: Size) -> F64 {
+  @points[0].rate * @curve().best_speedup(cores) / F64(unit)
+}
 
 // Stores a measurement, or returns false if it's of no use. That's so of any before the baseline,
 // and of a baseline of zero, which nothing could be compared with.

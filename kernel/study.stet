@@ -3,7 +3,9 @@
 import ./budget { Budget, time_to_repay }
 import ./jobs { JobMeter }
 import ./ledger { Account }
+import ./memory { Memory }
 import ./meter { Measurement, Meter }
+import ./profile { Profile }
 import ./speedup { Table }
 
 // Trials test what the program's ordinary running never shows: its rate on more cores, on fewer,
@@ -23,6 +25,9 @@ pub type Study {
   pub jobs: JobMeter = JobMeter.new(),
   pub table: Table = Table.new(),
   pub budget: Budget = Budget.new(),
+  pub readonly memory: Memory,
+  // Whether this run has been measured. A profile gives it a table before then.
+  is_measured: Bool = false,
   // When the program's last trial ended, or else when it arrived. Paying for one puts this later.
   pub tried_at: Duration,
   next_probe: Size = 0,
@@ -50,7 +55,12 @@ pub type Study {
   saving_since: Duration? = none,
 }
 
-pub fn Study.new(now: Duration) -> Study { Study { meter: Meter.new(now), tried_at: now } }
+// A profile is only remembered until `start_from_profile` is called.
+pub fn Study.new(now: Duration, profile: Profile? = none) -> Study {
+  Study { meter: Meter.new(now), memory: Memory.new(profile), tried_at: now }
+}
+
+pub fn Study.start_from_profile(edit self, profile: Profile) { @table = profile.table() }
 
 pub spec fn Study.keeping(self, keeps: Size?) -> Study { Study { ..self, keeps } }
 
@@ -70,13 +80,32 @@ pub fn Study.measure(
   if of_window?.rate == 0.0 and @jobs.may_be_in_long_job() { none } else { of_window }
 }
 
+// Stores a measurement of a program with this limit, or returns false if the table set it aside.
+// The limit may have fallen since it was taken.
+pub fn Study.record(edit self, measured: Measurement, limit: Size) -> Bool {
+  Measurement { workers, rate } = measured
+  stays = workers == @share
+  @memory.record(measured, stays, is_at_limit: workers >= limit)
+  is_stored = @table.record(workers, rate, stays)
+  if is_stored { @is_measured = true }
+  is_stored
+}
+
+pub fn Study.forget_slower_beyond(edit self, cores: Size) {
+  @table.forget_slower_beyond(cores)
+  @memory.forget_slower_beyond(cores)
+}
+
 // The table that the program's gains are read off. A stall may turn out to be a long job, so it
 // only stands in for what was measured, and doesn't clear it.
 pub fn Study.current_table(self) -> Table {
   if @jobs.is_stalled { @table.stalled() } else { @table }
 }
 
-pub fn Study.can_be_tried(self) -> Bool { @table.has_baseline() and not @jobs.is_stalled }
+// A trial before the first measurement would be priced by a guess, and could keep breaking it off.
+pub fn Study.can_be_tried(self) -> Bool {
+  @is_measured and @table.has_baseline() and not @jobs.is_stalled
+}
 
 // A trial takes a batch or more, so a program that's measured by batches has them less often.
 pub fn Study.due_at(self, interval: Duration) -> Duration {

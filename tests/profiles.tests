@@ -2,8 +2,42 @@
 import crc
 import random
 
-import simulation { Machine }
+import corescale { Profile, Settings }
+import simulation { Machine, Outcome }
 import workload { Law, Phase, Program, varied_jobs }
+
+const seconds: [Duration; 3] = [1100ms, 2s, 2900ms]
+const equal_split = Settings { policy: :equal_split }
+
+fn phase(jobs: Size, lengths: [Duration], serial: F64, crosstalk: F64 = 0.0) -> Phase {
+  Phase {
+    jobs: List.filled_by(jobs, i => lengths[i % lengths.size]),
+    scaling: :law(Law { serial, crosstalk }),
+  }
+}
+
+fn build() -> Phase { phase(48, seconds, 0.01) }
+
+// An interrupted job starts over.
+fn program(take phases: List<Phase>, profile: Profile? = none) -> Program {
+  Program { name: "p", phases, redo: 1h, profile }
+}
+
+fn alone(
+  take phases: List<Phase>,
+  profile: Profile? = none,
+  cores: Int = 16,
+  settings: Settings = Settings {},
+) -> Outcome {
+  simulation.run(Machine { cores, settings }, [program(phases, profile)]).outcomes[0]
+}
+
+// The time from its arrival to its finish, to the nearest millisecond.
+fn Outcome.ms(self) -> Int { (@turnaround() + 500us).ms() }
+
+fn build_profile() -> Profile {
+  alone([build()]).profile else panic("the build was measured")
+}
 
 // The checksum was taken before there were profiles. It has to be taken again after any change
 // that's meant to move cores differently.
@@ -25,4 +59,63 @@ test "if no program is given a profile, every move is as it was before there wer
   }
 
   expect checksum == 364_971_272
+}
+
+test "a build's second run starts on every core" {
+  expect alone([build()]).ms() == 10_860
+  second = alone([build()], build_profile())
+  expect second.cores_at(0s) == 16 and second.finished <= 9300ms
+}
+
+test "an equal split ignores a profile, and hands it back" {
+  profile: Profile? = each(none, build_profile())
+  outcome = alone([build()], profile, settings: equal_split)
+  expect outcome.ms() == 8682 and outcome.speedups == [] and outcome.profile == profile
+}
+
+test "a profile serves a machine of any size, up to twice the largest count that was measured" {
+  (cores, starts_on) = each((1, 1), (4, 4), (24, 24), (100, 32))
+  expect alone([build()], build_profile(), cores).cores_at(0s) == starts_on
+}
+
+test "a tiny run forgets nothing" {
+  small = alone([phase(3, seconds, 0.01)], build_profile())
+  again = alone([build()], small.profile)
+  expect again.cores_at(0s) == 16 and again.finished <= 9300ms
+}
+
+type Few = Int where 1 <= it <= 16
+
+// Trials fill this one's table, and its fall past eight cores is what a next run most needs to
+// know.
+test "a small run pushes no point out of a full profile" (jobs: Few, cores: Few) {
+  cliff = Phase { jobs: [20ms], scaling: :listed([2.0, 3.0, 4.0, 5.0, 6.0, 7.0, 8.0, 3.0]) }
+
+  full = alone([Phase { ..cliff, jobs: varied_jobs(4000, 20ms) }]).profile else panic("measured")
+  expect full.speedups().size == 8
+  after = alone([Phase { ..cliff, jobs: varied_jobs(jobs, 100ms) }], full, cores).profile
+  expect after?.speedups().map(it => it.cores) == full.speedups().map(it => it.cores)
+}
+
+fn suite() -> Phase { phase(120, seconds, 0.2) }
+
+test "a build that arrives with a profile wins a suite's cores, after the grace period" {
+  late = Program { ..program([build()], build_profile()), arrives: 20s }
+  ran = simulation.run(Machine { cores: 16 }, [program([suite()]), late])
+  expect ran.moves.count(move => move.interrupts and 20s <= move.at < 20_050ms) <= 1
+  expect ran.outcomes[1].cores_at(20_300ms) >= 12 and ran.outcomes[1].turnaround() <= 11s
+  unknown = [program([suite()]), Program { ..late, profile: none }]
+  expect simulation.run(Machine { cores: 16 }, unknown).outcomes[1].ms() == 12_642
+}
+
+test "two that arrive together start on what they gain from, in either order" {
+  var programs = [program([build()], build_profile()), program([suite()], alone([suite()]).profile)]
+  var expected = [15, 1]
+  if each(false, true) {
+    programs.reverse()
+    expected.reverse()
+  }
+
+  expect simulation.run(Machine { cores: 16 }, programs).outcomes.map(it => Int(it.cores_at(0s)))
+    == expected
 }
