@@ -96,8 +96,8 @@
   outlasts a sleep. A full one forgets its oldest point, but not its baseline or its fastest.
 - On the count that's planned for a program, a measurement also differs from the table if it's over a
   quarter below the line between two points on either side. On any other count, that's just a dip.
-- A program with a profile has no trials until it has been measured in this run, and a window with no
-  work isn't a measurement until it has reported some.
+- A program with a profile has no trials until it has been measured in this run, and until then a
+  window with no work isn't a measurement.
 - A profile carries any doubt about its baseline, but no budget for trials.
 - An equal split hands back the profile that it was given, unchanged.
 - The allocator counts cores. Choosing which physical core moves is the host's job.

@@ -315,3 +315,31 @@ test "a profile doesn't beat the margin with an equal gain, or jump the queue fo
   small.exit(0, 0s)
   expect small.status(1)?.cores == 1 and small.status(2)?.cores == 0
 }
+
+test "a stall isn't remembered, while it lasts or after it" {
+  var allocator = settled([linear])
+  before = allocator.profile(0)
+  allocator.run([[0; 8]], each(3, 100))
+  expect allocator.all_cores() == [1] and allocator.profile(0) == before
+  allocator.run([linear], 2)
+  expect allocator.profile(0) == before
+}
+
+test "a program with a profile keeps its cores if it takes a few windows to get going" {
+  var allocator = Allocator.new(8)
+  allocator.admit(0, 8, 0s, settled([linear]).profile(0))
+  allocator.run([[0; 8]], 20)
+  allocator.run([linear], 5)
+  expect allocator.all_cores() == [8] and allocator.take_moves().size == 8
+}
+
+test "a profile from a slower machine has its baseline put right, and keeps what this run measured" {
+  var allocator = Allocator.new(8)
+  allocator.admit(0, 8, 0s, settled([linear]).profile(0))
+  faster: Rates = [300, 600, 900, 1200, 1500, 1800, 2100, 2400]
+  allocator.run([faster], 5)
+  allocator.set_limit(0, 1, allocator.now)
+  allocator.run([faster], 2)
+  expect allocator.profile(0)?.speedups()
+    == [Speedup { cores: 1, speedup: 1000 }, Speedup { cores: 8, speedup: 8000 }]
+}

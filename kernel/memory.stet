@@ -1,4 +1,5 @@
-// Chooses what a program's profile keeps of its run.
+// Chooses what a program's profile keeps of its run, which is all of it up to the first time that
+// it's seen to change. Finding out that the profile that it was given is wrong is no such change.
 //
 // It has a table of its own. The one that gains are read off has to follow the program through
 // every stall and phase, and this one is for the start of the next run.
@@ -10,6 +11,10 @@ pub type Memory {
   table: Table = Table.new(),
   // The most workers that this run has been measured on.
   most_workers: Size = 0,
+  // The most on which it has done what the table promises, up to the table's peak.
+  borne_out: Size = 0,
+  // The program has changed, so the rest of its run says nothing about the next one's start.
+  is_closed: Bool = false,
 }
 
 pub fn Memory.new(given: Profile?) -> Memory { Memory { table: given?.table() else Table.new() } }
@@ -21,9 +26,27 @@ pub fn Memory.profile(self) -> Profile? {
 // The program `stays` on this many workers if that's its planned share.
 pub fn Memory.record(edit self, measured: Measurement, stays: Bool, is_at_limit: Bool) {
   Measurement { workers, rate } = measured
+
+  // No work at all is a stall, and not how the program scales.
+  if @is_closed or rate == 0.0 { return }
   @most_workers = max(@most_workers, workers)
-  if is_at_limit and @would_crowd(workers, rate) { return }
-  _ = @table.record(workers, rate, stays)
+  if @table.is_cleared_by(workers, rate, stays) {
+    // It's the baseline that was wrong, and not the rest.
+    if workers == 1 and @table.has_stale_baseline {
+      @table = @table.with_baseline(rate)
+      return
+    }
+
+    @is_closed = workers <= @borne_out or @table.has_measured(workers)
+    if @is_closed { return }
+    @borne_out = 0
+  }
+
+  is_left_out = is_at_limit and @would_crowd(workers, rate)
+  if not is_left_out and not @table.record(workers, rate, stays) { return }
+  if @borne_out < workers <= @table.curve().peak() and @table.bears_out(workers, rate) {
+    @borne_out = workers
+  }
 }
 
 // A program that's running out of jobs passes every count, and those would push out the points that
@@ -34,4 +57,6 @@ fn Memory.would_crowd(self, workers: Size, rate: F64) -> Bool {
   not has_room and workers < @table.most_cores() and @table.bears_out(workers, rate)
 }
 
-pub fn Memory.forget_slower_beyond(edit self, cores: Size) { @table.forget_slower_beyond(cores) }
+pub fn Memory.forget_slower_beyond(edit self, cores: Size) {
+  if not @is_closed { @table.forget_slower_beyond(cores) }
+}

@@ -76,9 +76,8 @@ pub fn Table.record(edit self, cores: Size, rate: F64, stays: Bool = false) -> B
   claim never allocates
 
   if (if cores == 1 { rate == 0.0 } else { not @has_baseline() }) { return false }
-  has_changed = @find(cores) is some(at) and is_surprise(@points[at].rate, rate)
-  if has_changed or (stays and @is_deep_dip(cores, rate)) {
-    if not @has_doubt and @doubted != cores {
+  if @differs(cores, rate, stays) {
+    if not @is_doubting(cores) {
       (@has_doubt, @doubted) = (true, cores)
       return false
     }
@@ -103,6 +102,34 @@ pub fn Table.record(edit self, cores: Size, rate: F64, stays: Bool = false) -> B
   }
 
   true
+}
+
+// Whether `record` would clear the table.
+pub fn Table.is_cleared_by(self, cores: Size, rate: F64, stays: Bool) -> Bool {
+  @is_doubting(cores) and @differs(cores, rate, stays)
+}
+
+fn Table.is_doubting(self, cores: Size) -> Bool { @has_doubt or @doubted == cores }
+
+fn Table.differs(self, cores: Size, rate: F64, stays: Bool) -> Bool {
+  has_changed = @find(cores) is some(at) and is_surprise(@points[at].rate, rate)
+  has_changed or (stays and @is_deep_dip(cores, rate))
+}
+
+// Whether this count has a point that was measured in this run, and not just given to it.
+pub fn Table.has_measured(self, cores: Size) -> Bool {
+  @find(cores) is some(at) and @points[at].serial > 0
+}
+
+// A table of just this run's points, with another baseline.
+pub fn Table.with_baseline(self, rate: F64) -> Table {
+  var table = Table { serial: @serial }
+  _ = table.record(1, rate)
+  for point in @points[1..@size] {
+    if point.serial > 0 { table.insert(point) }
+  }
+
+  table
 }
 
 // The table of a program that has stalled, which is its baseline and no work on any more cores.

@@ -77,7 +77,10 @@ pub fn Study.measure(
   of_window = @meter.add(work, now, account.stretch_to(now), window)
   of_batch = @jobs.add(work, now, account, @share, window)
   if @jobs.counts_whole_jobs() { return of_batch }
-  if of_window?.rate == 0.0 and @jobs.may_be_in_long_job() { none } else { of_window }
+
+  // A program that has a profile may take a while to get going, like one that hasn't.
+  is_excused = @jobs.may_be_in_long_job() or not @is_measured
+  if of_window?.rate == 0.0 and is_excused { none } else { of_window }
 }
 
 // Stores a measurement of a program with this limit, or returns false if the table set it aside.

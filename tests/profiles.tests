@@ -119,3 +119,92 @@ test "two that arrive together start on what they gain from, in either order" {
   expect simulation.run(Machine { cores: 16 }, programs).outcomes.map(it => Int(it.cores_at(0s)))
     == expected
 }
+
+fn starts_on(profile: Profile?) -> Size { alone([build()], profile).cores_at(0s) }
+
+test "a build that ends with a serial link starts its next compile on every core, run after run" {
+  phases = [build(), phase(300, [20ms], 1.0)]
+  var outcome = alone(phases)
+  expect outcome.ms() == 16_860 and alone(phases, settings: equal_split).ms() == 14_682
+  for _ in 0..3 {
+    outcome = alone(phases, outcome.profile)
+    expect outcome.cores_at(0s) == 16 and outcome.finished <= 15_500ms
+  }
+}
+
+test "a program that begins with a choked phase isn't started on the cores that it uses later" {
+  phases = [choked(), scaling()]
+  var outcome = alone(phases)
+  for _ in 0..3 {
+    outcome = alone(phases, outcome.profile)
+    expect outcome.cores_at(0s) == 1
+  }
+}
+
+fn scaling() -> Phase { phase(2000, [20ms], 0.0) }
+
+fn choked() -> Phase { phase(1000, [20ms], 1.0, 0.1) }
+
+test "a profile that promises too much is put right, and then so is one that promises too little" {
+  expect alone([scaling()]).ms() == 2580 and alone([choked()]).ms() == 20_357
+  overrated = alone([choked()], alone([scaling()]).profile)
+  expect overrated.cores_at(0s) == 16 and overrated.finished <= 23_500ms
+  expect alone([choked()], overrated.profile).cores_at(0s) == 1
+  underrated = alone([scaling()], overrated.profile)
+  expect underrated.cores_at(0s) == 1 and underrated.finished <= 3500ms
+  expect alone([scaling()], underrated.profile).cores_at(0s) == 16
+}
+
+table Scales       | serial: F64 | crosstalk: F64 {
+  perfectly        | 0.0         | 0.0
+  well             | 0.02        | 0.0
+  poorly           | 0.3         | 0.0
+  not_at_all       | 1.0         | 0.0
+  to_a_wide_peak   | 0.1         | 0.01
+  to_a_narrow_peak | 0.0         | 0.1
+  backwards        | 1.0         | 0.1
+}
+
+table Length | time: Duration | jobs: Size {
+  short      | 20ms           | 3000
+  medium     | 200ms          | 600
+  long       | 2s             | 300
+}
+
+fn Scales.phase(self, length: Length) -> Phase {
+  Phase { ..phase(1, [0s], @serial, @crosstalk), jobs: varied_jobs(length.jobs, length.time) }
+}
+
+// A table is allowed to be a quarter out.
+fn expect_right(profile: Profile?, work: Phase) {
+  speedups = List.filled_by(16, i => work.scaling.speedup(i + 1))
+  expect speedups[starts_on(profile) - 1] >= 0.75 * (speedups.max() else 1.0)
+  promised = (profile?.speedups() else []).map(it => it.speedup).max() else 0
+  expect F64(promised) * 0.75 <= (speedups.max() else 1.0) * 1000.0
+}
+
+test "whatever profile a run was given, from whatever machine, its own is right" (
+  earlier: Scales,
+  cores: Few,
+  later: Scales,
+  length: Length,
+) {
+  set_time_limit(120s)
+  given = alone([earlier.phase(length)], cores: cores).profile
+  expect_right(alone([later.phase(length)], given).profile, later.phase(length))
+}
+
+test "a later phase doesn't spoil a profile, however many jobs it has" (
+  first: Scales,
+  length: Length,
+  link_jobs: u8,
+  sleeps: Bool,
+) {
+  set_time_limit(120s)
+  link = Phase { ..phase(Int(link_jobs) + 1, [20ms], 1.0), wait: Int(sleeps) * 1s }
+  var profile: Profile? = none
+  for _ in 0..2 {
+    profile = alone([first.phase(length), link], profile).profile
+    expect_right(profile, first.phase(length))
+  }
+}

@@ -1,6 +1,6 @@
 // Programs that only know how many of their jobs have ended, and programs that stall. The
 // simulation can't show either, since it counts work as it's done.
-import corescale { Allocator, Settings }
+import corescale { Allocator, Profile, Settings }
 import workload { Law, Phase, varied_jobs }
 import /simulator/crew { Crew }
 
@@ -102,8 +102,19 @@ fn cores_with_hangs(
   end: Duration,
   hangs: fn(Duration) -> Bool,
 ) -> List<[Int; 2]> {
-  var allocator = Allocator.new(16), now = 0s, workers = [0, 0], cores = List<[Int; 2]>()
-  for pid in 0..2 { allocator.admit(pid, 16, now) }
+  var allocator = Allocator.new(16)
+  for pid in 0..2 { allocator.admit(pid, 16, 0s) }
+  run_with_hangs(edit allocator, reports, end, hangs)
+}
+
+// The same, for two programs that have just been admitted.
+fn run_with_hangs(
+  edit allocator: Allocator,
+  reports: Reports,
+  end: Duration,
+  hangs: fn(Duration) -> Bool,
+) -> List<[Int; 2]> {
+  var now = 0s, workers = [allocator.status(0)?.workers else 0, 0], cores = List<[Int; 2]>()
   while now < end {
     is_hung = hangs(now)
     for pid in Int(is_hung)..2 {
@@ -285,4 +296,16 @@ test "a baseline that's in doubt is put right for a program that counts whole jo
 
   // The neighbor takes 200 s on 15 cores. Otherwise it has one until the other ends, after 500 s.
   expect run([slow_starter, neighbor], :with_zeros)[1] <= 200s + 100ms * 2000
+}
+
+test "a program that hangs from the start loses the cores that its profile won" {
+  var first = Allocator.new(16), second = Allocator.new(16)
+  for pid in 0..2 { first.admit(pid, 16, 0s) }
+  _ = run_with_hangs(edit first, :with_zeros, 5s, _ => false)
+  second.admit(0, 16, 0s, first.profile(0))
+  second.admit(1, 16, 0s)
+  expect second.safe_point(0, 0s) == 15
+  cores = run_with_hangs(edit second, each(Reports.all), 2s, _ => true)
+  expect cores[59][1] >= 14 and cores[59..].all(it => it[0] == 1)
+  expect second.profile(0) == first.profile(0)
 }
