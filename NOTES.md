@@ -98,6 +98,13 @@
   quarter below the line between two points on either side. On any other count, that's just a dip.
 - A program with a profile has no trials until it has been measured in this run, and until then a
   window with no work isn't a measurement.
+- For a program that counts whole jobs, a profile is scaled to fit the run's first batch if that's within
+  a factor of 2.4 of it, or shows a speedup of over 4/3 of the cores. Scaling by over a quarter puts the
+  baseline in doubt, and is undone if another count does over a third better than it then should.
+- The next profile keeps the shape of one that was scaled, unless a batch is over a quarter from it. It
+  never takes a batch that ends as the jobs run out.
+- Of the counts that a program passes as it runs out of jobs, a profile only takes powers of two, and
+  only if it has room.
 - A profile carries any doubt about its baseline, but no budget for trials.
 - An equal split hands back the profile that it was given, unchanged.
 - The allocator counts cores. Choosing which physical core moves is the host's job.

@@ -193,7 +193,7 @@ pub fn Allocator.admit(edit self, pid: Pid, limit: Limit, now: Duration, profile
   if @settings.policy is :equal_split {
     @ledger.set_estimate(slot, :equal_split(@ledger.total))
   } else if profile is some(given) {
-    @studies[slot].start_from_profile(given)
+    @studies[slot].start_from_profile(given, @ledger.total)
     @update_estimate(slot)
   }
 

@@ -39,10 +39,22 @@ pub type JobMeter {
   span: Duration where it >= 0s = 0s,
   // How long a job took in its last batch, on average.
   job_time: Duration = 0s,
+  longest_silence: Duration = 0s,
   pub readonly is_stalled: Bool = false,
 }
 
 pub fn JobMeter.new() -> JobMeter { JobMeter {} }
+
+// The meter of a program that counted whole jobs in an earlier run, as if it had just had a batch
+// of jobs this long. Its first real one begins with its first report.
+pub fn JobMeter.expecting(job: Duration) -> JobMeter {
+  JobMeter { batch: Batch { workers: 0, from: 0.0 }, span: job * jobs_per_worker }
+}
+
+// How long its jobs take, if it counts whole ones. A batch misses any that came before it began.
+pub fn JobMeter.job_length(self) -> Duration? {
+  if @batch is none { none } else { max(@job_time, @longest_silence) }
+}
 
 pub fn JobMeter.counts_whole_jobs(self) -> Bool { @batch is not none }
 
@@ -85,6 +97,7 @@ pub fn JobMeter.add(
   if work == 0 { return none }
   (ended, silence) = (replace(edit @ended, 0), replace(edit @silence, 0s))
   (@checked_at, @is_stalled, @span) = (now, false, max(@batch_time(), silence))
+  @longest_silence = max(@longest_silence, silence)
 
   // Work that keeps coming while no job ends is from jobs that are partly done.
   if not replace(edit @had_ended, ended > 0) and ended == 0 { @batch = none }
@@ -113,4 +126,4 @@ pub fn JobMeter.add(
 }
 
 // A Duration stops at its largest value, which is as good as forever.
-fn in_time(seconds: F64) -> Duration { (seconds * 1e6).round().to_int_clamped(0) * 1us }
+pub fn in_time(seconds: F64) -> Duration { (seconds * 1e6).round().to_int_clamped(0) * 1us }

@@ -7,6 +7,9 @@ pub const unit = 1000
 // The most core counts that a table remembers.
 pub const capacity = 8
 
+// How far a profile's rates may be scaled. It's a factor of two, and some more for a batch's noise.
+const widest_fit = 2.4
+
 // What one more core adds to a program's speedup. It's negative if the core slows the program down.
 pub type Gain = Int where -(1 << 56) <= it <= 1 << 56
 
@@ -28,7 +31,11 @@ pub type Table {
   doubted: Size? = none,
   // There's a sign that the program has changed since its baseline was measured.
   pub readonly has_stale_baseline: Bool = false,
+  fit: Fit? = none,
 }
+
+// The table was scaled by over a quarter to fit the rate on `cores`, and had this baseline before.
+type Fit { cores: Size, baseline: F64 }
 
 pub fn Table.new() -> Table { Table {} }
 
@@ -58,8 +65,64 @@ pub fn Table.bears_out(self, cores: Size, rate: F64) -> Bool {
   not is_surprise(@best_rate(cores), rate)
 }
 
-fn Table.best_rate(self, cores: Size) -> F64 {
+pub fn Table.best_rate(self, cores: Size) -> F64 {
   @points[0].rate * @curve().best_speedup(cores) / F64(unit)
+}
+
+// How many times as long a job takes at this rate on this many cores as it does at best. That's
+// usually on one core, but a slow start may have spoiled the baseline.
+pub fn Table.drag(self, cores: Size, rate: F64) -> F64 {
+  var drag = 1.0
+  for point in @points[..@size] {
+    drag = max(drag, point.rate / F64(point.cores) * F64(cores) / rate)
+  }
+
+  drag
+}
+
+// A count of jobs is only as good as their length. If jobs of up to twice or half the length would
+// explain this rate, or nothing but shorter jobs would, this scales every point to fit it and
+// returns true. A program that has come to scale half or twice as well looks just the same, so a
+// large step puts the baseline in doubt.
+pub fn Table.fit_to(edit self, cores: Size, rate: F64) -> Bool {
+  if not @has_baseline() { return false }
+  expected = @nearest_expected(cores, rate)
+  is_near = max(rate, expected) <= min(rate, expected) * widest_fit
+  is_only_shorter_jobs = rate > expected and is_superlinear(@points[0].rate, cores, rate)
+  if not is_near and not is_only_shorter_jobs { return false }
+  if cores > 1 and is_surprise(expected, rate) {
+    (@has_stale_baseline, @fit) = (true, Fit { cores, baseline: @points[0].rate })
+  }
+
+  for edit point in @points { point.rate *= rate / expected }
+  true
+}
+
+pub fn Table.is_far_from(self, cores: Size, rate: F64) -> Bool {
+  is_surprise(@nearest_expected(cores, rate), rate)
+}
+
+// Past the last point, the curve is only a guess, and fitting the table to it would store a gain
+// that no run has measured. So any lower rate is as expected, unless it's a loss where much was
+// promised.
+fn Table.nearest_expected(self, cores: Size, rate: F64) -> F64 {
+  if @find(cores) is some(at) { return @points[at].rate }
+  promised = @best_rate(cores)
+  if cores < @most_cores() { return promised }
+  flat = @best_rate(@most_cores())
+  min(if is_far_below(flat, promised) { max(rate, flat) } else { rate }, promised)
+}
+
+// If another count does far better than the fit says, it was the scaling that changed after all.
+fn Table.check_fit(edit self, cores: Size, rate: F64) {
+  fit = @fit else return
+  if cores == 1 {
+    @fit = none
+  } else if cores != fit.cores and is_far_below(@best_rate(cores), rate) {
+    if is_superlinear(fit.baseline, cores, rate) { return }
+    self = @with_baseline(fit.baseline)
+    @has_stale_baseline = true
+  }
 }
 
 // Stores a measurement, or returns false if it's of no use. That's so of any before the baseline,
@@ -76,6 +139,7 @@ pub fn Table.record(edit self, cores: Size, rate: F64, stays: Bool = false) -> B
   claim never allocates
 
   if (if cores == 1 { rate == 0.0 } else { not @has_baseline() }) { return false }
+  @check_fit(cores, rate)
   if @differs(cores, rate, stays) {
     if not @is_doubting(cores) {
       (@has_doubt, @doubted) = (true, cores)
@@ -83,11 +147,10 @@ pub fn Table.record(edit self, cores: Size, rate: F64, stays: Bool = false) -> B
     }
 
     @size = if cores == 1 { 0 } else { 1 }
-    (@has_stale_baseline, @doubted) = (true, none)
+    (@has_stale_baseline, @doubted, @fit) = (true, none, none)
   }
 
-  // A speedup that's far above the number of cores is a sign too.
-  if is_far_below(F64(cores) * @points[0].rate, rate) { @has_stale_baseline = true }
+  if is_superlinear(@points[0].rate, cores, rate) { @has_stale_baseline = true }
   if cores == 1 { @has_stale_baseline = false }
 
   @has_doubt = false
@@ -123,10 +186,10 @@ pub fn Table.has_measured(self, cores: Size) -> Bool {
 
 // A table of just this run's points, with another baseline.
 pub fn Table.with_baseline(self, rate: F64) -> Table {
-  var table = Table { serial: @serial }
-  _ = table.record(1, rate)
+  var table = Table { serial: @serial + 1 }
+  table.insert(Point { cores: 1, rate, serial: table.serial })
   for point in @points[1..@size] {
-    if point.serial > 0 { table.insert(point) }
+    if point.serial > 0 or point.cores == @fit?.cores { table.insert(point) }
   }
 
   table
@@ -144,6 +207,11 @@ fn is_surprise(known: F64, measured: F64) -> Bool {
 }
 
 fn is_far_below(rate: F64, other: F64) -> Bool { rate < 0.75 * other }
+
+// A speedup that's far above the number of cores is a sign that the baseline is wrong.
+fn is_superlinear(baseline: F64, cores: Size, rate: F64) -> Bool {
+  is_far_below(F64(cores) * baseline, rate)
+}
 
 // Whether the rate is far below the line between a point with fewer cores and one with more.
 fn Table.is_deep_dip(self, cores: Size, rate: F64) -> Bool {

@@ -130,3 +130,38 @@ test "a deep dip clears the table only if the program stays in it" {
   expect not table.record(6, 100.0, stays: true) and table.record(6, 100.0, stays: true)
   expect table.speedups().map(it => (it.cores, it.speedup)) == [(1, 1000), (6, 1000)]
 }
+
+test "a table is scaled to fit a rate that twice the jobs' length explains, or any shorter one" {
+  (rate, fits) = each((400.0, true), (1600.0, true), (300.0, false), (9000.0, true))
+  var table = table_of([(1, 100.0), (4, 400.0), (8, 800.0)])
+  expect table.fit_to(8, rate) == fits and table.has_stale_baseline == fits
+  expect table.rates()[0].rate == (if fits { rate / 8.0 } else { 100.0 })
+  expect gains(table, 7).all(gain => gain == 1000)
+}
+
+test "a table isn't scaled to fit a far better rate that scaling could explain" {
+  var table = table_of([(1, 100.0), (8, 200.0)])
+  expect not table.fit_to(8, 800.0) and table.fit_to(8, 400.0)
+}
+
+test "a fit makes up no gain past the table's last point" {
+  (rate, speedup) = each((300.0, 4000), (500.0, 5000), (1600.0, 8000))
+  var table = table_of([(1, 100.0), (4, 400.0)])
+  expect table.fit_to(8, rate) and table.record(8, rate)
+  expect table.speedups().last() == Speedup { cores: 8, speedup }
+}
+
+test "a loss past the last point is taken as it's measured, if little was promised there" {
+  var table = table_of([(1, 100.0), (2, 104.0)])
+  expect table.fit_to(4, 77.0) and table.record(4, 77.0)
+  expect table.speedups().last() == Speedup { cores: 4, speedup: 770 }
+}
+
+test "a fit is undone if another count does far better than it says" {
+  var table = Table.given(table_of([(1, 100.0), (2, 200.0), (8, 800.0)]).rates(), false)
+  expect table.fit_to(8, 400.0) and table.record(8, 400.0) and table.record(6, 390.0)
+  expect table.speedups().last()?.speedup == 8000
+  expect table.record(4, 380.0) and table.has_stale_baseline
+  expect table.speedups().map(it => (it.cores, it.speedup))
+    == [(1, 1000), (4, 3800), (6, 3900), (8, 4000)]
+}

@@ -60,7 +60,9 @@ pub fn Study.new(now: Duration, profile: Profile? = none) -> Study {
   Study { meter: Meter.new(now), memory: Memory.new(profile), tried_at: now }
 }
 
-pub fn Study.start_from_profile(edit self, profile: Profile) { @table = profile.table() }
+pub fn Study.start_from_profile(edit self, profile: Profile, total: Size) {
+  (@table, @jobs) = (profile.table(), profile.job_meter(total))
+}
 
 pub spec fn Study.keeping(self, keeps: Size?) -> Study { Study { ..self, keeps } }
 
@@ -87,11 +89,21 @@ pub fn Study.measure(
 // The limit may have fallen since it was taken.
 pub fn Study.record(edit self, measured: Measurement, limit: Size) -> Bool {
   Measurement { workers, rate } = measured
+  if not @is_measured and @jobs.counts_whole_jobs() and @table.fit_to(workers, rate) {
+    @memory.fit_to(measured)
+  }
+
   stays = workers == @share
-  @memory.record(measured, stays, is_at_limit: workers >= limit)
-  is_stored = @table.record(workers, rate, stays)
-  if is_stored { @is_measured = true }
-  is_stored
+
+  // A batch that ends as the jobs run out makes a program that scales poorly look far better.
+  is_last_batch = workers > limit and @jobs.counts_whole_jobs()
+  if not is_last_batch {
+    @memory.record(measured, stays, is_at_limit: workers >= limit)
+  }
+
+  if not @table.record(workers, rate, stays) { return false }
+  if not replace(edit @is_measured, true) { @memory.time_first_jobs(@jobs.job_length(), measured) }
+  true
 }
 
 pub fn Study.forget_slower_beyond(edit self, cores: Size) {

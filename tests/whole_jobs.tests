@@ -14,7 +14,15 @@ fn phase(jobs: Size, lengths: [Duration], law: Law = Law {}) -> Phase {
 // Just before each tick, a host reports how many jobs have ended since the last.
 type Reports = with_zeros | without_zeros
 
-type Runner { phase: Size = 0, crew: Crew, ended: Size = 0, finished: Duration? = none }
+type Runner {
+  phase: Size = 0,
+  crew: Crew,
+  ended: Size = 0,
+  interruptions: Size = 0,
+  ran: Ran? = none,
+}
+
+data Ran { finished: Duration, interruptions: Size, profile: Profile? }
 
 // Runs programs on 16 cores, and returns when each finished. An interrupted job starts over.
 fn run(
@@ -22,14 +30,29 @@ fn run(
   reports: Reports,
   settings: Settings = Settings {},
 ) -> List<Duration> {
+  run_with(programs, [], reports, settings).map(it => it.finished)
+}
+
+// The same, with profiles for the first few programs.
+fn run_with(
+  programs: [List<Phase>],
+  profiles: [Profile?],
+  reports: Reports = :with_zeros,
+  settings: Settings = Settings {},
+) -> List<Ran> {
   var allocator = Allocator.new(16, settings), runners = List<Runner>()
   for pid, phases in programs {
     runners.push(Runner { crew: Crew.new(phases[0], 0s) })
-    allocator.admit(pid, phases[0].jobs.size, 0s)
+    allocator.admit(
+      pid,
+      phases[0].jobs.size,
+      0s,
+      if pid < profiles.size { profiles[pid] } else { none },
+    )
   }
 
   for pid, edit runner in runners { runner.crew.staff(allocator.safe_point(pid, 0s)) }
-  while runners.any(runner => runner.finished is none) {
+  while runners.any(runner => runner.ran is none) {
     next = runners.find_min_by(runner => runner.crew.next_job_end() else 1000h) else 0
     now = min(runners[next].crew.next_job_end() else 1000h, allocator.next_tick)
     if runners[next].crew.next_job_end() == now {
@@ -38,7 +61,7 @@ fn run(
     }
 
     for pid, edit runner in runners {
-      if runner.finished is none and (runner.ended > 0 or reports is :with_zeros) {
+      if runner.ran is none and (runner.ended > 0 or reports is :with_zeros) {
         allocator.report(pid, replace(edit runner.ended, 0), now)
       }
     }
@@ -48,11 +71,12 @@ fn run(
       if move.interrupts and move.donor is some(pid) {
         runners[pid].crew.advance(now)
         _ = runners[pid].crew.interrupt(1000h)
+        runners[pid].interruptions += 1
       }
     }
   }
 
-  runners.filter_map(runner => runner.finished)
+  runners.filter_map(runner => runner.ran)
 }
 
 // The limit is kept to the jobs that are left in the phase.
@@ -64,7 +88,7 @@ fn Runner.end_job(edit self, edit allocator: Allocator, pid: Int, phases: [Phase
   if @crew.unfinished_jobs() == 0 {
     @phase += 1
     if @phase == phases.size {
-      @finished = now
+      @ran = Ran { finished: now, interruptions: @interruptions, profile: allocator.profile(pid) }
       return allocator.exit(pid, now)
     }
 
@@ -308,4 +332,142 @@ test "a program that hangs from the start loses the cores that its profile won" 
   cores = run_with_hangs(edit second, each(Reports.all), 2s, _ => true)
   expect cores[59][1] >= 14 and cores[59..].all(it => it[0] == 1)
   expect second.profile(0) == first.profile(0)
+}
+
+const seconds: [Duration; 3] = [500ms, 1s, 1500ms]
+
+fn alone(take phases: List<Phase>, profile: Profile? = none) -> Ran {
+  run_with([phases], [profile])[0]
+}
+
+// The highest speedup that a profile promises, in thousandths.
+fn promise(profile: Profile?) -> Int {
+  (profile?.speedups() else []).map(it => it.speedup).max() else 0
+}
+
+test "a test runner's second run starts on every core, even with jobs twice or half as long" {
+  first = alone([phase(160, seconds)])
+  expect first.finished == 39_500ms
+  (percent, most) = each((100, 13s), (200, 26s), (50, 6500ms))
+  second = alone([phase(160, seconds.map(it => it * percent / 100))], first.profile)
+  expect second.interruptions == 0 and second.finished <= most
+}
+
+test "a test runner with jobs twice as long and no profile takes as long as it did" {
+  phases: List<Phase> = [phase(160, seconds.map(it => it * 2))]
+  expect time_alone(phases, :with_zeros) == 79s
+  expect time_alone(phases, :with_zeros, Settings { policy: :equal_split }) == 22s
+}
+
+test "jobs twice or half as long lose no core to a neighbor, and don't spoil the profile" (
+  length: Length,
+  mix: Mix,
+  seed: u8,
+  is_longer: Bool,
+) {
+  set_time_limit(120s)
+  steady = Steady { length, mix, scales: :perfectly, seed }
+
+  // A profile of varied jobs can be noisy enough to lose cores whatever their length.
+  given = alone([Steady { ..steady, mix: :equal }.phase(1500)]).profile
+  jobs = steady.phase(300).jobs.map(it => if is_longer { it * 2 } else { it / 2 })
+  suite = phase(jobs.sum(it => it.micros()) / 100_000, [20ms], Law { serial: 0.4 })
+  programs: List<List<Phase>> = [[Phase { jobs }], [suite]]
+  ran = run_with(programs, [given, alone([suite]).profile])[0]
+  expect ran.interruptions == 0
+  expect ran.finished <= jobs.sum(it => it.micros()) * 1us / 15 * 105 / 100 + length.time * 3
+
+  // A batch of varied jobs is now and then over a quarter out, and is then taken at its word.
+  expect mix is :varied or (promise(ran.profile) - promise(given)).abs() <= 100
+}
+
+// Each run's jobs are this many percent as long as the last one's.
+fn expect_no_drift(steady: Steady, percent: Int) {
+  var work = steady.phase(200), profile = alone([steady.phase(1500)]).profile
+  early = promise(profile)
+  for _ in 0..12 {
+    work.jobs = work.jobs.map(it => it * percent / 100)
+    profile = alone([work], profile).profile
+  }
+
+  expect early * 3 / 4 <= promise(profile) <= early * 4 / 3
+}
+
+test "a profile doesn't drift from run to run, even if the jobs keep getting longer or shorter" {
+  set_time_limit(120s)
+  mix = each(Mix.equal, Mix.in_turn)
+  steady = Steady { length: each(Length.all), mix, scales: each(Scales.all), seed: 0 }
+  expect_no_drift(steady, each(92, 100, 110))
+}
+
+// Two noisy batches can still leave a profile over a quarter out, as README.md says. These are the
+// jobs whose noise once added up.
+test "the noise of varied jobs doesn't add up from run to run" {
+  steady = each(
+    Steady { length: :tiny, mix: :varied, scales: :to_a_wide_peak, seed: 84 },
+    Steady { length: :tiny, mix: :varied, scales: :backwards, seed: 12 },
+    Steady { length: :medium, mix: :varied, scales: :to_a_wide_peak, seed: 3 },
+    Steady { length: :medium, mix: :varied, scales: :poorly, seed: 61 },
+    Steady { length: :medium, mix: :varied, scales: :backwards, seed: 42 },
+  )
+
+  expect_no_drift(steady, 100)
+}
+
+test "first jobs that take as long as last time aren't taken for a stall, however long that is" {
+  law = Law { serial: each(0.0, 0.3) }
+  long_jobs = each(16, 17)
+  lengths = List.filled_by(400, i => if i < long_jobs { 10s } else { 500ms })
+  phases: List<Phase> = [phase(400, lengths, law)]
+  var profile = alone(phases).profile
+  for _ in 0..3 {
+    ran = alone(phases, profile)
+    expect ran.interruptions == 0
+    profile = ran.profile
+  }
+}
+
+test "a test runner that hangs from the start loses its cores after four of its longest jobs" {
+  profile = alone([phase(160, seconds)]).profile
+  var allocator = Allocator.new(16)
+  allocator.admit(0, 16, 0s, profile)
+  allocator.admit(1, 16, 0s)
+  expect allocator.safe_point(0, 0s) == 15
+  cores = run_with_hangs(edit allocator, each(Reports.all), 7s, _ => true)
+  expect cores[..300].all(it => it[0] >= 14) and cores[650][0] == 1 and cores[699][1] >= 14
+  expect allocator.profile(0) == profile
+}
+
+fn expect_put_right(length: Length, mix: Mix, seed: u8) {
+  scaling = Steady { length, mix, scales: :perfectly, seed }.phase(3000)
+  backwards = Steady { length, mix, scales: :backwards, seed }.phase(900)
+  overrated = alone([backwards], alone([scaling]).profile).profile
+
+  // With varied jobs, the baseline and the point above it can each be a quarter out.
+  expect promise(overrated) <= if mix is :varied { 1778 } else { 1333 }
+  expect promise(alone([scaling], overrated).profile) >= 12_000
+}
+
+test "a test runner's wrong profile is put right, either way" (length: Length, mix: Mix, seed: u8) {
+  set_time_limit(120s)
+  expect_put_right(length, mix, seed)
+}
+
+// Noise has its profile start it on two cores, where it's then twice as fast.
+test "a test runner that has begun to scale isn't left with the baseline of shorter jobs" {
+  expect_put_right(:tiny, :varied, 204)
+}
+
+test "a link of short jobs doesn't spoil the profile of a build that counts whole jobs" {
+  phases: List<Phase> = [
+    phase(160, seconds),
+    phase(each(1, 3, 40, 3000), [20ms], Law { serial: 1.0 }),
+  ]
+  var profile = alone(phases).profile
+  for _ in 0..3 {
+    ran = alone(phases, profile)
+    expect 12_000 <= promise(ran.profile) <= 21_000
+    expect alone([phases[0]], ran.profile).finished <= 13s
+    profile = ran.profile
+  }
 }
