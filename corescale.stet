@@ -27,6 +27,7 @@ pub type Trade = ledger.Trade
 pub type Trial = ledger.Trial
 pub type Speedup = speedup.Speedup
 pub type Profile = profiles.Profile
+pub type BadProfile = profiles.BadProfile
 
 pub type Cores = Int where 1 <= it <= 1 << 56
 

@@ -2,7 +2,7 @@
 import crc
 import random
 
-import corescale { Profile, Settings }
+import corescale { BadProfile, Profile, Settings }
 import simulation { Machine, Outcome }
 import workload { Law, Phase, Program, varied_jobs }
 
@@ -207,4 +207,13 @@ test "a later phase doesn't spoil a profile, however many jobs it has" (
     profile = alone([first.phase(length), link], profile).profile
     expect_right(profile, first.phase(length))
   }
+}
+
+test "a profile that's written and read back makes the same moves, and other text is refused" {
+  line = build_profile().line()
+  machine = Machine { cores: 16 }
+  expect simulation.run(machine, [program([build()], Profile.parse(line))])
+    == simulation.run(machine, [program([build()], build_profile())])
+  for text in ["", "hello"] { expect Profile.parse(text) fails BadProfile.not_a_profile }
+  expect Profile.parse(line[..line.size - 1]) fails BadProfile.cut_short
 }
