@@ -63,3 +63,34 @@ test "a comparison that takes no time can still be shown" {
   expect result.times_text().lines().last() == "all done    0.000s       0.000s"
   expect not result.chart_text().contains("▁")
 }
+
+test "a second run is shown between the first and the equal split" {
+  lengths = [1100ms, 2s, 2900ms]
+  build = Phase {
+    jobs: List.filled_by(48, i => lengths[i % 3]),
+    scaling: :law(Law { serial: 0.01 }),
+  }
+
+  programs = [Program { name: "build", phases: [build], redo: 1h }]
+  expect compare(Machine { cores: 16 }, programs).second_run is none
+  result = compare(Machine { cores: 16 }, programs, with_second_run: true)
+  expect result.times_text().lines()[..2] == [
+    "          first run  second run  equal split  change",
+    "build       10.860s      8.682s       8.682s   +0.0%",
+  ]
+
+  expect result.chart_text(8).lines() == [
+    "first run    0s10.860s",
+    "  build      ▂▄████▅▂",
+    "second run   0s10.860s",
+    "  build      ████▆▂▁·",
+    "equal split  0s10.860s",
+    "  build      ████▆▂▁·",
+  ]
+}
+
+test "in a second run, each program has its own profile" {
+  programs = [program("choked", 800, Law { crosstalk: 0.2 }), program("good", 3000, Law {})]
+  second = compare(Machine { cores: 16 }, programs, with_second_run: true).second_run
+  expect second?.outcomes.map(it => Int(it.cores_at(0s))) == [1, 15]
+}

@@ -1,5 +1,5 @@
-// A developer starts a build, a test suite and an indexer together. The machine has 32 cores, or
-// the number that's given as an argument.
+// A developer starts a build, a test suite and an indexer together, and then does so again. The
+// machine has 32 cores, or the number that's given as an argument.
 import comparison
 import corescale { Cores }
 import simulation { Machine }
@@ -40,10 +40,10 @@ fn main() -> u8 {
     return 2
   }
 
-  result = comparison.compare(Machine { cores, noise: 0.02 }, programs())
+  result = comparison.compare(Machine { cores, noise: 0.02 }, programs(), with_second_run: true)
   Console.print("Time from arrival to finish\n{result.times_text()}")
   Console.print("Cores over time (a full bar is all {cores})\n{result.chart_text()}")
-  Console.print("Speedup tables at the finish (cores: speedup)")
+  Console.print("Speedup tables at the end of the first run (cores: speedup)")
   for outcome in result.measured.outcomes {
     points = outcome.speedups.map(it => "{it.cores}: {(F64(it.speedup) / 1000.0).to_fixed(1)}")
     Console.print("  {outcome.name.pad_end(8)} {points.join(", ")}")

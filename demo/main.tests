@@ -10,12 +10,22 @@ test "the build gets most of the machine, and the mean time beats an equal split
   expect result.measured.mean_turnaround() < result.equal_split.mean_turnaround() * 85 / 100
 }
 
+test "in a second run, the build starts with most of the machine" {
+  second = comparison.compare(
+    Machine { cores: 32, noise: 0.02 },
+    programs(),
+    with_second_run: true,
+  ).second_run
+  expect second?.outcomes is some(outcomes) and outcomes[0].cores_at(0s) > 24
+}
+
 test "the demo prints its three parts, or refuses a bad count" {
   (arg, code) = each(("8", 0), ("0", 2), ("many", 2))
   var stdout = FakeStdout.new()
   env = FakeEnv { arguments: [arg] }
   expect (with Console = edit stdout, Log = FakeLog.new(), Env = env { main() }) == code
   text = stdout.out.utf8_lossy()
-  expect ["all done", "a full bar is all 8", "indexer  1: 1.0"].all(it => text.contains(it))
-    == (code == 0)
+  expect ["second run", "all done", "a full bar is all 8", "indexer  1: 1.0"].all(
+    it => text.contains(it)
+  ) == (code == 0)
 }
