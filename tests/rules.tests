@@ -1,7 +1,7 @@
 // Drives the allocator as a host would, with generated calls, and checks the rules in NOTES.md
 // after each. The host keeps its own books, from nothing but its calls and the moves that it's
 // given.
-import corescale { Allocator, Move, Policy, Problem, Request, Settings, Speedup, Status }
+import corescale { Allocator, Move, Policy, Problem, Profile, Request, Settings, Speedup, Status }
 import random
 
 const pids = 5
@@ -114,6 +114,9 @@ type Host {
   turns: Int = 0,
   trial: Watched? = none,
   seen: Set<Text> = Set(),
+  // If it uses profiles, each newcomer is given that of the last program to exit with one.
+  uses_profiles: Bool = false,
+  profile: Profile? = none,
 }
 
 // With no trials, or rare ones, a worker that stops for no reason has no trial to hide behind.
@@ -167,15 +170,19 @@ fn Host.call(edit self, call: Call, at: Duration) {
   }
 
   @check_state()
+  if call is :admit(pid) { @check_admission(pid) }
   @watch_trial(call is :tick)
   if call is :tick { @check_tick(moves) }
 }
 
 // All that a host can look at.
-data View { free: Size, next_tick: Duration, programs: List<(Status?, List<Speedup>?)> }
+data View { free: Size, next_tick: Duration, programs: List<(Status?, List<Speedup>?, Profile?)> }
 
 fn Host.view(self) -> View {
-  programs = List.filled_by(pids, pid => (@allocator.status(pid), @allocator.speedups(pid)))
+  programs = List.filled_by(
+    pids,
+    pid => (@allocator.status(pid), @allocator.speedups(pid), @allocator.profile(pid)),
+  )
   View { free: @allocator.free_cores(), next_tick: @allocator.next_tick, programs }
 }
 
@@ -191,13 +198,18 @@ fn Host.problem_with(self, call: Call, at: Duration) -> Problem? {
 fn Host.send(edit self, call: Call, at: Duration) {
   match call {
     :admit(pid) => {
-      @allocator.admit(pid, 12, at)
+      @allocator.admit(pid, 12, at, @profile)
       @books[pid] = Books { is_admitted: true }
       @paces[pid] = Pace {}
       @make_runnable(pid)
     }
     :exit(pid) => {
+      profile = @allocator.profile(pid)
       @allocator.exit(pid, at)
+      if @uses_profiles and profile is some(it) {
+        @profile = Profile.parse(it.line()) catch problem { panic("{problem}") }
+      }
+
       @books[pid] = Books { cores: @books[pid].cores }
     }
     :sleep(pid) => {
@@ -268,6 +280,15 @@ fn Books.count_report(edit self) {
 fn Books.is_waiting(self) -> Bool { @is_runnable and @cores == 0 }
 
 fn Books.has_idle_core(self) -> Bool { @workers < @cores }
+
+// A newcomer's table is its profile's, and it has had the free cores that that says it gains from.
+fn Host.check_admission(edit self, pid: Int) {
+  expect @allocator.profile(pid) == @profile
+  if @settings.policy is :equal_split { return }
+  expect @allocator.speedups(pid) == (@profile?.speedups() else [])
+  if @free > 0 { @check_nobody_gains_more(0) }
+  if @books[pid].cores > 1 { @seen.add("start on several cores") }
+}
 
 // A safe point gives up one core at most, and only for a request or because of a trial. A request
 // that it doesn't answer is withdrawn.
@@ -542,8 +563,19 @@ test "the rules hold after any calls" (
 }
 
 // Generated lists are too short for programs to be measured, to grow and to be tried.
-fn long_run(seed: u64, total: Count, mode: Mode, margin: Size, grace: Duration) -> Host {
-  var host = Host.new(total, mode, margin, grace), rng = random.new(seed)
+fn long_run(
+  seed: u64,
+  total: Count,
+  mode: Mode,
+  margin: Size,
+  grace: Duration,
+  uses_profiles: Bool = false,
+) -> Host {
+  var host = Host { ..Host.new(total, mode, margin, grace), uses_profiles }, rng = random.new(seed)
+  if uses_profiles and mode is :equal_split {
+    host.profile = long_run(seed, total, :no_trials, margin, grace, uses_profiles).profile
+  }
+
   for _ in 0..1800 {
     pid = rng.below(pids)
     call: Call = match rng.below(93) {
@@ -571,6 +603,24 @@ type Grace = Int where 0 <= it <= 9
 
 test "the rules hold in long runs" (seed: u64, total: Count, margin: u8, grace: Grace) {
   for mode in Mode.all { _ = long_run(seed, total, mode, margin, grace * 1ms) }
+}
+
+test "the rules hold in long runs with profiles" (
+  seed: u64,
+  total: Count,
+  margin: u8,
+  grace: Grace,
+) {
+  set_time_limit(120s)
+  for mode in Mode.all {
+    _ = long_run(seed, total, mode, margin, grace * 1ms, uses_profiles: true)
+  }
+}
+
+test "in long runs, only a profile starts a program on several cores" {
+  uses_profiles = each(false, true)
+  seen = long_run(1, 10, :frequent_trials, 50, 3ms, uses_profiles).seen
+  expect seen.has("start on several cores") == uses_profiles
 }
 
 test "the rules hold in a long run that waits for the cores to look past a plateau" {
