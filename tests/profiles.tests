@@ -217,3 +217,12 @@ test "a profile that's written and read back makes the same moves, and other tex
   for text in ["", "hello"] { expect Profile.parse(text) fails BadProfile.not_a_profile }
   expect Profile.parse(line[..line.size - 1]) fails BadProfile.cut_short
 }
+
+test "a wrong profile costs about as much as the same change within a run" {
+  set_time_limit(120s)
+  length = each(Length.all)
+  (earlier, later) = (each(Scales.all).phase(length), each(Scales.all).phase(length))
+  first = alone([earlier])
+  within_a_run = alone([earlier, later]).finished - first.finished
+  expect alone([later], first.profile).finished <= within_a_run * 115 / 100 + length.time * 3
+}
