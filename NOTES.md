@@ -97,7 +97,7 @@
 - On the count that's planned for a program, a measurement also differs from the table if it's over a
   quarter below the line between two points on either side. On any other count, that's just a dip.
 - A program with a profile has no trials until it has been measured in this run, and until then a
-  window with no work isn't a measurement.
+  window with no work isn't a measurement. Its first trial doesn't wait the four batches.
 - For a program that counts whole jobs, a profile is scaled to fit the run's first batch if that's within
   a factor of 2.4 of it, or shows a speedup of over 4/3 of the cores. Scaling by over a quarter puts the
   baseline in doubt, and is undone if another count does over a third better than it then should.

@@ -85,7 +85,8 @@ pub fn Table.drag(self, cores: Size, rate: F64) -> F64 {
 // returns true. A program that has come to scale half or twice as well looks just the same, so a
 // large step puts the baseline in doubt.
 pub fn Table.fit_to(edit self, cores: Size, rate: F64) -> Bool {
-  if not @has_baseline() { return false }
+  require @has_baseline()
+
   expected = @nearest_expected(cores, rate)
   is_near = max(rate, expected) <= min(rate, expected) * widest_fit
   is_only_shorter_jobs = rate > expected and is_superlinear(@points[0].rate, cores, rate)

@@ -89,7 +89,8 @@ pub fn Study.measure(
 // The limit may have fallen since it was taken.
 pub fn Study.record(edit self, measured: Measurement, limit: Size) -> Bool {
   Measurement { workers, rate } = measured
-  if not @is_measured and @jobs.counts_whole_jobs() and @table.fit_to(workers, rate) {
+  is_guess = not @is_measured and @table.has_baseline()
+  if is_guess and @jobs.counts_whole_jobs() and @table.fit_to(workers, rate) {
     @memory.fit_to(measured)
   }
 
@@ -103,6 +104,9 @@ pub fn Study.record(edit self, measured: Measurement, limit: Size) -> Bool {
 
   if not @table.record(workers, rate, stays) { return false }
   if not replace(edit @is_measured, true) { @memory.time_first_jobs(@jobs.job_length(), measured) }
+
+  // Only a trial shows that a profile promises too little, so the first isn't put off for batches.
+  if is_guess { @tried_at -= @time_for_batches() }
   true
 }
 
@@ -124,8 +128,10 @@ pub fn Study.can_be_tried(self) -> Bool {
 
 // A trial takes a batch or more, so a program that's measured by batches has them less often.
 pub fn Study.due_at(self, interval: Duration) -> Duration {
-  if @unfinished is none { @tried_at + interval + @jobs.batch_time() * 4 } else { @tried_at }
+  if @unfinished is none { @tried_at + interval + @time_for_batches() } else { @tried_at }
 }
+
+fn Study.time_for_batches(self) -> Duration { @jobs.batch_time() * 4 }
 
 // Records the plan between two trials. If that moves any of the program's cores, its unfinished
 // trial is dropped, so that repeating it doesn't keep holding up such moves.

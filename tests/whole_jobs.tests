@@ -458,6 +458,14 @@ test "a test runner that has begun to scale isn't left with the baseline of shor
   expect_put_right(:tiny, :varied, 204)
 }
 
+test "a test runner's wrong profile costs about as much as the same change within a run" {
+  (earlier, later) = each((Law {}, choked), (choked, Law {}))
+  phases = [phase(600, seconds, earlier), phase(each(160, 600), seconds, later)]
+  first = alone([phases[0]])
+  within_a_run = alone(phases).finished - first.finished
+  expect alone([phases[1]], first.profile).finished <= within_a_run * 115 / 100
+}
+
 test "a link of short jobs doesn't spoil the profile of a build that counts whole jobs" {
   phases: List<Phase> = [
     phase(160, seconds),
