@@ -11,7 +11,7 @@ part rules, proofs/corescale
 import random
 
 import ./kernel/ledger {
-  Account, Ledger, asks_with_grace, has_same_programs, has_same_workers, net_change,
+  Account, Estimate, Ledger, asks_with_grace, has_same_programs, has_same_workers, net_change,
   reports_interruptions,
 }
 import ./kernel/plan { Plan, grant_spares, pass_idle_cores }
@@ -188,19 +188,14 @@ pub fn Allocator.admit(edit self, pid: Pid, limit: Limit, now: Duration, profile
   @set_clock(now)
   @end_long_trial()
   slot = @studies.size
+  @studies.push(@new_study(profile))
   @slots[pid] = slot
-  @studies.push(Study.new(now, profile))
   @ledger.open(pid, limit)
-  if @settings.policy is :equal_split {
-    @ledger.set_estimate(slot, :equal_split(@ledger.total))
-  } else if profile is some(given) {
-    @studies[slot].start_from_profile(given, @ledger.total)
-    @update_estimate(slot)
-  }
-
+  @ledger.set_estimate(slot, @first_estimate(slot))
   prove reports_interruptions(old @ledger, @ledger) and gives_grace(old self, self)
   prove leaves_others(old self, self, pid)
   @ledger.wake(slot, now)
+  prove @now == now
   prove reports_interruptions(old @ledger, @ledger)
   prove if (old self).free_cores() > 0 { leaves_others(old self, self, pid) }
   @rebalance()
@@ -478,6 +473,25 @@ fn Allocator.begin(edit self, pid: Pid, now: Duration) -> Size {
 fn Allocator.set_clock(edit self, now: Duration) {
   if now < @now { fail Problem.clock_went_back }
   @now = now
+}
+
+fn Allocator.new_study(self, profile: Profile?) -> Study {
+  claim result.added == 0 and result.keeps is none
+  claim if @settings.policy is :equal_split { not result.table.has_baseline() }
+
+  var study = Study.new(@now, profile)
+  if @settings.policy is :measured and profile is some(given) {
+    study.start_from_profile(given, @ledger.total)
+  }
+
+  study
+}
+
+fn Allocator.first_estimate(self, slot: Size) -> Estimate {
+  match @settings.policy {
+    :measured => :measured(@studies[slot].table.curve())
+    :equal_split => :equal_split(@ledger.total)
+  }
 }
 
 fn Allocator.update_estimate(edit self, slot: Size) {
