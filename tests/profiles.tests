@@ -226,3 +226,13 @@ test "a wrong profile costs about as much as the same change within a run" {
   within_a_run = alone([earlier, later]).finished - first.finished
   expect alone([later], first.profile).finished <= within_a_run * 115 / 100 + length.time * 3
 }
+
+test "a profile that promises too much doesn't keep cores from a neighbor, however long the jobs" {
+  length = each(Length.all)
+  given = alone([Scales.perfectly.phase(length)]).profile
+  neighbor = program([phase(3000, [20ms], 0.2)])
+  programs = [program([each(Scales.not_at_all, Scales.backwards).phase(length)], given), neighbor]
+  outcomes = simulation.run(Machine { cores: 16 }, programs).outcomes
+  expect outcomes[0].cores_at(0s) == 15 and outcomes[1].cores_at(450ms) >= 14
+  expect starts_on(outcomes[0].profile) == 1
+}

@@ -479,3 +479,16 @@ test "a link of short jobs doesn't spoil the profile of a build that counts whol
     profile = ran.profile
   }
 }
+
+test "a test runner's stall isn't remembered" {
+  work = phase(800, tenths)
+  given: Profile? = each(none, alone([work]).profile)
+  stalled = alone([work, phase(16, [30s]), work], given)
+  expect stalled.interruptions > 0
+  expect alone([work], stalled.profile).finished <= alone([work], alone([work]).profile).finished
+  var allocator = Allocator.new(16)
+  allocator.admit(0, 16, 0s, stalled.profile)
+  allocator.admit(1, 16, 0s)
+  expect allocator.safe_point(0, 0s) == 15
+  expect run_with_hangs(edit allocator, :with_zeros, 1s, _ => true)[99][0] == 1
+}
