@@ -3,8 +3,9 @@
 ## Open questions about the spec
 - **Is a program that counts whole jobs at half of its profile's rate running longer jobs, or scaling
   worse?** Its host makes the same calls either way, and the ticket wants the first to keep its cores
-  and the second found out soon. It's taken for longer jobs, so only trials find the second. README.md
-  says what that costs.
+  and the second found out soon. It's taken for longer jobs, so only trials find the second, and they
+  may not. README.md says what that costs. Setting `widest_fit` in kernel/speedup.stet to 4/3 would
+  choose the other way.
 
 ## Rules that must always hold
 1. No core is lost or counted twice: assigned and free cores add up to the machine's total.
@@ -26,7 +27,7 @@
 10. With a right profile, my program starts on the cores that it can use, without waiting to be measured
     again.
 11. A profile is only a first guess. What's measured overrules it, and it never wins a core that the
-    same measured gain wouldn't.
+    same measured gain wouldn't. The open question above is where that's in doubt.
 12. If no program is given a profile, profiles change no move.
 
 ## Other rules

@@ -4,23 +4,28 @@ small speedup table for each program, gives cores to whichever gains most, and a
 or shrink at their own safe points. It comes with a simulated kernel, which shows the allocations
 over time and compares finishing times with an equal split.
 
-The demo runs a build, a test suite and an indexer together. Give it a number to change the cores.
+The demo runs a build, a test suite and an indexer together, and then again with the profiles from
+that run. Give it a number to change the cores.
 
     stet build demo/main.stet -o tmp/demo && tmp/demo
 
 ```text
 Time from arrival to finish
-          measured  equal split  change
-build       3.784s       6.627s  -42.9%
-tests       7.443s       6.511s  +14.3%
-indexer     8.695s      24.152s  -64.0%
-mean        6.641s      12.430s  -46.6%
-all done    9.695s      25.152s  -61.5%
+          first run  second run  equal split  change
+build        3.784s      3.617s       6.627s  -45.4%
+tests        7.443s      7.422s       6.511s  +14.0%
+indexer      8.695s      8.614s      24.152s  -64.3%
+mean         6.641s      6.551s      12.430s  -47.3%
+all done     9.695s      9.614s      25.152s  -61.8%
 
 Cores over time (a full bar is all 32)
-measured     0s                                                       25.152s
+first run    0s                                                       25.152s
   build      ▅▇▇▇▇▇▇▆▅▂······················································
   tests      ▂▁▁▁▁▁▁▂▃▅▇▇▇▇▇▇▇▇▆·············································
+  indexer    ··▁▁▁▁▁▁▁▁▁▁▁▁▁▁▁▁▁▁▁▁▁▁▁·······································
+second run   0s                                                       25.152s
+  build      ██▇▇▇▇▆▄▃▁······················································
+  tests      ▁▁▁▁▁▁▁▃▄▇▇▇▇▇▇▇▇▇▆·············································
   indexer    ··▁▁▁▁▁▁▁▁▁▁▁▁▁▁▁▁▁▁▁▁▁▁▁·······································
 equal split  0s                                                       25.152s
   build      ▄▄▃▃▃▃▃▃▃▃▃▃▃▃▂▃▂···············································
@@ -50,8 +55,12 @@ fn main() {
 ```
 
 `result.measured` and `result.equal_split` each have an outcome for every program, with its
-finishing time, its allocation over time and its speedup table. Their `moves` list every change of
-hands and its reason. `simulation.run` runs just one policy.
+finishing time, its allocation over time, its speedup table and its profile. Their `moves` list every
+change of hands and its reason. `simulation.run` runs just one policy.
+
+A `Program` can be given a `profile`. With `with_second_run: true`, `compare` also runs each program
+with its profile from the first run. That's `result.second_run`, and the table's change is then the
+second run's, against the equal split.
 
 ## Use the allocator in your own kernel
 `import lab/corescale { Allocator, Settings }`. The allocator has no clock and no threads, so each
@@ -59,7 +68,8 @@ call takes the time since the machine started. examples/host.stet is a small, wh
 
 | Call | When |
 |-|-|
-| `admit`, `exit` | A program starts or ends. You choose its pid. |
+| `admit`, `exit` | A program starts or ends. You choose its pid, and may give it a profile. |
+| `profile` | Any time before it exits, to keep for its next run. |
 | `sleep`, `wake` | It stops or starts being runnable. |
 | `set_limit` | The most cores that it can use has changed. |
 | `report` | It has done some useful work, in any unit. See below. |
@@ -89,12 +99,13 @@ goes down to one core, until it reports work again.
 | `trial_timeout` | 100ms | How long a trial may wait for a measurement, after five windows |
 
 ## How it decides
-A program starts on one core, which gives its baseline. Its table holds up to eight core counts, and
-its gains are read off straight lines between them, extended to twice the largest count. So a
-program that scales keeps doubling until that stops paying. Now and then a marked trial holds one
-program to a quarter more cores, a quarter fewer, or just one, to keep its table true. One that has
-stopped gaining is also tried on twice that count, or on four cores if that's more. A trial takes
-workers only between jobs, and only from a program whose budget covers it. That's 5% of its time.
+Without a profile, a program starts on one core, which gives its baseline. Its table holds up to eight
+core counts, and its gains are read off straight lines between them, extended to twice the largest
+count. So a program that scales keeps doubling until that stops paying. Now and then a marked trial
+holds one program to a quarter more cores, a quarter fewer, or just one, to keep its table true. One
+that has stopped gaining is also tried on twice that count, or on four cores if that's more. A trial
+takes workers only between jobs, and only from a program whose budget covers it. That's 5% of its
+time.
 
 A measurement takes a window on one number of workers, which short phases add up to between them. For
 a program that counts whole jobs, it takes a batch of at least 16 jobs, and two for each worker.
@@ -102,6 +113,64 @@ a program that counts whole jobs, it takes a batch of at least 16 jobs, and two 
 The aim is the highest total speedup at each moment. That usually shortens the mean time to finish,
 but a program that scales poorly can finish later than under an equal split, and so can the last
 one. NOTES.md has the finer rules.
+
+## Profiles
+A profile carries a program's speedup table to its next run, on a machine of any size. Its gains are
+read off that as it's admitted, so it has free and idle cores at once, and asks for busy ones by the
+usual margin. An equal split ignores it. Alone on 16 cores, 160 tests of about a second, counted whole,
+take 39.5 s the first time and 11 s the next, as under an equal split.
+
+```stet
+line = allocator.profile(pid)?.line()  // Just before it exits. It's none if nothing is known.
+
+// In its next run. This fails with a BadProfile if the text isn't one, is cut short or is damaged.
+allocator.admit(pid, limit, now, Profile.parse(saved_line))
+```
+
+A line always has 208 characters. `Profile.speedups` shows what it says.
+
+**A run is remembered up to the first time that it's seen to change.** That's when two measurements
+differ by over a quarter from what the same run had borne out. Finding that the given profile is wrong
+isn't a change, and nor is a window with no work. What wasn't contradicted is kept. So a build that ends
+with a serial link is remembered for its compile. The rule's limit is that one that begins with a serial
+phase is remembered for that, and has to find its compile by a trial in every run. A first phase that's
+too short to be measured on more cores, or a change that's gradual, is mixed in with what follows.
+
+A profile also has how long the first jobs of a program that counts whole ones took. Until its first
+batch, such a program has stalled after four times that, with an allowance for the cores that it
+starts on. A hang before a run's first measurement can't be told from a long job, so it makes the next
+run that much slower to be found stalled.
+
+**A wrong profile costs about as much as the same change within a run,** and that run's profile is
+right. bench/profiles.stet measured these on 16 cores. Each program scales perfectly or is choked, and
+was given the other one's profile. An interrupted job starts over.
+
+| | No profile | Right | Wrong | Changed within a run | Trials off: none | Trials off: wrong |
+|-|-:|-:|-:|-:|-:|-:|
+| Choked, 1,000 jobs of 20 ms | 20.2 s | 20.2 s | 21.5 s | 21.6 s | 20.0 s | 49.9 s |
+| Choked, 300 jobs of 2 s | 608.8 s | 608.8 s | 723.8 s | 727.6 s | 600.0 s | 1,492.0 s |
+| Choked, 48 jobs of 2 s | 97.4 s | 97.4 s | 140.2 s | 140.7 s | 96.0 s | 227.9 s |
+| Scaling, 1,000 jobs of 20 ms | 1.3 s | 1.3 s | 1.8 s | 1.8 s | 1.3 s | 20.0 s |
+| Scaling, 300 jobs of 2 s | 41.9 s | 39.4 s | 42.9 s | 42.3 s | 42.7 s | 600.0 s |
+| Scaling, 48 jobs of 2 s | 10.0 s | 7.8 s | 11.1 s | 10.0 s | 11.1 s | 96.0 s |
+
+Counted whole, 160 choked jobs of a second take 308 s with the wrong profile, against 163 s with none.
+160 that scale take 47.5 s, against 39.5 s. The promise stops here:
+- **With trials off,** a profile that promises too few cores is never found out. One that promises too
+  many is, but the program keeps any that slow it by less than the margin, unless another gains.
+- **A run that's too short to be measured twice hands a wrong profile on.** Counted whole, that's under
+  about 100 jobs on 16 cores. Such a program needs its profile thrown away when it changes.
+- **Counted whole, jobs twice as long look just like scaling half as well.** A first batch within a
+  factor of 2.4 of the profile is put down to the jobs' length, so the program keeps its cores and its
+  profile. If it was the scaling that changed, only trials find that, and they may not in any run. A
+  program that fell from perfect to half of that kept cores from a neighbor that then took three times
+  as long. NOTES.md has this as an open question.
+- **Work that's reported as it's done has to be in the same unit in each run,** such as time on one
+  core. A unit that shrinks with the jobs, or a faster machine, looks like a change in scaling until
+  the baseline is measured again.
+- **Noise is remembered too.** It can look like the first change, and so keep a point that was a fluke.
+  With whole jobs of half to one and a half times their mean, which grew or shrank with each run,
+  about one profile in 200 was over a quarter out after 16 runs.
 
 ## What measuring costs
 With the default settings, a program whose scaling is steady finishes within about 15% of its time
@@ -120,8 +189,8 @@ cores. The build has 600 s of work, scales almost perfectly, and starts an inter
 | Two that scale perfectly, with 20 ms and 2 s jobs | 76.2 s, 55.1 s | 42.9 s, 78.2 s | 74.8 s, 76.5 s |
 
 The promise stops here:
-- **It compares with trials off, and not with an equal split.** A program starts on one core and only
-  grows between jobs, which here costs it up to two jobs' length, with trials or without.
+- **It compares with trials off, and not with an equal split.** With no profile, a program starts on one
+  core and only grows between jobs, which here costs it up to two jobs' length, with trials or without.
 - **A trial can change the split for good.** If a rival gains about as much from a core, or more, it
   keeps one that a trial gave it, since only the margin can move it back. One program may then finish
   much later, as in the last row. A trial can also show a job sooner that a rival gains more, and the
@@ -129,7 +198,9 @@ The promise stops here:
   programs, one took over 15% longer, and at worst three times as long. The mean was about 3% longer.
 - **Barriers make that likelier.** A neighbor picks up the cores that a program frees at a barrier, and
   trials change how many it takes. In 2 of 150 drawn pairs, the program with barriers took over 15%
-  longer. Beside a neighbor with jobs of seconds, one took 37% longer.
+  longer. Beside a neighbor with jobs of seconds, one took 37% longer. A request doesn't outlast a
+  barrier, so a neighbor is never interrupted for a program whose phases are shorter than the grace
+  period, and keeps those cores until its own jobs end.
 - **The budget goes by the longest wait for a safe point so far.** If a far longer job turns up during
   a trial, the cores that were given up can stay idle until it ends. Later trials wait until that's
   paid for, but a short run may be over first. One that ended with a 60 s job for each core took up
@@ -143,7 +214,7 @@ The promise stops here:
   within 7%, though with reports that were up to 30% out it took up to 46% longer.
   Counts of whole jobs are noisy too, if the jobs differ in length. Jobs of half to one and a half
   times their mean kept to the 15%. With lengths that were spread exponentially, up to one run in six
-  went over it, if the program gained from only a few cores.
+  went over it, if the program gained from only a few cores. A batch doesn't grow for such jobs.
 
 ## What measuring misses
 - **A long job looks like a stall,** unless work is reported while it runs. If all of a program's
@@ -151,9 +222,10 @@ The promise stops here:
   the rest free. On eight cores or more, that's four times its usual job, and never under 25 windows.
   The other jobs are interrupted, and it takes up to two of the long ones to grow again. In the other
   direction, a program that hangs keeps its cores for that long, and until any trial of its own ends.
-- **Whole jobs are slow to measure.** Growing from one core to 16 takes about 30 jobs' length. So 1,500
-  jobs of 100 ms take 12.6 s, against 9.5 s under an equal split, and a run of 300 takes over twice
-  as long as it need. Noticing that such a program has begun to scale can take 200 jobs' length.
+- **Whole jobs are slow to measure.** With no profile, growing from one core to 16 takes about 30
+  jobs' length. So 1,500 jobs of 100 ms take 12.6 s, against 9.5 s under an equal split, and a run of
+  300 takes over twice as long as it need. Noticing that such a program has begun to scale can take
+  200 jobs' length.
 - **A gain far beyond a plateau.** A gain that only begins past twice the count at which the table shows
   the program stop gaining, or past four cores, may never be found. A nearer one is found within a few
   seconds if jobs are short. It can take a few hundred jobs' length if they're long, if a lender's
@@ -169,9 +241,10 @@ The promise stops here:
 - **A small change.** A table can be up to a quarter out before it's cleared.
 
 ## What's proved
-These hold for any calls that a host makes to an `Allocator`, with any settings. They say nothing of
-a call that panics. A gain or a loss is the allocator's estimate, and working that out is only
-tested. The claims are in corescale.stet and kernel/, and rules.stet in each place has their terms.
+These hold for any calls that a host makes to an `Allocator`, with any settings and profiles. They say
+nothing of a call that panics. A gain or a loss is the allocator's estimate, and working that out is
+only tested. The claims are in corescale.stet and kernel/, and rules.stet in each place has their
+terms.
 
 **Cores**
 - Assigned and free cores always add up to the machine's total, and nobody has more than its limit.
@@ -240,13 +313,17 @@ tested. The claims are in corescale.stet and kernel/, and rules.stet in each pla
 - That a program gets its cores if its phases are short (tests/phases.tests), if it counts whole jobs
   (tests/whole_jobs.tests), or if its gain lies beyond a plateau (tests/plateaus.tests), and what trials
   cost each of those. And that a program that stalls loses its cores, and has them back afterward.
+- What a profile keeps, that a program's first gains are read off it, that a wrong one is put right,
+  and that with none, the moves are as they were before there were profiles (tests/profiles.tests,
+  tests/whole_jobs.tests). That its line reads back exactly, and that no text crashes the allocator
+  (kernel/profile.tests).
 - That the equal split is even.
 - The simulation, including that it does each job exactly once, the table of times and the chart.
 
 A generated host also checks the gains, and the proved rules apart from the budget's, against its own
 books (tests/rules.tests). It makes bad calls too, and runs with frequent trials, rare ones, none, and
-the equal split. It times each trial, and allows a program that may count whole jobs three of the
-longest batches that the host's own calls could have made.
+the equal split, with profiles and without. It times each trial, and allows a program that may count
+whole jobs three of the longest batches that the host's own calls could have made.
 
 ## Speed
 bench/main.stet measured these on one core. Moving a core takes time in proportion to the logarithm
