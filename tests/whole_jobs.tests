@@ -438,24 +438,27 @@ test "a test runner that hangs from the start loses its cores after four of its 
   expect allocator.profile(0) == profile
 }
 
-fn expect_put_right(length: Length, mix: Mix, seed: u8) {
+// Returns what the last profile promises.
+fn expect_put_right(length: Length, mix: Mix, seed: u8) -> Int {
   scaling = Steady { length, mix, scales: :perfectly, seed }.phase(3000)
   backwards = Steady { length, mix, scales: :backwards, seed }.phase(900)
   overrated = alone([backwards], alone([scaling]).profile).profile
 
   // With varied jobs, the baseline and the point above it can each be a quarter out.
   expect promise(overrated) <= if mix is :varied { 1778 } else { 1333 }
-  expect promise(alone([scaling], overrated).profile) >= 12_000
+  promised = promise(alone([scaling], overrated).profile)
+  expect promised >= if mix is :varied { 9000 } else { 12_000 }
+  promised
 }
 
 test "a test runner's wrong profile is put right, either way" (length: Length, mix: Mix, seed: u8) {
   set_time_limit(120s)
-  expect_put_right(length, mix, seed)
+  _ = expect_put_right(length, mix, seed)
 }
 
 // Noise has its profile start it on two cores, where it's then twice as fast.
 test "a test runner that has begun to scale isn't left with the baseline of shorter jobs" {
-  expect_put_right(:tiny, :varied, 204)
+  expect expect_put_right(:tiny, :varied, 204) >= 12_000
 }
 
 test "a test runner's wrong profile costs about as much as the same change within a run" {
