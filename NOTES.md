@@ -1,11 +1,7 @@
 # Notes
 
 ## Open questions about the spec
-- **Is a program that counts whole jobs at half of its profile's rate running longer jobs, or scaling
-  worse?** Its host makes the same calls either way, and the ticket wants the first to keep its cores
-  and the second found out soon. It's taken for longer jobs, so only trials find the second, and they
-  may not. README.md says what that costs. Setting `widest_fit` in kernel/speedup.stet to 4/3 would
-  choose the other way.
+None.
 
 ## Rules that must always hold
 1. No core is lost or counted twice: assigned and free cores add up to the machine's total.
@@ -27,7 +23,8 @@
 10. With a right profile, my program starts on the cores that it can use, without waiting to be measured
     again.
 11. A profile is only a first guess. What's measured overrules it, and it never wins a core that the
-    same measured gain wouldn't. The open question above is where that's in doubt.
+    same measured gain wouldn't. That stops at a first batch of whole jobs that's near enough to the
+    profile, which is put down to the jobs' length. README.md gives that limit.
 12. If no program is given a profile, profiles change no move.
 
 ## Other rules
@@ -99,9 +96,10 @@
   quarter below the line between two points on either side. On any other count, that's just a dip.
 - A program with a profile has no trials until it has been measured in this run, and until then a
   window with no work isn't a measurement. Its first trial doesn't wait the four batches.
-- For a program that counts whole jobs, a profile is scaled to fit the run's first batch if that's within
-  a factor of 2.4 of it, or shows a speedup of over 4/3 of the cores. Scaling by over a quarter puts the
-  baseline in doubt, and is undone if another count does over a third better than it then should.
+- For a program that counts whole jobs, a first batch is put down to the jobs' length, and not to a
+  change in scaling, if it's within a factor of 2.4 of the profile or shows a speedup of over 4/3 of the
+  cores. The profile is scaled to fit it. Scaling by over a quarter puts the baseline in doubt, and is
+  undone if another count does over a third better than it then should.
 - The next profile keeps the shape of one that was scaled, unless a batch is over a quarter from it. It
   never takes a batch that ends as the jobs run out.
 - Of the counts that a program passes as it runs out of jobs, a profile only takes powers of two, and

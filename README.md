@@ -164,7 +164,7 @@ Counted whole, 160 choked jobs of a second take 308 s with the wrong profile, ag
   factor of 2.4 of the profile is put down to the jobs' length, so the program keeps its cores and its
   profile. If it was the scaling that changed, only trials find that, and they may not in any run. A
   program that fell from perfect to half of that kept cores from a neighbor that then took three times
-  as long. NOTES.md has this as an open question.
+  as long. Throw a program's profile away if you know that its scaling has changed.
 - **Work that's reported as it's done has to be in the same unit in each run,** such as time on one
   core. A unit that shrinks with the jobs, or a faster machine, looks like a change in scaling until
   the baseline is measured again.
