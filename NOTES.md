@@ -1,11 +1,16 @@
 # Notes
 
 ## Open questions about the spec
-None.
+- **Should a floor hold while its program has stalled?** The ticket for floors doesn't mention stalls,
+  so rule 9 stands, and a stalled program's cores go to one that gains. But a long job that's counted
+  whole can look like a stall, and a floor doesn't bring the cores back.
+- **Should a floor hold for a program that runs, but gains nothing from its cores?** Rules 9 and 13 ask
+  for opposite things there. It holds, since whoever would get the cores just scales better, and one
+  noisy estimate could otherwise cost a program its floor for good.
 
 ## Rules that must always hold
 1. No core is lost or counted twice: assigned and free cores add up to the machine's total.
-2. While there are enough cores, my runnable program has at least one.
+2. While there are enough cores, my runnable program has at least one, whatever the others' floors.
 3. Outside a marked trial, a core is taken from my program only if the receiver's estimated gain exceeds
    my loss by more than the margin (or the receiver had no core at all).
 4. My worker isn't stopped in the middle of a job until I was asked and the grace period has passed
@@ -15,17 +20,21 @@ None.
 6. In a simulation every job gets done, and the allocations that I'm shown are those that ran.
 7. Trying other core counts costs my program only a small share of its time, however long its jobs are.
    That stops where programs compete for the same cores: in about one crowd in ten, one of them loses
-   over 15%. It also stops at noisy reports and other settings. README.md gives each limit.
+   over 15%. It also stops at noisy reports, at other settings, and at a floor that keeps a trial's
+   cores. README.md gives each limit.
 8. If my program scales, or begins to, it gets the cores that it can use, even if its phases are short
-   or it can only count whole jobs.
-9. A program that gains nothing from more cores, or that has stalled, doesn't keep them from one that
-   gains.
+   or it can only count whole jobs. That leaves out those that another's floor keeps.
+9. A program that has stalled doesn't keep cores from one that gains, whatever its floor. Nor does one
+   that gains nothing from more cores, apart from those that its floor keeps.
 10. With a right profile, my program starts on the cores that it can use, without waiting to be measured
-    again.
+    again. That too leaves out those that another's floor keeps.
 11. A profile is only a first guess. What's measured overrules it, and it never wins a core that the
     same measured gain wouldn't. That stops at a first batch of whole jobs that's near enough to the
     profile, which is put down to the jobs' length. README.md gives that limit.
 12. If no program is given a profile, profiles change no move.
+13. My program isn't taken below its floor because another program scales better, or by any trial. Only
+    rule 2 and a stall (rule 9) take it below, unless it sleeps, exits or lowers its limit.
+14. If no program is given a floor, floors change no move.
 
 ## Other rules
 - A program's first core needs no margin and no grace period. Such a move is marked `first_core`.
@@ -34,11 +43,15 @@ None.
 - The equal split is redone whenever a program comes or goes, and what one can't use goes to the others.
 - The margin must be beaten, not just met, and is checked when the core changes hands. If the move
   has stopped being worth it by then, the request is withdrawn.
-- A core goes back to the pool unasked only if it slows its program by more than the margin, or in a
-  trial of fewer cores. A core that nobody gains from stays free.
+- A core goes back to the pool unasked only if it's above its program's floor, and either slows the
+  program by more than the margin or is given up in a trial of fewer cores. A core that nobody gains
+  from stays free.
 - Equal gains go to the program with fewer cores, and equal losses fall on the one with more.
-- A first core is a free one if there is one, then one with no worker on it, and then the one whose
+- A first core is a free one if there is one, then one that's above its program's floor, and only then
+  one that a floor keeps. Of either kind, one with no worker on it comes first, and then the one whose
   loss is least.
+- The cores that a stalled program's floor keeps count as losing it nothing. So they're asked for if
+  another's gain beats the margin, and never go to the pool or to a trial.
 - With more runnable programs than cores, the extra ones wait in the order that they became
   runnable, until a program sleeps or exits. There's no time slicing.
 - A core that has no worker yet can be moved at once, with no grace period.
@@ -48,12 +61,15 @@ None.
   keeping it would kill jobs for a program that can't use the cores at that moment.
 - A trial's cores stay where it leaves them, since only the margin moves a core outside a trial. That's
   so even if the program that gave them gains about as much from them.
+- A trial that would take its program below its floor is of the floor instead. If the program has no
+  more than that, or the trial is of one core, it misses its turn.
 - A trial makes no request. It takes free cores, idle ones, and workers at their safe points.
 - A trial of more cores steps from the count at which the program stops gaining, if it's past that.
   If it runs out of time while waiting for a safe point, it's repeated after any other that's due.
 - A program has stopped gaining if its next core would add no more than 50 thousandths. Every other
-  trial of more then goes to twice that count, or four, as far as its limit and the machine allow. It
-  has to have run, since the last such trial, for 20 times as long as the added workers may stay.
+  trial of more then goes to twice that count, or four, as far as its limit, the machine and the
+  others' floors allow. It has to have run, since the last such trial, for 20 times as long as the added
+  workers may stay.
 - If such a trial needs loans, it has twice the longest wait for a safe point longer, of its program or
   any with a core to spare. Unless lenders can afford all of its cores for that long, it's a step.
   It ends early if the program's limit falls below its count, once it's measured at that limit.
@@ -73,7 +89,8 @@ None.
 - A baseline that isn't in doubt isn't waited for. Its trial ends after the usual time, even if the
   program's other workers haven't stopped by then.
 - While a baseline is in doubt, half of what the program's budget earns is saved for that trial, which
-  stays due if the program has cores that it hasn't started workers on.
+  stays due if the program has cores that it hasn't started workers on. A program with a floor above
+  one never has that trial, and saves nothing.
 - Stretches on one number of workers that are each shorter than a window are added up until they make
   one. A measurement starts the totals for smaller numbers again.
 - A program is taken to count whole jobs once a job ends and it reports work after a window with none,
