@@ -21,6 +21,7 @@ import ./kernel/study { Study }
 
 pub type Pid = ledger.Pid
 pub type Limit = ledger.Limit
+pub type Floor = ledger.Floor
 pub type Move = ledger.Move
 pub type Reason = ledger.Reason
 pub type Trade = ledger.Trade
@@ -32,7 +33,7 @@ pub type BadProfile = profiles.BadProfile
 pub type Cores = Int where 1 <= it <= 1 << 56
 
 // An equal split is there to compare against. It has the same safe points and grace period, but
-// measures nothing, and has no margin and no trials.
+// measures nothing, and has no margin, no trials and no floors.
 pub type Policy = measured | equal_split
 
 pub data Settings {
@@ -172,9 +173,15 @@ pub fn Allocator.new(cores: Cores, settings: Settings = Settings {}) -> Allocato
 
 // Adds a runnable program that can use up to `limit` cores. It starts its first worker by calling
 // `safe_point`, once it has a core. With the profile of an earlier run, its gains are known at
-// once.
-pub fn Allocator.admit(edit self, pid: Pid, limit: Limit, now: Duration, profile: Profile? = none)
-    fails Problem {
+// once. It keeps as many of its cores as its `floor`, but that doesn't get it any.
+pub fn Allocator.admit(
+  edit self,
+  pid: Pid,
+  limit: Limit,
+  now: Duration,
+  profile: Profile? = none,
+  floor: Floor = 1,
+) fails Problem {
   claim succeeds == (not (old @slots).has(pid) and now >= old @now) and (fails or @now == now)
   claim reports_interruptions(old @ledger, @ledger)
   claim if (old self).free_cores() > 0 { leaves_others(old self, self, pid) }
@@ -190,7 +197,7 @@ pub fn Allocator.admit(edit self, pid: Pid, limit: Limit, now: Duration, profile
   slot = @studies.size
   @studies.push(@new_study(profile))
   @slots[pid] = slot
-  @ledger.open(pid, limit)
+  @ledger.open(pid, limit, if @settings.policy is :measured { floor } else { 1 })
   @ledger.set_estimate(slot, @first_estimate(slot))
   prove reports_interruptions(old @ledger, @ledger) and gives_grace(old self, self)
   prove leaves_others(old self, self, pid)

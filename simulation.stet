@@ -206,7 +206,7 @@ fn Kernel.limit(self, pid: Pid) -> Int {
 
 fn Kernel.wake(edit self, pid: Pid) {
   if @processes[pid].phase == 0 {
-    @allocator.admit(pid, @limit(pid), @now, @programs[pid].profile)
+    @allocator.admit(pid, @limit(pid), @now, @programs[pid].profile, @programs[pid].floor)
   } else {
     @allocator.set_limit(pid, @limit(pid), @now)
     @allocator.wake(pid, @now)

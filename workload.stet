@@ -1,11 +1,11 @@
 // Describes the programs that a simulation runs. The allocator is never shown any of this but a
-// profile. It has to find out how a program scales by measuring it.
+// profile and a floor. It has to find out how a program scales by measuring it.
 
 pub module
 
 import random
 
-import ./corescale { Profile }
+import ./corescale { Floor, Profile }
 
 pub data Program {
   name: Text,
@@ -15,6 +15,8 @@ pub data Program {
   redo: Duration = 1ms,
   // What an earlier run learned, which the program is admitted with.
   profile: Profile? = none,
+  // How many of its cores it keeps, once it has them.
+  floor: Floor = 1,
 } where not phases.is_empty() and arrives >= 0s and redo >= 0s
 
 // A batch of jobs, which workers take in order. It must be finished before the next phase begins.

@@ -12,6 +12,9 @@ pub type Pid = Int
 // The most cores that a program can use at present.
 pub type Limit = Int where 1 <= it <= 1 << 56
 
+// How many of its cores a program keeps, once it has them.
+pub type Floor = Int where 1 <= it <= 1 << 56
+
 // Why cores moved. Gains and losses are in thousandths of a program's speed on one core.
 pub type Reason =
   // The receiver was runnable and had no core.
@@ -65,6 +68,7 @@ pub data Account {
   owed: Size = 0,
   deadline: Duration = 0s,
   limit: Limit,
+  floor: Floor = 1,
   estimate: Estimate = :measured(Curve.new()),
   // The count that's being tried. The program is held to it, whatever the estimates say.
   trial: Size? = none,
@@ -73,6 +77,8 @@ pub data Account {
 pub fn Account.is_waiting(self) -> Bool { @is_runnable and @cores == 0 }
 
 pub fn Account.has_idle_core(self) -> Bool { @workers < @cores }
+
+fn Account.is_above_floor(self) -> Bool { @cores > @floor }
 
 pub fn Account.is_overdue(self, now: Duration) -> Bool { @owed > 0 and now >= @deadline }
 
@@ -111,9 +117,10 @@ pub fn Account.bid(self, cores: Size) -> Score? {
 }
 
 // How readily the program would give up a core if it had `cores`, which is minus its loss, or none
-// if it can't spare one, or a trial holds it. A tie goes to the program that has more.
+// if its floor or a trial holds it. A tie goes to the program that has more.
 pub fn Account.offer(self, cores: Size) -> Score? {
-  if cores <= (@trial else 1) { none } else { Score { value: -@gain(cores - 1), tie: cores } }
+  if cores <= max(@trial else 1, @floor) { return none }
+  Score { value: -@gain(cores - 1), tie: cores }
 }
 
 pub type Ledger {
@@ -207,11 +214,12 @@ pub fn Ledger.new(total: Size, margin: Size, grace: Duration) -> Ledger {
 }
 
 // Adds a program, asleep, in the last slot.
-pub fn Ledger.open(edit self, pid: Pid, limit: Limit) {
+pub fn Ledger.open(edit self, pid: Pid, limit: Limit, floor: Floor = 1) {
   proved require every account in @accounts { account.pid != pid }
-  claim identical(@accounts, old @accounts + [Account { pid, limit }]) and @moves == old @moves
+  claim identical(@accounts, old @accounts + [Account { pid, limit, floor }])
+    and @moves == old @moves
 
-  @accounts.push(Account { pid, limit })
+  @accounts.push(Account { pid, limit, floor })
   rank_all(edit @bids, @accounts)
 }
 
@@ -295,6 +303,7 @@ pub fn Ledger.wake(edit self, slot: Size, now: Duration) {
   rank_all(edit @bids, @accounts)
 }
 
+// A floor only gives way if the newcomer would otherwise have no core.
 fn Ledger.first_core_donor(self) -> Size? {
   claim if result is some(slot) {
     slot < @accounts.size
@@ -304,23 +313,27 @@ fn Ledger.first_core_donor(self) -> Size? {
     every account in @accounts { account.cores <= 1 }
   }
 
-  var best: Size? = none, best_cost = (true, 0)
+  var best: Size? = none, best_cost = (true, true, 0)
   for slot, account in @accounts {
     invariant if best is some(donor) {
       donor < slot
         and @accounts[donor].cores >= 2
-        and best_cost == (not @accounts[donor].has_idle_core(), Int(@accounts[donor].loss()))
+        and best_cost == @accounts[donor].first_core_cost()
         and every rival in @accounts[..slot] { not spares_more_easily(rival, @accounts[donor]) }
     } else {
       every rival in @accounts[..slot] { rival.cores <= 1 }
     }
 
     if account.cores < 2 { continue }
-    cost = (not account.has_idle_core(), Int(account.loss()))
+    cost = account.first_core_cost()
     if best is none or cost < best_cost { (best, best_cost) = (slot, cost) }
   }
 
   best
+}
+
+fn Account.first_core_cost(self) -> (Bool, Bool, Int) {
+  (not @is_above_floor(), not @has_idle_core(), @loss())
 }
 
 // Returns whether the core had a worker on it.
@@ -483,7 +496,7 @@ pub fn Ledger.pass_core(edit self, donor: Size, now: Duration) -> Bool {
   claim is_dated(old @moves, @moves, now)
 
   // An overdue core does go, if another program would gain enough from it, and more than its own.
-  claim if was.is_overdue(now) and was.cores >= 2 and was.trial is none {
+  claim if was.is_overdue(now) and was.cores > was.floor and was.trial is none {
     result or every rival in old @accounts {
       gain = rival.gain(rival.cores)
       not rival.would_gain()
@@ -492,7 +505,7 @@ pub fn Ledger.pass_core(edit self, donor: Size, now: Duration) -> Bool {
     }
   }
 
-  if @accounts[donor].cores < 2 { return false }
+  if not @accounts[donor].is_above_floor() { return false }
   is_busy = not @accounts[donor].has_idle_core()
   if is_busy and not @accounts[donor].is_overdue(now) { return false }
   receiver = if is_busy { @highest_bidder_off_trial() } else { @highest_bidder() }

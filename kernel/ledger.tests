@@ -1,10 +1,11 @@
 import ./speedup { Table }
 
 // A machine whose programs are all runnable, and have their slots as their pids.
-fn machine(total: Size, programs: Size) -> Ledger {
+// The first one has the floor.
+fn machine(total: Size, programs: Size, floor: Floor = 1) -> Ledger {
   var ledger = Ledger.new(total, margin: 100, grace: 50ms)
   for slot in 0..programs {
-    ledger.open(slot, limit: 99)
+    ledger.open(slot, limit: 99, floor: if slot == 0 { floor } else { 1 })
     ledger.wake(slot, 0s)
   }
 
@@ -48,8 +49,8 @@ fn Ledger.grant_spares(edit self) {
 }
 
 // The first program has three of the four cores, and the second has one.
-fn three_and_one(first_gain: Int, second_gain: Int) -> Ledger {
-  var ledger = machine(4, 2)
+fn three_and_one(first_gain: Int, second_gain: Int, floor: Floor = 1) -> Ledger {
+  var ledger = machine(4, 2, floor)
   ledger.set_estimate(0, line(1000))
   ledger.grant_spares()
   ledger.set_estimate(0, line(first_gain))
@@ -182,4 +183,33 @@ test "an overdue core goes to the program that gains, and not to one on trial" {
   // The trial is still first in line for a core that has no worker.
   ledger.stop_worker(0, 2s)
   expect ledger.pass_core(0, 2s) and ledger.shares() == [1, 2, 2]
+}
+
+test "no gain, harm or trial takes a core that a floor keeps" {
+  (first_gain, second_gain, is_on_trial) = each((0, 1000, false), (-150, 0, false), (1000, 0, true))
+  floor = each(2, 3, 100)
+  var ledger = three_and_one(first_gain, second_gain, floor)
+  if is_on_trial { ledger.set_trial(1, 3) }
+  while ledger.pass_core(0, 1s) {}
+  expect ledger.accounts[0].cores == min(floor, 3)
+}
+
+test "a lower limit frees cores that a floor keeps" {
+  var ledger = three_and_one(900, 0, floor: 3)
+  ledger.set_limit(0, 1, 1s)
+  expect ledger.shares() == [1, 1] and ledger.free == 2
+}
+
+test "a newcomer takes a busy core above a floor before an idle one that a floor keeps" {
+  var ledger = three_and_one(200, 700, floor: 2)
+  _ = ledger.pass_core(0, 1s)
+  ledger.start_workers(1, 1s)
+  ledger.open(2, limit: 99)
+  ledger.wake(2, 2s)
+  expect ledger.shares() == [2, 1, 1]
+
+  // Now nobody is above a floor.
+  ledger.open(3, limit: 99)
+  ledger.wake(3, 2s)
+  expect ledger.shares() == [1, 1, 1, 1]
 }

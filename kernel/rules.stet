@@ -221,12 +221,15 @@ pub spec fn has_same_programs(before: Ledger, after: Ledger) -> Bool {
   }
 }
 
-// An idle core is preferred, since taking it interrupts nothing, and then the smallest loss.
+// A core that no floor keeps is preferred. Then an idle one is, since taking it interrupts nothing,
+// and then the smallest loss.
 spec fn spares_more_easily(rival: Account, donor: Account) -> Bool {
   rival_is_busy = rival.workers == rival.cores
   donor_is_busy = donor.workers == donor.cores
   rival.cores >= 2
-    and if rival_is_busy == donor_is_busy {
+    and if (rival.cores > rival.floor) != (donor.cores > donor.floor) {
+      rival.cores > rival.floor
+    } else if rival_is_busy == donor_is_busy {
       rival.gain(rival.cores - 1) < donor.gain(donor.cores - 1)
     } else {
       donor_is_busy
