@@ -305,14 +305,16 @@ pub fn Allocator.report(edit self, pid: Pid, work: Size, now: Duration) fails Pr
   if was_stalled and work > 0 { @update_estimate(slot) }
   measurement = measured else return
   workers = measurement.workers
-  Account { trial, limit, .. } = @ledger.accounts[slot]
+  Account { trial, limit, floor, .. } = @ledger.accounts[slot]
   edit study = @studies[slot]
   if not study.record(measurement, limit) { return }
 
   // A look past a plateau doesn't wait on for cores that the program no longer has jobs for.
   is_patient = trial is not none and @trial is some(open) and open.patience > 0s
   ends_trial = trial == workers or (is_patient and workers == limit > study.share)
-  study.review_savings(is_on_trial_of_one: trial == 1, now)
+
+  // A program with a higher floor has no trial of one core to save for.
+  if floor == 1 { study.review_savings(is_on_trial_of_one: trial == 1, now) }
 
   // A trial of fewer cores keeps what's known about the peak, or the program would overshoot it
   // again.
@@ -605,9 +607,9 @@ fn Allocator.is_due(self, slot: Size) -> Bool {
   @studies[slot].can_be_tried() and @studies[slot].due_at(interval) <= @now
 }
 
-// A program that can't afford its trial misses its turn. So does one that would give up cores
-// before it has started workers on them. That could happen at every turn, so a baseline that's in
-// doubt stays due.
+// A program that can't afford its trial misses its turn, as does one whose floor rules it out. So
+// does one that would give up cores before it has started workers on them. That could happen at
+// every turn, so a baseline that's in doubt stays due.
 fn Allocator.start_trial(edit self, slot: Size) {
   proved require @trial is none and @settings.trial_interval is not none
   proved require slot < @studies.size and @studies[slot].table.has_baseline()
@@ -621,10 +623,11 @@ fn Allocator.start_trial(edit self, slot: Size) {
   @studies[slot].tried_at = @now
   most = min(@studies[slot].reach(limit), @ledger.total)
   var count = @studies[slot].next_trial(workers, most, @now) else return
-  if @studies[slot].is_leap(count) { count = min(count, @most_cores_for_one()) }
+  if @studies[slot].is_leap(count) { count = min(count, @most_cores_for(slot)) }
   patience = @patience_for(slot, count)
   edit study = @studies[slot]
   if patience is none { count = study.step_up(most) }
+  count = @ledger.accounts[slot].within_floor(count) else return
   if count == workers { return }
   if count < cores and not study.can_try(count, return_time, @now) { return }
   if count < cores and workers < cores {
@@ -648,9 +651,10 @@ fn Allocator.start_trial(edit self, slot: Size) {
   if is_waiting { @trial = OpenTrial { ..trial, waits_with: workers } }
 }
 
-// Every other program that has a core keeps one.
-fn Allocator.most_cores_for_one(self) -> Size {
-  @ledger.total + 1 - @ledger.accounts.count(account => account.cores > 0)
+// Every other program keeps the cores that it has, up to its floor.
+fn Allocator.most_cores_for(self, slot: Size) -> Size {
+  above_floors = @ledger.accounts.sum(account => account.cores - account.kept())
+  max(@ledger.accounts[slot].kept(), 1) + above_floors + @ledger.free
 }
 
 // A look past a plateau is no use without all of its cores, and each that's borrowed takes a safe
@@ -663,7 +667,8 @@ fn Allocator.patience_for(self, tried: Size, count: Size) -> Duration? {
   if wanted <= 0 or not @studies[tried].is_leap(count) { return 0s }
   var wait = 0s
   for slot, study in @studies {
-    if slot == tried or study.share > 1 { wait = max(wait, study.budget.wait(@now)) }
+    can_spare = study.share > @ledger.accounts[slot].floor
+    if slot == tried or can_spare { wait = max(wait, study.budget.wait(@now)) }
   }
 
   time = @studies[tried].loan_time(count) + wait * 2
@@ -812,7 +817,7 @@ fn Allocator.resume(edit self, slot: Size) {
 fn Allocator.cores_within_reach(self, slot: Size, trial: OpenTrial) -> Int {
   tried = @ledger.accounts[@slots[trial.pid]]
   if @ledger.accounts[slot].trial is some(count) { return min(tried.cores + @ledger.free, count) }
-  @most_cores_for_one() - (tried.cores - 1)
+  @most_cores_for(slot) - (tried.cores - tried.kept())
 }
 
 fn Allocator.rebalance(edit self) {

@@ -80,6 +80,15 @@ pub fn Account.has_idle_core(self) -> Bool { @workers < @cores }
 
 fn Account.is_above_floor(self) -> Bool { @cores > @floor }
 
+// How many of its cores its floor keeps.
+pub fn Account.kept(self) -> Size { min(@cores, @floor) }
+
+// The count to try in place of this one, so that the program isn't taken below its floor. There's
+// none if that would measure nothing new, or if the trial was for the baseline.
+pub fn Account.within_floor(self, count: Size) -> Size? {
+  if count >= @kept() { count } else if count > 1 and @is_above_floor() { @floor } else { none }
+}
+
 pub fn Account.is_overdue(self, now: Duration) -> Bool { @owed > 0 and now >= @deadline }
 
 // The stretch that leads up to this moment. A change at this very moment isn't part of it, so it

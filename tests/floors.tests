@@ -161,3 +161,61 @@ test "a newcomer has a core at once, even if floors keep all of them" {
   expect ran.cores_at(4999ms) == [16, 0] and ran.cores_at(5s) == [15, 1]
   expect ran.outcomes[0].fewest_cores(5s, 7s) == 15 and ran.outcomes[1].turnaround() == 1s
 }
+
+test "a floor holds through its program's trials and another's, and in a second run" {
+  programs = [suite(:short), build(:short)]
+  result = comparison.compare(Machine { cores: 16 }, programs, with_second_run: true)
+  for ran in [result.measured, result.second_run else panic("it was asked for")] {
+    expect ran.outcomes[0].fewest_cores(2s, 18s) >= 6 and ran.outcomes[0].turnaround() <= 20_500ms
+    for pid in 0..2 { expect ran.trials_of(pid).size > 0 }
+  }
+
+  expect run([suite(:short, floor: 1), build(:short)]).outcomes[0].ms() == 28_699
+}
+
+// The counts that the program was tried on, if that moved a core.
+fn Run.trials_of(self, pid: Int) -> Set<Int> {
+  var counts = Set<Int>()
+  for move in @moves {
+    if move.reason is :trial(trial) and trial.pid == pid { counts.add(trial.cores) }
+  }
+
+  counts
+}
+
+test "a program whose floor is above the machine's total has no trial of fewer cores" {
+  outcome = run([suite(:short)], cores: 4).outcomes[0]
+  expect outcome.fewest_cores(100ms, 23_900ms) == 4 and outcome.finished <= 24_200ms
+  expect run([suite(:short, floor: 1)], cores: 4).outcomes[0].fewest_cores(100ms, 23_900ms) == 3
+}
+
+test "a trial of fewer cores stops at the floor, and there's none of one core" {
+  (floor, counts) = each((1, Set.of([12, 1])), (2, Set.of([12])), (14, Set.of([14])))
+  long_build = Program { ..build(:short), phases: [phase(200_000, :short, 0.01)], floor }
+  expect run([long_build]).trials_of(0) == counts
+}
+
+test "a trial borrows from a program that's above its floor, though it loses more" {
+  late = Program { ..newcomer(5s), phases: [phase(500, :short, 1.0)] }
+  ran = run([suite(:short), build(:short), late])
+  loans =
+    ran.moves.filter(move => move.at < 15s and move.receiver == 2 and move.reason is :trial(_))
+  while_at_floor = loans.filter(move => ran.outcomes[0].cores_at(move.at - 1us) == 6)
+  expect while_at_floor.size > 0 and while_at_floor.all(move => move.donor == 1)
+  expect not ran.takes_below(0, 6, 15s)
+}
+
+test "a program that's below its floor keeps the cores that its trials bring" {
+  early = Program { ..build(:short), arrives: 0s, phases: [phase(30_000, :short, 0.01)] }
+  ran = run([Program { ..suite(:short), arrives: 1s }, early])
+  expect ran.cores_at(1100ms)[0] < 6 and ran.cores_at(15s)[0] >= 6
+  expect not ran.takes_below(0, 6, 15s)
+}
+
+test "a look past a plateau goes as far as the others' floors allow" {
+  plateau = Phase { ..phase(2000, :short, 0.0), scaling: :listed([1.0, 3.0]) }
+  late = Program { ..newcomer(1s), phases: [plateau] }
+  holder = Program { ..build(:short), arrives: 0s, floor: 13 }
+  ran = run([holder, late])
+  expect ran.trials_of(1).has(3) and not ran.takes_below(0, 13, 15s)
+}
