@@ -66,6 +66,9 @@
 - A trial makes no request. It takes free cores, idle ones, and workers at their safe points.
 - A trial of more cores steps from the count at which the program stops gaining, if it's past that.
   If it runs out of time while waiting for a safe point, it's repeated after any other that's due.
+- If a floor holds a program past its peak, its points for fewer cores may be out of date, and can't be
+  measured again. They count as no faster than the first count that it was held at, and a trial of more
+  steps from there. That lasts until its table is cleared or it's measured on those cores.
 - A program has stopped gaining if its next core would add no more than 50 thousandths. Every other
   trial of more then goes to twice that count, or four, as far as its limit, the machine and the
   others' floors allow. It has to have run, since the last such trial, for 20 times as long as the added

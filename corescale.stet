@@ -307,7 +307,7 @@ pub fn Allocator.report(edit self, pid: Pid, work: Size, now: Duration) fails Pr
   workers = measurement.workers
   Account { trial, limit, floor, .. } = @ledger.accounts[slot]
   edit study = @studies[slot]
-  if not study.record(measurement, limit) { return }
+  if not study.record(measurement, limit, floor) { return }
 
   // A look past a plateau doesn't wait on for cores that the program no longer has jobs for.
   is_patient = trial is not none and @trial is some(open) and open.patience > 0s
@@ -461,7 +461,7 @@ pub fn Allocator.status(self, pid: Pid) -> Status? {
 }
 
 // Returns a program's speedup table, in order of cores. While it's stalled, that shows no work on
-// two.
+// two. If its floor holds it past its peak, fewer cores are shown as no faster than that.
 pub fn Allocator.speedups(self, pid: Pid) -> List<Speedup>? {
   @studies[try @slots.get(pid)].current_table().speedups()
 }

@@ -165,3 +165,13 @@ test "a fit is undone if another count does far better than it says" {
   expect table.speedups().map(it => (it.cores, it.speedup))
     == [(1, 1000), (4, 3800), (6, 3900), (8, 4000)]
 }
+
+test "points that a held program can't measure again don't hide its gains, and aren't lost" {
+  var table = Table.new()
+  for (cores, rate) in [(1, 100.0), (2, 190.0), (4, 20.0)] { _ = table.record(cores, rate) }
+  table.hold(4)
+  _ = table.record(5, 25.0)
+  expect table.curve().gain(5) < 0 and table.as_held().curve().gain(5) > 0
+  _ = table.record(1, 100.0)
+  expect table.as_held().speedups() == table.speedups()
+}

@@ -219,3 +219,9 @@ test "a look past a plateau goes as far as the others' floors allow" {
   ran = run([holder, late])
   expect ran.trials_of(1).has(3) and not ran.takes_below(0, 13, 15s)
 }
+
+test "trials don't walk a program that more cores only slow up to its floor" {
+  choked = Phase { ..phase(3000, :short, 1.0), scaling: :law(Law { serial: 1.0, crosstalk: 0.1 }) }
+  outcome = run([Program { ..suite(:short, floor: 16), phases: [choked] }]).outcomes[0]
+  expect outcome.allocation.map(share => share.cores).max() == 4
+}

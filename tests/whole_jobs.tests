@@ -1,6 +1,6 @@
 // Programs that only know how many of their jobs have ended, and programs that stall. The
 // simulation can't show either, since it counts work as it's done.
-import corescale { Allocator, Profile, Settings }
+import corescale { Allocator, Floor, Profile, Settings }
 import workload { Law, Phase, varied_jobs }
 import /simulator/crew { Crew }
 
@@ -33,12 +33,13 @@ fn run(
   run_with(programs, [], reports, settings).map(it => it.finished)
 }
 
-// The same, with profiles for the first few programs.
+// The same, with profiles for the first few programs, and a floor for the first.
 fn run_with(
   programs: [List<Phase>],
   profiles: [Profile?],
   reports: Reports = :with_zeros,
   settings: Settings = Settings {},
+  floor: Floor = 1,
 ) -> List<Ran> {
   var allocator = Allocator.new(16, settings), runners = List<Runner>()
   for pid, phases in programs {
@@ -48,6 +49,7 @@ fn run_with(
       phases[0].jobs.size,
       0s,
       if pid < profiles.size { profiles[pid] } else { none },
+      if pid == 0 { floor } else { 1 },
     )
   }
 
@@ -494,4 +496,17 @@ test "a test runner's stall isn't remembered" {
   allocator.admit(1, 16, 0s)
   expect allocator.safe_point(0, 0s) == 15
   expect run_with_hangs(edit allocator, :with_zeros, 1s, _ => true)[99][0] == 1
+}
+
+// Its old baseline makes every core look harmful, and with a floor it can't measure that again. The
+// jobs get longer while it's still growing, or once it has all of the cores.
+test "a floor doesn't keep a program on those few cores after its jobs get far longer" {
+  (floor, early_jobs, times) = (each(2, 6, 12, 100), each(17, 34, 51, 70, 1500), each(8, 20))
+  law = Law { serial: each(0.0, 0.05) }
+  later = phase(3000, tenths.map(it => it * times), law)
+  programs: List<List<Phase>> = [[phase(early_jobs, tenths, law), later]]
+
+  // It may have to wait for a trial, and those are four batches apart.
+  expect run_with(programs, [], floor: floor)[0].finished
+    <= run_with(programs, [])[0].finished + 100ms * times * 50
 }
