@@ -504,7 +504,9 @@ fn Allocator.first_estimate(self, slot: Size) -> Estimate {
 }
 
 fn Allocator.update_estimate(edit self, slot: Size) {
-  @ledger.set_estimate(slot, :measured(@studies[slot].current_table().curve()))
+  curve = @studies[slot].current_table().curve()
+  is_stalled = @studies[slot].jobs.is_stalled
+  @ledger.set_estimate(slot, if is_stalled { :stalled(curve) } else { :measured(curve) })
 }
 
 fn Allocator.notice_stalls(edit self) {

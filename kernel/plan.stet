@@ -113,8 +113,18 @@ pub fn Plan.borrow(
       share == old @shares[slot] or (0 <= share < old @shares[slot] and can_do_with(slot, share))
     }
 
-    offer = @offers.best() else return
-    if not can_do_with(offer.slot, @shares[offer.slot] - 1) { return }
-    @change_share(accounts, offer.slot, -1)
+    lender = @next_lender(accounts) else return
+    if not can_do_with(lender, @shares[lender] - 1) { return }
+    @change_share(accounts, lender, -1)
   }
+}
+
+// A stalled program offers the cores that its floor keeps, but not to a trial.
+fn Plan.next_lender(edit self, accounts: [Account]) -> Size? {
+  while @offers.best() is some(offer) {
+    if @shares[offer.slot] > accounts[offer.slot].floor { return offer.slot }
+    @offers.set(offer.slot, none)
+  }
+
+  none
 }

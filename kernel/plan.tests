@@ -78,3 +78,18 @@ test "busy cores are asked for, and the request is withdrawn if the estimates ch
   ledger.settle(1010ms)
   expect ledger.accounts.map(it => (it.cores, it.owed)) == [(7, 0), (1, 0), (1, 0)]
 }
+
+test "a trial's loan passes over a stalled program's floor" {
+  var ledger = Ledger.new(7, margin: 50, grace: 50ms), plan = Plan.new()
+  for slot in 0..3 {
+    ledger.open(slot, limit: 3, floor: if slot == 0 { 3 } else { 1 })
+    ledger.wake(slot, 0s)
+  }
+
+  for slot in 0..2 { ledger.measure(slot, good) }
+  plan.rebalance(edit ledger, 0s, _ => 0)
+  ledger.set_estimate(0, :stalled(Table.new().curve()))
+  plan.rebalance(edit ledger, 1s, _ => 0)
+  plan.borrow(ledger.accounts, 2, 9, (_, _) => true)
+  expect plan.shares == [3, 1, 1]
+}

@@ -510,3 +510,29 @@ test "a floor doesn't keep a program on those few cores after its jobs get far l
   expect run_with(programs, [], floor: floor)[0].finished
     <= run_with(programs, [])[0].finished + 100ms * times * 50
 }
+
+// Program 0 has a floor of 6, and program 1 can use this many cores.
+fn cores_with_floor(limit: Int, reports: Reports, hangs: fn(Duration) -> Bool) -> List<[Int; 2]> {
+  var allocator = Allocator.new(16)
+  allocator.admit(0, 16, 0s, floor: 6)
+  allocator.admit(1, limit, 0s)
+  run_with_hangs(edit allocator, reports, 5s, hangs)
+}
+
+test "a program that hangs loses its floor's cores to one that gains, and keeps the rest" {
+  (limit, kept) = each((16, 1), (12, 4), (10, 6), (1, 6))
+  cores = cores_with_floor(limit, each(Reports.all), now => now >= 2s)
+  expect cores[250..].all(it => it == [kept, min(limit, 15)])
+  expect cores[100..].all(it => it[0] >= kept)
+}
+
+test "a floor holds through a pause that's too short to be a stall" {
+  cores = cores_with_floor(16, each(Reports.all), now => 2s <= now < 2200ms)
+  expect cores[100..].all(it => it[0] >= 6)
+}
+
+test "a floor's jobs aren't interrupted for a stall if nobody would gain" {
+  programs: List<List<Phase>> = [[phase(800, tenths), phase(16, [30s])]]
+  expect run_with(programs, [])[0].interruptions >= 15
+  expect run_with(programs, [], floor: 16)[0].interruptions == 0
+}
