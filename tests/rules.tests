@@ -28,6 +28,7 @@ data Books {
   is_admitted: Bool = false,
   is_runnable: Bool = false,
   limit: Int = 12,
+  floor: Int = 1,
   cores: Int = 0,
   workers: Int = 0,
   request: Request? = none,
@@ -117,6 +118,8 @@ type Host {
   // If it uses profiles, each newcomer is given that of the last program to exit with one.
   uses_profiles: Bool = false,
   profile: Profile? = none,
+  // The floor that each pid is admitted with.
+  floors: [Count; pids] = [1; pids],
 }
 
 // With no trials, or rare ones, a worker that stops for no reason has no trial to hide behind.
@@ -198,8 +201,9 @@ fn Host.problem_with(self, call: Call, at: Duration) -> Problem? {
 fn Host.send(edit self, call: Call, at: Duration) {
   match call {
     :admit(pid) => {
-      @allocator.admit(pid, 12, at, @profile)
+      @allocator.admit(pid, 12, at, @profile, @floors[pid])
       @books[pid] = Books { is_admitted: true }
+      if @settings.policy is :measured { @books[pid].floor = @floors[pid] }
       @paces[pid] = Pace {}
       @make_runnable(pid)
     }
@@ -281,6 +285,8 @@ fn Books.is_waiting(self) -> Bool { @is_runnable and @cores == 0 }
 
 fn Books.has_idle_core(self) -> Bool { @workers < @cores }
 
+fn Books.is_above_floor(self) -> Bool { @cores > @floor }
+
 // A newcomer's table is its profile's, and it has had the free cores that that says it gains from.
 fn Host.check_admission(edit self, pid: Int) {
   expect @allocator.profile(pid) == @profile
@@ -320,6 +326,7 @@ fn Host.watch_trial(edit self, is_tick: Bool) {
   for pid, books in @books {
     if @allocator.status(pid)?.trial is some(cores) {
       expect books.is_runnable and @settings.trial_interval is not none
+      expect cores >= min(books.cores, books.floor)
       earlier = if @trial?.pid == pid { @trial } else { none }
       longest_wait = @books.map(it => it.wait(@now)).max() else 0s
       own_wait = if cores == 1 { books.wait(@now) } else { 0s }
@@ -375,7 +382,8 @@ fn Host.check_tick(edit self, moves: [Move]) {
 fn Host.check_cores_are_asked_for(self) {
   for receiver in 0..pids {
     for donor in 0..pids {
-      if receiver == donor or not @can_grow(receiver) or @books[donor].cores < 2 { continue }
+      if receiver == donor or not @can_grow(receiver) { continue }
+      if not @books[donor].is_above_floor() { continue }
       most = @gain(donor, -1) + 2.0 * @rounding()
       if @trial?.pid == donor or max(@gain(receiver, 0), 0.0) - most <= F64(@margin()) { continue }
       expect List.filled_by(pids, pid => pid).any(pid => {
@@ -437,6 +445,7 @@ fn Host.check_move(edit self, move: Move) {
     return
   }
 
+  if @books[pid].is_runnable and not @books[pid].is_above_floor() { @check_below_floor(pid, move) }
   expect move.interrupts == not @books[pid].has_idle_core()
   if move.interrupts and move.reason is not :first_core {
     @seen.add("interruption")
@@ -450,13 +459,33 @@ fn Host.check_move(edit self, move: Move) {
   }
 }
 
-// It's only taken if none is free. An idle one comes first, and then the one whose loss is least.
+// A core that a floor keeps only goes for a lower limit, a first core that nobody else can spare,
+// or the gain of another program while this one has stalled.
+fn Host.check_below_floor(edit self, donor: Int, move: Move) {
+  match move.reason {
+    :released => {}
+    :first_core => {
+      @seen.add("first core from a floor")
+      expect not @books.any(books => books.is_above_floor())
+    }
+    :trade(trade) => {
+      @seen.add("stalled floor")
+      expect trade.gain > 0 and @paces[donor].silence >= @settings.window * 25
+    }
+    :spare(_) | :trial(_) => panic("a floor's core moved for {move.reason}")
+  }
+}
+
+// It's only taken if none is free. One that's above a floor comes first, then an idle one, and then
+// the one whose loss is least.
 fn Host.check_first_core_donor(edit self, donor: Int) {
   @seen.add("first core from a program")
   expect @free == 0 and @books[donor].cores >= 2
   for pid, books in @books {
     if books.cores < 2 { continue }
-    if books.has_idle_core() == @books[donor].has_idle_core() {
+    if books.is_above_floor() != @books[donor].is_above_floor() {
+      expect @books[donor].is_above_floor()
+    } else if books.has_idle_core() == @books[donor].has_idle_core() {
       expect @gain(donor, -1) <= @gain(pid, -1) + 2.0 * @rounding()
     } else {
       expect @books[donor].has_idle_core()
@@ -562,6 +591,16 @@ test "the rules hold after any calls" (
   for step in steps { host.step(step) }
 }
 
+test "the rules hold after any calls, with any floors" (
+  total: Count,
+  mode: Mode,
+  floors: [Count; pids],
+  steps: List<Step>,
+) {
+  var host = Host { ..Host.new(total, mode, 50, 3ms), floors }
+  for step in steps { host.step(step) }
+}
+
 // Generated lists are too short for programs to be measured, to grow and to be tried.
 fn long_run(
   seed: u64,
@@ -576,27 +615,28 @@ fn long_run(
     host.profile = long_run(seed, total, :no_trials, margin, grace, uses_profiles).profile
   }
 
-  for _ in 0..1800 {
-    pid = rng.below(pids)
-    call: Call = match rng.below(93) {
-      0..=1 => :admit(pid)
-      2 => :exit(pid)
-      3 => :sleep(pid)
-      4..=5 => :wake(pid)
-      6..=7 => :limit(pid, rng.between(1, 12))
-      8..=47 => :report(pid, u8(rng.below(20 * host.books[pid].workers + 1)))
-      48..=72 => :safe_point(pid)
-      else => :tick
-    }
+  for _ in 0..1800 { host.step(host.draw_step(edit rng)) }
+  host
+}
 
-    host.step(match rng.below(100) {
-      0..=2 => :backdated(call)
-      3..=12 => :pass(rng.between(1, 3))
-      else => :call(call)
-    })
+fn Host.draw_step(self, edit rng: random.Rng) -> Step {
+  pid = rng.below(pids)
+  call: Call = match rng.below(93) {
+    0..=1 => :admit(pid)
+    2 => :exit(pid)
+    3 => :sleep(pid)
+    4..=5 => :wake(pid)
+    6..=7 => :limit(pid, rng.between(1, 12))
+    8..=47 => :report(pid, u8(rng.below(20 * @books[pid].workers + 1)))
+    48..=72 => :safe_point(pid)
+    else => :tick
   }
 
-  host
+  match rng.below(100) {
+    0..=2 => :backdated(call)
+    3..=12 => :pass(rng.between(1, 3))
+    else => :call(call)
+  }
 }
 
 type Grace = Int where 0 <= it <= 9
@@ -678,4 +718,44 @@ test "a trial of a program that counts whole jobs ends in time if its batch neve
   }
 
   expect host.seen.has("time for batches")
+}
+
+// Program 0 hangs for the last third of the run.
+fn run_with_floors(take host: Host, seed: u64, floors: [Count; pids]) -> Host {
+  var rng = random.new(seed)
+  host.floors = floors
+  for number in 0..1800 {
+    step = host.draw_step(edit rng)
+    is_missed = step is :call(:report(0, _) | :safe_point(0) | :sleep(0) | :exit(0))
+    if number < 1200 or not is_missed { host.step(step) }
+  }
+
+  host
+}
+
+test "the rules hold in long runs with floors" (
+  seed: u64,
+  total: Count,
+  margin: u8,
+  grace: Grace,
+  floors: [Count; pids],
+  uses_profiles: Bool,
+) {
+  set_time_limit(120s)
+  for mode in Mode.all {
+    host = Host { ..Host.new(total, mode, margin, grace * 1ms), uses_profiles }
+    _ = run_with_floors(host, seed, floors)
+  }
+}
+
+test "long runs with floors reach each way below one, and each kind of trial" {
+  var seen = Set<Text>()
+  for seed in 0..60 {
+    host = Host.new(10, :frequent_trials, 50, 3ms)
+    seen.add_all(run_with_floors(host, u64(seed), [6, 3, 2, 1, 1]).seen)
+  }
+
+  for kind in ["first core from a floor", "stalled floor", "stop to lend", "stop to try fewer"] {
+    expect seen.has(kind)
+  }
 }
