@@ -189,6 +189,7 @@ pub fn Allocator.admit(
     @status(pid)?.is_runnable == true and @limit_of(pid) == limit
   }
 
+  claim fails or @floor_of(pid) == if @settings.policy is :equal_split { 1 } else { floor }
   claim fails or @ledger.uses_spares()
 
   if @slots.has(pid) { fail :already_admitted(pid) }

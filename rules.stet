@@ -6,6 +6,8 @@ spec fn Allocator.accepts(self, pid: Pid, now: Duration) -> Bool { @slots.has(pi
 
 spec fn Allocator.limit_of(self, pid: Pid) -> Limit? { @ledger.accounts[try @slots.get(pid)].limit }
 
+spec fn Allocator.floor_of(self, pid: Pid) -> Floor? { @ledger.accounts[try @slots.get(pid)].floor }
+
 spec fn Status.shows(self, account: Account) -> Bool {
   @is_runnable == account.is_runnable
     and @cores == account.cores

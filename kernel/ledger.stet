@@ -175,6 +175,7 @@ pub type Ledger {
   // The methods that are left out add or remove a program, or act on a program's own wish to run
   // or to stop. Each has its own claim about what happens to the others.
   claim every method except [open, close, wake, sleep, set_limit] { keeps_margin(old self, self) }
+  claim every method except [open, close, wake, sleep, set_limit] { keeps_floors(old self, self) }
   claim every method except [open, close, wake, sleep, set_limit, stop_worker, pass_core] {
     stops_no_worker((old self).accounts, @accounts, none)
   }
@@ -197,6 +198,10 @@ pub type Ledger {
 
   claim every method except [open, close, wake] {
     every slot, was in old @accounts { @accounts[slot].ticket == was.ticket }
+  }
+
+  claim every method except [open, close] {
+    every slot, was in old @accounts { @accounts[slot].floor == was.floor }
   }
 
   claim every method {
@@ -289,6 +294,13 @@ pub fn Ledger.wake(edit self, slot: Size, now: Duration) {
   claim every donor, account in old @accounts {
     if @accounts[donor].cores < account.cores {
       every rival in old @accounts { not spares_more_easily(rival, account) }
+    }
+  }
+
+  // Nobody is taken below its floor while another has more than its own.
+  claim every donor, account in old @accounts {
+    if @accounts[donor].cores < min(account.cores, account.floor) {
+      every rival in old @accounts { rival.cores <= rival.floor }
     }
   }
 
@@ -513,7 +525,8 @@ pub fn Ledger.pass_core(edit self, donor: Size, now: Duration) -> Bool {
   claim is_dated(old @moves, @moves, now)
 
   // An overdue core does go, if another program would gain enough from it, and more than its own.
-  claim if was.is_overdue(now) and was.cores > was.floor and was.trial is none {
+  spec can_spare = was.cores > was.floor or (was.cores >= 2 and was.estimate is :stalled(_))
+  claim if was.is_overdue(now) and can_spare and was.trial is none {
     result or every rival in old @accounts {
       gain = rival.gain(rival.cores)
       not rival.would_gain()

@@ -142,6 +142,20 @@ spec fn keeps_margin(before: Ledger, after: Ledger) -> Bool {
   }
 }
 
+// Whoever was taken below its floor had stalled, and its core went to a program that gained from
+// it. There's no exception for a trial, or for any gain however large.
+spec fn keeps_floors(before: Ledger, after: Ledger) -> Bool {
+  after.accounts.size == before.accounts.size and every slot, donor in before.accounts {
+    if after.accounts[slot].cores < min(donor.cores, donor.floor) {
+      donor.estimate is :stalled(_)
+        and after.free <= before.free
+        and every other, receiver in before.accounts {
+          after.accounts[other].cores <= receiver.cores or receiver.would_gain()
+        }
+    }
+  }
+}
+
 // Whoever lost a worker lost its core too, and each party that got one gained more than that loss
 // by over the margin. There's no exception for a trial.
 spec fn interrupts_only_for_gain(before: Ledger, after: Ledger) -> Bool {
@@ -217,6 +231,7 @@ pub spec fn has_same_programs(before: Ledger, after: Ledger) -> Bool {
       and account.is_runnable == was.is_runnable
       and account.ticket == was.ticket
       and account.limit == was.limit
+      and account.floor == was.floor
       and account.trial == was.trial
   }
 }
