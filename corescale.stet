@@ -505,7 +505,7 @@ fn Allocator.first_estimate(self, slot: Size) -> Estimate {
 }
 
 fn Allocator.update_estimate(edit self, slot: Size) {
-  curve = @studies[slot].current_table().curve()
+  curve = @studies[slot].current_curve()
   is_stalled = @studies[slot].jobs.is_stalled
   @ledger.set_estimate(slot, if is_stalled { :stalled(curve) } else { :measured(curve) })
 }

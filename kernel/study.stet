@@ -6,7 +6,7 @@ import ./ledger { Account }
 import ./memory { Memory }
 import ./meter { Measurement, Meter }
 import ./profile { Profile }
-import ./speedup { Table }
+import ./speedup { Curve, Table }
 
 // Trials test what the program's ordinary running never shows: its rate on more cores, on fewer,
 // and on just one, which all of its speedups depend on. Every other trial of more looks further, if
@@ -120,6 +120,11 @@ pub fn Study.forget_slower_beyond(edit self, cores: Size) {
 // only stands in for what was measured, and doesn't clear it.
 pub fn Study.current_table(self) -> Table {
   if @jobs.is_stalled { @table.stalled() } else { @table.as_held() }
+}
+
+// This is wanted after each measurement, so it avoids copying the table where it can.
+pub fn Study.current_curve(self) -> Curve {
+  if @jobs.is_stalled or @table.held_at > 1 { @current_table().curve() } else { @table.curve() }
 }
 
 // A trial before the first measurement would be priced by a guess, and could keep breaking it off.
