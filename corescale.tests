@@ -343,3 +343,27 @@ test "a profile from a slower machine has its baseline put right, and keeps what
   expect allocator.profile(0)?.speedups()
     == [Speedup { cores: 1, speedup: 1000 }, Speedup { cores: 8, speedup: 8000 }]
 }
+
+// Its speedups put its baseline in doubt. In 10 s it earns 500 ms, and this loan would cost 350 ms.
+test "a program with a floor doesn't save for a trial of one core" {
+  floor = each(1, 2)
+  var allocator = Allocator.new(8, no_trials)
+  allocator.admit(0, 8, 0s, floor: floor)
+  allocator.run([[10, 200, 300, 400, 500, 600, 700, 800]], 1000)
+  expect allocator.studies[0].can_lend(4, 700ms, allocator.now) == (floor == 2)
+}
+
+// Program 1 lets three cores go for a moment, and program 0 keeps three whatever happens.
+test "a trial ends if it and another's floor would keep a program from the cores that it had" {
+  var allocator = Allocator.new(8)
+  for pid, floor in [3, 1, 1] { allocator.admit(pid, [3, 4, 8][pid], 0s, floor: floor) }
+  programs = [linear, linear, [100; 8]]
+  allocator.run(programs, 20)
+  expect allocator.all_cores() == [3, 4, 1]
+  allocator.set_limit(1, 1, allocator.now)
+  allocator.studies[2].unfinished = 2
+  allocator.tick(allocator.now)
+  expect allocator.status(2)?.trial == 2 and allocator.safe_point(2, allocator.now) == 2
+  allocator.set_limit(1, 4, allocator.now)
+  expect allocator.trial is none
+}

@@ -225,3 +225,30 @@ test "trials don't walk a program that more cores only slow up to its floor" {
   outcome = run([Program { ..suite(:short, floor: 16), phases: [choked] }]).outcomes[0]
   expect outcome.allocation.map(share => share.cores).max() == 4
 }
+
+type Cores = Int where 1 <= it <= 24
+
+// Work is reported as it's done, so nobody stalls.
+test "in any crowd, only a first core that nobody else can spare is taken from below a floor" (
+  seed: u64,
+  cores: Cores,
+  floors: [Cores; 5],
+  is_noisy: Bool,
+) {
+  set_time_limit(120s)
+  var rng = random.new(seed), programs = drawn_crowd(edit rng), held = [0; 5]
+  for pid, edit program in programs { program.floor = floors[pid] }
+  machine = Machine { cores, noise: if is_noisy { 0.3 } else { 0.0 }, seed }
+  for move in simulation.run(machine, programs).moves {
+    if move.donor is some(pid) {
+      if held[pid] <= floors[pid] and move.reason is not :released {
+        expect move.reason is :first_core
+        for other, floor in floors { expect held[other] <= floor }
+      }
+
+      held[pid] -= move.cores
+    }
+
+    if move.receiver is some(pid) { held[pid] += move.cores }
+  }
+}
