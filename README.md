@@ -58,9 +58,9 @@ fn main() {
 finishing time, its allocation over time, its speedup table and its profile. Their `moves` list every
 change of hands and its reason. `simulation.run` runs just one policy.
 
-A `Program` can be given a `profile`. With `with_second_run: true`, `compare` also runs each program
-with its profile from the first run. That's `result.second_run`, and the table's change is then the
-second run's, against the equal split.
+A `Program` can be given a `profile` and a `floor`. With `with_second_run: true`, `compare` also runs each program
+with its profile from the first run, and the same floor. That's `result.second_run`, and the table's
+change is then the second run's, against the equal split.
 
 ## Use the allocator in your own kernel
 `import lab/corescale { Allocator, Settings }`. The allocator has no clock and no threads, so each
@@ -68,7 +68,7 @@ call takes the time since the machine started. examples/host.stet is a small, wh
 
 | Call | When |
 |-|-|
-| `admit`, `exit` | A program starts or ends. You choose its pid, and may give it a profile. |
+| `admit`, `exit` | A program starts or ends. You choose its pid, and may give it a profile and a floor. |
 | `profile` | Any time before it exits, to keep for its next run. |
 | `sleep`, `wake` | It stops or starts being runnable. |
 | `set_limit` | The most cores that it can use has changed. |
@@ -88,7 +88,7 @@ A host reports each program's work in one of two ways, and the allocator works o
 
 **A program has stalled once it has run for 25 windows with no work reported, and for twice as long as
 it usually takes.** That's the time of its last measurement, or of its longest silence since. It then
-goes down to one core, until it reports work again.
+goes down to one core, until it reports work again. It keeps those of its floor that nobody gains from.
 
 | Setting | Default | What it is |
 |-|-|-|
@@ -112,7 +112,47 @@ a program that counts whole jobs, it takes a batch of at least 16 jobs, and two 
 
 The aim is the highest total speedup at each moment. That usually shortens the mean time to finish,
 but a program that scales poorly can finish later than under an equal split, and so can the last
-one. NOTES.md has the finer rules.
+one. A floor protects the one that you're waiting for. NOTES.md has the finer rules.
+
+## Floors
+A program keeps as many of its cores as its floor, however much better another one scales, and through
+every trial. Those above its floor move as usual. A floor is one unless it's given, and may be above
+the program's limit or the machine's total. An equal split ignores it, and a profile doesn't carry it.
+
+```stet
+allocator.admit(pid, limit, now, floor: 6)
+
+// In a simulation.
+Program { name: "tests", phases: [tests], floor: 6 }
+```
+
+**The other programs pay for a floor, and so can its own.** bench/floors.stet measured these on 16
+cores. The first time is that of the program with the floor. The suite has a serial share of 0.2 and
+the build one of 0.01, and an interrupted job starts over.
+
+| | No floor | Floor of 6 | Floor of 16 | Equal split |
+|-|-:|-:|-:|-:|
+| A suite, and a build 20 s later | 136.6 s, 99.1 s | 76.9 s, 110.4 s | 64.1 s, 126.8 s | 70.7 s, 111.1 s |
+| The suite, 20 s after the build | 118.6 s, 96.8 s | 81.2 s, 120.2 s | 65.8 s, 141.7 s | 74.1 s, 121.9 s |
+| A serial program, and a build | 60.4 s, 46.0 s | 60.0 s, 55.4 s | 60.0 s, 55.4 s | 60.0 s, 70.9 s |
+| Alone, and fastest on 3 cores | 32.2 s | 40.2 s | 59.8 s | 93.6 s |
+| Alone, and fastest on 1 core | 60.7 s | 77.6 s | 77.6 s | 149.9 s |
+
+A floor keeps cores that its program gains nothing from, and even those that slow it, whether they came
+by a trial, a wrong profile or an earlier phase. So don't set it above the count that the program can
+use. The promise stops here:
+- **A floor doesn't bring a program up to it.** One that arrives on a busy machine only gets cores by
+  the margin or a trial. So does one that has given them up by sleeping or lowering its limit, as it
+  may at each barrier. With trials off, it can stay on one core.
+- **Every runnable program still gets a core.** If none is free and nobody is above its floor, a
+  newcomer's first core comes from below a floor, and may interrupt a job.
+- **A stalled program's floor gives way to a program that gains,** by the usual margin and grace
+  period. A long job that's counted whole can look like a stall. If a hung program's floor leaves no
+  core for a neighbor's trial, it isn't found out when that neighbor begins to gain.
+- **A program with a floor above one is never tried on one core,** so its baseline is only measured
+  again if it comes to run on one anyway. After a slow start, or if its whole jobs get shorter, it may
+  seem to scale too well for good, and win cores above its floor for that. If they get longer, it
+  still gets free cores, but may lose those above its floor to a program that gains less.
 
 ## Profiles
 A profile carries a program's speedup table to its next run, on a machine of any size. Its gains are
@@ -208,6 +248,8 @@ The promise stops here:
 - **Long jobs make a change slower to notice.** A program that begins to scale is tried when one of its
   jobs ends, and with no core free, one of a lender's too. Alone, that takes a few jobs' length. Beside
   others with long jobs it can take tens, above all if the lender has few cores.
+- **A floor keeps what a trial brings,** so a lender may not get its core back, and a core that does
+  harm may stay. See Floors, above.
 - **Other settings and noisy reports can cost more.** Noise moves cores by the margin, and such a
   move interrupts a job that outlasts the grace period. With reports that were up to 10% out, that
   made a lone program up to 30% slower in rare runs. If an interruption loses little, it stayed
@@ -241,9 +283,9 @@ The promise stops here:
 - **A small change.** A table can be up to a quarter out before it's cleared.
 
 ## What's proved
-These hold for any calls that a host makes to an `Allocator`, with any settings and profiles. They say
-nothing of a call that panics. A gain or a loss is the allocator's estimate, and working that out is
-only tested. The claims are in corescale.stet and kernel/, and rules.stet in each place has their
+These hold for any calls that a host makes to an `Allocator`, with any settings, profiles and floors.
+They say nothing of a call that panics. A gain or a loss is the allocator's estimate, and working that
+out is only tested. The claims are in corescale.stet and kernel/, and rules.stet in each place has their
 terms.
 
 **Cores**
@@ -254,8 +296,12 @@ terms.
   if the move brings a program on trial nearer to the count that's being tried. The exceptions are
   cores that it gives up itself, and one core for a program that has just become runnable when none
   is free.
-- That first core has no worker on it if any program with two has such a core. Among those, it's the
+- That first core comes from a program that's above its floor if there is one, and otherwise from one
+  that has two. Among those programs, it has no worker on it if any has such a core, and then it's the
   one whose loss is least.
+- A program has the floor that it was admitted with, or one under an equal split. Apart from cores that
+  it gives up itself and that first core, it's only taken below its floor while it's marked as stalled,
+  and then only for a program that gains. When it's marked as stalled is only tested.
 - Apart from a first core, a program only gets one for its trial or because it gains. Then no
   program that's below its limit and not on trial would gain more. Equal gains go to the one with
   fewer cores.
@@ -317,13 +363,17 @@ terms.
   and that with none, the moves are as they were before there were profiles (tests/profiles.tests,
   tests/whole_jobs.tests). That its line reads back exactly, and that no text crashes the allocator
   (kernel/profile.tests).
+- That a floor brings no cores, that a program isn't put on a trial below its floor, that cores are
+  asked for and borrowed from those above theirs, and that with no floor, the moves are as they were
+  before there were any (tests/floors.tests). That a stalled program's floor does give way, and that an
+  old baseline doesn't keep a program on its floor (tests/whole_jobs.tests).
 - That the equal split is even.
 - The simulation, including that it does each job exactly once, the table of times and the chart.
 
 A generated host also checks the gains, and the proved rules apart from the budget's, against its own
 books (tests/rules.tests). It makes bad calls too, and runs with frequent trials, rare ones, none, and
-the equal split, with profiles and without. It times each trial, and allows a program that may count
-whole jobs three of the longest batches that the host's own calls could have made.
+the equal split, with profiles and floors and without. It times each trial, and allows a program that
+may count whole jobs three of the longest batches that the host's own calls could have made.
 
 ## Speed
 bench/main.stet measured these on one core. Moving a core takes time in proportion to the logarithm
