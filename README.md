@@ -284,24 +284,29 @@ The promise stops here:
 
 ## What's proved
 These hold for any calls that a host makes to an `Allocator`, with any settings, profiles and floors.
-They say nothing of a call that panics. A gain or a loss is the allocator's estimate, and working that
-out is only tested. The claims are in corescale.stet and kernel/, and rules.stet in each place has their
-terms.
+They say nothing of a call that panics. The claims are in corescale.stet and kernel/, and rules.stet in
+each place has their terms.
+
+**The rules go by the allocator's estimates, which aren't proved to be right.** What a program gains or
+loses by a core, and whether it has stalled, are only tested. So a wrong estimate can leave cores free
+that a program could use, or move them to one that gains less. A program that's only in a long job can
+be taken to have stalled.
 
 **Cores**
 - Assigned and free cores always add up to the machine's total, and nobody has more than its limit.
 - While there are no more runnable programs than cores, each has at least one. One goes without only
   while no core is free and nobody has two. Those that wait are served in order.
-- A program loses a core only if the receiver's gain exceeds its own loss by more than the margin, or
-  if the move brings a program on trial nearer to the count that's being tried. The exceptions are
-  cores that it gives up itself, and one core for a program that has just become runnable when none
-  is free.
-- That first core comes from a program that's above its floor if there is one, and otherwise from one
-  that has two. Among those programs, it has no worker on it if any has such a core, and then it's the
-  one whose loss is least.
-- A program has the floor that it was admitted with, or one under an equal split. Apart from cores that
-  it gives up itself and that first core, it's only taken below its floor while it's marked as stalled,
-  and then only for a program that gains. When it's marked as stalled is only tested.
+- Unless a program gives a core up itself, it only loses one in these three ways.
+  - **By the margin.** The receiver's gain exceeds the program's loss by more than the margin. If the
+    core seems to slow the program, as after a stall, that loss is below zero. The core may then be
+    freed though nobody gains from it.
+  - **For a trial.** The move brings a program on trial nearer to the count that's being tried.
+  - **As a first core,** for a program that has just become runnable when none is free. That comes from
+    a program that's above its floor if there is one, and otherwise from one that has two or more. Among
+    those, a core with no worker on it goes first, and then the one whose loss is least.
+- No trial takes a program below its floor. The margin only does if the program is taken to have
+  stalled and another gains from the core. A first core only does if nobody is above a floor.
+- A program's floor is the one that it was admitted with. Under an equal split, every floor is one core.
 - Apart from a first core, a program only gets one for its trial or because it gains. Then no
   program that's below its limit and not on trial would gain more. Equal gains go to the one with
   fewer cores.
@@ -320,8 +325,8 @@ terms.
   move that says it `interrupts`. Only `tick`, `admit` and `wake` can stop another program's worker,
   and the last two only when no core is free.
 - A tick interrupts no more workers than were asked for, none before the deadline, and only for a
-  gain that beats the margin. With no grace period, one tick can both ask and take. A trial's move
-  never interrupts, though the margin may win a core back after one.
+  move by the margin. That includes one that just frees the core. With no grace period, one tick can
+  both ask and take. A trial's move never interrupts, though the margin may win a core back after one.
 - A new request has a whole grace period, and `next_tick` is never after its deadline. After a tick,
   no request is overdue: its workers were taken, or it was withdrawn.
 - A safe point costs a program one core at most. It must have been asked, or be giving cores to the
@@ -338,10 +343,11 @@ terms.
 - The tick that ends a trial only starts another for that program if the trial was still waiting to
   start more workers, or `trial_interval` isn't above zero. Such repeats have no limit.
 - A trial only starts if each program that's to give it cores expects to lose nothing, or would still
-  have lost no more than 5% of its running time. A program is charged from one safe point to the next
-  for the cores that it's short of, and earns nothing while it sleeps. That's the price that's
-  expected, and not what the trial then costs. A core that the margin was taking from a program
-  anyway can go to a trial without being priced.
+  have lost no more than 5% of its running time. That's the expected price, and not what the trial then
+  costs. It assumes that the cores come back, but the margin or another's floor may keep them. A core
+  that the margin was taking from a program anyway can go to a trial without being priced.
+- A program is charged from one safe point to the next for the cores that it's short of. Time asleep
+  doesn't count as running time.
 
 ## What's only tested
 - That the estimates follow from the measurements, and what a program is expected to lose on fewer
