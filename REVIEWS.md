@@ -92,3 +92,84 @@ share of 0.01, and "the suite" one of 0.2.
   has no core after ten minutes.
 - **A profile hides scaling that has halved,** if jobs are counted whole. A neighbor with a serial share
   of 0.02 takes 55.4 s, against 20.9 s if the profile is thrown away.
+
+## 2027-01-09, at 57c19c6
+The review above looked at floors and profiles, so this one looked at how a host reports work. I wrote
+two hosts, and tried coarse and fine units, one report for each job or worker, reports before and after
+a safe point or a tick, rare reports, late ticks, and whole jobs between sleeps. That found three bugs.
+
+These found nothing: 900 drawn lone programs on 2 to 1,024 cores against their best count, 300 drawn
+crowds of up to 31 against the best split (never over 6% short), every cut and one-character ASCII change
+of a profile's line, odd names and empty runs in the table and chart, and the demo on 1 to 2^56 cores.
+Nothing panicked.
+
+All cases have 16 cores and the default settings unless they say otherwise. Each bug's program runs
+alone, with no floor and no profile. To see one, take `run_with` in tests/whole_jobs.tests, and replace
+its `allocator.report` line with the lines that are shown.
+
+### Bugs, worst first
+**1. A program whose jobs are reported one at a time is never measured, or has hundreds of them
+interrupted.**
+
+```stet
+for _ in 0..replace(edit runner.ended, 0) { allocator.report(pid, 1, now) }
+```
+
+- Right: the same as when the host adds them up. It's the same work at the same time, and README.md
+  only says "Report the jobs that have ended by the next tick, and call `safe_point` once for each".
+  Each program below scales perfectly, so rule 8 gives it the machine.
+- Seen, with no warning:
+
+  | | One report a tick | One report a job |
+  |-|-:|-:|
+  | `phase(20_000, [2ms, 3ms, 4ms])` | 4.1 s | 60.0 s, on one core, and with no profile at the end |
+  | `phase(40_000, [10ms, 15ms, 20ms])` | 38.5 s | 97.6 s |
+  | `phase(1200, [500ms])` | 53.5 s | 304.5 s, with 580 jobs interrupted |
+
+  NOTES.md says that a program isn't taken to count whole jobs "if it reports work twice running with
+  no job ended". But a job has ended for each of these reports, and README.md sets no such limit.
+
+**2. A program that reports work as it's done, in a coarse unit, is kept off an idle machine and has its
+jobs interrupted.** Here a unit is 100 ms of work, as for a suite whose jobs are files of about 20 tests,
+and which counts the tests.
+
+```stet
+// Runner has a new field, `units: F64 = 0.0`.
+runner.crew.advance(now)
+runner.units += runner.crew.take_progress() / 100_000.0
+allocator.report(pid, runner.units.floor().to_int_clamped(0, 1000), now)
+runner.units -= runner.units.floor()
+```
+
+- Right: `Phase { jobs: varied_jobs(300, 2s) }` scales perfectly, so it gets the machine. README.md
+  allows work "in any unit", and says that work as it's done "is measured soonest". It takes 43.0 s
+  with a unit of 1 ms, 98.6 s if only whole jobs are counted, and 39.3 s under an equal split.
+- Seen: 363.3 s, with 137 jobs interrupted, or 600.1 s with trials off. With a unit of 50 ms it's 229.6 s.
+  `varied_jobs(1200, 500ms)` takes 458.0 s with 335 interrupted, against 39.0 s with a unit of 1 ms.
+  The program reports at every tick, and a worker never goes for the 25 windows that make a stall. With
+  a window of 500 ms it takes 43.8 s, but nothing tells a host that its unit must suit the window.
+
+**3. Short whole jobs take a third longer if each counts for two units and not one.**
+
+```stet
+allocator.report(pid, replace(edit runner.ended, 0) * 2, now)
+```
+
+- Right: `Phase { jobs: varied_jobs(30_000, 3ms), scaling: :law(Law { crosstalk: 0.1 }) }` takes about
+  the 48.8 s that it does with one unit a job, since work may be "in any unit". A host that counts each
+  job's bytes or rows is in this case.
+- Seen: 64.2 s, and with trials off 74.0 s against 49.6 s. With `varied_jobs(15_000, 6ms)` it takes
+  65.5 s, against 52.8 s with trials off. That's 24% longer, and README.md says that such jobs "kept to
+  the 15%". NOTES.md says that they aren't taken to be counted whole, but gives no cost for that.
+
+### Known gaps that could hurt, for the owner to decide
+README.md or NOTES.md names each of these, so they aren't counted as bugs.
+- **A program that hangs before it starts a worker keeps its cores for good.** "Only time with a worker
+  counts toward a stall", so rule 9 never applies. One that scales wakes, or is admitted with a profile,
+  and never calls `safe_point`. It takes 15 cores from a running neighbor that gains 200 thousandths
+  from each, and still has them after ten minutes.
+- **Cores are taken from a running program to lie idle for a whole job,** since a program only grows
+  between jobs. A suite has 9,000 jobs of 20 ms and a serial share of 0.2. At 5 s a build arrives with a
+  right profile, 64 jobs of 60 s and a serial share of 0.01. It starts one worker and then wins 14 more
+  cores, which nobody uses until 65 s. The suite takes 164.8 s, against 46.8 s if the build has no
+  profile and 53.0 s under an equal split. The build takes 394.8 s, against 454.2 s and 335.4 s.
