@@ -1,28 +1,9 @@
 // Programs that only know how many of their jobs have ended, and programs that stall. The
 // simulation can't show either, since it counts work as it's done.
 import corescale { Allocator, Floor, Profile, Settings }
-import workload { Law, Phase, varied_jobs }
-import /simulator/crew { Crew }
-
-const choked = Law { serial: 1.0, crosstalk: 0.1 }
-const tenths: [Duration; 3] = [50ms, 100ms, 150ms]
-
-fn phase(jobs: Size, lengths: [Duration], law: Law = Law {}) -> Phase {
-  Phase { jobs: List.filled_by(jobs, i => lengths[i % lengths.size]), scaling: :law(law) }
-}
-
-// Just before each tick, a host reports how many jobs have ended since the last.
-type Reports = with_zeros | without_zeros
-
-type Runner {
-  phase: Size = 0,
-  crew: Crew,
-  ended: Size = 0,
-  interruptions: Size = 0,
-  ran: Ran? = none,
-}
-
-data Ran { finished: Duration, interruptions: Size, profile: Profile? }
+import simulation { Outcome }
+import workload { Law, Phase, Program, varied_jobs }
+import ./host { Guest, Reports, choked, phase, tenths }
 
 // Runs programs on 16 cores, and returns when each finished. An interrupted job starts over.
 fn run(
@@ -40,67 +21,11 @@ fn run_with(
   reports: Reports = :with_zeros,
   settings: Settings = Settings {},
   floor: Floor = 1,
-) -> List<Ran> {
-  var allocator = Allocator.new(16, settings), runners = List<Runner>()
-  for pid, phases in programs {
-    runners.push(Runner { crew: Crew.new(phases[0], 0s) })
-    allocator.admit(
-      pid,
-      phases[0].jobs.size,
-      0s,
-      if pid < profiles.size { profiles[pid] } else { none },
-      if pid == 0 { floor } else { 1 },
-    )
-  }
-
-  for pid, edit runner in runners { runner.crew.staff(allocator.safe_point(pid, 0s)) }
-  while runners.any(runner => runner.ran is none) {
-    next = runners.find_min_by(runner => runner.crew.next_job_end() else 1000h) else 0
-    now = min(runners[next].crew.next_job_end() else 1000h, allocator.next_tick)
-    if runners[next].crew.next_job_end() == now {
-      runners[next].end_job(edit allocator, next, programs[next], now)
-      continue
-    }
-
-    for pid, edit runner in runners {
-      if runner.ran is none and (runner.ended > 0 or reports is :with_zeros) {
-        allocator.report(pid, replace(edit runner.ended, 0), now)
-      }
-    }
-
-    allocator.tick(now)
-    for move in allocator.take_moves() {
-      if move.interrupts and move.donor is some(pid) {
-        runners[pid].crew.advance(now)
-        _ = runners[pid].crew.interrupt(1000h)
-        runners[pid].interruptions += 1
-      }
-    }
-  }
-
-  runners.filter_map(runner => runner.ran)
-}
-
-// The limit is kept to the jobs that are left in the phase.
-fn Runner.end_job(edit self, edit allocator: Allocator, pid: Int, phases: [Phase], now: Duration) {
-  from phases
-
-  @crew.finish_job(now)
-  @ended += 1
-  if @crew.unfinished_jobs() == 0 {
-    @phase += 1
-    if @phase == phases.size {
-      @ran = Ran { finished: now, interruptions: @interruptions, profile: allocator.profile(pid) }
-      return allocator.exit(pid, now)
-    }
-
-    @crew = Crew.new(phases[@phase], now)
-    allocator.set_limit(pid, @crew.unfinished_jobs(), now)
-  }
-
-  workers = min(allocator.safe_point(pid, now), @crew.unfinished_jobs())
-  allocator.set_limit(pid, @crew.unfinished_jobs(), now)
-  @crew.staff(workers)
+) -> List<Outcome> {
+  var guests = programs.map(phases => Guest { program: Program { name: "p", phases }, reports })
+  for pid, profile in profiles { guests[pid].program.profile = profile }
+  guests[0].program.floor = floor
+  host.run(guests, settings)
 }
 
 fn time_alone(
@@ -338,7 +263,7 @@ test "a program that hangs from the start loses the cores that its profile won" 
 
 const seconds: [Duration; 3] = [500ms, 1s, 1500ms]
 
-fn alone(take phases: List<Phase>, profile: Profile? = none) -> Ran {
+fn alone(take phases: List<Phase>, profile: Profile? = none) -> Outcome {
   run_with([phases], [profile])[0]
 }
 

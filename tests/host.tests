@@ -1,0 +1,145 @@
+// A host that reports only just before each tick, in ways that the simulation doesn't. It calls a
+// safe point as each job ends, keeps a program's limit to the jobs that are left in its phase, and
+// starts an interrupted job over. Its programs don't sleep.
+import corescale { Allocator, Pid, Settings }
+import simulation { Outcome, Share }
+import workload { Law, Phase, Program }
+import /simulator/crew { Crew }
+
+pub const choked = Law { serial: 1.0, crosstalk: 0.1 }
+pub const tenths: [Duration; 3] = [50ms, 100ms, 150ms]
+
+pub fn phase(jobs: Size, lengths: [Duration], law: Law = Law {}) -> Phase {
+  Phase { jobs: List.filled_by(jobs, i => lengths[i % lengths.size]), scaling: :law(law) }
+}
+
+// Work that's counted as it's done is in whole units of this much of one core's time, and the
+// remainder is carried on.
+pub type Counts = whole_jobs | as_done(Duration)
+
+pub type Reports = with_zeros | without_zeros
+
+pub data Guest { program: Program, counts: Counts = :whole_jobs, reports: Reports = :with_zeros }
+
+pub fn guest(take phases: List<Phase>, counts: Counts = :whole_jobs) -> Guest {
+  Guest { program: Program { name: "p", phases }, counts }
+}
+
+type Stage = expected | running | finished
+
+type Runner {
+  pid: Pid,
+  guest: read Guest,
+  stage: Stage = :expected,
+  phase: Size = 0,
+  crew: Crew,
+  // The jobs that have ended and the microseconds of work that haven't been reported.
+  ended: Size = 0,
+  done: F64 = 0.0,
+}
+
+// Runs programs on 16 cores, until all of them have finished.
+pub fn run(guests: [Guest], settings: Settings = Settings {}) -> List<Outcome> {
+  var allocator = Allocator.new(16, settings), runners = List<Runner>()
+  var outcomes = guests.map(it => Outcome { name: "p", arrived: it.program.arrives, finished: 0s })
+  for pid, it in guests {
+    runners.push(Runner { pid, guest: it, crew: Crew.new(it.program.phases[0], 0s) })
+  }
+
+  while runners.any(runner => runner.stage is not :finished) {
+    next = runners.find_min_by(runner => runner.next_event()) else 0
+    now = min(runners[next].next_event(), allocator.next_tick)
+    if runners[next].next_event() > now {
+      for edit runner in runners { runner.report(edit allocator, now) }
+      allocator.tick(now)
+    } else if runners[next].stage is :expected {
+      admit_arrivals(edit runners, edit allocator, now)
+    } else {
+      runners[next].end_job(edit allocator, edit outcomes[next], now)
+    }
+
+    for move in allocator.take_moves() {
+      if move.receiver is some(pid) { add_cores(edit outcomes[pid], move.cores, now) }
+      donor = move.donor else continue
+      add_cores(edit outcomes[donor], -move.cores, now)
+      if move.interrupts {
+        runners[donor].crew.advance(now)
+        _ = runners[donor].crew.interrupt(1000h)
+        outcomes[donor].interruptions += 1
+      }
+    }
+  }
+
+  outcomes
+}
+
+pub fn fewest_cores(outcome: Outcome, from: Duration, to: Duration) -> Size {
+  var fewest = outcome.cores_at(from)
+  for share in outcome.allocation {
+    if from <= share.from <= to { fewest = min(fewest, share.cores) }
+  }
+
+  fewest
+}
+
+fn add_cores(edit outcome: Outcome, change: Int, now: Duration) {
+  outcome.allocation.push(Share { from: now, cores: outcome.cores_at(now) + change })
+}
+
+fn Runner.next_event(self) -> Duration {
+  if @stage is :expected { @guest.program.arrives } else { @crew.next_job_end() else 1000h }
+}
+
+// Programs that arrive together are all admitted before any of them starts a worker.
+fn admit_arrivals(edit runners: List<Runner>, edit allocator: Allocator, now: Duration) {
+  for runner in runners {
+    program = runner.guest.program
+    if program.arrives != now { continue }
+    allocator.admit(runner.pid, program.phases[0].jobs.size, now, program.profile, program.floor)
+  }
+
+  for edit runner in runners {
+    if runner.guest.program.arrives != now { continue }
+    runner.stage = :running
+    runner.crew.advance(now)
+    runner.crew.staff(allocator.safe_point(runner.pid, now))
+  }
+}
+
+fn Runner.report(edit self, edit allocator: Allocator, now: Duration) {
+  if @stage is not :running { return }
+  work = @take_work(now)
+  match @guest.reports {
+    :with_zeros => allocator.report(@pid, work, now)
+    :without_zeros => if work > 0 { allocator.report(@pid, work, now) }
+  }
+}
+
+fn Runner.take_work(edit self, now: Duration) -> Size {
+  :as_done(unit) = @guest.counts else return replace(edit @ended, 0)
+  @crew.advance(now)
+  @done += @crew.take_progress()
+  units = (@done / F64(unit.micros())).floor()
+  @done -= units * F64(unit.micros())
+  units.to_int_clamped(0, 1 << 56)
+}
+
+fn Runner.end_job(edit self, edit allocator: Allocator, edit outcome: Outcome, now: Duration) {
+  @crew.finish_job(now)
+  @ended += 1
+  if @crew.unfinished_jobs() == 0 {
+    @phase += 1
+    if @phase == @guest.program.phases.size {
+      (@stage, outcome.finished, outcome.profile) = (:finished, now, allocator.profile(@pid))
+      return allocator.exit(@pid, now)
+    }
+
+    @done += @crew.take_progress()
+    @crew = Crew.new(@guest.program.phases[@phase], now)
+    allocator.set_limit(@pid, @crew.unfinished_jobs(), now)
+  }
+
+  workers = min(allocator.safe_point(@pid, now), @crew.unfinished_jobs())
+  allocator.set_limit(@pid, @crew.unfinished_jobs(), now)
+  @crew.staff(workers)
+}
