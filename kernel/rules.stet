@@ -156,6 +156,20 @@ spec fn keeps_floors(before: Ledger, after: Ledger) -> Bool {
   }
 }
 
+// A program that had stalled only lost a core for its own trial of fewer, or else while another was
+// awake and below its limit.
+spec fn spares_stalled(before: Ledger, after: Ledger) -> Bool {
+  after.accounts.size == before.accounts.size and every slot, donor in before.accounts {
+    account = after.accounts[slot]
+    is_tried = donor.trial is not none and account.workers == donor.workers
+    if donor.estimate is :stalled(_) and account.cores < donor.cores and not is_tried {
+      any other, rival in before.accounts {
+        other != slot and rival.is_runnable and rival.cores < rival.limit
+      }
+    }
+  }
+}
+
 // Whoever lost a worker lost its core too, and each party that got one gained more than that loss
 // by over the margin. There's no exception for a trial.
 spec fn interrupts_only_for_gain(before: Ledger, after: Ledger) -> Bool {

@@ -66,3 +66,43 @@ test "a program that hangs gives way to one that only begins to gain later" {
   bench.run(20s, [1])
   expect bench.cores(1) >= 14
 }
+
+type HalfTicks = Int where 200 <= it <= 400
+type Few = Int where 1 <= it <= 5
+type AnyFloor = Int where 1 <= it <= 20
+
+data Neighbor { limit: Few, is_asleep: Bool }
+
+test "whenever a program hangs, it loses just the cores that the others have room for" (
+  hangs: HalfTicks,
+  floor: AnyFloor,
+  neighbors: [Neighbor?; 3],
+  do_scale: Bool,
+) {
+  var bench = Bench.new(hangs * 5ms, floor), awake = List<Pid>(), room = 0
+  for at, neighbor in neighbors.filter_map(it => it) {
+    bench.allocator.admit(at + 1, neighbor.limit, 0s)
+    if neighbor.is_asleep {
+      bench.allocator.sleep(at + 1, 0s)
+    } else {
+      awake.push(at + 1)
+      room += neighbor.limit
+    }
+  }
+
+  bench.run(bench.hangs_at, awake, do_scale)
+  (had, interruptions) = (bench.cores(0), bench.interruptions)
+  bench.run(5s, awake, do_scale)
+  expect bench.cores(0) >= min(had, 16 - room)
+  expect bench.interruptions - interruptions <= max(had - (16 - room), 0)
+  if do_scale { expect awake.sum(pid => bench.cores(pid)) == room }
+}
+
+test "two programs that have both hung don't lose their jobs for each other" {
+  var bench = Bench.new(hangs_at: 1s)
+  bench.allocator.admit(1, 16, 0s)
+  bench.run(1s, [1])
+  had = [bench.cores(0), bench.cores(1)]
+  bench.run(5s)
+  expect had[0] > 1 and had[1] > 1 and [bench.cores(0), bench.cores(1)] == had
+}
