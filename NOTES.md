@@ -1,9 +1,6 @@
 # Notes
 
 ## Open questions about the spec
-- **Should a floor hold while its program has stalled?** The ticket for floors doesn't mention stalls,
-  so rule 9 stands, and a stalled program's cores go to one that gains. But a long job that's counted
-  whole can look like a stall, and a floor doesn't bring the cores back.
 - **Should a floor hold for a program that runs, but gains nothing from its cores?** Rules 9 and 13 ask
   for opposite things there. It holds, since whoever would get the cores just scales better, and one
   noisy estimate could otherwise cost a program its floor for good.
@@ -35,6 +32,7 @@
 13. My program isn't taken below its floor because another program scales better, or by any trial. Only
     rule 2 and a stall (rule 9) take it below, unless it sleeps, exits or lowers its limit.
 14. If no program is given a floor, floors change no move.
+15. My jobs aren't interrupted for a stall while no other program could use their cores.
 
 ## Other rules
 - A program's first core needs no margin and no grace period. Such a move is marked `first_core`.
@@ -50,8 +48,11 @@
 - A first core is a free one if there is one, then one that's above its program's floor, and only then
   one that a floor keeps. Of either kind, one with no worker on it comes first, and then the one whose
   loss is least.
-- The cores that a stalled program's floor keeps count as losing it nothing. So they're asked for if
-  another's gain beats the margin, and never go to the pool or to a trial.
+- A stalled program's floor gives way to a program that gains. Its cores count as losing it nothing, so
+  they're asked for if another's gain beats the margin, and never go to the pool or to a trial.
+- Another program could use a stalled one's cores if it's awake, below its limit and not stalled itself,
+  even if it's not yet known to gain. Only as many are freed as those have room for, less any that are
+  free already.
 - With more runnable programs than cores, the extra ones wait in the order that they became
   runnable, until a program sleeps or exits. There's no time slicing.
 - A core that has no worker yet can be moved at once, with no grace period.
@@ -104,8 +105,8 @@
 - A batch is no larger if its jobs vary widely, since that would slow every such program's start.
 - Its trials are four batches' time further apart, and may last three batches longer. Its lenders are
   priced for that.
-- For any other program, a window with no work is only a measurement if a job has ended since its
-  last work.
+- A window with no work is never a measurement, and a batch on several workers begins again after a
+  stall.
 - A stalled program has no trials, and `speedups` shows it doing no work on two cores. It has its table
   back as soon as it reports work. Only time with a worker counts toward a stall, and no more than a
   window for each tick.
@@ -114,8 +115,8 @@
   outlasts a sleep. A full one forgets its oldest point, but not its baseline or its fastest.
 - On the count that's planned for a program, a measurement also differs from the table if it's over a
   quarter below the line between two points on either side. On any other count, that's just a dip.
-- A program with a profile has no trials until it has been measured in this run, and until then a
-  window with no work isn't a measurement. Its first trial doesn't wait the four batches.
+- A program with a profile has no trials until it has been measured in this run. Its first trial
+  doesn't wait the four batches.
 - For a program that counts whole jobs, a first batch is put down to the jobs' length, and not to a
   change in scaling, if it's within a factor of 2.4 of the profile or shows a speedup of over 4/3 of the
   cores. The profile is scaled to fit it. Scaling by over a quarter puts the baseline in doubt, and is

@@ -87,8 +87,10 @@ A host reports each program's work in one of two ways, and the allocator works o
   Reports of zero make no difference.
 
 **A program has stalled once it has run for 25 windows with no work reported, and for twice as long as
-it usually takes.** That's the time of its last measurement, or of its longest silence since. It then
-goes down to one core, until it reports work again. It keeps those of its floor that nobody gains from.
+it usually takes.** That's the time of its last measurement, or of its longest silence since. It keeps
+its cores and its jobs while it's alone, or while the others are all asleep, stalled or at their limits.
+Otherwise it gives up as many as they have room for, down to one, until it reports work again. It keeps
+those of its floor that nobody gains from.
 
 | Setting | Default | What it is |
 |-|-|-|
@@ -259,11 +261,15 @@ The promise stops here:
   went over it, if the program gained from only a few cores. A batch doesn't grow for such jobs.
 
 ## What measuring misses
-- **A long job looks like a stall,** unless work is reported while it runs. If all of a program's
-  workers go for twice its last measurement's time without ending one, it's cut to one core, even with
-  the rest free. On eight cores or more, that's four times its usual job, and never under 25 windows.
-  The other jobs are interrupted, and it takes up to two of the long ones to grow again. In the other
-  direction, a program that hangs keeps its cores for that long, and until any trial of its own ends.
+- **A long job looks like a stall,** unless work is reported while it runs. That's if all of a program's
+  workers go for twice its last measurement's time without ending one. On eight cores or more, that's
+  four times its usual job, and never under 25 windows. It then loses the cores that others have room
+  for below their limits, even if they turn out to gain nothing, so keep limits true. The jobs on those
+  cores are interrupted, and it takes up to two of the long ones to grow again. In the other direction,
+  a program that hangs keeps its cores for that long, and until any trial of its own ends.
+- **A few slow jobs make a count of whole ones noisy,** even if they cause no stall, and that can cost
+  a program cores and some jobs. Lone suites with one slow test in 10 to 300 took up to twice as long as
+  under an equal split.
 - **Whole jobs are slow to measure.** With no profile, growing from one core to 16 takes about 30
   jobs' length. So 1,500 jobs of 100 ms take 12.6 s, against 9.5 s under an equal split, and a run of
   300 takes over twice as long as it need. Noticing that such a program has begun to scale can take
@@ -306,6 +312,8 @@ be taken to have stalled.
     those, a core with no worker on it goes first, and then the one whose loss is least.
 - No trial takes a program below its floor. The margin only does if the program is taken to have
   stalled and another gains from the core. A first core only does if nobody is above a floor.
+- The margin only takes a core from a program that's taken to have stalled while another is awake and
+  below its limit. The exception is a core with no worker, while its own trial is still open.
 - A program's floor is the one that it was admitted with. Under an equal split, every floor is one core.
 - Apart from a first core, a program only gets one for its trial or because it gains. Then no
   program that's below its limit and not on trial would gain more. Equal gains go to the one with
@@ -364,7 +372,9 @@ be taken to have stalled.
   in doubt is measured again (tests/baseline.tests).
 - That a program gets its cores if its phases are short (tests/phases.tests), if it counts whole jobs
   (tests/whole_jobs.tests), or if its gain lies beyond a plateau (tests/plateaus.tests), and what trials
-  cost each of those. And that a program that stalls loses its cores, and has them back afterward.
+  cost each of those.
+- That a program that stalls loses just the cores that others have room for (tests/stalls.tests), and
+  has them back afterward (tests/whole_jobs.tests).
 - What a profile keeps, that a program's first gains are read off it, that a wrong one is put right,
   and that with none, the moves are as they were before there were profiles (tests/profiles.tests,
   tests/whole_jobs.tests). That its line reads back exactly, and that no text crashes the allocator

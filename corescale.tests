@@ -186,10 +186,10 @@ test "a program that stops scaling loses its cores within a few windows" {
   expect allocator.all_cores()[1] >= 6
 }
 
-test "a program that stalled for a moment is back to full speed after one trial" {
+test "a lone program that does no work keeps its cores, for a moment or for long" {
   var allocator = settled([linear])
-  allocator.run([[0; 8]], 3)
-  expect allocator.all_cores() == [1]
+  allocator.run([[0; 8]], each(3, 30))
+  expect allocator.take_moves() == []
   allocator.run([linear], 40)
   expect allocator.all_cores() == [8]
 }
@@ -320,7 +320,7 @@ test "a stall isn't remembered, while it lasts or after it" {
   var allocator = settled([linear])
   before = allocator.profile(0)
   allocator.run([[0; 8]], each(3, 100))
-  expect allocator.all_cores() == [1] and allocator.profile(0) == before
+  expect allocator.profile(0) == before
   allocator.run([linear], 2)
   expect allocator.profile(0) == before
 }

@@ -73,9 +73,6 @@ pub fn JobMeter.time_to_measure(self, workers: Size) -> Duration {
 
 pub fn JobMeter.end_jobs(edit self, count: Size) { @ended += count }
 
-// If a job has ended, a long one is no excuse for having done no work.
-pub fn JobMeter.may_be_in_long_job(self) -> Bool { @ended == 0 }
-
 // Returns whether the program has just been found to have stalled. A tick counts for a window at
 // most, since a host that was held up couldn't report either.
 pub fn JobMeter.tick(edit self, account: Account, now: Duration, window: Duration) -> Bool {
@@ -96,7 +93,8 @@ pub fn JobMeter.add(
 ) -> Measurement? {
   if work == 0 { return none }
   (ended, silence) = (replace(edit @ended, 0), replace(edit @silence, 0s))
-  (@checked_at, @is_stalled, @span) = (now, false, max(@batch_time(), silence))
+  was_stalled = replace(edit @is_stalled, false)
+  (@checked_at, @span) = (now, max(@batch_time(), silence))
   @longest_silence = max(@longest_silence, silence)
 
   // Work that keeps coming while no job ends is from jobs that are partly done.
@@ -106,7 +104,9 @@ pub fn JobMeter.add(
 
   next = Batch { workers: account.workers, from: account.worker_seconds(now) }
   var batch = replace(edit @batch, next) else return none
-  if not batch.goes_on(account, share) { return none }
+
+  // A stall on several workers would pass for harm that the extra ones did.
+  if (was_stalled and batch.workers > 1) or not batch.goes_on(account, share) { return none }
   batch.work += F64(work)
   batch.jobs += ended
 

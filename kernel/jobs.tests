@@ -59,3 +59,11 @@ test "neither a sleep nor a host that was held up is a stall" {
   asleep.wait(1000)
   expect not asleep.meter.is_stalled and not held_up.meter.tick(held_up.account, 1h, 10ms)
 }
+
+test "a batch on several workers begins again after a stall" {
+  var program = on(2)
+  for _ in 0..16 { _ = program.report(2, 1, 1) }
+  expect program.report(100, 1, 1) is none
+  for _ in 1..16 { expect program.report(2, 1, 1) is none }
+  expect program.report(2, 1, 1) is some(rate) and (rate - 50.0).abs() < 1e-6
+}

@@ -78,11 +78,18 @@ pub fn Account.is_waiting(self) -> Bool { @is_runnable and @cores == 0 }
 
 pub fn Account.has_idle_core(self) -> Bool { @workers < @cores }
 
+pub fn Account.is_stalled(self) -> Bool { @estimate is :stalled(_) }
+
+// How many more cores it could use.
+fn Account.room(self) -> Int {
+  if @is_runnable and not @is_stalled() { @limit - @cores } else { 0 }
+}
+
 fn Account.is_above_floor(self) -> Bool { @cores > @floor }
 
 // A floor is for a program that's getting work done. One that has stalled doesn't keep cores from a
 // program that gains.
-fn Account.gives_way(self, cores: Size) -> Bool { @estimate is :stalled(_) and cores > 1 }
+fn Account.gives_way(self, cores: Size) -> Bool { @is_stalled() and cores > 1 }
 
 // How many of its cores its floor keeps.
 pub fn Account.kept(self) -> Size { min(@cores, @floor) }
@@ -494,6 +501,16 @@ fn Ledger.highest_bidder_off_trial(edit self) -> Size? {
   second
 }
 
+// How many more cores the programs have room for than are free. Only that many are freed from those
+// that have stalled. Nobody may gain from them yet, but a trial can't take a hung worker's core.
+pub fn Ledger.shortfall(self) -> i128 {
+  claim result <= 0 or any account in @accounts { account.room() > 0 }
+
+  var room: i128 = 0
+  for account in @accounts { room += account.room() }
+  room - @free
+}
+
 // Gives one free core to the program that gains most. Returns false if there's no such core, or
 // nobody would gain.
 pub fn Ledger.grant_spare(edit self, now: Duration) -> Bool {
@@ -573,6 +590,7 @@ fn Ledger.trial_to_pass(self, donor: Size, receiver: Size?) -> Reason? {
 }
 
 fn Ledger.trade(self, donor: Size, receiver: Size?) -> Reason? {
+  if receiver is none and @accounts[donor].is_stalled() and @shortfall() <= 0 { return none }
   loss = @accounts[donor].loss()
   gain: Int = if receiver is some(slot) { @accounts[slot].gain(@accounts[slot].cores) } else { 0 }
   if gain - loss > @margin { :trade(Trade { gain, loss }) } else { none }

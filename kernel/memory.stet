@@ -42,9 +42,7 @@ pub fn Memory.time_first_jobs(edit self, job: Duration?, measured: Measurement) 
 // The program `stays` on this many workers if that's its planned share.
 pub fn Memory.record(edit self, measured: Measurement, stays: Bool, is_at_limit: Bool) {
   Measurement { workers, rate } = measured
-
-  // No work at all is a stall, and not how the program scales.
-  if @is_closed or rate == 0.0 { return }
+  if @is_closed { return }
   @most_workers = max(@most_workers, workers)
   if @table.is_cleared_by(workers, rate, stays) {
     // It's the baseline that was wrong, and not the rest.

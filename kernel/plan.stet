@@ -20,7 +20,7 @@ pub fn Plan.rebalance(edit self, edit ledger: Ledger, now: Duration, excused: fn
   claim ledger.uses_spares()
 
   grant_spares(edit ledger, now)
-  @trade_on_paper(ledger.accounts, ledger.margin)
+  @trade_on_paper(ledger)
   for slot, share in @shares {
     pass_idle_cores(edit ledger, slot, share, now)
     surplus = max(ledger.accounts[slot].workers - share - excused(slot), 0)
@@ -54,16 +54,28 @@ pub fn pass_idle_cores(edit ledger: Ledger, slot: Size, share: Int, now: Duratio
 }
 
 // Moves cores from the best offer to the highest bid, until no move beats the margin. The pool bids
-// 0. Each move raises the total estimated speedup, so this ends.
-fn Plan.trade_on_paper(edit self, accounts: [Account], margin: Size) {
+// 0, but only takes a stalled program's cores while there's a shortfall. Each move raises the total
+// estimated speedup, so this ends.
+fn Plan.trade_on_paper(edit self, ledger: Ledger) {
+  Ledger { accounts, margin, .. } = ledger
   @shares.clear()
   for account in accounts { @shares.push(account.cores) }
   @bids.fill(accounts.size, slot => bid_off_trial(accounts[slot], accounts[slot].cores))
   @offers.fill(accounts.size, slot => accounts[slot].offer(accounts[slot].cores))
 
+  var shortfall: i128? = none
   while @offers.best() is some(offer) {
     bid = @bids.best()
     if (bid?.score.value else 0) + offer.score.value <= margin or bid?.slot == offer.slot { return }
+    if accounts[offer.slot].is_stalled() {
+      wanted = shortfall else ledger.shortfall()
+      shortfall = wanted - 1
+      if wanted <= 0 and bid is none {
+        @offers.set(offer.slot, none)
+        continue
+      }
+    }
+
     @change_share(accounts, offer.slot, -1)
     if bid is some(winner) { @change_share(accounts, winner.slot, 1) }
   }

@@ -80,9 +80,8 @@ pub fn Study.measure(
   of_batch = @jobs.add(work, now, account, @share, window)
   if @jobs.counts_whole_jobs() { return of_batch }
 
-  // A program that has a profile may take a while to get going, like one that hasn't.
-  is_excused = @jobs.may_be_in_long_job() or not @is_measured
-  if of_window?.rate == 0.0 and is_excused { none } else { of_window }
+  // No work at all may be a long job, a slow start or a hang, and only time can tell which.
+  if of_window?.rate == 0.0 { none } else { of_window }
 }
 
 // Stores a measurement of a program with this limit and floor, or returns false if the table set it

@@ -378,12 +378,13 @@ fn Host.check_tick(edit self, moves: [Move]) {
 }
 
 // If the margin calls for a move, a program that loses no more by it has been asked for a worker.
-// The only excuse is a worker that a trial gave it.
+// The only excuses are a worker that a trial gave it, and a stall while the free cores are enough.
 fn Host.check_cores_are_asked_for(self) {
   for receiver in 0..pids {
     for donor in 0..pids {
       if receiver == donor or not @can_grow(receiver) { continue }
       if not @books[donor].is_above_floor() { continue }
+      if @has_stalled(donor) and not @is_short_of_cores() { continue }
       most = @gain(donor, -1) + 2.0 * @rounding()
       if @trial?.pid == donor or max(@gain(receiver, 0), 0.0) - most <= F64(@margin()) { continue }
       expect List.filled_by(pids, pid => pid).any(pid => {
@@ -392,6 +393,21 @@ fn Host.check_cores_are_asked_for(self) {
       })
     }
   }
+}
+
+fn Host.has_stalled(self, pid: Int) -> Bool {
+  @paces[pid].silence >= @settings.window * 25
+    and (@allocator.speedups(pid) else []).last() == Speedup { cores: 2, speedup: 0 }
+}
+
+// Whether the programs that haven't stalled have room for more cores than are free.
+fn Host.is_short_of_cores(self) -> Bool {
+  var room = 0
+  for pid, books in @books {
+    if books.is_runnable and not @has_stalled(pid) { room += books.limit - books.cores }
+  }
+
+  room > @free
 }
 
 fn Host.can_grow(self, pid: Int) -> Bool {
@@ -428,6 +444,9 @@ fn Host.check_move(edit self, move: Move) {
       expect move.cores == 1 and trade.gain - trade.loss > @margin()
       expect @is_gain(move.receiver, 0, trade.gain) and @is_gain(move.donor, -1, trade.loss)
       @check_nobody_gains_more(trade.gain)
+      if move.receiver is none and move.donor is some(pid) and @has_stalled(pid) {
+        expect @is_short_of_cores()
+      }
     }
     :trial(trial) => {
       @seen.add("trial")

@@ -233,10 +233,11 @@ test "a program that counts whole jobs loses its cores while they're all far lon
 
 test "a program that was wrongly taken to have stalled has its cores back when a job ends" {
   phases: List<Phase> = [phase(800, tenths), phase(16, [5s]), phase(1500, tenths)]
+  serial: List<Phase> = [phase(2500, [20ms], Law { serial: 1.0 })]
 
-  // The two large phases take 18 s. The first long job runs alone, and so does the second, which
+  // The two large phases take 19 s. The first long job runs alone, and so does the second, which
   // starts before the first is reported. The other 14 run together.
-  expect time_alone(phases, each(Reports.all)) <= 18s + 5s * 3
+  expect run([phases, serial], each(Reports.all))[0] <= 19s + 5s * 3
 }
 
 // Its first batch is a third as fast as the rest, so it seems to gain more than its neighbor does.
@@ -413,7 +414,8 @@ test "a link of short jobs doesn't spoil the profile of a build that counts whol
 test "a test runner's stall isn't remembered" {
   work = phase(800, tenths)
   given: Profile? = each(none, alone([work]).profile)
-  stalled = alone([work, phase(16, [30s]), work], given)
+  serial: List<Phase> = [phase(10_000, [20ms], Law { serial: 1.0 })]
+  stalled = run_with([[work, phase(16, [30s]), work], serial], [given])[0]
   expect stalled.interruptions > 0
   expect alone([work], stalled.profile).finished <= alone([work], alone([work]).profile).finished
   var allocator = Allocator.new(16)
@@ -445,7 +447,7 @@ fn cores_with_floor(limit: Int, reports: Reports, hangs: fn(Duration) -> Bool) -
 }
 
 test "a program that hangs loses its floor's cores to one that gains, and keeps the rest" {
-  (limit, kept) = each((16, 1), (12, 4), (10, 6), (1, 6))
+  (limit, kept) = each((16, 1), (12, 4), (10, 6), (1, 15))
   cores = cores_with_floor(limit, each(Reports.all), now => now >= 2s)
   expect cores[250..].all(it => it == [kept, min(limit, 15)])
   expect cores[100..].all(it => it[0] >= kept)
@@ -457,7 +459,8 @@ test "a floor holds through a pause that's too short to be a stall" {
 }
 
 test "a floor's jobs aren't interrupted for a stall if nobody would gain" {
-  programs: List<List<Phase>> = [[phase(800, tenths), phase(16, [30s])]]
-  expect run_with(programs, [])[0].interruptions >= 15
+  serial = phase(10_000, [20ms], Law { serial: 1.0 })
+  programs: List<List<Phase>> = [[phase(800, tenths), phase(15, [30s])], [serial]]
+  expect run_with(programs, [])[0].interruptions >= 14
   expect run_with(programs, [], floor: 16)[0].interruptions == 0
 }
