@@ -17,7 +17,8 @@ pub fn phase(jobs: Size, lengths: [Duration], law: Law = Law {}) -> Phase {
 // remainder is carried on.
 pub type Counts = whole_jobs | as_done(Duration)
 
-pub type Reports = with_zeros | without_zeros
+// A tick's work is reported as one sum, or a unit at a time, or divided evenly among the workers.
+pub type Reports = with_zeros | without_zeros | one_by_one | for_each_worker
 
 pub data Guest { program: Program, counts: Counts = :whole_jobs, reports: Reports = :with_zeros }
 
@@ -112,6 +113,11 @@ fn Runner.report(edit self, edit allocator: Allocator, now: Duration) {
   match @guest.reports {
     :with_zeros => allocator.report(@pid, work, now)
     :without_zeros => if work > 0 { allocator.report(@pid, work, now) }
+    :one_by_one => for _ in 0..work { allocator.report(@pid, 1, now) }
+    :for_each_worker => {
+      workers = @crew.workers()
+      for worker in 0..workers { allocator.report(@pid, (work + worker) / workers, now) }
+    }
   }
 }
 

@@ -3,7 +3,9 @@
 import corescale { Allocator, Floor, Profile, Settings }
 import simulation { Outcome }
 import workload { Law, Phase, Program, varied_jobs }
-import ./host { Guest, Reports, choked, phase, tenths }
+import ./host { Guest, choked, phase, tenths }
+
+type Reports = host.Reports where it is :with_zeros | :without_zeros
 
 // Runs programs on 16 cores, and returns when each finished. An interrupted job starts over.
 fn run(
@@ -39,11 +41,11 @@ fn time_alone(
 test "a test runner that only counts whole jobs gets the machine, with or without its zeros" {
   phases: List<Phase> = [phase(1500, tenths)]
   expect time_alone(phases, :with_zeros, Settings { policy: :equal_split }) == 9450ms
-  expect time_alone(phases, each(Reports.all)) <= 19s
+  expect time_alone(phases, each(:with_zeros, :without_zeros)) <= 19s
 }
 
 test "a test runner that gets slower with more cores is found out" {
-  expect time_alone([phase(300, tenths, choked)], each(Reports.all)) <= 37s
+  expect time_alone([phase(300, tenths, choked)], each(:with_zeros, :without_zeros)) <= 37s
 }
 
 // Every 10 ms each worker reaches a safe point. Program 0 scales perfectly while it isn't hung, and
@@ -90,7 +92,7 @@ fn run_with_hangs(
 }
 
 test "a program that hangs loses its cores to one that gains, with or without its zeros" {
-  cores = cores_with_hangs(each(Reports.all), 20s, now => now >= 5s)
+  cores = cores_with_hangs(each(:with_zeros, :without_zeros), 20s, now => now >= 5s)
   expect cores[499][0] > 8 and cores[549][1] >= 14
   expect cores[549..].all(it => it[0] == 1)
 }
@@ -228,7 +230,7 @@ test "a trial that began with a phase's last job doesn't hold the next phase to 
 test "a program that counts whole jobs loses its cores while they're all far longer than before" {
   build: List<Phase> = [phase(800, tenths), phase(16, [30s]), phase(1500, tenths)]
   suite: List<Phase> = [phase(2250, [20ms], Law { serial: 0.2 })]
-  expect run([build, suite], each(Reports.all))[1] <= 20s
+  expect run([build, suite], each(:with_zeros, :without_zeros))[1] <= 20s
 }
 
 test "a program that was wrongly taken to have stalled has its cores back when a job ends" {
@@ -237,7 +239,7 @@ test "a program that was wrongly taken to have stalled has its cores back when a
 
   // The two large phases take 19 s. The first long job runs alone, and so does the second, which
   // starts before the first is reported. The other 14 run together.
-  expect run([phases, serial], each(Reports.all))[0] <= 19s + 5s * 3
+  expect run([phases, serial], each(:with_zeros, :without_zeros))[0] <= 19s + 5s * 3
 }
 
 // Its first batch is a third as fast as the rest, so it seems to gain more than its neighbor does.
@@ -257,7 +259,7 @@ test "a program that hangs from the start loses the cores that its profile won" 
   second.admit(0, 16, 0s, first.profile(0))
   second.admit(1, 16, 0s)
   expect second.safe_point(0, 0s) == 15
-  cores = run_with_hangs(edit second, each(Reports.all), 2s, _ => true)
+  cores = run_with_hangs(edit second, each(:with_zeros, :without_zeros), 2s, _ => true)
   expect cores[59][1] >= 14 and cores[59..].all(it => it[0] == 1)
   expect second.profile(0) == first.profile(0)
 }
@@ -361,7 +363,7 @@ test "a test runner that hangs from the start loses its cores after four of its 
   allocator.admit(0, 16, 0s, profile)
   allocator.admit(1, 16, 0s)
   expect allocator.safe_point(0, 0s) == 15
-  cores = run_with_hangs(edit allocator, each(Reports.all), 7s, _ => true)
+  cores = run_with_hangs(edit allocator, each(:with_zeros, :without_zeros), 7s, _ => true)
   expect cores[..300].all(it => it[0] >= 14) and cores[650][0] == 1 and cores[699][1] >= 14
   expect allocator.profile(0) == profile
 }
@@ -448,13 +450,13 @@ fn cores_with_floor(limit: Int, reports: Reports, hangs: fn(Duration) -> Bool) -
 
 test "a program that hangs loses its floor's cores to one that gains, and keeps the rest" {
   (limit, kept) = each((16, 1), (12, 4), (10, 6), (1, 15))
-  cores = cores_with_floor(limit, each(Reports.all), now => now >= 2s)
+  cores = cores_with_floor(limit, each(:with_zeros, :without_zeros), now => now >= 2s)
   expect cores[250..].all(it => it == [kept, min(limit, 15)])
   expect cores[100..].all(it => it[0] >= kept)
 }
 
 test "a floor holds through a pause that's too short to be a stall" {
-  cores = cores_with_floor(16, each(Reports.all), now => 2s <= now < 2200ms)
+  cores = cores_with_floor(16, each(:with_zeros, :without_zeros), now => 2s <= now < 2200ms)
   expect cores[100..].all(it => it[0] >= 6)
 }
 
