@@ -120,6 +120,8 @@ type Host {
   profile: Profile? = none,
   // The floor that each pid is admitted with.
   floors: [Count; pids] = [1; pids],
+  // If it divides its reports, this draws the parts.
+  divider: random.Rng? = none,
 }
 
 // With no trials, or rare ones, a worker that stops for no reason has no trial to hide behind.
@@ -236,7 +238,7 @@ fn Host.send(edit self, call: Call, at: Duration) {
       @books[pid].workers = min(@books[pid].workers, limit)
     }
     :report(pid, work) => {
-      @allocator.report(pid, work, at)
+      for part in @parts_of(work) { @allocator.report(pid, part, at) }
       if work > 0 {
         @books[pid].count_report()
         @paces[pid].report_work(@books[pid].workers, @settings.window)
@@ -255,6 +257,17 @@ fn Host.send(edit self, call: Call, at: Duration) {
     }
     :tick => @allocator.tick(at)
   }
+}
+
+fn Host.parts_of(edit self, work: Size) -> List<Size> {
+  var parts = List<Size>(), rest = work
+  while edit @divider is some(rng) and rng.below(3) > 0 {
+    part = rng.below(rest + 1)
+    parts.push(part)
+    rest -= part
+  }
+
+  parts + [rest]
 }
 
 fn Host.end_jobs(edit self, pid: Int, count: Int) {
@@ -673,6 +686,23 @@ test "the rules hold in long runs with profiles" (
   set_time_limit(120s)
   for mode in Mode.all {
     _ = long_run(seed, total, mode, margin, grace * 1ms, uses_profiles: true)
+  }
+}
+
+test "however a host divides its reports, all that it sees is the same" (
+  seed: u64,
+  total: Count,
+  mode: Mode,
+  floors: [Count; pids],
+) {
+  set_time_limit(120s)
+  var summed = Host { ..Host.new(total, mode, 50, 3ms), floors, uses_profiles: true }
+  var divided = Host { ..summed, divider: random.new(seed) }, rng = random.new(seed)
+  for _ in 0..1800 {
+    step = summed.draw_step(edit rng)
+    summed.step(step)
+    divided.step(step)
+    expect divided.view() == summed.view()
   }
 }
 
