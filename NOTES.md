@@ -20,7 +20,7 @@
    over 15%. It also stops at noisy reports, at other settings, and at a floor that keeps a trial's
    cores. README.md gives each limit.
 8. If my program scales, or begins to, it gets the cores that it can use, even if its phases are short
-   or it can only count whole jobs. That leaves out those that another's floor keeps.
+   or it can only count whole jobs, or its reports are divided. That leaves out those that another's floor keeps.
 9. A program that has stalled doesn't keep cores from one that gains, whatever its floor. Nor does one
    that gains nothing from more cores, apart from those that its floor keeps.
 10. With a right profile, my program starts on the cores that it can use, without waiting to be measured
@@ -95,6 +95,9 @@
 - While a baseline is in doubt, half of what the program's budget earns is saved for that trial, which
   stays due if the program has cores that it hasn't started workers on. A program with a floor above
   one never has that trial, and saves nothing.
+- `take_moves` and the calls that only look don't come between reports. Until another call does, `speedups`
+  and `profile` go by the sum so far, and `status` still shows a trial that the sum will end. A sum that
+  wouldn't fit in one report counts as two.
 - Stretches on one number of workers that are each shorter than a window are added up until they make
   one. A measurement starts the totals for smaller numbers again.
 - A program is taken to count whole jobs once a job ends and it reports work after a window with none,

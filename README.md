@@ -86,6 +86,9 @@ A host reports each program's work in one of two ways, and the allocator works o
 - **Whole jobs.** Report the jobs that have ended by the next tick, and call `safe_point` once for each.
   Reports of zero make no difference.
 
+Several reports of one program at one time, with no other call between them, count as one report of their
+sum. So you can report each job or each worker separately, if you finish one program's before the next's.
+
 **A program has stalled once it has run for 25 windows with no work reported, and for twice as long as
 it usually takes.** That's the time of its last measurement, or of its longest silence since. It keeps
 its cores and its jobs while it's alone, or while the others are all asleep, stalled or at their limits.
@@ -383,6 +386,7 @@ be taken to have stalled.
   asked for and borrowed from those above theirs, and that with no floor, the moves are as they were
   before there were any (tests/floors.tests). That a stalled program's floor does give way, and that an
   old baseline doesn't keep a program on its floor (tests/whole_jobs.tests).
+- That dividing a report changes nothing (tests/rules.tests, tests/reports.tests).
 - That the equal split is even.
 - The simulation, including that it does each job exactly once, the table of times and the chart.
 

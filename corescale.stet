@@ -88,6 +88,10 @@ pub data Request { workers: Size, deadline: Duration }
 // `patience` is how much of its time is for gathering the cores for a look past a plateau.
 type OpenTrial { pid: Pid, ends: Duration, patience: Duration, waits_with: Size? = none }
 
+// The sum of one program's reports at the present time. The next call may add to it, so it isn't
+// read until some other call comes.
+type Report { slot: Size, work: Size }
+
 // Every time is a Duration since the machine started.
 pub type Allocator {
   settings: Settings,
@@ -98,6 +102,7 @@ pub type Allocator {
   studies: List<Study> = [],
   // There's one trial at a time, since two could each be waiting for the other's cores.
   trial: OpenTrial? = none,
+  unread: Report? = none,
   // The seed is fixed, so the same calls always give the same moves.
   rng: random.Rng = random.new(0),
   now: Duration = 0s,
@@ -106,6 +111,9 @@ pub type Allocator {
 }
   claim @now >= 0s and @studies.size == @ledger.accounts.size
   claim is_indexed(@slots, @ledger.accounts)
+  claim if @unread is some(report) {
+    report.slot < @studies.size and @settings.policy is :measured
+  }
   claim @ledger.grace == @settings.grace
   claim @ledger.margin == if @settings.policy is :measured { @settings.margin } else { 0 }
   claim every method {
@@ -271,7 +279,7 @@ pub fn Allocator.wake(edit self, pid: Pid, now: Duration) fails Problem {
 pub fn Allocator.set_limit(edit self, pid: Pid, limit: Limit, now: Duration) fails Problem {
   claim succeeds == (old self).accepts(pid, now) and (fails or @now == now)
   claim leaves_others(old self, self, pid)
-  claim if (old @ledger).uses_spares() { @ledger.uses_spares() }
+  claim if succeeds and (old self).caught_up().ledger.uses_spares() { @ledger.uses_spares() }
   claim if succeeds and (old self).status(pid) is some(was) {
     @limit_of(pid) == limit
       and @status(pid)?.is_runnable == was.is_runnable
@@ -284,6 +292,7 @@ pub fn Allocator.set_limit(edit self, pid: Pid, limit: Limit, now: Duration) fai
   @studies[slot].jobs.end_jobs(max(@ledger.accounts[slot].workers - limit, 0))
   @ledger.set_limit(slot, limit, now)
   @studies[slot].limit_to(limit)
+  prove has_same_budgets(old @studies, @studies) and leaves_others(old self, self, pid)
 
   // A program may call this after every job, so only plan again if the limit frees a core, or was
   // holding the program back.
@@ -296,32 +305,21 @@ pub fn Allocator.set_limit(edit self, pid: Pid, limit: Limit, now: Duration) fai
 //
 // A report that spans a change of workers is left out. So if they change more often than once a
 // window, report whenever they do, just before or just after, and with the same time.
+//
+// Several reports of one program at one time, with no other call between them, count as one report
+// of their sum. So a trial that they complete only ends with the next call that can change
+// anything.
 pub fn Allocator.report(edit self, pid: Pid, work: Size, now: Duration) fails Problem {
   claim succeeds == (old self).accepts(pid, now) and (fails or @now == now)
 
-  slot = @begin(pid, now)
-  if @settings.policy is :equal_split { return }
-  was_stalled = @studies[slot].jobs.is_stalled
-  measured = @studies[slot].measure(work, now, @ledger.accounts[slot], @settings.window)
-  if was_stalled and work > 0 { @update_estimate(slot) }
-  measurement = measured else return
-  workers = measurement.workers
-  Account { trial, limit, floor, .. } = @ledger.accounts[slot]
-  edit study = @studies[slot]
-  if not study.record(measurement, limit, floor) { return }
+  slot = @slots.get(pid) else fail :unknown_program(pid)
+  if now == @now and @unread_work(slot) is some(earlier) and Size.of(earlier + work) is some(sum) {
+    @unread = Report { slot, work: sum }
+    return
+  }
 
-  // A look past a plateau doesn't wait on for cores that the program no longer has jobs for.
-  is_patient = trial is not none and @trial is some(open) and open.patience > 0s
-  ends_trial = trial == workers or (is_patient and workers == limit > study.share)
-
-  // A program with a higher floor has no trial of one core to save for.
-  if floor == 1 { study.review_savings(is_on_trial_of_one: trial == 1, now) }
-
-  // A trial of fewer cores keeps what's known about the peak, or the program would overshoot it
-  // again.
-  if ends_trial and workers > study.share { study.forget_slower_beyond(workers) }
-  @update_estimate(slot)
-  if ends_trial { @end_trial(slot) }
+  @set_clock(now)
+  if @settings.policy is :measured { @unread = Report { slot, work } }
 }
 
 // Says that one of a program's workers is between jobs, or that it has none yet. Returns how many
@@ -334,7 +332,7 @@ pub fn Allocator.safe_point(edit self, pid: Pid, now: Duration) -> Size fails Pr
     @status(pid)?.workers == result and @status(pid)?.cores == result
   }
 
-  claim if (old @ledger).uses_spares() { @ledger.uses_spares() }
+  claim if succeeds and (old self).caught_up().ledger.uses_spares() { @ledger.uses_spares() }
 
   // It costs the program one core at most, and only for a request or because of a trial.
   claim if succeeds and (old @slots).get(pid) is some(slot) {
@@ -400,8 +398,9 @@ pub fn Allocator.tick(edit self, now: Duration) fails Problem {
   }
 
   // A trial doesn't outlast the first tick after its time is up.
+  spec timed = (old self).caught_up().trial
   claim if succeeds and @trial is some(trial) {
-    if old @trial is some(was) and now < was.ends {
+    if timed is some(was) and now < was.ends {
       trial == was
     } else {
       @is_on_time(trial) and @is_trial_covered()
@@ -409,7 +408,7 @@ pub fn Allocator.tick(edit self, now: Duration) fails Problem {
   }
 
   // Nor is it begun again then, unless its program never got to start the workers that it was for.
-  claim if succeeds and old @trial is some(was) and now >= was.ends and @trial?.pid == was.pid {
+  claim if succeeds and timed is some(was) and now >= was.ends and @trial?.pid == was.pid {
     was.waits_with == (old self).status(was.pid)?.workers
       or (@settings.trial_interval is some(interval) and interval <= 0s)
   }
@@ -464,13 +463,13 @@ pub fn Allocator.status(self, pid: Pid) -> Status? {
 // Returns a program's speedup table, in order of cores. While it's stalled, that shows no work on
 // two. If its floor holds it past its peak, fewer cores are shown as no faster than that.
 pub fn Allocator.speedups(self, pid: Pid) -> List<Speedup>? {
-  @studies[try @slots.get(pid)].current_table().speedups()
+  @preview(try @slots.get(pid)).current_table().speedups()
 }
 
 // Returns what a program's next run should be admitted with. There's none for an unknown program,
 // or one that was given none and hasn't been measured.
 pub fn Allocator.profile(self, pid: Pid) -> Profile? {
-  @studies[try @slots.get(pid)].memory.profile()
+  @preview(try @slots.get(pid)).memory.profile()
 }
 
 // Checks a call's arguments, and returns the program's slot.
@@ -482,8 +481,35 @@ fn Allocator.begin(edit self, pid: Pid, now: Duration) -> Size {
 
 fn Allocator.set_clock(edit self, now: Duration) {
   if now < @now { fail Problem.clock_went_back }
+  if @unread is not none { @read_report() }
   @now = now
 }
+
+fn Allocator.unread_work(self, slot: Size) -> Size? {
+  if @unread is some(report) and report.slot == slot { report.work } else { none }
+}
+
+fn Allocator.read_report(edit self) {
+  claim only_learns(old self, self) and @unread is none
+
+  Report { slot, work } = @unread.take() else return
+  is_patient = @is_patient()
+  news = @studies[slot].learn(work, @now, @ledger.accounts[slot], @settings.window, is_patient)
+  if news is not :nothing { @update_estimate(slot) }
+  if news is :end_of_trial { @end_trial(slot) }
+}
+
+// A program's study as it will be once its report is read, for a host that looks before then.
+fn Allocator.preview(self, slot: Size) -> Study {
+  var study = copy @studies[slot]
+  if @unread_work(slot) is some(work) {
+    _ = study.learn(work, @now, @ledger.accounts[slot], @settings.window, @is_patient())
+  }
+
+  study
+}
+
+fn Allocator.is_patient(self) -> Bool { @trial is some(trial) and trial.patience > 0s }
 
 fn Allocator.new_study(self, profile: Profile?) -> Study {
   claim result.added == 0 and result.keeps is none

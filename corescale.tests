@@ -367,3 +367,16 @@ test "a trial ends if it and another's floor would keep a program from the cores
   allocator.set_limit(1, 4, allocator.now)
   expect allocator.trial is none
 }
+
+test "reports add up across calls that only look, and may be too large to add up at all" {
+  var summed = settled([linear]), divided = settled([linear])
+  summed.report(0, 700, 210ms)
+  for _ in 0..7 {
+    divided.report(0, 100, 210ms)
+    _ = (divided.take_moves(), divided.status(0), divided.speedups(0), divided.profile(0))
+  }
+
+  expect divided.speedups(0) == summed.speedups(0)
+  expect summed.speedups(0) != settled([linear]).speedups(0)
+  for _ in 0..200 { divided.report(0, 1 << 56, 220ms) }
+}

@@ -4,6 +4,13 @@ part of corescale
 // A call about a program fails only if there's no such program, or the clock went back.
 spec fn Allocator.accepts(self, pid: Pid, now: Duration) -> Bool { @slots.has(pid) and now >= @now }
 
+// The allocator once it has read the last report, which is how any other call finds it.
+spec fn Allocator.caught_up(self) -> Allocator {
+  var allocator = copy self
+  if @unread is not none { allocator.read_report() }
+  allocator
+}
+
 spec fn Allocator.limit_of(self, pid: Pid) -> Limit? { @ledger.accounts[try @slots.get(pid)].limit }
 
 spec fn Allocator.floor_of(self, pid: Pid) -> Floor? { @ledger.accounts[try @slots.get(pid)].floor }

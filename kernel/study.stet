@@ -68,8 +68,39 @@ pub spec fn Study.keeping(self, keeps: Size?) -> Study { Study { ..self, keeps }
 
 pub spec fn Study.counting(self, jobs: JobMeter) -> Study { Study { ..self, jobs } }
 
+// What a report brings. The end of a trial comes with a new estimate too.
+pub type News = nothing | new_estimate | end_of_trial
+
+// Learns from a report. The open trial `is_patient` if it's gathering cores to look past a plateau.
+pub fn Study.learn(
+  edit self,
+  work: Size,
+  now: Duration,
+  account: Account,
+  window: Duration,
+  is_patient: Bool,
+) -> News {
+  Account { trial, limit, floor, .. } = account
+  unmeasured: News = if @jobs.is_stalled and work > 0 { :new_estimate } else { :nothing }
+  measurement = @measure(work, now, account, window) else return unmeasured
+  if not @record(measurement, limit, floor) { return unmeasured }
+
+  // A program with a higher floor has no trial of one core to save for.
+  if floor == 1 { @review_savings(is_on_trial_of_one: trial == 1, now) }
+
+  // A look past a plateau doesn't wait on for cores that the program no longer has jobs for.
+  workers = measurement.workers
+  has_run_out = trial is not none and is_patient and workers == limit > @share
+  if trial != workers and not has_run_out { return :new_estimate }
+
+  // A trial of fewer cores keeps what's known about the peak, or the program would overshoot it
+  // again.
+  if workers > @share { @forget_slower_beyond(workers) }
+  :end_of_trial
+}
+
 // Adds a report, and returns a measurement if it completes one.
-pub fn Study.measure(
+fn Study.measure(
   edit self,
   work: Size,
   now: Duration,
@@ -86,7 +117,7 @@ pub fn Study.measure(
 
 // Stores a measurement of a program with this limit and floor, or returns false if the table set it
 // aside. The limit may have fallen since it was taken.
-pub fn Study.record(edit self, measured: Measurement, limit: Size, floor: Size) -> Bool {
+fn Study.record(edit self, measured: Measurement, limit: Size, floor: Size) -> Bool {
   Measurement { workers, rate } = measured
   is_guess = not @is_measured and @table.has_baseline()
   if is_guess and @jobs.counts_whole_jobs() and @table.fit_to(workers, rate) {
@@ -110,7 +141,7 @@ pub fn Study.record(edit self, measured: Measurement, limit: Size, floor: Size) 
   true
 }
 
-pub fn Study.forget_slower_beyond(edit self, cores: Size) {
+fn Study.forget_slower_beyond(edit self, cores: Size) {
   @table.forget_slower_beyond(cores)
   @memory.forget_slower_beyond(cores)
 }
@@ -265,7 +296,7 @@ pub fn Study.slowdown(self, cores: Size) -> F64 {
 
 // A trial of one core is the dearest, and cheaper ones could spend the budget as fast as it's
 // earned. So while the baseline is in doubt, half of what's earned is saved for that trial.
-pub fn Study.review_savings(edit self, is_on_trial_of_one: Bool, now: Duration) {
+fn Study.review_savings(edit self, is_on_trial_of_one: Bool, now: Duration) {
   is_saving = @table.has_stale_baseline and not is_on_trial_of_one
   @saving_since = if is_saving { @saving_since else @budget.age(now) } else { none }
 }

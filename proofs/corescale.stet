@@ -29,6 +29,19 @@ spec fn may_end_trial(before: Allocator, after: Allocator) -> Bool {
     }
 }
 
+// Only what's known of the programs has changed, and the open trial may have ended.
+spec fn only_learns(before: Allocator, after: Allocator) -> Bool {
+  after.ledger.moves == before.ledger.moves
+    and (after.trial is none or after.trial == before.trial)
+    and has_same_budgets(before.studies, after.studies)
+    and every slot, was in before.ledger.accounts {
+      account = after.ledger.accounts[slot]
+      identical(account, Account { ..was, estimate: account.estimate, trial: account.trial })
+        and after.studies[slot].keeps == before.studies[slot].keeps
+        and after.studies[slot].added == before.studies[slot].added
+    }
+}
+
 // No request was made, and any worker that was lost was overdue, and counts toward its request.
 spec fn only_collects(before: Ledger, after: Ledger, now: Duration) -> Bool {
   after.accounts.size == before.accounts.size and every slot, was in before.accounts {

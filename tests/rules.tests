@@ -112,6 +112,8 @@ type Host {
   paces: List<Pace> = List.filled(pids, Pace {}),
   now: Duration = 0s,
   last_call: Duration = 0s,
+  // The program whose last report of work would take in any more that it makes at the same time.
+  reporter: Int? = none,
   turns: Int = 0,
   trial: Watched? = none,
   seen: Set<Text> = Set(),
@@ -165,6 +167,7 @@ fn Host.call(edit self, call: Call, at: Duration) {
     return
   }
 
+  if at > @last_call or not (call is :report(pid, _) and @reporter == pid) { @reporter = none }
   @send(call, at)
   @last_call = at
   moves = @allocator.take_moves()
@@ -239,7 +242,7 @@ fn Host.send(edit self, call: Call, at: Duration) {
     }
     :report(pid, work) => {
       for part in @parts_of(work) { @allocator.report(pid, part, at) }
-      if work > 0 {
+      if work > 0 and replace(edit @reporter, pid) != pid {
         @books[pid].count_report()
         @paces[pid].report_work(@books[pid].workers, @settings.window)
       }
