@@ -1,6 +1,6 @@
-// Hosts that divide their reports.
+// Hosts that divide their reports, or count work in a coarse unit.
 import simulation { Outcome }
-import ./host { Guest, guest, phase }
+import ./host { Guest, choked, guest, phase }
 
 fn alone(guest: Guest) -> Outcome { host.run([guest])[0] }
 
@@ -18,4 +18,21 @@ test "one report for each worker does as well as one for them all" {
   summed = guest([phase(3000, [20ms])], :as_done(1us))
   expect alone(Guest { ..summed, reports: :for_each_worker }).finished
     <= alone(summed).finished * 105 / 100
+}
+
+const halves: [Duration; 3] = [250ms, 500ms, 750ms]
+
+test "a program that counts its work in a coarse unit gets the machine" {
+  (work, unit, most) = each(
+    (phase(300, [1100ms, 2s, 2900ms]), 100ms, 100s),
+    (phase(1200, halves), 100ms, 60s),
+    (phase(1200, halves), 50ms, 60s),
+  )
+
+  outcome = alone(guest([work], :as_done(unit)))
+  expect outcome.finished <= most and outcome.interruptions <= 10
+}
+
+test "a program with a coarse unit that gets slower with more cores is found out" {
+  expect alone(guest([phase(120, halves, choked)], :as_done(100ms))).finished <= 75s
 }
