@@ -1,5 +1,6 @@
 // Hosts that divide their reports, or count work in a coarse unit.
 import simulation { Outcome }
+import workload { Law, varied_jobs }
 import ./host { Guest, choked, guest, phase }
 
 fn alone(guest: Guest) -> Outcome { host.run([guest])[0] }
@@ -35,4 +36,52 @@ test "a program that counts its work in a coarse unit gets the machine" {
 
 test "a program with a coarse unit that gets slower with more cores is found out" {
   expect alone(guest([phase(120, halves, choked)], :as_done(100ms))).finished <= 75s
+}
+
+type UnitMs = Int where 1 <= it <= 240
+type Mix = equal | in_turn | varied
+
+table Length | time: Duration {
+  tiny       | 8ms
+  short      | 40ms
+  medium     | 150ms
+  long       | 500ms
+  very_long  | 2s
+}
+
+// Each has about the speedup that it can reach.
+table Scales     | law: Law                             | speedup: Int {
+  perfectly      | Law {}                               | 16
+  poorly         | Law { serial: 0.2 }                  | 4
+  to_a_wide_peak | Law { serial: 0.1, crosstalk: 0.01 } | 4
+  backwards      | choked                               | 1
+}
+
+// It has about 20 s of work, or 20 jobs for each core if that's more.
+data Steady { length: Length, mix: Mix, scales: Scales, seed: u8 }
+
+fn Steady.guest(self, unit: Duration) -> Guest {
+  time = @length.time
+  count = max(20_000 / time.ms(), 20) * @scales.speedup
+  lengths: List<Duration> = match @mix {
+    :equal => [time]
+    :in_turn => [time / 2, time, time * 3 / 2]
+    :varied => varied_jobs(count, time, @seed)
+  }
+
+  guest([phase(count, lengths, @scales.law)], :as_done(unit))
+}
+
+// It's allowed the 15% that trials may cost, and 100 units' time to be measured as it grows.
+test "whatever its unit, a program does about as well as with a fine one" (
+  steady: Steady,
+  unit: UnitMs,
+  has_zeros: Bool,
+) {
+  set_time_limit(120s)
+  var coarse = steady.guest(unit * 1ms)
+  if not has_zeros { coarse.reports = :without_zeros }
+  outcome = alone(coarse)
+  expect outcome.finished <= alone(steady.guest(1us)).finished * 115 / 100 + unit * 100ms
+  expect outcome.interruptions <= 10
 }
