@@ -20,7 +20,7 @@
    over 15%. It also stops at noisy reports, at other settings, and at a floor that keeps a trial's
    cores. README.md gives each limit.
 8. If my program scales, or begins to, it gets the cores that it can use, even if its phases are short
-   or it can only count whole jobs, or its reports are divided. That leaves out those that another's floor keeps.
+   or it can only count whole jobs, or its reports are divided or their unit is coarse. That leaves out those that another's floor keeps.
 9. A program that has stalled doesn't keep cores from one that gains, whatever its floor. Nor does one
    that gains nothing from more cores, apart from those that its floor keeps.
 10. With a right profile, my program starts on the cores that it can use, without waiting to be measured
@@ -100,14 +100,18 @@
   wouldn't fit in one report counts as two.
 - Stretches on one number of workers that are each shorter than a window are added up until they make
   one. A measurement starts the totals for smaller numbers again.
-- A program is taken to count whole jobs once a job ends and it reports work after a window with none,
-  or no more than a unit a job. It's no longer taken to if it reports work twice running with no job
-  ended, or if a batch shows jobs of a window or less, and more than a unit each.
-- Such a program is measured over a batch of at least 16 jobs, two for each worker, and eight windows.
-  A batch goes on through a barrier, a sleep or a loan to a trial, and counts the workers that ran.
+- A program is measured in batches once a job ends and it reports work after a window with none, or no
+  more than a unit a job, or once a window has work but under eight units. It's taken to count whole jobs
+  until it reports work twice running with no job ended.
+- It goes back to windows if that second report has eight units or more. So it does if a batch shows
+  eight units a window, and either jobs that are partly done, or jobs of a window or less and more than a
+  unit each.
+- A batch has at least 16 jobs, two for each worker, and eight windows. Two units stand for a job, unless
+  the program counts whole ones and has no more than three to a unit. A batch goes on through a barrier,
+  a sleep or a loan to a trial, and counts the workers that ran.
 - A batch is no larger if its jobs vary widely, since that would slow every such program's start.
-- Its trials are four batches' time further apart, and may last three batches longer. Its lenders are
-  priced for that.
+- With batches, a program's trials are four batches' time further apart, and may last three batches
+  longer. Its lenders are priced for that.
 - A window with no work is never a measurement, and a batch on several workers begins again after a
   stall.
 - A stalled program has no trials, and `speedups` shows it doing no work on two cores. It has its table

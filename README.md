@@ -79,7 +79,8 @@ call takes the time since the machine started. examples/host.stet is a small, wh
 | `status`, `speedups`, `free_cores` | To look. |
 
 A host reports each program's work in one of two ways, and the allocator works out which.
-- **Work as it's done,** including jobs that are partly done. This is measured soonest. Report about
+- **Work as it's done,** including jobs that are partly done. This is measured soonest, if a window
+  holds eight units or more. A coarser unit works too, and needs no other setting. Report about
   once a window. If a program's phases are shorter than that, also report whenever its workers change,
   just before or just after and with the same time, since a report that spans a change is left out.
   That includes a lower limit, a sleep and an interruption.
@@ -113,7 +114,8 @@ takes workers only between jobs, and only from a program whose budget covers it.
 time.
 
 A measurement takes a window on one number of workers, which short phases add up to between them. For
-a program that counts whole jobs, it takes a batch of at least 16 jobs, and two for each worker.
+a program that counts whole jobs, it takes a batch of at least 16 jobs, and two for each worker. With
+a coarse unit, it takes twice that many units.
 
 The aim is the highest total speedup at each moment. That usually shortens the mean time to finish,
 but a program that scales poorly can finish later than under an equal split, and so can the last
@@ -277,6 +279,12 @@ The promise stops here:
   jobs' length. So 1,500 jobs of 100 ms take 12.6 s, against 9.5 s under an equal split, and a run of
   300 takes over twice as long as it need. Noticing that such a program has begun to scale can take
   200 jobs' length.
+- **So is a coarse unit.** Growing from one core to 16 takes about 60 units' time. So in units of 100 ms
+  of work, 1,200 jobs of 500 ms take 44.8 s, against 39.8 s in units of 1 ms. A change in scaling can take
+  1,000 units' time to put right.
+- **A unit that takes 25 windows looks like a stall.** That's 250 ms by default, so keep a unit under that
+  much of one core's work, and less if more cores slow the program. A longer wait is only allowed for
+  once it has been seen, or after a measurement that took over half as long.
 - **A gain far beyond a plateau.** A gain that only begins past twice the count at which the table shows
   the program stop gaining, or past four cores, may never be found. A nearer one is found within a few
   seconds if jobs are short. It can take a few hundred jobs' length if they're long, if a lender's
@@ -349,8 +357,8 @@ be taken to have stalled.
   nothing extends it.
 - It ends by the first tick after five windows and a timeout. A trial of one core may add twice its
   program's longest wait for a safe point, and a look past a plateau twice some program's. One of a
-  program that counts whole jobs may add three times what a batch is expected to take. Working that
-  out, and telling which programs count whole jobs, is only tested.
+  program that's measured in batches may add three times what one is expected to take. Working that
+  out, and telling which programs count whole jobs or have a coarse unit, is only tested.
 - The tick that ends a trial only starts another for that program if the trial was still waiting to
   start more workers, or `trial_interval` isn't above zero. Such repeats have no limit.
 - A trial only starts if each program that's to give it cores expects to lose nothing, or would still
@@ -386,14 +394,15 @@ be taken to have stalled.
   asked for and borrowed from those above theirs, and that with no floor, the moves are as they were
   before there were any (tests/floors.tests). That a stalled program's floor does give way, and that an
   old baseline doesn't keep a program on its floor (tests/whole_jobs.tests).
-- That dividing a report changes nothing (tests/rules.tests, tests/reports.tests).
+- That dividing a report changes nothing (tests/rules.tests), and that a lone program does about as well
+  in any unit of up to 240 ms of work as in a fine one (tests/reports.tests).
 - That the equal split is even.
 - The simulation, including that it does each job exactly once, the table of times and the chart.
 
 A generated host also checks the gains, and the proved rules apart from the budget's, against its own
 books (tests/rules.tests). It makes bad calls too, and runs with frequent trials, rare ones, none, and
 the equal split, with profiles and floors and without. It times each trial, and allows a program that
-may count whole jobs three of the longest batches that the host's own calls could have made.
+may need batches three of the longest batches that the host's own calls could have made.
 
 ## Speed
 bench/main.stet measured these on one core. Moving a core takes time in proportion to the logarithm

@@ -48,7 +48,7 @@ pub data Settings {
   trial_interval: Duration? = 500ms,
   // How long a trial may go on after five windows, if it hasn't produced a measurement. A trial of
   // more cores that was still waiting for a safe point is then repeated. A program that counts
-  // whole jobs also has the time for three batches of them.
+  // whole jobs, or has a coarse unit, also has the time for three batches.
   trial_timeout: Duration where it >= 0s = 100ms,
 }
 

@@ -57,7 +57,7 @@ spec fn Allocator.ticks_in_time(self) -> Bool {
 }
 
 // A trial that starts now has five windows and a timeout. It only has more if it's of one core, if
-// its program counts whole jobs, or if it's of more than a step beyond its program's share.
+// its program is measured in batches, or if it's of more than a step beyond its program's share.
 spec fn Allocator.is_on_time(self, trial: OpenTrial) -> Bool {
   slot = @slots.get(trial.pid) else return false
   count = @ledger.accounts[slot].trial else return false

@@ -1,4 +1,5 @@
-// Measures a program that only counts its jobs as they end, and tells a long job from a stall.
+// Measures a program that only counts its jobs as they end, or counts its work in a coarse unit,
+// and tells a long job from a stall.
 //
 // A window says little about such a program, since it holds a few jobs' work or none. So it's
 // measured over a batch of jobs instead, from one report with work in it to another.
@@ -11,12 +12,25 @@ const least_jobs = 16
 const jobs_per_worker = 2
 const least_windows = 8
 
+// A window with fewer units of work than this is too much affected by their rounding.
+pub const least_units = 8
+
+// In a batch of work that isn't counted by the job, this many units stand for one.
+const units_per_job = 2
+
 const windows_before_stall = 25
 
 // `from` is how many seconds the program's workers had run for when the batch began.
 type Batch { workers: Size, from: F64, work: F64 = 0.0, jobs: Int = 0 }
 
 fn batch_size(workers: Size) -> Int { max(least_jobs, jobs_per_worker * workers) }
+
+// How many jobs it counts for. A barrier's may have been counted twice, but if there are over three
+// to a unit, it's the units that are scarce.
+fn Batch.size(self, is_partial: Bool) -> F64 {
+  is_by_units = is_partial or F64(@jobs) > @work * 3.0
+  if is_by_units { @work / F64(units_per_job) } else { F64(@jobs) }
+}
 
 // A batch goes on with fewer workers through a barrier, since the jobs that end there did their
 // work before it. So it does through a loan to a trial, or those could keep it from ever ending.
@@ -26,8 +40,10 @@ fn Batch.goes_on(self, account: Account, share: Size) -> Bool {
 }
 
 pub type JobMeter {
-  // The batch so far, if the program is taken to count whole jobs.
+  // The batch so far, unless windows will do for the program.
   batch: Batch? = none,
+  // Its batches are for a coarse unit, since it has been seen to count jobs that are partly done.
+  is_partial: Bool = false,
   // How many jobs have ended since work was last reported, and whether any had before that report.
   // It starts at one because a host may report a job before its safe point.
   ended: Int = 1,
@@ -37,7 +53,7 @@ pub type JobMeter {
   checked_at: Duration = 0s,
   // How long its last batch took, or its longest silence since. With no batch, its last silence.
   span: Duration where it >= 0s = 0s,
-  // How long a job took in its last batch, on average.
+  // How long a job took in its last batch on average, or the units that stood for one.
   job_time: Duration = 0s,
   longest_silence: Duration = 0s,
   pub readonly is_stalled: Bool = false,
@@ -53,10 +69,15 @@ pub fn JobMeter.expecting(job: Duration) -> JobMeter {
 
 // How long its jobs take, if it counts whole ones. A batch misses any that came before it began.
 pub fn JobMeter.job_length(self) -> Duration? {
-  if @batch is none { none } else { max(@job_time, @longest_silence) }
+  if @counts_whole_jobs() { max(@job_time, @longest_silence) } else { none }
 }
 
-pub fn JobMeter.counts_whole_jobs(self) -> Bool { @batch is not none }
+pub fn JobMeter.has_batches(self) -> Bool { @batch is not none }
+
+pub fn JobMeter.counts_whole_jobs(self) -> Bool { @has_batches() and not @is_partial }
+
+// The first batch begins with the next report of work.
+pub fn JobMeter.begin_batches(edit self) { @batch = Batch { workers: 0, from: 0.0 } }
 
 pub fn JobMeter.batch_time(self) -> Duration {
   if @batch is none { 0s } else { @span }
@@ -64,7 +85,7 @@ pub fn JobMeter.batch_time(self) -> Duration {
 
 // How long a batch would take on this many workers, if its jobs took as long as the last batch's.
 pub fn JobMeter.time_to_measure(self, workers: Size) -> Duration {
-  claim result >= 0s and (@counts_whole_jobs() or result == 0s)
+  claim result >= 0s and (@has_batches() or result == 0s)
   claim never panics
 
   if @batch is none or workers == 0 { return 0s }
@@ -98,9 +119,16 @@ pub fn JobMeter.add(
   @longest_silence = max(@longest_silence, silence)
 
   // Work that keeps coming while no job ends is from jobs that are partly done.
-  if not replace(edit @had_ended, ended > 0) and ended == 0 { @batch = none }
-  looks_whole = ended > 0 and (silence >= window or work <= ended)
-  if @batch is none and not looks_whole { return none }
+  if not replace(edit @had_ended, ended > 0) and ended == 0 {
+    @is_partial = true
+    if work >= least_units { @batch = none }
+  }
+
+  if @batch is none {
+    @is_partial = false
+    looks_whole = ended > 0 and (silence >= window or work <= ended)
+    if not looks_whole { return none }
+  }
 
   next = Batch { workers: account.workers, from: account.worker_seconds(now) }
   var batch = replace(edit @batch, next) else return none
@@ -109,20 +137,24 @@ pub fn JobMeter.add(
   if (was_stalled and batch.workers > 1) or not batch.goes_on(account, share) { return none }
   batch.work += F64(work)
   batch.jobs += ended
+  jobs = batch.size(@is_partial)
 
   // With fewer workers for some of the batch, this is how long it would have taken with all.
   seconds = (next.from - batch.from) / F64(batch.workers)
-  if batch.jobs < batch_size(batch.workers) or seconds < (window * least_windows).float_seconds() {
+  if jobs < F64(batch_size(batch.workers)) or seconds < (window * least_windows).float_seconds() {
     @batch = batch
     return none
   }
 
   @span = in_time(seconds)
-  @job_time = in_time((next.from - batch.from) / F64(batch.jobs))
+  @job_time = in_time((next.from - batch.from) / jobs)
 
-  // Windows do for short jobs that aren't simply counted. It was only a stall that said otherwise.
-  if @job_time <= window and batch.work > F64(batch.jobs) { @batch = none }
-  Measurement { workers: batch.workers, rate: batch.work / seconds }
+  // Windows do if each has enough units, unless those come in whole jobs that are long, or are
+  // simply counted.
+  rate = batch.work / seconds
+  is_smooth = @is_partial or (@job_time <= window and batch.work > F64(batch.jobs))
+  if is_smooth and rate * window.float_seconds() >= F64(least_units) { @batch = none }
+  Measurement { workers: batch.workers, rate }
 }
 
 // A Duration stops at its largest value, which is as good as forever.

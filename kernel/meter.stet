@@ -21,6 +21,8 @@ pub type Meter {
   is_measured: Bool = false,
   // For each number of workers, the total of the stretches that were too short to measure.
   scraps: Map<Size, Tally> = Map(),
+  // How many units of work its last measurement had.
+  pub readonly units: F64 = 0.0,
 }
 
 pub fn Meter.new(now: Duration) -> Meter { Meter { reported_at: now } }
@@ -61,5 +63,6 @@ fn Meter.begin(edit self, stretch: Stretch, window: Duration) -> Measurement? {
 // all be measured in the end, and crowd its table.
 fn Meter.measure(edit self, workers: Size, tally: Tally) -> Measurement {
   @scraps.retain((count, _) => count > workers)
+  @units = tally.work
   Measurement { workers, rate: tally.work / tally.time.float_seconds() }
 }

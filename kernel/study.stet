@@ -1,7 +1,7 @@
 // What has been learned about one program, which core count to try for it next, and whether it can
 // afford that.
 import ./budget { Budget, time_to_repay }
-import ./jobs { JobMeter }
+import ./jobs { JobMeter, least_units }
 import ./ledger { Account }
 import ./memory { Memory }
 import ./meter { Measurement, Meter }
@@ -109,10 +109,13 @@ fn Study.measure(
 ) -> Measurement? {
   of_window = @meter.add(work, now, account.stretch_to(now), window)
   of_batch = @jobs.add(work, now, account, @share, window)
-  if @jobs.counts_whole_jobs() { return of_batch }
+  if @jobs.has_batches() { return of_batch }
 
   // No work at all may be a long job, a slow start or a hang, and only time can tell which.
-  if of_window?.rate == 0.0 { none } else { of_window }
+  if of_window is none or @meter.units == 0.0 { return none }
+  if @meter.units >= F64(least_units) { return of_window }
+  @jobs.begin_batches()
+  of_batch
 }
 
 // Stores a measurement of a program with this limit and floor, or returns false if the table set it
@@ -127,7 +130,7 @@ fn Study.record(edit self, measured: Measurement, limit: Size, floor: Size) -> B
   stays = workers == @share
 
   // A batch that ends as the jobs run out makes a program that scales poorly look far better.
-  is_last_batch = workers > limit and @jobs.counts_whole_jobs()
+  is_last_batch = workers > limit and @jobs.has_batches()
   if not is_last_batch {
     @memory.record(measured, stays, is_at_limit: workers >= limit)
   }

@@ -1,7 +1,8 @@
 // Hosts that divide their reports, or count work in a coarse unit.
+import corescale { Allocator }
 import simulation { Outcome }
 import workload { Law, varied_jobs }
-import ./host { Guest, choked, guest, phase }
+import ./host { Counts, Guest, choked, guest, phase }
 
 fn alone(guest: Guest) -> Outcome { host.run([guest])[0] }
 
@@ -83,5 +84,33 @@ test "whatever its unit, a program does about as well as with a fine one" (
   if not has_zeros { coarse.reports = :without_zeros }
   outcome = alone(coarse)
   expect outcome.finished <= alone(steady.guest(1us)).finished * 115 / 100 + unit * 100ms
-  expect outcome.interruptions <= 10
+
+  // In any unit, a program that's tried past its peak may lose the job that it started there.
+  if steady.scales is :perfectly | :poorly { expect outcome.interruptions == 0 }
+}
+
+test "a coarse unit wins the cores that it gains most from, and its profile says so" {
+  counts = Counts.as_done(each(10ms, 100ms))
+  suite = guest([phase(10_000, [20ms], Law { serial: 0.2 })], :as_done(1us))
+  outcome = host.run([guest([phase(1200, halves)], counts), suite])[0]
+  expect outcome.cores_at(15s) >= 14 and outcome.finished <= 50s
+  expect (outcome.profile?.speedups() else []).any(it => it.speedup >= 14_000)
+}
+
+// A stalled program's table shows a second core. The first wait tells how long is usual.
+test "a unit that takes longer than 25 windows is taken for a stall at first" {
+  (unit, is_stall) = each((240ms, false), (260ms, true))
+  var allocator = Allocator.new(16), stalls = 0
+  allocator.admit(0, 1, 0s)
+  _ = allocator.safe_point(0, 0s)
+  allocator.report(0, 1000, 10ms)
+  for tick in 1..1000 {
+    now = tick * 10ms
+    was_stalled = allocator.speedups(0)?.size == 2
+    allocator.report(0, Int(tick > 1 and (now - 10ms).ms() % unit.ms() == 0), now)
+    allocator.tick(now)
+    if not was_stalled and allocator.speedups(0)?.size == 2 { stalls += 1 }
+  }
+
+  expect stalls == Int(is_stall)
 }

@@ -6,6 +6,9 @@ import random
 
 const pids = 5
 
+// The last two programs never report so little that their unit could be taken for a coarse one.
+const units_per_step: [Int; pids] = [1, 1, 1, 8, 8]
+
 type Who = Int where 0 <= it < pids
 type Count = Int where 1 <= it <= 12
 
@@ -44,10 +47,14 @@ data Books {
   // are partly done.
   has_ended_job: Bool = true,
   partial_reports: Int = 2,
+  // Whether it has ever reported so little that its unit may be too coarse for a window.
+  may_be_coarse: Bool = false,
+  // Whether that was ever for jobs that were partly done.
+  has_partial_units: Bool = false,
 }
 
-// The jobs that have ended since some report of work, and how long the workers have run since.
-data Batch { workers: Int, jobs: Int = 0, worker_time: Duration = 0s }
+// The jobs that have ended since some report of work, the work, and how long the workers have run.
+data Batch { workers: Int, jobs: Int = 0, work: Int = 0, worker_time: Duration = 0s }
 
 // How long a program's batches can take. The host can't tell which reports the allocator starts one
 // at, so it starts one at each, and keeps the worst.
@@ -70,18 +77,25 @@ fn Pace.end_jobs(edit self, count: Int) {
   for edit batch in @open { batch.jobs += count }
 }
 
-// A batch of exactly eight windows may be taken for a little less, so it's also left open.
-fn Pace.report_work(edit self, workers: Int, window: Duration) {
+// A batch of exactly eight windows may be taken for a little less, so it's also left open. One that
+// may be counted by its units, at two to a job, stays open until it has enough either way.
+fn Pace.report_work(edit self, work: Int, workers: Int, window: Duration, is_partial: Bool) {
   @longest = max(@longest, replace(edit @silence, 0s))
-  for batch in replace(edit @open, []) {
+  for earlier in replace(edit @open, []) {
+    batch = Batch { ..earlier, work: earlier.work + work }
     least = window * 8 * batch.workers
-    has_jobs = batch.jobs >= jobs_in_batch(batch.workers)
-    if has_jobs and batch.worker_time >= least {
-      @longest = max(@longest, batch.worker_time / batch.workers + 1us)
-      @job_time = max(@job_time, batch.worker_time / batch.jobs + 1us)
+    var halves: List<Int> = [batch.jobs * 2], is_open = batch.worker_time <= least
+    if is_partial or batch.jobs > batch.work * 3 { halves.push(batch.work) }
+    for count in halves {
+      if count < jobs_in_batch(batch.workers) * 2 {
+        is_open = true
+      } else if batch.worker_time >= least {
+        @longest = max(@longest, batch.worker_time / batch.workers + 1us)
+        @job_time = max(@job_time, batch.worker_time * 2 / count + 1us)
+      }
     }
 
-    if not has_jobs or batch.worker_time <= least { @open.push(batch) }
+    if is_open { @open.push(batch) }
   }
 
   if workers > 0 { @open.push(Batch { workers }) }
@@ -97,7 +111,7 @@ data Watched {
   cores: Int,
   is_of_more: Bool,
   since: Duration,
-  // How much longer it may take, if its program may count whole jobs.
+  // How much longer it may take, if its program may be measured in batches.
   for_batches: Duration,
   // How much longer it may take, if it's of one core or looks past a plateau.
   patience: Duration,
@@ -112,8 +126,8 @@ type Host {
   paces: List<Pace> = List.filled(pids, Pace {}),
   now: Duration = 0s,
   last_call: Duration = 0s,
-  // The program whose last report of work would take in any more that it makes at the same time.
-  reporter: Int? = none,
+  // A program and the sum of its reports, while it could still add to that.
+  reported: (Int, Int)? = none,
   turns: Int = 0,
   trial: Watched? = none,
   seen: Set<Text> = Set(),
@@ -152,6 +166,7 @@ fn Host.step(edit self, step: Step) {
     :call(call) => @call(call, @now)
     :backdated(call) => @call(call, @last_call - 1us)
     :pass(ms) => {
+      @count_report()
       @now += ms * 1ms
       for pid, edit pace in @paces { pace.run(@books[pid].workers, ms * 1ms) }
     }
@@ -167,7 +182,7 @@ fn Host.call(edit self, call: Call, at: Duration) {
     return
   }
 
-  if at > @last_call or not (call is :report(pid, _) and @reporter == pid) { @reporter = none }
+  if not (call is :report(pid, _) and @reported?.0 == pid) { @count_report() }
   @send(call, at)
   @last_call = at
   moves = @allocator.take_moves()
@@ -241,11 +256,9 @@ fn Host.send(edit self, call: Call, at: Duration) {
       @books[pid].workers = min(@books[pid].workers, limit)
     }
     :report(pid, work) => {
-      for part in @parts_of(work) { @allocator.report(pid, part, at) }
-      if work > 0 and replace(edit @reporter, pid) != pid {
-        @books[pid].count_report()
-        @paces[pid].report_work(@books[pid].workers, @settings.window)
-      }
+      units = work * units_per_step[pid]
+      for part in @parts_of(units) { @allocator.report(pid, part, at) }
+      @reported = (pid, (@reported?.1 else 0) + units)
     }
     :safe_point(pid) => {
       workers = @allocator.safe_point(pid, at)
@@ -260,6 +273,17 @@ fn Host.send(edit self, call: Call, at: Duration) {
     }
     :tick => @allocator.tick(at)
   }
+}
+
+fn Host.count_report(edit self) {
+  (pid, work) = @reported.take() else return
+  if work == 0 { return }
+  edit books = @books[pid]
+  had_ended_job = replace(edit books.has_ended_job, false)
+  books.partial_reports = if had_ended_job { 0 } else { books.partial_reports + 1 }
+  if work < 8 { books.may_be_coarse = true }
+  if books.partial_reports >= 2 and work < 8 { books.has_partial_units = true }
+  @paces[pid].report_work(work, books.workers, @settings.window, books.has_partial_units)
 }
 
 fn Host.parts_of(edit self, work: Size) -> List<Size> {
@@ -291,10 +315,6 @@ fn Books.wait(self, now: Duration) -> Duration {
 
 fn Books.end_wait(edit self, now: Duration) {
   (@longest_wait, @last_safe_point) = (@wait(now), none)
-}
-
-fn Books.count_report(edit self) {
-  @partial_reports = if replace(edit @has_ended_job, false) { 0 } else { @partial_reports + 1 }
 }
 
 fn Books.is_waiting(self) -> Bool { @is_runnable and @cores == 0 }
@@ -336,7 +356,7 @@ fn Host.check_safe_point(edit self, pid: Int, moves: [Move]) {
 }
 
 // There's one trial at a time. Only a tick starts one, and the first tick after its time ends it.
-// A program that may count whole jobs also has the time for three batches.
+// A program that may be measured in batches also has the time for three batches.
 fn Host.watch_trial(edit self, is_tick: Bool) {
   var open = List<Watched>()
   for pid, books in @books {
@@ -347,7 +367,8 @@ fn Host.watch_trial(edit self, is_tick: Bool) {
       longest_wait = @books.map(it => it.wait(@now)).max() else 0s
       own_wait = if cores == 1 { books.wait(@now) } else { 0s }
       patience = (if cores >= books.workers + 2 { longest_wait } else { own_wait }) * 2
-      for_batches = if books.partial_reports < 2 { @paces[pid].batch_time(cores) * 3 } else { 0s }
+      may_have_batches = books.partial_reports < 2 or books.may_be_coarse
+      for_batches = if may_have_batches { @paces[pid].batch_time(cores) * 3 } else { 0s }
       open.push(Watched {
         pid,
         cores,
