@@ -20,3 +20,23 @@ test "a floor doesn't leave a program on a few cores once its jobs get longer" {
 test "nor does it with trials off" {
   expect time_alone([phase(17, tenths), phase(2000, [1s, 2s, 3s])], 6, no_trials) <= 420s
 }
+
+type AnyFloor = Int where 2 <= it <= 20
+type FirstJobs = Int where 1 <= it <= 200
+type Millis = Int where 2 <= it <= 400
+
+// It's allowed a few batches to find out that its floor is in the way, and to grow again.
+test "however a lone program's jobs change, its floor doesn't keep it from free cores" (
+  floor: AnyFloor,
+  first: (FirstJobs, Millis),
+  later: Millis,
+  has_trials: Bool,
+) {
+  set_time_limit(120s)
+  phases = [(first.0, first.1), (3000, later)].map(((jobs, ms)) => {
+    phase(jobs, [ms * 500us, ms * 1ms, ms * 1500us])
+  })
+
+  settings = if has_trials { Settings {} } else { no_trials }
+  expect time_alone(phases, floor, settings) <= time_alone(phases, 1, settings) + later * 100ms + 1s
+}
