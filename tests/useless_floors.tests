@@ -1,7 +1,8 @@
 // Programs with a floor that are measured, rightly or not, to gain nothing from some of its cores.
 import corescale { Floor, Settings }
-import workload { Phase }
-import ./host { guest, phase, tenths }
+import simulation { Machine, Outcome }
+import workload { Law, Phase, Program }
+import ./host { choked, fewest_cores, guest, phase, tenths }
 
 const no_trials = Settings { trial_interval: none }
 
@@ -39,4 +40,44 @@ test "however a lone program's jobs change, its floor doesn't keep it from free 
 
   settings = if has_trials { Settings {} } else { no_trials }
   expect time_alone(phases, floor, settings) <= time_alone(phases, 1, settings) + later * 100ms + 1s
+}
+
+// An interrupted job starts over.
+fn floored(take phases: List<Phase>, floor: Floor = 6) -> Program {
+  Program { name: "floored", phases, redo: 1h, floor }
+}
+
+fn build(jobs: Size, serial: F64, arrives: Duration) -> Program {
+  Program { name: "build", phases: [phase(jobs, [20ms], Law { serial })], arrives, redo: 1h }
+}
+
+fn run(programs: [Program], noise: F64 = 0.0, seed: u64 = 0) -> List<Outcome> {
+  simulation.run(Machine { cores: 16, noise, seed }, programs).outcomes
+}
+
+test "a floor doesn't keep cores from a build for a serial link" {
+  linker = floored([phase(2000, [20ms]), phase(1500, [20ms], Law { serial: 1.0 })])
+  expect run([linker, build(30_000, 0.01, 2s)])[1].turnaround() <= 49s
+}
+
+test "a floor doesn't keep the cores that trials bring to a program that they only slow" {
+  expect run([floored([phase(3000, [20ms], choked)])])[0].finished <= 69s
+}
+
+test "a floor on a dip doesn't win cores from a build that gains more" {
+  speedups = List.filled_by(15, i => 0.5 + F64(i) * 0.5)
+  dip = floored([Phase { jobs: List.filled(12_000, 20ms), scaling: :listed(speedups) }], floor: 2)
+  expect run([dip, build(12_000, 0.02, 5s)])[1].turnaround() <= 24s
+}
+
+test "a suite that gains a little keeps its floor through noise" {
+  suite = floored([phase(3000, [20ms], Law { serial: 0.2 })])
+  outcomes = run([suite, build(12_000, 0.01, 2s)], noise: 0.1, seed: u64(each(0..20)))
+  expect fewest_cores(outcomes[0], 2s, 18s) >= 6
+}
+
+test "so does one that counts whole jobs" {
+  suite = host.Guest { program: floored([phase(1500, tenths, Law { serial: 0.2 })]) }
+  rival = host.Guest { program: build(30_000, 0.01, 20s), counts: :as_done(1us) }
+  expect fewest_cores(host.run([suite, rival])[0], 20s, 40s) >= 6
 }
