@@ -1,5 +1,5 @@
 // Programs with a floor that are measured, rightly or not, to gain nothing from some of its cores.
-import corescale { Floor, Settings }
+import corescale { Allocator, Floor, Settings }
 import simulation { Machine, Outcome }
 import workload { Law, Phase, Program }
 import ./host { choked, fewest_cores, guest, phase, tenths }
@@ -80,4 +80,72 @@ test "so does one that counts whole jobs" {
   suite = host.Guest { program: floored([phase(1500, tenths, Law { serial: 0.2 })]) }
   rival = host.Guest { program: build(30_000, 0.01, 20s), counts: :as_done(1us) }
   expect fewest_cores(host.run([suite, rival])[0], 20s, 40s) >= 6
+}
+
+type Doublings = Int where 0 <= it <= 3
+type Percent = Int where 1 <= it <= 60
+type Harm = Int where 0 <= it <= 10
+
+// Each core up to the peak adds `gain` percent of one core's speed, and each after it takes away
+// `harm` percent of what's left.
+fn peaked(peak: Int, gain: Percent, harm: Harm) -> Phase {
+  speedups = List.filled_by(15, i => {
+    best = 1.0 + F64(gain * (min(i + 2, peak) - 1)) / 100.0
+    best * (1.0 - F64(harm) / 100.0).powi(max(i + 2 - peak, 0))
+  })
+
+  Phase { jobs: List.filled(10_000, 20ms), scaling: :listed(speedups) }
+}
+
+// The peak is a count that the program is measured on as it grows. Trials add a little to its mean.
+test "beside a build, a floor keeps the cores that its program gains from, and no others" (
+  floor: AnyFloor,
+  doublings: Doublings,
+  gain: Percent,
+  harm: Harm,
+) {
+  set_time_limit(120s)
+  peak = 1 << doublings
+  outcome = run([floored([peaked(peak, gain, harm)], floor), build(20_000, 0.0, 2s)])[0]
+  expect fewest_cores(outcome, 2s, 20s) >= min(floor, peak)
+  expect outcome.mean_cores(3s, 20s) <= F64(min(floor, peak)) + 0.5
+}
+
+test "a floor keeps nothing for a later phase that's serial, or that more cores slow" (
+  floor: AnyFloor,
+  harm: Harm,
+  is_build_first: Bool,
+) {
+  set_time_limit(120s)
+  compile = phase(1000, [20ms])
+  linker = floored([compile, peaked(1, 1, harm)], floor)
+  outcome = run([linker, build(40_000, 0.01, if is_build_first { 0s } else { 3s })])[0]
+  expect outcome.mean_cores(5s, 30s) <= 1.5
+}
+
+type SmallFloor = Int where 2 <= it <= 15
+type Window = Int where 100 <= it <= 400
+
+// Program 1 arrives at 1 s and scales perfectly. Just one of program 0's reports is wrong.
+test "no one measurement costs a program its floor, however little it gains" (
+  floor: SmallFloor,
+  gain: Percent,
+  wrong: Window,
+  percent: u8,
+) {
+  var allocator = Allocator.new(16), workers = [0, 0]
+  allocator.admit(0, 16, 0s, floor: floor)
+  for window in 0..500 {
+    now = window * 10ms
+    if window == 100 { allocator.admit(1, 16, now) }
+    for pid in 0..=Int(window >= 100) {
+      for _ in 0..16 { workers[pid] = allocator.safe_point(pid, now) }
+    }
+
+    work = (100 + gain * (workers[0] - 1)) * if window == wrong { Int(percent) } else { 100 }
+    allocator.report(0, work, now + 10ms)
+    if window >= 100 { allocator.report(1, 1000 * workers[1], now + 10ms) }
+    allocator.tick(now + 10ms)
+    expect window < 100 or workers[0] >= floor
+  }
 }
