@@ -1,9 +1,9 @@
 # Notes
 
 ## Open questions about the spec
-- **Should a floor hold for a program that runs, but gains nothing from its cores?** Rules 9 and 13 ask
-  for opposite things there. It holds, since whoever would get the cores just scales better, and one
-  noisy estimate could otherwise cost a program its floor for good.
+- **Should a hung program's floor give up a core so that a neighbor can be tried?** Today it doesn't,
+  since that would kill a job for a program that isn't known to gain. So if the floor leaves no core
+  for a trial, a neighbor that begins to gain later is never found out.
 
 ## Rules that must always hold
 1. No core is lost or counted twice: assigned and free cores add up to the machine's total.
@@ -17,12 +17,12 @@
 6. In a simulation every job gets done, and the allocations that I'm shown are those that ran.
 7. Trying other core counts costs my program only a small share of its time, however long its jobs are.
    That stops where programs compete for the same cores: in about one crowd in ten, one of them loses
-   over 15%. It also stops at noisy reports, at other settings, and at a floor that keeps a trial's
-   cores. README.md gives each limit.
-8. If my program scales, or begins to, it gets the cores that it can use, even if its phases are short
-   or it can only count whole jobs, or its reports are divided or their unit is coarse. That leaves out those that another's floor keeps.
-9. A program that has stalled doesn't keep cores from one that gains, whatever its floor. Nor does one
-   that gains nothing from more cores, apart from those that its floor keeps.
+   over 15%. It also stops at noisy reports and other settings. README.md gives each limit.
+8. If my program scales, or begins to, it gets the cores that it can use, whatever its own floor. That's
+   so even if its phases are short, it can only count whole jobs, its reports are divided or their unit
+   is coarse. It leaves out those that another's floor keeps.
+9. A program that gains nothing from its cores, or that has stalled, doesn't keep them from one that
+   gains, whatever its floor.
 10. With a right profile, my program starts on the cores that it can use, without waiting to be measured
     again. That too leaves out those that another's floor keeps.
 11. A profile is only a first guess. What's measured overrules it, and it never wins a core that the
@@ -30,7 +30,8 @@
     profile, which is put down to the jobs' length. README.md gives that limit.
 12. If no program is given a profile, profiles change no move.
 13. My program isn't taken below its floor because another program scales better, or by any trial. Only
-    rule 2 and a stall (rule 9) take it below, unless it sleeps, exits or lowers its limit.
+    rules 2 and 9 take it below, unless it sleeps, exits, lowers its limit or is slowed by those cores. It
+    keeps those that it gains a little from, and one noisy measurement doesn't cost it any.
 14. If no program is given a floor, floors change no move.
 15. My jobs aren't interrupted for a stall while no other program could use their cores.
 
@@ -67,9 +68,8 @@
 - A trial makes no request. It takes free cores, idle ones, and workers at their safe points.
 - A trial of more cores steps from the count at which the program stops gaining, if it's past that.
   If it runs out of time while waiting for a safe point, it's repeated after any other that's due.
-- If a floor holds a program past its peak, its points for fewer cores may be out of date, and can't be
-  measured again. They count as no faster than the first count that it was held at, and a trial of more
-  steps from there. That lasts until its table is cleared or it's measured on those cores.
+- A floor that has given way, as README.md describes, counts as the lower one in all of these rules.
+  Measurements on one core, and those that the table sets aside, neither lower it nor bring it back.
 - A program has stopped gaining if its next core would add no more than 50 thousandths. Every other
   trial of more then goes to twice that count, or four, as far as its limit, the machine and the
   others' floors allow. It has to have run, since the last such trial, for 20 times as long as the added

@@ -123,8 +123,9 @@ one. A floor protects the one that you're waiting for. NOTES.md has the finer ru
 
 ## Floors
 A program keeps as many of its cores as its floor, however much better another one scales, and through
-every trial. Those above its floor move as usual. A floor is one unless it's given, and may be above
-the program's limit or the machine's total. An equal split ignores it, and a profile doesn't carry it.
+every trial, so long as it gains from them at all. Those above its floor move as usual. A floor is one
+unless it's given, and may be above the program's limit or the machine's total. An equal split ignores
+it, and a profile doesn't carry it.
 
 ```stet
 allocator.admit(pid, limit, now, floor: 6)
@@ -133,7 +134,7 @@ allocator.admit(pid, limit, now, floor: 6)
 Program { name: "tests", phases: [tests], floor: 6 }
 ```
 
-**The other programs pay for a floor, and so can its own.** bench/floors.stet measured these on 16
+**The other programs pay for a floor.** bench/floors.stet measured these on 16
 cores. The first time is that of the program with the floor. The suite has a serial share of 0.2 and
 the build one of 0.01, and an interrupted job starts over.
 
@@ -141,13 +142,25 @@ the build one of 0.01, and an interrupted job starts over.
 |-|-:|-:|-:|-:|
 | A suite, and a build 20 s later | 136.6 s, 99.1 s | 76.9 s, 110.4 s | 64.1 s, 126.8 s | 70.7 s, 111.1 s |
 | The suite, 20 s after the build | 118.6 s, 96.8 s | 81.2 s, 120.2 s | 65.8 s, 141.7 s | 74.1 s, 121.9 s |
-| A serial program, and a build | 60.4 s, 46.0 s | 60.0 s, 55.4 s | 60.0 s, 55.4 s | 60.0 s, 70.9 s |
-| Alone, and fastest on 3 cores | 32.2 s | 40.2 s | 59.8 s | 93.6 s |
-| Alone, and fastest on 1 core | 60.7 s | 77.6 s | 77.6 s | 149.9 s |
+| A serial program, and a build | 60.4 s, 46.0 s | 60.4 s, 46.0 s | 60.4 s, 46.0 s | 60.0 s, 70.9 s |
+| Alone, and fastest on 3 cores | 32.2 s | 33.3 s | 33.3 s | 93.6 s |
+| Alone, and fastest on 1 core | 60.7 s | 60.7 s | 60.7 s | 149.9 s |
 
-A floor keeps cores that its program gains nothing from, and even those that slow it, whether they came
-by a trial, a wrong profile or an earlier phase. So don't set it above the count that the program can
-use. The promise stops here:
+**A floor gives way after two measurements in a row show that some of its cores are no use.** It then
+only holds up to the count at which the program's table is fastest. If the program is no faster than on
+one core, short of that count, it holds just one. The other cores move as if there were no floor, and
+one measurement that shows a gain from them brings the floor back. The promise stops here:
+- **It goes by the counts that were measured,** and no trial goes below a floor to find out more. A
+  program that's fastest on 3 cores may keep 4. One whose later phase gains from just 2 keeps its floor.
+- **Noise can hide a small gain, or make one up.** With reports that were up to 10% out, a suite with a
+  serial share of 0.2 kept its floor of 6 in each of 50 runs, and one of 0.8 lost some for a while in 7.
+  A serial link now and then kept a few cores, and the build beside it took up to 51 s and not 46 s. A point
+  on fewer cores may itself be one fluke, which is only found out by going back to it. A batch that's
+  within a sixteenth of the speed on one core counts as no faster.
+- **Whole jobs that get longer look like harm.** The floor may then give way, and a program on a busy
+  machine has to win its cores back by trials. With trials off, one whose table shows neither a gain nor
+  more harm than the margin stays on the cores that it has. That happens with no floor too, but not always
+  in the same runs. In drawn runs a floor made it happen in one in 250, and prevented it as often.
 - **A floor doesn't bring a program up to it.** One that arrives on a busy machine only gets cores by
   the margin or a trial. So does one that has given them up by sleeping or lowering its limit, as it
   may at each barrier. With trials off, it can stay on one core.
@@ -156,10 +169,10 @@ use. The promise stops here:
 - **A stalled program's floor gives way to a program that gains,** by the usual margin and grace
   period. A long job that's counted whole can look like a stall. If a hung program's floor leaves no
   core for a neighbor's trial, it isn't found out when that neighbor begins to gain.
-- **A program with a floor above one is never tried on one core,** so its baseline is only measured
+- **A program is never tried on one core while its floor holds more,** so its baseline is only measured
   again if it comes to run on one anyway. After a slow start, or if its whole jobs get shorter, it may
-  seem to scale too well for good, and win cores above its floor for that. If they get longer, it
-  still gets free cores, but may lose those above its floor to a program that gains less.
+  seem to scale too well for good, and keep its floor or win more cores for that. If they get longer, it
+  may lose those above its floor to a program that gains less.
 
 ## Profiles
 A profile carries a program's speedup table to its next run, on a machine of any size. Its gains are
@@ -255,8 +268,8 @@ The promise stops here:
 - **Long jobs make a change slower to notice.** A program that begins to scale is tried when one of its
   jobs ends, and with no core free, one of a lender's too. Alone, that takes a few jobs' length. Beside
   others with long jobs it can take tens, above all if the lender has few cores.
-- **A floor keeps what a trial brings,** so a lender may not get its core back, and a core that does
-  harm may stay. See Floors, above.
+- **A floor keeps what a trial brings, if its program gains from it,** so a lender may not get its core
+  back. See Floors, above.
 - **Other settings and noisy reports can cost more.** Noise moves cores by the margin, and such a
   move interrupts a job that outlasts the grace period. With reports that were up to 10% out, that
   made a lone program up to 30% slower in rare runs. If an interruption loses little, it stayed
@@ -323,9 +336,11 @@ be taken to have stalled.
     those, a core with no worker on it goes first, and then the one whose loss is least.
 - No trial takes a program below its floor. The margin only does if the program is taken to have
   stalled and another gains from the core. A first core only does if nobody is above a floor.
+- In those rules, a floor leaves out any cores that its program is taken to gain nothing from. Telling
+  which those are is only tested.
 - The margin only takes a core from a program that's taken to have stalled while another is awake and
   below its limit. The exception is a core with no worker, while its own trial is still open.
-- A program's floor is the one that it was admitted with. Under an equal split, every floor is one core.
+- A program's floor is never above the one that it was admitted with. Under an equal split, every floor is one core.
 - Apart from a first core, a program only gets one for its trial or because it gains. Then no
   program that's below its limit and not on trial would gain more. Equal gains go to the one with
   fewer cores.
@@ -394,6 +409,8 @@ be taken to have stalled.
   asked for and borrowed from those above theirs, and that with no floor, the moves are as they were
   before there were any (tests/floors.tests). That a stalled program's floor does give way, and that an
   old baseline doesn't keep a program on its floor (tests/whole_jobs.tests).
+- That a floor gives up the cores that are no use, keeps those of a small gain through one noisy report,
+  and doesn't keep a lone program from free cores (tests/useless_floors.tests).
 - That dividing a report changes nothing (tests/rules.tests), and that a lone program does about as well
   in any unit of up to 240 ms of work as in a fine one (tests/reports.tests).
 - That the equal split is even.
@@ -406,10 +423,11 @@ may need batches three of the longest batches that the host's own calls could ha
 
 ## Speed
 bench/main.stet measured these on one core. Moving a core takes time in proportion to the logarithm
-of the number of programs. A tick, an arrival, an exit, a sleep or a wake looks at every program.
+of the number of programs. A tick, an arrival, an exit, a sleep or a wake looks at every program. A
+report is only read at the next call, so a tick's time includes reading the last one.
 
 | Cores | Programs | `safe_point`, with no request | `report`, within a window | `tick` | Simulating both policies |
 |-:|-:|-:|-:|-:|-|
-| 16 | 3 | 7 ns | 9 ns | 100 ns | 900,000 jobs in 0.2 s |
+| 16 | 3 | 7 ns | 11 ns | 160 ns | 900,000 jobs in 0.2 s |
 | 256 | 64 | 12 ns | 13 ns | 1.5 µs | 1,280,000 jobs in 0.4 s |
 | 4,096 | 1,024 | 12 ns | 14 ns | 27 µs | 2,048,000 jobs in 1.4 s |

@@ -181,7 +181,8 @@ pub fn Allocator.new(cores: Cores, settings: Settings = Settings {}) -> Allocato
 
 // Adds a runnable program that can use up to `limit` cores. It starts its first worker by calling
 // `safe_point`, once it has a core. With the profile of an earlier run, its gains are known at
-// once. It keeps as many of its cores as its `floor`, but that doesn't get it any.
+// once. It keeps as many of its cores as its `floor`, unless it's measured to gain nothing from
+// them, but that doesn't get it any.
 pub fn Allocator.admit(
   edit self,
   pid: Pid,
@@ -461,7 +462,7 @@ pub fn Allocator.status(self, pid: Pid) -> Status? {
 }
 
 // Returns a program's speedup table, in order of cores. While it's stalled, that shows no work on
-// two. If its floor holds it past its peak, fewer cores are shown as no faster than that.
+// two.
 pub fn Allocator.speedups(self, pid: Pid) -> List<Speedup>? {
   @preview(try @slots.get(pid)).current_table().speedups()
 }
@@ -495,7 +496,9 @@ fn Allocator.read_report(edit self) {
   Report { slot, work } = @unread.take() else return
   is_patient = @is_patient()
   news = @studies[slot].learn(work, @now, @ledger.accounts[slot], @settings.window, is_patient)
-  if news is not :nothing { @update_estimate(slot) }
+  if news is :nothing { return }
+  @update_estimate(slot)
+  @ledger.cap_floor(slot, @studies[slot].floor_cap())
   if news is :end_of_trial { @end_trial(slot) }
 }
 
@@ -696,7 +699,7 @@ fn Allocator.patience_for(self, tried: Size, count: Size) -> Duration? {
   if wanted <= 0 or not @studies[tried].is_leap(count) { return 0s }
   var wait = 0s
   for slot, study in @studies {
-    can_spare = study.share > @ledger.accounts[slot].floor
+    can_spare = study.share > @ledger.accounts[slot].useful_floor()
     if slot == tried or can_spare { wait = max(wait, study.budget.wait(@now)) }
   }
 

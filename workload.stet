@@ -15,7 +15,7 @@ pub data Program {
   redo: Duration = 1ms,
   // What an earlier run learned, which the program is admitted with.
   profile: Profile? = none,
-  // How many of its cores it keeps, once it has them.
+  // How many of its cores it keeps, once it has them, unless it gains nothing from them.
   floor: Floor = 1,
 } where not phases.is_empty() and arrives >= 0s and redo >= 0s
 

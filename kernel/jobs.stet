@@ -76,6 +76,11 @@ pub fn JobMeter.has_batches(self) -> Bool { @batch is not none }
 
 pub fn JobMeter.counts_whole_jobs(self) -> Bool { @has_batches() and not @is_partial }
 
+// The share by which a measurement can be out for being a batch, which is about one job's worth.
+pub fn JobMeter.error(self) -> F64 {
+  if @has_batches() { 1.0 / F64(least_jobs) } else { 0.0 }
+}
+
 // The first batch begins with the next report of work.
 pub fn JobMeter.begin_batches(edit self) { @batch = Batch { workers: 0, from: 0.0 } }
 

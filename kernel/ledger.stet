@@ -12,7 +12,7 @@ pub type Pid = Int
 // The most cores that a program can use at present.
 pub type Limit = Int where 1 <= it <= 1 << 56
 
-// How many of its cores a program keeps, once it has them.
+// How many of its cores a program keeps, once it has them, unless it gains nothing from them.
 pub type Floor = Int where 1 <= it <= 1 << 56
 
 // Why cores moved. Gains and losses are in thousandths of a program's speed on one core.
@@ -69,6 +69,8 @@ pub data Account {
   deadline: Duration = 0s,
   limit: Limit,
   floor: Floor = 1,
+  // It has been measured to gain nothing from any of its floor's cores beyond this many.
+  floor_cap: Floor = 1 << 56,
   estimate: Estimate = :measured(Curve.new()),
   // The count that's being tried. The program is held to it, whatever the estimates say.
   trial: Size? = none,
@@ -85,19 +87,23 @@ fn Account.room(self) -> Int {
   if @is_runnable and not @is_stalled() { @limit - @cores } else { 0 }
 }
 
-fn Account.is_above_floor(self) -> Bool { @cores > @floor }
+// The part of its floor that holds. Any other cores move as if it had none.
+pub fn Account.useful_floor(self) -> Floor { min(@floor, @floor_cap) }
+
+fn Account.is_above_floor(self) -> Bool { @cores > @useful_floor() }
 
 // A floor is for a program that's getting work done. One that has stalled doesn't keep cores from a
 // program that gains.
 fn Account.gives_way(self, cores: Size) -> Bool { @is_stalled() and cores > 1 }
 
 // How many of its cores its floor keeps.
-pub fn Account.kept(self) -> Size { min(@cores, @floor) }
+pub fn Account.kept(self) -> Size { min(@cores, @useful_floor()) }
 
 // The count to try in place of this one, so that the program isn't taken below its floor. There's
 // none if that would measure nothing new, or if the trial was for the baseline.
 pub fn Account.within_floor(self, count: Size) -> Size? {
-  if count >= @kept() { count } else if count > 1 and @is_above_floor() { @floor } else { none }
+  floor = @useful_floor()
+  if count >= @kept() { count } else if count > 1 and @cores > floor { floor } else { none }
 }
 
 pub fn Account.is_overdue(self, now: Duration) -> Bool { @owed > 0 and now >= @deadline }
@@ -140,7 +146,7 @@ pub fn Account.bid(self, cores: Size) -> Score? {
 // if its floor or a trial holds it. A tie goes to the program that has more.
 pub fn Account.offer(self, cores: Size) -> Score? {
   if cores <= (@trial else 1) { return none }
-  if cores > @floor { return Score { value: -@gain(cores - 1), tie: cores } }
+  if cores > @useful_floor() { return Score { value: -@gain(cores - 1), tie: cores } }
 
   // With no loss to be rid of, only another's gain can beat the margin.
   if @gives_way(cores) { Score { value: 0, tie: cores } } else { none }
@@ -307,8 +313,8 @@ pub fn Ledger.wake(edit self, slot: Size, now: Duration) {
 
   // Nobody is taken below its floor while another has more than its own.
   claim every donor, account in old @accounts {
-    if @accounts[donor].cores < min(account.cores, account.floor) {
-      every rival in old @accounts { rival.cores <= rival.floor }
+    if @accounts[donor].cores < min(account.cores, account.useful_floor()) {
+      every rival in old @accounts { rival.cores <= rival.useful_floor() }
     }
   }
 
@@ -458,6 +464,9 @@ pub fn Ledger.set_estimate(edit self, slot: Size, estimate: Estimate) {
   rank(edit @bids, @accounts, slot)
 }
 
+// Records that a program gains nothing from its floor's cores beyond this many.
+pub fn Ledger.cap_floor(edit self, slot: Size, cap: Floor) { @accounts[slot].floor_cap = cap }
+
 // Marks the start of a trial, or with none, its end. The cores stay where the trial left them,
 // until the margin says otherwise.
 pub fn Ledger.set_trial(edit self, slot: Size, cores: Size?) {
@@ -543,7 +552,8 @@ pub fn Ledger.pass_core(edit self, donor: Size, now: Duration) -> Bool {
   claim is_dated(old @moves, @moves, now)
 
   // An overdue core does go, if another program would gain enough from it, and more than its own.
-  spec can_spare = was.cores > was.floor or (was.cores >= 2 and was.estimate is :stalled(_))
+  spec can_spare =
+    was.cores > was.useful_floor() or (was.cores >= 2 and was.estimate is :stalled(_))
   claim if was.is_overdue(now) and can_spare and was.trial is none {
     result or every rival in old @accounts {
       gain = rival.gain(rival.cores)

@@ -142,11 +142,13 @@ spec fn keeps_margin(before: Ledger, after: Ledger) -> Bool {
   }
 }
 
-// Whoever was taken below its floor had stalled, and its core went to a program that gained from
-// it. There's no exception for a trial, or for any gain however large.
+// Whoever was taken below its floor was measured to gain nothing from that core. Or else it had
+// stalled, and the core went to a program that gained from it. There's no exception for a trial, or
+// for any gain however large.
 spec fn keeps_floors(before: Ledger, after: Ledger) -> Bool {
   after.accounts.size == before.accounts.size and every slot, donor in before.accounts {
-    if after.accounts[slot].cores < min(donor.cores, donor.floor) {
+    cores = after.accounts[slot].cores
+    if cores < min(donor.cores, donor.floor) and cores < donor.floor_cap {
       donor.estimate is :stalled(_)
         and after.free <= before.free
         and every other, receiver in before.accounts {
@@ -255,9 +257,11 @@ pub spec fn has_same_programs(before: Ledger, after: Ledger) -> Bool {
 spec fn spares_more_easily(rival: Account, donor: Account) -> Bool {
   rival_is_busy = rival.workers == rival.cores
   donor_is_busy = donor.workers == donor.cores
+  rival_has_spare = rival.cores > rival.floor or rival.cores > rival.floor_cap
+  donor_has_spare = donor.cores > donor.floor or donor.cores > donor.floor_cap
   rival.cores >= 2
-    and if (rival.cores > rival.floor) != (donor.cores > donor.floor) {
-      rival.cores > rival.floor
+    and if rival_has_spare != donor_has_spare {
+      rival_has_spare
     } else if rival_is_busy == donor_is_busy {
       rival.gain(rival.cores - 1) < donor.gain(donor.cores - 1)
     } else {

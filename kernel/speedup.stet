@@ -32,8 +32,6 @@ pub type Table {
   // There's a sign that the program has changed since its baseline was measured.
   pub readonly has_stale_baseline: Bool = false,
   fit: Fit? = none,
-  // The count at which a floor has held the program past its peak, or else one.
-  pub readonly held_at: Size = 1,
 }
 
 // The table was scaled by over a quarter to fit the rate on `cores`, and had this baseline before.
@@ -150,13 +148,12 @@ pub fn Table.record(edit self, cores: Size, rate: F64, stays: Bool = false) -> B
     }
 
     @size = if cores == 1 { 0 } else { 1 }
-    (@has_stale_baseline, @doubted, @fit, @held_at) = (true, none, none, 1)
+    (@has_stale_baseline, @doubted, @fit) = (true, none, none)
   }
 
   if is_superlinear(@points[0].rate, cores, rate) { @has_stale_baseline = true }
   if cores == 1 { @has_stale_baseline = false }
 
-  @held_at = min(@held_at, cores)
   @has_doubt = false
   if @doubted == cores { @doubted = none }
   @serial += 1
@@ -206,25 +203,14 @@ pub fn Table.stalled(self) -> Table {
   table
 }
 
-// Records that a floor keeps the program on this many cores. Only the first count past its peak is
-// noted, or its trials would step on from each in turn, all the way up to the floor.
-pub fn Table.hold(edit self, cores: Size) {
-  if @held_at == 1 and @curve().peak() < cores { @held_at = cores }
-}
-
-// A program that's past its peak goes back to fewer cores, and finds out there if those points are
-// out of date. One that's held can't, and they could hide its gains for good. So in this table,
-// they are no faster than where it's held.
-pub fn Table.as_held(self) -> Table {
-  var table = self
-  if @held_at == 1 { return table }
-  held = @points[..@size].first_where(point => point.cores >= @held_at and point.rate > 0.0)
-    else return table
-  for edit point in table.points {
-    if point.cores < @held_at { point.rate = min(point.rate, held.rate) }
-  }
-
-  table
+// The count beyond which this measurement shows the program to gain nothing, if there is one.
+// That's the table's peak, if it has seen past that. But a gain that needs more cores is no reason
+// to keep these, if they're no faster than one, to within this share of the rate.
+pub fn Table.enough_cores(self, cores: Size, rate: F64, error: F64) -> Int? {
+  peak = @curve().peak()
+  if cores <= peak and @in_units(rate * (1.0 - error)) <= unit { return 1 }
+  fastest = try @find(peak)
+  if cores <= peak or @in_units(rate - @points[fastest].rate) <= 0 { peak } else { none }
 }
 
 fn is_surprise(known: F64, measured: F64) -> Bool {

@@ -166,12 +166,10 @@ test "a fit is undone if another count does far better than it says" {
     == [(1, 1000), (4, 3800), (6, 3900), (8, 4000)]
 }
 
-test "points that a held program can't measure again don't hide its gains, and aren't lost" {
-  var table = Table.new()
-  for (cores, rate) in [(1, 100.0), (2, 190.0), (4, 20.0)] { _ = table.record(cores, rate) }
-  table.hold(4)
-  _ = table.record(5, 25.0)
-  expect table.curve().gain(5) < 0 and table.as_held().curve().gain(5) > 0
-  _ = table.record(1, 100.0)
-  expect table.as_held().speedups() == table.speedups()
+test "cores are no use beyond a peak that a measurement bears out, or if one core is as fast" {
+  table = table_of([(1, 100.0), (2, 200.0), (4, 400.0), (8, 400.0)])
+  expect table.enough_cores(6, 400.0, 0.0) == 4 and table.enough_cores(2, 200.0, 0.0) == 4
+  expect table.enough_cores(6, 401.0, 0.0) is none and table.enough_cores(6, 100.0, 0.0) == 4
+  expect table.enough_cores(4, 100.0, 0.0) == 1
+  expect table_of([(1, 100.0), (8, 101.0)]).enough_cores(8, 101.0, 0.0) is none
 }

@@ -2,7 +2,7 @@
 // afford that.
 import ./budget { Budget, time_to_repay }
 import ./jobs { JobMeter, least_units }
-import ./ledger { Account }
+import ./ledger { Account, Floor }
 import ./memory { Memory }
 import ./meter { Measurement, Meter }
 import ./profile { Profile }
@@ -28,6 +28,8 @@ pub type Study {
   pub readonly memory: Memory,
   // Whether this run has been measured. A profile gives it a table before then.
   is_measured: Bool = false,
+  // How much of its floor each of its last two measurements on several cores left it.
+  floors: (Floor, Floor) = (1 << 56, 1 << 56),
   // When the program's last trial ended, or else when it arrived. Paying for one puts this later.
   pub tried_at: Duration,
   next_probe: Size = 0,
@@ -83,10 +85,15 @@ pub fn Study.learn(
   Account { trial, limit, floor, .. } = account
   unmeasured: News = if @jobs.is_stalled and work > 0 { :new_estimate } else { :nothing }
   measurement = @measure(work, now, account, window) else return unmeasured
-  if not @record(measurement, limit, floor) { return unmeasured }
+  if not @record(measurement, limit) { return unmeasured }
+  if floor > 1 and measurement.workers > 1 { @review_floor(measurement, floor) }
 
   // A program with a higher floor has no trial of one core to save for.
-  if floor == 1 { @review_savings(is_on_trial_of_one: trial == 1, now) }
+  if min(floor, @floor_cap()) == 1 {
+    @review_savings(is_on_trial_of_one: trial == 1, now)
+  } else {
+    @saving_since = none
+  }
 
   // A look past a plateau doesn't wait on for cores that the program no longer has jobs for.
   workers = measurement.workers
@@ -118,9 +125,9 @@ fn Study.measure(
   of_batch
 }
 
-// Stores a measurement of a program with this limit and floor, or returns false if the table set it
-// aside. The limit may have fallen since it was taken.
-fn Study.record(edit self, measured: Measurement, limit: Size, floor: Size) -> Bool {
+// Stores a measurement of a program with this limit, or returns false if the table set it aside.
+// The limit may have fallen since it was taken.
+fn Study.record(edit self, measured: Measurement, limit: Size) -> Bool {
   Measurement { workers, rate } = measured
   is_guess = not @is_measured and @table.has_baseline()
   if is_guess and @jobs.counts_whole_jobs() and @table.fit_to(workers, rate) {
@@ -136,13 +143,21 @@ fn Study.record(edit self, measured: Measurement, limit: Size, floor: Size) -> B
   }
 
   if not @table.record(workers, rate, stays) { return false }
-  if stays and 1 < workers <= floor { @table.hold(workers) }
   if not replace(edit @is_measured, true) { @memory.time_first_jobs(@jobs.job_length(), measured) }
 
   // Only a trial shows that a profile promises too little, so the first isn't put off for batches.
   if is_guess { @tried_at -= @time_for_batches() }
   true
 }
+
+fn Study.review_floor(edit self, measured: Measurement, floor: Floor) {
+  enough = @table.enough_cores(measured.workers, measured.rate, @jobs.error()) else floor
+  @floors = (@floors.1, min(enough, floor))
+}
+
+// The most cores that its floor should keep. It takes two measurements in a row to lower that,
+// since one may be a fluke.
+pub fn Study.floor_cap(self) -> Floor { max(@floors.0, @floors.1) }
 
 fn Study.forget_slower_beyond(edit self, cores: Size) {
   @table.forget_slower_beyond(cores)
@@ -152,12 +167,12 @@ fn Study.forget_slower_beyond(edit self, cores: Size) {
 // The table that the program's gains are read off. A stall may turn out to be a long job, so it
 // only stands in for what was measured, and doesn't clear it.
 pub fn Study.current_table(self) -> Table {
-  if @jobs.is_stalled { @table.stalled() } else { @table.as_held() }
+  if @jobs.is_stalled { @table.stalled() } else { @table }
 }
 
 // This is wanted after each measurement, so it avoids copying the table where it can.
 pub fn Study.current_curve(self) -> Curve {
-  if @jobs.is_stalled or @table.held_at > 1 { @current_table().curve() } else { @table.curve() }
+  if @jobs.is_stalled { @table.stalled().curve() } else { @table.curve() }
 }
 
 // A trial before the first measurement would be priced by a guess, and could keep breaking it off.
@@ -223,11 +238,10 @@ pub fn Study.break_off_trial(edit self, count: Size, now: Duration) {
 
 // Cores stay where a trial leaves them, so steps from beyond the peak would go ever further past
 // it.
-fn Study.useful_cores(self) -> Size { @table.as_held().curve().peak().clamp(1, @share) }
+fn Study.useful_cores(self) -> Size { @table.curve().peak().clamp(1, @share) }
 
-// A program that's held past its peak can't be tried on the counts just beyond that.
 pub fn Study.step_up(self, most: Size) -> Size {
-  from = max(@useful_cores(), min(@table.held_at, @share))
+  from = @useful_cores()
   min(from + step(from), most)
 }
 
@@ -238,7 +252,7 @@ pub fn Study.is_leap(self, count: Size) -> Bool { count > @share + step(@share) 
 // looked, to do no work at all for as long as the added workers may stay.
 fn Study.can_look_past(self, now: Duration) -> Bool {
   price = time_to_repay(1.0, @return_time() * 2 + @jobs.batch_time())
-  is_flat = @table.as_held().curve().is_flat_after(@useful_cores())
+  is_flat = @table.curve().is_flat_after(@useful_cores())
   is_flat and @budget.age(now) - @looked_past_at >= price
 }
 
@@ -294,7 +308,7 @@ pub fn Study.slowdown(self, cores: Size) -> F64 {
   claim never panics
   claim terminates
 
-  if cores >= @share { 0.0 } else { @table.as_held().slowdown(@share, cores) }
+  if cores >= @share { 0.0 } else { @table.slowdown(@share, cores) }
 }
 
 // A trial of one core is the dearest, and cheaper ones could spend the budget as fast as it's
@@ -357,5 +371,5 @@ pub fn Study.give_back(edit self, cores: Size, now: Duration) {
   // With one core left, it may have lost a job that began in the trial.
   time = now - @added_at
   job = if cores == 1 { min(time, @budget.wait(now)) } else { 0s }
-  @tried_at += max(time_to_repay(@table.as_held().harm(cores), time), time_to_repay(1.0, job))
+  @tried_at += max(time_to_repay(@table.harm(cores), time), time_to_repay(1.0, job))
 }

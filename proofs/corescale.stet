@@ -36,7 +36,8 @@ spec fn only_learns(before: Allocator, after: Allocator) -> Bool {
     and has_same_budgets(before.studies, after.studies)
     and every slot, was in before.ledger.accounts {
       account = after.ledger.accounts[slot]
-      identical(account, Account { ..was, estimate: account.estimate, trial: account.trial })
+      Account { estimate, floor_cap, trial, .. } = account
+      identical(account, Account { ..was, estimate, floor_cap, trial })
         and after.studies[slot].keeps == before.studies[slot].keeps
         and after.studies[slot].added == before.studies[slot].added
     }

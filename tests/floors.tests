@@ -228,8 +228,22 @@ test "trials don't walk a program that more cores only slow up to its floor" {
 
 type Cores = Int where 1 <= it <= 24
 
+// Whether some measurement, with this much noise, could be no faster than one on fewer than `held`
+// cores. That one may be from another phase, and a gain is rounded to thousandths.
+fn may_seem_no_use(program: Program, held: Size, cores: Cores, noise: F64) -> Bool {
+  for fewer in 1..held {
+    best = program.phases.map(it => it.scaling.speedup(fewer)).max() else 0.0
+    for more in fewer + 1..=cores {
+      most = best * (1.0 + noise) + 0.001
+      if program.phases.any(it => it.scaling.speedup(more) * (1.0 - noise) <= most) { return true }
+    }
+  }
+
+  false
+}
+
 // Work is reported as it's done, so nobody stalls.
-test "in any crowd, only a first core that nobody else can spare is taken from below a floor" (
+test "in any crowd, a floor only loses a core that's no use, or a first that nobody else can spare" (
   seed: u64,
   cores: Cores,
   floors: [Cores; 5],
@@ -242,8 +256,9 @@ test "in any crowd, only a first core that nobody else can spare is taken from b
   for move in simulation.run(machine, programs).moves {
     if move.donor is some(pid) {
       if held[pid] <= floors[pid] and move.reason is not :released {
-        expect move.reason is :first_core
-        for other, floor in floors { expect held[other] <= floor }
+        is_only_spare = List.filled_by(5, other => held[other] <= floors[other]).all(it => it)
+        expect (move.reason is :first_core and is_only_spare)
+          or may_seem_no_use(programs[pid], held[pid], cores, machine.noise)
       }
 
       held[pid] -= move.cores

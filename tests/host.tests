@@ -133,6 +133,9 @@ fn Runner.take_work(edit self, now: Duration) -> Size {
 fn Runner.end_job(edit self, edit allocator: Allocator, edit outcome: Outcome, now: Duration) {
   @crew.finish_job(now)
   @ended += 1
+
+  // Its last jobs run on ever fewer cores, which would crowd the table that it ran by.
+  if @crew.unfinished_jobs() == 16 { outcome.speedups = allocator.speedups(@pid) else [] }
   if @crew.unfinished_jobs() == 0 {
     @phase += 1
     if @phase == @guest.program.phases.size {

@@ -31,6 +31,7 @@ data Books {
   is_admitted: Bool = false,
   is_runnable: Bool = false,
   limit: Int = 12,
+  // As much of its floor as holds.
   floor: Int = 1,
   cores: Int = 0,
   workers: Int = 0,
@@ -185,6 +186,7 @@ fn Host.call(edit self, call: Call, at: Duration) {
   if not (call is :report(pid, _) and @reported?.0 == pid) { @count_report() }
   @send(call, at)
   @last_call = at
+  @review_floors()
   moves = @allocator.take_moves()
   if call is :safe_point(pid) { @check_safe_point(pid, moves) }
   for move in moves {
@@ -272,6 +274,16 @@ fn Host.send(edit self, call: Call, at: Duration) {
       if workers > 0 { books.last_safe_point = at }
     }
     :tick => @allocator.tick(at)
+  }
+}
+
+// Whether a floor falls when it should is left to tests/useless_floors.tests.
+fn Host.review_floors(edit self) {
+  for pid, edit books in @books {
+    floor = corescale.useful_floor(@allocator, pid) else continue
+    expect floor <= if @settings.policy is :measured { @floors[pid] } else { 1 }
+    if floor < books.floor { @seen.add("useless floor") }
+    books.floor = floor
   }
 }
 
@@ -828,7 +840,9 @@ test "long runs with floors reach each way below one, and each kind of trial" {
     seen.add_all(run_with_floors(host, u64(seed), [6, 3, 2, 1, 1]).seen)
   }
 
-  for kind in ["first core from a floor", "stalled floor", "stop to lend", "stop to try fewer"] {
+  for kind in ["first core from a floor", "stalled floor", "useless floor"] {
     expect seen.has(kind)
   }
+
+  expect seen.has("stop to lend") and seen.has("stop to try fewer")
 }

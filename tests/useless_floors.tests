@@ -2,24 +2,22 @@
 import corescale { Allocator, Floor, Settings }
 import simulation { Machine, Outcome }
 import workload { Law, Phase, Program }
-import ./host { choked, fewest_cores, guest, phase, tenths }
+import ./host { Guest, choked, fewest_cores, phase, tenths }
 
 const no_trials = Settings { trial_interval: none }
 
 // The program is alone, and counts whole jobs.
-fn time_alone(take phases: List<Phase>, floor: Floor, settings: Settings) -> Duration {
-  var alone = guest(phases)
-  alone.program.floor = floor
-  host.run([alone], settings)[0].finished
+fn alone(take phases: List<Phase>, floor: Floor, settings: Settings) -> Outcome {
+  host.run([Guest { program: floored(phases, floor) }], settings)[0]
 }
 
 test "a floor doesn't leave a program on a few cores once its jobs get longer" {
   phases = [phase(49, [2ms, 4ms, 6ms]), phase(3000, [250ms, 500ms, 750ms])]
-  expect time_alone(phases, 6, Settings {}) <= 150s
+  expect alone(phases, 6, Settings {}).finished <= 150s
 }
 
 test "nor does it with trials off" {
-  expect time_alone([phase(17, tenths), phase(2000, [1s, 2s, 3s])], 6, no_trials) <= 420s
+  expect alone([phase(17, tenths), phase(2000, [1s, 2s, 3s])], 6, no_trials).finished <= 420s
 }
 
 type AnyFloor = Int where 2 <= it <= 20
@@ -39,7 +37,24 @@ test "however a lone program's jobs change, its floor doesn't keep it from free 
   })
 
   settings = if has_trials { Settings {} } else { no_trials }
-  expect time_alone(phases, floor, settings) <= time_alone(phases, 1, settings) + later * 100ms + 1s
+  outcome = alone(phases, floor, settings)
+  expect outcome.finished <= alone(phases, 1, settings).finished + later * 100ms + 1s
+    or (not has_trials and is_left_by_margin(outcome))
+}
+
+// Whether its table showed no gain from more cores, and no more harm than the margin from those
+// that it had. With trials off, nothing moves a program from there, whether or not it has a floor.
+fn is_left_by_margin(outcome: Outcome) -> Bool {
+  cores = outcome.cores_at(outcome.finished * 3 / 4)
+  here = outcome.speedups.first_where(it => it.cores == cores) else return false
+  outcome.speedups.all(it => it.speedup - here.speedup <= 51 * max(cores - it.cores, 0))
+    and outcome.speedups.any(it => it.cores != cores and it.speedup >= here.speedup - cores)
+}
+
+test "with trials off, the margin alone can leave a program on a few cores, as README.md says" {
+  (floor, first, later) = each((3, (17, 257ms), 530ms), (1, (18, 100ms), 205ms))
+  phases = [first, (3000, later)].map(((jobs, time)) => phase(jobs, [time / 2, time, time * 3 / 2]))
+  expect is_left_by_margin(alone(phases, floor, no_trials))
 }
 
 // An interrupted job starts over.
@@ -77,8 +92,8 @@ test "a suite that gains a little keeps its floor through noise" {
 }
 
 test "so does one that counts whole jobs" {
-  suite = host.Guest { program: floored([phase(1500, tenths, Law { serial: 0.2 })]) }
-  rival = host.Guest { program: build(30_000, 0.01, 20s), counts: :as_done(1us) }
+  suite = Guest { program: floored([phase(1500, tenths, Law { serial: 0.2 })]) }
+  rival = Guest { program: build(30_000, 0.01, 20s), counts: :as_done(1us) }
   expect fewest_cores(host.run([suite, rival])[0], 20s, 40s) >= 6
 }
 
@@ -148,4 +163,17 @@ test "no one measurement costs a program its floor, however little it gains" (
     allocator.tick(now + 10ms)
     expect window < 100 or workers[0] >= floor
   }
+}
+
+test "a floor is back once its program gains again" {
+  suite = phase(3000, [20ms], Law { serial: 0.2 })
+  outcome = run([floored([peaked(1, 1, 0), suite]), build(400_000, 0.01, 2s)])[0]
+  expect outcome.mean_cores(3s, 190s) <= 1.5 and fewest_cores(outcome, 210s, 215s) >= 6
+}
+
+test "a floor doesn't keep cores for a serial link that counts whole jobs" {
+  phases: List<Phase> = [phase(2000, tenths), phase(600, tenths, Law { serial: 1.0 })]
+  rival = Guest { program: build(30_000, 0.01, 30s), counts: :as_done(1us) }
+  outcome = host.run([Guest { program: floored(phases, each(6, 16)) }, rival])[0]
+  expect outcome.cores_at(29s) == 16 and outcome.mean_cores(32s, 60s) <= 2.0
 }
