@@ -70,6 +70,7 @@
   If it runs out of time while waiting for a safe point, it's repeated after any other that's due.
 - A floor that has given way, as README.md describes, counts as the lower one in all of these rules.
   Measurements on one core, and those that the table sets aside, neither lower it nor bring it back.
+  If it comes back during a trial below it, that trial ends.
 - A program has stopped gaining if its next core would add no more than 50 thousandths. Every other
   trial of more then goes to twice that count, or four, as far as its limit, the machine and the
   others' floors allow. It has to have run, since the last such trial, for 20 times as long as the added

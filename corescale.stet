@@ -499,7 +499,11 @@ fn Allocator.read_report(edit self) {
   if news is :nothing { return }
   @update_estimate(slot)
   @ledger.cap_floor(slot, @studies[slot].floor_cap())
-  if news is :end_of_trial { @end_trial(slot) }
+
+  // A floor that has come back rules out a trial below it.
+  account = @ledger.accounts[slot]
+  is_below_floor = account.trial is some(count) and count < account.kept()
+  if news is :end_of_trial or is_below_floor { @end_trial(slot) }
 }
 
 // A program's study as it will be once its report is read, for a host that looks before then.

@@ -833,6 +833,12 @@ test "the rules hold in long runs with floors" (
   }
 }
 
+test "the rules hold in a long run whose floor comes back during a trial below it" {
+  for mode in Mode.all {
+    _ = run_with_floors(Host.new(11, mode, 227, 1ms), 6452481104425735563, [1, 1, 4, 1, 1])
+  }
+}
+
 test "long runs with floors reach each way below one, and each kind of trial" {
   var seen = Set<Text>()
   for seed in 0..60 {
