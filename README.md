@@ -153,10 +153,10 @@ one measurement that shows a gain from them brings the floor back. The promise s
 - **It goes by the counts that were measured,** and no trial goes below a floor to find out more. A
   program that's fastest on 3 cores may keep 4. One whose later phase gains from just 2 keeps its floor.
 - **Noise can hide a small gain, or make one up.** With reports that were up to 10% out, a suite with a
-  serial share of 0.2 kept its floor of 6 in each of 50 runs, and one of 0.8 lost some for a while in 7.
-  A serial link now and then kept a few cores, and the build beside it took up to 51 s and not 46 s. A point
-  on fewer cores may itself be one fluke, which is only found out by going back to it. A batch that's
-  within a sixteenth of the speed on one core counts as no faster.
+  serial share of 0.2 kept its floor of 6 in each of 50 runs, and one of 0.8 lost some for a while in 8.
+  A serial link now and then kept a few cores, and the build beside it took up to 52 s and not 46 s. A
+  point on fewer cores may itself be one fluke, which is only found out by going back to it. A batch has
+  to be faster by a sixteenth to show a gain.
 - **Whole jobs that get longer look like harm.** The floor may then give way, and a program on a busy
   machine has to win its cores back by trials. With trials off, one whose table shows neither a gain nor
   more harm than the margin stays on the cores that it has. That happens with no floor too, but not always

@@ -205,10 +205,10 @@ pub fn Table.stalled(self) -> Table {
 
 // The count beyond which this measurement shows the program to gain nothing, if there is one.
 // That's the table's peak, if it has seen past that. But a gain that needs more cores is no reason
-// to keep these, if they're no faster than one, to within this share of the rate.
-pub fn Table.enough_cores(self, cores: Size, rate: F64, error: F64) -> Int? {
+// to keep these, if they're no faster than one.
+pub fn Table.enough_cores(self, cores: Size, rate: F64) -> Int? {
   peak = @curve().peak()
-  if cores <= peak and @in_units(rate * (1.0 - error)) <= unit { return 1 }
+  if cores <= peak and @in_units(rate) <= unit { return 1 }
   fastest = try @find(peak)
   if cores <= peak or @in_units(rate - @points[fastest].rate) <= 0 { peak } else { none }
 }

@@ -168,8 +168,8 @@ test "a fit is undone if another count does far better than it says" {
 
 test "cores are no use beyond a peak that a measurement bears out, or if one core is as fast" {
   table = table_of([(1, 100.0), (2, 200.0), (4, 400.0), (8, 400.0)])
-  expect table.enough_cores(6, 400.0, 0.0) == 4 and table.enough_cores(2, 200.0, 0.0) == 4
-  expect table.enough_cores(6, 401.0, 0.0) is none and table.enough_cores(6, 100.0, 0.0) == 4
-  expect table.enough_cores(4, 100.0, 0.0) == 1
-  expect table_of([(1, 100.0), (8, 101.0)]).enough_cores(8, 101.0, 0.0) is none
+  expect table.enough_cores(6, 400.0) == 4 and table.enough_cores(2, 200.0) == 4
+  expect table.enough_cores(6, 401.0) is none and table.enough_cores(6, 100.0) == 4
+  expect table.enough_cores(4, 100.0) == 1
+  expect table_of([(1, 100.0), (8, 101.0)]).enough_cores(8, 101.0) is none
 }

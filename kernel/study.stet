@@ -151,7 +151,8 @@ fn Study.record(edit self, measured: Measurement, limit: Size) -> Bool {
 }
 
 fn Study.review_floor(edit self, measured: Measurement, floor: Floor) {
-  enough = @table.enough_cores(measured.workers, measured.rate, @jobs.error()) else floor
+  least_rate = measured.rate * (1.0 - @jobs.error())
+  enough = @table.enough_cores(measured.workers, least_rate) else floor
   @floors = (@floors.1, min(enough, floor))
 }
 

@@ -24,7 +24,27 @@ type AnyFloor = Int where 2 <= it <= 20
 type FirstJobs = Int where 1 <= it <= 200
 type Millis = Int where 2 <= it <= 400
 
-// It's allowed a few batches to find out that its floor is in the way, and to grow again.
+// The first phase has this many jobs of about this length, and the second has 3,000.
+fn changing(first: (Int, Duration), later: Duration) -> List<Phase> {
+  [first, (3000, later)].map(((jobs, time)) => phase(jobs, [time / 2, time, time * 3 / 2]))
+}
+
+// Noticing a change in whole jobs can take 200 of them, as README.md says. A trial may find it at
+// once in one run and not in the other.
+fn expect_free_cores(phases: List<Phase>, floor: Floor, has_trials: Bool) {
+  settings = if has_trials { Settings {} } else { no_trials }
+  outcome = alone(phases, floor, settings)
+  most = alone(phases, 1, settings).finished + phases[1].jobs[1] * 100 + 1s
+  if has_trials {
+    expect outcome.finished <= most + phases[1].jobs[1] * 100
+
+    // It ends on the whole machine, or on a trial of a quarter fewer.
+    expect outcome.cores_at(outcome.finished - phases[1].jobs[1] * 10) >= 12
+  } else {
+    expect outcome.finished <= most or is_left_by_margin(outcome)
+  }
+}
+
 test "however a lone program's jobs change, its floor doesn't keep it from free cores" (
   floor: AnyFloor,
   first: (FirstJobs, Millis),
@@ -32,14 +52,15 @@ test "however a lone program's jobs change, its floor doesn't keep it from free 
   has_trials: Bool,
 ) {
   set_time_limit(120s)
-  phases = [(first.0, first.1), (3000, later)].map(((jobs, ms)) => {
-    phase(jobs, [ms * 500us, ms * 1ms, ms * 1500us])
-  })
+  expect_free_cores(changing((first.0, first.1 * 1ms), later * 1ms), floor, has_trials)
+}
 
-  settings = if has_trials { Settings {} } else { no_trials }
-  outcome = alone(phases, floor, settings)
-  expect outcome.finished <= alone(phases, 1, settings).finished + later * 100ms + 1s
-    or (not has_trials and is_left_by_margin(outcome))
+test "the slowest that was found to get its free cores still does" {
+  expect_free_cores(changing((57, 19ms), 80ms), 10, has_trials: true)
+}
+
+test "batches on either side of the speed on one core still make a floor give way" {
+  expect alone(changing((11, 11ms), 59ms), 2, Settings {}).finished <= 20s
 }
 
 // Whether its table showed no gain from more cores, and no more harm than the margin from those
@@ -52,9 +73,8 @@ fn is_left_by_margin(outcome: Outcome) -> Bool {
 }
 
 test "with trials off, the margin alone can leave a program on a few cores, as README.md says" {
-  (floor, first, later) = each((3, (17, 257ms), 530ms), (1, (18, 100ms), 205ms))
-  phases = [first, (3000, later)].map(((jobs, time)) => phase(jobs, [time / 2, time, time * 3 / 2]))
-  expect is_left_by_margin(alone(phases, floor, no_trials))
+  (floor, first, later) = each((6, (48, 82ms), 530ms), (1, (18, 100ms), 205ms))
+  expect is_left_by_margin(alone(changing(first, later), floor, no_trials))
 }
 
 // An interrupted job starts over.
