@@ -214,7 +214,7 @@ was given the other one's profile. An interrupted job starts over.
 | Scaling, 300 jobs of 2 s | 41.9 s | 39.4 s | 42.9 s | 42.3 s | 42.7 s | 600.0 s |
 | Scaling, 48 jobs of 2 s | 10.0 s | 7.8 s | 11.1 s | 10.0 s | 11.1 s | 96.0 s |
 
-Counted whole, 160 choked jobs of a second take 308 s with the wrong profile, against 163 s with none.
+Counted whole, 160 choked jobs of a second take 301 s with the wrong profile, against 163 s with none.
 160 that scale take 47.5 s, against 39.5 s. The promise stops here:
 - **With trials off,** a profile that promises too few cores is never found out. One that promises too
   many is, but the program keeps any that slow it by less than the margin, unless another gains.
@@ -375,7 +375,8 @@ be taken to have stalled.
   program that's measured in batches may add three times what one is expected to take. Working that
   out, and telling which programs count whole jobs or have a coarse unit, is only tested.
 - The tick that ends a trial only starts another for that program if the trial was still waiting to
-  start more workers, or `trial_interval` isn't above zero. Such repeats have no limit.
+  start more workers, or `trial_interval` isn't above zero. Such repeats have no limit. A trial that
+  a report has completed counts as over here, though `status` shows it until the next call.
 - A trial only starts if each program that's to give it cores expects to lose nothing, or would still
   have lost no more than 5% of its running time. That's the expected price, and not what the trial then
   costs. It assumes that the cores come back, but the margin or another's floor may keep them. A core
