@@ -31,7 +31,8 @@
 12. If no program is given a profile, profiles change no move.
 13. My program isn't taken below its floor because another program scales better, or by any trial. Only
     rules 2 and 9 take it below, unless it sleeps, exits, lowers its limit or is slowed by those cores. It
-    keeps those that it gains a little from, and one noisy measurement doesn't cost it any.
+    keeps those that it gains a little from, and one noisy measurement doesn't cost it its floor. README.md
+    says where measurements can't tell these apart.
 14. If no program is given a floor, floors change no move.
 15. My jobs aren't interrupted for a stall while no other program could use their cores.
 

@@ -291,7 +291,8 @@ The promise stops here:
 - **Whole jobs are slow to measure.** With no profile, growing from one core to 16 takes about 30
   jobs' length. So 1,500 jobs of 100 ms take 12.6 s, against 9.5 s under an equal split, and a run of
   300 takes over twice as long as it need. Noticing that such a program has begun to scale can take
-  200 jobs' length.
+  200 jobs' length. Noticing that it has stopped can take longer if a neighbor's trials keep changing its
+  cores, since that breaks off its batches.
 - **So is a coarse unit.** Growing from one core to 16 takes about 60 units' time. So in units of 100 ms
   of work, 1,200 jobs of 500 ms take 44.8 s, against 39.8 s in units of 1 ms. A change in scaling can take
   1,000 units' time to put right.

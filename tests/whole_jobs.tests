@@ -427,8 +427,8 @@ test "a test runner's stall isn't remembered" {
   expect run_with_hangs(edit allocator, :with_zeros, 1s, _ => true)[99][0] == 1
 }
 
-// Its old baseline makes every core look harmful, and with a floor it can't measure that again. The
-// jobs get longer while it's still growing, or once it has all of the cores.
+// Its old baseline makes every core look harmful, and its floor has to give way to measure that
+// again. The jobs get longer while it's still growing, or once it has all of the cores.
 test "a floor doesn't keep a program on those few cores after its jobs get far longer" {
   (floor, early_jobs, times) = (each(2, 6, 12, 100), each(17, 34, 51, 70, 1500), each(8, 20))
   law = Law { serial: each(0.0, 0.05) }
