@@ -1,10 +1,5 @@
 # Notes
 
-## Open questions about the spec
-- **Should a hung program's floor give up a core so that a neighbor can be tried?** Today it doesn't,
-  since that would kill a job for a program that isn't known to gain. So if the floor leaves no core
-  for a trial, a neighbor that begins to gain later is never found out.
-
 ## Rules that must always hold
 1. No core is lost or counted twice: assigned and free cores add up to the machine's total.
 2. While there are enough cores, my runnable program has at least one, whatever the others' floors.
@@ -20,21 +15,19 @@
    over 15%. It also stops at noisy reports and other settings. README.md gives each limit.
 8. If my program scales, or begins to, it gets the cores that it can use, whatever its own floor. That's
    so even if its phases are short, it can only count whole jobs, its reports are divided or their unit
-   is coarse. It leaves out those that another's floor keeps.
+   is coarse. It leaves out those that another's floor keeps. README.md gives its limits.
 9. A program that gains nothing from its cores, or that has stalled, doesn't keep them from one that
-   gains, whatever its floor.
+   gains, whatever its floor. README.md gives its limits.
 10. With a right profile, my program starts on the cores that it can use, without waiting to be measured
     again. That too leaves out those that another's floor keeps.
 11. A profile is only a first guess. What's measured overrules it, and it never wins a core that the
     same measured gain wouldn't. That stops at a first batch of whole jobs that's near enough to the
     profile, which is put down to the jobs' length. README.md gives that limit.
-12. If no program is given a profile, profiles change no move.
-13. My program isn't taken below its floor because another program scales better, or by any trial. Only
+12. My program isn't taken below its floor because another program scales better, or by any trial. Only
     rules 2 and 9 take it below, unless it sleeps, exits, lowers its limit or is slowed by those cores. It
     keeps those that it gains a little from, and one noisy measurement doesn't cost it its floor. README.md
     says where measurements can't tell these apart.
-14. If no program is given a floor, floors change no move.
-15. My jobs aren't interrupted for a stall while no other program could use their cores.
+13. My jobs aren't interrupted for a stall while no other program could use their cores.
 
 ## Other rules
 - A program's first core needs no margin and no grace period. Such a move is marked `first_core`.
@@ -51,7 +44,8 @@
   one that a floor keeps. Of either kind, one with no worker on it comes first, and then the one whose
   loss is least.
 - A stalled program's floor gives way to a program that gains. Its cores count as losing it nothing, so
-  they're asked for if another's gain beats the margin, and never go to the pool or to a trial.
+  they're asked for if another's gain beats the margin, and never go to the pool or to a trial. So a
+  hung program's floor gives up no core for a neighbor's trial.
 - Another program could use a stalled one's cores if it's awake, below its limit and not stalled itself,
   even if it's not yet known to gain. Only as many are freed as those have room for, less any that are
   free already.
