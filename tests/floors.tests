@@ -3,59 +3,32 @@ import crc
 import random
 
 import comparison
-import corescale { Floor, Move, Profile, Settings }
-import simulation { Machine, Outcome, Run }
+import corescale { Floor, Move, Profile }
+import simulation { Machine, Run }
 import workload { Law, Phase, Program, varied_jobs }
+import ./programs {
+  choked, equal_split, fewest_cores, no_trials, phase, program, run, serial, turnaround_ms,
+  two_seconds,
+}
 
 table Jobs | lengths: List<Duration> | of_suite: Size | of_build: Size | build_arrives: Duration {
-  long     | [1100ms, 2s, 2900ms]    | 120            | 600            | 20s
+  long     | two_seconds             | 120            | 600            | 20s
   short    | [20ms]                  | 3000           | 12_000         | 2s
 }
 
-const no_trials = Settings { trial_interval: none }
-
-fn phase(count: Size, jobs: Jobs, serial: F64) -> Phase {
-  lengths = jobs.lengths
-  Phase {
-    jobs: List.filled_by(count, i => lengths[i % lengths.size]),
-    scaling: :law(Law { serial }),
-  }
-}
-
-// An interrupted job starts over.
 fn suite(jobs: Jobs, floor: Floor = 6) -> Program {
-  Program { name: "suite", phases: [phase(jobs.of_suite, jobs, 0.2)], redo: 1h, floor }
+  program([phase(jobs.of_suite, jobs.lengths, Law { serial: 0.2 })], floor: floor)
 }
 
 fn build(jobs: Jobs) -> Program {
-  phases: List<Phase> = [phase(jobs.of_build, jobs, 0.01)]
-  Program { name: "build", phases, arrives: jobs.build_arrives, redo: 1h }
+  program([phase(jobs.of_build, jobs.lengths, Law { serial: 0.01 })], arrives: jobs.build_arrives)
 }
 
-fn run(programs: [Program], settings: Settings = Settings {}, cores: Int = 16) -> Run {
-  simulation.run(Machine { cores, settings }, programs)
-}
+fn profile_alone(lone: Program) -> Profile? { run([lone]).outcomes[0].profile }
 
-fn profile_alone(program: Program) -> Profile? { run([program]).outcomes[0].profile }
-
-fn profiled(take program: Program) -> Program {
-  profile = profile_alone(program)
-  Program { ..program, profile }
-}
+fn profiled(first: Program) -> Program { Program { ..first, profile: profile_alone(first) } }
 
 fn Run.cores_at(self, time: Duration) -> List<Int> { @outcomes.map(it => it.cores_at(time)) }
-
-// The time from its arrival to its finish, to the nearest millisecond.
-fn Outcome.ms(self) -> Int { (@turnaround() + 500us).ms() }
-
-fn Outcome.fewest_cores(self, from: Duration, to: Duration) -> Size {
-  var fewest = @cores_at(from)
-  for share in @allocation {
-    if from <= share.from <= to { fewest = min(fewest, share.cores) }
-  }
-
-  fewest
-}
 
 // Whether any move before `end` takes a core from the program while it has no more than `floor`.
 fn Run.takes_below(self, pid: Int, floor: Floor, end: Duration) -> Bool {
@@ -103,18 +76,17 @@ test "if no program is given a floor, every move is as it was before there were 
 
 test "a suite keeps its floor when a build that scales better arrives" {
   outcomes = run([suite(:long), build(:long)]).outcomes
-  expect outcomes[0].fewest_cores(20s, 65s) >= 6
+  expect fewest_cores(outcomes[0], 20s, 65s) >= 6
   expect outcomes[1].allocation.any(share => share.from <= 30s and share.cores == 10)
   expect outcomes[0].turnaround() <= 85s and outcomes[1].turnaround() <= 116s
-  expect run([suite(:long, floor: 1), build(:long)]).outcomes.map(it => it.ms())
+  expect run([suite(:long, floor: 1), build(:long)]).outcomes.map(it => turnaround_ms(it))
     == [136_609, 99_120]
 }
 
 test "an equal split ignores a floor" {
-  equal = Settings { policy: :equal_split }
-  ran = run([suite(:long, each(1, 6, 12, 100)), build(:long)], equal)
-  expect ran.outcomes.map(it => it.ms()) == [70_718, 111_099]
-  expect ran == run([suite(:long, floor: 1), build(:long)], equal)
+  ran = run([suite(:long, each(1, 6, 12, 100)), build(:long)], equal_split)
+  expect ran.outcomes.map(it => turnaround_ms(it)) == [70_718, 111_099]
+  expect ran == run([suite(:long, floor: 1), build(:long)], equal_split)
 }
 
 test "a build with a profile wins the cores above a floor, after the grace period" {
@@ -133,7 +105,7 @@ test "a floor keeps cores that have no workers yet, but doesn't bring a program 
 }
 
 test "a program gives up its floor's cores when it sleeps, and doesn't have them back" {
-  work = phase(600, :short, 0.2)
+  work = phase(600, [20ms], Law { serial: 0.2 })
   sleeper = Program { ..suite(:short), phases: [work, Phase { ..work, wait: 1s }] }
   ran = run([sleeper, build(:short)], no_trials)
   expect ran.cores_at(3s)[0] == 6 and ran.cores_at(4s) == [0, 16] and ran.cores_at(5s) == [1, 15]
@@ -141,12 +113,10 @@ test "a program gives up its floor's cores when it sleeps, and doesn't have them
 
 test "a profile doesn't carry a floor" {
   again = Program { ..suite(:long, floor: 1), profile: profile_alone(suite(:long)) }
-  expect run([again, build(:long)]).outcomes[0].fewest_cores(20s, 30s) == 1
+  expect fewest_cores(run([again, build(:long)]).outcomes[0], 20s, 30s) == 1
 }
 
-fn newcomer(arrives: Duration) -> Program {
-  Program { name: "newcomer", phases: [phase(50, :short, 1.0)], arrives, redo: 1h }
-}
+fn newcomer(arrives: Duration) -> Program { program([phase(50, [20ms], serial)], arrives: arrives) }
 
 fn Run.first_move_to(self, pid: Int) -> Move? { @moves.first_where(move => move.receiver == pid) }
 
@@ -159,18 +129,18 @@ test "a newcomer's first core comes from a program that's above its floor, thoug
 test "a newcomer has a core at once, even if floors keep all of them" {
   ran = run([suite(:short, floor: each(16, 100)), newcomer(5s)])
   expect ran.cores_at(4999ms) == [16, 0] and ran.cores_at(5s) == [15, 1]
-  expect ran.outcomes[0].fewest_cores(5s, 7s) == 15 and ran.outcomes[1].turnaround() == 1s
+  expect fewest_cores(ran.outcomes[0], 5s, 7s) == 15 and ran.outcomes[1].turnaround() == 1s
 }
 
 test "a floor holds through its program's trials and another's, and in a second run" {
   programs = [suite(:short), build(:short)]
   result = comparison.compare(Machine { cores: 16 }, programs, with_second_run: true)
   for ran in [result.measured, result.second_run else panic("it was asked for")] {
-    expect ran.outcomes[0].fewest_cores(2s, 18s) >= 6 and ran.outcomes[0].turnaround() <= 20_500ms
+    expect fewest_cores(ran.outcomes[0], 2s, 18s) >= 6 and ran.outcomes[0].turnaround() <= 20_500ms
     for pid in 0..2 { expect ran.trials_of(pid).size > 0 }
   }
 
-  expect run([suite(:short, floor: 1), build(:short)]).outcomes[0].ms() == 28_699
+  expect turnaround_ms(run([suite(:short, floor: 1), build(:short)]).outcomes[0]) == 28_699
 }
 
 // The counts that the program was tried on, if that moved a core.
@@ -185,18 +155,23 @@ fn Run.trials_of(self, pid: Int) -> Set<Int> {
 
 test "a program whose floor is above the machine's total has no trial of fewer cores" {
   outcome = run([suite(:short)], cores: 4).outcomes[0]
-  expect outcome.fewest_cores(100ms, 23_900ms) == 4 and outcome.finished <= 24_200ms
-  expect run([suite(:short, floor: 1)], cores: 4).outcomes[0].fewest_cores(100ms, 23_900ms) == 3
+  expect fewest_cores(outcome, 100ms, 23_900ms) == 4 and outcome.finished <= 24_200ms
+  expect fewest_cores(run([suite(:short, floor: 1)], cores: 4).outcomes[0], 100ms, 23_900ms) == 3
 }
 
 test "a trial of fewer cores stops at the floor, and there's none of one core" {
   (floor, counts) = each((1, Set.of([12, 1])), (2, Set.of([12])), (14, Set.of([14])))
-  long_build = Program { ..build(:short), phases: [phase(200_000, :short, 0.01)], floor }
+  long_build = Program {
+    ..build(:short),
+    phases: [phase(200_000, [20ms], Law { serial: 0.01 })],
+    floor,
+  }
+
   expect run([long_build]).trials_of(0) == counts
 }
 
 test "a trial borrows from a program that's above its floor, though it loses more" {
-  late = Program { ..newcomer(5s), phases: [phase(500, :short, 1.0)] }
+  late = Program { ..newcomer(5s), phases: [phase(500, [20ms], serial)] }
   ran = run([suite(:short), build(:short), late])
   loans =
     ran.moves.filter(move => move.at < 15s and move.receiver == 2 and move.reason is :trial(_))
@@ -206,14 +181,19 @@ test "a trial borrows from a program that's above its floor, though it loses mor
 }
 
 test "a program that's below its floor keeps the cores that its trials bring" {
-  early = Program { ..build(:short), arrives: 0s, phases: [phase(30_000, :short, 0.01)] }
+  early = Program {
+    ..build(:short),
+    arrives: 0s,
+    phases: [phase(30_000, [20ms], Law { serial: 0.01 })],
+  }
+
   ran = run([Program { ..suite(:short), arrives: 1s }, early])
   expect ran.cores_at(1100ms)[0] < 6 and ran.cores_at(15s)[0] >= 6
   expect not ran.takes_below(0, 6, 15s)
 }
 
 test "a look past a plateau goes as far as the others' floors allow" {
-  plateau = Phase { ..phase(2000, :short, 0.0), scaling: :listed([1.0, 3.0]) }
+  plateau = Phase { ..phase(2000, [20ms]), scaling: :listed([1.0, 3.0]) }
   late = Program { ..newcomer(1s), phases: [plateau] }
   holder = Program { ..build(:short), arrives: 0s, floor: 13 }
   ran = run([holder, late])
@@ -221,8 +201,7 @@ test "a look past a plateau goes as far as the others' floors allow" {
 }
 
 test "trials don't walk a program that more cores only slow up to its floor" {
-  choked = Phase { ..phase(3000, :short, 1.0), scaling: :law(Law { serial: 1.0, crosstalk: 0.1 }) }
-  outcome = run([Program { ..suite(:short, floor: 16), phases: [choked] }]).outcomes[0]
+  outcome = run([program([phase(3000, [20ms], choked)], floor: 16)]).outcomes[0]
   expect outcome.allocation.map(share => share.cores).max() == 4
 }
 
@@ -230,12 +209,12 @@ type Cores = Int where 1 <= it <= 24
 
 // Whether some measurement, with this much noise, could be no faster than one on fewer than `held`
 // cores. That one may be from another phase, and a gain is rounded to thousandths.
-fn may_seem_no_use(program: Program, held: Size, cores: Cores, noise: F64) -> Bool {
+fn may_seem_no_use(phases: [Phase], held: Size, cores: Cores, noise: F64) -> Bool {
   for fewer in 1..held {
-    best = program.phases.map(it => it.scaling.speedup(fewer)).max() else 0.0
+    best = phases.map(it => it.scaling.speedup(fewer)).max() else 0.0
     for more in fewer + 1..=cores {
       most = best * (1.0 + noise) + 0.001
-      if program.phases.any(it => it.scaling.speedup(more) * (1.0 - noise) <= most) { return true }
+      if phases.any(it => it.scaling.speedup(more) * (1.0 - noise) <= most) { return true }
     }
   }
 
@@ -251,14 +230,14 @@ test "in any crowd, a floor only loses a core that's no use, or a first that nob
 ) {
   set_time_limit(120s)
   var rng = random.new(seed), programs = drawn_crowd(edit rng), held = [0; 5]
-  for pid, edit program in programs { program.floor = floors[pid] }
+  for pid, edit it in programs { it.floor = floors[pid] }
   machine = Machine { cores, noise: if is_noisy { 0.3 } else { 0.0 }, seed }
   for move in simulation.run(machine, programs).moves {
     if move.donor is some(pid) {
       if held[pid] <= floors[pid] and move.reason is not :released {
         is_only_spare = List.filled_by(5, other => held[other] <= floors[other]).all(it => it)
         expect (move.reason is :first_core and is_only_spare)
-          or may_seem_no_use(programs[pid], held[pid], cores, machine.noise)
+          or may_seem_no_use(programs[pid].phases, held[pid], cores, machine.noise)
       }
 
       held[pid] -= move.cores

@@ -2,16 +2,18 @@
 // earlier phase doesn't keep cores from a neighbor that would use them.
 import corescale { Settings }
 import simulation { Machine }
-import workload { Law, Phase, Program, Scaling, varied_jobs }
-
-fn phase(jobs: Size, law: Law, wait: Duration = 0s) -> Phase {
-  Phase { jobs: varied_jobs(jobs, 20ms), scaling: :law(law), wait }
-}
+import workload { Law, Phase, Program, Scaling }
+import ./programs { no_trials, serial, varied_phase }
 
 test "a build that wakes to link doesn't keep the cores that it compiled on" {
-  compile = phase(250, Law {})
-  build = Program { name: "build", phases: [compile, phase(3000, Law { serial: 1.0 }, 1s)] }
-  suite = Program { name: "tests", phases: [phase(9000, Law { serial: 0.03 })], arrives: 500ms }
+  compile = varied_phase(250, 20ms)
+  build = Program { name: "build", phases: [compile, varied_phase(3000, 20ms, serial, 1s)] }
+  suite = Program {
+    name: "tests",
+    phases: [varied_phase(9000, 20ms, Law { serial: 0.03 })],
+    arrives: 500ms,
+  }
+
   outcomes = simulation.run(Machine { cores: 64 }, [build, suite]).outcomes
 
   // The suite takes a little over 8 s on 63 cores.
@@ -36,7 +38,8 @@ type Jobs = Int where 1 <= it <= 400
 fn total_speedup(machine: Machine, earlier: Phase, later: Scales, neighbor: Scales) -> F64 {
   alone = simulation.run(machine, [Program { name: "p", phases: [earlier] }]).finished()
   work = [later, neighbor].map(it => {
-    phase(800 * (it.law().best_speedup(machine.cores).ceil().to_int_clamped(1)), it.law(), 1s)
+    jobs = 800 * it.law().best_speedup(machine.cores).ceil().to_int_clamped(1)
+    varied_phase(jobs, 20ms, it.law(), 1s)
   })
 
   outcomes = simulation.run(machine, [
@@ -71,9 +74,9 @@ test "whatever a program did earlier, the machine soon does as much as if it wer
 
   // Only a trial can find that a program scales better than it did, or a peak that it's past.
   if not has_trials and (Int(later) < Int(earlier.1) or later is :to_a_peak) { return }
-  settings = if has_trials { Settings {} } else { Settings { trial_interval: none } }
+  settings = if has_trials { Settings {} } else { no_trials }
   machine = Machine { cores, settings }
   unmeasured = Phase { jobs: [0s] }
-  expect total_speedup(machine, phase(earlier.0, earlier.1.law()), later, neighbor)
+  expect total_speedup(machine, varied_phase(earlier.0, 20ms, earlier.1.law()), later, neighbor)
     >= 0.75 * total_speedup(machine, unmeasured, later, neighbor)
 }

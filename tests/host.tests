@@ -1,17 +1,11 @@
 // A host that reports only just before each tick, in ways that the simulation doesn't. It calls a
 // safe point as each job ends, keeps a program's limit to the jobs that are left in its phase, and
 // starts an interrupted job over. Its programs don't sleep.
-import corescale { Allocator, Pid, Settings }
+import corescale { Allocator, Floor, Pid, Profile, Settings }
 import simulation { Outcome, Share }
-import workload { Law, Phase, Program }
+import workload { Phase, Program }
 import /simulator/crew { Crew }
-
-pub const choked = Law { serial: 1.0, crosstalk: 0.1 }
-pub const tenths: [Duration; 3] = [50ms, 100ms, 150ms]
-
-pub fn phase(jobs: Size, lengths: [Duration], law: Law = Law {}) -> Phase {
-  Phase { jobs: List.filled_by(jobs, i => lengths[i % lengths.size]), scaling: :law(law) }
-}
+import ./programs { program }
 
 // Work that's counted as it's done is in whole units of this much of one core's time, and the
 // remainder is carried on.
@@ -22,8 +16,14 @@ pub type Reports = with_zeros | without_zeros | one_by_one | for_each_worker
 
 pub data Guest { program: Program, counts: Counts = :whole_jobs, reports: Reports = :with_zeros }
 
-pub fn guest(take phases: List<Phase>, counts: Counts = :whole_jobs) -> Guest {
-  Guest { program: Program { name: "p", phases }, counts }
+pub fn guest(
+  take phases: List<Phase>,
+  counts: Counts = :whole_jobs,
+  reports: Reports = :with_zeros,
+  profile: Profile? = none,
+  floor: Floor = 1,
+) -> Guest {
+  Guest { program: program(phases, profile, floor), counts, reports }
 }
 
 type Stage = expected | running | finished
@@ -74,13 +74,8 @@ pub fn run(guests: [Guest], settings: Settings = Settings {}) -> List<Outcome> {
   outcomes
 }
 
-pub fn fewest_cores(outcome: Outcome, from: Duration, to: Duration) -> Size {
-  var fewest = outcome.cores_at(from)
-  for share in outcome.allocation {
-    if from <= share.from <= to { fewest = min(fewest, share.cores) }
-  }
-
-  fewest
+pub fn run_alone(guest: Guest, settings: Settings = Settings {}) -> Outcome {
+  run([guest], settings)[0]
 }
 
 fn add_cores(edit outcome: Outcome, change: Int, now: Duration) {
@@ -94,9 +89,10 @@ fn Runner.next_event(self) -> Duration {
 // Programs that arrive together are all admitted before any of them starts a worker.
 fn admit_arrivals(edit runners: List<Runner>, edit allocator: Allocator, now: Duration) {
   for runner in runners {
-    program = runner.guest.program
-    if program.arrives != now { continue }
-    allocator.admit(runner.pid, program.phases[0].jobs.size, now, program.profile, program.floor)
+    Program { phases, arrives, profile, floor, .. } = runner.guest.program
+    if arrives == now {
+      allocator.admit(runner.pid, phases[0].jobs.size, now, profile, floor)
+    }
   }
 
   for edit runner in runners {

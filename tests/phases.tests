@@ -1,17 +1,11 @@
 // Programs with a barrier after every few jobs, so that their workers change more often than once a
 // window.
 import corescale { Settings }
-import simulation { Machine }
 import workload { Law, Phase, Program, Scaling, varied_jobs }
-
-const choked = Law { serial: 1.0, crosstalk: 0.1 }
-
-fn phase(jobs: Size, lengths: [Duration], law: Law = Law {}, wait: Duration = 0s) -> Phase {
-  Phase { jobs: List.filled_by(jobs, i => lengths[i % lengths.size]), scaling: :law(law), wait }
-}
+import ./programs { choked, equal_split, no_trials, phase, run }
 
 fn time_alone(take phases: List<Phase>, settings: Settings = Settings {}) -> Duration {
-  simulation.run(Machine { cores: 16, settings }, [Program { name: "p", phases }]).finished()
+  run([Program { name: "p", phases }], settings).finished()
 }
 
 test "a solver with a barrier after every 16 jobs of 1 ms gets the machine, even if it sleeps" {
@@ -62,15 +56,12 @@ fn Rounds.phases(self, scales: Scales, work: Duration) -> List<Phase> {
   List.filled(work.micros() / (time * @jobs).micros(), round).flat_map(it => it)
 }
 
-fn time_asleep(phases: [Phase]) -> Duration { phases.sum(phase => phase.wait.micros()) * 1us }
+fn time_asleep(phases: [Phase]) -> Duration { phases.sum(it => it.wait.micros()) * 1us }
 
 // How long the program is awake if it has all of the best machine for it, with nothing to find out.
 fn best_time_awake(phases: [Phase]) -> Duration {
-  settings = Settings { policy: :equal_split }
-  times = [1, 3, 16].map(cores => {
-    simulation.run(Machine { cores, settings }, [Program { name: "p", phases }]).finished()
-  })
-
+  programs = [Program { name: "p", phases }]
+  times = [1, 3, 16].map(cores => run(programs, equal_split, cores).finished())
   (times.min() else 0s) - time_asleep(phases)
 }
 
@@ -97,13 +88,12 @@ test "a solver that sleeps between short phases is noticed when it begins to sca
 fn time_beside_suite(take phases: List<Phase>, settings: Settings) -> Duration {
   suite = Phase { jobs: varied_jobs(4000, 20ms, 1), scaling: :law(Law { serial: 0.2 }) }
   programs = [Program { name: "p", phases }, Program { name: "tests", phases: [suite] }]
-  simulation.run(Machine { cores: 16, settings }, programs).outcomes[0].finished
+  run(programs, settings).outcomes[0].finished
 }
 
 test "a trial doesn't keep a solver from the cores that it released at a barrier" {
   phases = List.filled(3000, phase(60, [200us]))
-  expect time_beside_suite(phases, Settings {})
-    <= time_beside_suite(phases, Settings { trial_interval: none }) * 115 / 100
+  expect time_beside_suite(phases, Settings {}) <= time_beside_suite(phases, no_trials) * 115 / 100
 }
 
 // A trial starts workers when a job ends, so a phase needs a few more jobs than that.
@@ -126,7 +116,7 @@ test "trials cost a program with short phases little on average, beside one that
     for length in [Length.tiny, :short] {
       for gap in [Gap.nothing, :short_sleep] {
         phases = Rounds { jobs, length, is_even: count % 3 != 0, gap }.phases(:perfectly, 12s)
-        untried = time_beside_suite(phases, Settings { trial_interval: none })
+        untried = time_beside_suite(phases, no_trials)
         total += time_beside_suite(phases, Settings {}).float_seconds() / untried.float_seconds()
         count += 1
       }
@@ -160,5 +150,5 @@ test "a solver that keeps waking doesn't end every trial of a program that has b
   }
 
   suite = Program { name: "tests", phases: [phase(200_000, [1ms], Law { serial: 0.3 })] }
-  expect simulation.run(Machine { cores: 16 }, [late, solver, suite]).outcomes[0].finished <= 20s
+  expect run([late, solver, suite]).outcomes[0].finished <= 20s
 }

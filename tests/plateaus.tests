@@ -1,20 +1,12 @@
 // Programs that stop gaining from more cores, and may gain again further on.
-import corescale { Settings, Trial }
-import simulation { Machine, Outcome }
+import corescale { Trial }
 import workload { Law, Listed, Phase, Program, varied_jobs }
-
-// An interrupted job starts over.
-fn program(take jobs: List<Duration>, take speedups: Listed) -> Program {
-  Program { name: "p", phases: [Phase { jobs, scaling: :listed(speedups) }], redo: 1h }
-}
-
-fn run(programs: [Program], settings: Settings = Settings {}) -> List<Outcome> {
-  simulation.run(Machine { cores: 16, settings }, programs).outcomes
-}
+import ./programs { no_trials, program, run }
 
 test "a program that gains nothing from its second core, but does from more, gets them" {
   speedups: Listed = each([0.9, 2.5, 3.4, 4.3, 5.2, 6.0, 7.0], [1.0, 1.0, 4.0, 4.0, 4.0, 4.0, 8.0])
-  expect run([program(List.filled(2000, 20ms), speedups)])[0].finished <= 12s
+  work = Phase { jobs: List.filled(2000, 20ms), scaling: :listed(speedups) }
+  expect run([program([work])]).outcomes[0].finished <= 12s
 }
 
 table Length | time: Duration {
@@ -47,13 +39,13 @@ fn Plateau.program(self, beyond: F64, time: Duration) -> Program {
   })
 
   jobs = varied_jobs(time.ms() * @end() / @length.time.ms(), @length.time)
-  program(jobs, speedups[..@end() - 2] + [beyond])
+  program([Phase { jobs, scaling: :listed(speedups[..@end() - 2] + [beyond]) }])
 }
 
 // A test suite that gains a little from every core, and runs for longer than this.
 fn suite(length: Length, time: Duration) -> Program {
   jobs = varied_jobs(time.ms() * 3 / length.time.ms(), length.time, 1)
-  Program { name: "tests", phases: [Phase { jobs, scaling: :law(Law { serial: 0.3 }) }], redo: 1h }
+  program([Phase { jobs, scaling: :law(Law { serial: 0.3 }) }])
 }
 
 test "a gain at twice the count where a program stopped gaining is found, or at four cores" (
@@ -66,7 +58,7 @@ test "a gain at twice the count where a program stopped gaining is found, or at 
   if has_neighbor { programs.push(suite(plateau.length, found * 2)) }
 
   // Unnoticed, it would take about two and a half times `found`, or more.
-  expect run(programs)[0].finished <= found * 2
+  expect run(programs).outcomes[0].finished <= found * 2
 }
 
 table Cliff | speedup: F64 {
@@ -94,19 +86,21 @@ test "looking past a plateau costs little, even if all that's there is a cliff" 
     programs.push(suite(length, max(min(time, 100s), length.time * 30)))
   }
 
-  untried = run(programs, Settings { trial_interval: none })
-  for pid, outcome in run(programs) { expect outcome.finished <= untried[pid].finished * 115 / 100 }
+  untried = run(programs, no_trials).outcomes
+  for pid, outcome in run(programs).outcomes {
+    expect outcome.finished <= untried[pid].finished * 115 / 100
+  }
 }
 
 test "a program with long jobs isn't tried over the same cliff again and again" {
   programs = [Plateau { stop: 4, slope: :falling, length: :long }.program(0.2, 45s)]
-  untried = run(programs, Settings { trial_interval: none })
-  expect run(programs)[0].finished <= untried[0].finished * 115 / 100
+  untried = run(programs, no_trials).outcomes
+  expect run(programs).outcomes[0].finished <= untried[0].finished * 115 / 100
 }
 
 test "a program that's just past its plateau doesn't keep lending the core that got it there" {
   past = Plateau { stop: 7, slope: :falling, length: :long }.program(14.0, 600s)
-  expect run([past, suite(:long, 1000s)])[0].finished <= 600s * 115 / 100
+  expect run([past, suite(:long, 1000s)]).outcomes[0].finished <= 600s * 115 / 100
 }
 
 // It starts with nothing beyond its plateau, so that it can't get there by doubling.
@@ -121,13 +115,13 @@ test "a gain beyond a plateau is found, though the lender's jobs are far longer 
   early = plateau.program(F64(plateau.stop) - 0.5, job * 10)
   late = plateau.program(F64(plateau.end()), found * 5 / 4)
   programs = [Program { ..late, phases: early.phases + late.phases }, suite(lender, found * 4)]
-  expect run(programs)[0].finished <= found * 2
+  expect run(programs).outcomes[0].finished <= found * 2
 }
 
 test "a newcomer ends a look past a plateau that's still gathering its cores" {
   flat = Plateau { stop: 4, slope: :level, length: :long }.program(4.0, 200s)
   newcomer = Program { name: "new", phases: [Phase { jobs: [1s] }], arrives: 142500ms }
-  moves = simulation.run(Machine { cores: 16 }, [flat, suite(:long, 500s), newcomer]).moves
+  moves = run([flat, suite(:long, 500s), newcomer]).moves
   loans = moves.filter(move => move.reason == :trial(Trial { pid: 0, cores: 8 }))
   expect loans.any(move => 142s < move.at < newcomer.arrives)
   expect not loans.any(move => newcomer.arrives <= move.at < newcomer.arrives + 1s)

@@ -2,41 +2,18 @@
 import crc
 import random
 
-import corescale { BadProfile, Profile, Settings }
-import simulation { Machine, Outcome }
+import corescale { BadProfile, Profile }
+import simulation { Machine }
 import workload { Law, Phase, Program, varied_jobs }
-
-const seconds: [Duration; 3] = [1100ms, 2s, 2900ms]
-const equal_split = Settings { policy: :equal_split }
-
-fn phase(jobs: Size, lengths: [Duration], serial: F64, crosstalk: F64 = 0.0) -> Phase {
-  Phase {
-    jobs: List.filled_by(jobs, i => lengths[i % lengths.size]),
-    scaling: :law(Law { serial, crosstalk }),
-  }
+import ./programs {
+  choked, equal_split, phase, program, promise, run, run_alone, serial, turnaround_ms, two_seconds,
+  varied_phase,
 }
 
-fn build() -> Phase { phase(48, seconds, 0.01) }
-
-// An interrupted job starts over.
-fn program(take phases: List<Phase>, profile: Profile? = none) -> Program {
-  Program { name: "p", phases, redo: 1h, profile }
-}
-
-fn alone(
-  take phases: List<Phase>,
-  profile: Profile? = none,
-  cores: Int = 16,
-  settings: Settings = Settings {},
-) -> Outcome {
-  simulation.run(Machine { cores, settings }, [program(phases, profile)]).outcomes[0]
-}
-
-// The time from its arrival to its finish, to the nearest millisecond.
-fn Outcome.ms(self) -> Int { (@turnaround() + 500us).ms() }
+fn build() -> Phase { phase(48, two_seconds, Law { serial: 0.01 }) }
 
 fn build_profile() -> Profile {
-  alone([build()]).profile else panic("the build was measured")
+  run_alone([build()]).profile else panic("the build was measured")
 }
 
 // The checksum was taken before there were profiles. It has to be taken again after any change
@@ -62,25 +39,25 @@ test "if no program is given a profile, every move is as it was before there wer
 }
 
 test "a build's second run starts on every core" {
-  expect alone([build()]).ms() == 10_860
-  second = alone([build()], build_profile())
+  expect turnaround_ms(run_alone([build()])) == 10_860
+  second = run_alone([build()], build_profile())
   expect second.cores_at(0s) == 16 and second.finished <= 9300ms
 }
 
 test "an equal split ignores a profile, and hands it back" {
   profile: Profile? = each(none, build_profile())
-  outcome = alone([build()], profile, settings: equal_split)
-  expect outcome.ms() == 8682 and outcome.speedups == [] and outcome.profile == profile
+  outcome = run_alone([build()], profile, settings: equal_split)
+  expect turnaround_ms(outcome) == 8682 and outcome.speedups == [] and outcome.profile == profile
 }
 
 test "a profile serves a machine of any size, up to twice the largest count that was measured" {
   (cores, starts_on) = each((1, 1), (4, 4), (24, 24), (100, 32))
-  expect alone([build()], build_profile(), cores).cores_at(0s) == starts_on
+  expect run_alone([build()], build_profile(), cores: cores).cores_at(0s) == starts_on
 }
 
 test "a tiny run forgets nothing" {
-  small = alone([phase(3, seconds, 0.01)], build_profile())
-  again = alone([build()], small.profile)
+  small = run_alone([phase(3, two_seconds, Law { serial: 0.01 })], build_profile())
+  again = run_alone([build()], small.profile)
   expect again.cores_at(0s) == 16 and again.finished <= 9300ms
 }
 
@@ -91,68 +68,73 @@ type Few = Int where 1 <= it <= 16
 test "a small run pushes no point out of a full profile" (jobs: Few, cores: Few) {
   cliff = Phase { jobs: [20ms], scaling: :listed([2.0, 3.0, 4.0, 5.0, 6.0, 7.0, 8.0, 3.0]) }
 
-  full = alone([Phase { ..cliff, jobs: varied_jobs(4000, 20ms) }]).profile else panic("measured")
+  full =
+    run_alone([Phase { ..cliff, jobs: varied_jobs(4000, 20ms) }]).profile else panic("measured")
   expect full.speedups().size == 8
-  after = alone([Phase { ..cliff, jobs: varied_jobs(jobs, 100ms) }], full, cores).profile
+  after = run_alone([Phase { ..cliff, jobs: varied_jobs(jobs, 100ms) }], full, cores: cores).profile
   expect after?.speedups().map(it => it.cores) == full.speedups().map(it => it.cores)
 }
 
-fn suite() -> Phase { phase(120, seconds, 0.2) }
+fn suite() -> Phase { phase(120, two_seconds, Law { serial: 0.2 }) }
 
 test "a build that arrives with a profile wins a suite's cores, after the grace period" {
   late = Program { ..program([build()], build_profile()), arrives: 20s }
-  ran = simulation.run(Machine { cores: 16 }, [program([suite()]), late])
+  ran = run([program([suite()]), late])
   expect ran.moves.count(move => move.interrupts and 20s <= move.at < 20_050ms) <= 1
   expect ran.outcomes[1].cores_at(20_300ms) >= 12 and ran.outcomes[1].turnaround() <= 11s
   unknown = [program([suite()]), Program { ..late, profile: none }]
-  expect simulation.run(Machine { cores: 16 }, unknown).outcomes[1].ms() == 12_642
+  expect turnaround_ms(run(unknown).outcomes[1]) == 12_642
 }
 
 test "two that arrive together start on what they gain from, in either order" {
-  var programs = [program([build()], build_profile()), program([suite()], alone([suite()]).profile)]
+  var programs = [
+    program([build()], build_profile()),
+    program([suite()], run_alone([suite()]).profile),
+  ]
   var expected = [15, 1]
   if each(false, true) {
     programs.reverse()
     expected.reverse()
   }
 
-  expect simulation.run(Machine { cores: 16 }, programs).outcomes.map(it => Int(it.cores_at(0s)))
-    == expected
+  expect run(programs).outcomes.map(it => Int(it.cores_at(0s))) == expected
 }
 
-fn starts_on(profile: Profile?) -> Size { alone([build()], profile).cores_at(0s) }
+fn starts_on(profile: Profile?) -> Size { run_alone([build()], profile).cores_at(0s) }
 
 test "a build that ends with a serial link starts its next compile on every core, run after run" {
-  phases = [build(), phase(300, [20ms], 1.0)]
-  var outcome = alone(phases)
-  expect outcome.ms() == 16_860 and alone(phases, settings: equal_split).ms() == 14_682
+  phases = [build(), phase(300, [20ms], serial)]
+  var outcome = run_alone(phases)
+  expect turnaround_ms(outcome) == 16_860
+    and turnaround_ms(run_alone(phases, settings: equal_split)) == 14_682
   for _ in 0..3 {
-    outcome = alone(phases, outcome.profile)
+    outcome = run_alone(phases, outcome.profile)
     expect outcome.cores_at(0s) == 16 and outcome.finished <= 15_500ms
   }
 }
 
 test "a program that begins with a choked phase isn't started on the cores that it uses later" {
-  phases = [choked(), scaling()]
-  var outcome = alone(phases)
+  phases = [choked_phase(), scaling_phase()]
+  var outcome = run_alone(phases)
   for _ in 0..3 {
-    outcome = alone(phases, outcome.profile)
+    outcome = run_alone(phases, outcome.profile)
     expect outcome.cores_at(0s) == 1
   }
 }
 
-fn scaling() -> Phase { phase(2000, [20ms], 0.0) }
+fn scaling_phase() -> Phase { phase(2000, [20ms]) }
 
-fn choked() -> Phase { phase(1000, [20ms], 1.0, 0.1) }
+fn choked_phase() -> Phase { phase(1000, [20ms], choked) }
 
 test "a profile that promises too much is put right, and then so is one that promises too little" {
-  expect alone([scaling()]).ms() == 2580 and alone([choked()]).ms() == 20_357
-  overrated = alone([choked()], alone([scaling()]).profile)
+  expect turnaround_ms(run_alone([scaling_phase()])) == 2580
+    and turnaround_ms(run_alone([choked_phase()])) == 20_357
+  overrated = run_alone([choked_phase()], run_alone([scaling_phase()]).profile)
   expect overrated.cores_at(0s) == 16 and overrated.finished <= 23_500ms
-  expect alone([choked()], overrated.profile).cores_at(0s) == 1
-  underrated = alone([scaling()], overrated.profile)
+  expect run_alone([choked_phase()], overrated.profile).cores_at(0s) == 1
+  underrated = run_alone([scaling_phase()], overrated.profile)
   expect underrated.cores_at(0s) == 1 and underrated.finished <= 3500ms
-  expect alone([scaling()], underrated.profile).cores_at(0s) == 16
+  expect run_alone([scaling_phase()], underrated.profile).cores_at(0s) == 16
 }
 
 table Scales       | serial: F64 | crosstalk: F64 {
@@ -172,15 +154,14 @@ table Length | time: Duration | jobs: Size {
 }
 
 fn Scales.phase(self, length: Length) -> Phase {
-  Phase { ..phase(1, [0s], @serial, @crosstalk), jobs: varied_jobs(length.jobs, length.time) }
+  varied_phase(length.jobs, length.time, Law { serial: @serial, crosstalk: @crosstalk })
 }
 
 // A table is allowed to be a quarter out.
 fn expect_right(profile: Profile?, work: Phase) {
   speedups = List.filled_by(16, i => work.scaling.speedup(i + 1))
   expect speedups[starts_on(profile) - 1] >= 0.75 * (speedups.max() else 1.0)
-  promised = (profile?.speedups() else []).map(it => it.speedup).max() else 0
-  expect F64(promised) * 0.75 <= (speedups.max() else 1.0) * 1000.0
+  expect F64(promise(profile)) * 0.75 <= (speedups.max() else 1.0) * 1000.0
 }
 
 test "whatever profile a run was given, from whatever machine, its own is right" (
@@ -190,8 +171,8 @@ test "whatever profile a run was given, from whatever machine, its own is right"
   length: Length,
 ) {
   set_time_limit(120s)
-  given = alone([earlier.phase(length)], cores: cores).profile
-  expect_right(alone([later.phase(length)], given).profile, later.phase(length))
+  given = run_alone([earlier.phase(length)], cores: cores).profile
+  expect_right(run_alone([later.phase(length)], given).profile, later.phase(length))
 }
 
 test "a later phase doesn't spoil a profile, however many jobs it has" (
@@ -201,19 +182,18 @@ test "a later phase doesn't spoil a profile, however many jobs it has" (
   sleeps: Bool,
 ) {
   set_time_limit(120s)
-  link = Phase { ..phase(Int(link_jobs) + 1, [20ms], 1.0), wait: Int(sleeps) * 1s }
+  link = Phase { ..phase(Int(link_jobs) + 1, [20ms], serial), wait: Int(sleeps) * 1s }
   var profile: Profile? = none
   for _ in 0..2 {
-    profile = alone([first.phase(length), link], profile).profile
+    profile = run_alone([first.phase(length), link], profile).profile
     expect_right(profile, first.phase(length))
   }
 }
 
 test "a profile that's written and read back makes the same moves, and other text is refused" {
   line = build_profile().line()
-  machine = Machine { cores: 16 }
-  expect simulation.run(machine, [program([build()], Profile.parse(line))])
-    == simulation.run(machine, [program([build()], build_profile())])
+  expect run([program([build()], Profile.parse(line))])
+    == run([program([build()], build_profile())])
   for text in ["", "hello"] { expect Profile.parse(text) fails BadProfile.not_a_profile }
   expect Profile.parse(line[..line.size - 1]) fails BadProfile.cut_short
 }
@@ -222,17 +202,17 @@ test "a wrong profile costs about as much as the same change within a run" {
   set_time_limit(120s)
   length = each(Length.all)
   (earlier, later) = (each(Scales.all).phase(length), each(Scales.all).phase(length))
-  first = alone([earlier])
-  within_a_run = alone([earlier, later]).finished - first.finished
-  expect alone([later], first.profile).finished <= within_a_run * 115 / 100 + length.time * 3
+  first = run_alone([earlier])
+  within_a_run = run_alone([earlier, later]).finished - first.finished
+  expect run_alone([later], first.profile).finished <= within_a_run * 115 / 100 + length.time * 3
 }
 
 test "a profile that promises too much doesn't keep cores from a neighbor, however long the jobs" {
   length = each(Length.all)
-  given = alone([Scales.perfectly.phase(length)]).profile
-  neighbor = program([phase(3000, [20ms], 0.2)])
+  given = run_alone([Scales.perfectly.phase(length)]).profile
+  neighbor = program([phase(3000, [20ms], Law { serial: 0.2 })])
   programs = [program([each(Scales.not_at_all, Scales.backwards).phase(length)], given), neighbor]
-  outcomes = simulation.run(Machine { cores: 16 }, programs).outcomes
+  outcomes = run(programs).outcomes
   expect outcomes[0].cores_at(0s) == 15 and outcomes[1].cores_at(450ms) >= 14
   expect starts_on(outcomes[0].profile) == 1
 }

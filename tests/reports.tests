@@ -1,42 +1,39 @@
 // Hosts that divide their reports, or count work in a coarse unit.
 import corescale { Allocator }
-import simulation { Outcome }
 import workload { Law, varied_jobs }
-import ./host { Counts, Guest, choked, guest, phase }
-
-fn alone(guest: Guest) -> Outcome { host.run([guest])[0] }
+import ./host { Counts, Guest, guest }
+import ./programs { around, choked, phase, two_seconds }
 
 test "jobs that are reported one at a time are measured as well as their sum is" {
   summed = guest([
     each(phase(20_000, [2ms, 3ms, 4ms]), phase(40_000, [10ms, 15ms, 20ms]), phase(1200, [500ms])),
   ])
 
-  (whole, divided) = (alone(summed), alone(Guest { ..summed, reports: :one_by_one }))
+  (whole, divided) =
+    (host.run_alone(summed), host.run_alone(Guest { ..summed, reports: :one_by_one }))
   expect divided.finished <= whole.finished * 105 / 100
   expect divided.interruptions <= whole.interruptions and divided.profile is not none
 }
 
 test "one report for each worker does as well as one for them all" {
   summed = guest([phase(3000, [20ms])], :as_done(1us))
-  expect alone(Guest { ..summed, reports: :for_each_worker }).finished
-    <= alone(summed).finished * 105 / 100
+  expect host.run_alone(Guest { ..summed, reports: :for_each_worker }).finished
+    <= host.run_alone(summed).finished * 105 / 100
 }
-
-const halves: [Duration; 3] = [250ms, 500ms, 750ms]
 
 test "a program that counts its work in a coarse unit gets the machine" {
   (work, unit, most) = each(
-    (phase(300, [1100ms, 2s, 2900ms]), 100ms, 100s),
-    (phase(1200, halves), 100ms, 60s),
-    (phase(1200, halves), 50ms, 60s),
+    (phase(300, two_seconds), 100ms, 100s),
+    (phase(1200, around(500ms)), 100ms, 60s),
+    (phase(1200, around(500ms)), 50ms, 60s),
   )
 
-  outcome = alone(guest([work], :as_done(unit)))
+  outcome = host.run_alone(guest([work], :as_done(unit)))
   expect outcome.finished <= most and outcome.interruptions <= 10
 }
 
 test "a program with a coarse unit that gets slower with more cores is found out" {
-  expect alone(guest([phase(120, halves, choked)], :as_done(100ms))).finished <= 75s
+  expect host.run_alone(guest([phase(120, around(500ms), choked)], :as_done(100ms))).finished <= 75s
 }
 
 type UnitMs = Int where 1 <= it <= 240
@@ -66,7 +63,7 @@ fn Steady.guest(self, unit: Duration) -> Guest {
   count = max(20_000 / time.ms(), 20) * @scales.speedup
   lengths: List<Duration> = match @mix {
     :equal => [time]
-    :in_turn => [time / 2, time, time * 3 / 2]
+    :in_turn => around(time)
     :varied => varied_jobs(count, time, @seed)
   }
 
@@ -82,8 +79,8 @@ test "whatever its unit, a program does about as well as with a fine one" (
   set_time_limit(120s)
   var coarse = steady.guest(unit * 1ms)
   if not has_zeros { coarse.reports = :without_zeros }
-  outcome = alone(coarse)
-  expect outcome.finished <= alone(steady.guest(1us)).finished * 115 / 100 + unit * 100ms
+  outcome = host.run_alone(coarse)
+  expect outcome.finished <= host.run_alone(steady.guest(1us)).finished * 115 / 100 + unit * 100ms
 
   // In any unit, a program that's tried past its peak may lose the job that it started there.
   if steady.scales is :perfectly | :poorly { expect outcome.interruptions == 0 }
@@ -92,7 +89,7 @@ test "whatever its unit, a program does about as well as with a fine one" (
 test "a coarse unit wins the cores that it gains most from, and its profile says so" {
   counts = Counts.as_done(each(10ms, 100ms))
   suite = guest([phase(10_000, [20ms], Law { serial: 0.2 })], :as_done(1us))
-  outcome = host.run([guest([phase(1200, halves)], counts), suite])[0]
+  outcome = host.run([guest([phase(1200, around(500ms))], counts), suite])[0]
   expect outcome.cores_at(15s) >= 14 and outcome.finished <= 50s
   expect (outcome.profile?.speedups() else []).any(it => it.speedup >= 14_000)
 }

@@ -1,18 +1,17 @@
 // Programs that are taken to have stalled, alone or beside others that may want their cores.
 import corescale { Allocator, Floor, Pid }
-import ./host { guest, phase, tenths }
+import ./host { guest }
+import ./programs { phase, tenths }
 
 test "a slow test doesn't get the others killed on an idle machine" {
   lengths = List.filled_by(30, i => if i == 29 { 3s } else { 15ms })
-  var suite = guest([phase(3000, lengths)])
-  suite.program.floor = each(1, 16)
-  expect host.run([suite])[0].finished <= 45s
+  expect host.run_alone(guest([phase(3000, lengths)], floor: each(1, 16))).finished <= 45s
 }
 
 test "a lone program's last jobs aren't interrupted, though they're far longer than the rest" {
   var work = phase(800, tenths)
   work.jobs.grow_by(16, 30s)
-  outcome = host.run([guest([work])])[0]
+  outcome = host.run_alone(guest([work]))
   expect outcome.finished <= 42s and outcome.interruptions == 0
 }
 

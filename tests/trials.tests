@@ -2,34 +2,20 @@
 import random
 
 import corescale { Settings }
-import simulation { Machine, Run }
+import simulation { Machine }
 import workload { Law, Phase, Program }
-
-const seconds: [Duration; 3] = [1100ms, 2s, 2900ms]
-
-// An interrupted job starts over, as a killed compiler does.
-const starts_over = 10s
-
-fn phase(jobs: Size, lengths: [Duration], serial: F64, crosstalk: F64 = 0.0) -> Phase {
-  Phase {
-    jobs: List.filled_by(jobs, i => lengths[i % lengths.size]),
-    scaling: :law(Law { serial, crosstalk }),
-  }
+import ./programs {
+  choked, equal_split, no_trials, phase, program, run, serial, turnaround_ms, two_seconds,
 }
 
-fn program(take phases: List<Phase>, redo: Duration = starts_over) -> Program {
-  Program { name: "p", phases, redo }
-}
+// An interrupted job starts over, unless it's a straggler that has run for longer than this.
+const loses_much = 10s
 
-fn build() -> Phase { phase(300, seconds, 0.01) }
-
-fn run(programs: [Program], settings: Settings = Settings {}, cores: Int = 16) -> Run {
-  simulation.run(Machine { cores, settings }, programs)
-}
+fn build() -> Phase { phase(300, two_seconds, Law { serial: 0.01 }) }
 
 // Each program's time with an equal split, to the nearest millisecond.
 fn equal_split_ms(programs: [Program]) -> List<Int> {
-  run(programs, Settings { policy: :equal_split }).outcomes.map(it => (it.finished + 500us).ms())
+  run(programs, equal_split).outcomes.map(it => turnaround_ms(it))
 }
 
 test "a build alone, whose jobs take seconds and start over" {
@@ -40,32 +26,32 @@ test "a build alone, whose jobs take seconds and start over" {
 }
 
 test "five-second jobs that lose little by an interruption" {
-  programs = [program([phase(120, [3100ms, 5s, 6900ms], 0.01)], redo: 1ms)]
+  programs = [program([phase(120, [3100ms, 5s, 6900ms], Law { serial: 0.01 })], redo: 1ms)]
   expect equal_split_ms(programs) == [46_788]
   expect run(programs).finished() <= 66s
 }
 
 test "half-second jobs that all end together" {
-  programs = [program([phase(1200, [500ms], 0.01)])]
+  programs = [program([phase(1200, [500ms], Law { serial: 0.01 })])]
   expect equal_split_ms(programs) == [43_125]
   expect run(programs).finished() <= 52s
 }
 
 test "a build beside a test suite" {
-  programs = [program([build()]), program([phase(120, seconds, 0.2)])]
+  programs = [program([build()]), program([phase(120, two_seconds, Law { serial: 0.2 })])]
   expect equal_split_ms(programs) == [77_973, 73_200]
   outcomes = run(programs).outcomes
   expect outcomes[0].finished <= 59s and outcomes[1].finished <= 114s
 }
 
 test "a program with long jobs begins to scale" {
-  programs = [program([phase(9, seconds, 1.0), build()])]
+  programs = [program([phase(9, two_seconds, serial), build()])]
   expect equal_split_ms(programs) == [62_709]
   expect run(programs).finished() <= 100s
 }
 
 test "a program with short jobs begins to scale" {
-  programs = [program([phase(100, [20ms], 1.0), phase(2000, [20ms], 0.0)], redo: 1ms)]
+  programs = [program([phase(100, [20ms], serial), phase(2000, [20ms])], redo: 1ms)]
   expect equal_split_ms(programs) == [4500]
   expect run(programs).finished() <= 5s
 }
@@ -108,11 +94,11 @@ fn Steady.phase(self, cores: Cores) -> Phase {
     })
   }
 
-  phase(each_core * cores, lengths, @scales.serial, @scales.crosstalk)
+  phase(each_core * cores, lengths, Law { serial: @scales.serial, crosstalk: @scales.crosstalk })
 }
 
 fn expect_cheap_trials(programs: [Program], cores: Cores) {
-  untried = run(programs, Settings { trial_interval: none }, cores)
+  untried = run(programs, no_trials, cores)
   for pid, outcome in run(programs, Settings {}, cores).outcomes {
     expect outcome.finished <= untried.outcomes[pid].finished * 115 / 100
   }
@@ -120,7 +106,7 @@ fn expect_cheap_trials(programs: [Program], cores: Cores) {
 
 test "trials cost a steady program little, whatever its jobs" (steady: Steady, cores: Cores) {
   set_time_limit(120s)
-  expect_cheap_trials([program([steady.phase(cores)], redo: 1h)], cores)
+  expect_cheap_trials([program([steady.phase(cores)])], cores)
 }
 
 // The two gain differently from a core. Programs that gain about the same may keep each other's.
@@ -131,7 +117,7 @@ test "trials cost neither of two programs much, whatever their jobs" (
   set_time_limit(120s)
   build = Steady { length: first.0, mix: first.1, scales: :well }
   suite = Steady { length: second.0, mix: second.1, scales: :poorly }
-  expect_cheap_trials([build, suite].map(it => program([it.phase(16)], redo: 1h)), 16)
+  expect_cheap_trials([build, suite].map(it => program([it.phase(16)])), 16)
 }
 
 test "a program that begins to scale gets cores, whatever its jobs and its neighbor's" (
@@ -140,9 +126,11 @@ test "a program that begins to scale gets cores, whatever its jobs and its neigh
 ) {
   set_time_limit(120s)
   scaling = Steady { length: late.0, mix: late.1, scales: :well }.phase(16)
-  var programs: List<Program> = [program([phase(6, [late.0.time], 1.0), scaling])]
+  var programs: List<Program> = [
+    program([phase(6, [late.0.time], serial), scaling], redo: loses_much),
+  ]
   if neighbor is some((length, mix)) {
-    programs.push(program([Steady { length, mix, scales: :poorly }.phase(16)]))
+    programs.push(program([Steady { length, mix, scales: :poorly }.phase(16)], redo: loses_much))
   }
 
   // Unnoticed, it would do all of that work on one core.
@@ -151,8 +139,8 @@ test "a program that begins to scale gets cores, whatever its jobs and its neigh
 
 test "cores that a neighbor's trial hands over are won back without killing a slow job" {
   slow_and_quick = List.filled_by(500, i => if i == 5 { 10s } else { 60ms })
-  suite = program([phase(2000, slow_and_quick, 0.3)])
-  expect_cheap_trials([program([phase(40_000, [11ms, 20ms, 29ms], 0.1)]), suite], 8)
+  suite = program([phase(2000, slow_and_quick, Law { serial: 0.3 })])
+  expect_cheap_trials([program([phase(40_000, [11ms, 20ms, 29ms], Law { serial: 0.1 })]), suite], 8)
 }
 
 // A program that sleeps does its work once before and once after.
@@ -176,10 +164,10 @@ fn Times.is_close(self) -> Bool { @tried <= @untried * 115 / 100 }
 
 fn times(machine: Machine, programs: [Program]) -> List<Times> {
   tried = simulation.run(machine, programs).outcomes
-  off = Machine { ..machine, settings: Settings { trial_interval: none } }
+  off = Machine { ..machine, settings: no_trials }
   untried = simulation.run(off, programs).outcomes
   List.filled_by(programs.size, pid => {
-    asleep = programs[pid].phases.sum(phase => phase.wait.micros()) * 1us
+    asleep = programs[pid].phases.sum(it => it.wait.micros()) * 1us
     Times { tried: tried[pid].turnaround() - asleep, untried: untried[pid].turnaround() - asleep }
   })
 }
@@ -257,11 +245,11 @@ fn late_scaler(late: Timed, neighbors: Neighbors, machine: Machine) -> (Duration
   (length, mix, timing) = late
   scaling = Steady { length, mix, scales: :well }.phase(16)
   asleep = timing.sleeps else 0s
-  phases = [phase(6, [length.time], 1.0), Phase { ..scaling, wait: asleep }]
-  var programs: List<Program> = [Program { ..program(phases), arrives: timing.arrives }]
+  phases = [phase(6, [length.time], serial), Phase { ..scaling, wait: asleep }]
+  var programs: List<Program> = [program(phases, arrives: timing.arrives, redo: loses_much)]
   for neighbor in neighbors {
     work = Steady { length: neighbor.0, mix: neighbor.1, scales: :poorly }.phase(16)
-    programs.push(neighbor.2.program(work, starts_over))
+    programs.push(neighbor.2.program(work, loses_much))
   }
 
   awake = simulation.run(machine, programs).outcomes[0].turnaround() - asleep
@@ -347,7 +335,7 @@ test "trials cost crowds of three to five programs little on average" {
 
 // Its first 6 s of work get slower with more cores, and the other 120 s scale perfectly.
 fn late_to_scale() -> Program {
-  program([phase(300, [20ms], 1.0, 0.1), phase(6000, [20ms], 0.0)], loses_little)
+  program([phase(300, [20ms], choked), phase(6000, [20ms])], redo: loses_little)
 }
 
 test "a program that begins to scale is noticed with a window of 100 ms" {
@@ -357,9 +345,9 @@ test "a program that begins to scale is noticed with a window of 100 ms" {
 // How long a program with 100 s of work that scales perfectly takes, if it joins two that don't.
 fn newcomer_time(settings: Settings, arrives: Duration) -> Duration {
   programs = [
-    program([phase(10_000, [20ms], 0.1)]),
-    program([phase(2500, [20ms], 1.0, 0.1)]),
-    Program { ..program([phase(5000, [20ms], 0.0)]), arrives },
+    program([phase(10_000, [20ms], Law { serial: 0.1 })]),
+    program([phase(2500, [20ms], choked)]),
+    program([phase(5000, [20ms])], arrives: arrives),
   ]
 
   run(programs, settings).outcomes[2].turnaround()

@@ -1,46 +1,24 @@
 // Programs that only know how many of their jobs have ended, and programs that stall. The
 // simulation can't show either, since it counts work as it's done.
-import corescale { Allocator, Floor, Profile, Settings }
+import corescale { Allocator, Profile, Settings }
 import simulation { Outcome }
-import workload { Law, Phase, Program, varied_jobs }
-import ./host { Guest, choked, phase, tenths }
+import workload { Law, Phase, varied_jobs }
+import ./host { guest }
+import ./programs { around, choked, equal_split, no_trials, phase, promise, serial, tenths }
 
 type Reports = host.Reports where it is :with_zeros | :without_zeros
-
-// Runs programs on 16 cores, and returns when each finished. An interrupted job starts over.
-fn run(
-  programs: [List<Phase>],
-  reports: Reports,
-  settings: Settings = Settings {},
-) -> List<Duration> {
-  run_with(programs, [], reports, settings).map(it => it.finished)
-}
-
-// The same, with profiles for the first few programs, and a floor for the first.
-fn run_with(
-  programs: [List<Phase>],
-  profiles: [Profile?],
-  reports: Reports = :with_zeros,
-  settings: Settings = Settings {},
-  floor: Floor = 1,
-) -> List<Outcome> {
-  var guests = programs.map(phases => Guest { program: Program { name: "p", phases }, reports })
-  for pid, profile in profiles { guests[pid].program.profile = profile }
-  guests[0].program.floor = floor
-  host.run(guests, settings)
-}
 
 fn time_alone(
   take phases: List<Phase>,
   reports: Reports,
   settings: Settings = Settings {},
 ) -> Duration {
-  run([phases], reports, settings)[0]
+  host.run_alone(guest(phases, reports: reports), settings).finished
 }
 
 test "a test runner that only counts whole jobs gets the machine, with or without its zeros" {
   phases: List<Phase> = [phase(1500, tenths)]
-  expect time_alone(phases, :with_zeros, Settings { policy: :equal_split }) == 9450ms
+  expect time_alone(phases, :with_zeros, equal_split) == 9450ms
   expect time_alone(phases, each(:with_zeros, :without_zeros)) <= 19s
 }
 
@@ -120,7 +98,7 @@ fn Steady.phase(self, count: Size) -> Phase {
   time = @length.time
   lengths: List<Duration> = match @mix {
     :equal => [time]
-    :in_turn => [time / 2, time, time * 3 / 2]
+    :in_turn => around(time)
     :varied => varied_jobs(count, time, @seed)
   }
 
@@ -141,7 +119,7 @@ fn expect_near_best(steady: Steady) {
   phases: List<Phase> = [steady.phase(900)]
   time = time_alone(phases, :with_zeros)
   expect time <= steady.best_time(900) * 115 / 100 + steady.time_to_grow()
-  expect time <= time_alone(phases, :with_zeros, Settings { trial_interval: none }) * 115 / 100
+  expect time <= time_alone(phases, :with_zeros, no_trials) * 115 / 100
   expect time == time_alone(phases, :without_zeros)
 }
 
@@ -166,8 +144,8 @@ test "barriers don't keep a program that counts whole jobs from its cores" (
   set_time_limit(120s)
   steady = Steady { length, mix, scales: :perfectly, seed: 0 }
   phases = List.filled(1500 / jobs, steady.phase(jobs))
-  equal_split = time_alone(phases, :with_zeros, Settings { policy: :equal_split })
-  expect time_alone(phases, :with_zeros) <= equal_split * 115 / 100 + steady.time_to_grow()
+  evenly = time_alone(phases, :with_zeros, equal_split)
+  expect time_alone(phases, :with_zeros) <= evenly * 115 / 100 + steady.time_to_grow()
 }
 
 // Unnoticed, it would take 1,500 jobs' length on one core.
@@ -196,8 +174,8 @@ test "two programs that count whole jobs each get what they gain from" (
   jobs = (200 * max(first.0.time, second.0.time).ms() + 4000) * 15 / first.0.time.ms()
   if jobs > 30_000 { return }
   work = build.best_time(jobs) * 16 / 15
-  programs: List<List<Phase>> = [[build.phase(jobs)], [suite.phase(work.ms() / second.0.time.ms())]]
-  expect run(programs, :with_zeros)[0] <= work * 115 / 100 + build.time_to_grow()
+  guests = [guest([build.phase(jobs)]), guest([suite.phase(work.ms() / second.0.time.ms())])]
+  expect host.run(guests)[0].finished <= work * 115 / 100 + build.time_to_grow()
 }
 
 type Ticks = Int where 1 <= it <= 300
@@ -222,24 +200,26 @@ test "a batch that began with a phase's last job isn't carried on with the next 
 
 test "a trial that began with a phase's last job doesn't hold the next phase to two cores" {
   phases = List.filled(78, phase(19, tenths))
-  expect time_alone(phases, :with_zeros)
-    <= time_alone(phases, :with_zeros, Settings { trial_interval: none }) * 115 / 100
+  expect time_alone(phases, :with_zeros) <= time_alone(phases, :with_zeros, no_trials) * 115 / 100
 }
 
 // A host can't tell this from a hang. The suite would take 45 s on the one core that it had.
 test "a program that counts whole jobs loses its cores while they're all far longer than before" {
   build: List<Phase> = [phase(800, tenths), phase(16, [30s]), phase(1500, tenths)]
   suite: List<Phase> = [phase(2250, [20ms], Law { serial: 0.2 })]
-  expect run([build, suite], each(:with_zeros, :without_zeros))[1] <= 20s
+  reports: Reports = each(:with_zeros, :without_zeros)
+  expect host.run([build, suite].map(it => guest(it, reports: reports)))[1].finished <= 20s
 }
 
 test "a program that was wrongly taken to have stalled has its cores back when a job ends" {
   phases: List<Phase> = [phase(800, tenths), phase(16, [5s]), phase(1500, tenths)]
-  serial: List<Phase> = [phase(2500, [20ms], Law { serial: 1.0 })]
+  neighbor: List<Phase> = [phase(2500, [20ms], serial)]
 
   // The two large phases take 19 s. The first long job runs alone, and so does the second, which
   // starts before the first is reported. The other 14 run together.
-  expect run([phases, serial], each(:with_zeros, :without_zeros))[0] <= 19s + 5s * 3
+  reports: Reports = each(:with_zeros, :without_zeros)
+  expect host.run([phases, neighbor].map(it => guest(it, reports: reports)))[0].finished
+    <= 19s + 5s * 3
 }
 
 // Its first batch is a third as fast as the rest, so it seems to gain more than its neighbor does.
@@ -249,7 +229,7 @@ test "a baseline that's in doubt is put right for a program that counts whole jo
   neighbor: List<Phase> = [phase(30_000, tenths)]
 
   // The neighbor takes 200 s on 15 cores. Otherwise it has one until the other ends, after 500 s.
-  expect run([slow_starter, neighbor], :with_zeros)[1] <= 200s + 100ms * 2000
+  expect host.run([guest(slow_starter), guest(neighbor)])[1].finished <= 200s + 100ms * 2000
 }
 
 test "a program that hangs from the start loses the cores that its profile won" {
@@ -264,29 +244,22 @@ test "a program that hangs from the start loses the cores that its profile won" 
   expect second.profile(0) == first.profile(0)
 }
 
-const seconds: [Duration; 3] = [500ms, 1s, 1500ms]
-
-fn alone(take phases: List<Phase>, profile: Profile? = none) -> Outcome {
-  run_with([phases], [profile])[0]
-}
-
-// The highest speedup that a profile promises, in thousandths.
-fn promise(profile: Profile?) -> Int {
-  (profile?.speedups() else []).map(it => it.speedup).max() else 0
+fn count_alone(take phases: List<Phase>, profile: Profile? = none) -> Outcome {
+  host.run_alone(guest(phases, profile: profile))
 }
 
 test "a test runner's second run starts on every core, even with jobs twice or half as long" {
-  first = alone([phase(160, seconds)])
+  first = count_alone([phase(160, around(1s))])
   expect first.finished == 39_500ms
   (percent, most) = each((100, 13s), (200, 26s), (50, 6500ms))
-  second = alone([phase(160, seconds.map(it => it * percent / 100))], first.profile)
+  second = count_alone([phase(160, around(percent * 10ms))], first.profile)
   expect second.interruptions == 0 and second.finished <= most
 }
 
 test "a test runner with jobs twice as long and no profile takes as long as it did" {
-  phases: List<Phase> = [phase(160, seconds.map(it => it * 2))]
+  phases: List<Phase> = [phase(160, around(2s))]
   expect time_alone(phases, :with_zeros) == 79s
-  expect time_alone(phases, :with_zeros, Settings { policy: :equal_split }) == 22s
+  expect time_alone(phases, :with_zeros, equal_split) == 22s
 }
 
 test "jobs twice or half as long lose no core to a neighbor, and don't spoil the profile" (
@@ -299,11 +272,11 @@ test "jobs twice or half as long lose no core to a neighbor, and don't spoil the
   steady = Steady { length, mix, scales: :perfectly, seed }
 
   // A profile of varied jobs can be noisy enough to lose cores whatever their length.
-  given = alone([Steady { ..steady, mix: :equal }.phase(1500)]).profile
+  given = count_alone([Steady { ..steady, mix: :equal }.phase(1500)]).profile
   jobs = steady.phase(300).jobs.map(it => if is_longer { it * 2 } else { it / 2 })
   suite = phase(jobs.sum(it => it.micros()) / 100_000, [20ms], Law { serial: 0.4 })
-  programs: List<List<Phase>> = [[Phase { jobs }], [suite]]
-  ran = run_with(programs, [given, alone([suite]).profile])[0]
+  neighbor = guest([suite], profile: count_alone([suite]).profile)
+  ran = host.run([guest([Phase { jobs }], profile: given), neighbor])[0]
   expect ran.interruptions == 0
   expect ran.finished <= jobs.sum(it => it.micros()) * 1us / 15 * 105 / 100 + length.time * 3
 
@@ -313,11 +286,11 @@ test "jobs twice or half as long lose no core to a neighbor, and don't spoil the
 
 // Each run's jobs are this many percent as long as the last one's.
 fn expect_no_drift(steady: Steady, percent: Int) {
-  var work = steady.phase(200), profile = alone([steady.phase(1500)]).profile
+  var work = steady.phase(200), profile = count_alone([steady.phase(1500)]).profile
   early = promise(profile)
   for _ in 0..12 {
     work.jobs = work.jobs.map(it => it * percent / 100)
-    profile = alone([work], profile).profile
+    profile = count_alone([work], profile).profile
   }
 
   expect early * 3 / 4 <= promise(profile) <= early * 4 / 3
@@ -349,16 +322,16 @@ test "first jobs that take as long as last time aren't taken for a stall, howeve
   long_jobs = each(16, 17)
   lengths = List.filled_by(400, i => if i < long_jobs { 10s } else { 500ms })
   phases: List<Phase> = [phase(400, lengths, law)]
-  var profile = alone(phases).profile
+  var profile = count_alone(phases).profile
   for _ in 0..3 {
-    ran = alone(phases, profile)
+    ran = count_alone(phases, profile)
     expect ran.interruptions == 0
     profile = ran.profile
   }
 }
 
 test "a test runner that hangs from the start loses its cores after four of its longest jobs" {
-  profile = alone([phase(160, seconds)]).profile
+  profile = count_alone([phase(160, around(1s))]).profile
   var allocator = Allocator.new(16)
   allocator.admit(0, 16, 0s, profile)
   allocator.admit(1, 16, 0s)
@@ -372,11 +345,11 @@ test "a test runner that hangs from the start loses its cores after four of its 
 fn expect_put_right(length: Length, mix: Mix, seed: u8) -> Int {
   scaling = Steady { length, mix, scales: :perfectly, seed }.phase(3000)
   backwards = Steady { length, mix, scales: :backwards, seed }.phase(900)
-  overrated = alone([backwards], alone([scaling]).profile).profile
+  overrated = count_alone([backwards], count_alone([scaling]).profile).profile
 
   // With varied jobs, the baseline and the point above it can each be a quarter out.
   expect promise(overrated) <= if mix is :varied { 1778 } else { 1333 }
-  promised = promise(alone([scaling], overrated).profile)
+  promised = promise(count_alone([scaling], overrated).profile)
   expect promised >= if mix is :varied { 9000 } else { 12_000 }
   promised
 }
@@ -393,33 +366,31 @@ test "a test runner that has begun to scale isn't left with the baseline of shor
 
 test "a test runner's wrong profile costs about as much as the same change within a run" {
   (earlier, later) = each((Law {}, choked), (choked, Law {}))
-  phases = [phase(600, seconds, earlier), phase(each(160, 600), seconds, later)]
-  first = alone([phases[0]])
-  within_a_run = alone(phases).finished - first.finished
-  expect alone([phases[1]], first.profile).finished <= within_a_run * 115 / 100
+  phases = [phase(600, around(1s), earlier), phase(each(160, 600), around(1s), later)]
+  first = count_alone([phases[0]])
+  within_a_run = count_alone(phases).finished - first.finished
+  expect count_alone([phases[1]], first.profile).finished <= within_a_run * 115 / 100
 }
 
 test "a link of short jobs doesn't spoil the profile of a build that counts whole jobs" {
-  phases: List<Phase> = [
-    phase(160, seconds),
-    phase(each(1, 3, 40, 3000), [20ms], Law { serial: 1.0 }),
-  ]
-  var profile = alone(phases).profile
+  phases: List<Phase> = [phase(160, around(1s)), phase(each(1, 3, 40, 3000), [20ms], serial)]
+  var profile = count_alone(phases).profile
   for _ in 0..3 {
-    ran = alone(phases, profile)
+    ran = count_alone(phases, profile)
     expect 12_000 <= promise(ran.profile) <= 21_000
-    expect alone([phases[0]], ran.profile).finished <= 13s
+    expect count_alone([phases[0]], ran.profile).finished <= 13s
     profile = ran.profile
   }
 }
 
 test "a test runner's stall isn't remembered" {
   work = phase(800, tenths)
-  given: Profile? = each(none, alone([work]).profile)
-  serial: List<Phase> = [phase(10_000, [20ms], Law { serial: 1.0 })]
-  stalled = run_with([[work, phase(16, [30s]), work], serial], [given])[0]
+  given: Profile? = each(none, count_alone([work]).profile)
+  neighbor: List<Phase> = [phase(10_000, [20ms], serial)]
+  stalled = host.run([guest([work, phase(16, [30s]), work], profile: given), guest(neighbor)])[0]
   expect stalled.interruptions > 0
-  expect alone([work], stalled.profile).finished <= alone([work], alone([work]).profile).finished
+  expect count_alone([work], stalled.profile).finished
+    <= count_alone([work], count_alone([work]).profile).finished
   var allocator = Allocator.new(16)
   allocator.admit(0, 16, 0s, stalled.profile)
   allocator.admit(1, 16, 0s)
@@ -433,11 +404,11 @@ test "a floor doesn't keep a program on those few cores after its jobs get far l
   (floor, early_jobs, times) = (each(2, 6, 12, 100), each(17, 34, 51, 70, 1500), each(8, 20))
   law = Law { serial: each(0.0, 0.05) }
   later = phase(3000, tenths.map(it => it * times), law)
-  programs: List<List<Phase>> = [[phase(early_jobs, tenths, law), later]]
+  phases = [phase(early_jobs, tenths, law), later]
 
   // It may have to wait for a trial, and those are four batches apart.
-  expect run_with(programs, [], floor: floor)[0].finished
-    <= run_with(programs, [])[0].finished + 100ms * times * 50
+  expect host.run_alone(guest(phases, floor: floor)).finished
+    <= host.run_alone(guest(phases)).finished + 100ms * times * 50
 }
 
 // Program 0 has a floor of 6, and program 1 can use this many cores.
@@ -461,8 +432,8 @@ test "a floor holds through a pause that's too short to be a stall" {
 }
 
 test "a floor's jobs aren't interrupted for a stall if nobody would gain" {
-  serial = phase(10_000, [20ms], Law { serial: 1.0 })
-  programs: List<List<Phase>> = [[phase(800, tenths), phase(15, [30s])], [serial]]
-  expect run_with(programs, [])[0].interruptions >= 14
-  expect run_with(programs, [], floor: 16)[0].interruptions == 0
+  neighbor = phase(10_000, [20ms], serial)
+  phases = [phase(800, tenths), phase(15, [30s])]
+  expect host.run([guest(phases), guest([neighbor])])[0].interruptions >= 14
+  expect host.run([guest(phases, floor: 16), guest([neighbor])])[0].interruptions == 0
 }
