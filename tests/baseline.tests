@@ -33,7 +33,7 @@ test "a program that started slowly doesn't keep the machine for an hour" {
   expect cores_after(1h, 16, 2s, 50) >= 12.0
 }
 
-type Cores = Int where 4 <= it <= 32
+type CoresTo32 = Int where 4 <= it <= 32
 type Windows = Int where 1 <= it <= 300
 
 // Any faster, and the speedups wouldn't put the baseline in doubt.
@@ -41,7 +41,7 @@ type Slow = Int where 1 <= it <= 60
 
 // The trial is priced at four jobs' length, which half of the budget earns in 160.
 test "a baseline that's in doubt is put right within 200 jobs, however long they are" (
-  cores: Cores,
+  cores: CoresTo32,
   windows: Windows,
   slow: Slow,
 ) {

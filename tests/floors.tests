@@ -205,11 +205,11 @@ test "trials don't walk a program that more cores only slow up to its floor" {
   expect outcome.allocation.map(share => share.cores).max() == 4
 }
 
-type Cores = Int where 1 <= it <= 24
+type CoresTo24 = Int where 1 <= it <= 24
 
 // Whether some measurement, with this much noise, could be no faster than one on fewer than `held`
 // cores. That one may be from another phase, and a gain is rounded to thousandths.
-fn may_seem_no_use(phases: [Phase], held: Size, cores: Cores, noise: F64) -> Bool {
+fn may_seem_no_use(phases: [Phase], held: Size, cores: CoresTo24, noise: F64) -> Bool {
   for fewer in 1..held {
     best = phases.map(it => it.scaling.speedup(fewer)).max() else 0.0
     for more in fewer + 1..=cores {
@@ -224,8 +224,8 @@ fn may_seem_no_use(phases: [Phase], held: Size, cores: Cores, noise: F64) -> Boo
 // Work is reported as it's done, so nobody stalls.
 test "in any crowd, a floor only loses a core that's no use, or a first that nobody else can spare" (
   seed: u64,
-  cores: Cores,
-  floors: [Cores; 5],
+  cores: CoresTo24,
+  floors: [CoresTo24; 5],
   is_noisy: Bool,
 ) {
   set_time_limit(120s)

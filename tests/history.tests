@@ -2,8 +2,9 @@
 // earlier phase doesn't keep cores from a neighbor that would use them.
 import corescale { Settings }
 import simulation { Machine }
-import workload { Law, Phase, Program, Scaling }
+import workload { Law, Phase, Program }
 import ./programs { no_trials, serial, varied_phase }
+import ./steady { Scales }
 
 test "a build that wakes to link doesn't keep the cores that it compiled on" {
   compile = varied_phase(250, 20ms)
@@ -21,25 +22,17 @@ test "a build that wakes to link doesn't keep the cores that it compiled on" {
   expect outcomes[0].cores_at(5s) <= 2
 }
 
-table Scales | serial: F64 | crosstalk: F64 {
-  perfectly  | 0.0         | 0.0
-  well       | 0.02        | 0.0
-  poorly     | 0.3         | 0.0
-  not_at_all | 1.0         | 0.0
-  to_a_peak  | 0.2         | 0.08
-}
+type HistoryScales = Scales where it is :perfectly | :well | :poorly | :not_at_all | :to_a_low_peak
 
-fn Scales.law(self) -> Law { Law { serial: @serial, crosstalk: @crosstalk } }
-
-type Cores = Int where 4 <= it <= 64
-type Jobs = Int where 1 <= it <= 400
+type CoresTo64 = Int where 4 <= it <= 64
+type EarlierJobs = Int where 1 <= it <= 400
 
 // The machine's total speedup, 10 s after a program has woken beside a neighbor.
 fn total_speedup(machine: Machine, earlier: Phase, later: Scales, neighbor: Scales) -> F64 {
   alone = simulation.run(machine, [Program { name: "p", phases: [earlier] }]).finished()
   work = [later, neighbor].map(it => {
-    jobs = 800 * it.law().best_speedup(machine.cores).ceil().to_int_clamped(1)
-    varied_phase(jobs, 20ms, it.law(), 1s)
+    jobs = 800 * it.best_speedup(machine.cores).ceil().to_int_clamped(1)
+    varied_phase(jobs, 20ms, it.law, 1s)
   })
 
   outcomes = simulation.run(machine, [
@@ -58,25 +51,21 @@ fn total_speedup(machine: Machine, earlier: Phase, later: Scales, neighbor: Scal
   total / 100.0
 }
 
-fn Law.best_speedup(self, cores: Int) -> F64 {
-  List.filled_by(cores, i => Scaling.law(self).speedup(i + 1)).max() else 1.0
-}
-
 // A table is allowed to be a quarter out before it's cleared.
 test "whatever a program did earlier, the machine soon does as much as if it were new" (
-  cores: Cores,
-  earlier: (Jobs, Scales),
-  later: Scales,
-  neighbor: Scales,
+  cores: CoresTo64,
+  earlier: (EarlierJobs, HistoryScales),
+  later: HistoryScales,
+  neighbor: HistoryScales,
   has_trials: Bool,
 ) {
   set_time_limit(120s)
 
   // Only a trial can find that a program scales better than it did, or a peak that it's past.
-  if not has_trials and (Int(later) < Int(earlier.1) or later is :to_a_peak) { return }
+  if not has_trials and (Int(later) < Int(earlier.1) or later is :to_a_low_peak) { return }
   settings = if has_trials { Settings {} } else { no_trials }
   machine = Machine { cores, settings }
   unmeasured = Phase { jobs: [0s] }
-  expect total_speedup(machine, varied_phase(earlier.0, 20ms, earlier.1.law()), later, neighbor)
+  expect total_speedup(machine, varied_phase(earlier.0, 20ms, earlier.1.law), later, neighbor)
     >= 0.75 * total_speedup(machine, unmeasured, later, neighbor)
 }

@@ -3,6 +3,7 @@
 import corescale { Settings }
 import workload { Law, Phase, Program, Scaling, varied_jobs }
 import ./programs { choked, equal_split, no_trials, phase, run }
+import ./steady { Length, Scales }
 
 fn time_alone(take phases: List<Phase>, settings: Settings = Settings {}) -> Duration {
   run([Program { name: "p", phases }], settings).finished()
@@ -21,30 +22,19 @@ test "a solver with short phases that gets slower with more cores is found out" 
   expect time_alone(List.filled(2000, phase(16, [1ms], choked))) <= 37s
 }
 
-table Length | time: Duration {
-  instant    | 50us
-  tiny       | 300us
-  short      | 2ms
-  long       | 15ms
-}
-
-table Scales       | serial: F64 | crosstalk: F64 {
-  perfectly        | 0.0         | 0.0
-  poorly           | 0.3         | 0.0
-  to_a_narrow_peak | 0.0         | 0.1
-  backwards        | 1.0         | 0.1
-}
+type RoundLength = Length where it is :of_50us | :of_300us | :of_2ms | :of_15ms
+type RoundScales = Scales where it is :perfectly | :poorly | :to_a_narrow_peak | :backwards
 
 // What comes before each phase.
 type Gap = nothing | short_sleep | long_sleep | serial_job
-type Jobs = Int where 2 <= it <= 64
+type RoundJobs = Int where 2 <= it <= 64
 
-data Rounds { jobs: Jobs, length: Length, is_even: Bool, gap: Gap }
+data Rounds { jobs: RoundJobs, length: RoundLength, is_even: Bool, gap: Gap }
 
 // Enough rounds to take about this long on one core.
 fn Rounds.phases(self, scales: Scales, work: Duration) -> List<Phase> {
   time = @length.time
-  scaling = Scaling.law(Law { serial: scales.serial, crosstalk: scales.crosstalk })
+  scaling = Scaling.law(scales.law)
   jobs = if @is_even { List.filled(@jobs, time) } else { varied_jobs(@jobs, time) }
   round: List<Phase> = match @gap {
     :nothing => [Phase { jobs, scaling }]
@@ -68,7 +58,7 @@ fn best_time_awake(phases: [Phase]) -> Duration {
 // It's allowed the 15% that trials may cost, and a few windows and jobs to get started.
 test "a program does about as well as on the best count for it, however short its phases" (
   rounds: Rounds,
-  scales: Scales,
+  scales: RoundScales,
 ) {
   set_time_limit(120s)
   phases = rounds.phases(scales, 4s)
@@ -113,7 +103,7 @@ test "trials cost a program with short phases little on average, beside one that
   set_time_limit(120s)
   var total = 0.0, count = 0
   for jobs in [4, 16, 60] {
-    for length in [Length.tiny, :short] {
+    for length in [Length.of_300us, :of_2ms] {
       for gap in [Gap.nothing, :short_sleep] {
         phases = Rounds { jobs, length, is_even: count % 3 != 0, gap }.phases(:perfectly, 12s)
         untried = time_beside_suite(phases, no_trials)
@@ -127,7 +117,7 @@ test "trials cost a program with short phases little on average, beside one that
 }
 
 test "a change in either direction is noticed, though serial jobs between phases don't show it" {
-  rounds = Rounds { jobs: 8, length: :short, is_even: false, gap: :serial_job }
+  rounds = Rounds { jobs: 8, length: :of_2ms, is_even: false, gap: :serial_job }
   (early, late) = each(
     (rounds.phases(:backwards, 1s), rounds.phases(:perfectly, 16s)),
     (rounds.phases(:perfectly, 1s), rounds.phases(:backwards, 16s)),

@@ -2,6 +2,7 @@
 import corescale { Trial }
 import workload { Law, Listed, Phase, Program, varied_jobs }
 import ./programs { no_trials, program, run }
+import ./steady { Length }
 
 test "a program that gains nothing from its second core, but does from more, gets them" {
   speedups: Listed = each([0.9, 2.5, 3.4, 4.3, 5.2, 6.0, 7.0], [1.0, 1.0, 4.0, 4.0, 4.0, 4.0, 8.0])
@@ -9,11 +10,7 @@ test "a program that gains nothing from its second core, but does from more, get
   expect run([program([work])]).outcomes[0].finished <= 12s
 }
 
-table Length | time: Duration {
-  short      | 30ms
-  medium     | 300ms
-  long       | 3s
-}
+type PlateauLength = Length where it is :of_30ms | :of_300ms | :of_3s
 
 // What each core on the plateau adds to the speedup.
 table Slope | gain: F64 {
@@ -27,7 +24,7 @@ table Slope | gain: F64 {
 type Stop = Int where 1 <= it <= 7
 
 // It scales perfectly up to `stop` cores, and then not at all until twice that, or four.
-data Plateau { stop: Stop, slope: Slope, length: Length }
+data Plateau { stop: Stop, slope: Slope, length: PlateauLength }
 
 fn Plateau.end(self) -> Int { max(@stop * 2, 4) }
 
@@ -77,7 +74,7 @@ test "looking past a plateau costs little, even if all that's there is a cliff" 
   plateau: Plateau,
   cliff: Cliff,
   duty: Duty,
-  neighbor: Length?,
+  neighbor: PlateauLength?,
 ) {
   set_time_limit(120s)
   time = max(plateau.length.time * duty.jobs, 3s)
@@ -93,20 +90,20 @@ test "looking past a plateau costs little, even if all that's there is a cliff" 
 }
 
 test "a program with long jobs isn't tried over the same cliff again and again" {
-  programs = [Plateau { stop: 4, slope: :falling, length: :long }.program(0.2, 45s)]
+  programs = [Plateau { stop: 4, slope: :falling, length: :of_3s }.program(0.2, 45s)]
   untried = run(programs, no_trials).outcomes
   expect run(programs).outcomes[0].finished <= untried[0].finished * 115 / 100
 }
 
 test "a program that's just past its plateau doesn't keep lending the core that got it there" {
-  past = Plateau { stop: 7, slope: :falling, length: :long }.program(14.0, 600s)
-  expect run([past, suite(:long, 1000s)]).outcomes[0].finished <= 600s * 115 / 100
+  past = Plateau { stop: 7, slope: :falling, length: :of_3s }.program(14.0, 600s)
+  expect run([past, suite(:of_3s, 1000s)]).outcomes[0].finished <= 600s * 115 / 100
 }
 
 // It starts with nothing beyond its plateau, so that it can't get there by doubling.
 test "a gain beyond a plateau is found, though the lender's jobs are far longer than a trial" (
   plateau: Plateau,
-  lender: Length,
+  lender: PlateauLength,
 ) {
   set_time_limit(120s)
   job = max(plateau.length.time, lender.time)
@@ -119,9 +116,9 @@ test "a gain beyond a plateau is found, though the lender's jobs are far longer 
 }
 
 test "a newcomer ends a look past a plateau that's still gathering its cores" {
-  flat = Plateau { stop: 4, slope: :level, length: :long }.program(4.0, 200s)
+  flat = Plateau { stop: 4, slope: :level, length: :of_3s }.program(4.0, 200s)
   newcomer = Program { name: "new", phases: [Phase { jobs: [1s] }], arrives: 142500ms }
-  moves = run([flat, suite(:long, 500s), newcomer]).moves
+  moves = run([flat, suite(:of_3s, 500s), newcomer]).moves
   loans = moves.filter(move => move.reason == :trial(Trial { pid: 0, cores: 8 }))
   expect loans.any(move => 142s < move.at < newcomer.arrives)
   expect not loans.any(move => newcomer.arrives <= move.at < newcomer.arrives + 1s)

@@ -9,6 +9,7 @@ import ./programs {
   choked, equal_split, phase, program, promise, run, run_alone, serial, turnaround_ms, two_seconds,
   varied_phase,
 }
+import ./steady { Length, Scales }
 
 fn build() -> Phase { phase(48, two_seconds, Law { serial: 0.01 }) }
 
@@ -61,11 +62,11 @@ test "a tiny run forgets nothing" {
   expect again.cores_at(0s) == 16 and again.finished <= 9300ms
 }
 
-type Few = Int where 1 <= it <= 16
+type UpTo16 = Int where 1 <= it <= 16
 
 // Trials fill this one's table, and its fall past eight cores is what a next run most needs to
 // know.
-test "a small run pushes no point out of a full profile" (jobs: Few, cores: Few) {
+test "a small run pushes no point out of a full profile" (jobs: UpTo16, cores: UpTo16) {
   cliff = Phase { jobs: [20ms], scaling: :listed([2.0, 3.0, 4.0, 5.0, 6.0, 7.0, 8.0, 3.0]) }
 
   full =
@@ -137,24 +138,29 @@ test "a profile that promises too much is put right, and then so is one that pro
   expect run_alone([scaling_phase()], underrated.profile).cores_at(0s) == 16
 }
 
-table Scales       | serial: F64 | crosstalk: F64 {
-  perfectly        | 0.0         | 0.0
-  well             | 0.02        | 0.0
-  poorly           | 0.3         | 0.0
-  not_at_all       | 1.0         | 0.0
-  to_a_wide_peak   | 0.1         | 0.01
-  to_a_narrow_peak | 0.0         | 0.1
-  backwards        | 1.0         | 0.1
-}
+const profiled_scales: List<Scales> = [
+  :perfectly,
+  :well,
+  :poorly,
+  :not_at_all,
+  :to_a_wide_peak,
+  :to_a_narrow_peak,
+  :backwards,
+]
 
-table Length | time: Duration | jobs: Size {
-  short      | 20ms           | 3000
-  medium     | 200ms          | 600
-  long       | 2s             | 300
+type ProfiledScales = Scales where profiled_scales.has(it)
+
+const profiled_lengths: List<Length> = [:of_20ms, :of_200ms, :of_2s]
+type ProfiledLength = Length where profiled_lengths.has(it)
+
+table jobs_in_run(length: Length) -> Size {
+  :of_20ms  => 3000
+  :of_200ms => 600
+  else      => 300
 }
 
 fn Scales.phase(self, length: Length) -> Phase {
-  varied_phase(length.jobs, length.time, Law { serial: @serial, crosstalk: @crosstalk })
+  varied_phase(jobs_in_run(length), length.time, @law)
 }
 
 // A table is allowed to be a quarter out.
@@ -165,10 +171,10 @@ fn expect_right(profile: Profile?, work: Phase) {
 }
 
 test "whatever profile a run was given, from whatever machine, its own is right" (
-  earlier: Scales,
-  cores: Few,
-  later: Scales,
-  length: Length,
+  earlier: ProfiledScales,
+  cores: UpTo16,
+  later: ProfiledScales,
+  length: ProfiledLength,
 ) {
   set_time_limit(120s)
   given = run_alone([earlier.phase(length)], cores: cores).profile
@@ -176,8 +182,8 @@ test "whatever profile a run was given, from whatever machine, its own is right"
 }
 
 test "a later phase doesn't spoil a profile, however many jobs it has" (
-  first: Scales,
-  length: Length,
+  first: ProfiledScales,
+  length: ProfiledLength,
   link_jobs: u8,
   sleeps: Bool,
 ) {
@@ -200,15 +206,15 @@ test "a profile that's written and read back makes the same moves, and other tex
 
 test "a wrong profile costs about as much as the same change within a run" {
   set_time_limit(120s)
-  length = each(Length.all)
-  (earlier, later) = (each(Scales.all).phase(length), each(Scales.all).phase(length))
+  length = each(profiled_lengths)
+  (earlier, later) = (each(profiled_scales).phase(length), each(profiled_scales).phase(length))
   first = run_alone([earlier])
   within_a_run = run_alone([earlier, later]).finished - first.finished
   expect run_alone([later], first.profile).finished <= within_a_run * 115 / 100 + length.time * 3
 }
 
 test "a profile that promises too much doesn't keep cores from a neighbor, however long the jobs" {
-  length = each(Length.all)
+  length = each(profiled_lengths)
   given = run_alone([Scales.perfectly.phase(length)]).profile
   neighbor = program([phase(3000, [20ms], Law { serial: 0.2 })])
   programs = [program([each(Scales.not_at_all, Scales.backwards).phase(length)], given), neighbor]

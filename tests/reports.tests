@@ -1,8 +1,9 @@
 // Hosts that divide their reports, or count work in a coarse unit.
 import corescale { Allocator }
-import workload { Law, varied_jobs }
+import workload { Law }
 import ./host { Counts, Guest, guest }
 import ./programs { around, choked, phase, two_seconds }
+import ./steady { Length, PlainMix, Scales, Steady }
 
 test "jobs that are reported one at a time are measured as well as their sum is" {
   summed = guest([
@@ -37,53 +38,33 @@ test "a program with a coarse unit that gets slower with more cores is found out
 }
 
 type UnitMs = Int where 1 <= it <= 240
-type Mix = equal | in_turn | varied
-
-table Length | time: Duration {
-  tiny       | 8ms
-  short      | 40ms
-  medium     | 150ms
-  long       | 500ms
-  very_long  | 2s
-}
-
-// Each has about the speedup that it can reach.
-table Scales     | law: Law                             | speedup: Int {
-  perfectly      | Law {}                               | 16
-  poorly         | Law { serial: 0.2 }                  | 4
-  to_a_wide_peak | Law { serial: 0.1, crosstalk: 0.01 } | 4
-  backwards      | choked                               | 1
-}
+type CoarseLength = Length where it is :of_8ms | :of_40ms | :of_150ms | :of_500ms | :of_2s
+type CoarseScales = Scales where it is :perfectly | :fairly | :to_a_wide_peak | :backwards
 
 // It has about 20 s of work, or 20 jobs for each core if that's more.
-data Steady { length: Length, mix: Mix, scales: Scales, seed: u8 }
-
 fn Steady.guest(self, unit: Duration) -> Guest {
-  time = @length.time
-  count = max(20_000 / time.ms(), 20) * @scales.speedup
-  lengths: List<Duration> = match @mix {
-    :equal => [time]
-    :in_turn => around(time)
-    :varied => varied_jobs(count, time, @seed)
-  }
-
-  guest([phase(count, lengths, @scales.law)], :as_done(unit))
+  speedup = @scales.best_speedup().round().to_int_clamped(1)
+  guest([@phase(max(20_000 / @length.time.ms(), 20) * speedup)], :as_done(unit))
 }
 
 // It's allowed the 15% that trials may cost, and 100 units' time to be measured as it grows.
 test "whatever its unit, a program does about as well as with a fine one" (
-  steady: Steady,
+  length: CoarseLength,
+  mix: PlainMix,
+  scales: CoarseScales,
+  seed: u8,
   unit: UnitMs,
   has_zeros: Bool,
 ) {
   set_time_limit(120s)
+  steady = Steady { length, mix, scales, seed }
   var coarse = steady.guest(unit * 1ms)
   if not has_zeros { coarse.reports = :without_zeros }
   outcome = host.run_alone(coarse)
   expect outcome.finished <= host.run_alone(steady.guest(1us)).finished * 115 / 100 + unit * 100ms
 
   // In any unit, a program that's tried past its peak may lose the job that it started there.
-  if steady.scales is :perfectly | :poorly { expect outcome.interruptions == 0 }
+  if scales is :perfectly | :fairly { expect outcome.interruptions == 0 }
 }
 
 test "a coarse unit wins the cores that it gains most from, and its profile says so" {

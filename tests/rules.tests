@@ -707,9 +707,9 @@ fn Host.draw_step(self, edit rng: random.Rng) -> Step {
   }
 }
 
-type Grace = Int where 0 <= it <= 9
+type GraceMs = Int where 0 <= it <= 9
 
-test "the rules hold in long runs" (seed: u64, total: Count, margin: u8, grace: Grace) {
+test "the rules hold in long runs" (seed: u64, total: Count, margin: u8, grace: GraceMs) {
   for mode in Mode.all { _ = long_run(seed, total, mode, margin, grace * 1ms) }
 }
 
@@ -717,7 +717,7 @@ test "the rules hold in long runs with profiles" (
   seed: u64,
   total: Count,
   margin: u8,
-  grace: Grace,
+  grace: GraceMs,
 ) {
   set_time_limit(120s)
   for mode in Mode.all {
@@ -822,7 +822,7 @@ test "the rules hold in long runs with floors" (
   seed: u64,
   total: Count,
   margin: u8,
-  grace: Grace,
+  grace: GraceMs,
   floors: [Count; pids],
   uses_profiles: Bool,
 ) {

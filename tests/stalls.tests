@@ -67,10 +67,10 @@ test "a program that hangs gives way to one that only begins to gain later" {
 }
 
 type HalfTicks = Int where 200 <= it <= 400
-type Few = Int where 1 <= it <= 5
+type SmallLimit = Int where 1 <= it <= 5
 type AnyFloor = Int where 1 <= it <= 20
 
-data Neighbor { limit: Few, is_asleep: Bool }
+data Neighbor { limit: SmallLimit, is_asleep: Bool }
 
 test "whenever a program hangs, it loses just the cores that the others have room for" (
   hangs: HalfTicks,

@@ -7,6 +7,7 @@ import workload { Law, Phase, Program }
 import ./programs {
   choked, equal_split, no_trials, phase, program, run, serial, turnaround_ms, two_seconds,
 }
+import ./steady { Length, Mix, Scales, Steady }
 
 // An interrupted job starts over, unless it's a straggler that has run for longer than this.
 const loses_much = 10s
@@ -56,81 +57,69 @@ test "a program with short jobs begins to scale" {
   expect run(programs).finished() <= 5s
 }
 
-table Length | time: Duration {
-  tiny       | 10ms
-  short      | 60ms
-  medium     | 500ms
-  long       | 2s
-  very_long  | 6s
-}
+const trial_lengths: List<Length> = [:of_10ms, :of_60ms, :of_500ms, :of_2s, :of_6s]
+type TrialLength = Length where trial_lengths.has(it)
 
-table Scales       | serial: F64 | crosstalk: F64 {
-  perfectly        | 0.0         | 0.0
-  well             | 0.02        | 0.0
-  poorly           | 0.3         | 0.0
-  not_at_all       | 1.0         | 0.0
-  to_a_wide_peak   | 0.1         | 0.01
-  to_a_narrow_peak | 0.0         | 0.1
-}
+const trial_mixes: List<Mix> = [:equal, :uneven, :stragglers]
+type TrialMix = Mix where trial_mixes.has(it)
 
-// Equal jobs end together, so that safe points are rare. A straggler takes as long as a whole
-// program, and doesn't show in the safe points of the short jobs around it.
-type Mix = equal | uneven | stragglers
-type Cores = Int where 2 <= it <= 16
+const trial_scales: List<Scales> = [
+  :perfectly,
+  :well,
+  :poorly,
+  :not_at_all,
+  :to_a_wide_peak,
+  :to_a_narrow_peak,
+]
 
-data Steady { length: Length, mix: Mix, scales: Scales }
+type TrialScales = Scales where trial_scales.has(it)
+
+type CoresTo16 = Int where 2 <= it <= 16
 
 // There are at least 15 jobs for each core, and at least six seconds of them.
-fn Steady.phase(self, cores: Cores) -> Phase {
-  time = @length.time
-  each_core = max(15, 6000 / time.ms())
-  lengths: List<Duration> = match @mix {
-    :equal => [time]
-    :uneven => [time * 55 / 100, time, time * 145 / 100]
-    :stragglers => List.filled_by(each_core * cores / 2, i => if i == cores {
-      time * each_core / 3
-    } else {
-      time
-    })
-  }
-
-  phase(each_core * cores, lengths, Law { serial: @scales.serial, crosstalk: @scales.crosstalk })
+fn full_phase(length: Length, mix: Mix, scales: Scales, cores: CoresTo16 = 16) -> Phase {
+  Steady { length, mix, scales }.phase(max(15, 6000 / length.time.ms()) * cores, cores)
 }
 
-fn expect_cheap_trials(programs: [Program], cores: Cores) {
+fn expect_cheap_trials(programs: [Program], cores: CoresTo16) {
   untried = run(programs, no_trials, cores)
   for pid, outcome in run(programs, Settings {}, cores).outcomes {
     expect outcome.finished <= untried.outcomes[pid].finished * 115 / 100
   }
 }
 
-test "trials cost a steady program little, whatever its jobs" (steady: Steady, cores: Cores) {
+test "trials cost a steady program little, whatever its jobs" (
+  length: TrialLength,
+  mix: TrialMix,
+  scales: TrialScales,
+  cores: CoresTo16,
+) {
   set_time_limit(120s)
-  expect_cheap_trials([program([steady.phase(cores)])], cores)
+  expect_cheap_trials([program([full_phase(length, mix, scales, cores)])], cores)
 }
 
 // The two gain differently from a core. Programs that gain about the same may keep each other's.
 test "trials cost neither of two programs much, whatever their jobs" (
-  first: (Length, Mix),
-  second: (Length, Mix),
+  first: (TrialLength, TrialMix),
+  second: (TrialLength, TrialMix),
 ) {
   set_time_limit(120s)
-  build = Steady { length: first.0, mix: first.1, scales: :well }
-  suite = Steady { length: second.0, mix: second.1, scales: :poorly }
-  expect_cheap_trials([build, suite].map(it => program([it.phase(16)])), 16)
+  build = full_phase(first.0, first.1, :well)
+  suite = full_phase(second.0, second.1, :poorly)
+  expect_cheap_trials([program([build]), program([suite])], 16)
 }
 
 test "a program that begins to scale gets cores, whatever its jobs and its neighbor's" (
-  late: (Length, Mix),
-  neighbor: (Length, Mix)?,
+  late: (TrialLength, TrialMix),
+  neighbor: (TrialLength, TrialMix)?,
 ) {
   set_time_limit(120s)
-  scaling = Steady { length: late.0, mix: late.1, scales: :well }.phase(16)
+  scaling = full_phase(late.0, late.1, :well)
   var programs: List<Program> = [
     program([phase(6, [late.0.time], serial), scaling], redo: loses_much),
   ]
   if neighbor is some((length, mix)) {
-    programs.push(program([Steady { length, mix, scales: :poorly }.phase(16)], redo: loses_much))
+    programs.push(program([full_phase(length, mix, :poorly)], redo: loses_much))
   }
 
   // Unnoticed, it would do all of that work on one core.
@@ -173,15 +162,18 @@ fn times(machine: Machine, programs: [Program]) -> List<Times> {
 }
 
 test "trials cost little if a program arrives late, or sleeps" (
-  steady: Steady,
+  length: TrialLength,
+  mix: TrialMix,
+  scales: TrialScales,
   timing: Timing,
-  cores: Cores,
+  cores: CoresTo16,
 ) {
   set_time_limit(120s)
-  expect times(Machine { cores }, [timing.program(steady.phase(cores), 1h)])[0].is_close()
+  expect times(Machine { cores }, [timing.program(full_phase(length, mix, scales, cores), 1h)])[0]
+    .is_close()
 }
 
-type Timed = (Length, Mix, Timing)
+type Timed = (TrialLength, TrialMix, Timing)
 
 // Returns the suite's times.
 //
@@ -189,8 +181,8 @@ type Timed = (Length, Mix, Timing)
 // suite's cores a job sooner, as README.md says, so that much of the suite's time isn't counted.
 fn expect_cheap_for_both(first: Timed, second: Timed) -> Times {
   programs = [
-    first.2.program(Steady { length: first.0, mix: first.1, scales: :well }.phase(16), 1h),
-    second.2.program(Steady { length: second.0, mix: second.1, scales: :poorly }.phase(16), 1h),
+    first.2.program(full_phase(first.0, first.1, :well), 1h),
+    second.2.program(full_phase(second.0, second.1, :poorly), 1h),
   ]
 
   both = times(Machine { cores: 16 }, programs)
@@ -209,8 +201,8 @@ test "trials cost neither of two programs much, whenever they come and go" (
 }
 
 test "a trial gets a late build its cores one job sooner, and the suite pays about that much" {
-  build: Timed = (:very_long, each(:equal, :stragglers), :late)
-  suite = expect_cheap_for_both(build, (:short, :equal, :at_once))
+  build: Timed = (:of_6s, each(:equal, :stragglers), :late)
+  suite = expect_cheap_for_both(build, (:of_60ms, :equal, :at_once))
   expect suite.tried - suite.untried <= 8s
 }
 
@@ -226,14 +218,16 @@ table Noise | share: F64 {
 const loses_little = 1ms
 
 test "trials cost little if a program's reports are noisy" (
-  steady: Steady,
+  length: TrialLength,
+  mix: TrialMix,
+  scales: TrialScales,
   timing: Timing,
-  cores: Cores,
+  cores: CoresTo16,
   noise: Noise,
   seed: u64,
 ) {
   set_time_limit(120s)
-  programs = [timing.program(steady.phase(cores), loses_little)]
+  programs = [timing.program(full_phase(length, mix, scales, cores), loses_little)]
   expect times(Machine { cores, noise: noise.share, seed }, programs)[0].is_close()
 }
 
@@ -243,12 +237,12 @@ type Neighbors = List<Timed> where it.size <= 3
 // Unnoticed, it would do all of that on one core.
 fn late_scaler(late: Timed, neighbors: Neighbors, machine: Machine) -> (Duration, Duration) {
   (length, mix, timing) = late
-  scaling = Steady { length, mix, scales: :well }.phase(16)
+  scaling = full_phase(length, mix, :well)
   asleep = timing.sleeps else 0s
   phases = [phase(6, [length.time], serial), Phase { ..scaling, wait: asleep }]
   var programs: List<Program> = [program(phases, arrives: timing.arrives, redo: loses_much)]
   for neighbor in neighbors {
-    work = Steady { length: neighbor.0, mix: neighbor.1, scales: :poorly }.phase(16)
+    work = full_phase(neighbor.0, neighbor.1, :poorly)
     programs.push(neighbor.2.program(work, loses_much))
   }
 
@@ -274,17 +268,17 @@ test "a program that begins to scale gets cores, despite noise, a sleep and seve
 }
 
 test "a look past a plateau, as a serial phase ends, doesn't put off the trial that finds a gain" {
-  neighbor: Timed = (:tiny, :equal, :at_once)
-  expect_noticed((:medium, :stragglers, :late), [neighbor, neighbor], Machine { cores: 16 })
+  neighbor: Timed = (:of_10ms, :equal, :at_once)
+  expect_noticed((:of_500ms, :stragglers, :late), [neighbor, neighbor], Machine { cores: 16 })
 }
 
 test "the slowest that were found to be noticed still take under half the time of one core" {
-  stragglers: Timed = (:long, :stragglers, :at_once)
+  stragglers: Timed = (:of_2s, :stragglers, :at_once)
   (awake, work) = if each(true, false) {
     late_scaler(stragglers, [stragglers, stragglers], Machine { cores: 16 })
   } else {
-    neighbors: Neighbors = [(:very_long, :equal, :short_sleep), (:very_long, :stragglers, :at_once)]
-    late_scaler((:medium, :stragglers, :long_sleep), neighbors, Machine { cores: 16 })
+    neighbors: Neighbors = [(:of_6s, :equal, :short_sleep), (:of_6s, :stragglers, :at_once)]
+    late_scaler((:of_500ms, :stragglers, :long_sleep), neighbors, Machine { cores: 16 })
   }
 
   expect awake <= work / 2
@@ -293,7 +287,7 @@ test "the slowest that were found to be noticed still take under half the time o
 fn one_of<T: Copy>(choices: [T], edit rng: random.Rng) -> T { choices[rng.below(choices.size)] }
 
 fn timed(edit rng: random.Rng) -> Timed {
-  (one_of(Length.all, edit rng), one_of(Mix.all, edit rng), one_of(Timing.all, edit rng))
+  (one_of(trial_lengths, edit rng), one_of(trial_mixes, edit rng), one_of(Timing.all, edit rng))
 }
 
 test "among two or three neighbors, a program that begins to scale is noticed soon on average" {
@@ -318,7 +312,7 @@ test "trials cost crowds of three to five programs little on average" {
     cores = rng.between(6, 16)
     programs = List.filled_by(rng.between(3, 5), _ => {
       (length, mix, timing) = timed(edit rng)
-      timing.program(Steady { length, mix, scales: one_of(Scales.all, edit rng) }.phase(cores), 1h)
+      timing.program(full_phase(length, mix, one_of(trial_scales, edit rng), cores), 1h)
     })
 
     noise = one_of(Noise.all, edit rng).share
@@ -364,9 +358,9 @@ table Grace | time: Duration {
   endless   | 1000h
 }
 
-type Millis = Int where 0 <= it <= 300
+type SettingMs = Int where 0 <= it <= 300
 
-data Drawn { window: Millis, grace: Grace, trial_timeout: Millis }
+data Drawn { window: SettingMs, grace: Grace, trial_timeout: SettingMs }
 
 fn Drawn.settings(self) -> Settings {
   Settings { window: (@window + 1) * 1ms, grace: @grace.time, trial_timeout: @trial_timeout * 1ms }
@@ -379,7 +373,7 @@ test "a program that begins to scale gets its cores, whatever the settings" (dra
   expect run([late_to_scale()], settings).finished() <= 6s + 120s / 16 + 2s + settings.window * 40
 }
 
-test "a newcomer gets its cores, whatever the settings" (drawn: Drawn, arrives: Millis) {
+test "a newcomer gets its cores, whatever the settings" (drawn: Drawn, arrives: SettingMs) {
   settings = drawn.settings()
   expect newcomer_time(settings, arrives * 30ms) <= 100s / 14 + 2s + settings.window * 40
 }

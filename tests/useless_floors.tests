@@ -15,9 +15,9 @@ test "nor does it with trials off" {
   expect host.run_alone(guest(phases, floor: 6), no_trials).finished <= 420s
 }
 
-type AnyFloor = Int where 2 <= it <= 20
+type FloorAboveOne = Int where 2 <= it <= 20
 type FirstJobs = Int where 1 <= it <= 200
-type Millis = Int where 2 <= it <= 400
+type JobMs = Int where 2 <= it <= 400
 
 // The first phase has this many jobs of about this length, and the second has 3,000.
 fn changing(first: (Int, Duration), later: Duration) -> List<Phase> {
@@ -41,9 +41,9 @@ fn expect_free_cores(phases: List<Phase>, floor: Floor, has_trials: Bool) {
 }
 
 test "however a lone program's jobs change, its floor doesn't keep it from free cores" (
-  floor: AnyFloor,
-  first: (FirstJobs, Millis),
-  later: Millis,
+  floor: FloorAboveOne,
+  first: (FirstJobs, JobMs),
+  later: JobMs,
   has_trials: Bool,
 ) {
   set_time_limit(120s)
@@ -121,7 +121,7 @@ fn peaked(peak: Int, gain: Percent, harm: Harm) -> Phase {
 
 // The peak is a count that the program is measured on as it grows. Trials add a little to its mean.
 test "beside a build, a floor keeps the cores that its program gains from, and no others" (
-  floor: AnyFloor,
+  floor: FloorAboveOne,
   doublings: Doublings,
   gain: Percent,
   harm: Harm,
@@ -135,7 +135,7 @@ test "beside a build, a floor keeps the cores that its program gains from, and n
 }
 
 test "a floor keeps nothing for a later phase that's serial, or that more cores slow" (
-  floor: AnyFloor,
+  floor: FloorAboveOne,
   harm: Harm,
   is_build_first: Bool,
 ) {

@@ -2,9 +2,12 @@
 // simulation can't show either, since it counts work as it's done.
 import corescale { Allocator, Profile, Settings }
 import simulation { Outcome }
-import workload { Law, Phase, varied_jobs }
+import workload { Law, Phase }
 import ./host { guest }
 import ./programs { around, choked, equal_split, no_trials, phase, promise, serial, tenths }
+import ./steady {
+  CountedLength, CountedScales, Mix, PlainMix, Scales, Steady, counted_lengths, counted_scales,
+}
 
 type Reports = host.Reports where it is :with_zeros | :without_zeros
 
@@ -75,40 +78,10 @@ test "a program that hangs loses its cores to one that gains, with or without it
   expect cores[549..].all(it => it[0] == 1)
 }
 
-table Length | time: Duration {
-  tiny       | 4ms
-  short      | 15ms
-  medium     | 100ms
-  long       | 700ms
-}
-
-// Each has the count that's best for it.
-table Scales     | serial: F64 | crosstalk: F64 | best: Int {
-  perfectly      | 0.0         | 0.0            | 16
-  poorly         | 0.3         | 0.0            | 16
-  to_a_wide_peak | 0.1         | 0.01           | 9
-  backwards      | 1.0         | 0.1            | 1
-}
-
-type Mix = equal | in_turn | varied
-
-data Steady { length: Length, mix: Mix, scales: Scales, seed: u8 }
-
-fn Steady.phase(self, count: Size) -> Phase {
-  time = @length.time
-  lengths: List<Duration> = match @mix {
-    :equal => [time]
-    :in_turn => around(time)
-    :varied => varied_jobs(count, time, @seed)
-  }
-
-  phase(count, lengths, Law { serial: @scales.serial, crosstalk: @scales.crosstalk })
-}
-
 // How long the phase takes on its best count, with no worker ever idle.
 fn Steady.best_time(self, count: Size) -> Duration {
   work = @phase(count)
-  micros = F64(work.jobs.sum(job => job.micros())) / work.scaling.speedup(@scales.best)
+  micros = F64(work.jobs.sum(job => job.micros())) / @scales.best_speedup()
   micros.to_int_clamped() * 1us
 }
 
@@ -124,25 +97,28 @@ fn expect_near_best(steady: Steady) {
 }
 
 test "whatever its jobs, a program does about as well as on its best count, zeros or not" (
-  steady: Steady,
+  length: CountedLength,
+  mix: PlainMix,
+  scales: CountedScales,
+  seed: u8,
 ) {
   set_time_limit(120s)
-  expect_near_best(steady)
+  expect_near_best(Steady { length, mix, scales, seed })
 }
 
 test "a run of short jobs in one trial's batch doesn't make a false peak" {
-  expect_near_best(Steady { length: :medium, mix: :varied, scales: :poorly, seed: each(41, 185) })
+  expect_near_best(Steady { length: :of_100ms, mix: :varied, scales: :poorly, seed: each(41, 185) })
 }
 
 type PhaseJobs = Int where 16 <= it <= 80
 
 test "barriers don't keep a program that counts whole jobs from its cores" (
-  length: Length,
-  mix: Mix,
+  length: CountedLength,
+  mix: PlainMix,
   jobs: PhaseJobs,
 ) {
   set_time_limit(120s)
-  steady = Steady { length, mix, scales: :perfectly, seed: 0 }
+  steady = Steady { length, mix, scales: :perfectly }
   phases = List.filled(1500 / jobs, steady.phase(jobs))
   evenly = time_alone(phases, :with_zeros, equal_split)
   expect time_alone(phases, :with_zeros) <= evenly * 115 / 100 + steady.time_to_grow()
@@ -150,8 +126,8 @@ test "barriers don't keep a program that counts whole jobs from its cores" (
 
 // Unnoticed, it would take 1,500 jobs' length on one core.
 test "a program that counts whole jobs is noticed when it begins to scale" (
-  length: Length,
-  mix: Mix,
+  length: CountedLength,
+  mix: PlainMix,
   seed: u8,
 ) {
   set_time_limit(120s)
@@ -163,8 +139,8 @@ test "a program that counts whole jobs is noticed when it begins to scale" (
 
 // The first would have 15 cores if it took no time to measure, and the second has the last core.
 test "two programs that count whole jobs each get what they gain from" (
-  first: (Length, Mix),
-  second: (Length, Mix),
+  first: (CountedLength, PlainMix),
+  second: (CountedLength, PlainMix),
   gains_nothing: Bool,
 ) {
   set_time_limit(120s)
@@ -263,8 +239,8 @@ test "a test runner with jobs twice as long and no profile takes as long as it d
 }
 
 test "jobs twice or half as long lose no core to a neighbor, and don't spoil the profile" (
-  length: Length,
-  mix: Mix,
+  length: CountedLength,
+  mix: PlainMix,
   seed: u8,
   is_longer: Bool,
 ) {
@@ -299,7 +275,7 @@ fn expect_no_drift(steady: Steady, percent: Int) {
 test "a profile doesn't drift from run to run, even if the jobs keep getting longer or shorter" {
   set_time_limit(120s)
   mix = each(Mix.equal, Mix.in_turn)
-  steady = Steady { length: each(Length.all), mix, scales: each(Scales.all), seed: 0 }
+  steady = Steady { length: each(counted_lengths), mix, scales: each(counted_scales) }
   expect_no_drift(steady, each(92, 100, 110))
 }
 
@@ -307,11 +283,11 @@ test "a profile doesn't drift from run to run, even if the jobs keep getting lon
 // jobs whose noise once added up.
 test "the noise of varied jobs doesn't add up from run to run" {
   steady = each(
-    Steady { length: :tiny, mix: :varied, scales: :to_a_wide_peak, seed: 84 },
-    Steady { length: :tiny, mix: :varied, scales: :backwards, seed: 12 },
-    Steady { length: :medium, mix: :varied, scales: :to_a_wide_peak, seed: 3 },
-    Steady { length: :medium, mix: :varied, scales: :poorly, seed: 61 },
-    Steady { length: :medium, mix: :varied, scales: :backwards, seed: 42 },
+    Steady { length: :of_4ms, mix: :varied, scales: :to_a_wide_peak, seed: 84 },
+    Steady { length: :of_4ms, mix: :varied, scales: :backwards, seed: 12 },
+    Steady { length: :of_100ms, mix: :varied, scales: :to_a_wide_peak, seed: 3 },
+    Steady { length: :of_100ms, mix: :varied, scales: :poorly, seed: 61 },
+    Steady { length: :of_100ms, mix: :varied, scales: :backwards, seed: 42 },
   )
 
   expect_no_drift(steady, 100)
@@ -342,7 +318,7 @@ test "a test runner that hangs from the start loses its cores after four of its 
 }
 
 // Returns what the last profile promises.
-fn expect_put_right(length: Length, mix: Mix, seed: u8) -> Int {
+fn expect_put_right(length: CountedLength, mix: PlainMix, seed: u8) -> Int {
   scaling = Steady { length, mix, scales: :perfectly, seed }.phase(3000)
   backwards = Steady { length, mix, scales: :backwards, seed }.phase(900)
   overrated = count_alone([backwards], count_alone([scaling]).profile).profile
@@ -354,14 +330,18 @@ fn expect_put_right(length: Length, mix: Mix, seed: u8) -> Int {
   promised
 }
 
-test "a test runner's wrong profile is put right, either way" (length: Length, mix: Mix, seed: u8) {
+test "a test runner's wrong profile is put right, either way" (
+  length: CountedLength,
+  mix: PlainMix,
+  seed: u8,
+) {
   set_time_limit(120s)
   _ = expect_put_right(length, mix, seed)
 }
 
 // Noise has its profile start it on two cores, where it's then twice as fast.
 test "a test runner that has begun to scale isn't left with the baseline of shorter jobs" {
-  expect expect_put_right(:tiny, :varied, 204) >= 12_000
+  expect expect_put_right(:of_4ms, :varied, 204) >= 12_000
 }
 
 test "a test runner's wrong profile costs about as much as the same change within a run" {
