@@ -1,29 +1,23 @@
 // A program's first measurement is its baseline, so one that starts slowly seems to scale far too
 // well. The simulation can't show that, since a lone worker there always has the same pace.
-import corescale { Allocator }
+import ./stepped_host { Conduct, SteppedHost }
 
 // Program 1 scales perfectly. Program 0 gets three quarters as much from each extra core, and does
 // its first job at `slow` percent of its pace. Returns how many cores program 1 had on average, in
 // the ten seconds after `time`.
 fn cores_after(time: Duration, cores: Int, job: Duration, slow: Int) -> F64 {
-  var allocator = Allocator.new(cores), now = 0s, workers = [0, 0], total = 0
-  for pid in 0..2 { allocator.admit(pid, cores, now) }
-  while now < time + 10s {
-    if now.ms() % job.ms() == 0 {
-      for pid in 0..2 {
-        for _ in 0..max(workers[pid], 1) { workers[pid] = allocator.safe_point(pid, now) }
-      }
+  var host = SteppedHost.new(cores), total = 0
+  for pid in 0..2 { host.allocator.admit(pid, cores, 0s) }
+  while host.now < time + 10s {
+    safe_points: Size? = if host.now.ms() % job.ms() == 0 { none } else { 0 }
+    first = if host.now < job {
+      Conduct { fixed: slow, safe_points }
+    } else {
+      Conduct { fixed: 25, per_worker: 75, safe_points }
     }
 
-    now += 10ms
-    allocator.report(0, if now <= job { slow } else { 25 + 75 * workers[0] }, now)
-    allocator.report(1, 100 * workers[1], now)
-    allocator.tick(now)
-    for move in allocator.take_moves() {
-      if move.interrupts and move.donor is some(pid) { workers[pid] -= 1 }
-    }
-
-    if now > time { total += allocator.status(1)?.cores else 0 }
+    host.step([first, Conduct { per_worker: 100, safe_points }])
+    if host.now > time { total += host.cores(1) }
   }
 
   F64(total) / 1000.0

@@ -1,9 +1,10 @@
 // Programs with a floor that are measured, rightly or not, to gain nothing from some of its cores.
-import corescale { Allocator, Floor, Settings }
+import corescale { Floor, Settings }
 import simulation { Machine, Outcome }
 import workload { Law, Phase, Program }
 import ./host { Guest, guest }
 import ./programs { around, choked, fewest_cores, no_trials, phase, program, run, serial, tenths }
+import ./stepped_host { Conduct, SteppedHost, scaling, silent }
 
 test "a floor doesn't leave a program on a few cores once its jobs get longer" {
   phases = [phase(49, around(4ms)), phase(3000, around(500ms))]
@@ -156,20 +157,15 @@ test "no one measurement costs a program its floor, however little it gains" (
   wrong: Window,
   percent: u8,
 ) {
-  var allocator = Allocator.new(16), workers = [0, 0]
-  allocator.admit(0, 16, 0s, floor: floor)
+  var machine = SteppedHost.new()
+  machine.allocator.admit(0, 16, 0s, floor: floor)
   for window in 0..500 {
-    now = window * 10ms
-    if window == 100 { allocator.admit(1, 16, now) }
-    for pid in 0..=Int(window >= 100) {
-      for _ in 0..16 { workers[pid] = allocator.safe_point(pid, now) }
-    }
-
-    work = (100 + gain * (workers[0] - 1)) * if window == wrong { Int(percent) } else { 100 }
-    allocator.report(0, work, now + 10ms)
-    if window >= 100 { allocator.report(1, 1000 * workers[1], now + 10ms) }
-    allocator.tick(now + 10ms)
-    expect window < 100 or workers[0] >= floor
+    if window == 100 { machine.allocator.admit(1, 16, machine.now) }
+    scale = if window == wrong { Int(percent) } else { 100 }
+    first = Conduct { fixed: (100 - gain) * scale, per_worker: gain * scale, safe_points: 16 }
+    second = if window >= 100 { Conduct { ..scaling, safe_points: 16 } } else { silent }
+    machine.step([first, second])
+    expect window < 100 or machine.workers(0) >= floor
   }
 }
 

@@ -1,6 +1,6 @@
 // Programs that only know how many of their jobs have ended, and programs that stall. The
 // simulation can't show either, since it counts work as it's done.
-import corescale { Allocator, Profile, Settings }
+import corescale { Profile, Settings }
 import simulation { Outcome }
 import workload { Law, Phase }
 import ./host { guest }
@@ -8,6 +8,7 @@ import ./programs { around, choked, equal_split, no_trials, phase, promise, seri
 import ./steady {
   CountedLength, CountedScales, Mix, PlainMix, Scales, Steady, counted_lengths, counted_scales,
 }
+import ./stepped_host { hung, silent, with_pair }
 
 type Reports = host.Reports where it is :with_zeros | :without_zeros
 
@@ -29,51 +30,9 @@ test "a test runner that gets slower with more cores is found out" {
   expect time_alone([phase(300, tenths, choked)], each(:with_zeros, :without_zeros)) <= 37s
 }
 
-// Every 10 ms each worker reaches a safe point. Program 0 scales perfectly while it isn't hung, and
-// program 1 gains a fifth as much. Returns their cores after each tick.
-fn cores_with_hangs(
-  reports: Reports,
-  end: Duration,
-  hangs: fn(Duration) -> Bool,
-) -> List<[Int; 2]> {
-  var allocator = Allocator.new(16)
-  for pid in 0..2 { allocator.admit(pid, 16, 0s) }
-  run_with_hangs(edit allocator, reports, end, hangs)
-}
-
-// The same, for two programs that have just been admitted.
-fn run_with_hangs(
-  edit allocator: Allocator,
-  reports: Reports,
-  end: Duration,
-  hangs: fn(Duration) -> Bool,
-) -> List<[Int; 2]> {
-  var now = 0s, workers = [allocator.status(0)?.workers else 0, 0], cores = List<[Int; 2]>()
-  while now < end {
-    is_hung = hangs(now)
-    for pid in Int(is_hung)..2 {
-      for _ in 0..max(workers[pid], 1) { workers[pid] = allocator.safe_point(pid, now) }
-    }
-
-    now += 10ms
-    if not is_hung or reports is :with_zeros {
-      allocator.report(0, if is_hung { 0 } else { 100 * workers[0] }, now)
-    }
-
-    allocator.report(1, 80 + 20 * workers[1], now)
-    allocator.tick(now)
-    for move in allocator.take_moves() {
-      if move.interrupts and move.donor is some(pid) { workers[pid] -= 1 }
-    }
-
-    cores.push([allocator.status(0)?.cores else 0, allocator.status(1)?.cores else 0])
-  }
-
-  cores
-}
-
 test "a program that hangs loses its cores to one that gains, with or without its zeros" {
-  cores = cores_with_hangs(each(:with_zeros, :without_zeros), 20s, now => now >= 5s)
+  var pair = with_pair()
+  cores = pair.run_with_hangs(20s, each(hung, silent), now => now >= 5s)
   expect cores[499][0] > 8 and cores[549][1] >= 14
   expect cores[549..].all(it => it[0] == 1)
 }
@@ -157,13 +116,15 @@ test "two programs that count whole jobs each get what they gain from" (
 type Ticks = Int where 1 <= it <= 300
 
 test "a program loses its cores within half a second whenever it hangs, and has them back after" (
-  reports: Reports,
+  has_zeros: Bool,
   runs: Ticks,
   hangs: Ticks,
 ) {
   // It runs for a while, hangs for a while, and does both again.
   (working, period) = (runs + 100, runs + 100 + hangs + 50)
-  cores = cores_with_hangs(reports, period * 2 * 10ms, now => now.ms() / 10 % period >= working)
+  hang = if has_zeros { hung } else { silent }
+  var pair = with_pair()
+  cores = pair.run_with_hangs(period * 2 * 10ms, hang, now => now.ms() / 10 % period >= working)
   for start in [0, period] {
     expect cores[start + working - 50..start + working].any(it => it[0] >= 14)
     expect cores[start + working + 49..start + period].all(it => it[0] == 1)
@@ -209,15 +170,13 @@ test "a baseline that's in doubt is put right for a program that counts whole jo
 }
 
 test "a program that hangs from the start loses the cores that its profile won" {
-  var first = Allocator.new(16), second = Allocator.new(16)
-  for pid in 0..2 { first.admit(pid, 16, 0s) }
-  _ = run_with_hangs(edit first, :with_zeros, 5s, _ => false)
-  second.admit(0, 16, 0s, first.profile(0))
-  second.admit(1, 16, 0s)
-  expect second.safe_point(0, 0s) == 15
-  cores = run_with_hangs(edit second, each(:with_zeros, :without_zeros), 2s, _ => true)
+  var first = with_pair()
+  _ = first.run_with_hangs(5s, hung, _ => false)
+  var second = with_pair(first.allocator.profile(0))
+  expect second.allocator.safe_point(0, 0s) == 15
+  cores = second.run_with_hangs(2s, each(hung, silent), _ => true)
   expect cores[59][1] >= 14 and cores[59..].all(it => it[0] == 1)
-  expect second.profile(0) == first.profile(0)
+  expect second.allocator.profile(0) == first.allocator.profile(0)
 }
 
 fn count_alone(take phases: List<Phase>, profile: Profile? = none) -> Outcome {
@@ -308,13 +267,11 @@ test "first jobs that take as long as last time aren't taken for a stall, howeve
 
 test "a test runner that hangs from the start loses its cores after four of its longest jobs" {
   profile = count_alone([phase(160, around(1s))]).profile
-  var allocator = Allocator.new(16)
-  allocator.admit(0, 16, 0s, profile)
-  allocator.admit(1, 16, 0s)
-  expect allocator.safe_point(0, 0s) == 15
-  cores = run_with_hangs(edit allocator, each(:with_zeros, :without_zeros), 7s, _ => true)
+  var pair = with_pair(profile)
+  expect pair.allocator.safe_point(0, 0s) == 15
+  cores = pair.run_with_hangs(7s, each(hung, silent), _ => true)
   expect cores[..300].all(it => it[0] >= 14) and cores[650][0] == 1 and cores[699][1] >= 14
-  expect allocator.profile(0) == profile
+  expect pair.allocator.profile(0) == profile
 }
 
 // Returns what the last profile promises.
@@ -371,11 +328,9 @@ test "a test runner's stall isn't remembered" {
   expect stalled.interruptions > 0
   expect count_alone([work], stalled.profile).finished
     <= count_alone([work], count_alone([work]).profile).finished
-  var allocator = Allocator.new(16)
-  allocator.admit(0, 16, 0s, stalled.profile)
-  allocator.admit(1, 16, 0s)
-  expect allocator.safe_point(0, 0s) == 15
-  expect run_with_hangs(edit allocator, :with_zeros, 1s, _ => true)[99][0] == 1
+  var pair = with_pair(stalled.profile)
+  expect pair.allocator.safe_point(0, 0s) == 15
+  expect pair.run_with_hangs(1s, hung, _ => true)[99][0] == 1
 }
 
 // Its old baseline makes every core look harmful, and its floor has to give way to measure that
@@ -391,23 +346,17 @@ test "a floor doesn't keep a program on those few cores after its jobs get far l
     <= host.run_alone(guest(phases)).finished + 100ms * times * 50
 }
 
-// Program 0 has a floor of 6, and program 1 can use this many cores.
-fn cores_with_floor(limit: Int, reports: Reports, hangs: fn(Duration) -> Bool) -> List<[Int; 2]> {
-  var allocator = Allocator.new(16)
-  allocator.admit(0, 16, 0s, floor: 6)
-  allocator.admit(1, limit, 0s)
-  run_with_hangs(edit allocator, reports, 5s, hangs)
-}
-
 test "a program that hangs loses its floor's cores to one that gains, and keeps the rest" {
   (limit, kept) = each((16, 1), (12, 4), (10, 6), (1, 15))
-  cores = cores_with_floor(limit, each(:with_zeros, :without_zeros), now => now >= 2s)
+  var pair = with_pair(floor: 6, limit: limit)
+  cores = pair.run_with_hangs(5s, each(hung, silent), now => now >= 2s)
   expect cores[250..].all(it => it == [kept, min(limit, 15)])
   expect cores[100..].all(it => it[0] >= kept)
 }
 
 test "a floor holds through a pause that's too short to be a stall" {
-  cores = cores_with_floor(16, each(:with_zeros, :without_zeros), now => 2s <= now < 2200ms)
+  var pair = with_pair(floor: 6)
+  cores = pair.run_with_hangs(5s, each(hung, silent), now => 2s <= now < 2200ms)
   expect cores[100..].all(it => it[0] >= 6)
 }
 
