@@ -1,5 +1,7 @@
 // What the tests in this folder share: programs to run, ways to simulate them, and ways to look at
 // what happened.
+import random
+
 import corescale { Floor, Profile, Settings }
 import simulation { Machine, Outcome, Run }
 import workload { Law, Phase, Program, varied_jobs }
@@ -35,6 +37,23 @@ pub fn program(
   redo: Duration = 1h,
 ) -> Program {
   Program { name: "p", phases, arrives, redo, profile, floor }
+}
+
+// Programs that arrive at different times, may sleep, and may scale backwards.
+pub fn drawn_crowd(
+  edit rng: random.Rng,
+  most_programs: Int = 5,
+  most_jobs: Int = 400,
+) -> List<Program> {
+  List.filled_by(rng.between(1, most_programs), _ => {
+    phases = List.filled_by(rng.between(1, 3), _ => Phase {
+      jobs: varied_jobs(rng.between(1, most_jobs), rng.between(1, 12).pow(2) * 1ms),
+      scaling: :law(Law { serial: rng.float().powi(3), crosstalk: rng.float().powi(4) / 10.0 }),
+      wait: rng.below(2) * 30ms,
+    })
+
+    Program { name: "p", phases, arrives: rng.below(1000) * 1ms }
+  })
 }
 
 pub fn run(programs: [Program], settings: Settings = Settings {}, cores: Int = 16) -> Run {

@@ -16,6 +16,19 @@ test "nor does it with trials off" {
   expect host.run_alone(guest(phases, floor: 6), no_trials).finished <= 420s
 }
 
+// Its old baseline makes every core look harmful, and its floor has to give way to measure that
+// again. The jobs get longer while it's still growing, or once it has all of the cores.
+test "a floor doesn't keep a program on those few cores after its jobs get far longer" {
+  (floor, early_jobs, times) = (each(2, 6, 12, 100), each(17, 34, 51, 70, 1500), each(8, 20))
+  law = Law { serial: each(0.0, 0.05) }
+  later = phase(3000, tenths.map(it => it * times), law)
+  phases = [phase(early_jobs, tenths, law), later]
+
+  // It may have to wait for a trial, and those are four batches apart.
+  expect host.run_alone(guest(phases, floor: floor)).finished
+    <= host.run_alone(guest(phases)).finished + 100ms * times * 50
+}
+
 type FloorAboveOne = Int where 2 <= it <= 20
 type FirstJobs = Int where 1 <= it <= 200
 type JobMs = Int where 2 <= it <= 400
