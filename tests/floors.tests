@@ -6,8 +6,8 @@ import corescale { Floor, Move, Profile }
 import simulation { Machine, Run }
 import workload { Law, Phase, Program }
 import ./programs {
-  choked, drawn_crowd, equal_split, fewest_cores, no_trials, phase, program, run, serial,
-  turnaround_ms, two_seconds,
+  choked, cores_at, drawn_crowd, equal_split, fewest_cores, no_trials, phase, program, run,
+  run_alone, serial, turnaround_ms, turnarounds, two_seconds,
 }
 
 table Jobs | lengths: List<Duration> | of_suite: Size | of_build: Size | build_arrives: Duration {
@@ -26,8 +26,6 @@ fn build(jobs: Jobs) -> Program {
 fn profile_alone(lone: Program) -> Profile? { run([lone]).outcomes[0].profile }
 
 fn profiled(first: Program) -> Program { Program { ..first, profile: profile_alone(first) } }
-
-fn Run.cores_at(self, time: Duration) -> List<Int> { @outcomes.map(it => it.cores_at(time)) }
 
 // Whether any move before `end` takes a core from the program while it has no more than `floor`.
 fn Run.takes_below(self, pid: Int, floor: Floor, end: Duration) -> Bool {
@@ -59,28 +57,47 @@ test "an equal split ignores a floor" {
 test "a build with a profile wins the cores above a floor, after the grace period" {
   ran = run([suite(:long), profiled(build(:long))])
   expect ran.moves.count(move => move.interrupts and move.donor == 0 and move.at < 20_050ms) <= 1
-  expect ran.cores_at(20_100ms) == [6, 10]
-  expect run([suite(:long, floor: 1), profiled(build(:long))]).cores_at(20_100ms) == [1, 15]
+  expect cores_at(ran, 20_100ms) == [6, 10]
+  expect cores_at(run([suite(:long, floor: 1), profiled(build(:long))]), 20_100ms) == [1, 15]
 }
 
 test "a floor keeps cores that have no workers yet, but doesn't bring a program up to it" {
   (tests, compile) = (profiled(suite(:long)), Program { ..profiled(build(:long)), arrives: 0s })
   first = run([tests, compile])
-  expect first.cores_at(0s) == [6, 10] and not first.takes_below(0, 6, 60s)
+  expect cores_at(first, 0s) == [6, 10] and not first.takes_below(0, 6, 60s)
   second = run([compile, tests])
-  expect second.cores_at(0s) == [15, 1] and not second.takes_below(1, 6, 60s)
+  expect cores_at(second, 0s) == [15, 1] and not second.takes_below(1, 6, 60s)
 }
 
 test "a program gives up its floor's cores when it sleeps, and doesn't have them back" {
   work = phase(600, [20ms], Law { serial: 0.2 })
   sleeper = Program { ..suite(:short), phases: [work, Phase { ..work, wait: 1s }] }
   ran = run([sleeper, build(:short)], no_trials)
-  expect ran.cores_at(3s)[0] == 6 and ran.cores_at(4s) == [0, 16] and ran.cores_at(5s) == [1, 15]
+  expect cores_at(ran, 3s)[0] == 6 and cores_at(ran, 4s) == [0, 16] and cores_at(ran, 5s) == [1, 15]
 }
 
 test "a profile doesn't carry a floor" {
   again = Program { ..suite(:long, floor: 1), profile: profile_alone(suite(:long)) }
   expect fewest_cores(run([again, build(:long)]).outcomes[0], 20s, 30s) == 1
+}
+
+// The profile is of a program that's fastest on three cores.
+test "a wrong profile can cost a program a core below its floor" {
+  wrong = run_alone([phase(3000, [20ms], Law { crosstalk: 0.1 })]).profile
+  (profile, times) =
+    each<(Profile?, [Duration; 2])>((wrong, [80_900ms, 116_700ms]), (none, [81_500ms, 116_500ms]))
+  ran = run([
+    Program { ..suite(:long), profile },
+    Program { ..profiled(build(:long)), arrives: 3s },
+  ])
+  trade =
+    ran.moves.first_where(move => move.at < 2s and move.donor == 0 and move.reason is :trade(_))
+  expect (trade is none) == (profile is none)
+  if trade is some(move) {
+    expect cores_at(ran, move.at)[0] < 6 and cores_at(ran, 5s)[0] == 6
+  }
+
+  expect turnarounds(ran) == times
 }
 
 fn newcomer(arrives: Duration) -> Program { program([phase(50, [20ms], serial)], arrives: arrives) }
@@ -90,12 +107,12 @@ fn Run.first_move_to(self, pid: Int) -> Move? { @moves.first_where(move => move.
 test "a newcomer's first core comes from a program that's above its floor, though it loses more" {
   ran = run([suite(:short), build(:short), newcomer(5s)], no_trials)
   expect ran.first_move_to(2) is some(move) and move.reason is :first_core and move.donor == 1
-  expect ran.cores_at(5500ms)[0] == 6
+  expect cores_at(ran, 5500ms)[0] == 6
 }
 
 test "a newcomer has a core at once, even if floors keep all of them" {
   ran = run([suite(:short, floor: each(16, 100)), newcomer(5s)])
-  expect ran.cores_at(4999ms) == [16, 0] and ran.cores_at(5s) == [15, 1]
+  expect cores_at(ran, 4999ms) == [16, 0] and cores_at(ran, 5s) == [15, 1]
   expect fewest_cores(ran.outcomes[0], 5s, 7s) == 15 and ran.outcomes[1].turnaround() == 1s
 }
 
@@ -155,7 +172,7 @@ test "a program that's below its floor keeps the cores that its trials bring" {
   }
 
   ran = run([Program { ..suite(:short), arrives: 1s }, early])
-  expect ran.cores_at(1100ms)[0] < 6 and ran.cores_at(15s)[0] >= 6
+  expect cores_at(ran, 1100ms)[0] < 6 and cores_at(ran, 15s)[0] >= 6
   expect not ran.takes_below(0, 6, 15s)
 }
 

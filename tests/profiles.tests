@@ -2,8 +2,8 @@
 import corescale { BadProfile, Profile }
 import workload { Law, Phase, Program, varied_jobs }
 import ./programs {
-  choked, equal_split, phase, program, promise, run, run_alone, serial, turnaround_ms, two_seconds,
-  varied_phase,
+  choked, cores_at, equal_split, phase, program, promise, run, run_alone, serial, turnaround_ms,
+  turnarounds, two_seconds, varied_phase,
 }
 import ./steady { Length, Scales }
 
@@ -61,6 +61,18 @@ test "a build that arrives with a profile wins a suite's cores, after the grace 
   expect turnaround_ms(run(unknown).outcomes[1]) == 12_642
 }
 
+test "a profile wins cores from a running program, though they lie idle for a whole job" {
+  long_jobs = phase(64, [60s], Law { serial: 0.01 })
+  (profile, cores, times) = each<(Profile?, [Int; 2], [Duration; 2])>(
+    (run_alone([long_jobs]).profile, [1, 15], [164_800ms, 394_800ms]),
+    (none, [13, 3], [46_800ms, 454_200ms]),
+  )
+
+  tests = program([phase(9000, [20ms], Law { serial: 0.2 })])
+  ran = run([tests, program([long_jobs], profile, arrives: 5s)])
+  expect cores_at(ran, 30s) == cores and turnarounds(ran) == times
+}
+
 test "two that arrive together start on what they gain from, in either order" {
   var programs = [
     program([build()], build_profile()),
@@ -72,7 +84,7 @@ test "two that arrive together start on what they gain from, in either order" {
     expected.reverse()
   }
 
-  expect run(programs).outcomes.map(it => Int(it.cores_at(0s))) == expected
+  expect cores_at(run(programs), 0s) == expected
 }
 
 fn starts_on(profile: Profile?) -> Size { run_alone([build()], profile).cores_at(0s) }

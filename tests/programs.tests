@@ -72,6 +72,13 @@ pub fn run_alone(
 // The time from a program's arrival to its finish, to the nearest millisecond.
 pub fn turnaround_ms(outcome: Outcome) -> Int { (outcome.turnaround() + 500us).ms() }
 
+// Each program's time from its arrival to its finish, to the nearest tenth of a second.
+pub fn turnarounds(ran: Run) -> List<Duration> {
+  ran.outcomes.map(it => (it.turnaround() + 50ms).ms() / 100 * 100ms)
+}
+
+pub fn cores_at(ran: Run, time: Duration) -> List<Int> { ran.outcomes.map(it => it.cores_at(time)) }
+
 pub fn fewest_cores(outcome: Outcome, from: Duration, to: Duration) -> Size {
   var fewest = outcome.cores_at(from)
   for share in outcome.allocation {

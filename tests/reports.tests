@@ -1,9 +1,10 @@
 // Hosts that divide their reports, or count work in a coarse unit.
-import corescale { Allocator }
+import corescale { Allocator, Speedup }
 import workload { Law }
 import ./host { Counts, Guest, guest }
 import ./programs { around, choked, phase, two_seconds }
 import ./steady { Length, PlainMix, Scales, Steady }
+import ./stepped_host { scaling, with_one }
 
 test "jobs that are reported one at a time are measured as well as their sum is" {
   summed = guest([
@@ -20,6 +21,37 @@ test "one report for each worker does as well as one for them all" {
   summed = guest([phase(3000, [20ms])], :as_done(1us))
   expect host.run_alone(Guest { ..summed, reports: :for_each_worker }).finished
     <= host.run_alone(summed).finished * 105 / 100
+}
+
+test "a call that's refused doesn't come between two reports" {
+  var machine = with_one()
+  machine.step([scaling])
+  edit allocator = machine.allocator
+  expect allocator.safe_point(0, 10ms) == 2
+  allocator.report(0, 900, 20ms)
+  if each(true, false) {
+    expect allocator.safe_point(7, 20ms) fails :unknown_program(7)
+  } else {
+    expect allocator.tick(19_999us) fails :clock_went_back
+  }
+
+  allocator.report(0, 900, 20ms)
+  expect allocator.speedups(0)?.last() == Speedup { cores: 2, speedup: 1800 }
+}
+
+test "a report that completes a trial is in the table at once, and the next call ends the trial" {
+  var machine = with_one()
+  machine.run(490ms, [scaling])
+  expect machine.allocator.status(0)?.trial is none
+  machine.step([scaling])
+  edit allocator = machine.allocator
+  expect allocator.status(0)?.trial == 12
+  for _ in 0..16 { _ = allocator.safe_point(0, 500ms) }
+  allocator.report(0, 12 * 1000, 510ms)
+  expect (allocator.speedups(0) else []).has(Speedup { cores: 12, speedup: 12_000 })
+  expect allocator.status(0)?.workers == 12 and allocator.status(0)?.trial == 12
+  allocator.tick(510ms)
+  expect allocator.status(0)?.trial is none
 }
 
 test "a program that counts its work in a coarse unit gets the machine" {

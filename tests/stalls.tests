@@ -1,9 +1,9 @@
 // Programs that are taken to have stalled, alone or beside others that may want their cores.
-import corescale { Floor, Pid }
+import corescale { Move, Pid }
 import workload { Law, Phase }
 import ./host { Reports, guest }
-import ./programs { phase, serial, tenths }
-import ./stepped_host { Conduct, SteppedHost, hung, scaling, silent, with_pair }
+import ./programs { phase, run_alone, serial, tenths }
+import ./stepped_host { Conduct, SteppedHost, hung, scaling, silent, with_one, with_pair }
 
 test "a slow test doesn't get the others killed on an idle machine" {
   lengths = List.filled_by(30, i => if i == 29 { 3s } else { 15ms })
@@ -15,13 +15,6 @@ test "a lone program's last jobs aren't interrupted, though they're far longer t
   work.jobs.grow_by(16, 30s)
   outcome = host.run_alone(guest([work]))
   expect outcome.finished <= 42s and outcome.interruptions == 0
-}
-
-// Sixteen cores, and one program that has just been admitted.
-fn with_one(floor: Floor = 1) -> SteppedHost {
-  var machine = SteppedHost.new()
-  machine.allocator.admit(0, 16, 0s, floor: floor)
-  machine
 }
 
 // It gains nothing from more cores.
@@ -173,4 +166,28 @@ test "a floor's jobs aren't interrupted for a stall if nobody would gain" {
   phases = [phase(800, tenths), phase(15, [30s])]
   expect host.run([guest(phases), guest([neighbor])])[0].interruptions >= 14
   expect host.run([guest(phases, floor: 16), guest([neighbor])])[0].interruptions == 0
+}
+
+test "a program that hangs before it has a worker keeps the cores that its profile won" {
+  running = Conduct { fixed: 800, per_worker: 200 }
+  var machine = with_one()
+  machine.run(5s, [running])
+  machine.allocator.admit(1, 16, 5s, run_alone([phase(3000, [20ms])]).profile)
+  for time in [6s, 60s] {
+    machine.run(time, [running, hung])
+    expect [machine.cores(0), machine.cores(1)] == [1, 15]
+  }
+}
+
+test "hung programs keep their last cores, so one that's waiting only starts when one exits" {
+  var machine = SteppedHost.new(cores: 2)
+  for pid in 0..2 { machine.allocator.admit(pid, 2, 0s) }
+  machine.run(1s, [scaling, scaling])
+  machine.run(2s, [hung, hung])
+  machine.allocator.admit(2, 2, 2s)
+  machine.run(60s, [hung, hung, scaling])
+  expect machine.cores(2) == 0
+  machine.allocator.exit(0, 60s)
+  expect machine.allocator.take_moves()
+    == [Move { at: 60s, donor: 0, receiver: 2, cores: 1, reason: :first_core }]
 }

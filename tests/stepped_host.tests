@@ -22,6 +22,13 @@ pub fn SteppedHost.new(cores: Int = 16) -> SteppedHost {
   SteppedHost { allocator: Allocator.new(cores) }
 }
 
+// Sixteen cores, and one program that has just been admitted.
+pub fn with_one(floor: Floor = 1) -> SteppedHost {
+  var machine = SteppedHost.new()
+  machine.allocator.admit(0, 16, 0s, floor: floor)
+  machine
+}
+
 // Sixteen cores, and two programs that have just been admitted. The profile and the floor are the
 // first one's, and the limit is the second's.
 pub fn with_pair(profile: Profile? = none, floor: Floor = 1, limit: Int = 16) -> SteppedHost {

@@ -137,6 +137,22 @@ test "a test runner's wrong profile costs about as much as the same change withi
   expect count_alone([phases[1]], first.profile).finished <= within_a_run * 115 / 100
 }
 
+// In tenths, if the profile has a point there.
+fn speedup_on_16(profile: Profile?) -> Int? {
+  ((try (try profile).speedups().first_where(it => it.cores == 16)).speedup + 50) / 100
+}
+
+test "once its jobs are three times as long, a test runner's wrong profile is handed on" {
+  longer = phase(1000, around(300ms))
+  var profile = count_alone([phase(1000, tenths)]).profile
+  for _ in 0..3 {
+    profile = count_alone([longer], profile).profile
+    expect speedup_on_16(profile) == 53
+  }
+
+  expect speedup_on_16(count_alone([longer]).profile) == 160
+}
+
 test "a link of short jobs doesn't spoil the profile of a build that counts whole jobs" {
   phases: List<Phase> = [phase(160, around(1s)), phase(each(1, 3, 40, 3000), [20ms], serial)]
   var profile = count_alone(phases).profile
