@@ -202,7 +202,7 @@ pub fn Allocator.admit(
   claim fails or @ledger.uses_spares()
 
   if @slots.has(pid) { fail :already_admitted(pid) }
-  @set_clock(now)
+  @catch_up(now)
   @end_long_trial()
   slot = @studies.size
   @studies.push(@new_study(profile))
@@ -319,7 +319,7 @@ pub fn Allocator.report(edit self, pid: Pid, work: Size, now: Duration) fails Pr
     return
   }
 
-  @set_clock(now)
+  @catch_up(now)
   if @settings.policy is :measured { @unread = Report { slot, work } }
 }
 
@@ -414,7 +414,7 @@ pub fn Allocator.tick(edit self, now: Duration) fails Problem {
       or (@settings.trial_interval is some(interval) and interval <= 0s)
   }
 
-  @set_clock(now)
+  @catch_up(now)
   if @trial is some(trial) and now >= trial.ends { @time_out(trial) }
   if @settings.policy is :measured { @notice_stalls() }
   @replan()
@@ -473,14 +473,15 @@ pub fn Allocator.profile(self, pid: Pid) -> Profile? {
   @preview(try @slots.get(pid)).memory.profile()
 }
 
-// Checks a call's arguments, and returns the program's slot.
+// Checks a call's arguments, catches up, and returns the program's slot.
 fn Allocator.begin(edit self, pid: Pid, now: Duration) -> Size {
   slot = @slots.get(pid) else fail Problem.unknown_program(pid)
-  @set_clock(now)
+  @catch_up(now)
   slot
 }
 
-fn Allocator.set_clock(edit self, now: Duration) {
+// Brings the allocator up to `now`. That reads the last report, which may end a trial.
+fn Allocator.catch_up(edit self, now: Duration) {
   if now < @now { fail Problem.clock_went_back }
   if @unread is not none { @read_report() }
   @now = now
@@ -667,7 +668,7 @@ fn Allocator.start_trial(edit self, slot: Size) {
   if count == workers { return }
   if count < cores and not study.can_try(count, return_time, @now) { return }
   if count < cores and workers < cores {
-    if count == 1 and study.table.has_stale_baseline { study.unfinished = count }
+    if count == 1 and study.table.is_baseline_in_doubt { study.unfinished = count }
     return
   }
 

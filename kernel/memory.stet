@@ -46,7 +46,7 @@ pub fn Memory.record(edit self, measured: Measurement, stays: Bool, is_at_limit:
   @most_workers = max(@most_workers, workers)
   if @table.is_cleared_by(workers, rate, stays) {
     // It's the baseline that was wrong, and not the rest.
-    if workers == 1 and @table.has_stale_baseline {
+    if workers == 1 and @table.is_baseline_in_doubt {
       @table = @table.with_baseline(rate)
       return
     }

@@ -9,7 +9,7 @@ import ./speedup { Speedup, Table, capacity }
 pub type Profile {
   // A table's points.
   rates: List<Measurement>,
-  has_stale_baseline: Bool,
+  is_baseline_in_doubt: Bool,
   // If the program counts whole jobs, how long its first ones take on one core.
   internal readonly first_job: Duration?,
 }
@@ -17,10 +17,10 @@ pub type Profile {
 Profile is Equal
 
 internal fn Profile.new(table: Table, first_job: Duration?) -> Profile {
-  Profile { rates: table.rates(), has_stale_baseline: table.has_stale_baseline, first_job }
+  Profile { rates: table.rates(), is_baseline_in_doubt: table.is_baseline_in_doubt, first_job }
 }
 
-internal fn Profile.table(self) -> Table { Table.given(@rates, @has_stale_baseline) }
+internal fn Profile.table(self) -> Table { Table.given(@rates, @is_baseline_in_doubt) }
 
 // Jobs take longer side by side, so this allows for the most cores that the program may start on.
 internal fn Profile.job_meter(self, total: Size) -> JobMeter {
@@ -55,7 +55,7 @@ const no_job = u64.max_value()
 
 // One line of text, with no newline, which `Profile.parse` reads back exactly.
 pub fn Profile.line(self) -> Text {
-  var bytes: List<u8> = [u8(Int(@has_stale_baseline))]
+  var bytes: List<u8> = [u8(Int(@is_baseline_in_doubt))]
   bytes.put_be64(@first_job.map(it => u64(it.micros())) else no_job)
   for it in @rates {
     bytes.put_be64(u64(it.workers))
@@ -101,5 +101,5 @@ fn decode(bytes: [u8]) -> Profile? {
     try Duration.checked_from_micros(try Int.of(micros))
   }
 
-  Profile { rates, has_stale_baseline: bytes[0] == 1, first_job }
+  Profile { rates, is_baseline_in_doubt: bytes[0] == 1, first_job }
 }

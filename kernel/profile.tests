@@ -5,7 +5,7 @@ import /corescale { Allocator, Settings }
 fn of_rates(rates: [(Size, F64)], first_job: Duration? = none) -> Profile {
   Profile {
     rates: rates.map(it => Measurement { workers: it.0, rate: it.1 }),
-    has_stale_baseline: false,
+    is_baseline_in_doubt: false,
     first_job,
   }
 }
@@ -14,7 +14,7 @@ fn sample() -> Profile { of_rates([(1, 0.1), (2, 1.0 / 3.0), (16, 1e9)], 1500ms)
 
 test "a line reads back exactly, and is as long as any other" (
   steps: List<(u16, u32)>,
-  has_stale_baseline: Bool,
+  is_baseline_in_doubt: Bool,
   micros: u32?,
 ) {
   var rates: List<Measurement> = [Measurement { workers: 1, rate: 0.7 }]
@@ -23,7 +23,7 @@ test "a line reads back exactly, and is as long as any other" (
     rates.push(Measurement { workers, rate: (F64(rate) + 1.0) / 7.0 })
   }
 
-  profile = Profile { rates, has_stale_baseline, first_job: micros.map(it => Int(it) * 1us) }
+  profile = Profile { rates, is_baseline_in_doubt, first_job: micros.map(it => Int(it) * 1us) }
   line = profile.line()
   expect line.size == 208 and line.lines().size == 1
   expect Profile.parse(line) == profile and Profile.parse("{line}\r\n") == profile
@@ -80,7 +80,11 @@ fn forged(edit rng: random.Rng) -> Profile {
   }
 
   jobs: List<Duration?> = [none, 0s, 1us, 20ms, 1h, (1 << 60) * 1us]
-  profile = Profile { ..of_rates(rates, jobs[rng.below(6)]), has_stale_baseline: rng.below(2) == 0 }
+  profile = Profile {
+    ..of_rates(rates, jobs[rng.below(6)]),
+    is_baseline_in_doubt: rng.below(2) == 0,
+  }
+
   Profile.parse(profile.line())
 }
 

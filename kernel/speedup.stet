@@ -1,8 +1,9 @@
 // A program's speedup table, and the estimates that are drawn from it.
 import ./meter { Measurement }
 
-// Speedups and gains are counted in thousandths of the program's speed on one core.
-pub const unit = 1000
+// The speedup of one core. Speedups and gains are counted in thousandths of the program's speed
+// there.
+pub const one_core = 1000
 
 // The most core counts that a table remembers.
 pub const capacity = 8
@@ -25,12 +26,12 @@ pub type Table {
   points: [Point; capacity] = [Point {}; capacity],
   size: Int where 0 <= it <= capacity = 0,
   serial: Int = 0,
-  // The last measurement was far from what the table said, and was set aside.
-  has_doubt: Bool = false,
+  // The last measurement was far from what the table said.
+  was_last_set_aside: Bool = false,
   // The count of the last measurement that was set aside, until that count is measured again.
-  doubted: Size? = none,
+  set_aside_on: Size? = none,
   // There's a sign that the program has changed since its baseline was measured.
-  pub readonly has_stale_baseline: Bool = false,
+  pub readonly is_baseline_in_doubt: Bool = false,
   fit: Fit? = none,
 }
 
@@ -40,10 +41,10 @@ type Fit { cores: Size, baseline: F64 }
 pub fn Table.new() -> Table { Table {} }
 
 // A table of an earlier run's rates. They're older than any that this run measures.
-pub fn Table.given(rates: [Measurement], has_stale_baseline: Bool) -> Table {
+pub fn Table.given(rates: [Measurement], is_baseline_in_doubt: Bool) -> Table {
   require rates.size <= capacity
 
-  var table = Table { has_stale_baseline }
+  var table = Table { is_baseline_in_doubt }
   for it in rates { table.insert(Point { cores: it.workers, rate: it.rate }) }
   table
 }
@@ -66,7 +67,7 @@ pub fn Table.bears_out(self, cores: Size, rate: F64) -> Bool {
 }
 
 pub fn Table.best_rate(self, cores: Size) -> F64 {
-  @points[0].rate * @curve().best_speedup(cores) / F64(unit)
+  @points[0].rate * @curve().best_speedup(cores) / F64(one_core)
 }
 
 // How many times as long a job takes at this rate on this many cores as it does at best. That's
@@ -92,7 +93,7 @@ pub fn Table.fit_to(edit self, cores: Size, rate: F64) -> Bool {
   is_only_shorter_jobs = rate > expected and is_superlinear(@points[0].rate, cores, rate)
   if not is_near and not is_only_shorter_jobs { return false }
   if cores > 1 and is_surprise(expected, rate) {
-    (@has_stale_baseline, @fit) = (true, Fit { cores, baseline: @points[0].rate })
+    (@is_baseline_in_doubt, @fit) = (true, Fit { cores, baseline: @points[0].rate })
   }
 
   for edit point in @points { point.rate *= rate / expected }
@@ -122,7 +123,7 @@ fn Table.check_fit(edit self, cores: Size, rate: F64) {
   } else if cores != fit.cores and is_far_below(@best_rate(cores), rate) {
     if is_superlinear(fit.baseline, cores, rate) { return }
     self = @with_baseline(fit.baseline)
-    @has_stale_baseline = true
+    @is_baseline_in_doubt = true
   }
 }
 
@@ -142,20 +143,20 @@ pub fn Table.record(edit self, cores: Size, rate: F64, stays: Bool = false) -> B
   if (if cores == 1 { rate == 0.0 } else { not @has_baseline() }) { return false }
   @check_fit(cores, rate)
   if @differs(cores, rate, stays) {
-    if not @is_doubting(cores) {
-      (@has_doubt, @doubted) = (true, cores)
+    if not @follows_one_set_aside(cores) {
+      (@was_last_set_aside, @set_aside_on) = (true, cores)
       return false
     }
 
     @size = if cores == 1 { 0 } else { 1 }
-    (@has_stale_baseline, @doubted, @fit) = (true, none, none)
+    (@is_baseline_in_doubt, @set_aside_on, @fit) = (true, none, none)
   }
 
-  if is_superlinear(@points[0].rate, cores, rate) { @has_stale_baseline = true }
-  if cores == 1 { @has_stale_baseline = false }
+  if is_superlinear(@points[0].rate, cores, rate) { @is_baseline_in_doubt = true }
+  if cores == 1 { @is_baseline_in_doubt = false }
 
-  @has_doubt = false
-  if @doubted == cores { @doubted = none }
+  @was_last_set_aside = false
+  if @set_aside_on == cores { @set_aside_on = none }
   @serial += 1
   if @find(cores) is some(at) {
     // Averaging damps the noise, and halves an old error with each measurement.
@@ -170,10 +171,12 @@ pub fn Table.record(edit self, cores: Size, rate: F64, stays: Bool = false) -> B
 
 // Whether `record` would clear the table.
 pub fn Table.is_cleared_by(self, cores: Size, rate: F64, stays: Bool) -> Bool {
-  @is_doubting(cores) and @differs(cores, rate, stays)
+  @follows_one_set_aside(cores) and @differs(cores, rate, stays)
 }
 
-fn Table.is_doubting(self, cores: Size) -> Bool { @has_doubt or @doubted == cores }
+fn Table.follows_one_set_aside(self, cores: Size) -> Bool {
+  @was_last_set_aside or @set_aside_on == cores
+}
 
 fn Table.differs(self, cores: Size, rate: F64, stays: Bool) -> Bool {
   has_changed = @find(cores) is some(at) and is_surprise(@points[at].rate, rate)
@@ -208,9 +211,9 @@ pub fn Table.stalled(self) -> Table {
 // to keep these, if they're no faster than one.
 pub fn Table.enough_cores(self, cores: Size, rate: F64) -> Int? {
   peak = @curve().peak()
-  if cores <= peak and @in_units(rate) <= unit { return 1 }
+  if cores <= peak and @in_thousandths(rate) <= one_core { return 1 }
   fastest = try @find(peak)
-  if cores <= peak or @in_units(rate - @points[fastest].rate) <= 0 { peak } else { none }
+  if cores <= peak or @in_thousandths(rate - @points[fastest].rate) <= 0 { peak } else { none }
 }
 
 fn is_surprise(known: F64, measured: F64) -> Bool {
@@ -280,20 +283,23 @@ pub fn Table.forget_slower_beyond(edit self, cores: Size) {
 }
 
 pub fn Table.speedups(self) -> List<Speedup> {
-  @points[..@size].map(point => Speedup { cores: point.cores, speedup: @in_units(point.rate) })
+  @points[..@size].map(point => Speedup {
+    cores: point.cores,
+    speedup: @in_thousandths(point.rate),
+  })
 }
 
 // Converts a rate to thousandths of the baseline. One that's too large to count is the largest.
-fn Table.in_units(self, rate: F64) -> Gain {
-  (rate / @points[0].rate * F64(unit)).round().to_int_clamped(-(1 << 56), 1 << 56)
+fn Table.in_thousandths(self, rate: F64) -> Gain {
+  (rate / @points[0].rate * F64(one_core)).round().to_int_clamped(-(1 << 56), 1 << 56)
 }
 
-// Each core up to number `last` adds `gain`, unless an earlier stretch covers it.
-type Stretch { last: Int = 0, gain: Gain = 0 }
+// Each core up to number `last` adds `gain`, unless an earlier segment covers it.
+type Segment { last: Int = 0, gain: Gain = 0 }
 
 // Estimates the gain of each core. No core gains more than the one before it, so handing cores out
 // one at a time to the highest bidder finds the best split.
-pub type Curve { stretches: [Stretch; capacity] = [Stretch {}; capacity] }
+pub type Curve { segments: [Segment; capacity] = [Segment {}; capacity] }
 
 // The curve of a program that nothing is known about. No core is expected to help it.
 pub fn Curve.new() -> Curve { Curve {} }
@@ -308,7 +314,7 @@ pub fn Table.curve(self) -> Curve {
   if not @has_baseline() { return curve }
 
   // With only a baseline, the second core is taken to be as good as the first.
-  curve.stretches[0].gain = unit
+  curve.segments[0].gain = one_core
   var corner = 0, count = 0
   while corner < @size - 1 {
     var next = corner + 1
@@ -316,13 +322,13 @@ pub fn Table.curve(self) -> Curve {
       if @slope(corner, at) >= @slope(corner, next) { next = at }
     }
 
-    gain = @in_units(@slope(corner, next))
-    curve.stretches[count] = Stretch { last: @points[next].cores, gain }
+    gain = @in_thousandths(@slope(corner, next))
+    curve.segments[count] = Segment { last: @points[next].cores, gain }
     corner = next
     count += 1
   }
 
-  curve.stretches[max(count - 1, 0)].last = 2 * @points[corner].cores
+  curve.segments[max(count - 1, 0)].last = 2 * @points[corner].cores
   curve
 }
 
@@ -331,7 +337,7 @@ pub fn Table.curve(self) -> Curve {
 pub fn Table.slowdown(self, cores: Size, fewer: Size) -> F64 {
   curve = @curve()
   speedup = if @find(fewer) is some(at) and @is_deep_dip(fewer, @points[at].rate) {
-    F64(@in_units(@points[at].rate))
+    F64(@in_thousandths(@points[at].rate))
   } else {
     curve.best_speedup(fewer)
   }
@@ -346,7 +352,7 @@ pub fn Table.harm(self, cores: Size) -> F64 {
 
   curve = @curve()
   next = @points[..@size].find_where(point => point.cores > cores)
-  gain = if next is some(at) { @in_units(@slope(at - 1, at)) } else { 0 }
+  gain = if next is some(at) { @in_thousandths(@slope(at - 1, at)) } else { 0 }
   F64(max(-min(gain, curve.gain(cores)), 0)) / curve.best_speedup(cores)
 }
 
@@ -358,29 +364,29 @@ fn Table.slope(self, from: Int, to: Int) -> F64 {
 // expected to help.
 pub fn Curve.gain(self, cores: Int) -> Gain {
   var lowest: Gain = 0
-  for stretch in @stretches {
-    if cores < stretch.last { return stretch.gain }
-    lowest = min(lowest, stretch.gain)
+  for segment in @segments {
+    if cores < segment.last { return segment.gain }
+    lowest = min(lowest, segment.gain)
   }
 
   lowest
 }
 
 // Whether a program with this many cores has stopped gaining. So little could be just noise.
-pub fn Curve.is_flat_after(self, cores: Int) -> Bool { @gain(cores) <= unit / 20 }
+pub fn Curve.is_flat_after(self, cores: Int) -> Bool { @gain(cores) <= one_core / 20 }
 
 // The most cores that the program is expected to gain from.
 pub fn Curve.peak(self) -> Int {
-  @stretches.last_where(stretch => stretch.gain > 0)?.last else 1
+  @segments.last_where(segment => segment.gain > 0)?.last else 1
 }
 
 // The highest speedup on up to this many cores.
 fn Curve.best_speedup(self, cores: Size) -> F64 {
-  var speedup = F64(unit), from = 1
-  for stretch in @stretches {
-    if stretch.gain <= 0 or from >= cores { break }
-    speedup += F64(stretch.gain) * F64(min(stretch.last, cores) - from)
-    from = stretch.last
+  var speedup = F64(one_core), from = 1
+  for segment in @segments {
+    if segment.gain <= 0 or from >= cores { break }
+    speedup += F64(segment.gain) * F64(min(segment.last, cores) - from)
+    from = segment.last
   }
 
   speedup

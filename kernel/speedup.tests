@@ -100,10 +100,10 @@ test "a full table keeps its fastest point, however old" {
 }
 
 test "a change, or a speedup far above the cores, puts the baseline in doubt until it's measured" {
-  expect not table_of([(1, 100.0), (2, 250.0), (2, 100.0)]).has_stale_baseline
+  expect not table_of([(1, 100.0), (2, 250.0), (2, 100.0)]).is_baseline_in_doubt
   var table = table_of([(1, 100.0), (2, 200.0), (2, 100.0), (2, 100.0), (4, 100.0)])
-  expect table.has_stale_baseline and table.record(1, 100.0) and not table.has_stale_baseline
-  expect table_of([(1, 100.0), (2, 300.0)]).has_stale_baseline
+  expect table.is_baseline_in_doubt and table.record(1, 100.0) and not table.is_baseline_in_doubt
+  expect table_of([(1, 100.0), (2, 300.0)]).is_baseline_in_doubt
 }
 
 test "a curve says where it peaks, and what fewer cores or one more would cost" {
@@ -134,7 +134,7 @@ test "a deep dip clears the table only if the program stays in it" {
 test "a table is scaled to fit a rate that twice the jobs' length explains, or any shorter one" {
   (rate, fits) = each((400.0, true), (1600.0, true), (300.0, false), (9000.0, true))
   var table = table_of([(1, 100.0), (4, 400.0), (8, 800.0)])
-  expect table.fit_to(8, rate) == fits and table.has_stale_baseline == fits
+  expect table.fit_to(8, rate) == fits and table.is_baseline_in_doubt == fits
   expect table.rates()[0].rate == (if fits { rate / 8.0 } else { 100.0 })
   expect gains(table, 7).all(gain => gain == 1000)
 }
@@ -161,7 +161,7 @@ test "a fit is undone if another count does far better than it says" {
   var table = Table.given(table_of([(1, 100.0), (2, 200.0), (8, 800.0)]).rates(), false)
   expect table.fit_to(8, 400.0) and table.record(8, 400.0) and table.record(6, 390.0)
   expect table.speedups().last()?.speedup == 8000
-  expect table.record(4, 380.0) and table.has_stale_baseline
+  expect table.record(4, 380.0) and table.is_baseline_in_doubt
   expect table.speedups().map(it => (it.cores, it.speedup))
     == [(1, 1000), (4, 3800), (6, 3900), (8, 4000)]
 }

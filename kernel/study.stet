@@ -315,7 +315,7 @@ pub fn Study.slowdown(self, cores: Size) -> F64 {
 // A trial of one core is the dearest, and cheaper ones could spend the budget as fast as it's
 // earned. So while the baseline is in doubt, half of what's earned is saved for that trial.
 fn Study.review_savings(edit self, is_on_trial_of_one: Bool, now: Duration) {
-  is_saving = @table.has_stale_baseline and not is_on_trial_of_one
+  is_saving = @table.is_baseline_in_doubt and not is_on_trial_of_one
   @saving_since = if is_saving { @saving_since else @budget.age(now) } else { none }
 }
 
@@ -326,7 +326,7 @@ fn Study.keeps_savings(self, slowdown: F64, time: Duration, now: Duration) -> Bo
 // How much longer than usual a trial may last. A baseline that's in doubt is worth waiting for all
 // but one of the workers to stop. A batch may be slower than the last, and a surprise takes two.
 pub fn Study.overtime(self, count: Size, now: Duration) -> Duration {
-  wait = if count == 1 and @table.has_stale_baseline { @budget.wait(now) * 2 } else { 0s }
+  wait = if count == 1 and @table.is_baseline_in_doubt { @budget.wait(now) * 2 } else { 0s }
   wait + @jobs.time_to_measure(count) * 3
 }
 
@@ -343,7 +343,7 @@ pub fn Study.can_try(self, count: Size, return_time: Duration, now: Duration) ->
     @can_do_with(count, return_time + @budget.wait(now), now)
   }
 
-  unseen = if count == 1 and not @table.has_stale_baseline { unseen_job } else { 0s }
+  unseen = if count == 1 and not @table.is_baseline_in_doubt { unseen_job } else { 0s }
   time = @overtime(count, now) + return_time + max(@budget.wait(now), unseen)
   slowdown = @slowdown(count)
   @budget.covers(slowdown, time, now) and (count == 1 or @keeps_savings(slowdown, time, now))
