@@ -255,7 +255,7 @@ pub fn Allocator.sleep(edit self, pid: Pid, now: Duration) fails Problem {
   tried = @ledger.accounts[slot].trial
   @end_trial(slot)
   if tried is some(count) { @studies[slot].break_off_trial(count, now) }
-  @studies[slot].jobs.end_jobs(@ledger.accounts[slot].workers)
+  @studies[slot].gauge.end_jobs(@ledger.accounts[slot].workers)
   @ledger.sleep(slot, now)
   @studies[slot].budget.stop(now)
   @studies[slot].limit_to(0)
@@ -290,7 +290,7 @@ pub fn Allocator.set_limit(edit self, pid: Pid, limit: Limit, now: Duration) fai
   slot = @begin(pid, now)
   cores = @ledger.accounts[slot].cores
   was = @ledger.accounts[slot].limit
-  @studies[slot].jobs.end_jobs(max(@ledger.accounts[slot].workers - limit, 0))
+  @studies[slot].gauge.end_jobs(max(@ledger.accounts[slot].workers - limit, 0))
   @ledger.set_limit(slot, limit, now)
   @studies[slot].limit_to(limit)
   prove has_same_budgets(old @studies, @studies) and leaves_others(old self, self, pid)
@@ -360,7 +360,7 @@ pub fn Allocator.safe_point(edit self, pid: Pid, now: Duration) -> Size fails Pr
 
   slot = @begin(pid, now)
   is_starting = @ledger.accounts[slot].workers == 0
-  if not is_starting { @studies[slot].jobs.end_jobs(1) }
+  if not is_starting { @studies[slot].gauge.end_jobs(1) }
   if @should_stop_worker(slot) {
     @ledger.stop_worker(slot, now)
     @pass_core(slot)
@@ -540,18 +540,18 @@ fn Allocator.first_estimate(self, slot: Size) -> Estimate {
 
 fn Allocator.update_estimate(edit self, slot: Size) {
   curve = @studies[slot].current_curve()
-  is_stalled = @studies[slot].jobs.is_stalled
+  is_stalled = @studies[slot].gauge.is_stalled()
   @ledger.set_estimate(slot, if is_stalled { :stalled(curve) } else { :measured(curve) })
 }
 
 fn Allocator.notice_stalls(edit self) {
   claim only_moves_cores(old self, self) and has_same_workers(old @ledger, @ledger)
   claim every slot, was in old @studies {
-    identical(@studies[slot], was.counting(@studies[slot].jobs))
+    identical(@studies[slot], was.gauged(@studies[slot].gauge))
   }
 
   for slot in 0..@studies.size {
-    has_stalled = @studies[slot].jobs.tick(@ledger.accounts[slot], @now, @settings.window)
+    has_stalled = @studies[slot].gauge.tick(@ledger.accounts[slot], @now, @settings.window)
     if has_stalled { @update_estimate(slot) }
   }
 }

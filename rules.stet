@@ -64,7 +64,7 @@ spec fn Allocator.is_on_time(self, trial: OpenTrial) -> Bool {
   study = @studies[slot]
   usual = @settings.window * 5 + @settings.trial_timeout
   wait = if count == 1 { study.budget.wait(@now) * 2 } else { 0s }
-  trial.ends <= @now + (usual + (wait + study.jobs.time_to_measure(count) * 3 + trial.patience))
+  trial.ends <= @now + (usual + (wait + study.gauge.time_to_measure(count) * 3 + trial.patience))
     and @is_fair_patience(slot, count, trial.patience)
 }
 

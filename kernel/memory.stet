@@ -3,7 +3,7 @@
 //
 // It has a table of its own. The one that gains are read off has to follow the program through
 // every stall and phase, and this one is for the start of the next run.
-import ./jobs { in_time }
+import ./batch { in_time }
 import ./meter { Measurement }
 import ./profile { Profile }
 import ./speedup { Table }

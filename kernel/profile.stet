@@ -2,7 +2,7 @@
 import codec
 import crc
 
-import ./jobs { JobMeter, in_time }
+import ./batch { in_time }
 import ./meter { Measurement }
 import ./speedup { Speedup, Table, capacity }
 
@@ -22,12 +22,13 @@ internal fn Profile.new(table: Table, first_job: Duration?) -> Profile {
 
 internal fn Profile.table(self) -> Table { Table.given(@rates, @is_baseline_in_doubt) }
 
-// Jobs take longer side by side, so this allows for the most cores that the program may start on.
-internal fn Profile.job_meter(self, total: Size) -> JobMeter {
-  job = @first_job else return JobMeter.new()
+// How long the first jobs can be expected to take, if the program counts whole ones. They take
+// longer side by side, so this allows for the most cores that it may start on.
+internal fn Profile.expected_job(self, total: Size) -> Duration? {
+  job = try @first_job
   table = @table()
   cores = min(table.curve().peak(), total)
-  JobMeter.expecting(in_time(job.float_seconds() * table.drag(cores, table.best_rate(cores))))
+  in_time(job.float_seconds() * table.drag(cores, table.best_rate(cores)))
 }
 
 // The speedup table that a run starts with, in order of cores.

@@ -1,10 +1,10 @@
 // What has been learned about one program, which core count to try for it next, and whether it can
 // afford that.
 import ./budget { Budget, time_to_repay }
-import ./jobs { JobMeter, least_units }
+import ./gauge { Gauge }
 import ./ledger { Account, Floor }
 import ./memory { Memory }
-import ./meter { Measurement, Meter }
+import ./meter { Measurement }
 import ./profile { Profile }
 import ./speedup { Curve, Table }
 
@@ -21,8 +21,7 @@ const probes: [Probe; 4] = [:more, :fewer, :further, :baseline]
 const unseen_job = 10s
 
 pub type Study {
-  meter: Meter,
-  pub jobs: JobMeter = JobMeter.new(),
+  pub gauge: Gauge,
   pub table: Table = Table.new(),
   pub budget: Budget = Budget.new(),
   pub readonly memory: Memory,
@@ -59,16 +58,17 @@ pub type Study {
 
 // A profile is only remembered until `start_from_profile` is called.
 pub fn Study.new(now: Duration, profile: Profile? = none) -> Study {
-  Study { meter: Meter.new(now), memory: Memory.new(profile), tried_at: now }
+  Study { gauge: Gauge.new(now), memory: Memory.new(profile), tried_at: now }
 }
 
 pub fn Study.start_from_profile(edit self, profile: Profile, total: Size) {
-  (@table, @jobs) = (profile.table(), profile.job_meter(total))
+  @table = profile.table()
+  if profile.expected_job(total) is some(length) { @gauge.expect_jobs(length) }
 }
 
 pub spec fn Study.keeping(self, keeps: Size?) -> Study { Study { ..self, keeps } }
 
-pub spec fn Study.counting(self, jobs: JobMeter) -> Study { Study { ..self, jobs } }
+pub spec fn Study.gauged(self, gauge: Gauge) -> Study { Study { ..self, gauge } }
 
 // What a report brings. The end of a trial comes with a new estimate too.
 pub type News = nothing | new_estimate | end_of_trial
@@ -83,8 +83,8 @@ pub fn Study.learn(
   is_patient: Bool,
 ) -> News {
   Account { trial, limit, floor, .. } = account
-  unmeasured: News = if @jobs.is_stalled and work > 0 { :new_estimate } else { :nothing }
-  measurement = @measure(work, now, account, window) else return unmeasured
+  unmeasured: News = if @gauge.is_stalled() and work > 0 { :new_estimate } else { :nothing }
+  measurement = @gauge.add(work, now, account, @share, window) else return unmeasured
   if not @record(measurement, limit) { return unmeasured }
   if floor > 1 and measurement.workers > 1 { @review_floor(measurement, floor) }
 
@@ -106,44 +106,25 @@ pub fn Study.learn(
   :end_of_trial
 }
 
-// Adds a report, and returns a measurement if it completes one.
-fn Study.measure(
-  edit self,
-  work: Size,
-  now: Duration,
-  account: Account,
-  window: Duration,
-) -> Measurement? {
-  of_window = @meter.add(work, now, account.stretch_to(now), window)
-  of_batch = @jobs.add(work, now, account, @share, window)
-  if @jobs.has_batches() { return of_batch }
-
-  // No work at all may be a long job, a slow start or a hang, and only time can tell which.
-  if of_window is none or @meter.units == 0.0 { return none }
-  if @meter.units >= F64(least_units) { return of_window }
-  @jobs.begin_batches()
-  of_batch
-}
-
 // Stores a measurement of a program with this limit, or returns false if the table set it aside.
 // The limit may have fallen since it was taken.
 fn Study.record(edit self, measured: Measurement, limit: Size) -> Bool {
   Measurement { workers, rate } = measured
   is_guess = not @is_measured and @table.has_baseline()
-  if is_guess and @jobs.counts_whole_jobs() and @table.fit_to(workers, rate) {
+  if is_guess and @gauge.counts_whole_jobs() and @table.fit_to(workers, rate) {
     @memory.fit_to(measured)
   }
 
   stays = workers == @share
 
   // A batch that ends as the jobs run out makes a program that scales poorly look far better.
-  is_last_batch = workers > limit and @jobs.has_batches()
+  is_last_batch = workers > limit and @gauge.has_batches()
   if not is_last_batch {
     @memory.record(measured, stays, is_at_limit: workers >= limit)
   }
 
   if not @table.record(workers, rate, stays) { return false }
-  if not replace(edit @is_measured, true) { @memory.time_first_jobs(@jobs.job_length(), measured) }
+  if not replace(edit @is_measured, true) { @memory.time_first_jobs(@gauge.job_length(), measured) }
 
   // Only a trial shows that a profile promises too little, so the first isn't put off for batches.
   if is_guess { @tried_at -= @time_for_batches() }
@@ -151,7 +132,7 @@ fn Study.record(edit self, measured: Measurement, limit: Size) -> Bool {
 }
 
 fn Study.review_floor(edit self, measured: Measurement, floor: Floor) {
-  least_rate = measured.rate * (1.0 - @jobs.error())
+  least_rate = measured.rate * (1.0 - @gauge.error())
   enough = @table.enough_cores(measured.workers, least_rate) else floor
   @floors = (@floors.1, min(enough, floor))
 }
@@ -168,17 +149,17 @@ fn Study.forget_slower_beyond(edit self, cores: Size) {
 // The table that the program's gains are read off. A stall may turn out to be a long job, so it
 // only stands in for what was measured, and doesn't clear it.
 pub fn Study.current_table(self) -> Table {
-  if @jobs.is_stalled { @table.stalled() } else { @table }
+  if @gauge.is_stalled() { @table.stalled() } else { @table }
 }
 
 // This is wanted after each measurement, so it avoids copying the table where it can.
 pub fn Study.current_curve(self) -> Curve {
-  if @jobs.is_stalled { @table.stalled().curve() } else { @table.curve() }
+  if @gauge.is_stalled() { @table.stalled().curve() } else { @table.curve() }
 }
 
 // A trial before the first measurement would be priced by a guess, and could keep breaking it off.
 pub fn Study.can_be_tried(self) -> Bool {
-  @is_measured and @table.has_baseline() and not @jobs.is_stalled
+  @is_measured and @table.has_baseline() and not @gauge.is_stalled()
 }
 
 // A trial takes a batch or more, so a program that's measured by batches has them less often.
@@ -186,7 +167,7 @@ pub fn Study.due_at(self, interval: Duration) -> Duration {
   if @unfinished is none { @tried_at + interval + @time_for_batches() } else { @tried_at }
 }
 
-fn Study.time_for_batches(self) -> Duration { @jobs.batch_time() * 4 }
+fn Study.time_for_batches(self) -> Duration { @gauge.batch_time() * 4 }
 
 // Records the plan between two trials. If that moves any of the program's cores, its unfinished
 // trial is dropped, so that repeating it doesn't keep holding up such moves.
@@ -252,7 +233,7 @@ pub fn Study.is_leap(self, count: Size) -> Bool { count > @share + step(@share) 
 // There may be a cliff beyond a plateau. So the program has to have earned enough, since it last
 // looked, to do no work at all for as long as the added workers may stay.
 fn Study.can_look_past(self, now: Duration) -> Bool {
-  price = time_to_repay(1.0, @return_time() * 2 + @jobs.batch_time())
+  price = time_to_repay(1.0, @return_time() * 2 + @gauge.batch_time())
   is_flat = @table.curve().is_flat_after(@useful_cores())
   is_flat and @budget.age(now) - @looked_past_at >= price
 }
@@ -294,7 +275,7 @@ pub fn Study.return_time(self) -> Duration {
 
 // How long a trial of this count can be expected to keep a lender's cores, beyond the usual time.
 pub fn Study.loan_time(self, count: Size) -> Duration {
-  @return_time() + @jobs.time_to_measure(count) * 3
+  @return_time() + @gauge.time_to_measure(count) * 3
 }
 
 // How many workers it isn't to be asked for yet.
@@ -327,7 +308,7 @@ fn Study.keeps_savings(self, slowdown: F64, time: Duration, now: Duration) -> Bo
 // but one of the workers to stop. A batch may be slower than the last, and a surprise takes two.
 pub fn Study.overtime(self, count: Size, now: Duration) -> Duration {
   wait = if count == 1 and @table.is_baseline_in_doubt { @budget.wait(now) * 2 } else { 0s }
-  wait + @jobs.time_to_measure(count) * 3
+  wait + @gauge.time_to_measure(count) * 3
 }
 
 // The budget covers having only this many cores, for this long or longer.

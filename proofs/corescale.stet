@@ -58,7 +58,7 @@ spec fn keeps_prices(before: [Study], after: [Study]) -> Bool {
   after.size == before.size and every slot, was in before {
     study = after[slot]
     identical(study.table, was.table)
-      and identical(study.jobs, was.jobs)
+      and identical(study.gauge, was.gauge)
       and study.share == was.share
       and (study.keeps is none or study.keeps == was.keeps)
   }

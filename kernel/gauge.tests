@@ -1,5 +1,5 @@
-// A program that has had this many workers from the start, and its meter. The window is 10 ms.
-type Counted { account: Account, meter: JobMeter = JobMeter.new(), now: Duration = 0s }
+// A program that has had this many workers from the start, and its gauge. The window is 10 ms.
+type Counted { account: Account, gauge: Gauge = Gauge.new(0s), now: Duration = 0s }
 
 fn on(workers: Size) -> Counted {
   Counted { account: Account { pid: 0, is_runnable: true, cores: workers, workers, limit: 16 } }
@@ -9,14 +9,14 @@ fn on(workers: Size) -> Counted {
 fn Counted.report(edit self, windows: Size, jobs: Size, work: Size) -> F64? {
   @wait(windows - 1)
   @now += 10ms
-  @meter.end_jobs(jobs)
-  @meter.add(work, @now, @account, @account.workers, 10ms)?.rate
+  @gauge.end_jobs(jobs)
+  @gauge.add(work, @now, @account, @account.workers, 10ms)?.rate
 }
 
 fn Counted.wait(edit self, windows: Size) {
   for _ in 0..windows {
     @now += 10ms
-    _ = @meter.tick(@account, @now, 10ms)
+    _ = @gauge.tick(@account, @now, 10ms)
   }
 }
 
@@ -32,12 +32,12 @@ test "a batch has 16 jobs, two for each worker and eight windows" {
 test "a program counts whole jobs if it's silent between them, until work comes with none ended" {
   var program = on(1)
   _ = program.report(1, 1, 500)
-  expect not program.meter.counts_whole_jobs()
+  expect not program.gauge.counts_whole_jobs()
   _ = program.report(2, 1, 500)
   _ = program.report(1, 0, 500)
-  expect program.meter.counts_whole_jobs()
+  expect program.gauge.counts_whole_jobs()
   _ = program.report(1, 0, 500)
-  expect not program.meter.counts_whole_jobs()
+  expect not program.gauge.counts_whole_jobs()
 }
 
 test "a stall takes 25 windows, and twice as long as the last batch" {
@@ -45,19 +45,19 @@ test "a stall takes 25 windows, and twice as long as the last batch" {
   var program = on(8)
   for _ in 0..=4 { _ = program.report(windows, 8, 8) }
   program.wait(needed - 1)
-  expect not program.meter.is_stalled
+  expect not program.gauge.is_stalled()
   program.wait(1)
-  expect program.meter.is_stalled
+  expect program.gauge.is_stalled()
   _ = program.report(1, 0, 0)
-  expect program.meter.is_stalled
+  expect program.gauge.is_stalled()
   _ = program.report(1, 1, 1)
-  expect not program.meter.is_stalled
+  expect not program.gauge.is_stalled()
 }
 
 test "neither a sleep nor a host that was held up is a stall" {
   var asleep = on(0), held_up = on(8)
   asleep.wait(1000)
-  expect not asleep.meter.is_stalled and not held_up.meter.tick(held_up.account, 1h, 10ms)
+  expect not asleep.gauge.is_stalled() and not held_up.gauge.tick(held_up.account, 1h, 10ms)
 }
 
 test "a batch on several workers begins again after a stall" {
