@@ -10,6 +10,7 @@ part rules, proofs/corescale
 
 import random
 
+import ./kernel/floor as floors
 import ./kernel/ledger {
   Account, Estimate, Ledger, asks_with_grace, has_same_programs, has_same_workers, net_change,
   reports_interruptions,
@@ -21,7 +22,7 @@ import ./kernel/study { Study }
 
 pub type Pid = ledger.Pid
 pub type Limit = ledger.Limit
-pub type Floor = ledger.Floor
+pub type Floor = floors.Floor
 pub type Move = ledger.Move
 pub type Reason = ledger.Reason
 pub type Trade = ledger.Trade
@@ -499,12 +500,14 @@ fn Allocator.read_report(edit self) {
   news = @studies[slot].learn(work, @now, @ledger.accounts[slot], @settings.window, is_patient)
   if news is :nothing { return }
   @update_estimate(slot)
-  @ledger.cap_floor(slot, @studies[slot].floor_cap())
+  :measured(finding) = news else return
+  if finding.useful_cores is some(cores) { @ledger.review_floor(slot, cores) }
+  account = @ledger.accounts[slot]
+  @studies[slot].review_savings(account, @now)
 
   // A floor that has come back rules out a trial below it.
-  account = @ledger.accounts[slot]
   is_below_floor = account.trial is some(count) and count < account.kept()
-  if news is :end_of_trial or is_below_floor { @end_trial(slot) }
+  if finding.ends_trial or is_below_floor { @end_trial(slot) }
 }
 
 // A program's study as it will be once its report is read, for a host that looks before then.
@@ -704,7 +707,7 @@ fn Allocator.patience_for(self, tried: Size, count: Size) -> Duration? {
   if wanted <= 0 or not @studies[tried].is_leap(count) { return 0s }
   var wait = 0s
   for slot, study in @studies {
-    can_spare = study.share > @ledger.accounts[slot].useful_floor()
+    can_spare = study.share > @ledger.accounts[slot].floor.held
     if slot == tried or can_spare { wait = max(wait, study.budget.wait(@now)) }
   }
 

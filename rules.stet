@@ -13,7 +13,9 @@ spec fn Allocator.caught_up(self) -> Allocator {
 
 spec fn Allocator.limit_of(self, pid: Pid) -> Limit? { @ledger.accounts[try @slots.get(pid)].limit }
 
-spec fn Allocator.floor_of(self, pid: Pid) -> Floor? { @ledger.accounts[try @slots.get(pid)].floor }
+spec fn Allocator.floor_of(self, pid: Pid) -> Floor? {
+  @ledger.accounts[try @slots.get(pid)].floor.given
+}
 
 spec fn Status.shows(self, account: Account) -> Bool {
   @is_runnable == account.is_runnable

@@ -2,6 +2,7 @@
 // hold are claimed here, and the code that decides what to try can't break them.
 part rules
 
+import ./floor { Floor, FloorState }
 import ./meter { Stretch }
 import ./ranking { Ranking, Score, absent }
 import ./speedup { Curve, Gain }
@@ -11,9 +12,6 @@ pub type Pid = Int
 
 // The most cores that a program can use at present.
 pub type Limit = Int where 1 <= it <= 1 << 56
-
-// How many of its cores a program keeps, once it has them, unless it gains nothing from them.
-pub type Floor = Int where 1 <= it <= 1 << 56
 
 // Why cores moved. Gains and losses are in thousandths of a program's speed on one core.
 pub type Reason =
@@ -68,9 +66,7 @@ pub data Account {
   owed: Size = 0,
   deadline: Duration = 0s,
   limit: Limit,
-  floor: Floor = 1,
-  // It has been measured to gain nothing from any of its floor's cores beyond this many.
-  floor_cap: Floor = 1 << 56,
+  floor: FloorState = FloorState.new(1),
   estimate: Estimate = :measured(Curve.new()),
   // The count that's being tried. The program is held to it, whatever the estimates say.
   trial: Size? = none,
@@ -87,23 +83,25 @@ fn Account.room(self) -> Int {
   if @is_runnable and not @is_stalled() { @limit - @cores } else { 0 }
 }
 
-// The part of its floor that holds. Any other cores move as if it had none.
-pub fn Account.useful_floor(self) -> Floor { min(@floor, @floor_cap) }
+fn Account.is_above_floor(self) -> Bool { @cores > @floor.held }
 
-fn Account.is_above_floor(self) -> Bool { @cores > @useful_floor() }
+// What its floor does for a program's last core. A floor is for a program that's getting work done,
+// so one that has stalled `gives_way` to a program that gains.
+type Standing = above_floor | gives_way | kept
 
-// A floor is for a program that's getting work done. One that has stalled doesn't keep cores from a
-// program that gains.
-fn Account.gives_way(self, cores: Size) -> Bool { @is_stalled() and cores > 1 }
+fn Account.standing(self, cores: Size) -> Standing {
+  if cores > @floor.held { return :above_floor }
+  if @is_stalled() and cores > 1 { :gives_way } else { :kept }
+}
 
 // How many of its cores its floor keeps.
-pub fn Account.kept(self) -> Size { min(@cores, @useful_floor()) }
+pub fn Account.kept(self) -> Size { min(@cores, @floor.held) }
 
 // The count to try in place of this one, so that the program isn't taken below its floor. There's
 // none if that would measure nothing new, or if the trial was for the baseline.
 pub fn Account.within_floor(self, count: Size) -> Size? {
-  floor = @useful_floor()
-  if count >= @kept() { count } else if count > 1 and @cores > floor { floor } else { none }
+  if count >= @kept() { return count }
+  if count > 1 and @is_above_floor() { @floor.held } else { none }
 }
 
 pub fn Account.is_overdue(self, now: Duration) -> Bool { @owed > 0 and now >= @deadline }
@@ -146,10 +144,12 @@ pub fn Account.bid(self, cores: Size) -> Score? {
 // if its floor or a trial holds it. A tie goes to the program that has more.
 pub fn Account.offer(self, cores: Size) -> Score? {
   if cores <= (@trial else 1) { return none }
-  if cores > @useful_floor() { return Score { value: -@gain(cores - 1), tie: cores } }
-
-  // With no loss to be rid of, only another's gain can beat the margin.
-  if @gives_way(cores) { Score { value: 0, tie: cores } } else { none }
+  match @standing(cores) {
+    :above_floor => Score { value: -@gain(cores - 1), tie: cores }
+    // With no loss to be rid of, only another's gain can beat the margin.
+    :gives_way => Score { value: 0, tie: cores }
+    :kept => none
+  }
 }
 
 pub type Ledger {
@@ -215,7 +215,7 @@ pub type Ledger {
   }
 
   claim every method except [open, close] {
-    every slot, was in old @accounts { @accounts[slot].floor == was.floor }
+    every slot, was in old @accounts { @accounts[slot].floor.given == was.floor.given }
   }
 
   claim every method {
@@ -251,10 +251,10 @@ pub fn Ledger.new(total: Size, margin: Size, grace: Duration) -> Ledger {
 // Adds a program, asleep, in the last slot.
 pub fn Ledger.open(edit self, pid: Pid, limit: Limit, floor: Floor = 1) {
   proved require every account in @accounts { account.pid != pid }
-  claim identical(@accounts, old @accounts + [Account { pid, limit, floor }])
+  claim identical(@accounts, old @accounts + [Account { pid, limit, floor: FloorState.new(floor) }])
     and @moves == old @moves
 
-  @accounts.push(Account { pid, limit, floor })
+  @accounts.push(Account { pid, limit, floor: FloorState.new(floor) })
   rank_all(edit @bids, @accounts)
 }
 
@@ -313,8 +313,8 @@ pub fn Ledger.wake(edit self, slot: Size, now: Duration) {
 
   // Nobody is taken below its floor while another has more than its own.
   claim every donor, account in old @accounts {
-    if @accounts[donor].cores < min(account.cores, account.useful_floor()) {
-      every rival in old @accounts { rival.cores <= rival.useful_floor() }
+    if @accounts[donor].cores < min(account.cores, account.floor.held) {
+      every rival in old @accounts { rival.cores <= rival.floor.held }
     }
   }
 
@@ -464,8 +464,10 @@ pub fn Ledger.set_estimate(edit self, slot: Size, estimate: Estimate) {
   rank(edit @bids, @accounts, slot)
 }
 
-// Records that a program gains nothing from its floor's cores beyond this many.
-pub fn Ledger.cap_floor(edit self, slot: Size, cap: Floor) { @accounts[slot].floor_cap = cap }
+// Records that a measurement shows a program to have a use for this many cores.
+pub fn Ledger.review_floor(edit self, slot: Size, useful_cores: Floor) {
+  @accounts[slot].floor.review(useful_cores)
+}
 
 // Marks the start of a trial, or with none, its end. The cores stay where the trial left them,
 // until the margin says otherwise.
@@ -540,9 +542,7 @@ pub fn Ledger.grant_spare(edit self, now: Duration) -> Bool {
 
 // Passes one of a program's cores to the one that gains most, or to the pool if nobody would gain.
 // Returns false, and moves nothing, if that's not allowed. The estimates are those of this moment,
-// since they may have changed while the donor was getting to a safe point. A trial only moves a
-// core that has no worker. One that a floor keeps only goes from a stalled program to one that
-// gains.
+// since they may have changed while the donor was getting to a safe point.
 pub fn Ledger.pass_core(edit self, donor: Size, now: Duration) -> Bool {
   spec was = old @accounts[donor]
   claim stops_no_worker(old @accounts, @accounts, donor)
@@ -552,8 +552,7 @@ pub fn Ledger.pass_core(edit self, donor: Size, now: Duration) -> Bool {
   claim is_dated(old @moves, @moves, now)
 
   // An overdue core does go, if another program would gain enough from it, and more than its own.
-  spec can_spare =
-    was.cores > was.useful_floor() or (was.cores >= 2 and was.estimate is :stalled(_))
+  spec can_spare = was.cores > was.floor.held or (was.cores >= 2 and was.estimate is :stalled(_))
   claim if was.is_overdue(now) and can_spare and was.trial is none {
     result or every rival in old @accounts {
       gain = rival.gain(rival.cores)
@@ -563,15 +562,7 @@ pub fn Ledger.pass_core(edit self, donor: Size, now: Duration) -> Bool {
     }
   }
 
-  is_kept = not @accounts[donor].is_above_floor()
-  if is_kept and not @accounts[donor].gives_way(@accounts[donor].cores) { return false }
-  is_busy = not @accounts[donor].has_idle_core()
-  if is_busy and not @accounts[donor].is_overdue(now) { return false }
-  is_only_for_gain = is_busy or is_kept
-  receiver = if is_only_for_gain { @highest_bidder_off_trial() } else { @highest_bidder() }
-  if receiver == donor or (is_kept and receiver is none) { return false }
-  trial = if is_only_for_gain { none } else { @trial_to_pass(donor, receiver) }
-  reason = trial else @trade(donor, receiver) else return false
+  Handover { receiver, reason } = @handover(donor, now) else return false
   interrupts = @accounts[donor].drop_core(now)
   var move = Move {
     at: now,
@@ -593,6 +584,50 @@ pub fn Ledger.pass_core(edit self, donor: Size, now: Duration) -> Bool {
   rank(edit @bids, @accounts, donor)
   if receiver is some(slot) { rank(edit @bids, @accounts, slot) }
   true
+}
+
+// Whether a program's last core has a worker, and if so, whether its grace period has passed.
+type Occupancy = idle | overdue | busy
+
+fn Account.occupancy(self, now: Duration) -> Occupancy {
+  if @has_idle_core() { :idle } else if @is_overdue(now) { :overdue } else { :busy }
+}
+
+// What a core may be passed on for.
+type Terms =
+  | stays
+  // A trade with a program that gains from it.
+  | for_gain
+  // That, or a trade with the pool.
+  | by_margin
+  // Either of those, or a trial.
+  | for_anything
+
+table terms(standing: Standing, occupancy: Occupancy) -> Terms {
+  :kept        | _        => :stays
+  _            | :busy    => :stays
+  :gives_way   | _        => :for_gain
+  :above_floor | :overdue => :by_margin
+  :above_floor | :idle    => :for_anything
+}
+
+// A receiver that's none is the pool.
+type Handover { receiver: Size?, reason: Reason }
+
+// Where the donor's last core would go now, and why, if it may go anywhere.
+fn Ledger.handover(edit self, donor: Size, now: Duration) -> Handover? {
+  allowed =
+    terms(@accounts[donor].standing(@accounts[donor].cores), @accounts[donor].occupancy(now))
+  receiver: Size? = match allowed {
+    :stays => return none
+    :for_gain => try @highest_bidder_off_trial()
+    :by_margin => @highest_bidder_off_trial()
+    :for_anything => @highest_bidder()
+  }
+
+  if receiver == donor { return none }
+  trial = if allowed is :for_anything { @trial_to_pass(donor, receiver) } else { none }
+  Handover { receiver, reason: try (trial else @trade(donor, receiver)) }
 }
 
 fn Ledger.trial_to_pass(self, donor: Size, receiver: Size?) -> Reason? {

@@ -134,7 +134,7 @@ pub fn Plan.borrow(
 // A stalled program offers the cores that its floor keeps, but not to a trial.
 fn Plan.next_lender(edit self, accounts: [Account]) -> Size? {
   while @offers.best() is some(offer) {
-    if @shares[offer.slot] > accounts[offer.slot].useful_floor() { return offer.slot }
+    if @shares[offer.slot] > accounts[offer.slot].floor.held { return offer.slot }
     @offers.set(offer.slot, none)
   }
 

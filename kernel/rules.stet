@@ -142,13 +142,12 @@ spec fn keeps_margin(before: Ledger, after: Ledger) -> Bool {
   }
 }
 
-// Whoever was taken below its floor was measured to gain nothing from that core. Or else it had
-// stalled, and the core went to a program that gained from it. There's no exception for a trial, or
-// for any gain however large.
+// Whoever was taken below the part of its floor that holds had stalled, and the core went to a
+// program that gained from it. There's no exception for a trial, or for any gain however large.
 spec fn keeps_floors(before: Ledger, after: Ledger) -> Bool {
   after.accounts.size == before.accounts.size and every slot, donor in before.accounts {
     cores = after.accounts[slot].cores
-    if cores < min(donor.cores, donor.floor) and cores < donor.floor_cap {
+    if cores < min(donor.cores, donor.floor.held) {
       donor.estimate is :stalled(_)
         and after.free <= before.free
         and every other, receiver in before.accounts {
@@ -247,7 +246,7 @@ pub spec fn has_same_programs(before: Ledger, after: Ledger) -> Bool {
       and account.is_runnable == was.is_runnable
       and account.ticket == was.ticket
       and account.limit == was.limit
-      and account.floor == was.floor
+      and account.floor.given == was.floor.given
       and account.trial == was.trial
   }
 }
@@ -257,8 +256,8 @@ pub spec fn has_same_programs(before: Ledger, after: Ledger) -> Bool {
 spec fn spares_more_easily(rival: Account, donor: Account) -> Bool {
   rival_is_busy = rival.workers == rival.cores
   donor_is_busy = donor.workers == donor.cores
-  rival_has_spare = rival.cores > rival.floor or rival.cores > rival.floor_cap
-  donor_has_spare = donor.cores > donor.floor or donor.cores > donor.floor_cap
+  rival_has_spare = rival.cores > rival.floor.held
+  donor_has_spare = donor.cores > donor.floor.held
   rival.cores >= 2
     and if rival_has_spare != donor_has_spare {
       rival_has_spare

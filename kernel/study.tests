@@ -70,12 +70,13 @@ test "while the baseline is in doubt, other trials leave half of what's earned f
   var study = studied(2, [1.0, 4.0])
   study.budget.run(0.0, 0s)
   study.budget.run(0.0, 1s)
-  study.review_savings(is_on_trial_of_one: false, 1s)
+  account = Account { pid: 0, limit: 2 }
+  study.review_savings(account, 1s)
   for second in 2..=61 { study.budget.run(0.0, second * 1s) }
 
   // It has earned 3.05 s and saved 1.5 s of that. On one core, it loses 3/4 of its time.
   expect study.can_lend(1, 1s, 61s) and not study.can_lend(1, 1100ms, 61s)
   expect study.can_try(1, 1s, 61s)
-  study.review_savings(is_on_trial_of_one: true, 61s)
+  study.review_savings(Account { ..account, trial: 1 }, 61s)
   expect study.can_lend(1, 3s, 61s)
 }

@@ -36,8 +36,9 @@ spec fn only_learns(before: Allocator, after: Allocator) -> Bool {
     and has_same_budgets(before.studies, after.studies)
     and every slot, was in before.ledger.accounts {
       account = after.ledger.accounts[slot]
-      Account { estimate, floor_cap, trial, .. } = account
-      identical(account, Account { ..was, estimate, floor_cap, trial })
+      Account { estimate, floor, trial, .. } = account
+      identical(account, Account { ..was, estimate, floor, trial })
+        and floor.given == was.floor.given
         and after.studies[slot].keeps == before.studies[slot].keeps
         and after.studies[slot].added == before.studies[slot].added
     }
