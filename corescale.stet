@@ -19,6 +19,7 @@ import ./kernel/plan { Plan, grant_spares, pass_idle_cores }
 import ./kernel/profile as profiles
 import ./kernel/speedup
 import ./kernel/study { Study }
+import ./kernel/subject { Subject }
 
 pub type Pid = ledger.Pid
 pub type Limit = ledger.Limit
@@ -98,9 +99,9 @@ pub type Allocator {
   settings: Settings,
   ledger: Ledger,
   plan: Plan = Plan.new(),
-  // A program's slot is its position in the ledger's accounts, and in `studies`.
+  // A program's slot is its position in the ledger's accounts, and in `subjects`.
   slots: Map<Pid, Size> = Map(),
-  studies: List<Study> = [],
+  subjects: List<Subject> = [],
   // There's one trial at a time, since two could each be waiting for the other's cores.
   trial: OpenTrial? = none,
   unread: Report? = none,
@@ -110,10 +111,10 @@ pub type Allocator {
   // When the host should next call `tick`. Any call but `report` may bring it forward.
   pub readonly next_tick: Duration = 0s,
 }
-  claim @now >= 0s and @studies.size == @ledger.accounts.size
+  claim @now >= 0s and @subjects.size == @ledger.accounts.size
   claim is_indexed(@slots, @ledger.accounts)
   claim if @unread is some(report) {
-    report.slot < @studies.size and @settings.policy is :measured
+    report.slot < @subjects.size and @settings.policy is :measured
   }
   claim @ledger.grace == @settings.grace
   claim @ledger.margin == if @settings.policy is :measured { @settings.margin } else { 0 }
@@ -147,7 +148,7 @@ pub type Allocator {
   // Only a trial of more workers than its program had can be waiting for a safe point.
   claim if @trial is some(trial) {
     @slots.get(trial.pid) is some(slot)
-      and @studies[slot].unfinished is none
+      and @subjects[slot].schedule.unfinished is none
       and (trial.waits_with is not some(workers) or workers < (@ledger.accounts[slot].trial else 0))
   }
 
@@ -157,11 +158,11 @@ pub type Allocator {
 
   // With trials off, there's none, and no worker is left over from one.
   claim if @settings.trial_interval is none or @settings.policy is :equal_split {
-    @trial is none and every study in @studies { study.added == 0 }
+    @trial is none and every subject in @subjects { subject.loans.borrowed == 0 }
   }
 
   claim if @settings.policy is :equal_split {
-    every study in @studies { not study.table.has_baseline() }
+    every subject in @subjects { not subject.study.table.has_baseline() }
   }
 
 // The ledger takes these on trust, so only the call that means one can make it.
@@ -205,8 +206,8 @@ pub fn Allocator.admit(
   if @slots.has(pid) { fail :already_admitted(pid) }
   @catch_up(now)
   @end_long_trial()
-  slot = @studies.size
-  @studies.push(@new_study(profile))
+  slot = @subjects.size
+  @subjects.push(@new_subject(profile))
   @slots[pid] = slot
   @ledger.open(pid, limit, if @settings.policy is :measured { floor } else { 1 })
   @ledger.set_estimate(slot, @first_estimate(slot))
@@ -231,7 +232,7 @@ pub fn Allocator.exit(edit self, pid: Pid, now: Duration) fails Problem {
   @ledger.sleep(slot, now)
   prove leaves_others(old self, self, pid)
   @ledger.close(slot)
-  _ = @studies.swap_remove(slot)
+  _ = @subjects.swap_remove(slot)
   _ = @slots.swap_remove(pid)
   if @ledger.accounts.get(slot) is some(moved) { @slots[moved.pid] = slot }
   prove leaves_others(old self, self, pid)
@@ -246,8 +247,8 @@ pub fn Allocator.sleep(edit self, pid: Pid, now: Duration) fails Problem {
   claim if succeeds { @status(pid)?.is_runnable == false }
   claim keeps_budgets(old self, self, pid)
   claim if succeeds and @slots.get(pid) is some(slot) {
-    @studies[slot].budget.carries_on_from(old @studies[slot].budget, now)
-      and @studies[slot].budget.is_stopped()
+    @subjects[slot].budget.carries_on_from(old @subjects[slot].budget, now)
+      and @subjects[slot].budget.is_stopped()
   }
 
   claim fails or @ledger.uses_spares()
@@ -255,11 +256,11 @@ pub fn Allocator.sleep(edit self, pid: Pid, now: Duration) fails Problem {
   slot = @begin(pid, now)
   tried = @ledger.accounts[slot].trial
   @end_trial(slot)
-  if tried is some(count) { @studies[slot].break_off_trial(count, now) }
-  @studies[slot].gauge.end_jobs(@ledger.accounts[slot].workers)
+  if tried is some(count) { @subjects[slot].break_off_trial(count, now) }
+  @subjects[slot].study.gauge.end_jobs(@ledger.accounts[slot].workers)
   @ledger.sleep(slot, now)
-  @studies[slot].budget.stop(now)
-  @studies[slot].limit_to(0)
+  @subjects[slot].budget.stop(now)
+  @subjects[slot].limit_to(0)
   @rebalance()
 }
 
@@ -291,10 +292,10 @@ pub fn Allocator.set_limit(edit self, pid: Pid, limit: Limit, now: Duration) fai
   slot = @begin(pid, now)
   cores = @ledger.accounts[slot].cores
   was = @ledger.accounts[slot].limit
-  @studies[slot].gauge.end_jobs(max(@ledger.accounts[slot].workers - limit, 0))
+  @subjects[slot].study.gauge.end_jobs(max(@ledger.accounts[slot].workers - limit, 0))
   @ledger.set_limit(slot, limit, now)
-  @studies[slot].limit_to(limit)
-  prove has_same_budgets(old @studies, @studies) and leaves_others(old self, self, pid)
+  @subjects[slot].limit_to(limit)
+  prove has_same_budgets(old @subjects, @subjects) and leaves_others(old self, self, pid)
 
   // A program may call this after every job, so only plan again if the limit frees a core, or was
   // holding the program back.
@@ -339,29 +340,31 @@ pub fn Allocator.safe_point(edit self, pid: Pid, now: Duration) -> Size fails Pr
   // It costs the program one core at most, and only for a request or because of a trial.
   claim if succeeds and (old @slots).get(pid) is some(slot) {
     was = old @ledger.accounts[slot]
-    study = old @studies[slot]
-    is_for_trial = old @trial is not none and study.keeps is some(keeps) and result >= keeps
-    may_lose_one = was.owed > 0 or is_for_trial or study.added > 0
+    subject = old @subjects[slot]
+    is_for_trial =
+      old @trial is not none and subject.loans.lends_down_to is some(left) and result >= left
+    may_lose_one = was.owed > 0 or is_for_trial or subject.loans.borrowed > 0
     @status(pid)?.is_runnable == was.is_runnable
       and (result == was.cores or (result == was.cores - 1 and may_lose_one))
   }
 
   // A worker only counts as a trial's if a trial's move brought its core.
   claim if succeeds and (old @slots).get(pid) is some(slot) {
-    @studies[slot].added <= old @studies[slot].added + old @ledger.accounts[slot].from_trial
+    @subjects[slot].loans.borrowed
+      <= old @subjects[slot].loans.borrowed + old @ledger.accounts[slot].from_trial
   }
 
   // It's charged for the cores that it's short of, until its next safe point.
   claim keeps_budgets(old self, self, pid)
   claim if succeeds and result > 0 and @slots.get(pid) is some(slot) {
-    study = @studies[slot]
-    study.budget.carries_on_from(old @studies[slot].budget, now)
-      and study.budget.is_charged(study.slowdown(result), now)
+    subject = @subjects[slot]
+    subject.budget.carries_on_from(old @subjects[slot].budget, now)
+      and subject.budget.is_charged(subject.slowdown(result), now)
   }
 
   slot = @begin(pid, now)
   is_starting = @ledger.accounts[slot].workers == 0
-  if not is_starting { @studies[slot].gauge.end_jobs(1) }
+  if not is_starting { @subjects[slot].study.gauge.end_jobs(1) }
   if @should_stop_worker(slot) {
     @ledger.stop_worker(slot, now)
     @pass_core(slot)
@@ -370,9 +373,9 @@ pub fn Allocator.safe_point(edit self, pid: Pid, now: Duration) -> Size fails Pr
   from_trial = @ledger.accounts[slot].from_trial
   @ledger.start_workers(slot, now)
   workers = @ledger.accounts[slot].workers
-  edit study = @studies[slot]
-  if @trial is not none and from_trial > 0 { study.grow_in_trial(from_trial, workers, now) }
-  if workers > 0 { study.budget.run(study.slowdown(workers), now) }
+  edit subject = @subjects[slot]
+  if @trial is not none and from_trial > 0 { subject.grow_in_trial(from_trial, workers, now) }
+  if workers > 0 { subject.budget.run(subject.slowdown(workers), now) }
 
   // A program that's only awake for moments could miss every tick, and so never be tried.
   if is_starting and @trial is none and @is_due(slot) { @next_tick = min(@next_tick, now) }
@@ -385,7 +388,7 @@ pub fn Allocator.tick(edit self, now: Duration) fails Problem {
   claim succeeds == (now >= old @now) and (fails or @now == now)
   claim reports_interruptions(old @ledger, @ledger)
   claim if succeeds { @next_tick <= now + @settings.window }
-  claim has_same_budgets(old @studies, @studies)
+  claim has_same_budgets(old @subjects, @subjects)
   claim fails or @ledger.uses_spares()
 
   // A program loses no more workers than it was asked for, and none before the deadline. With no
@@ -497,13 +500,13 @@ fn Allocator.read_report(edit self) {
 
   Report { slot, work } = @unread.take() else return
   is_patient = @is_patient()
-  news = @studies[slot].learn(work, @now, @ledger.accounts[slot], @settings.window, is_patient)
+  news = @subjects[slot].learn(work, @now, @ledger.accounts[slot], @settings.window, is_patient)
   if news is :nothing { return }
   @update_estimate(slot)
   :measured(finding) = news else return
   if finding.useful_cores is some(cores) { @ledger.review_floor(slot, cores) }
   account = @ledger.accounts[slot]
-  @studies[slot].review_savings(account, @now)
+  @subjects[slot].review_savings(account, @now)
 
   // A floor that has come back rules out a trial below it.
   is_below_floor = account.trial is some(count) and count < account.kept()
@@ -512,49 +515,49 @@ fn Allocator.read_report(edit self) {
 
 // A program's study as it will be once its report is read, for a host that looks before then.
 fn Allocator.preview(self, slot: Size) -> Study {
-  var study = copy @studies[slot]
+  var subject = copy @subjects[slot]
   if @unread_work(slot) is some(work) {
-    _ = study.learn(work, @now, @ledger.accounts[slot], @settings.window, @is_patient())
+    _ = subject.learn(work, @now, @ledger.accounts[slot], @settings.window, @is_patient())
   }
 
-  study
+  take subject.study
 }
 
 fn Allocator.is_patient(self) -> Bool { @trial is some(trial) and trial.patience > 0s }
 
-fn Allocator.new_study(self, profile: Profile?) -> Study {
-  claim result.added == 0 and result.keeps is none
-  claim if @settings.policy is :equal_split { not result.table.has_baseline() }
+fn Allocator.new_subject(self, profile: Profile?) -> Subject {
+  claim result.loans.borrowed == 0 and result.loans.lends_down_to is none
+  claim if @settings.policy is :equal_split { not result.study.table.has_baseline() }
 
   var study = Study.new(@now, profile)
   if @settings.policy is :measured and profile is some(given) {
     study.start_from_profile(given, @ledger.total)
   }
 
-  study
+  Subject.new(study, @now)
 }
 
 fn Allocator.first_estimate(self, slot: Size) -> Estimate {
   match @settings.policy {
-    :measured => :measured(@studies[slot].table.curve())
+    :measured => :measured(@subjects[slot].study.table.curve())
     :equal_split => :equal_split(@ledger.total)
   }
 }
 
 fn Allocator.update_estimate(edit self, slot: Size) {
-  curve = @studies[slot].current_curve()
-  is_stalled = @studies[slot].gauge.is_stalled()
+  curve = @subjects[slot].study.current_curve()
+  is_stalled = @subjects[slot].study.gauge.is_stalled()
   @ledger.set_estimate(slot, if is_stalled { :stalled(curve) } else { :measured(curve) })
 }
 
 fn Allocator.notice_stalls(edit self) {
   claim only_moves_cores(old self, self) and has_same_workers(old @ledger, @ledger)
-  claim every slot, was in old @studies {
-    identical(@studies[slot], was.gauged(@studies[slot].gauge))
+  claim every slot, was in old @subjects {
+    identical(@subjects[slot], was.gauged(@subjects[slot].study.gauge))
   }
 
-  for slot in 0..@studies.size {
-    has_stalled = @studies[slot].gauge.tick(@ledger.accounts[slot], @now, @settings.window)
+  for slot in 0..@subjects.size {
+    has_stalled = @subjects[slot].study.gauge.tick(@ledger.accounts[slot], @now, @settings.window)
     if has_stalled { @update_estimate(slot) }
   }
 }
@@ -563,10 +566,10 @@ fn Allocator.notice_stalls(edit self) {
 // trial.
 fn Allocator.should_stop_worker(self, slot: Size) -> Bool {
   Account { workers, owed, trial, .. } = @ledger.accounts[slot]
-  study = @studies[slot]
+  subject = @subjects[slot]
   owed > 0
-    or (@trial is not none and study.keeps is some(keeps) and workers > keeps)
-    or (study.added > 0 and trial is none and workers > @plan.shares[slot])
+    or (@trial is not none and subject.loans.lends_down_to is some(left) and workers > left)
+    or (subject.loans.borrowed > 0 and trial is none and workers > @plan.shares[slot])
 }
 
 // If the move has stopped being worth it, the program is let off the rest as well.
@@ -574,10 +577,10 @@ fn Allocator.pass_core(edit self, slot: Size) {
   claim only_settles(old self, self)
 
   if @ledger.pass_core(slot, @now) {
-    @studies[slot].give_back(@ledger.accounts[slot].cores, @now)
+    @subjects[slot].give_back(@ledger.accounts[slot].cores, @now)
   } else {
     @ledger.ask(slot, 0, @now)
-    @studies[slot].let_off()
+    @subjects[slot].loans.let_off()
   }
 }
 
@@ -586,7 +589,7 @@ fn Allocator.take_overdue_workers(edit self) {
   claim every account in @ledger.accounts { not account.is_overdue(@now) }
   claim if (old self).is_trial_covered() { @is_trial_covered() }
 
-  for slot in 0..@studies.size {
+  for slot in 0..@subjects.size {
     invariant only_settles(old self, self)
     invariant every done in 0..slot { not @ledger.accounts[done].is_overdue(@now) }
 
@@ -604,13 +607,13 @@ fn Allocator.start_due_trial(edit self) {
   claim only_starts_trial(old self, self)
   claim if @trial is some(trial) { (old self).may_be_tried(trial.pid) }
 
-  for slot, edit study in @studies {
-    invariant every other, was in old @studies {
-      @studies[other].tried_at == was.tried_at
-        and (was.unfinished is not none or @studies[other].unfinished is none)
+  for slot, edit subject in @subjects {
+    invariant every other, was in old @subjects {
+      @subjects[other].schedule.tried_at == was.schedule.tried_at
+        and (was.schedule.unfinished is not none or @subjects[other].schedule.unfinished is none)
     }
 
-    study.follow_plan(@ledger.accounts[slot].cores, @plan.shares[slot])
+    subject.follow_plan(@ledger.accounts[slot].cores, @plan.shares[slot])
   }
 
   if @due_for_trial() is some(slot) { @start_trial(slot) }
@@ -620,22 +623,23 @@ fn Allocator.start_due_trial(edit self) {
 // longest is next. Holding any other to a count would put off a move that the margin calls for.
 fn Allocator.due_for_trial(self) -> Size? {
   claim if result is some(slot) {
-    slot < @studies.size
-      and @studies[slot].table.has_baseline()
-      and @ledger.accounts[slot].cores == @studies[slot].share
+    slot < @subjects.size
+      and @subjects[slot].study.table.has_baseline()
+      and @ledger.accounts[slot].cores == @subjects[slot].share.usable
       and @settings.trial_interval is some(interval)
-      and @studies[slot].due_at(interval) < @now + 1us
+      and @subjects[slot].due_at(interval) < @now + 1us
   }
 
   interval = try @settings.trial_interval
   var due: Size? = none, oldest = @now + 1us
-  for slot, study in @studies {
+  for slot, subject in @subjects {
     invariant oldest <= @now + 1us
 
     account = @ledger.accounts[slot]
-    is_ready = account.workers > 0 and account.cores == study.share and study.can_be_tried()
-    if study.due_at(interval) < oldest and is_ready {
-      (due, oldest) = (slot, study.due_at(interval))
+    is_ready =
+      account.workers > 0 and account.cores == subject.share.usable and subject.study.can_be_tried()
+    if subject.due_at(interval) < oldest and is_ready {
+      (due, oldest) = (slot, subject.due_at(interval))
     }
   }
 
@@ -644,7 +648,7 @@ fn Allocator.due_for_trial(self) -> Size? {
 
 fn Allocator.is_due(self, slot: Size) -> Bool {
   interval = @settings.trial_interval else return false
-  @studies[slot].can_be_tried() and @studies[slot].due_at(interval) <= @now
+  @subjects[slot].study.can_be_tried() and @subjects[slot].due_at(interval) <= @now
 }
 
 // A program that can't afford its trial misses its turn, as does one whose floor rules it out. So
@@ -652,26 +656,28 @@ fn Allocator.is_due(self, slot: Size) -> Bool {
 // every turn, so a baseline that's in doubt stays due.
 fn Allocator.start_trial(edit self, slot: Size) {
   proved require @trial is none and @settings.trial_interval is not none
-  proved require slot < @studies.size and @studies[slot].table.has_baseline()
-  proved require @ledger.accounts[slot].cores == @studies[slot].share and @follows_plan()
+  proved require slot < @subjects.size and @subjects[slot].study.table.has_baseline()
+  proved require @ledger.accounts[slot].cores == @subjects[slot].share.usable and @follows_plan()
   claim only_starts_trial(old self, self)
   claim if @trial is some(trial) { trial.pid == @ledger.accounts[slot].pid }
 
   Account { pid, cores, workers, limit, .. } = @ledger.accounts[slot]
-  return_time = @studies.max_by(study => study.return_time())?.return_time() else 0s
-  is_repeat = @studies[slot].unfinished is not none
-  @studies[slot].tried_at = @now
-  most = min(@studies[slot].reach(limit), @ledger.total)
-  var count = @studies[slot].next_trial(workers, most, @now) else return
-  if @studies[slot].is_leap(count) { count = min(count, @most_cores_for(slot)) }
+  return_time = @subjects.max_by(subject => subject.return_time())?.return_time() else 0s
+  is_repeat = @subjects[slot].schedule.unfinished is not none
+  most = min(@subjects[slot].schedule.take_turn(limit, @now), @ledger.total)
+  var count = @subjects[slot].next_trial(workers, most, @now) else return
+  if @subjects[slot].is_leap(count) { count = min(count, @most_cores_for(slot)) }
   patience = @patience_for(slot, count)
-  edit study = @studies[slot]
-  if patience is none { count = study.step_up(most) }
+  edit subject = @subjects[slot]
+  if patience is none { count = subject.step_up(most) }
   count = @ledger.accounts[slot].within_floor(count) else return
   if count == workers { return }
-  if count < cores and not study.can_try(count, return_time, @now) { return }
+  if count < cores and not subject.can_try(count, return_time, @now) { return }
   if count < cores and workers < cores {
-    if count == 1 and study.table.is_baseline_in_doubt { study.unfinished = count }
+    if count == 1 and subject.study.table.is_baseline_in_doubt {
+      subject.schedule.unfinished = count
+    }
+
     return
   }
 
@@ -679,8 +685,11 @@ fn Allocator.start_trial(edit self, slot: Size) {
 
   // Repeats that kept a steady beat could miss a program's safe points for good.
   if is_repeat { length -= @rng.below(length.micros() / 2 + 1) * 1us }
-  length += study.overtime(count, @now) + (patience else 0s)
-  if not is_repeat { study.begin_trial(length, @now) }
+  length += subject.overtime(count, @now) + (patience else 0s)
+  if not is_repeat {
+    subject.schedule.begin_trial(length, subject.budget.age(@now))
+  }
+
   trial = OpenTrial { pid, ends: @now + length, patience: patience else 0s }
   @ledger.set_trial(slot, count)
   @trial = trial
@@ -704,16 +713,16 @@ fn Allocator.patience_for(self, tried: Size, count: Size) -> Duration? {
   claim if result is some(patience) { @is_fair_patience(tried, count, patience) }
 
   wanted = count - @ledger.accounts[tried].cores - @ledger.free
-  if wanted <= 0 or not @studies[tried].is_leap(count) { return 0s }
+  if wanted <= 0 or not @subjects[tried].is_leap(count) { return 0s }
   var wait = 0s
-  for slot, study in @studies {
-    can_spare = study.share > @ledger.accounts[slot].floor.held
-    if slot == tried or can_spare { wait = max(wait, study.budget.wait(@now)) }
+  for slot, subject in @subjects {
+    can_spare = subject.share.usable > @ledger.accounts[slot].floor.held
+    if slot == tried or can_spare { wait = max(wait, subject.budget.wait(@now)) }
   }
 
-  time = @studies[tried].loan_time(count) + wait * 2
-  can_borrow = @plan.can_borrow(@ledger.accounts, tried, wanted, (slot, keeps) => {
-    @studies[slot].can_lend(keeps, time, @now)
+  time = @subjects[tried].loan_time(count) + wait * 2
+  can_borrow = @plan.can_borrow(@ledger.accounts, tried, wanted, (slot, left) => {
+    @subjects[slot].can_lend(left, time, @now)
   })
 
   if can_borrow { wait * 2 } else { none }
@@ -722,71 +731,71 @@ fn Allocator.patience_for(self, tried: Size, count: Size) -> Duration? {
 // Moves the free and idle cores that a trial needs. For the rest, it notes which programs are to
 // stop workers at their safe points. Returns whether any program has to give up a core.
 fn Allocator.find_cores(edit self, tried: Size, count: Size, patience: Duration) -> Bool {
-  proved require tried < @studies.size and @follows_plan()
+  proved require tried < @subjects.size and @follows_plan()
   proved require count >= 1 and @ledger.accounts[tried].trial == count
   proved require @trial?.pid == @ledger.accounts[tried].pid and @trial?.patience == patience
-  proved require count >= @studies[tried].share
-    or @studies[tried].can_do_with(count, @studies[tried].budget.wait(@now), @now)
+  proved require count >= @subjects[tried].share.usable
+    or @subjects[tried].can_do_with(count, @subjects[tried].budget.wait(@now), @now)
   claim @is_trial_covered()
   claim only_moves_cores(old self, self)
   claim has_same_workers(old @ledger, @ledger)
   claim @takes_only_loans(old @ledger)
-  claim every slot, was in old @studies {
-    identical(@studies[slot], was.keeping(@studies[slot].keeps))
+  claim every slot, was in old @subjects {
+    identical(@subjects[slot], was.lending(@subjects[slot].loans.lends_down_to))
   }
 
   grant_spares(edit @ledger, @now)
   wanted = count - @ledger.accounts[tried].cores
-  @plan.borrow(@ledger.accounts, tried, wanted, (slot, keeps) => {
-    @studies[slot].can_lend(keeps, @studies[tried].loan_time(count) + patience, @now)
+  @plan.borrow(@ledger.accounts, tried, wanted, (slot, left) => {
+    @subjects[slot].can_lend(left, @subjects[tried].loan_time(count) + patience, @now)
   })
 
-  for slot, edit study in @studies {
-    invariant every other, was in old @studies {
-      keeps: Int = if other == tried { count } else { @plan.shares.get(other) else 0 }
-      identical(@studies[other], was.keeping(@studies[other].keeps))
+  for slot, edit subject in @subjects {
+    invariant every other, was in old @subjects {
+      left: Int = if other == tried { count } else { @plan.shares.get(other) else 0 }
+      identical(@subjects[other], was.lending(@subjects[other].loans.lends_down_to))
         and (other >= slot
-          or @studies[other].keeps is none
-          or (keeps < was.share and @studies[other].keeps == keeps))
+          or @subjects[other].loans.lends_down_to is none
+          or (left < was.share.usable and @subjects[other].loans.lends_down_to == left))
     }
 
-    keeps = if slot == tried { count } else { @plan.shares[slot] }
-    study.keeps = if keeps < study.share { keeps } else { none }
+    left = if slot == tried { count } else { @plan.shares[slot] }
+    subject.loans.lends_down_to = if left < subject.share.usable { left } else { none }
   }
 
-  prove every slot, was in old @studies {
-    if @studies[slot].keeps is some(keeps) {
+  prove every slot, was in old @subjects {
+    if @subjects[slot].loans.lends_down_to is some(left) {
       was.can_do_with(
-        keeps,
+        left,
         if slot == tried {
           was.budget.wait(@now)
         } else {
-          old @studies[tried].loan_time(count) + patience
+          old @subjects[tried].loan_time(count) + patience
         },
         @now,
       )
     }
   }
 
-  prove @studies[tried].loan_time(count) == old @studies[tried].loan_time(count)
-  prove @studies[tried].budget.wait(@now) == old @studies[tried].budget.wait(@now)
-  prove every slot, was in old @studies {
-    if @studies[slot].keeps is some(keeps) {
-      identical(@studies[slot].slowdown(keeps), was.slowdown(keeps))
+  prove @subjects[tried].loan_time(count) == old @subjects[tried].loan_time(count)
+  prove @subjects[tried].budget.wait(@now) == old @subjects[tried].budget.wait(@now)
+  prove every slot, was in old @subjects {
+    if @subjects[slot].loans.lends_down_to is some(left) {
+      identical(@subjects[slot].slowdown(left), was.slowdown(left))
     }
   }
 
   prove @is_trial_covered()
   @take_idle_loans()
-  @studies.any(study => study.keeps is not none)
+  @subjects.any(subject => subject.loans.lends_down_to is not none)
 }
 
 fn Allocator.take_idle_loans(edit self) {
   claim @takes_only_loans(old @ledger) and only_moves_cores(old self, self)
   claim has_same_workers(old @ledger, @ledger)
 
-  for slot, study in @studies {
-    if study.keeps is some(keeps) { pass_idle_cores(edit @ledger, slot, keeps, @now) }
+  for slot, subject in @subjects {
+    if subject.loans.lends_down_to is some(left) { pass_idle_cores(edit @ledger, slot, left, @now) }
   }
 }
 
@@ -804,7 +813,7 @@ fn Allocator.time_out(edit self, trial: OpenTrial) {
   slot = @slots[trial.pid]
   Account { workers, trial: count, .. } = @ledger.accounts[slot]
   @end_trial(slot)
-  if trial.waits_with == workers { @studies[slot].unfinished = count }
+  if trial.waits_with == workers { @subjects[slot].schedule.unfinished = count }
 }
 
 // A trial holds its cores against the margin, and a newcomer shouldn't wait more than the usual
@@ -828,7 +837,7 @@ fn Allocator.end_trial(edit self, slot: Size) {
 
   if @ledger.accounts[slot].trial is none { return }
   @ledger.set_trial(slot, none)
-  @studies[slot].tried_at = @now
+  @subjects[slot].schedule.tried_at = @now
   @trial = none
 }
 
@@ -840,7 +849,7 @@ fn Allocator.resume(edit self, slot: Size) {
   claim @ticks_in_time() and @next_tick <= old @next_tick
   claim @ledger.uses_spares()
 
-  needed = @studies[slot].resume(@ledger.accounts[slot].limit)
+  needed = @subjects[slot].resume(@ledger.accounts[slot].limit)
   if @trial is some(trial) {
     if @cores_within_reach(slot, trial) < needed {
       @end_trial(@slots[trial.pid])
@@ -874,7 +883,7 @@ fn Allocator.replan(edit self) {
   claim has_same_workers(old @ledger, @ledger)
   claim @ledger.uses_spares()
 
-  @plan.rebalance(edit @ledger, @now, slot => @studies[slot].excused(@now))
+  @plan.rebalance(edit @ledger, @now, slot => @subjects[slot].excused(@now))
 }
 
 fn Allocator.tick_by_deadlines(edit self) {

@@ -350,7 +350,7 @@ test "a program with a floor doesn't save for a trial of one core" {
   var allocator = Allocator.new(8, no_trials)
   allocator.admit(0, 8, 0s, floor: floor)
   allocator.run([[10, 200, 300, 400, 500, 600, 700, 800]], 1000)
-  expect allocator.studies[0].can_lend(4, 700ms, allocator.now) == (floor == 2)
+  expect allocator.subjects[0].can_lend(4, 700ms, allocator.now) == (floor == 2)
 }
 
 // Program 1 lets three cores go for a moment, and program 0 keeps three whatever happens.
@@ -361,7 +361,7 @@ test "a trial ends if it and another's floor would keep a program from the cores
   allocator.run(programs, 20)
   expect allocator.all_cores() == [3, 4, 1]
   allocator.set_limit(1, 1, allocator.now)
-  allocator.studies[2].unfinished = 2
+  allocator.subjects[2].schedule.unfinished = 2
   allocator.tick(allocator.now)
   expect allocator.status(2)?.trial == 2 and allocator.safe_point(2, allocator.now) == 2
   allocator.set_limit(1, 4, allocator.now)

@@ -63,19 +63,20 @@ spec fn Allocator.ticks_in_time(self) -> Bool {
 spec fn Allocator.is_on_time(self, trial: OpenTrial) -> Bool {
   slot = @slots.get(trial.pid) else return false
   count = @ledger.accounts[slot].trial else return false
-  study = @studies[slot]
+  subject = @subjects[slot]
   usual = @settings.window * 5 + @settings.trial_timeout
-  wait = if count == 1 { study.budget.wait(@now) * 2 } else { 0s }
-  trial.ends <= @now + (usual + (wait + study.gauge.time_to_measure(count) * 3 + trial.patience))
+  wait = if count == 1 { subject.budget.wait(@now) * 2 } else { 0s }
+  trial.ends
+      <= @now + (usual + (wait + subject.study.gauge.time_to_measure(count) * 3 + trial.patience))
     and @is_fair_patience(slot, count, trial.patience)
 }
 
 // Such a trial may wait for its cores for twice some program's longest wait for a safe point.
 spec fn Allocator.is_fair_patience(self, slot: Size, count: Size, patience: Duration) -> Bool {
-  share = @studies[slot].share
+  share = @subjects[slot].share.usable
   patience == 0s
     or (count > share + max(share / 4, 1)
-      and any study in @studies { patience == study.budget.wait(@now) * 2 })
+      and any subject in @subjects { patience == subject.budget.wait(@now) * 2 })
 }
 
 // Each program that's to give cores to the open trial can afford to. The one on trial is priced for
@@ -85,29 +86,30 @@ spec fn Allocator.is_trial_covered(self) -> Bool {
   trial = @trial else return true
   tried = @slots.get(trial.pid) else return false
   count = @ledger.accounts[tried].trial else return false
-  tried < @studies.size and every slot, study in @studies {
+  tried < @subjects.size and every slot, subject in @subjects {
     least = if slot == tried {
-      study.budget.wait(@now)
+      subject.budget.wait(@now)
     } else {
-      @studies[tried].loan_time(count) + trial.patience
+      @subjects[tried].loan_time(count) + trial.patience
     }
 
-    if study.keeps is some(keeps) { study.can_do_with(keeps, least, @now) }
+    if subject.loans.lends_down_to is some(left) { subject.can_do_with(left, least, @now) }
   }
 }
 
 // Nobody has lost a core, unless it's to give cores to the trial, and then only as far as that.
 spec fn Allocator.takes_only_loans(self, before: Ledger) -> Bool {
-  @ledger.accounts.size == before.accounts.size == @studies.size
+  @ledger.accounts.size == before.accounts.size == @subjects.size
     and every slot, was in before.accounts {
-      @ledger.accounts[slot].cores >= min(was.cores, @studies[slot].keeps else was.cores)
+      @ledger.accounts[slot].cores
+        >= min(was.cores, @subjects[slot].loans.lends_down_to else was.cores)
     }
 }
 
 // No budget was touched, and no more workers count as a trial's.
-spec fn has_same_budgets(before: [Study], after: [Study]) -> Bool {
+spec fn has_same_budgets(before: [Subject], after: [Subject]) -> Bool {
   after.size == before.size and every slot, was in before {
-    identical(after[slot].budget, was.budget) and after[slot].added <= was.added
+    identical(after[slot].budget, was.budget) and after[slot].loans.borrowed <= was.loans.borrowed
   }
 }
 
@@ -116,14 +118,14 @@ spec fn has_same_budgets(before: [Study], after: [Study]) -> Bool {
 spec fn keeps_budgets(before: Allocator, after: Allocator, caller: Pid?) -> Bool {
   every from, account in before.ledger.accounts {
     if after.slots.get(account.pid) is some(slot) {
-      from < before.studies.size
-        and slot < after.studies.size
+      from < before.subjects.size
+        and slot < after.subjects.size
         and (account.pid == caller
-          or identical(after.studies[slot].budget, before.studies[from].budget))
-        and (after.studies[slot].added <= before.studies[from].added
+          or identical(after.subjects[slot].budget, before.subjects[from].budget))
+        and (after.subjects[slot].loans.borrowed <= before.subjects[from].loans.borrowed
           or (account.pid == caller and before.trial is not none))
-        and (after.studies[slot].keeps is none
-          or after.studies[slot].keeps == before.studies[from].keeps)
+        and (after.subjects[slot].loans.lends_down_to is none
+          or after.subjects[slot].loans.lends_down_to == before.subjects[from].loans.lends_down_to)
     }
   }
 }

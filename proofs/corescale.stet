@@ -11,7 +11,7 @@ spec fn only_moves_cores(before: Allocator, after: Allocator) -> Bool {
   has_same_programs(before.ledger, after.ledger)
     and asks_with_grace(before.ledger, after.ledger, before.now)
     and after.trial == before.trial
-    and has_same_budgets(before.studies, after.studies)
+    and has_same_budgets(before.subjects, after.subjects)
 }
 
 // The same, except that the open trial may have ended. Nobody is to give more to it than before.
@@ -19,13 +19,13 @@ spec fn may_end_trial(before: Allocator, after: Allocator) -> Bool {
   has_same_workers(before.ledger, after.ledger)
     and asks_with_grace(before.ledger, after.ledger, before.now)
     and (after.trial is none or after.trial == before.trial)
-    and has_same_budgets(before.studies, after.studies)
+    and has_same_budgets(before.subjects, after.subjects)
     and every slot, was in before.ledger.accounts {
       account = after.ledger.accounts[slot]
       account.pid == was.pid
         and account.is_runnable == was.is_runnable
         and account.limit == was.limit
-        and after.studies[slot].keeps == before.studies[slot].keeps
+        and after.subjects[slot].loans.lends_down_to == before.subjects[slot].loans.lends_down_to
     }
 }
 
@@ -33,14 +33,14 @@ spec fn may_end_trial(before: Allocator, after: Allocator) -> Bool {
 spec fn only_learns(before: Allocator, after: Allocator) -> Bool {
   after.ledger.moves == before.ledger.moves
     and (after.trial is none or after.trial == before.trial)
-    and has_same_budgets(before.studies, after.studies)
+    and has_same_budgets(before.subjects, after.subjects)
     and every slot, was in before.ledger.accounts {
       account = after.ledger.accounts[slot]
       Account { estimate, floor, trial, .. } = account
       identical(account, Account { ..was, estimate, floor, trial })
         and floor.given == was.floor.given
-        and after.studies[slot].keeps == before.studies[slot].keeps
-        and after.studies[slot].added == before.studies[slot].added
+        and after.subjects[slot].loans.lends_down_to == before.subjects[slot].loans.lends_down_to
+        and after.subjects[slot].loans.borrowed == before.subjects[slot].loans.borrowed
     }
 }
 
@@ -55,13 +55,14 @@ spec fn only_collects(before: Ledger, after: Ledger, now: Duration) -> Bool {
 }
 
 // Nothing that a trial's price depends on has changed, though a program may have been let off.
-spec fn keeps_prices(before: [Study], after: [Study]) -> Bool {
+spec fn keeps_prices(before: [Subject], after: [Subject]) -> Bool {
   after.size == before.size and every slot, was in before {
-    study = after[slot]
-    identical(study.table, was.table)
-      and identical(study.gauge, was.gauge)
-      and study.share == was.share
-      and (study.keeps is none or study.keeps == was.keeps)
+    subject = after[slot]
+    identical(subject.study.table, was.study.table)
+      and identical(subject.study.gauge, was.study.gauge)
+      and subject.share.usable == was.share.usable
+      and (subject.loans.lends_down_to is none
+        or subject.loans.lends_down_to == was.loans.lends_down_to)
   }
 }
 
@@ -70,26 +71,27 @@ spec fn only_settles(before: Allocator, after: Allocator) -> Bool {
   only_moves_cores(before, after)
     and reports_interruptions(before.ledger, after.ledger)
     and only_collects(before.ledger, after.ledger, before.now)
-    and keeps_prices(before.studies, after.studies)
+    and keeps_prices(before.subjects, after.subjects)
     and (not before.ledger.uses_spares() or after.ledger.uses_spares())
 }
 
 spec fn Allocator.follows_plan(self) -> Bool {
-  every slot, study in @studies { @plan.shares.get(slot) == study.share }
+  every slot, subject in @subjects { @plan.shares.get(slot) == subject.share.usable }
 }
 
 // Trials are on, and the program's last one was unfinished, or was long enough ago.
 spec fn Allocator.may_be_tried(self, pid: Pid) -> Bool {
   interval = @settings.trial_interval else return false
   slot = @slots.get(pid) else return false
-  @studies[slot].unfinished is not none or @studies[slot].tried_at + interval < @now + 1us
+  @subjects[slot].schedule.unfinished is not none
+    or @subjects[slot].schedule.tried_at + interval < @now + 1us
 }
 
 // All that holds of starting a trial, or of finding that none can start.
 spec fn only_starts_trial(before: Allocator, after: Allocator) -> Bool {
   has_same_workers(before.ledger, after.ledger)
     and asks_with_grace(before.ledger, after.ledger, before.now)
-    and has_same_budgets(before.studies, after.studies)
+    and has_same_budgets(before.subjects, after.subjects)
     and (not before.ledger.uses_spares() or after.ledger.uses_spares())
     and after.takes_only_loans(before.ledger)
     and after.is_trial_covered()
