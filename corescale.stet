@@ -3,9 +3,13 @@
 //
 // It has no clock and no threads. Its host, a kernel or the simulation, tells it what happened and
 // when, and carries out the moves that it makes.
+//
+// This file has the calls that a host makes. What they do is in allocator/, and the words that
+// their claims use are in rules.stet.
 
 pub module
 
+part allocator/moves, allocator/open_trial, allocator/reports, allocator/trial_start
 part rules, proofs/corescale
 
 import random
@@ -54,12 +58,6 @@ pub data Settings {
   trial_timeout: Duration where it >= 0s = 100ms,
 }
 
-// The report that spans a change of workers is left out, and a surprise has to be measured twice.
-// Each measurement takes two reports, if they come a little less than a window apart.
-const windows_per_trial = 5
-
-fn Settings.usual_trial(self) -> Duration { @window * windows_per_trial + @trial_timeout }
-
 // A call that fails changes nothing.
 pub type Problem = unknown_program(Pid) | already_admitted(Pid) | clock_went_back
 
@@ -85,14 +83,6 @@ pub data Status {
 
 // The program is asked to release this many workers, and will lose them at the deadline.
 pub data Request { workers: Size, deadline: Duration }
-
-// If the program is waiting to start more workers, `waits_with` is how many it has until then.
-// `patience` is how much of its time is for gathering the cores for a look past a plateau.
-type OpenTrial { pid: Pid, ends: Duration, patience: Duration, waits_with: Size? = none }
-
-// The sum of one program's reports at the present time. The next call may add to it, so it isn't
-// read until some other call comes.
-type Report { slot: Size, work: Size }
 
 // Every time is a Duration since the machine started.
 pub type Allocator {
@@ -475,421 +465,4 @@ pub fn Allocator.speedups(self, pid: Pid) -> List<Speedup>? {
 // or one that was given none and hasn't been measured.
 pub fn Allocator.profile(self, pid: Pid) -> Profile? {
   @preview(try @slots.get(pid)).memory.profile()
-}
-
-// Checks a call's arguments, catches up, and returns the program's slot.
-fn Allocator.begin(edit self, pid: Pid, now: Duration) -> Size {
-  slot = @slots.get(pid) else fail Problem.unknown_program(pid)
-  @catch_up(now)
-  slot
-}
-
-// Brings the allocator up to `now`. That reads the last report, which may end a trial.
-fn Allocator.catch_up(edit self, now: Duration) {
-  if now < @now { fail Problem.clock_went_back }
-  if @unread is not none { @read_report() }
-  @now = now
-}
-
-fn Allocator.unread_work(self, slot: Size) -> Size? {
-  if @unread is some(report) and report.slot == slot { report.work } else { none }
-}
-
-fn Allocator.read_report(edit self) {
-  claim only_learns(old self, self) and @unread is none
-
-  Report { slot, work } = @unread.take() else return
-  is_patient = @is_patient()
-  news = @subjects[slot].learn(work, @now, @ledger.accounts[slot], @settings.window, is_patient)
-  if news is :nothing { return }
-  @update_estimate(slot)
-  :measured(finding) = news else return
-  if finding.useful_cores is some(cores) { @ledger.review_floor(slot, cores) }
-  account = @ledger.accounts[slot]
-  @subjects[slot].review_savings(account, @now)
-
-  // A floor that has come back rules out a trial below it.
-  is_below_floor = account.trial is some(count) and count < account.kept()
-  if finding.ends_trial or is_below_floor { @end_trial(slot) }
-}
-
-// A program's study as it will be once its report is read, for a host that looks before then.
-fn Allocator.preview(self, slot: Size) -> Study {
-  var subject = copy @subjects[slot]
-  if @unread_work(slot) is some(work) {
-    _ = subject.learn(work, @now, @ledger.accounts[slot], @settings.window, @is_patient())
-  }
-
-  take subject.study
-}
-
-fn Allocator.is_patient(self) -> Bool { @trial is some(trial) and trial.patience > 0s }
-
-fn Allocator.new_subject(self, profile: Profile?) -> Subject {
-  claim result.loans.borrowed == 0 and result.loans.lends_down_to is none
-  claim if @settings.policy is :equal_split { not result.study.table.has_baseline() }
-
-  var study = Study.new(@now, profile)
-  if @settings.policy is :measured and profile is some(given) {
-    study.start_from_profile(given, @ledger.total)
-  }
-
-  Subject.new(study, @now)
-}
-
-fn Allocator.first_estimate(self, slot: Size) -> Estimate {
-  match @settings.policy {
-    :measured => :measured(@subjects[slot].study.table.curve())
-    :equal_split => :equal_split(@ledger.total)
-  }
-}
-
-fn Allocator.update_estimate(edit self, slot: Size) {
-  curve = @subjects[slot].study.current_curve()
-  is_stalled = @subjects[slot].study.gauge.is_stalled()
-  @ledger.set_estimate(slot, if is_stalled { :stalled(curve) } else { :measured(curve) })
-}
-
-fn Allocator.notice_stalls(edit self) {
-  claim only_moves_cores(old self, self) and has_same_workers(old @ledger, @ledger)
-  claim every slot, was in old @subjects {
-    identical(@subjects[slot], was.gauged(@subjects[slot].study.gauge))
-  }
-
-  for slot in 0..@subjects.size {
-    has_stalled = @subjects[slot].study.gauge.tick(@ledger.accounts[slot], @now, @settings.window)
-    if has_stalled { @update_estimate(slot) }
-  }
-}
-
-// A worker stops if it was asked for, if the open trial needs its core, or if it's left over from a
-// trial.
-fn Allocator.should_stop_worker(self, slot: Size) -> Bool {
-  Account { workers, owed, trial, .. } = @ledger.accounts[slot]
-  subject = @subjects[slot]
-  owed > 0
-    or (@trial is not none and subject.loans.lends_down_to is some(left) and workers > left)
-    or (subject.loans.borrowed > 0 and trial is none and workers > @plan.shares[slot])
-}
-
-// If the move has stopped being worth it, the program is let off the rest as well.
-fn Allocator.pass_core(edit self, slot: Size) {
-  claim only_settles(old self, self)
-
-  if @ledger.pass_core(slot, @now) {
-    @subjects[slot].give_back(@ledger.accounts[slot].cores, @now)
-  } else {
-    @ledger.ask(slot, 0, @now)
-    @subjects[slot].loans.let_off()
-  }
-}
-
-fn Allocator.take_overdue_workers(edit self) {
-  claim only_settles(old self, self)
-  claim every account in @ledger.accounts { not account.is_overdue(@now) }
-  claim if (old self).is_trial_covered() { @is_trial_covered() }
-
-  for slot in 0..@subjects.size {
-    invariant only_settles(old self, self)
-    invariant every done in 0..slot { not @ledger.accounts[done].is_overdue(@now) }
-
-    while @ledger.accounts[slot].is_overdue(@now) {
-      invariant only_settles(old self, self)
-      invariant every done in 0..slot { not @ledger.accounts[done].is_overdue(@now) }
-
-      @pass_core(slot)
-    }
-  }
-}
-
-fn Allocator.start_due_trial(edit self) {
-  proved require @trial is none
-  claim only_starts_trial(old self, self)
-  claim if @trial is some(trial) { (old self).may_be_tried(trial.pid) }
-
-  for slot, edit subject in @subjects {
-    invariant every other, was in old @subjects {
-      @subjects[other].schedule.tried_at == was.schedule.tried_at
-        and (was.schedule.unfinished is not none or @subjects[other].schedule.unfinished is none)
-    }
-
-    subject.follow_plan(@ledger.accounts[slot].cores, @plan.shares[slot])
-  }
-
-  if @due_for_trial() is some(slot) { @start_trial(slot) }
-}
-
-// Of the programs that are running and at their planned share, the one that has been due for
-// longest is next. Holding any other to a count would put off a move that the margin calls for.
-fn Allocator.due_for_trial(self) -> Size? {
-  claim if result is some(slot) {
-    slot < @subjects.size
-      and @subjects[slot].study.table.has_baseline()
-      and @ledger.accounts[slot].cores == @subjects[slot].share.usable
-      and @settings.trial_interval is some(interval)
-      and @subjects[slot].due_at(interval) < @now + 1us
-  }
-
-  interval = try @settings.trial_interval
-  var due: Size? = none, oldest = @now + 1us
-  for slot, subject in @subjects {
-    invariant oldest <= @now + 1us
-
-    account = @ledger.accounts[slot]
-    is_ready =
-      account.workers > 0 and account.cores == subject.share.usable and subject.study.can_be_tried()
-    if subject.due_at(interval) < oldest and is_ready {
-      (due, oldest) = (slot, subject.due_at(interval))
-    }
-  }
-
-  due
-}
-
-fn Allocator.is_due(self, slot: Size) -> Bool {
-  interval = @settings.trial_interval else return false
-  @subjects[slot].study.can_be_tried() and @subjects[slot].due_at(interval) <= @now
-}
-
-// A program that can't afford its trial misses its turn, as does one whose floor rules it out. So
-// does one that would give up cores before it has started workers on them. That could happen at
-// every turn, so a baseline that's in doubt stays due.
-fn Allocator.start_trial(edit self, slot: Size) {
-  proved require @trial is none and @settings.trial_interval is not none
-  proved require slot < @subjects.size and @subjects[slot].study.table.has_baseline()
-  proved require @ledger.accounts[slot].cores == @subjects[slot].share.usable and @follows_plan()
-  claim only_starts_trial(old self, self)
-  claim if @trial is some(trial) { trial.pid == @ledger.accounts[slot].pid }
-
-  Account { pid, cores, workers, limit, .. } = @ledger.accounts[slot]
-  return_time = @subjects.max_by(subject => subject.return_time())?.return_time() else 0s
-  is_repeat = @subjects[slot].schedule.unfinished is not none
-  most = min(@subjects[slot].schedule.take_turn(limit, @now), @ledger.total)
-  var count = @subjects[slot].next_trial(workers, most, @now) else return
-  if @subjects[slot].is_leap(count) { count = min(count, @most_cores_for(slot)) }
-  patience = @patience_for(slot, count)
-  edit subject = @subjects[slot]
-  if patience is none { count = subject.step_up(most) }
-  count = @ledger.accounts[slot].within_floor(count) else return
-  if count == workers { return }
-  if count < cores and not subject.can_try(count, return_time, @now) { return }
-  if count < cores and workers < cores {
-    if count == 1 and subject.study.table.is_baseline_in_doubt {
-      subject.schedule.unfinished = count
-    }
-
-    return
-  }
-
-  var length = @settings.usual_trial()
-
-  // Repeats that kept a steady beat could miss a program's safe points for good.
-  if is_repeat { length -= @rng.below(length.micros() / 2 + 1) * 1us }
-  length += subject.overtime(count, @now) + (patience else 0s)
-  if not is_repeat {
-    subject.schedule.begin_trial(length, subject.budget.age(@now))
-  }
-
-  trial = OpenTrial { pid, ends: @now + length, patience: patience else 0s }
-  @ledger.set_trial(slot, count)
-  @trial = trial
-  prove @is_on_time(trial)
-  has_lender = @find_cores(slot, count, trial.patience)
-  prove @is_on_time(trial)
-  is_waiting = count > workers and (has_lender or @ledger.accounts[slot].has_idle_core())
-  if is_waiting { @trial = OpenTrial { ..trial, waits_with: workers } }
-}
-
-// Every other program keeps the cores that it has, up to its floor.
-fn Allocator.most_cores_for(self, slot: Size) -> Size {
-  above_floors = @ledger.accounts.sum(account => account.cores - account.kept())
-  max(@ledger.accounts[slot].kept(), 1) + above_floors + @ledger.free
-}
-
-// A look past a plateau is no use without all of its cores, and each that's borrowed takes a safe
-// point. Returns how much longer the trial has to wait for those, or none if it can't have them
-// all.
-fn Allocator.patience_for(self, tried: Size, count: Size) -> Duration? {
-  claim if result is some(patience) { @is_fair_patience(tried, count, patience) }
-
-  wanted = count - @ledger.accounts[tried].cores - @ledger.free
-  if wanted <= 0 or not @subjects[tried].is_leap(count) { return 0s }
-  var wait = 0s
-  for slot, subject in @subjects {
-    can_spare = subject.share.usable > @ledger.accounts[slot].floor.held
-    if slot == tried or can_spare { wait = max(wait, subject.budget.wait(@now)) }
-  }
-
-  time = @subjects[tried].loan_time(count) + wait * 2
-  can_borrow = @plan.can_borrow(@ledger.accounts, tried, wanted, (slot, left) => {
-    @subjects[slot].can_lend(left, time, @now)
-  })
-
-  if can_borrow { wait * 2 } else { none }
-}
-
-// Moves the free and idle cores that a trial needs. For the rest, it notes which programs are to
-// stop workers at their safe points. Returns whether any program has to give up a core.
-fn Allocator.find_cores(edit self, tried: Size, count: Size, patience: Duration) -> Bool {
-  proved require tried < @subjects.size and @follows_plan()
-  proved require count >= 1 and @ledger.accounts[tried].trial == count
-  proved require @trial?.pid == @ledger.accounts[tried].pid and @trial?.patience == patience
-  proved require count >= @subjects[tried].share.usable
-    or @subjects[tried].can_do_with(count, @subjects[tried].budget.wait(@now), @now)
-  claim @is_trial_covered()
-  claim only_moves_cores(old self, self)
-  claim has_same_workers(old @ledger, @ledger)
-  claim @takes_only_loans(old @ledger)
-  claim every slot, was in old @subjects {
-    identical(@subjects[slot], was.lending(@subjects[slot].loans.lends_down_to))
-  }
-
-  grant_spares(edit @ledger, @now)
-  wanted = count - @ledger.accounts[tried].cores
-  @plan.borrow(@ledger.accounts, tried, wanted, (slot, left) => {
-    @subjects[slot].can_lend(left, @subjects[tried].loan_time(count) + patience, @now)
-  })
-
-  for slot, edit subject in @subjects {
-    invariant every other, was in old @subjects {
-      left: Int = if other == tried { count } else { @plan.shares.get(other) else 0 }
-      identical(@subjects[other], was.lending(@subjects[other].loans.lends_down_to))
-        and (other >= slot
-          or @subjects[other].loans.lends_down_to is none
-          or (left < was.share.usable and @subjects[other].loans.lends_down_to == left))
-    }
-
-    left = if slot == tried { count } else { @plan.shares[slot] }
-    subject.loans.lends_down_to = if left < subject.share.usable { left } else { none }
-  }
-
-  prove every slot, was in old @subjects {
-    if @subjects[slot].loans.lends_down_to is some(left) {
-      was.can_do_with(
-        left,
-        if slot == tried {
-          was.budget.wait(@now)
-        } else {
-          old @subjects[tried].loan_time(count) + patience
-        },
-        @now,
-      )
-    }
-  }
-
-  prove @subjects[tried].loan_time(count) == old @subjects[tried].loan_time(count)
-  prove @subjects[tried].budget.wait(@now) == old @subjects[tried].budget.wait(@now)
-  prove every slot, was in old @subjects {
-    if @subjects[slot].loans.lends_down_to is some(left) {
-      identical(@subjects[slot].slowdown(left), was.slowdown(left))
-    }
-  }
-
-  prove @is_trial_covered()
-  @take_idle_loans()
-  @subjects.any(subject => subject.loans.lends_down_to is not none)
-}
-
-fn Allocator.take_idle_loans(edit self) {
-  claim @takes_only_loans(old @ledger) and only_moves_cores(old self, self)
-  claim has_same_workers(old @ledger, @ledger)
-
-  for slot, subject in @subjects {
-    if subject.loans.lends_down_to is some(left) { pass_idle_cores(edit @ledger, slot, left, @now) }
-  }
-}
-
-// A trial of more cores that's still waiting for a safe point is repeated, and not extended. That
-// way, a long job doesn't hold up other programs' trials, or moves that the margin calls for.
-fn Allocator.time_out(edit self, trial: OpenTrial) {
-  proved require @trial == trial
-  claim @trial is none and has_same_workers(old @ledger, @ledger)
-  claim asks_with_grace(old @ledger, @ledger, @now)
-  claim if @may_be_tried(trial.pid) {
-    trial.waits_with == (old self).status(trial.pid)?.workers
-      or (@settings.trial_interval is some(interval) and interval <= 0s)
-  }
-
-  slot = @slots[trial.pid]
-  Account { workers, trial: count, .. } = @ledger.accounts[slot]
-  @end_trial(slot)
-  if trial.waits_with == workers { @subjects[slot].schedule.unfinished = count }
-}
-
-// A trial holds its cores against the margin, and a newcomer shouldn't wait more than the usual
-// time for them. A trial of one core holds none to spare.
-fn Allocator.end_long_trial(edit self) {
-  claim may_end_trial(old self, self)
-
-  trial = @trial else return
-  slot = @slots[trial.pid]
-  if trial.ends > @now + @settings.usual_trial() and @ledger.accounts[slot].trial != 1 {
-    @end_trial(slot)
-  }
-}
-
-// Ends a program's trial, if it's on one.
-fn Allocator.end_trial(edit self, slot: Size) {
-  claim has_same_workers(old @ledger, @ledger) and @trial?.pid != @ledger.accounts[slot].pid
-  claim every other, was in old @ledger.accounts {
-    identical(@ledger.accounts[other], Account { ..was, trial: @ledger.accounts[other].trial })
-  }
-
-  if @ledger.accounts[slot].trial is none { return }
-  @ledger.set_trial(slot, none)
-  @subjects[slot].schedule.tried_at = @now
-  @trial = none
-}
-
-// Finds cores for a program that has woken, or has more jobs again. Others may have taken the ones
-// that it released, and the margin can't move a core to a program on trial, or from one. So if it
-// would be left short, the open trial ends.
-fn Allocator.resume(edit self, slot: Size) {
-  claim may_end_trial(old self, self)
-  claim @ticks_in_time() and @next_tick <= old @next_tick
-  claim @ledger.uses_spares()
-
-  needed = @subjects[slot].resume(@ledger.accounts[slot].limit)
-  if @trial is some(trial) {
-    if @cores_within_reach(slot, trial) < needed {
-      @end_trial(@slots[trial.pid])
-    } else {
-      @take_idle_loans()
-    }
-  }
-
-  @rebalance()
-}
-
-// The most cores that a program could have while this trial is open. If it's the one on trial,
-// those can only be free ones.
-fn Allocator.cores_within_reach(self, slot: Size, trial: OpenTrial) -> Int {
-  tried = @ledger.accounts[@slots[trial.pid]]
-  if @ledger.accounts[slot].trial is some(count) { return min(tried.cores + @ledger.free, count) }
-  @most_cores_for(slot) - (tried.cores - tried.kept())
-}
-
-fn Allocator.rebalance(edit self) {
-  claim only_moves_cores(old self, self) and has_same_workers(old @ledger, @ledger)
-  claim @ticks_in_time() and @next_tick <= old @next_tick
-  claim @ledger.uses_spares()
-
-  @replan()
-  @tick_by_deadlines()
-}
-
-fn Allocator.replan(edit self) {
-  claim only_moves_cores(old self, self)
-  claim has_same_workers(old @ledger, @ledger)
-  claim @ledger.uses_spares()
-
-  @plan.rebalance(edit @ledger, @now, slot => @subjects[slot].excused(@now))
-}
-
-fn Allocator.tick_by_deadlines(edit self) {
-  claim @ticks_in_time() and @next_tick <= old @next_tick
-
-  for account in @ledger.accounts {
-    if account.owed > 0 { @next_tick = min(@next_tick, account.deadline) }
-  }
 }
