@@ -50,9 +50,10 @@ fn Allocator.is_due(self, slot: Size) -> Bool {
   @subjects[slot].study.can_be_tried() and @subjects[slot].due_at(interval) <= @now
 }
 
-// A program that can't afford its trial misses its turn, as does one whose floor rules it out. So
-// does one that would give up cores before it has started workers on them. That could happen at
-// every turn, so a baseline that's in doubt stays due.
+// What a trial is to try. `patience` is how much longer it has to gather the cores.
+type Aim { count: Size, patience: Duration = 0s }
+
+// Gives a program its turn, which it misses if there's nothing to try.
 fn Allocator.start_trial(edit self, slot: Size) {
   proved require @trial is none and @settings.trial_interval is not none
   proved require slot < @subjects.size and @subjects[slot].study.table.has_baseline()
@@ -60,43 +61,53 @@ fn Allocator.start_trial(edit self, slot: Size) {
   claim only_starts_trial(old self, self)
   claim if @trial is some(trial) { trial.pid == @ledger.accounts[slot].pid }
 
-  Account { pid, cores, workers, limit, .. } = @ledger.accounts[slot]
-  return_time = @subjects.max_by(subject => subject.return_time())?.return_time() else 0s
-  is_repeat = @subjects[slot].schedule.unfinished is not none
-  most = min(@subjects[slot].schedule.take_turn(limit, @now), @ledger.total)
-  var count = @subjects[slot].next_trial(workers, most, @now) else return
-  if @subjects[slot].is_leap(count) { count = min(count, @most_cores_for(slot)) }
-  patience = @patience_for(slot, count)
+  Account { workers, limit, .. } = @ledger.accounts[slot]
   edit subject = @subjects[slot]
-  if patience is none { count = subject.step_up(most) }
-  count = @ledger.accounts[slot].within_floor(count) else return
-  if count == workers { return }
-  if count < cores and not subject.can_try(count, return_time, @now) { return }
-  if count < cores and workers < cores {
-    if count == 1 and subject.study.table.is_baseline_in_doubt {
-      subject.schedule.unfinished = count
-    }
+  is_repeat = subject.schedule.unfinished is not none
+  most = min(subject.schedule.take_turn(limit, @now), @ledger.total)
+  wanted = subject.next_trial(workers, most, @now) else return
+  aim = @aim_at(slot, wanted, most) else return
+  match @verdict(slot, aim.count) {
+    :goes_ahead => @open_trial(slot, aim, is_repeat)
+    :stays_due => @subjects[slot].schedule.unfinished = aim.count
+    :misses_turn => {}
+  }
+}
 
-    return
+// The nearest that a trial can come to the count that's wanted, or none if the program's floor
+// rules it out. A look past a plateau that can't have its cores is an ordinary step instead.
+fn Allocator.aim_at(self, slot: Size, wanted: Size, most: Size) -> Aim? {
+  subject = @subjects[slot]
+  aim = if subject.is_leap(wanted) {
+    @look_past_plateau(slot, wanted) else Aim { count: subject.step_up(most) }
+  } else {
+    Aim { count: wanted }
   }
 
-  var length = @settings.usual_trial()
+  Aim { ..aim, count: try @ledger.accounts[slot].within_floor(aim.count) }
+}
 
-  // Repeats that kept a steady beat could miss a program's safe points for good.
-  if is_repeat { length -= @rng.below(length.micros() / 2 + 1) * 1us }
-  length += subject.overtime(count, @now) + (patience else 0s)
-  if not is_repeat {
-    subject.schedule.begin_trial(length, subject.budget.age(@now))
+// A look past a plateau goes as far as the others' floors allow. It's no use without all of its
+// cores, so there's none if they can't be had. Each that's borrowed takes a safe point, which it
+// waits for.
+fn Allocator.look_past_plateau(self, tried: Size, wanted: Size) -> Aim? {
+  claim if result is some(aim) { @is_fair_patience(tried, aim.count, aim.patience) }
+
+  count = min(wanted, @most_cores_for(tried))
+  lacking = count - @ledger.accounts[tried].cores - @ledger.free
+  if lacking <= 0 or not @subjects[tried].is_leap(count) { return Aim { count } }
+  var wait = 0s
+  for slot, subject in @subjects {
+    can_spare = subject.share.usable > @ledger.accounts[slot].floor.held
+    if slot == tried or can_spare { wait = max(wait, subject.budget.wait(@now)) }
   }
 
-  trial = OpenTrial { pid, ends: @now + length, patience: patience else 0s }
-  @ledger.set_trial(slot, count)
-  @trial = trial
-  prove @is_on_time(trial)
-  has_lender = @find_cores(slot, count, trial.patience)
-  prove @is_on_time(trial)
-  is_waiting = count > workers and (has_lender or @ledger.accounts[slot].has_idle_core())
-  if is_waiting { @trial = OpenTrial { ..trial, waits_with: workers } }
+  time = @subjects[tried].loan_time(count) + wait * 2
+  can_borrow = @plan.can_borrow(@ledger.accounts, tried, lacking, (slot, left) => {
+    @subjects[slot].can_lend(left, time, @now)
+  })
+
+  if can_borrow { Aim { count, patience: wait * 2 } } else { none }
 }
 
 // Every other program keeps the cores that it has, up to its floor.
@@ -105,26 +116,59 @@ fn Allocator.most_cores_for(self, slot: Size) -> Size {
   max(@ledger.accounts[slot].kept(), 1) + above_floors + @ledger.free
 }
 
-// A look past a plateau is no use without all of its cores, and each that's borrowed takes a safe
-// point. Returns how much longer the trial has to wait for those, or none if it can't have them
-// all.
-fn Allocator.patience_for(self, tried: Size, count: Size) -> Duration? {
-  claim if result is some(patience) { @is_fair_patience(tried, count, patience) }
+type Verdict = goes_ahead | stays_due | misses_turn
 
-  wanted = count - @ledger.accounts[tried].cores - @ledger.free
-  if wanted <= 0 or not @subjects[tried].is_leap(count) { return 0s }
-  var wait = 0s
-  for slot, subject in @subjects {
-    can_spare = subject.share.usable > @ledger.accounts[slot].floor.held
-    if slot == tried or can_spare { wait = max(wait, subject.budget.wait(@now)) }
+// A program misses its turn if it can't afford to give up the cores, or hasn't yet started workers
+// on all that it has. That could happen at every turn, so a baseline that's in doubt stays due.
+fn Allocator.verdict(self, slot: Size, count: Size) -> Verdict {
+  Account { cores, workers, .. } = @ledger.accounts[slot]
+  subject = @subjects[slot]
+  if count == workers {
+    :misses_turn
+  } else if count >= cores {
+    :goes_ahead
+  } else if not subject.can_try(count, @longest_return_time(), @now) {
+    :misses_turn
+  } else if workers == cores {
+    :goes_ahead
+  } else if count == 1 and subject.study.table.is_baseline_in_doubt {
+    :stays_due
+  } else {
+    :misses_turn
   }
+}
 
-  time = @subjects[tried].loan_time(count) + wait * 2
-  can_borrow = @plan.can_borrow(@ledger.accounts, tried, wanted, (slot, left) => {
-    @subjects[slot].can_lend(left, time, @now)
-  })
+// Any program may get the cores that a trial of fewer gives up.
+fn Allocator.longest_return_time(self) -> Duration {
+  @subjects.max_by(subject => subject.return_time())?.return_time() else 0s
+}
 
-  if can_borrow { wait * 2 } else { none }
+fn Allocator.open_trial(edit self, slot: Size, aim: Aim, is_repeat: Bool) {
+  proved require @trial is none and @settings.trial_interval is not none and @follows_plan()
+  proved require slot < @subjects.size and @subjects[slot].study.table.has_baseline()
+  proved require @subjects[slot].schedule.unfinished is none
+  proved require aim.count >= 1 and @is_fair_patience(slot, aim.count, aim.patience)
+  proved require aim.count >= @subjects[slot].share.usable
+    or @subjects[slot].can_do_with(aim.count, @subjects[slot].budget.wait(@now), @now)
+  claim only_starts_trial(old self, self) and @trial?.pid == @ledger.accounts[slot].pid
+
+  Aim { count, patience } = aim
+  Account { pid, workers, .. } = @ledger.accounts[slot]
+  edit subject = @subjects[slot]
+  var length = @settings.usual_trial()
+
+  // Repeats that kept a steady beat could miss a program's safe points for good.
+  if is_repeat { length -= @rng.below(length.micros() / 2 + 1) * 1us }
+  length += subject.overtime(count, @now) + patience
+  if not is_repeat { subject.begin_trial(length, @now) }
+  trial = OpenTrial { pid, ends: @now + length, patience }
+  @ledger.set_trial(slot, count)
+  @trial = trial
+  prove @is_on_time(trial)
+  has_lender = @find_cores(slot, count, patience)
+  prove @is_on_time(trial)
+  is_waiting = count > workers and (has_lender or @ledger.accounts[slot].has_idle_core())
+  if is_waiting { @trial = OpenTrial { ..trial, waits_with: workers } }
 }
 
 // Moves the free and idle cores that a trial needs. For the rest, it notes which programs are to

@@ -39,12 +39,10 @@ pub fn Schedule.take_turn(edit self, limit: Size, now: Duration) -> Size {
   max(replace(edit @highest_limit, limit), limit)
 }
 
-// Records the start of a trial that isn't a repeat.
 pub fn Schedule.begin_trial(edit self, length: Duration, age: Duration) {
   @repeats_until = age + length
 }
 
-// Records that the program has gone to sleep during a trial of this count.
 pub fn Schedule.break_off_trial(edit self, count: Size, age: Duration) {
   if age < @repeats_until { @unfinished = count }
 }
