@@ -458,11 +458,11 @@ pub fn Allocator.status(self, pid: Pid) -> Status? {
 // Returns a program's speedup table, in order of cores. While it's stalled, that shows no work on
 // two.
 pub fn Allocator.speedups(self, pid: Pid) -> List<Speedup>? {
-  @preview(try @slots.get(pid)).current_table().speedups()
+  @preview(try @slots.get(pid)).study.current_table().speedups()
 }
 
 // Returns what a program's next run should be admitted with. There's none for an unknown program,
 // or one that was given none and hasn't been measured.
 pub fn Allocator.profile(self, pid: Pid) -> Profile? {
-  @preview(try @slots.get(pid)).memory.profile()
+  @preview(try @slots.get(pid)).study.memory.profile()
 }

@@ -11,7 +11,10 @@ fn Settings.usual_trial(self) -> Duration { @window * windows_per_trial + @trial
 // `patience` is how much of its time is for gathering the cores for a look past a plateau.
 type OpenTrial { pid: Pid, ends: Duration, patience: Duration, waits_with: Size? = none }
 
-fn Allocator.is_patient(self) -> Bool { @trial is some(trial) and trial.patience > 0s }
+// Whether the program is on a trial that has extra time to gather its cores.
+fn Allocator.is_patient(self, slot: Size) -> Bool {
+  @ledger.accounts[slot].trial is not none and @trial is some(trial) and trial.patience > 0s
+}
 
 // A trial of more cores that's still waiting for a safe point is repeated, and not extended. That
 // way, a long job doesn't hold up other programs' trials, or moves that the margin calls for.

@@ -27,7 +27,7 @@ fn Allocator.read_report(edit self) {
   claim only_learns(old self, self) and @unread is none
 
   Report { slot, work } = @unread.take() else return
-  is_patient = @is_patient()
+  is_patient = @is_patient(slot)
   news = @subjects[slot].learn(work, @now, @ledger.accounts[slot], @settings.window, is_patient)
   if news is :nothing { return }
   @update_estimate(slot)
@@ -41,14 +41,14 @@ fn Allocator.read_report(edit self) {
   if finding.ends_trial or is_below_floor { @end_trial(slot) }
 }
 
-// A program's study as it will be once its report is read, for a host that looks before then.
-fn Allocator.preview(self, slot: Size) -> Study {
+// A program as it will be once its report is read, for a host that looks before then.
+fn Allocator.preview(self, slot: Size) -> Subject {
   var subject = copy @subjects[slot]
   if @unread_work(slot) is some(work) {
-    _ = subject.learn(work, @now, @ledger.accounts[slot], @settings.window, @is_patient())
+    _ = subject.learn(work, @now, @ledger.accounts[slot], @settings.window, @is_patient(slot))
   }
 
-  take subject.study
+  subject
 }
 
 fn Allocator.new_subject(self, profile: Profile?) -> Subject {

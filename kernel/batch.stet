@@ -81,7 +81,7 @@ pub fn BatchMeter.restart(edit self) { (@open, @last_time) = (none, 0s) }
 
 // Adds a report from a program that would have `share` cores but for trials. If that ends a batch,
 // whether or not it's full, the next begins there.
-pub fn BatchMeter.add(
+pub inline fn BatchMeter.add(
   edit self,
   progress: Progress,
   now: Duration,

@@ -62,7 +62,7 @@ pub fn Gauge.tick(edit self, account: Account, now: Duration, window: Duration) 
 
 // Adds a report from a program that would have `share` cores but for trials. Returns a measurement
 // if it completes one.
-pub fn Gauge.add(
+pub inline fn Gauge.add(
   edit self,
   work: Size,
   now: Duration,
@@ -85,7 +85,7 @@ pub fn Gauge.add(
 }
 
 // To all but the windows, a report of no work is the same as no report.
-fn Gauge.add_work(
+inline fn Gauge.add_work(
   edit self,
   work: Size,
   now: Duration,

@@ -28,7 +28,7 @@ pub type Meter {
 pub fn Meter.new(now: Duration) -> Meter { Meter { reported_at: now } }
 
 // Adds the work that was done since the last report, up to a moment in `stretch` or at its end.
-pub fn Meter.add(
+pub inline fn Meter.add(
   edit self,
   work: Size,
   now: Duration,

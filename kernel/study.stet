@@ -1,7 +1,6 @@
 // What has been learned about how one program scales.
 import ./floor { Floor }
 import ./gauge { Gauge }
-import ./ledger { Account }
 import ./memory { Memory }
 import ./meter { Measurement }
 import ./profile { Profile }
@@ -30,23 +29,10 @@ pub spec fn Study.gauged(self, gauge: Gauge) -> Study { Study { ..self, gauge } 
 // Whether all that the table says is from a profile.
 pub fn Study.is_guess(self) -> Bool { not @is_measured and @table.has_baseline() }
 
-// Adds a report from a program that would have `share` cores but for trials. Returns a measurement
-// if it completes one, unless the table sets that aside.
-pub fn Study.learn(
-  edit self,
-  work: Size,
-  now: Duration,
-  account: Account,
-  share: Size,
-  window: Duration,
-) -> Measurement? {
-  measured = try @gauge.add(work, now, account, share, window)
-  if @record(measured, account.limit, stays: measured.workers == share) { measured } else { none }
-}
-
 // Stores a measurement of a program with this limit, or returns false if the table set it aside.
-// The limit may have fallen since it was taken.
-fn Study.record(edit self, measured: Measurement, limit: Size, stays: Bool) -> Bool {
+// The limit may have fallen since it was taken. The program `stays` on this many workers if that's
+// its planned share.
+pub fn Study.record(edit self, measured: Measurement, limit: Size, stays: Bool) -> Bool {
   Measurement { workers, rate } = measured
   if @is_guess() and @gauge.counts_whole_jobs() and @table.fit_to(workers, rate) {
     @memory.fit_to(measured)

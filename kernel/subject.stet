@@ -42,8 +42,11 @@ pub data Finding {
   ends_trial: Bool,
 }
 
-// Learns from a report. The open trial `is_patient` if it's gathering cores to look past a plateau.
-pub fn Subject.learn(
+// Learns from a report. The program `is_patient` if its trial is gathering cores to look past a
+// plateau.
+//
+// Every report comes this way, so this and the gauge's steps are inline.
+pub inline fn Subject.learn(
   edit self,
   work: Size,
   now: Duration,
@@ -52,17 +55,19 @@ pub fn Subject.learn(
   is_patient: Bool,
 ) -> News {
   unmeasured: News = if @study.gauge.is_stalled() and work > 0 { :end_of_stall } else { :nothing }
-  was_guess = @study.is_guess()
-  measured = @study.learn(work, now, account, @share.usable, window) else return unmeasured
+  measured = @study.gauge.add(work, now, account, @share.usable, window) else return unmeasured
+  (workers, was_guess) = (measured.workers, @study.is_guess())
+  if not @study.record(measured, account.limit, stays: workers == @share.usable) {
+    return unmeasured
+  }
+
   useful_cores = @study.use_of_floor(measured, account.floor.given)
 
   // Only a trial shows that a profile promises too little, so the first isn't put off for batches.
   if was_guess { @schedule.tried_at -= @time_for_batches() }
 
   // A look past a plateau doesn't wait on for cores that the program no longer has jobs for.
-  workers = measured.workers
-  has_run_out =
-    account.trial is not none and is_patient and workers == account.limit > @share.usable
+  has_run_out = is_patient and workers == account.limit > @share.usable
   ends_trial = account.trial == workers or has_run_out
 
   // A trial of fewer cores keeps what's known about the peak, or the program would overshoot it
